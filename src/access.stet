@@ -1,7 +1,30 @@
-// Who may do what.
+// Who may do what. Handlers don't test a role themselves, and call `permit` inside their read or
+// their change.
+import error
+import json { Json }
+import ./state { State }
 
 // An admin manages accounts, and has no say in the galley. A steward works the serving line.
 pub type Role = admin | storekeeper | cook | head_cook | medic | steward
 
 // The rank that server/members gives an admin. Everyone else has 0.
 pub const admin_rank = 1
+
+pub data Person is Json { id: Text, name: Text, role: Role }
+
+pub type Action = see_own_account
+
+pub table may(role: Role, action: Action) -> Bool { _ | :see_own_account => true }
+
+// Returns the member who has this id, or fails with 403 if their role doesn't allow the action.
+pub fn permit(state: State, member_id: Str, action: Action) -> Person {
+  claim if succeeds { result.id == member_id and may(result.role, action) }
+
+  member = state.staff.get(member_id) else fail not_allowed()
+  if not may(member.role, action) { fail not_allowed() }
+  Person { id: member_id, name: member.name, role: member.role }
+}
+
+fn not_allowed() -> error.Error {
+  error.forbidden("your role may not do that", code: "not_allowed")
+}

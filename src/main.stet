@@ -12,10 +12,12 @@ import server/members
 import server/saved_state
 import ./access
 import ./routes/accounts
-import ./state { database }
+import ./routes/staff
+import ./state { database, StaffMember }
 
 fn add_routes(edit router: http.Router<Text>) {
   accounts.add_routes(edit router)
+  staff.add_routes(edit router)
   router.health("/healthz", () => true)
 }
 
@@ -37,7 +39,10 @@ fn main() {
       "ADMIN_PASSWORD",
       database,
       access.admin_rank,
-      (draft, admin) => draft.state.roles.insert(admin.id, :admin),
+      (draft, admin) => draft.state.staff.insert(admin.id, StaffMember {
+        name: admin.name,
+        role: :admin,
+      }),
     )
 
     cores.each(config.core_count(port), _ => {

@@ -3,8 +3,10 @@ import server/saved_state { Tx }
 import server/store
 import ./access { Role }
 
+pub data StaffMember { name: Text, role: Role }
+
 pub type State {
-  pub roles: store.Table<Text, Role> = store.Table(),  // by member id
+  pub staff: store.Table<Text, StaffMember> = store.Table(),  // by member id
 }
 
 pub State is store.Tables
@@ -16,9 +18,9 @@ pub State is saved_state.Stored {
 
   fn rules(before: State, after: State, edit tx: Tx) {
     // A new table won't compile until it's listed here.
-    State { roles } = after
+    State { staff } = after
 
-    by_admin = roles.all_changes(before.roles, (_, _, _) => tx.role >= access.admin_rank)
+    by_admin = staff.all_changes(before.staff, (_, _, _) => tx.role >= access.admin_rank)
     tx.guard_rule("only an admin gives out roles", by_admin)
   }
 }
