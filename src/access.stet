@@ -12,9 +12,15 @@ pub const admin_rank = 1
 
 pub data Person is Json { id: Text, name: Text, role: Role }
 
-pub type Action = see_own_account
+pub type Action = see_own_account | see_galley | record_label | check_label
 
-pub table may(role: Role, action: Action) -> Bool { _ | :see_own_account => true }
+pub table may(role: Role, action: Action) -> Bool {
+  _                                    | :see_own_account     => true
+  :storekeeper or :cook or :head_cook or :medic | :see_galley => true
+  :storekeeper                         | :record_label        => true
+  :storekeeper or :head_cook or :medic | :check_label         => true
+  _                                    | _                    => false
+}
 
 // Returns the member who has this id, or fails with 403 if their role doesn't allow the action.
 pub fn permit(state: State, member_id: Str, action: Action) -> Person {

@@ -13,11 +13,13 @@ import server/saved_state
 import ./access
 import ./routes/accounts
 import ./routes/staff
+import ./routes/ingredients
 import ./state { database, StaffMember }
 
 fn add_routes(edit router: http.Router<Text>) {
   accounts.add_routes(edit router)
   staff.add_routes(edit router)
+  ingredients.add_routes(edit router)
   router.health("/healthz", () => true)
 }
 

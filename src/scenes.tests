@@ -1,6 +1,6 @@
 // Helpers for the tests that run the real server on a simulated network, disk and clock.
 import json
-import server/scenarios { TestClient, anonymous, as_user }
+import server/scenarios { Reply, TestClient, anonymous, as_user }
 import ./main
 
 pub fn with_server(scene: fn()) {
@@ -18,3 +18,37 @@ pub fn hire(name: Str, role: Str) -> TestClient {
   expect log_in("admin").post("/staff", account.finish()).status() == 201
   log_in(name)
 }
+
+pub data Galley {
+  storekeeper: TestClient,
+  cook: TestClient,
+  head_cook: TestClient,
+  medic: TestClient,
+  steward: TestClient,
+}
+
+// Runs a scene on a server that has one person in each role.
+pub fn with_galley(scene: fn(Galley)) {
+  with_server(() => {
+    scene(Galley {
+      storekeeper: hire("stan", "storekeeper"),
+      cook: hire("cora", "cook"),
+      head_cook: hire("hana", "head_cook"),
+      medic: hire("mehdi", "medic"),
+      steward: hire("stella", "steward"),
+    })
+  })
+}
+
+pub fn Galley.record_label(self, id: Str, contains: [Str], may_contain: [Str] = []) -> Reply {
+  label = json.object().put("name", id).put("contains", contains).put("may_contain", may_contain)
+  @storekeeper.put("/ingredients/{id}", label.finish())
+}
+
+// Records an ingredient's label, and has it checked.
+pub fn Galley.stock(self, id: Str, contains: [Str], may_contain: [Str] = []) {
+  revision = @record_label(id, contains, may_contain).int_at("revision")
+  expect @medic.post("/ingredients/{id}/check", at_revision(revision)).status() == 200
+}
+
+pub fn at_revision(revision: Int) -> Text { json.object().put("revision", revision).finish() }

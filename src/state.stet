@@ -2,11 +2,13 @@
 import server/saved_state { Tx }
 import server/store
 import ./access { Role }
+import ./galley/ingredient { Ingredient }
 
 pub data StaffMember { name: Text, role: Role }
 
 pub type State {
   pub staff: store.Table<Text, StaffMember> = store.Table(),  // by member id
+  pub ingredients: store.Table<Text, Ingredient> = store.Table(),
 }
 
 pub State is store.Tables
@@ -18,9 +20,16 @@ pub State is saved_state.Stored {
 
   fn rules(before: State, after: State, edit tx: Tx) {
     // A new table won't compile until it's listed here.
-    State { staff } = after
+    State { staff, ingredients } = after
 
     by_admin = staff.all_changes(before.staff, (_, _, _) => tx.role >= access.admin_rank)
     tx.guard_rule("only an admin gives out roles", by_admin)
+
+    // Traces know an ingredient by its number.
+    numbers_stay = ingredients.all_changes(before.ingredients, (_, was, now) => {
+      was is none or was?.number == now?.number
+    })
+
+    tx.guard_rule("an ingredient is never removed or renumbered", numbers_stay)
   }
 }

@@ -1,0 +1,78 @@
+// The routes for ingredients and their labels.
+import error
+import json { Json }
+import server/http { Request, Response, SignedIn }
+import server/verbs { Verbs }
+import /src/access
+import /src/galley/allergens { Declaration }
+import /src/galley/ids { Id }
+import /src/galley/ingredient { Ingredient, Label, Number }
+import /src/state { database }
+import ./paging { Listing, PageQuery }
+
+pub fn add_routes(edit router: http.Router<Text>) {
+  router.read("GET /ingredients", list)
+  router.read("GET /ingredients/:id", show)
+  router.write("PUT /ingredients/:id", record)
+  router.write("POST /ingredients/:id/check", check_label)
+}
+
+data IngredientView is Json {
+  id: Text,
+  name: Text,
+  revision: Int,
+  is_checked: Bool,
+  allergens: Declaration,
+}
+
+fn view(id: Str, stored: Ingredient) -> IngredientView {
+  IngredientView {
+    id,
+    name: stored.label.name,
+    revision: stored.revision,
+    is_checked: stored.is_checked,
+    allergens: stored.warnings().declaration(),
+  }
+}
+
+fn list(caller: SignedIn<Text>, request: Request, query: PageQuery) -> Listing<IngredientView> {
+  database.read(request, state => {
+    _ = access.permit(state, caller.id, :see_galley)
+    paging.listing(
+      state.ingredients.all().page(query.from, query.limit, (id, row) => view(id, row))
+    )
+  })
+}
+
+fn show(caller: SignedIn<Text>, request: Request, id: Id) -> IngredientView {
+  database.read(request, state => {
+    _ = access.permit(state, caller.id, :see_galley)
+    view(id, error.found(state.ingredients.get(id)))
+  })
+}
+
+fn record(caller: SignedIn<Text>, request: Request, id: Id, label: Label) -> Response {
+  database.write(request, caller, (state, tx) => {
+    _ = access.permit(state, tx.user_id, :record_label)
+    is_known = state.ingredients.update(id, stored => stored.relabel(label, tx.user_id))
+    if not is_known {
+      number = Number.of(state.ingredients.size())
+        else fail error.conflict("there are too many ingredients", code: "over_limit")
+      state.ingredients.insert(id, Ingredient(number, label, tx.user_id))
+    }
+
+    http.json_of(if is_known { 200 } else { 201 }, view(id, error.found(state.ingredients.get(id))))
+  })
+}
+
+data LabelCheck is Json { revision: Int }
+
+fn check_label(caller: SignedIn<Text>, request: Request, id: Id, seen: LabelCheck) -> Response {
+  database.write(request, caller, (state, tx) => {
+    _ = access.permit(state, tx.user_id, :check_label)
+    var stored = error.found(state.ingredients.get(id))
+    stored.check_label(seen.revision, tx.user_id)
+    state.ingredients.put(id, stored)
+    http.json_of(200, view(id, stored))
+  })
+}

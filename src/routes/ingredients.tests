@@ -1,0 +1,54 @@
+import server/scenarios
+import /src/scenes { Galley, with_galley }
+
+with scenarios
+
+const butter: Str = `{"name":"Butter","contains":["milk"],"may_contain":[]}`
+
+test "a label rules nothing out until a second person has checked it" {
+  with_galley(galley => {
+    recorded = galley.storekeeper.put("/ingredients/butter", butter)
+    expect recorded.status() == 201 and recorded.json_at("allergens.contains") == `["milk"]`
+    expect recorded.int_at("allergens.free_from.size") == 0
+    expect recorded.int_at("allergens.unknown.size") == 13
+
+    own_check = galley.storekeeper.post("/ingredients/butter/check", `{"revision":1}`)
+    expect own_check.text_at("error") == "same_person"
+    checked = galley.medic.post("/ingredients/butter/check", `{"revision":1}`)
+    expect checked.int_at("allergens.free_from.size") == 13
+    expect checked.int_at("allergens.unknown.size") == 0
+  })
+}
+
+test "a changed label has to be checked again, as it now stands" {
+  with_galley(galley => {
+    galley.stock("butter", ["milk"])
+    expect galley.storekeeper.put("/ingredients/butter", butter).json_at("is_checked") == "false"
+    stale = galley.medic.post("/ingredients/butter/check", `{"revision":1}`)
+    expect stale.text_at("error") == "stale_revision"
+    expect galley.medic.post("/ingredients/butter/check", `{"revision":2}`).status() == 200
+
+    // Recording the same label again changes nothing.
+    expect galley.storekeeper.put("/ingredients/butter", butter).json_at("is_checked") == "true"
+  })
+}
+
+test "an allergen can be taken off a label only until a check confirms it" {
+  with_galley(galley => {
+    expect galley.record_label("butter", ["milk", "fish"]).status() == 201
+    galley.stock("butter", ["milk"])
+    expect galley.record_label("butter", []).text_at("error") == "allergen_dropped"
+
+    // Making the label unchecked first doesn't get around that.
+    expect galley.record_label("butter", ["milk", "soya"]).status() == 200
+    expect galley.record_label("butter", ["soya"]).text_at("error") == "allergen_dropped"
+  })
+}
+
+test "a label that leaves out a list or misspells an allergen is refused" {
+  with_galley(galley => {
+    expect galley.storekeeper.put("/ingredients/salt", `{"name":"Salt"}`).status() == 400
+    expect galley.record_label("satay", ["peanut"]).status() == 400
+    expect galley.cook.get("/ingredients").int_at("items.size") == 0
+  })
+}
