@@ -12,13 +12,14 @@ pub const admin_rank = 1
 
 pub data Person is Json { id: Text, name: Text, role: Role }
 
-pub type Action = see_own_account | see_galley | record_label | check_label
+pub type Action = see_own_account | see_galley | record_label | check_label | plan_food
 
 pub table may(role: Role, action: Action) -> Bool {
   _                                    | :see_own_account     => true
   :storekeeper or :cook or :head_cook or :medic | :see_galley => true
   :storekeeper                         | :record_label        => true
   :storekeeper or :head_cook or :medic | :check_label         => true
+  :cook or :head_cook                  | :plan_food           => true
   _                                    | _                    => false
 }
 

@@ -14,12 +14,14 @@ import ./access
 import ./routes/accounts
 import ./routes/staff
 import ./routes/ingredients
+import ./routes/recipes
 import ./state { database, StaffMember }
 
 fn add_routes(edit router: http.Router<Text>) {
   accounts.add_routes(edit router)
   staff.add_routes(edit router)
   ingredients.add_routes(edit router)
+  recipes.add_routes(edit router)
   router.health("/healthz", () => true)
 }
 

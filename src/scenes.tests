@@ -52,3 +52,12 @@ pub fn Galley.stock(self, id: Str, contains: [Str], may_contain: [Str] = []) {
 }
 
 pub fn at_revision(revision: Int) -> Text { json.object().put("revision", revision).finish() }
+
+pub fn Galley.try_recipe(self, id: Str, ingredients: [Str], recipes: [Str] = []) -> Reply {
+  recipe = json.object().put("name", id).put("ingredients", ingredients).put("recipes", recipes)
+  @cook.put("/recipes/{id}", recipe.finish())
+}
+
+pub fn Galley.write_recipe(self, id: Str, ingredients: [Str], recipes: [Str] = []) {
+  expect @try_recipe(id, ingredients, recipes).status() is 200 | 201
+}

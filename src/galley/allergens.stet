@@ -19,7 +19,7 @@ pub type Allergen =
   | sulphites
   | tree_nuts
 
-pub data Warnings {
+pub data Warnings is json.Json {
   contains: List<Allergen> = [],
   may_contain: List<Allergen> = [],
   has_unchecked_label: Bool = false,  // If so, no allergen can be ruled out.

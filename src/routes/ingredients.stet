@@ -1,4 +1,5 @@
 // The routes for ingredients and their labels.
+import bitset { BitSet }
 import error
 import json { Json }
 import server/http { Request, Response, SignedIn }
@@ -7,7 +8,7 @@ import /src/access
 import /src/galley/allergens { Declaration }
 import /src/galley/ids { Id }
 import /src/galley/ingredient { Ingredient, Label, Number }
-import /src/state { database }
+import /src/state { database, State }
 import ./paging { Listing, PageQuery }
 
 pub fn add_routes(edit router: http.Router<Text>) {
@@ -75,4 +76,16 @@ fn check_label(caller: SignedIn<Text>, request: Request, id: Id, seen: LabelChec
     state.ingredients.put(id, stored)
     http.json_of(200, view(id, stored))
   })
+}
+
+// Looks up an ingredient that a request's body names.
+pub fn named(state: State, id: Str) -> Ingredient {
+  state.ingredients.get(id)
+    else fail error.conflict("an ingredient has no label on record", code: "unknown_ingredient")
+}
+
+pub fn numbers_of(state: State, wanted: [Id]) -> BitSet {
+  var numbers = BitSet.new()
+  for id in wanted { numbers.add(named(state, id).number) }
+  numbers
 }

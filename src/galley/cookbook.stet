@@ -1,0 +1,64 @@
+// Recipes, and what each is made of once the recipes inside it have been followed to the end.
+import bitset { BitSet }
+import error
+import graph { Graph }
+import ./ids { Id, Name }
+
+pub const max_recipes = 2_000
+
+pub data Recipe {
+  name: Name,
+  ingredients: BitSet,  // by their numbers
+  recipes: List<Id>,    // the sauces, stocks and other recipes that go into it
+}
+
+pub data Makeup { ingredients: BitSet }
+
+pub type Cookbook { pub readonly recipes: Map<Text, Recipe>, makeups: Map<Text, Makeup> }
+
+// Fails if a recipe needs one that doesn't exist, or needs itself.
+pub fn Cookbook.new(take recipes: Map<Text, Recipe>) -> Cookbook {
+  var makeups = Map<Text, Makeup>()
+  for id in innermost_first(recipes) {
+    recipe = recipes.get(id) else panic("only known recipes are put in order")
+    makeups[id] = makeup_of(recipe, makeups)
+  }
+
+  Cookbook { recipes, makeups }
+}
+
+fn innermost_first(recipes: Map<Text, Recipe>) -> List<Text> {
+  all_ids = recipes.keys()
+  var positions = Map<Text, Int>(), needs = Graph.new()
+  for position, id in all_ids { positions[id] = position }
+  for _, recipe in recipes {
+    for inner in recipe.recipes {
+      needs.add(
+        positions.get(inner)
+          else fail error.conflict("one of its recipes doesn't exist", code: "unknown_recipe")
+      )
+    }
+
+    needs.end_node()
+  }
+
+  order = needs.reverse_toposort() catch _ {
+    fail error.conflict("a recipe can't be part of itself", code: "recipe_cycle")
+  }
+
+  order.map(position => copy all_ids[position])
+}
+
+fn makeup_of(recipe: Recipe, known: Map<Text, Makeup>) -> Makeup {
+  var makeup = Makeup { ingredients: recipe.ingredients }
+  for id in recipe.recipes {
+    inner = known.get(id) else panic("a recipe is traced after those inside it")
+    makeup.ingredients.add_all(inner.ingredients)
+  }
+
+  makeup
+}
+
+pub fn Cookbook.makeup(self, id: Str) -> read Makeup {
+  @makeups.get(id) else panic("recipes are never removed")
+}
