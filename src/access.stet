@@ -12,7 +12,7 @@ pub const admin_rank = 1
 
 pub data Person is Json { id: Text, name: Text, role: Role }
 
-pub type Action = see_own_account | see_galley | record_label | check_label | plan_food
+pub type Action = see_own_account | see_galley | record_label | check_label | plan_food | see_menus
 
 pub table may(role: Role, action: Action) -> Bool {
   _                                    | :see_own_account     => true
@@ -20,6 +20,7 @@ pub table may(role: Role, action: Action) -> Bool {
   :storekeeper                         | :record_label        => true
   :storekeeper or :head_cook or :medic | :check_label         => true
   :cook or :head_cook                  | :plan_food           => true
+  :cook or :head_cook or :medic        | :see_menus           => true
   _                                    | _                    => false
 }
 

@@ -15,6 +15,7 @@ import ./routes/accounts
 import ./routes/staff
 import ./routes/ingredients
 import ./routes/recipes
+import ./routes/menus
 import ./state { database, StaffMember }
 
 fn add_routes(edit router: http.Router<Text>) {
@@ -22,6 +23,7 @@ fn add_routes(edit router: http.Router<Text>) {
   staff.add_routes(edit router)
   ingredients.add_routes(edit router)
   recipes.add_routes(edit router)
+  menus.add_routes(edit router)
   router.health("/healthz", () => true)
 }
 

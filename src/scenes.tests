@@ -61,3 +61,19 @@ pub fn Galley.try_recipe(self, id: Str, ingredients: [Str], recipes: [Str] = [])
 pub fn Galley.write_recipe(self, id: Str, ingredients: [Str], recipes: [Str] = []) {
   expect @try_recipe(id, ingredients, recipes).status() is 200 | 201
 }
+
+// Stocks an ingredient, and writes a recipe of the same name that has only that.
+pub fn Galley.simple_recipe(self, id: Str, contains: [Str]) {
+  @stock(id, contains)
+  @write_recipe(id, [id])
+}
+
+pub const lunch: Str = "/menus/2027-03-01/lunch"
+pub const dinner: Str = "/menus/2027-03-01/dinner"
+
+pub fn Galley.propose(self, menu: Str, recipe: Str, course: Str) -> Reply {
+  reply =
+    @cook.post("{menu}/dishes", json.object().put("recipe", recipe).put("course", course).finish())
+  expect reply.status() == 201
+  reply
+}

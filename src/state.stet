@@ -1,10 +1,14 @@
 // The stored data, and the rules that every change to it has to pass.
+import error
 import server/saved_state { Tx }
 import server/store
 import ./access { Role }
 import ./galley/cookbook { Cookbook, Recipe }
 import ./galley/ingredient { Ingredient }
+import ./galley/meal { Meal, MealKey }
+import ./galley/menu { Menu }
 import ./galley/pantry { Pantry }
+import ./galley/trace { Kitchen }
 
 pub data StaffMember { name: Text, role: Role }
 
@@ -12,6 +16,10 @@ pub type State {
   pub staff: store.Table<Text, StaffMember> = store.Table(),  // by member id
   pub ingredients: store.Table<Text, Ingredient> = store.Table(),
   pub recipes: store.Table<Text, Recipe> = store.Table(),
+  pub menus: store.Table<MealKey, Menu> = store.Table(),
+
+  // A new menu's revisions go on from here, so it can't be mistaken for one that was discarded.
+  pub last_discarded_revision: Int = 0,
 }
 
 pub State is store.Tables
@@ -22,12 +30,28 @@ pub fn State.pantry(self) -> Pantry { Pantry(@ingredients.all().to_map()) }
 
 pub fn State.cookbook(self) -> Cookbook { Cookbook(@recipes.all().to_map()) }
 
+pub fn State.open_menu(self, served_at: Meal) -> Menu { error.found(@menus.get(served_at.key())) }
+
+// Brings every open menu up to date with the rest of the data.
+pub fn State.retrace(edit self) {
+  kitchen = Kitchen { pantry: @pantry(), cookbook: @cookbook() }
+  var menus = @menus.all().values()
+  kitchen.retrace(edit menus)
+  for each in take menus {
+    key = each.meal.key()
+    if @menus.get(key) != some(each) { @menus.put(key, each) }
+  }
+}
+
 pub State is saved_state.Stored {
   keeps_members = true
 
+  // This is part of every change, so no route can leave a menu out of date.
+  fn add_to_change(_before: State, edit after: State, edit _tx: Tx) { after.retrace() }
+
   fn rules(before: State, after: State, edit tx: Tx) {
     // A new table won't compile until it's listed here.
-    State { staff, ingredients, recipes } = after
+    State { staff, ingredients, recipes, menus: _, last_discarded_revision: _ } = after
 
     by_admin = staff.all_changes(before.staff, (_, _, _) => tx.role >= access.admin_rank)
     tx.guard_rule("only an admin gives out roles", by_admin)

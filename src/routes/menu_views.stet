@@ -1,0 +1,49 @@
+// How menus and their dishes are shown to the galley's staff.
+import bitset { BitSet }
+import format { Flat }
+import json { Json }
+import time { Date }
+import /src/galley/allergens { Declaration, Warnings }
+import /src/galley/dish { Course, Dish }
+import /src/galley/meal { Sitting }
+import /src/galley/menu { Menu }
+import /src/galley/pantry { Pantry }
+import /src/state { State }
+
+pub data MenuSummary is Json { date: Date, sitting: Sitting, revision: Int }
+
+pub fn summary(shown: Menu) -> MenuSummary {
+  MenuSummary { date: shown.meal.date, sitting: shown.meal.sitting, revision: shown.revision }
+}
+
+pub data MenuView is Json { summary: Flat<MenuSummary>, dishes: List<DishView> }
+
+pub fn menu_view(_state: State, shown: Menu) -> MenuView {
+  MenuView { summary: Flat(summary(shown)), dishes: shown.dishes.map(each => dish_view(each)) }
+}
+
+pub data DishView is Json { recipe: Text, name: Text, course: Course, allergens: Declaration }
+
+fn dish_view(shown: Dish) -> DishView {
+  DishView {
+    recipe: shown.recipe,
+    name: shown.name,
+    course: shown.course,
+    allergens: shown.warnings.declaration(),
+  }
+}
+
+// A dish, with the ingredients that its warnings come from.
+pub data DishTrace is Json { dish: Flat<DishView>, ingredients: List<Source> }
+pub data Source is Json { id: Text, label: Flat<Warnings> }
+
+pub fn dish_trace(shown: Dish, pantry: Pantry) -> DishTrace {
+  DishTrace { dish: Flat(dish_view(shown)), ingredients: sources(shown.exposure, pantry) }
+}
+
+fn sources(numbers: BitSet, pantry: Pantry) -> List<Source> {
+  pantry.ingredients.filter_map((id, each) => {
+    if not numbers.has(each.number) { return none }
+    Source { id, label: Flat(each.warnings()) }
+  })
+}

@@ -1,0 +1,115 @@
+// The routes for planning a menu.
+import error
+import json { Json }
+import time { Date }
+import server/http { Request, Response, SignedIn }
+import server/verbs { Verbs }
+import /src/access
+import /src/galley/dish { Course, Dish }
+import /src/galley/ids { Id }
+import /src/galley/meal { Meal, Sitting }
+import /src/galley/menu { Menu }
+import /src/state { database, State }
+import ./menu_views { DishTrace, MenuSummary, MenuView }
+import ./paging { Listing, PageQuery }
+
+pub fn add_routes(edit router: http.Router<Text>) {
+  router.read("GET /menus", list)
+  router.read("GET /menus/:date/:sitting", show)
+  router.write("DELETE /menus/:date/:sitting", discard)
+  router.write("POST /menus/:date/:sitting/dishes", propose_dish)
+  router.read("GET /menus/:date/:sitting/dishes/:recipe", show_dish)
+  router.write("DELETE /menus/:date/:sitting/dishes/:recipe", remove_dish)
+}
+
+// Saves a menu, and replies with it as it is once everything has been traced again.
+pub fn save_and_show(edit state: State, take edited: Menu, status: u16 = 200) -> Response {
+  served_at = edited.meal
+  state.menus.put(served_at.key(), edited)
+  state.retrace()
+  http.json_of(status, menu_views.menu_view(state, state.open_menu(served_at)))
+}
+
+fn list(caller: SignedIn<Text>, request: Request, query: PageQuery) -> Listing<MenuSummary> {
+  database.read(request, state => {
+    _ = access.permit(state, caller.id, :see_menus)
+    paging.listing(
+      state.menus.all().page(query.from, query.limit, (_, row) => menu_views.summary(row))
+    )
+  })
+}
+
+fn show(caller: SignedIn<Text>, request: Request, date: Date, sitting: Sitting) -> MenuView {
+  database.read(request, state => {
+    _ = access.permit(state, caller.id, :see_menus)
+    menu_views.menu_view(state, state.open_menu(Meal { date, sitting }))
+  })
+}
+
+fn show_dish(
+  caller: SignedIn<Text>,
+  request: Request,
+  date: Date,
+  sitting: Sitting,
+  recipe: Id,
+) -> DishTrace {
+  database.read(request, state => {
+    _ = access.permit(state, caller.id, :see_menus)
+    shown = state.open_menu(Meal { date, sitting })
+    menu_views.dish_trace(shown.dish(recipe) else fail error.not_found(), state.pantry())
+  })
+}
+
+data NewDish is Json { recipe: Id, course: Course }
+
+// A meal's first dish starts its menu.
+fn propose_dish(
+  caller: SignedIn<Text>,
+  request: Request,
+  date: Date,
+  sitting: Sitting,
+  new: NewDish,
+) -> Response {
+  database.write(request, caller, (state, tx) => {
+    _ = access.permit(state, tx.user_id, :plan_food)
+    recipe = state.recipes.get(new.recipe)
+      else fail error.conflict("there's no such recipe", code: "unknown_recipe")
+    served_at = Meal { date, sitting }
+    var planned = state.menus.get(served_at.key()) else new_menu(state, served_at)
+    planned.add_dish(Dish(new.recipe, recipe.name, new.course))
+    save_and_show(edit state, planned, 201)
+  })
+}
+
+fn new_menu(state: State, served_at: Meal) -> Menu {
+  if state.menus.size() >= menu.max_open_menus {
+    fail error.conflict("there are too many open menus", code: "over_limit")
+  }
+
+  Menu(served_at, state.last_discarded_revision)
+}
+
+fn remove_dish(
+  caller: SignedIn<Text>,
+  request: Request,
+  date: Date,
+  sitting: Sitting,
+  recipe: Id,
+) -> Response {
+  database.write(request, caller, (state, tx) => {
+    _ = access.permit(state, tx.user_id, :plan_food)
+    var planned = state.open_menu(Meal { date, sitting })
+    planned.remove_dish(recipe)
+    save_and_show(edit state, planned)
+  })
+}
+
+fn discard(caller: SignedIn<Text>, request: Request, date: Date, sitting: Sitting) -> Response {
+  database.write(request, caller, (state, tx) => {
+    _ = access.permit(state, tx.user_id, :plan_food)
+    draft = state.open_menu(Meal { date, sitting })
+    state.last_discarded_revision = max(state.last_discarded_revision, draft.revision)
+    state.menus.remove(draft.meal.key())
+    http.empty(204)
+  })
+}

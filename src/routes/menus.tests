@@ -1,0 +1,58 @@
+import server/scenarios
+import /src/scenes { dinner, lunch, with_galley }
+
+with scenarios
+
+test "a menu follows the labels and recipes of its dishes" {
+  with_galley(galley => {
+    galley.stock("beef", [])
+    galley.write_recipe("stew", ["beef"])
+    proposed = galley.propose(lunch, "stew", "main")
+    expect proposed.int_at("dishes.0.allergens.free_from.size") == 14
+
+    _ = galley.record_label("stock-cube", ["celery"])
+    galley.write_recipe("stew", ["beef", "stock-cube"])
+    unchecked = galley.cook.get(lunch)
+    expect unchecked.int_at("dishes.0.allergens.free_from.size") == 0
+    expect unchecked.int_at("revision") > proposed.int_at("revision")
+
+    galley.stock("stock-cube", ["celery"])
+    traced = galley.cook.get("{lunch}/dishes/stew")
+    expect traced.int_at("allergens.free_from.size") == 13
+    expect traced.text_at("ingredients.1.id") == "stock-cube"
+    expect traced.json_at("ingredients.1.contains") == `["celery"]`
+  })
+}
+
+test "a dish needs a recipe, and is on a menu once" {
+  with_galley(galley => {
+    galley.simple_recipe("stew", [])
+    _ = galley.propose(lunch, "stew", "main")
+    again = galley.cook.post("{lunch}/dishes", `{"recipe":"stew","course":"side"}`)
+    expect again.text_at("error") == "duplicate_dish"
+    unknown = galley.cook.post("{lunch}/dishes", `{"recipe":"pie","course":"main"}`)
+    expect unknown.text_at("error") == "unknown_recipe"
+
+    expect galley.cook.delete("{lunch}/dishes/stew").int_at("dishes.size") == 0
+    expect galley.cook.delete("{lunch}/dishes/stew").status() == 404
+  })
+}
+
+test "menus are listed in the order that they're served" {
+  with_galley(galley => {
+    galley.simple_recipe("stew", [])
+    for path in [dinner, lunch] { _ = galley.propose(path, "stew", "main") }
+    expect galley.cook.get("/menus").text_at("items.0.sitting") == "lunch"
+    expect galley.cook.get("/menus/2027-02-30/lunch").status() == 404
+  })
+}
+
+test "a menu that replaces a discarded one doesn't repeat its revisions" {
+  with_galley(galley => {
+    galley.simple_recipe("stew", [])
+    first = galley.propose(lunch, "stew", "main").int_at("revision")
+    expect galley.cook.delete(lunch).status() == 204
+    expect galley.cook.get(lunch).status() == 404
+    expect galley.propose(lunch, "stew", "main").int_at("revision") > first
+  })
+}
