@@ -12,7 +12,14 @@ pub const admin_rank = 1
 
 pub data Person is Json { id: Text, name: Text, role: Role }
 
-pub type Action = see_own_account | see_galley | record_label | check_label | plan_food | see_menus
+pub type Action =
+  | see_own_account
+  | see_galley
+  | record_label
+  | check_label
+  | plan_food
+  | see_menus
+  | keep_profiles
 
 pub table may(role: Role, action: Action) -> Bool {
   _                                    | :see_own_account     => true
@@ -21,6 +28,7 @@ pub table may(role: Role, action: Action) -> Bool {
   :storekeeper or :head_cook or :medic | :check_label         => true
   :cook or :head_cook                  | :plan_food           => true
   :cook or :head_cook or :medic        | :see_menus           => true
+  :medic                               | :keep_profiles       => true
   _                                    | _                    => false
 }
 

@@ -16,6 +16,7 @@ import ./routes/staff
 import ./routes/ingredients
 import ./routes/recipes
 import ./routes/menus
+import ./routes/profiles
 import ./state { database, StaffMember }
 
 fn add_routes(edit router: http.Router<Text>) {
@@ -24,6 +25,7 @@ fn add_routes(edit router: http.Router<Text>) {
   ingredients.add_routes(edit router)
   recipes.add_routes(edit router)
   menus.add_routes(edit router)
+  profiles.add_routes(edit router)
   router.health("/healthz", () => true)
 }
 

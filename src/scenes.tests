@@ -77,3 +77,17 @@ pub fn Galley.propose(self, menu: Str, recipe: Str, course: Str) -> Reply {
   expect reply.status() == 201
   reply
 }
+
+// Plans a main, "stew", and a side, "rice", that have no allergens.
+pub fn Galley.plan_plain_meal(self, menu: Str) {
+  for (recipe, course) in [("stew", "main"), ("rice", "side")] {
+    @simple_recipe(recipe, [])
+    _ = @propose(menu, recipe, course)
+  }
+}
+
+// Adds the profile of someone who is already aboard, and returns its id.
+pub fn Galley.add_profile(self, avoids: [Str]) -> Text {
+  details = json.object().put("avoids", avoids).put("arrives", "2027-02-17")
+  @medic.post("/profiles", details.finish()).text_at("id")
+}

@@ -8,6 +8,7 @@ import ./galley/ingredient { Ingredient }
 import ./galley/meal { Meal, MealKey }
 import ./galley/menu { Menu }
 import ./galley/pantry { Pantry }
+import ./galley/profile { Profile }
 import ./galley/trace { Kitchen }
 
 pub data StaffMember { name: Text, role: Role }
@@ -16,6 +17,7 @@ pub type State {
   pub staff: store.Table<Text, StaffMember> = store.Table(),  // by member id
   pub ingredients: store.Table<Text, Ingredient> = store.Table(),
   pub recipes: store.Table<Text, Recipe> = store.Table(),
+  pub profiles: store.Table<Text, Profile> = store.Table(),
   pub menus: store.Table<MealKey, Menu> = store.Table(),
 
   // A new menu's revisions go on from here, so it can't be mistaken for one that was discarded.
@@ -34,7 +36,7 @@ pub fn State.open_menu(self, served_at: Meal) -> Menu { error.found(@menus.get(s
 
 // Brings every open menu up to date with the rest of the data.
 pub fn State.retrace(edit self) {
-  kitchen = Kitchen { pantry: @pantry(), cookbook: @cookbook() }
+  kitchen = Kitchen { pantry: @pantry(), cookbook: @cookbook(), profiles: @profiles.all().to_map() }
   var menus = @menus.all().values()
   kitchen.retrace(edit menus)
   for each in take menus {
@@ -51,7 +53,7 @@ pub State is saved_state.Stored {
 
   fn rules(before: State, after: State, edit tx: Tx) {
     // A new table won't compile until it's listed here.
-    State { staff, ingredients, recipes, menus: _, last_discarded_revision: _ } = after
+    State { staff, ingredients, recipes, profiles: _, menus: _, last_discarded_revision: _ } = after
 
     by_admin = staff.all_changes(before.staff, (_, _, _) => tx.role >= access.admin_rank)
     tx.guard_rule("only an admin gives out roles", by_admin)

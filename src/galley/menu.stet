@@ -5,6 +5,7 @@ import server/store
 import ./dish { Dish }
 import ./meal { Meal }
 import ./pantry { Pantry }
+import ./profile { Gap, Profile, Serving }
 
 pub const max_open_menus = 124  // a month of four sittings a day
 const max_dishes = 40
@@ -12,8 +13,9 @@ const max_dishes = 40
 pub type Menu {
   pub readonly meal: Meal,
   pub readonly dishes: List<Dish> = [],
+  pub readonly gaps: List<Gap> = [],
 
-  // This goes up whenever the dishes or their warnings change.
+  // This goes up whenever the dishes, their warnings or the gaps change.
   pub readonly revision: Int,
 }
 
@@ -42,13 +44,19 @@ pub fn Menu.remove_dish(edit self, recipe: Str) {
 }
 
 // Takes in a new trace, which has one exposure for each dish.
-pub fn Menu.retrace(edit self, exposures: [BitSet], pantry: Pantry) {
+pub fn Menu.retrace(edit self, exposures: [BitSet], pantry: Pantry, profiles: Map<Text, Profile>) {
   require exposures.size == @dishes.size
 
   var dishes = copy @dishes
   for at, edit each in dishes { each.retrace(exposures[at], pantry) }
-  if dishes.map(each => each.warnings) != @dishes.map(each => each.warnings) { @start_revision() }
+  gaps = profile.gaps(profiles, @meal.date, servings(dishes))
+  if servings(dishes) != servings(@dishes) or gaps != @gaps { @start_revision() }
   @dishes = dishes
+  @gaps = gaps
+}
+
+fn servings(dishes: [Dish]) -> List<Serving> {
+  dishes.map(each => Serving { course: each.course, warnings: each.warnings })
 }
 
 fn Menu.start_revision(edit self) { @revision += 1 }

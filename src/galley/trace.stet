@@ -2,12 +2,13 @@
 import ./cookbook { Cookbook }
 import ./menu { Menu }
 import ./pantry { Pantry }
+import ./profile { Profile }
 
-pub data Kitchen { pantry: Pantry, cookbook: Cookbook }
+pub data Kitchen { pantry: Pantry, cookbook: Cookbook, profiles: Map<Text, Profile> }
 
 pub fn Kitchen.retrace(self, edit menus: [Menu]) {
   for edit each in menus {
     exposures = each.dishes.map(dish => copy @cookbook.makeup(dish.recipe).ingredients)
-    each.retrace(exposures, @pantry)
+    each.retrace(exposures, @pantry, @profiles)
   }
 }

@@ -8,6 +8,7 @@ import /src/galley/dish { Course, Dish }
 import /src/galley/meal { Sitting }
 import /src/galley/menu { Menu }
 import /src/galley/pantry { Pantry }
+import /src/galley/profile { Gap }
 import /src/state { State }
 
 pub data MenuSummary is Json { date: Date, sitting: Sitting, revision: Int }
@@ -16,10 +17,14 @@ pub fn summary(shown: Menu) -> MenuSummary {
   MenuSummary { date: shown.meal.date, sitting: shown.meal.sitting, revision: shown.revision }
 }
 
-pub data MenuView is Json { summary: Flat<MenuSummary>, dishes: List<DishView> }
+pub data MenuView is Json { summary: Flat<MenuSummary>, dishes: List<DishView>, gaps: List<Gap> }
 
 pub fn menu_view(_state: State, shown: Menu) -> MenuView {
-  MenuView { summary: Flat(summary(shown)), dishes: shown.dishes.map(each => dish_view(each)) }
+  MenuView {
+    summary: Flat(summary(shown)),
+    dishes: shown.dishes.map(each => dish_view(each)),
+    gaps: shown.gaps,
+  }
 }
 
 pub data DishView is Json { recipe: Text, name: Text, course: Course, allergens: Declaration }

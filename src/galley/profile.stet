@@ -1,0 +1,45 @@
+// Dietary profiles, and whether a menu feeds them.
+import json { Json }
+import time { Date }
+import ./allergens { Allergen, Warnings }
+import ./dish { Course }
+
+pub const max_profiles = 500
+
+pub type Avoided = List<Allergen> where it.size <= 14, "can't have more than 14 allergens"
+
+// A profile has no name and no free text, so that it can't say whose it is.
+pub data Profile is Json { avoids: Avoided, arrives: Date, leaves: Date? = none }
+
+// Someone is fed on the day that they arrive and on the day that they leave.
+pub fn Profile.is_aboard(self, date: Date) -> Bool { @arrives <= date <= (@leaves else date) }
+
+pub const full_meal: List<Course> = [:main, :side]
+
+// A dish, as someone who is choosing their meal sees it.
+pub data Serving { course: Course, warnings: Warnings }
+
+// The courses of a full meal that have nothing for someone who avoids these allergens.
+pub fn missing_courses(servings: [Serving], avoids: [Allergen]) -> List<Course> {
+  full_meal.filter(course => {
+    not servings.any(serving => {
+      serving.course == course and avoids.all(allergen => serving.warnings.is_free_of(allergen))
+    })
+  })
+}
+
+// A profile that has no full meal.
+pub data Gap is Json { profile: Text, avoids: Avoided, missing: List<Course> }
+
+pub fn gaps(profiles: Map<Text, Profile>, date: Date, servings: [Serving]) -> List<Gap> {
+  var found = List<Gap>()
+  for id, each in profiles {
+    if not each.is_aboard(date) { continue }
+    missing = missing_courses(servings, each.avoids)
+    if not missing.is_empty() {
+      found.push(Gap { profile: id, avoids: each.avoids, missing })
+    }
+  }
+
+  found
+}
