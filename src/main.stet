@@ -17,6 +17,8 @@ import ./routes/ingredients
 import ./routes/recipes
 import ./routes/menus
 import ./routes/profiles
+import ./routes/clearance
+import ./routes/serving_line
 import ./state { database, StaffMember }
 
 fn add_routes(edit router: http.Router<Text>) {
@@ -26,6 +28,8 @@ fn add_routes(edit router: http.Router<Text>) {
   recipes.add_routes(edit router)
   menus.add_routes(edit router)
   profiles.add_routes(edit router)
+  clearance.add_routes(edit router)
+  serving_line.add_routes(edit router)
   router.health("/healthz", () => true)
 }
 

@@ -91,3 +91,27 @@ pub fn Galley.add_profile(self, avoids: [Str]) -> Text {
   details = json.object().put("avoids", avoids).put("arrives", "2027-02-17")
   @medic.post("/profiles", details.finish()).text_at("id")
 }
+
+// Signs a menu as it stands.
+pub fn sign(signer: TestClient, menu: Str) -> Reply {
+  signer.post("{menu}/signatures", at_revision(signer.get(menu).int_at("revision")))
+}
+
+pub fn Galley.clear(self, menu: Str) {
+  expect sign(@head_cook, menu).status() == 200
+  expect sign(@medic, menu).text_at("status") == "cleared"
+}
+
+pub fn Galley.line(self, menu: Str) -> Reply { @steward.get("{menu}/cards") }
+
+// One of the lists on a dish's card, such as "contains", as JSON.
+pub fn Galley.card(self, menu: Str, recipe: Str, list: Str) -> Text {
+  line = @line(menu)
+  for at in 0..line.int_at("cards.size") {
+    if line.text_at("cards.{at}.recipe") == recipe {
+      return line.json_at("cards.{at}.allergens.{list}")
+    }
+  }
+
+  "no card"
+}

@@ -34,6 +34,13 @@ pub fn State.cookbook(self) -> Cookbook { Cookbook(@recipes.all().to_map()) }
 
 pub fn State.open_menu(self, served_at: Meal) -> Menu { error.found(@menus.get(served_at.key())) }
 
+// Takes back the signatures of someone who has lost their role, where the other is still to come.
+pub fn State.retract_signatures(edit self, member_id: Str) {
+  for key in @menus.all().keys() {
+    _ = @menus.update(key, each => each.retract_signature(member_id))
+  }
+}
+
 // Brings every open menu up to date with the rest of the data.
 pub fn State.retrace(edit self) {
   kitchen = Kitchen { pantry: @pantry(), cookbook: @cookbook(), profiles: @profiles.all().to_map() }

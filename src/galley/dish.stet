@@ -7,6 +7,16 @@ import ./pantry { Pantry }
 
 pub type Course = starter | main | side | dessert
 
+// A card that has been withdrawn remembers what it said.
+pub type Card = not_issued | standing(Warnings) | withdrawn(Warnings)
+
+pub fn Card.last_printed(self) -> Warnings? {
+  match self {
+    :not_issued => none
+    :standing(printed) | :withdrawn(printed) => printed
+  }
+}
+
 pub type Dish {
   pub readonly recipe: Id,
   pub readonly name: Name,
@@ -15,14 +25,28 @@ pub type Dish {
 
   // Nothing is ruled out until the dish has been traced.
   pub readonly warnings: Warnings = Warnings { has_unchecked_label: true },
+  pub readonly card: Card = :not_issued,
 }
+  // A card on the line says all that's known about its dish.
+  claim if @card is :standing(printed) { printed.covers(@warnings) }
 
 pub Dish is store.Row
 
 pub fn Dish.new(recipe: Id, name: Name, course: Course) -> Dish { Dish { recipe, name, course } }
 
-// Takes in a new trace of the dish, and the labels as they are now.
-pub fn Dish.retrace(edit self, exposure: BitSet, pantry: Pantry) {
-  @exposure = exposure
-  @warnings = pantry.warnings(@exposure)
+// Takes in a new trace of the dish, and the labels as they are now. A dish that may already have
+// been cooked keeps whatever has reached it before.
+pub fn Dish.retrace(edit self, exposure: BitSet, pantry: Pantry, may_be_cooked: Bool) {
+  var reached = copy exposure
+  if may_be_cooked { reached.add_all(@exposure) }
+  warnings = pantry.warnings(reached)
+  if @card is :standing(printed) and not printed.covers(warnings) { @withdraw_card() }
+  @exposure = reached
+  @warnings = warnings
 }
+
+pub fn Dish.withdraw_card(edit self) {
+  if @card.last_printed() is some(printed) { @card = :withdrawn(printed) }
+}
+
+pub fn Dish.issue_card(edit self) { @card = :standing(@warnings) }

@@ -2,6 +2,8 @@
 import bitset { BitSet }
 import error
 import server/store
+import ./allergens { Warnings }
+import ./approval { Approval, Signature }
 import ./dish { Dish }
 import ./meal { Meal }
 import ./pantry { Pantry }
@@ -17,6 +19,13 @@ pub type Menu {
 
   // This goes up whenever the dishes, their warnings or the gaps change.
   pub readonly revision: Int,
+  pub readonly approval: Approval = Approval(),  // of this revision
+
+  // Whether cards have ever been issued. From then on, cooking may have begun.
+  pub readonly is_released: Bool = false,
+
+  // What the last card said, for each dish that had one when it was taken off the menu.
+  removed_cards: Map<Text, Warnings> = Map(),
 }
 
 pub Menu is store.Row
@@ -40,7 +49,7 @@ pub fn Menu.add_dish(edit self, take new: Dish) {
 pub fn Menu.remove_dish(edit self, recipe: Str) {
   at = error.found(@dishes.find_where(each => each.recipe == recipe))
   @start_revision()
-  _ = @dishes.remove(at)
+  if @dishes.remove(at).card.last_printed() is some(printed) { @removed_cards[recipe] = printed }
 }
 
 // Takes in a new trace, which has one exposure for each dish.
@@ -48,7 +57,7 @@ pub fn Menu.retrace(edit self, exposures: [BitSet], pantry: Pantry, profiles: Ma
   require exposures.size == @dishes.size
 
   var dishes = copy @dishes
-  for at, edit each in dishes { each.retrace(exposures[at], pantry) }
+  for at, edit each in dishes { each.retrace(exposures[at], pantry, @is_released) }
   gaps = profile.gaps(profiles, @meal.date, servings(dishes))
   if servings(dishes) != servings(@dishes) or gaps != @gaps { @start_revision() }
   @dishes = dishes
@@ -59,4 +68,71 @@ fn servings(dishes: [Dish]) -> List<Serving> {
   dishes.map(each => Serving { course: each.course, warnings: each.warnings })
 }
 
-fn Menu.start_revision(edit self) { @revision += 1 }
+fn Menu.start_revision(edit self) {
+  @approval = Approval()
+  @revision += 1
+}
+
+// Why a menu can't be signed.
+pub type Obstacle = missing_course | no_full_meal
+
+pub fn Menu.obstacles(self) -> List<Obstacle> {
+  Obstacle.all.filter(obstacle => match obstacle {
+    :missing_course => not profile.missing_courses(servings(@dishes), []).is_empty()
+    :no_full_meal => not @gaps.is_empty()
+  })
+}
+
+// The second signature clears the menu, and issues its cards.
+pub fn Menu.sign(edit self, revision: Int, signature: Signature) {
+  if revision != @revision {
+    fail error.conflict("the menu has changed", code: "stale_revision")
+  }
+
+  if @obstacles().first() is some(obstacle) { fail obstacle.refusal() }
+
+  var approval = copy @approval
+  approval.sign(signature)
+  if approval.is_complete() {
+    for edit each in @dishes { each.issue_card() }
+    @is_released = true
+  }
+
+  @approval = approval
+}
+
+fn Obstacle.refusal(self) -> error.Error {
+  match self {
+    :missing_course => error.conflict("a menu needs a main and a side", code: "missing_course")
+    :no_full_meal => error.conflict("someone aboard has no full meal", code: "no_full_meal")
+  }
+}
+
+pub fn Menu.retract_signature(edit self, member_id: Str) { @approval.retract(member_id) }
+
+// A menu that needs clearance has changed since its release. The cards that are still right stay
+// up.
+pub type Status = draft | cleared | needs_clearance
+
+pub fn Menu.status(self) -> Status {
+  if @approval.is_complete() { return :cleared }
+  if @is_released { :needs_clearance } else { :draft }
+}
+
+// What someone at the serving line can choose from, going by the cards.
+pub fn Menu.servings_on_line(self) -> List<Serving> {
+  @dishes.filter_map(each => {
+    :standing(printed) = each.card else return none
+    Serving { course: each.course, warnings: printed }
+  })
+}
+
+// The dishes that have no card up, including those that had one and have left the menu.
+pub fn Menu.off_the_line(self) -> List<Text> {
+  var recipes = List<Text>()
+  for each in @dishes {
+    if each.card is not :standing(_) { recipes.push(each.recipe) }
+  }
+
+  recipes + @removed_cards.keys().filter(recipe => @dish(recipe) is none)
+}

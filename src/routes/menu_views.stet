@@ -4,30 +4,52 @@ import format { Flat }
 import json { Json }
 import time { Date }
 import /src/galley/allergens { Declaration, Warnings }
+import /src/galley/approval { Signature }
 import /src/galley/dish { Course, Dish }
 import /src/galley/meal { Sitting }
-import /src/galley/menu { Menu }
+import /src/galley/menu { Menu, Obstacle, Status }
 import /src/galley/pantry { Pantry }
 import /src/galley/profile { Gap }
 import /src/state { State }
 
-pub data MenuSummary is Json { date: Date, sitting: Sitting, revision: Int }
+pub data MenuSummary is Json { date: Date, sitting: Sitting, revision: Int, status: Status }
 
 pub fn summary(shown: Menu) -> MenuSummary {
-  MenuSummary { date: shown.meal.date, sitting: shown.meal.sitting, revision: shown.revision }
+  MenuSummary {
+    date: shown.meal.date,
+    sitting: shown.meal.sitting,
+    revision: shown.revision,
+    status: shown.status(),
+  }
 }
 
-pub data MenuView is Json { summary: Flat<MenuSummary>, dishes: List<DishView>, gaps: List<Gap> }
+pub data MenuView is Json {
+  summary: Flat<MenuSummary>,
+  dishes: List<DishView>,
+  gaps: List<Gap>,
+  obstacles: List<Obstacle>,
+  signatures: List<Signature>,
+}
 
 pub fn menu_view(_state: State, shown: Menu) -> MenuView {
   MenuView {
     summary: Flat(summary(shown)),
     dishes: shown.dishes.map(each => dish_view(each)),
     gaps: shown.gaps,
+    obstacles: shown.obstacles(),
+    signatures: shown.approval.signatures(),
   }
 }
 
-pub data DishView is Json { recipe: Text, name: Text, course: Course, allergens: Declaration }
+pub type CardStatus = not_issued | standing | withdrawn
+
+pub data DishView is Json {
+  recipe: Text,
+  name: Text,
+  course: Course,
+  allergens: Declaration,
+  card: CardStatus,
+}
 
 fn dish_view(shown: Dish) -> DishView {
   DishView {
@@ -35,6 +57,11 @@ fn dish_view(shown: Dish) -> DishView {
     name: shown.name,
     course: shown.course,
     allergens: shown.warnings.declaration(),
+    card: match shown.card {
+      :not_issued => :not_issued
+      :standing(_) => :standing
+      :withdrawn(_) => :withdrawn
+    },
   }
 }
 

@@ -108,6 +108,10 @@ fn discard(caller: SignedIn<Text>, request: Request, date: Date, sitting: Sittin
   database.write(request, caller, (state, tx) => {
     _ = access.permit(state, tx.user_id, :plan_food)
     draft = state.open_menu(Meal { date, sitting })
+    if draft.is_released {
+      fail error.conflict("a menu that was released stays on record", code: "already_released")
+    }
+
     state.last_discarded_revision = max(state.last_discarded_revision, draft.revision)
     state.menus.remove(draft.meal.key())
     http.empty(204)

@@ -42,6 +42,7 @@ fn change_role(admin: Staff<Text>, request: Request, id: Str, new: NewRole) -> R
   database.write(request, admin, (state, tx) => {
     member = galley_member(state, id)
     state.staff.put(id, StaffMember { ..member, role: new.role })
+    if new.role != member.role { state.retract_signatures(id) }
     tx.withhold_stored_responses(id)
     http.json_of(200, Person { id, name: member.name, role: new.role })
   })
@@ -52,6 +53,7 @@ fn remove(admin: Staff<Text>, request: Request, id: Str) -> Response {
     _ = galley_member(state, id)
     members.remove_account(edit tx, id, members.as_staff(admin), database)
     state.staff.remove(id)
+    state.retract_signatures(id)
     http.empty(204)
   })
 }

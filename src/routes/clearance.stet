@@ -1,0 +1,30 @@
+// The routes that release a menu.
+import json { Json }
+import time { Date }
+import server/http { Request, Response, SignedIn }
+import server/verbs { Verbs }
+import /src/access
+import /src/galley/meal { Meal, Sitting }
+import /src/state { database }
+import ./menus
+
+pub fn add_routes(edit router: http.Router<Text>) {
+  router.write("POST /menus/:date/:sitting/signatures", add_signature)
+}
+
+data Seen is Json { revision: Int }
+
+fn add_signature(
+  caller: SignedIn<Text>,
+  request: Request,
+  date: Date,
+  sitting: Sitting,
+  seen: Seen,
+) -> Response {
+  database.write(request, caller, (state, tx) => {
+    signature = access.signature(state, tx.user_id, tx.now)
+    var planned = state.open_menu(Meal { date, sitting })
+    planned.sign(seen.revision, signature)
+    menus.save_and_show(edit state, planned)
+  })
+}
