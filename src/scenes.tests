@@ -115,3 +115,16 @@ pub fn Galley.card(self, menu: Str, recipe: Str, list: Str) -> Text {
 
   "no card"
 }
+
+// Has the head cook release a menu as it stands.
+pub fn Galley.release_in_emergency(
+  self,
+  menu: Str,
+  reason: Str = "The medic is with a casualty",
+) -> Reply {
+  revision = @head_cook.get(menu).int_at("revision")
+  @head_cook.post(
+    "{menu}/override",
+    json.object().put("revision", revision).put("reason", reason).finish(),
+  )
+}

@@ -71,6 +71,16 @@ pub fn Warnings.covers(self, other: Warnings) -> Bool {
     and (@has_unchecked_label or not other.has_unchecked_label)
 }
 
+pub fn Warnings.merged_with(self, other: Warnings) -> Warnings {
+  claim result.covers(self) and result.covers(other)
+
+  warnings_of(
+    @contains + other.contains,
+    @may_contain + other.may_contain,
+    @has_unchecked_label or other.has_unchecked_label,
+  )
+}
+
 // Warnings as people read them, with every allergen in exactly one of the lists.
 pub data Declaration is json.Json {
   contains: List<Allergen>,

@@ -50,3 +50,11 @@ pub fn Dish.withdraw_card(edit self) {
 }
 
 pub fn Dish.issue_card(edit self) { @card = :standing(@warnings) }
+
+// Issues a card that nobody has cleared, and so keeps every warning of the last one.
+pub fn Dish.issue_emergency_card(edit self) {
+  @card = :standing(@warnings.merged_with(@card.last_printed() else Warnings {}))
+}
+
+// Gives a dish that's back on a menu the card that it had when it was taken off.
+pub fn Dish.remember_card(edit self, printed: Warnings) { @card = :withdrawn(printed) }

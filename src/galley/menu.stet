@@ -1,6 +1,7 @@
 // The menu for one meal.
 import bitset { BitSet }
 import error
+import json
 import server/store
 import ./allergens { Warnings }
 import ./approval { Approval, Signature }
@@ -12,6 +13,11 @@ import ./profile { Gap, Profile, Serving }
 pub const max_open_menus = 124  // a month of four sittings a day
 const max_dishes = 40
 
+pub type Reason = Text
+  where not it.is_blank() and it.size <= 2_000, "must be 1 to 2,000 bytes of text"
+
+pub data Override is json.Json { by: Signature, reason: Reason }
+
 pub type Menu {
   pub readonly meal: Meal,
   pub readonly dishes: List<Dish> = [],
@@ -20,6 +26,7 @@ pub type Menu {
   // This goes up whenever the dishes, their warnings or the gaps change.
   pub readonly revision: Int,
   pub readonly approval: Approval = Approval(),  // of this revision
+  pub readonly override: Override? = none,       // of this revision
 
   // Whether cards have ever been issued. From then on, cooking may have begun.
   pub readonly is_released: Bool = false,
@@ -43,6 +50,7 @@ pub fn Menu.add_dish(edit self, take new: Dish) {
 
   if @dishes.size >= max_dishes { fail error.conflict("the menu is full", code: "over_limit") }
   @start_revision()
+  if @removed_cards.swap_remove(new.recipe) is some(printed) { new.remember_card(printed) }
   @dishes.push(new)
 }
 
@@ -70,6 +78,7 @@ fn servings(dishes: [Dish]) -> List<Serving> {
 
 fn Menu.start_revision(edit self) {
   @approval = Approval()
+  @override = none
   @revision += 1
 }
 
@@ -85,9 +94,7 @@ pub fn Menu.obstacles(self) -> List<Obstacle> {
 
 // The second signature clears the menu, and issues its cards.
 pub fn Menu.sign(edit self, revision: Int, signature: Signature) {
-  if revision != @revision {
-    fail error.conflict("the menu has changed", code: "stale_revision")
-  }
+  @check_revision(revision)
 
   if @obstacles().first() is some(obstacle) { fail obstacle.refusal() }
 
@@ -101,6 +108,28 @@ pub fn Menu.sign(edit self, revision: Int, signature: Signature) {
   @approval = approval
 }
 
+// Releases the menu whatever stands in the way, without its signatures.
+pub fn Menu.release_in_emergency(edit self, revision: Int, override: Override) {
+  @check_revision(revision)
+  if @dishes.is_empty() {
+    fail error.conflict("the menu has no dishes", code: "empty_menu")
+  }
+
+  if @approval.is_complete() or @override is not none {
+    fail error.conflict("the menu is already released as it stands", code: "already_released")
+  }
+
+  for edit each in @dishes { each.issue_emergency_card() }
+  @is_released = true
+  @override = override
+}
+
+fn Menu.check_revision(self, seen: Int) {
+  if seen != @revision {
+    fail error.conflict("the menu has changed", code: "stale_revision")
+  }
+}
+
 fn Obstacle.refusal(self) -> error.Error {
   match self {
     :missing_course => error.conflict("a menu needs a main and a side", code: "missing_course")
@@ -112,10 +141,11 @@ pub fn Menu.retract_signature(edit self, member_id: Str) { @approval.retract(mem
 
 // A menu that needs clearance has changed since its release. The cards that are still right stay
 // up.
-pub type Status = draft | cleared | needs_clearance
+pub type Status = draft | cleared | overridden | needs_clearance
 
 pub fn Menu.status(self) -> Status {
   if @approval.is_complete() { return :cleared }
+  if @override is not none { return :overridden }
   if @is_released { :needs_clearance } else { :draft }
 }
 
@@ -134,5 +164,5 @@ pub fn Menu.off_the_line(self) -> List<Text> {
     if each.card is not :standing(_) { recipes.push(each.recipe) }
   }
 
-  recipes + @removed_cards.keys().filter(recipe => @dish(recipe) is none)
+  recipes + @removed_cards.keys()
 }

@@ -5,11 +5,13 @@ import server/http { Request, Response, SignedIn }
 import server/verbs { Verbs }
 import /src/access
 import /src/galley/meal { Meal, Sitting }
+import /src/galley/menu { Override, Reason }
 import /src/state { database }
 import ./menus
 
 pub fn add_routes(edit router: http.Router<Text>) {
   router.write("POST /menus/:date/:sitting/signatures", add_signature)
+  router.write("POST /menus/:date/:sitting/override", override)
 }
 
 data Seen is Json { revision: Int }
@@ -25,6 +27,28 @@ fn add_signature(
     signature = access.signature(state, tx.user_id, tx.now)
     var planned = state.open_menu(Meal { date, sitting })
     planned.sign(seen.revision, signature)
+    menus.save_and_show(edit state, planned)
+  })
+}
+
+data Emergency is Json { revision: Int, reason: Reason }
+
+// Whoever could give one of the two signatures can override alone.
+fn override(
+  caller: SignedIn<Text>,
+  request: Request,
+  date: Date,
+  sitting: Sitting,
+  emergency: Emergency,
+) -> Response {
+  database.write(request, caller, (state, tx) => {
+    signature = access.signature(state, tx.user_id, tx.now)
+    var planned = state.open_menu(Meal { date, sitting })
+    planned.release_in_emergency(emergency.revision, Override {
+      by: signature,
+      reason: emergency.reason,
+    })
+
     menus.save_and_show(edit state, planned)
   })
 }

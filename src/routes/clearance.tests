@@ -118,3 +118,46 @@ test "whichever way two signatures race a new label, no card is left without its
     expect line.text_at("do_not_serve.0") == "stew" and line.text_at("status") != "cleared"
   })
 }
+
+test "an override releases a menu that can't be cleared, with every warning in sight" {
+  with_galley(galley => {
+    galley.plan_plain_meal(lunch)
+    _ = galley.add_profile(["fish"])
+    _ = galley.record_label("stew", ["celery"])
+    expect galley.cook.post("{lunch}/override", `{"revision":1,"reason":"Late"}`).status() == 403
+    stale = galley.medic.post("{lunch}/override", `{"revision":1,"reason":"Late"}`)
+    expect stale.text_at("error") == "stale_revision"
+    expect galley.release_in_emergency(lunch, " ").status() == 400
+
+    released = galley.release_in_emergency(lunch)
+    expect released.text_at("override.by.name") == "hana"
+    expect released.json_at("obstacles") == `["no_full_meal"]`
+    expect galley.line(lunch).text_at("status") == "overridden"
+    expect galley.line(lunch).int_at("profiles_without_full_meal") == 1
+    expect galley.card(lunch, "stew", "free_from") == "[]"
+    expect galley.release_in_emergency(lunch).text_at("error") == "already_released"
+
+    // It doesn't shield a card from what's learned afterward.
+    galley.stock("rice", ["sesame"])
+    expect galley.card(lunch, "rice", "contains") == "no card"
+    expect galley.line(lunch).text_at("status") == "needs_clearance"
+  })
+}
+
+test "an override keeps the warnings of an earlier card, even on a fresh batch" {
+  with_galley(galley => {
+    galley.plan_plain_meal(lunch)
+    galley.stock("butter", ["milk"])
+    galley.write_recipe("rice", ["rice", "butter"])
+    galley.clear(lunch)
+
+    _ = galley.cook.delete("{lunch}/dishes/rice")
+    galley.write_recipe("rice", ["rice"])
+    expect galley.propose(lunch, "rice", "side").json_at("dishes.1.allergens.contains") == "[]"
+    expect galley.release_in_emergency(lunch).status() == 200
+    expect galley.card(lunch, "rice", "contains") == `["milk"]`
+
+    galley.clear(lunch)
+    expect galley.card(lunch, "rice", "contains") == "[]"
+  })
+}

@@ -7,7 +7,7 @@ import /src/galley/allergens { Declaration, Warnings }
 import /src/galley/approval { Signature }
 import /src/galley/dish { Course, Dish }
 import /src/galley/meal { Sitting }
-import /src/galley/menu { Menu, Obstacle, Status }
+import /src/galley/menu { Menu, Obstacle, Override, Status }
 import /src/galley/pantry { Pantry }
 import /src/galley/profile { Gap }
 import /src/state { State }
@@ -29,6 +29,7 @@ pub data MenuView is Json {
   gaps: List<Gap>,
   obstacles: List<Obstacle>,
   signatures: List<Signature>,
+  override: Override?,
 }
 
 pub fn menu_view(_state: State, shown: Menu) -> MenuView {
@@ -38,6 +39,7 @@ pub fn menu_view(_state: State, shown: Menu) -> MenuView {
     gaps: shown.gaps,
     obstacles: shown.obstacles(),
     signatures: shown.approval.signatures(),
+    override: shown.override,
   }
 }
 
