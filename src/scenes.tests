@@ -128,3 +128,7 @@ pub fn Galley.release_in_emergency(
     json.object().put("revision", revision).put("reason", reason).finish(),
   )
 }
+
+pub fn Galley.end_service(self, menu: Str) {
+  expect @cook.post("{menu}/served", "").status() == 204
+}

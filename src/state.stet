@@ -18,7 +18,8 @@ pub type State {
   pub ingredients: store.Table<Text, Ingredient> = store.Table(),
   pub recipes: store.Table<Text, Recipe> = store.Table(),
   pub profiles: store.Table<Text, Profile> = store.Table(),
-  pub menus: store.Table<MealKey, Menu> = store.Table(),
+  pub menus: store.Table<MealKey, Menu> = store.Table(),  // those that are still open
+  pub served: store.Table<MealKey, Menu> = store.Table(),
 
   // A new menu's revisions go on from here, so it can't be mistaken for one that was discarded.
   pub last_discarded_revision: Int = 0,
@@ -32,7 +33,26 @@ pub fn State.pantry(self) -> Pantry { Pantry(@ingredients.all().to_map()) }
 
 pub fn State.cookbook(self) -> Cookbook { Cookbook(@recipes.all().to_map()) }
 
-pub fn State.open_menu(self, served_at: Meal) -> Menu { error.found(@menus.get(served_at.key())) }
+pub fn State.menu(self, served_at: Meal) -> Menu? {
+  @menus.get(served_at.key()) else @served.get(served_at.key())
+}
+
+// A menu that has been served is no longer traced, so it can't change and has no cards.
+pub fn State.open_menu(self, served_at: Meal) -> Menu {
+  found = error.found(@menu(served_at))
+  if found.is_served {
+    fail error.conflict("that meal is over", code: "already_served")
+  }
+
+  found
+}
+
+pub fn State.end_service(edit self, served_at: Meal) {
+  var ended = @open_menu(served_at)
+  ended.end_service()
+  @menus.remove(served_at.key())
+  @served.insert(served_at.key(), ended)
+}
 
 // Takes back the signatures of someone who has lost their role, where the other is still to come.
 pub fn State.retract_signatures(edit self, member_id: Str) {
@@ -60,7 +80,8 @@ pub State is saved_state.Stored {
 
   fn rules(before: State, after: State, edit tx: Tx) {
     // A new table won't compile until it's listed here.
-    State { staff, ingredients, recipes, profiles: _, menus: _, last_discarded_revision: _ } = after
+    State { staff, ingredients, recipes, profiles: _, menus, served, last_discarded_revision: _ } =
+      after
 
     by_admin = staff.all_changes(before.staff, (_, _, _) => tx.role >= access.admin_rank)
     tx.guard_rule("only an admin gives out roles", by_admin)
@@ -74,5 +95,12 @@ pub State is saved_state.Stored {
 
     recipes_stay = recipes.all_changes(before.recipes, (_, _, now) => now is not none)
     tx.guard_rule("a recipe is never removed", recipes_stay)
+
+    released_stay = menus.all_changes(before.menus, (key, was, now) => {
+      was?.is_released != true or now?.is_released == true or served.has(key)
+    })
+
+    tx.guard_rule("a menu that was released stays on record", released_stay)
+    tx.guard_rule("a served menu never changes", served.all_old_rows(before.served, _ => false))
   }
 }

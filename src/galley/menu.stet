@@ -30,6 +30,7 @@ pub type Menu {
 
   // Whether cards have ever been issued. From then on, cooking may have begun.
   pub readonly is_released: Bool = false,
+  pub readonly is_served: Bool = false,
 
   // What the last card said, for each dish that had one when it was taken off the menu.
   removed_cards: Map<Text, Warnings> = Map(),
@@ -139,11 +140,20 @@ fn Obstacle.refusal(self) -> error.Error {
 
 pub fn Menu.retract_signature(edit self, member_id: Str) { @approval.retract(member_id) }
 
+pub fn Menu.end_service(edit self) {
+  if not @is_released {
+    fail error.conflict("the menu was never released", code: "not_released")
+  }
+
+  @is_served = true
+}
+
 // A menu that needs clearance has changed since its release. The cards that are still right stay
 // up.
-pub type Status = draft | cleared | overridden | needs_clearance
+pub type Status = draft | cleared | overridden | needs_clearance | served
 
 pub fn Menu.status(self) -> Status {
+  if @is_served { return :served }
   if @approval.is_complete() { return :cleared }
   if @override is not none { return :overridden }
   if @is_released { :needs_clearance } else { :draft }

@@ -15,11 +15,13 @@ import ./paging { Listing, PageQuery }
 
 pub fn add_routes(edit router: http.Router<Text>) {
   router.read("GET /menus", list)
+  router.read("GET /served", list_served)
   router.read("GET /menus/:date/:sitting", show)
   router.write("DELETE /menus/:date/:sitting", discard)
   router.write("POST /menus/:date/:sitting/dishes", propose_dish)
   router.read("GET /menus/:date/:sitting/dishes/:recipe", show_dish)
   router.write("DELETE /menus/:date/:sitting/dishes/:recipe", remove_dish)
+  router.write("POST /menus/:date/:sitting/served", end_service)
 }
 
 // Saves a menu, and replies with it as it is once everything has been traced again.
@@ -39,10 +41,19 @@ fn list(caller: SignedIn<Text>, request: Request, query: PageQuery) -> Listing<M
   })
 }
 
+// The latest meal comes first.
+fn list_served(caller: SignedIn<Text>, request: Request, query: PageQuery) -> Listing<MenuSummary> {
+  database.read(request, state => {
+    _ = access.permit(state, caller.id, :see_menus)
+    rows = state.served.all().reversed()
+    paging.listing(rows.page(query.from, query.limit, (_, row) => menu_views.summary(row)))
+  })
+}
+
 fn show(caller: SignedIn<Text>, request: Request, date: Date, sitting: Sitting) -> MenuView {
   database.read(request, state => {
     _ = access.permit(state, caller.id, :see_menus)
-    menu_views.menu_view(state, state.open_menu(Meal { date, sitting }))
+    menu_views.menu_view(state, error.found(state.menu(Meal { date, sitting })))
   })
 }
 
@@ -55,7 +66,7 @@ fn show_dish(
 ) -> DishTrace {
   database.read(request, state => {
     _ = access.permit(state, caller.id, :see_menus)
-    shown = state.open_menu(Meal { date, sitting })
+    shown = error.found(state.menu(Meal { date, sitting }))
     menu_views.dish_trace(shown.dish(recipe) else fail error.not_found(), state.pantry())
   })
 }
@@ -75,13 +86,14 @@ fn propose_dish(
     recipe = state.recipes.get(new.recipe)
       else fail error.conflict("there's no such recipe", code: "unknown_recipe")
     served_at = Meal { date, sitting }
-    var planned = state.menus.get(served_at.key()) else new_menu(state, served_at)
+    var planned = open_or_new_menu(state, served_at)
     planned.add_dish(Dish(new.recipe, recipe.name, new.course))
     save_and_show(edit state, planned, 201)
   })
 }
 
-fn new_menu(state: State, served_at: Meal) -> Menu {
+fn open_or_new_menu(state: State, served_at: Meal) -> Menu {
+  if state.menu(served_at) is not none { return state.open_menu(served_at) }
   if state.menus.size() >= menu.max_open_menus {
     fail error.conflict("there are too many open menus", code: "over_limit")
   }
@@ -114,6 +126,14 @@ fn discard(caller: SignedIn<Text>, request: Request, date: Date, sitting: Sittin
 
     state.last_discarded_revision = max(state.last_discarded_revision, draft.revision)
     state.menus.remove(draft.meal.key())
+    http.empty(204)
+  })
+}
+
+fn end_service(caller: SignedIn<Text>, request: Request, date: Date, sitting: Sitting) -> Response {
+  database.write(request, caller, (state, tx) => {
+    _ = access.permit(state, tx.user_id, :plan_food)
+    state.end_service(Meal { date, sitting })
     http.empty(204)
   })
 }

@@ -56,3 +56,23 @@ test "a menu that replaces a discarded one doesn't repeat its revisions" {
     expect galley.propose(lunch, "stew", "main").int_at("revision") > first
   })
 }
+
+test "a served menu stays as it was, and has no cards" {
+  with_galley(galley => {
+    galley.plan_plain_meal(lunch)
+    expect galley.cook.post("{lunch}/served", "").text_at("error") == "not_released"
+    galley.clear(lunch)
+    galley.end_service(lunch)
+
+    record = galley.cook.get(lunch)
+    expect record.text_at("status") == "served"
+    galley.stock("stew", ["celery"])
+    expect galley.cook.get(lunch).body == record.body
+    expect galley.line(lunch).text_at("error") == "already_served"
+    late_dish = galley.cook.post("{lunch}/dishes", `{"recipe":"stew","course":"main"}`)
+    expect late_dish.text_at("error") == "already_served"
+
+    expect galley.cook.get("/menus").int_at("items.size") == 0
+    expect galley.cook.get("/served").text_at("items.0.sitting") == "lunch"
+  })
+}
