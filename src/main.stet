@@ -19,6 +19,7 @@ import ./routes/menus
 import ./routes/profiles
 import ./routes/clearance
 import ./routes/serving_line
+import ./routes/fryers
 import ./state { database, StaffMember }
 
 fn add_routes(edit router: http.Router<Text>) {
@@ -30,6 +31,7 @@ fn add_routes(edit router: http.Router<Text>) {
   profiles.add_routes(edit router)
   clearance.add_routes(edit router)
   serving_line.add_routes(edit router)
+  fryers.add_routes(edit router)
   router.health("/healthz", () => true)
 }
 

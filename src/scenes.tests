@@ -132,3 +132,9 @@ pub fn Galley.release_in_emergency(
 pub fn Galley.end_service(self, menu: Str) {
   expect @cook.post("{menu}/served", "").status() == 204
 }
+
+// Fills a fryer with "oil", which has no allergens.
+pub fn Galley.change_oil(self, fryer: Int) {
+  @stock("oil", [])
+  expect @cook.post("/fryers/{fryer}/oil", `{"oil":"oil"}`).status() == 200
+}

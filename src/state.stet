@@ -4,6 +4,7 @@ import server/saved_state { Tx }
 import server/store
 import ./access { Role }
 import ./galley/cookbook { Cookbook, Recipe }
+import ./galley/fryer { Fryer, FryerNumber }
 import ./galley/ingredient { Ingredient }
 import ./galley/meal { Meal, MealKey }
 import ./galley/menu { Menu }
@@ -17,6 +18,7 @@ pub type State {
   pub staff: store.Table<Text, StaffMember> = store.Table(),  // by member id
   pub ingredients: store.Table<Text, Ingredient> = store.Table(),
   pub recipes: store.Table<Text, Recipe> = store.Table(),
+  pub fryers: store.Table<FryerNumber, Fryer> = store.Table(),
   pub profiles: store.Table<Text, Profile> = store.Table(),
   pub menus: store.Table<MealKey, Menu> = store.Table(),  // those that are still open
   pub served: store.Table<MealKey, Menu> = store.Table(),
@@ -54,6 +56,10 @@ pub fn State.end_service(edit self, served_at: Meal) {
   @served.insert(served_at.key(), ended)
 }
 
+pub fn State.change_oil(edit self, number: FryerNumber, take filled: Fryer) {
+  @fryers.put(number, filled)
+}
+
 // Takes back the signatures of someone who has lost their role, where the other is still to come.
 pub fn State.retract_signatures(edit self, member_id: Str) {
   for key in @menus.all().keys() {
@@ -80,8 +86,16 @@ pub State is saved_state.Stored {
 
   fn rules(before: State, after: State, edit tx: Tx) {
     // A new table won't compile until it's listed here.
-    State { staff, ingredients, recipes, profiles: _, menus, served, last_discarded_revision: _ } =
-      after
+    State {
+      staff,
+      ingredients,
+      recipes,
+      fryers,
+      profiles: _,
+      menus,
+      served,
+      last_discarded_revision: _,
+    } = after
 
     by_admin = staff.all_changes(before.staff, (_, _, _) => tx.role >= access.admin_rank)
     tx.guard_rule("only an admin gives out roles", by_admin)
@@ -95,6 +109,9 @@ pub State is saved_state.Stored {
 
     recipes_stay = recipes.all_changes(before.recipes, (_, _, now) => now is not none)
     tx.guard_rule("a recipe is never removed", recipes_stay)
+
+    fryers_stay = fryers.all_changes(before.fryers, (_, _, now) => now is not none)
+    tx.guard_rule("a fryer is never removed", fryers_stay)
 
     released_stay = menus.all_changes(before.menus, (key, was, now) => {
       was?.is_released != true or now?.is_released == true or served.has(key)

@@ -1,0 +1,19 @@
+// The ingredients that have reached a dish or a fryer's oil. It keeps ingredients and not their
+// allergens, so that a label that's checked or corrected later still counts.
+import bitset { BitSet }
+
+pub data Exposure {
+  ingredients: BitSet = BitSet.new(),  // what it's made of
+  traces: BitSet = BitSet.new(),       // what it has shared oil with
+}
+
+pub fn Exposure.add_all(edit self, other: Exposure) {
+  @ingredients.add_all(other.ingredients)
+  @traces.add_all(other.traces)
+}
+
+pub fn Exposure.everything(self) -> BitSet {
+  var both = copy @ingredients
+  both.add_all(@traces)
+  both
+}
