@@ -138,3 +138,19 @@ pub fn Galley.change_oil(self, fryer: Int) {
   @stock("oil", [])
   expect @cook.post("/fryers/{fryer}/oil", `{"oil":"oil"}`).status() == 200
 }
+
+pub fn Galley.write_fried_recipe(
+  self,
+  id: Str,
+  fryer: Int,
+  ingredients: [Str],
+  recipes: [Str] = [],
+) {
+  recipe = json.object().put("name", id).put("ingredients", ingredients).put("recipes", recipes)
+  expect @cook.put("/recipes/{id}", recipe.put("fryer", fryer).finish()).status() is 200 | 201
+}
+
+// One of the lists of allergens that are traced to a dish, such as "contains", as JSON.
+pub fn Galley.traced(self, menu: Str, recipe: Str, list: Str) -> Text {
+  @cook.get("{menu}/dishes/{recipe}").json_at("allergens.{list}")
+}

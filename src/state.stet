@@ -52,12 +52,17 @@ pub fn State.open_menu(self, served_at: Meal) -> Menu {
 pub fn State.end_service(edit self, served_at: Meal) {
   var ended = @open_menu(served_at)
   ended.end_service()
+  for number, food in ended.already_fried() {
+    _ = @fryers.update(number, each => each.oil.traces.add_all(food))
+  }
+
   @menus.remove(served_at.key())
   @served.insert(served_at.key(), ended)
 }
 
 pub fn State.change_oil(edit self, number: FryerNumber, take filled: Fryer) {
   @fryers.put(number, filled)
+  for key in @menus.all().keys() { _ = @menus.update(key, each => each.note_oil_change(number)) }
 }
 
 // Takes back the signatures of someone who has lost their role, where the other is still to come.
@@ -71,7 +76,8 @@ pub fn State.retract_signatures(edit self, member_id: Str) {
 pub fn State.retrace(edit self) {
   kitchen = Kitchen { pantry: @pantry(), cookbook: @cookbook(), profiles: @profiles.all().to_map() }
   var menus = @menus.all().values()
-  kitchen.retrace(edit menus)
+  oils = Map.of(@fryers.all().to_list(), ((number, each)) => (number, copy each.oil))
+  kitchen.retrace(edit menus, oils)
   for each in take menus {
     key = each.meal.key()
     if @menus.get(key) != some(each) { @menus.put(key, each) }

@@ -2,6 +2,7 @@
 import bitset { BitSet }
 import error
 import graph { Graph }
+import ./fryer { FryerNumber }
 import ./ids { Id, Name }
 
 pub const max_recipes = 2_000
@@ -10,9 +11,21 @@ pub data Recipe {
   name: Name,
   ingredients: BitSet,  // by their numbers
   recipes: List<Id>,    // the sauces, stocks and other recipes that go into it
+  fryer: FryerNumber?,  // All of it goes into this fryer.
 }
 
-pub data Makeup { ingredients: BitSet }
+pub data Food {
+  ingredients: BitSet = BitSet.new(),
+  fryers: BitSet = BitSet.new(),  // those that any part of it has been through
+}
+
+pub fn Food.add_all(edit self, other: Food) {
+  @ingredients.add_all(other.ingredients)
+  @fryers.add_all(other.fryers)
+}
+
+// `fried` is what goes into each fryer on the way. A sauce that's added afterward isn't in it.
+pub data Makeup { food: Food, fried: Map<FryerNumber, Food> = Map() }
 
 pub type Cookbook { pub readonly recipes: Map<Text, Recipe>, makeups: Map<Text, Makeup> }
 
@@ -50,10 +63,16 @@ fn innermost_first(recipes: Map<Text, Recipe>) -> List<Text> {
 }
 
 fn makeup_of(recipe: Recipe, known: Map<Text, Makeup>) -> Makeup {
-  var makeup = Makeup { ingredients: recipe.ingredients }
+  var makeup = Makeup { food: Food { ingredients: recipe.ingredients } }
   for id in recipe.recipes {
     inner = known.get(id) else panic("a recipe is traced after those inside it")
-    makeup.ingredients.add_all(inner.ingredients)
+    makeup.food.add_all(inner.food)
+    for number, load in inner.fried { makeup.fried.get_or_insert(number, Food {}).add_all(load) }
+  }
+
+  if recipe.fryer is some(number) {
+    makeup.fried[number] = makeup.food
+    makeup.food.fryers.add(number)
   }
 
   makeup

@@ -1,7 +1,7 @@
 // One dish on one menu.
-import bitset { BitSet }
 import server/store
 import ./allergens { Warnings }
+import ./exposure { Exposure }
 import ./ids { Id, Name }
 import ./pantry { Pantry }
 
@@ -21,7 +21,7 @@ pub type Dish {
   pub readonly recipe: Id,
   pub readonly name: Name,
   pub readonly course: Course,
-  pub readonly exposure: BitSet = BitSet.new(),
+  pub readonly exposure: Exposure = Exposure {},
 
   // Nothing is ruled out until the dish has been traced.
   pub readonly warnings: Warnings = Warnings { has_unchecked_label: true },
@@ -36,7 +36,7 @@ pub fn Dish.new(recipe: Id, name: Name, course: Course) -> Dish { Dish { recipe,
 
 // Takes in a new trace of the dish, and the labels as they are now. A dish that may already have
 // been cooked keeps whatever has reached it before.
-pub fn Dish.retrace(edit self, exposure: BitSet, pantry: Pantry, may_be_cooked: Bool) {
+pub fn Dish.retrace(edit self, exposure: Exposure, pantry: Pantry, may_be_cooked: Bool) {
   var reached = copy exposure
   if may_be_cooked { reached.add_all(@exposure) }
   warnings = pantry.warnings(reached)

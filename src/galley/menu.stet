@@ -6,6 +6,8 @@ import server/store
 import ./allergens { Warnings }
 import ./approval { Approval, Signature }
 import ./dish { Dish }
+import ./exposure { Exposure }
+import ./fryer { FryerNumber }
 import ./meal { Meal }
 import ./pantry { Pantry }
 import ./profile { Gap, Profile, Serving }
@@ -31,6 +33,9 @@ pub type Menu {
   // Whether cards have ever been issued. From then on, cooking may have begun.
   pub readonly is_released: Bool = false,
   pub readonly is_served: Bool = false,
+
+  // What this meal puts into each fryer.
+  fried: Map<FryerNumber, BitSet> = Map(),
 
   // What the last card said, for each dish that had one when it was taken off the menu.
   removed_cards: Map<Text, Warnings> = Map(),
@@ -61,16 +66,26 @@ pub fn Menu.remove_dish(edit self, recipe: Str) {
   if @dishes.remove(at).card.last_printed() is some(printed) { @removed_cards[recipe] = printed }
 }
 
-// Takes in a new trace, which has one exposure for each dish.
-pub fn Menu.retrace(edit self, exposures: [BitSet], pantry: Pantry, profiles: Map<Text, Profile>) {
-  require exposures.size == @dishes.size
+// What may be in each fryer because of this meal, even if its dish has since left the menu.
+pub fn Menu.already_fried(self) -> Map<FryerNumber, BitSet> {
+  if @is_released { @fried } else { Map() }
+}
+
+pub fn Menu.note_oil_change(edit self, number: FryerNumber) { _ = @fried.swap_remove(number) }
+
+// What reaches each of a menu's dishes, and what the meal puts into each fryer.
+pub data Trace { exposures: List<Exposure>, fried: Map<FryerNumber, BitSet> }
+
+pub fn Menu.retrace(edit self, trace: Trace, pantry: Pantry, profiles: Map<Text, Profile>) {
+  require trace.exposures.size == @dishes.size
 
   var dishes = copy @dishes
-  for at, edit each in dishes { each.retrace(exposures[at], pantry, @is_released) }
+  for at, edit each in dishes { each.retrace(trace.exposures[at], pantry, @is_released) }
   gaps = profile.gaps(profiles, @meal.date, servings(dishes))
   if servings(dishes) != servings(@dishes) or gaps != @gaps { @start_revision() }
   @dishes = dishes
   @gaps = gaps
+  @fried = trace.fried
 }
 
 fn servings(dishes: [Dish]) -> List<Serving> {
@@ -96,7 +111,6 @@ pub fn Menu.obstacles(self) -> List<Obstacle> {
 // The second signature clears the menu, and issues its cards.
 pub fn Menu.sign(edit self, revision: Int, signature: Signature) {
   @check_revision(revision)
-
   if @obstacles().first() is some(obstacle) { fail obstacle.refusal() }
 
   var approval = copy @approval

@@ -1,6 +1,7 @@
 // All the ingredients, arranged to say quickly what any set of them warns of.
 import bitset { BitSet }
 import ./allergens { Allergen, Warnings }
+import ./exposure { Exposure }
 import ./ingredient { Ingredient }
 
 pub type Pantry {
@@ -32,12 +33,13 @@ fn numbers_where(ingredients: Map<Text, Ingredient>, is_wanted: fn(Ingredient) -
   numbers
 }
 
-// The warnings for food that's made of these ingredients.
-pub fn Pantry.warnings(self, food: BitSet) -> Warnings {
+// An allergen that only reaches food through shared oil is one that it may contain.
+pub fn Pantry.warnings(self, food: Exposure) -> Warnings {
+  everything = food.everything()
   allergens.warnings_of(
-    Allergen.all.filter(allergen => food.has_any(@containing[Int(allergen)])),
-    Allergen.all.filter(allergen => food.has_any(@naming[Int(allergen)])),
-    not @checked.has_all(food),
+    Allergen.all.filter(allergen => food.ingredients.has_any(@containing[Int(allergen)])),
+    Allergen.all.filter(allergen => everything.has_any(@naming[Int(allergen)])),
+    not @checked.has_all(everything),
   )
 }
 

@@ -1,5 +1,5 @@
 import server/scenarios
-import /src/scenes { with_galley }
+import /src/scenes { dinner, Galley, lunch, with_galley }
 
 with scenarios
 
@@ -16,5 +16,94 @@ test "a fryer keeps what was fried in it until its oil is changed" {
 
     galley.change_oil(1)
     expect galley.cook.get("/fryers").json_at("items.0.traces") == "[]"
+  })
+}
+
+// Writes recipes for "chips" and "fried-cod", which share fryer 1.
+fn write_fish_and_chips(galley: Galley) {
+  galley.change_oil(1)
+  galley.stock("potato", [])
+  galley.stock("cod", ["fish"])
+  galley.write_fried_recipe("chips", 1, ["potato"])
+  galley.write_fried_recipe("fried-cod", 1, ["cod"])
+}
+
+test "dishes share what goes into their fryer, but not a sauce that's added afterward" {
+  with_galley(galley => {
+    write_fish_and_chips(galley)
+    galley.simple_recipe("tartare", ["eggs"])
+    galley.write_recipe("cod-tartare", [], ["fried-cod", "tartare"])
+    galley.plan_plain_meal(lunch)
+    _ = galley.propose(lunch, "chips", "side")
+    galley.clear(lunch)
+
+    _ = galley.propose(lunch, "cod-tartare", "main")
+    expect galley.line(lunch).json_at("do_not_serve") == `["chips","cod-tartare"]`
+    expect galley.traced(lunch, "chips", "may_contain") == `["fish"]`
+    expect galley.cook.get("{lunch}/dishes/chips").text_at("shares_oil_with.0.id") == "cod"
+  })
+}
+
+test "a fried dish contains its oil, and a recipe needs a fryer that has some" {
+  with_galley(galley => {
+    write_fish_and_chips(galley)
+    galley.stock("groundnut-oil", ["peanuts"])
+    _ = galley.cook.post("/fryers/1/oil", `{"oil":"groundnut-oil"}`)
+    expect galley.propose(lunch, "chips", "side").json_at("dishes.0.allergens.contains")
+      == `["peanuts"]`
+
+    elsewhere = `{"name":"Chips","ingredients":["potato"],"fryer":2}`
+    expect galley.cook.put("/recipes/chips", elsewhere).text_at("error") == "unknown_fryer"
+  })
+}
+
+test "oil carries a meal's allergens to later meals, until it's changed" {
+  with_galley(galley => {
+    write_fish_and_chips(galley)
+    breakfast = "/menus/2027-03-01/breakfast"
+    for menu in [breakfast, dinner] { _ = galley.propose(menu, "chips", "side") }
+    _ = galley.propose(lunch, "fried-cod", "main")
+    expect galley.traced(breakfast, "chips", "may_contain") == "[]"
+    expect galley.traced(dinner, "chips", "may_contain") == `["fish"]`
+
+    _ = galley.release_in_emergency(lunch)
+    galley.end_service(lunch)
+    galley.stock("cod", ["fish"], ["gluten"])
+    expect galley.traced(dinner, "chips", "may_contain") == `["fish","gluten"]`
+    galley.change_oil(1)
+    expect galley.traced(dinner, "chips", "may_contain") == "[]"
+  })
+}
+
+test "taking a dish off a released menu doesn't take it out of the oil" {
+  with_galley(galley => {
+    write_fish_and_chips(galley)
+    _ = galley.propose(dinner, "chips", "side")
+    _ = galley.propose(lunch, "fried-cod", "main")
+    _ = galley.cook.delete("{lunch}/dishes/fried-cod")
+    expect galley.traced(dinner, "chips", "may_contain") == "[]"
+
+    _ = galley.propose(lunch, "fried-cod", "main")
+    _ = galley.release_in_emergency(lunch)
+    _ = galley.cook.delete("{lunch}/dishes/fried-cod")
+    expect galley.traced(dinner, "chips", "may_contain") == `["fish"]`
+    galley.change_oil(1)
+    expect galley.traced(dinner, "chips", "may_contain") == "[]"
+  })
+}
+
+test "food that's fried twice carries the first oil into the second, and not back" {
+  with_galley(galley => {
+    write_fish_and_chips(galley)
+    galley.change_oil(2)
+    galley.stock("dough", ["gluten"])
+    galley.write_fried_recipe("doughnuts", 2, ["dough"])
+    galley.write_fried_recipe("crisp-chips", 2, [], ["chips"])
+    for recipe in ["doughnuts", "fried-cod"] { _ = galley.propose(lunch, recipe, "main") }
+    expect galley.traced(lunch, "doughnuts", "may_contain") == "[]"
+
+    _ = galley.propose(lunch, "crisp-chips", "side")
+    expect galley.traced(lunch, "doughnuts", "may_contain") == `["fish"]`
+    expect galley.traced(lunch, "fried-cod", "may_contain") == "[]"
   })
 }

@@ -68,11 +68,22 @@ fn dish_view(shown: Dish) -> DishView {
 }
 
 // A dish, with the ingredients that its warnings come from.
-pub data DishTrace is Json { dish: Flat<DishView>, ingredients: List<Source> }
+pub data DishTrace is Json {
+  dish: Flat<DishView>,
+  ingredients: List<Source>,
+  shares_oil_with: List<Source>,
+}
+
 pub data Source is Json { id: Text, label: Flat<Warnings> }
 
 pub fn dish_trace(shown: Dish, pantry: Pantry) -> DishTrace {
-  DishTrace { dish: Flat(dish_view(shown)), ingredients: sources(shown.exposure, pantry) }
+  var strangers = copy shown.exposure.traces
+  strangers.remove_all(shown.exposure.ingredients)
+  DishTrace {
+    dish: Flat(dish_view(shown)),
+    ingredients: sources(shown.exposure.ingredients, pantry),
+    shares_oil_with: sources(strangers, pantry),
+  }
 }
 
 fn sources(numbers: BitSet, pantry: Pantry) -> List<Source> {

@@ -6,6 +6,8 @@ import server/verbs { Verbs }
 import /src/access
 import /src/galley/allergens { Warnings }
 import /src/galley/cookbook { Recipe }
+import /src/galley/exposure { Exposure }
+import /src/galley/fryer { FryerNumber }
 import /src/galley/ids { Id, Name }
 import /src/state { database, State }
 import ./ingredients
@@ -33,6 +35,7 @@ data RecipeView is Json {
   name: Text,
   ingredients: List<Text>,
   recipes: List<Id>,
+  fryer: Int?,
   all_ingredients: List<Text>,
   as_written: Warnings,
 }
@@ -40,14 +43,15 @@ data RecipeView is Json {
 fn view(state: State, id: Str) -> RecipeView {
   recipe = error.found(state.recipes.get(id))
   (pantry, book) = (state.pantry(), state.cookbook())
-  food = book.makeup(id).ingredients
+  food = book.makeup(id).food.ingredients
   RecipeView {
     id,
     name: recipe.name,
     ingredients: pantry.ids(recipe.ingredients),
     recipes: recipe.recipes,
+    fryer: recipe.fryer,
     all_ingredients: pantry.ids(food),
-    as_written: pantry.warnings(food),
+    as_written: pantry.warnings(Exposure { ingredients: food }),
   }
 }
 
@@ -60,8 +64,12 @@ fn show(caller: SignedIn<Text>, request: Request, id: Id) -> RecipeView {
 
 type InnerRecipes = List<Id> where it.size <= 20, "can't have more than 20 recipes"
 
-data NewRecipe is Json { name: Name, ingredients: List<Id> = [], recipes: InnerRecipes = [] }
-  where not ingredients.is_empty() or not recipes.is_empty(), "needs an ingredient or a recipe"
+data NewRecipe is Json {
+  name: Name,
+  ingredients: List<Id> = [],
+  recipes: InnerRecipes = [],
+  fryer: FryerNumber? = none,
+} where not ingredients.is_empty() or not recipes.is_empty(), "needs an ingredient or a recipe"
 
 fn save(caller: SignedIn<Text>, request: Request, id: Id, new: NewRecipe) -> Response {
   database.write(request, caller, (state, tx) => {
@@ -71,8 +79,17 @@ fn save(caller: SignedIn<Text>, request: Request, id: Id, new: NewRecipe) -> Res
       fail error.conflict("there are too many recipes", code: "over_limit")
     }
 
+    if new.fryer is some(number) and not state.fryers.has(number) {
+      fail error.conflict("that fryer has no oil on record", code: "unknown_fryer")
+    }
+
     numbers = ingredients.numbers_of(state, new.ingredients)
-    state.recipes.put(id, Recipe { name: new.name, ingredients: numbers, recipes: new.recipes })
+    state.recipes.put(id, Recipe {
+      name: new.name,
+      ingredients: numbers,
+      recipes: new.recipes,
+      fryer: new.fryer,
+    })
 
     // The view traces every recipe, and so refuses a cycle or an inner recipe that doesn't exist.
     http.json_of(if is_new { 201 } else { 200 }, view(state, id))
