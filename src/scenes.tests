@@ -154,3 +154,18 @@ pub fn Galley.write_fried_recipe(
 pub fn Galley.traced(self, menu: Str, recipe: Str, list: Str) -> Text {
   @cook.get("{menu}/dishes/{recipe}").json_at("allergens.{list}")
 }
+
+// Proposes a main that uses what's left of a dish from a sitting on the day of `lunch`.
+pub fn Galley.propose_with_leftover(
+  self,
+  menu: Str,
+  recipe: Str,
+  sitting: Str,
+  source: Str,
+) -> Reply {
+  leftover = `{"date":"2027-03-01","sitting":"` + sitting + `","recipe":"` + source + `"}`
+  @cook.post(
+    "{menu}/dishes",
+    `{"recipe":"` + recipe + `","course":"main","leftovers":[` + leftover + "]}",
+  )
+}

@@ -1,8 +1,11 @@
 // One dish on one menu.
+import json { Json }
+import time { Date }
 import server/store
 import ./allergens { Warnings }
 import ./exposure { Exposure }
 import ./ids { Id, Name }
+import ./meal { Meal, Sitting }
 import ./pantry { Pantry }
 
 pub type Course = starter | main | side | dessert
@@ -17,10 +20,19 @@ pub fn Card.last_printed(self) -> Warnings? {
   }
 }
 
+// What's left of a dish from an earlier meal.
+pub data Leftover is Json { date: Date, sitting: Sitting, recipe: Id }
+
+pub fn Leftover.meal(self) -> Meal { Meal { date: @date, sitting: @sitting } }
+
 pub type Dish {
   pub readonly recipe: Id,
   pub readonly name: Name,
   pub readonly course: Course,
+  pub readonly leftovers: List<Leftover>,
+
+  // All that has reached those leftovers. It stays if their dish leaves its own menu.
+  pub readonly inherited: Exposure = Exposure {},
   pub readonly exposure: Exposure = Exposure {},
 
   // Nothing is ruled out until the dish has been traced.
@@ -32,7 +44,11 @@ pub type Dish {
 
 pub Dish is store.Row
 
-pub fn Dish.new(recipe: Id, name: Name, course: Course) -> Dish { Dish { recipe, name, course } }
+pub fn Dish.new(recipe: Id, name: Name, course: Course, leftovers: [Leftover]) -> Dish {
+  Dish { recipe, name, course, leftovers }
+}
+
+pub fn Dish.inherit(edit self, source: Dish) { @inherited.add_all(source.exposure) }
 
 // Takes in a new trace of the dish, and the labels as they are now. A dish that may already have
 // been cooked keeps whatever has reached it before.

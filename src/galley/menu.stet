@@ -66,6 +66,17 @@ pub fn Menu.remove_dish(edit self, recipe: Str) {
   if @dishes.remove(at).card.last_printed() is some(printed) { @removed_cards[recipe] = printed }
 }
 
+// Catches up with the dishes that this menu uses leftovers of. One that isn't in `earlier` has been
+// served or taken off its menu, and so can't gain anything more.
+pub fn Menu.follow_leftovers(edit self, earlier: [Menu]) {
+  for edit each in @dishes {
+    for leftover in copy each.leftovers {
+      source_menu = earlier.first_where(other => other.meal == leftover.meal()) else continue
+      each.inherit(source_menu.dish(leftover.recipe) else continue)
+    }
+  }
+}
+
 // What may be in each fryer because of this meal, even if its dish has since left the menu.
 pub fn Menu.already_fried(self) -> Map<FryerNumber, BitSet> {
   if @is_released { @fried } else { Map() }

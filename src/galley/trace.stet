@@ -15,7 +15,9 @@ pub type Oils = Map<FryerNumber, Exposure>
 // The menus are in the order that they're served, and `oils` is what the fryers hold now. Each meal
 // is fried in the oil that the earlier ones leave, since nobody has promised to change it.
 pub fn Kitchen.retrace(self, edit menus: [Menu], take oils: Oils) {
-  for edit each in menus {
+  for at in 0..menus.size {
+    menus[at].follow_leftovers(menus[..at])
+    edit each = menus[at]
     fried = @fry(each, edit oils)
     exposures = each.dishes.map(dish => @exposure(dish, oils))
     each.retrace(Trace { exposures, fried }, @pantry, @profiles)
@@ -27,8 +29,12 @@ pub fn Kitchen.retrace(self, edit menus: [Menu], take oils: Oils) {
 fn Kitchen.fry(self, meal: Menu, edit oils: Oils) -> Map<FryerNumber, BitSet> {
   var loads = Map<FryerNumber, Food>()
   for dish in meal.dishes {
+    // The cook doesn't say which part the leftovers go into, so they count as being in them all.
+    leftovers = dish.inherited.everything()
     for number, food in @cookbook.makeup(dish.recipe).fried {
-      loads.get_or_insert(number, Food {}).add_all(food)
+      edit load = loads.get_or_insert(number, Food {})
+      load.add_all(food)
+      load.ingredients.add_all(leftovers)
     }
   }
 
@@ -56,6 +62,7 @@ fn Kitchen.fry(self, meal: Menu, edit oils: Oils) -> Map<FryerNumber, BitSet> {
 fn Kitchen.exposure(self, dish: Dish, oils: Oils) -> Exposure {
   food = @cookbook.makeup(dish.recipe).food
   var reached = Exposure { ingredients: food.ingredients }
+  reached.add_all(dish.inherited)
   for number in food.fryers.list() { reached.add_all(oils[FryerNumber(number)]) }
   reached
 }

@@ -5,7 +5,7 @@ import json { Json }
 import time { Date }
 import /src/galley/allergens { Declaration, Warnings }
 import /src/galley/approval { Signature }
-import /src/galley/dish { Course, Dish }
+import /src/galley/dish { Course, Dish, Leftover }
 import /src/galley/meal { Sitting }
 import /src/galley/menu { Menu, Obstacle, Override, Status }
 import /src/galley/pantry { Pantry }
@@ -49,6 +49,7 @@ pub data DishView is Json {
   recipe: Text,
   name: Text,
   course: Course,
+  leftovers: List<Leftover>,
   allergens: Declaration,
   card: CardStatus,
 }
@@ -58,6 +59,7 @@ fn dish_view(shown: Dish) -> DishView {
     recipe: shown.recipe,
     name: shown.name,
     course: shown.course,
+    leftovers: shown.leftovers,
     allergens: shown.warnings.declaration(),
     card: match shown.card {
       :not_issued => :not_issued

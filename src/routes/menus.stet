@@ -5,7 +5,7 @@ import time { Date }
 import server/http { Request, Response, SignedIn }
 import server/verbs { Verbs }
 import /src/access
-import /src/galley/dish { Course, Dish }
+import /src/galley/dish { Course, Dish, Leftover }
 import /src/galley/ids { Id }
 import /src/galley/meal { Meal, Sitting }
 import /src/galley/menu { Menu }
@@ -71,7 +71,8 @@ fn show_dish(
   })
 }
 
-data NewDish is Json { recipe: Id, course: Course }
+type Leftovers = List<Leftover> where it.size <= 10, "can't have more than 10 leftovers"
+data NewDish is Json { recipe: Id, course: Course, leftovers: Leftovers = [] }
 
 // A meal's first dish starts its menu.
 fn propose_dish(
@@ -87,9 +88,24 @@ fn propose_dish(
       else fail error.conflict("there's no such recipe", code: "unknown_recipe")
     served_at = Meal { date, sitting }
     var planned = open_or_new_menu(state, served_at)
-    planned.add_dish(Dish(new.recipe, recipe.name, new.course))
+    var proposed = Dish(new.recipe, recipe.name, new.course, new.leftovers)
+    for leftover in new.leftovers { proposed.inherit(source_of(state, leftover, served_at)) }
+    planned.add_dish(proposed)
     save_and_show(edit state, planned, 201)
   })
+}
+
+fn source_of(state: State, leftover: Leftover, served_at: Meal) -> Dish {
+  if leftover.meal().key() >= served_at.key() {
+    fail error.conflict("a leftover has to come from an earlier meal", code: "leftover_too_late")
+  }
+
+  if state.menu(leftover.meal()) is some(earlier)
+      and earlier.dish(leftover.recipe) is some(source) {
+    return source
+  }
+
+  fail error.conflict("a leftover's dish isn't on that meal's menu", code: "unknown_leftover")
 }
 
 fn open_or_new_menu(state: State, served_at: Meal) -> Menu {

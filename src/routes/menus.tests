@@ -76,3 +76,59 @@ test "a served menu stays as it was, and has no cards" {
     expect galley.cook.get("/served").text_at("items.0.sitting") == "lunch"
   })
 }
+
+test "a leftover keeps what it was made with, and follows those ingredients' labels" {
+  with_galley(galley => {
+    galley.plan_plain_meal(lunch)
+    galley.stock("butter", ["milk"])
+    galley.write_recipe("rice", ["rice", "butter"])
+    galley.clear(lunch)
+    galley.end_service(lunch)
+    galley.write_recipe("rice", ["rice"])
+
+    galley.simple_recipe("soup", [])
+    expect galley.propose_with_leftover(dinner, "soup", "lunch", "rice").status() == 201
+    expect galley.traced(dinner, "soup", "contains") == `["milk"]`
+    galley.stock("butter", ["milk", "soya"])
+    expect galley.traced(dinner, "soup", "contains") == `["milk","soya"]`
+  })
+}
+
+test "leftovers that are planned ahead follow their dish, even once it's off its menu" {
+  with_galley(galley => {
+    night = "/menus/2027-03-01/night"
+    galley.plan_plain_meal(lunch)
+    for recipe in ["soup", "pie"] { galley.simple_recipe(recipe, []) }
+    _ = galley.propose_with_leftover(dinner, "soup", "lunch", "stew")
+    _ = galley.propose_with_leftover(night, "pie", "dinner", "soup")
+
+    galley.stock("dijon", ["mustard"])
+    galley.write_recipe("stew", ["stew", "dijon"])
+    expect galley.cook.delete(lunch).status() == 204
+    expect galley.traced(night, "pie", "contains") == `["mustard"]`
+  })
+}
+
+test "a leftover that's fried again goes into the oil" {
+  with_galley(galley => {
+    galley.change_oil(1)
+    galley.simple_recipe("cod", ["fish"])
+    galley.stock("potato", [])
+    for recipe in ["chips", "fritters"] { galley.write_fried_recipe(recipe, 1, ["potato"]) }
+    _ = galley.propose(lunch, "cod", "main")
+    _ = galley.propose(dinner, "chips", "side")
+    _ = galley.propose_with_leftover(dinner, "fritters", "lunch", "cod")
+    expect galley.traced(dinner, "chips", "may_contain") == `["fish"]`
+  })
+}
+
+test "a leftover has to be of a dish at an earlier meal" {
+  with_galley(galley => {
+    galley.plan_plain_meal(lunch)
+    galley.simple_recipe("soup", [])
+    same_meal = galley.propose_with_leftover(lunch, "soup", "lunch", "stew")
+    expect same_meal.text_at("error") == "leftover_too_late"
+    never_made = galley.propose_with_leftover(dinner, "soup", "lunch", "pie")
+    expect never_made.text_at("error") == "unknown_leftover"
+  })
+}
