@@ -23,6 +23,7 @@ pub type Action =
   | keep_profiles
   | sign
   | see_cards
+  | file_substitution
 
 pub table may(role: Role, action: Action) -> Bool {
   _                                    | :see_own_account                => true
@@ -34,6 +35,7 @@ pub table may(role: Role, action: Action) -> Bool {
   :medic                               | :keep_profiles                  => true
   :head_cook or :medic                 | :sign                           => true
   :storekeeper or :cook or :head_cook or :medic or :steward | :see_cards => true
+  :storekeeper or :cook or :head_cook  | :file_substitution              => true
   _                                    | _                               => false
 }
 

@@ -20,6 +20,7 @@ import ./routes/profiles
 import ./routes/clearance
 import ./routes/serving_line
 import ./routes/fryers
+import ./routes/substitutions
 import ./state { database, StaffMember }
 
 fn add_routes(edit router: http.Router<Text>) {
@@ -32,6 +33,7 @@ fn add_routes(edit router: http.Router<Text>) {
   clearance.add_routes(edit router)
   serving_line.add_routes(edit router)
   fryers.add_routes(edit router)
+  substitutions.add_routes(edit router)
   router.health("/healthz", () => true)
 }
 

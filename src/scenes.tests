@@ -169,3 +169,14 @@ pub fn Galley.propose_with_leftover(
     `{"recipe":"` + recipe + `","course":"main","leftovers":[` + leftover + "]}",
   )
 }
+
+pub fn Galley.substitute(self, original: Str, substitute: Str) -> Reply {
+  swap = json.object().put("original", original).put("substitute", substitute)
+  @storekeeper.post("/substitutions", swap.finish())
+}
+
+pub fn Galley.approve(self, substitution: Str) {
+  path = "/substitutions/{substitution}/signatures"
+  expect @head_cook.post(path, "").text_at("status") == "pending"
+  expect @medic.post(path, "").text_at("status") == "approved"
+}

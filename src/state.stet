@@ -5,19 +5,27 @@ import server/store
 import ./access { Role }
 import ./galley/cookbook { Cookbook, Recipe }
 import ./galley/fryer { Fryer, FryerNumber }
-import ./galley/ingredient { Ingredient }
+import ./galley/ingredient { Ingredient, Number }
 import ./galley/meal { Meal, MealKey }
 import ./galley/menu { Menu }
 import ./galley/pantry { Pantry }
 import ./galley/profile { Profile }
+import ./galley/substitution { Substitution }
 import ./galley/trace { Kitchen }
 
 pub data StaffMember { name: Text, role: Role }
 
+pub data IngredientIndexes { number: store.Index<Number> }
+
+pub IngredientIndexes is store.Indexes<Text, Ingredient> {
+  fn add_keys(edit self, _id: Text, row: Ingredient) { @number.add_unique(row.number) }
+}
+
 pub type State {
   pub staff: store.Table<Text, StaffMember> = store.Table(),  // by member id
-  pub ingredients: store.Table<Text, Ingredient> = store.Table(),
+  pub ingredients: store.Table<Text, Ingredient, store.InMemory, IngredientIndexes> = store.Table(),
   pub recipes: store.Table<Text, Recipe> = store.Table(),
+  pub substitutions: store.Table<Text, Substitution> = store.Table(),
   pub fryers: store.Table<FryerNumber, Fryer> = store.Table(),
   pub profiles: store.Table<Text, Profile> = store.Table(),
   pub menus: store.Table<MealKey, Menu> = store.Table(),  // those that are still open
@@ -70,11 +78,29 @@ pub fn State.retract_signatures(edit self, member_id: Str) {
   for key in @menus.all().keys() {
     _ = @menus.update(key, each => each.retract_signature(member_id))
   }
+
+  for id in @substitutions.all().keys() {
+    _ = @substitutions.update(id, each => each.approval.retract(member_id))
+  }
 }
 
 // Brings every open menu up to date with the rest of the data.
 pub fn State.retrace(edit self) {
-  kitchen = Kitchen { pantry: @pantry(), cookbook: @cookbook(), profiles: @profiles.all().to_map() }
+  kitchen = Kitchen {
+    pantry: @pantry(),
+    cookbook: @cookbook(),
+    profiles: @profiles.all().to_map(),
+    substitutions: @substitutions.all().to_map(),
+  }
+
+  // A fryer may be topped up with its oil's substitute, which then stays until it's drained.
+  for (number, each) in @fryers.all().to_list() {
+    oils = substitution.as_cooked(each.oil.ingredients, kitchen.substitutions)
+    if not each.oil.ingredients.has_all(oils) {
+      _ = @fryers.update(number, stored => stored.oil.ingredients.add_all(oils))
+    }
+  }
+
   var menus = @menus.all().values()
   oils = Map.of(@fryers.all().to_list(), ((number, each)) => (number, copy each.oil))
   kitchen.retrace(edit menus, oils)
@@ -96,6 +122,7 @@ pub State is saved_state.Stored {
       staff,
       ingredients,
       recipes,
+      substitutions: _,
       fryers,
       profiles: _,
       menus,

@@ -11,6 +11,7 @@ import ./fryer { FryerNumber }
 import ./meal { Meal }
 import ./pantry { Pantry }
 import ./profile { Gap, Profile, Serving }
+import ./substitution { Substitution }
 
 pub const max_open_menus = 124  // a month of four sittings a day
 const max_dishes = 40
@@ -24,6 +25,7 @@ pub type Menu {
   pub readonly meal: Meal,
   pub readonly dishes: List<Dish> = [],
   pub readonly gaps: List<Gap> = [],
+  pub readonly pending_substitutions: List<Text> = [],
 
   // This goes up whenever the dishes, their warnings or the gaps change.
   pub readonly revision: Int,
@@ -99,6 +101,14 @@ pub fn Menu.retrace(edit self, trace: Trace, pantry: Pantry, profiles: Map<Text,
   @fried = trace.fried
 }
 
+pub fn Menu.note_pending(edit self, in_force: Map<Text, Substitution>) {
+  var used = BitSet.new()
+  for each in @dishes { used.add_all(each.exposure.ingredients) }
+  @pending_substitutions = in_force.filter_map((id, each) => {
+    if used.has(each.original) and not each.approval.is_complete() { some(copy id) } else { none }
+  })
+}
+
 fn servings(dishes: [Dish]) -> List<Serving> {
   dishes.map(each => Serving { course: each.course, warnings: each.warnings })
 }
@@ -110,10 +120,11 @@ fn Menu.start_revision(edit self) {
 }
 
 // Why a menu can't be signed.
-pub type Obstacle = missing_course | no_full_meal
+pub type Obstacle = substitution_pending | missing_course | no_full_meal
 
 pub fn Menu.obstacles(self) -> List<Obstacle> {
   Obstacle.all.filter(obstacle => match obstacle {
+    :substitution_pending => not @pending_substitutions.is_empty()
     :missing_course => not profile.missing_courses(servings(@dishes), []).is_empty()
     :no_full_meal => not @gaps.is_empty()
   })
@@ -158,6 +169,8 @@ fn Menu.check_revision(self, seen: Int) {
 
 fn Obstacle.refusal(self) -> error.Error {
   match self {
+    :substitution_pending =>
+      error.conflict("a substitution is waiting for approval", code: "substitution_pending")
     :missing_course => error.conflict("a menu needs a main and a side", code: "missing_course")
     :no_full_meal => error.conflict("someone aboard has no full meal", code: "no_full_meal")
   }

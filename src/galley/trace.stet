@@ -7,8 +7,14 @@ import ./fryer { FryerNumber }
 import ./menu { Menu, Trace }
 import ./pantry { Pantry }
 import ./profile { Profile }
+import ./substitution { as_cooked, Substitution }
 
-pub data Kitchen { pantry: Pantry, cookbook: Cookbook, profiles: Map<Text, Profile> }
+pub data Kitchen {
+  pantry: Pantry,
+  cookbook: Cookbook,
+  profiles: Map<Text, Profile>,
+  substitutions: Map<Text, Substitution>,
+}
 
 pub type Oils = Map<FryerNumber, Exposure>
 
@@ -21,6 +27,7 @@ pub fn Kitchen.retrace(self, edit menus: [Menu], take oils: Oils) {
     fried = @fry(each, edit oils)
     exposures = each.dishes.map(dish => @exposure(dish, oils))
     each.retrace(Trace { exposures, fried }, @pantry, @profiles)
+    each.note_pending(@substitutions)
   }
 }
 
@@ -33,7 +40,7 @@ fn Kitchen.fry(self, meal: Menu, edit oils: Oils) -> Map<FryerNumber, BitSet> {
     leftovers = dish.inherited.everything()
     for number, food in @cookbook.makeup(dish.recipe).fried {
       edit load = loads.get_or_insert(number, Food {})
-      load.add_all(food)
+      load.add_all(Food { ..food, ingredients: as_cooked(food.ingredients, @substitutions) })
       load.ingredients.add_all(leftovers)
     }
   }
@@ -61,7 +68,7 @@ fn Kitchen.fry(self, meal: Menu, edit oils: Oils) -> Map<FryerNumber, BitSet> {
 
 fn Kitchen.exposure(self, dish: Dish, oils: Oils) -> Exposure {
   food = @cookbook.makeup(dish.recipe).food
-  var reached = Exposure { ingredients: food.ingredients }
+  var reached = Exposure { ingredients: as_cooked(food.ingredients, @substitutions) }
   reached.add_all(dish.inherited)
   for number in food.fryers.list() { reached.add_all(oils[FryerNumber(number)]) }
   reached

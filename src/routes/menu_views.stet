@@ -27,6 +27,7 @@ pub data MenuView is Json {
   summary: Flat<MenuSummary>,
   dishes: List<DishView>,
   gaps: List<Gap>,
+  pending_substitutions: List<Text>,
   obstacles: List<Obstacle>,
   signatures: List<Signature>,
   override: Override?,
@@ -37,6 +38,7 @@ pub fn menu_view(_state: State, shown: Menu) -> MenuView {
     summary: Flat(summary(shown)),
     dishes: shown.dishes.map(each => dish_view(each)),
     gaps: shown.gaps,
+    pending_substitutions: shown.pending_substitutions,
     obstacles: shown.obstacles(),
     signatures: shown.approval.signatures(),
     override: shown.override,

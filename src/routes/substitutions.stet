@@ -1,0 +1,115 @@
+// The routes for substitutions.
+import error
+import json { Json }
+import server/http { Request, Response, SignedIn }
+import server/verbs { Verbs }
+import /src/access
+import /src/galley/approval { Approval, Signature }
+import /src/galley/ids { Id }
+import /src/galley/ingredient { Number }
+import /src/galley/substitution { Substitution }
+import /src/state { database, State }
+import ./ingredients
+import ./paging { Listing, PageQuery }
+
+pub fn add_routes(edit router: http.Router<Text>) {
+  router.read("GET /substitutions", list)
+  router.write("POST /substitutions", file)
+  router.write("POST /substitutions/:id/signatures", add_signature)
+  router.write("DELETE /substitutions/:id", end)
+}
+
+type Status = pending | approved
+
+data SubstitutionView is Json {
+  id: Text,
+  original: Text,
+  substitute: Text,
+  filed_at: Moment,
+  status: Status,
+  signatures: List<Signature>,
+}
+
+fn view(state: State, id: Str, shown: Substitution) -> SubstitutionView {
+  SubstitutionView {
+    id,
+    original: id_of(state, shown.original),
+    substitute: id_of(state, shown.substitute),
+    filed_at: shown.filed_at,
+    status: if shown.approval.is_complete() { :approved } else { :pending },
+    signatures: shown.approval.signatures(),
+  }
+}
+
+fn id_of(state: State, number: Number) -> Text {
+  (id, _) =
+    state.ingredients.find(it => it.number, number) else panic("ingredients are never removed")
+  id
+}
+
+fn list(caller: SignedIn<Text>, request: Request, query: PageQuery) -> Listing<SubstitutionView> {
+  database.read(request, state => {
+    _ = access.permit(state, caller.id, :see_galley)
+    paging.listing(
+      state.substitutions.all().page(query.from, query.limit, (id, row) => view(state, id, row))
+    )
+  })
+}
+
+data NewSubstitution is Json { original: Id, substitute: Id }
+  where original != substitute, "can't be its own substitute"
+
+fn file(caller: SignedIn<Text>, request: Request, new: NewSubstitution) -> Response {
+  database.write(request, caller, (state, tx) => {
+    _ = access.permit(state, tx.user_id, :file_substitution)
+    original = ingredients.named(state, new.original)
+    substitute = ingredients.named(state, new.substitute)
+    filed = Substitution {
+      original: original.number,
+      substitute: substitute.number,
+      filed_at: tx.now,
+      approval: Approval(),
+    }
+
+    check_fits(state.substitutions.all().values(), filed)
+
+    id = tx.new_id()
+    state.substitutions.insert(id, filed)
+    http.json_of(201, view(state, id, filed))
+  })
+}
+
+fn check_fits(in_force: [Substitution], new: Substitution) {
+  if in_force.any(each => each.original == new.original) {
+    fail error.conflict("that ingredient already has a substitute", code: "already_substituted")
+  }
+
+  // This also keeps substitutions from going round in a circle, and leaving nothing to trace.
+  if in_force.any(each => each.original == new.substitute) {
+    fail error.conflict("the substitute has itself been replaced", code: "substitute_replaced")
+  }
+
+  if in_force.size >= substitution.max_substitutions {
+    fail error.conflict("there are too many substitutions", code: "over_limit")
+  }
+}
+
+fn add_signature(caller: SignedIn<Text>, request: Request, id: Str) -> Response {
+  database.write(request, caller, (state, tx) => {
+    signature = access.signature(state, tx.user_id, tx.now)
+    var signed = error.found(state.substitutions.get(id))
+    signed.approval.sign(signature)
+    state.substitutions.put(id, signed)
+    http.json_of(200, view(state, id, signed))
+  })
+}
+
+// Rejects a pending substitution, or ends an approved one because the original is back.
+fn end(caller: SignedIn<Text>, request: Request, id: Str) -> Response {
+  database.write(request, caller, (state, tx) => {
+    _ = access.permit(state, tx.user_id, :sign)
+    if not state.substitutions.has(id) { fail error.not_found() }
+    state.substitutions.remove(id)
+    http.empty(204)
+  })
+}
