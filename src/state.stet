@@ -104,10 +104,12 @@ pub fn State.retrace(edit self) {
   var menus = @menus.all().values()
   oils = Map.of(@fryers.all().to_list(), ((number, each)) => (number, copy each.oil))
   kitchen.retrace(edit menus, oils)
-  for each in take menus {
-    key = each.meal.key()
-    if @menus.get(key) != some(each) { @menus.put(key, each) }
-  }
+  for each in take menus { @save_menu(each) }
+}
+
+pub fn State.save_menu(edit self, take edited: Menu) {
+  key = edited.meal.key()
+  if @menus.get(key) != some(edited) { @menus.put(key, edited) }
 }
 
 pub State is saved_state.Stored {

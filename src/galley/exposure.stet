@@ -12,6 +12,10 @@ pub fn Exposure.add_all(edit self, other: Exposure) {
   @traces.add_all(other.traces)
 }
 
+pub fn Exposure.has(self, ingredient: Int) -> Bool {
+  @ingredients.has(ingredient) or @traces.has(ingredient)
+}
+
 pub fn Exposure.everything(self) -> BitSet {
   var both = copy @ingredients
   both.add_all(@traces)

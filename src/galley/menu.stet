@@ -109,6 +109,16 @@ pub fn Menu.note_pending(edit self, in_force: Map<Text, Substitution>) {
   })
 }
 
+// Withdraws the card of every dish that a substitution reaches, even one that already warns of all
+// that it adds.
+pub fn Menu.withdraw_cards(edit self, cause: Substitution) {
+  if not @dishes.any(each => cause.reaches(each.exposure)) { return }
+  @start_revision()
+  for edit each in @dishes {
+    if cause.reaches(each.exposure) { each.withdraw_card() }
+  }
+}
+
 fn servings(dishes: [Dish]) -> List<Serving> {
   dishes.map(each => Serving { course: each.course, warnings: each.warnings })
 }

@@ -27,7 +27,7 @@ pub fn add_routes(edit router: http.Router<Text>) {
 // Saves a menu, and replies with it as it is once everything has been traced again.
 pub fn save_and_show(edit state: State, take edited: Menu, status: u16 = 200) -> Response {
   served_at = edited.meal
-  state.menus.put(served_at.key(), edited)
+  state.save_menu(edited)
   state.retrace()
   http.json_of(status, menu_views.menu_view(state, state.open_menu(served_at)))
 }

@@ -1,5 +1,6 @@
 // The routes for substitutions.
 import error
+import format { Flat }
 import json { Json }
 import server/http { Request, Response, SignedIn }
 import server/verbs { Verbs }
@@ -7,6 +8,7 @@ import /src/access
 import /src/galley/approval { Approval, Signature }
 import /src/galley/ids { Id }
 import /src/galley/ingredient { Number }
+import /src/galley/meal { Meal }
 import /src/galley/substitution { Substitution }
 import /src/state { database, State }
 import ./ingredients
@@ -59,6 +61,14 @@ fn list(caller: SignedIn<Text>, request: Request, query: PageQuery) -> Listing<S
 data NewSubstitution is Json { original: Id, substitute: Id }
   where original != substitute, "can't be its own substitute"
 
+data Filed is Json {
+  details: Flat<SubstitutionView>,
+  adds_allergen: Bool,
+  withdrawn_cards: List<WithdrawnCard>,
+}
+
+data WithdrawnCard is Json { meal: Flat<Meal>, recipe: Text }
+
 fn file(caller: SignedIn<Text>, request: Request, new: NewSubstitution) -> Response {
   database.write(request, caller, (state, tx) => {
     _ = access.permit(state, tx.user_id, :file_substitution)
@@ -75,8 +85,33 @@ fn file(caller: SignedIn<Text>, request: Request, new: NewSubstitution) -> Respo
 
     id = tx.new_id()
     state.substitutions.insert(id, filed)
-    http.json_of(201, view(state, id, filed))
+    adds_allergen = substitution.adds_allergen(original, substitute)
+    withdrawn_cards = if adds_allergen { withdraw_cards(edit state, filed) } else { [] }
+    http.json_of(201, Filed {
+      details: Flat(view(state, id, filed)),
+      adds_allergen,
+      withdrawn_cards,
+    })
   })
+}
+
+// Returns the cards that have to come off the line, with any of theirs that were already withdrawn.
+fn withdraw_cards(edit state: State, cause: Substitution) -> List<WithdrawnCard> {
+  state.retrace()
+  var withdrawn = List<WithdrawnCard>()
+  for each in take state.menus.all().values() {
+    var reached = each
+    reached.withdraw_cards(cause)
+    for dish in reached.dishes {
+      if cause.reaches(dish.exposure) and dish.card is :withdrawn(_) {
+        withdrawn.push(WithdrawnCard { meal: Flat(reached.meal), recipe: dish.recipe })
+      }
+    }
+
+    state.save_menu(reached)
+  }
+
+  withdrawn
 }
 
 fn check_fits(in_force: [Substitution], new: Substitution) {

@@ -1,5 +1,5 @@
 import server/scenarios
-import /src/scenes { Galley, log_in, lunch, sign, with_galley }
+import /src/scenes { dinner, Galley, log_in, lunch, sign, with_galley }
 
 with scenarios
 
@@ -68,5 +68,59 @@ test "someone who has left can't be half of a substitution's approval" {
     id = galley.head_cook.post(path, "").text_at("signatures.0.id")
     expect log_in("admin").delete("/staff/{id}").status() == 204
     expect galley.medic.post(path, "").text_at("status") == "pending"
+  })
+}
+
+test "an added allergen withdraws each card that it reaches by a sauce, a fryer or a leftover" {
+  with_galley(galley => {
+    plan_buttered_rice(galley)
+    galley.change_oil(1)
+    galley.stock("potato", [])
+    galley.write_fried_recipe("kiev", 1, ["butter"])
+    galley.write_fried_recipe("chips", 1, ["potato"])
+    galley.simple_recipe("soup", [])
+    _ = galley.propose(lunch, "kiev", "main")
+    _ = galley.propose(dinner, "chips", "side")
+    _ = galley.propose(dinner, "stew", "main")
+    _ = galley.propose_with_leftover(dinner, "soup", "lunch", "rice")
+    for menu in [lunch, dinner] { galley.clear(menu) }
+
+    filed = galley.substitute("butter", "margarine")
+    expect filed.json_at("adds_allergen") == "true" and filed.int_at("withdrawn_cards.size") == 4
+    expect galley.line(lunch).json_at("do_not_serve") == `["rice","kiev"]`
+    expect galley.line(dinner).json_at("do_not_serve") == `["chips","soup"]`
+
+    // Approving the substitution doesn't bring them back. The rice may already have its butter.
+    galley.approve(filed.text_at("id"))
+    expect galley.card(lunch, "rice", "contains") == "no card"
+    galley.clear(lunch)
+    expect galley.card(lunch, "rice", "contains") == `["milk","soya"]`
+  })
+}
+
+test "a card is withdrawn even if it already warns of the added allergen" {
+  with_galley(galley => {
+    plan_buttered_rice(galley)
+    galley.stock("rice", ["soya"])
+    galley.clear(lunch)
+    _ = galley.substitute("butter", "margarine")
+    expect galley.line(lunch).json_at("do_not_serve") == `["rice"]`
+    expect galley.line(lunch).text_at("status") == "needs_clearance"
+  })
+}
+
+test "a substitute that adds nothing leaves the cards up, unless its label is unchecked" {
+  with_galley(galley => {
+    plan_buttered_rice(galley)
+    galley.clear(lunch)
+    galley.stock("ghee", ["milk"])
+    expect galley.substitute("butter", "ghee").json_at("adds_allergen") == "false"
+    expect galley.line(lunch).text_at("status") == "cleared"
+
+    _ = galley.record_label("mystery-tin", [])
+    expect galley.substitute("stew", "mystery-tin").json_at("adds_allergen") == "true"
+    expect galley.line(lunch).json_at("do_not_serve") == `["stew"]`
+    _ = galley.release_in_emergency(lunch)
+    expect galley.card(lunch, "stew", "free_from") == "[]"
   })
 }
