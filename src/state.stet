@@ -1,10 +1,12 @@
 // The stored data, and the rules that every change to it has to pass.
 import error
+import time { Date }
 import server/saved_state { Tx }
 import server/store
 import ./access { Role }
 import ./galley/cookbook { Cookbook, Recipe }
 import ./galley/fryer { Fryer, FryerNumber }
+import ./galley/history { Entry }
 import ./galley/ingredient { Ingredient, Number }
 import ./galley/meal { Meal, MealKey }
 import ./galley/menu { Menu }
@@ -30,6 +32,7 @@ pub type State {
   pub profiles: store.Table<Text, Profile> = store.Table(),
   pub menus: store.Table<MealKey, Menu> = store.Table(),  // those that are still open
   pub served: store.Table<MealKey, Menu> = store.Table(),
+  pub history: store.Table<(Date, Int, Text), Entry> = store.Table(),  // by meal key and id
 
   // A new menu's revisions go on from here, so it can't be mistaken for one that was discarded.
   pub last_discarded_revision: Int = 0,
@@ -112,11 +115,30 @@ pub fn State.save_menu(edit self, take edited: Menu) {
   if @menus.get(key) != some(edited) { @menus.put(key, edited) }
 }
 
+fn State.record_history(edit self, before: State, edit tx: Tx) {
+  for was in before.menus.all().values() {
+    now = @menu(was.meal) else continue  // It was a draft, and has been discarded.
+    (date, hour) = was.meal.key()
+    for event in history.events_between(was, now) {
+      author = @staff.get(tx.user_id)
+      @history.insert((date, hour, tx.new_id()), Entry {
+        at: tx.now,
+        by: author?.name,
+        revision: now.revision,
+        event,
+      })
+    }
+  }
+}
+
 pub State is saved_state.Stored {
   keeps_members = true
 
   // This is part of every change, so no route can leave a menu out of date.
-  fn add_to_change(_before: State, edit after: State, edit _tx: Tx) { after.retrace() }
+  fn add_to_change(before: State, edit after: State, edit tx: Tx) {
+    after.retrace()
+    after.record_history(before, edit tx)
+  }
 
   fn rules(before: State, after: State, edit tx: Tx) {
     // A new table won't compile until it's listed here.
@@ -129,6 +151,7 @@ pub State is saved_state.Stored {
       profiles: _,
       menus,
       served,
+      history: entries,
       last_discarded_revision: _,
     } = after
 
@@ -154,5 +177,6 @@ pub State is saved_state.Stored {
 
     tx.guard_rule("a menu that was released stays on record", released_stay)
     tx.guard_rule("a served menu never changes", served.all_old_rows(before.served, _ => false))
+    tx.guard_rule("history never changes", entries.all_old_rows(before.history, _ => false))
   }
 }

@@ -161,3 +161,32 @@ test "an override keeps the warnings of an earlier card, even on a fresh batch" 
     expect galley.card(lunch, "rice", "contains") == "[]"
   })
 }
+
+test "a menu's history says who cleared it, who withdrew a card and why it was overridden" {
+  with_galley(galley => {
+    galley.plan_plain_meal(lunch)
+    galley.clear(lunch)
+    galley.stock("satay", ["peanuts"])
+    _ = galley.substitute("stew", "satay")
+    _ = galley.release_in_emergency(lunch, "Muster")
+    galley.end_service(lunch)
+
+    log = galley.medic.get("{lunch}/history")
+    lines = List.filled_by(log.int_at("items.size"), at => {
+      log.text_at("items.{at}.by") + " " + log.text_at("items.{at}.event.type")
+    })
+
+    expect lines == [
+      "hana signed",
+      "mehdi signed",
+      "mehdi cards_issued",
+      "stan cards_withdrawn",
+      "hana overridden",
+      "hana cards_issued",
+      "cora served",
+    ]
+
+    expect log.text_at("items.4.event.reason") == "Muster"
+    expect log.json_at("items.5.event.cards.0.warnings.contains") == `["peanuts"]`
+  })
+}
