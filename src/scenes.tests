@@ -27,18 +27,18 @@ pub data Galley {
   steward: TestClient,
 }
 
-// Runs a scene on a server that has one person in each role.
-pub fn with_galley(scene: fn(Galley)) {
-  with_server(() => {
-    scene(Galley {
-      storekeeper: hire("stan", "storekeeper"),
-      cook: hire("cora", "cook"),
-      head_cook: hire("hana", "head_cook"),
-      medic: hire("mehdi", "medic"),
-      steward: hire("stella", "steward"),
-    })
-  })
+pub fn hire_galley() -> Galley {
+  Galley {
+    storekeeper: hire("stan", "storekeeper"),
+    cook: hire("cora", "cook"),
+    head_cook: hire("hana", "head_cook"),
+    medic: hire("mehdi", "medic"),
+    steward: hire("stella", "steward"),
+  }
 }
+
+// Runs a scene on a server that has one person in each role.
+pub fn with_galley(scene: fn(Galley)) { with_server(() => scene(hire_galley())) }
 
 pub fn Galley.record_label(self, id: Str, contains: [Str], may_contain: [Str] = []) -> Reply {
   label = json.object().put("name", id).put("contains", contains).put("may_contain", may_contain)

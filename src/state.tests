@@ -1,0 +1,71 @@
+// These tests break each rule in `State.rules` on purpose. The routes never do, so nothing else
+// would notice if a rule were weakened or removed.
+import bitset { BitSet }
+import ./galley/approval { Signature }
+import ./galley/dish { Dish }
+import ./galley/ingredient { Label }
+import ./galley/menu { Override }
+
+fn meal_on(day: Int) -> Meal {
+  Meal { date: Date.of(2027, 3, day) else panic("that's a date"), sitting: :lunch }
+}
+
+fn released_menu(day: Int) -> Menu {
+  var released = Menu(meal_on(day), 0)
+  released.add_dish(Dish("stew", "Stew", :main, []))
+  by = Signature { id: "hana", name: "hana", office: :head_cook, at: Moment.epoch() }
+  released.release_in_emergency(released.revision, Override { by, reason: "Muster" })
+  released
+}
+
+fn beef(number: Number) -> Ingredient {
+  Ingredient(number, Label { name: "Beef", contains: [], may_contain: [] }, "stan")
+}
+
+// Returns the rule that this edit breaks, starting from a State that has rows in each table.
+fn broken_rule(make_edit: fn(edit State)) -> Text {
+  var before = State {}
+  before.ingredients.put("beef", beef(0))
+  for id in ["stew", "unused"] {
+    before.recipes.put(id, Recipe {
+      name: "Stew",
+      ingredients: BitSet.of([0]),
+      recipes: [],
+      fryer: none,
+    })
+  }
+
+  before.fryers.put(1, Fryer(0, Moment.epoch()))
+  before.served.put(meal_on(1).key(), released_menu(1))
+  before.menus.put(meal_on(2).key(), released_menu(2))
+  before.history.put((meal_on(1).date, 12, "a"), Entry {
+    at: Moment.epoch(),
+    by: none,
+    revision: 1,
+    event: :served,
+  })
+
+  var after = copy before, tx = saved_state.fake_tx("hana", Moment.epoch())
+  make_edit(edit after)
+  saved_state.run_rules(before, after, edit tx)
+  if tx.broken_rule is some(rule) { "{rule.text()}" } else { "none" }
+}
+
+test "each rule refuses the change that it's about" {
+  medic = StaffMember { name: "hana", role: :medic }
+  expect broken_rule(state => state.staff.put("hana", medic)) == "only an admin gives out roles"
+  expect broken_rule(state => state.ingredients.put("beef", beef(1)))
+    == "an ingredient is never removed or renumbered"
+  expect broken_rule(state => state.ingredients.remove("beef"))
+    == "an ingredient is never removed or renumbered"
+  expect broken_rule(state => state.recipes.remove("unused")) == "a recipe is never removed"
+  expect broken_rule(state => state.fryers.remove(1)) == "a fryer is never removed"
+  expect broken_rule(state => state.menus.remove(meal_on(2).key()))
+    == "a menu that was released stays on record"
+  expect broken_rule(state => state.served.remove(meal_on(1).key()))
+    == "a served menu never changes"
+  expect broken_rule(state => state.history.remove((meal_on(1).date, 12, "a")))
+    == "history never changes"
+}
+
+expect broken_rule(state => state.end_service(meal_on(2))) == "none"
