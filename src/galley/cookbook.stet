@@ -28,11 +28,52 @@ pub fn Food.add_all(edit self, other: Food) {
 pub data Makeup { food: Food, fried: Map<FryerNumber, Food> = Map() }
 
 pub type Cookbook { pub readonly recipes: Map<Text, Recipe>, makeups: Map<Text, Makeup> }
+  claim every id, makeup in @makeups {
+    @recipes.get(id) is some(recipe) and is_whole(makeup, recipe, @makeups)
+  }
+
+// Whether a makeup has the recipe's own ingredients, and all that's in each inner recipe.
+spec fn is_whole(makeup: Makeup, recipe: Recipe, known: Map<Text, Makeup>) -> Bool {
+  makeup.food.ingredients.has_all(recipe.ingredients) and every id in recipe.recipes {
+    known.get(id) is some(inner) and makeup.food.ingredients.has_all(inner.food.ingredients)
+  }
+}
+
+// Whether an ingredient is in a recipe, no more than `depth` recipes down.
+spec fn calls_for(recipes: Map<Text, Recipe>, id: Str, ingredient: Int, depth: Int) -> Bool {
+  recipe = recipes.get(id) else return false
+  recipe.ingredients.has(ingredient)
+    or (depth > 0
+      and any inner in recipe.recipes { calls_for(recipes, inner, ingredient, depth - 1) })
+}
+
+// No ingredient is lost, however deeply it's nested.
+pub proof fn finds_every_ingredient(book: Cookbook, id: Str, ingredient: Int, depth: Int) {
+  claim if book.makeups.get(id) is some(makeup) and calls_for(book.recipes, id, ingredient, depth) {
+    makeup.food.ingredients.has(ingredient)
+  }
+
+  if depth > 0 and book.recipes.get(id) is some(recipe) {
+    prove every inner in recipe.recipes {
+      if book.makeups.get(inner) is some(makeup)
+          and calls_for(book.recipes, inner, ingredient, depth - 1) {
+        makeup.food.ingredients.has(ingredient)
+      }
+    } by {
+      finds_every_ingredient(book, inner, ingredient, depth - 1)
+    }
+  }
+}
 
 // Fails if a recipe needs one that doesn't exist, or needs itself.
 pub fn Cookbook.new(take recipes: Map<Text, Recipe>) -> Cookbook {
   var makeups = Map<Text, Makeup>()
   for id in innermost_first(recipes) {
+    invariant every done, makeup in makeups {
+      recipes.get(done) is some(recipe) and is_whole(makeup, recipe, makeups)
+    }
+
+    if makeups.has(id) { panic("each recipe is put in order once") }
     recipe = recipes.get(id) else panic("only known recipes are put in order")
     makeups[id] = makeup_of(recipe, makeups)
   }
@@ -63,6 +104,8 @@ fn innermost_first(recipes: Map<Text, Recipe>) -> List<Text> {
 }
 
 fn makeup_of(recipe: Recipe, known: Map<Text, Makeup>) -> Makeup {
+  claim is_whole(result, recipe, known)
+
   var makeup = Makeup { food: Food { ingredients: recipe.ingredients } }
   for id in recipe.recipes {
     inner = known.get(id) else panic("a recipe is traced after those inside it")

@@ -53,6 +53,16 @@ pub fn Dish.inherit(edit self, source: Dish) { @inherited.add_all(source.exposur
 // Takes in a new trace of the dish, and the labels as they are now. A dish that may already have
 // been cooked keeps whatever has reached it before.
 pub fn Dish.retrace(edit self, exposure: Exposure, pantry: Pantry, may_be_cooked: Bool) {
+  claim @warnings == pantry.warnings(@exposure)
+  claim every number: Int {
+    @exposure.has(number)
+      == (exposure.has(number) or (may_be_cooked and (old @exposure).has(number)))
+  }
+
+  // A trace never rewrites a card or puts one up, and leaves one up for as long as it's right.
+  claim @card.last_printed() == (old @card).last_printed()
+  claim (@card is :standing(_)) == (old @card is :standing(printed) and printed.covers(@warnings))
+
   var reached = copy exposure
   if may_be_cooked { reached.add_all(@exposure) }
   warnings = pantry.warnings(reached)
@@ -69,6 +79,8 @@ pub fn Dish.issue_card(edit self) { @card = :standing(@warnings) }
 
 // Issues a card that nobody has cleared, and so keeps every warning of the last one.
 pub fn Dish.issue_emergency_card(edit self) {
+  claim @card is :standing(printed) and printed.covers((old @card).last_printed() else Warnings {})
+
   @card = :standing(@warnings.merged_with(@card.last_printed() else Warnings {}))
 }
 

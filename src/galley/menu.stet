@@ -42,6 +42,10 @@ pub type Menu {
   // What the last card said, for each dish that had one when it was taken off the menu.
   removed_cards: Map<Text, Warnings> = Map(),
 }
+  // A menu stays cleared only while it has no gaps, and each dish has the card that was signed for.
+  claim if @approval.is_complete() {
+    @gaps.is_empty() and every each in @dishes { each.card == :standing(each.warnings) }
+  }
 
 pub Menu is store.Row
 
@@ -92,6 +96,22 @@ pub data Trace { exposures: List<Exposure>, fried: Map<FryerNumber, BitSet> }
 pub fn Menu.retrace(edit self, trace: Trace, pantry: Pantry, profiles: Map<Text, Profile>) {
   require trace.exposures.size == @dishes.size
 
+  claim @dishes.size == old @dishes.size
+  claim every at, each in @dishes {
+    each.warnings == pantry.warnings(each.exposure) and every number: Int {
+      if trace.exposures[at].has(number) { each.exposure.has(number) }
+    }
+  }
+
+  claim @gaps.is_empty() == profile.feeds_everyone(profiles, @meal.date, servings(@dishes))
+
+  // No signature outlasts a change to the warnings that it was given for.
+  claim if @revision == old @revision {
+    every at, each in @dishes { each.warnings == (old @dishes)[at].warnings }
+  } else {
+    @approval.head_cook is none and @approval.medic is none
+  }
+
   var dishes = copy @dishes
   for at, edit each in dishes { each.retrace(trace.exposures[at], pantry, @is_released) }
   gaps = profile.gaps(profiles, @meal.date, servings(dishes))
@@ -112,6 +132,15 @@ pub fn Menu.note_pending(edit self, in_force: Map<Text, Substitution>) {
 // Withdraws the card of every dish that a substitution reaches, even one that already warns of all
 // that it adds.
 pub fn Menu.withdraw_cards(edit self, cause: Substitution) {
+  claim @dishes.size == old @dishes.size
+  claim every at, was in old @dishes {
+    if cause.reaches(was.exposure) {
+      @dishes[at].card is not :standing(_)
+    } else {
+      @dishes[at].card == was.card
+    }
+  }
+
   if not @dishes.any(each => cause.reaches(each.exposure)) { return }
   @start_revision()
   for edit each in @dishes {
@@ -142,6 +171,13 @@ pub fn Menu.obstacles(self) -> List<Obstacle> {
 
 // The second signature clears the menu, and issues its cards.
 pub fn Menu.sign(edit self, revision: Int, signature: Signature) {
+  claim if succeeds {
+    revision == old @revision and @gaps.is_empty() and @pending_substitutions.is_empty()
+  }
+
+  // One signature puts up no card.
+  claim if not @approval.is_complete() { identical(@dishes, old @dishes) }
+
   @check_revision(revision)
   if @obstacles().first() is some(obstacle) { fail obstacle.refusal() }
 
@@ -157,6 +193,28 @@ pub fn Menu.sign(edit self, revision: Int, signature: Signature) {
 
 // Releases the menu whatever stands in the way, without its signatures.
 pub fn Menu.release_in_emergency(edit self, revision: Int, override: Override) {
+  // Nothing but these keeps the crew from their meal.
+  claim succeeds
+    == (revision == old @revision
+      and not (old @dishes).is_empty()
+      and not (old @approval).is_complete()
+      and old @override is none)
+
+  // Every dish gets a card, which has all of the dish's warnings and all of its last card's.
+  claim @dishes.size == old @dishes.size
+  claim if succeeds {
+    every at, was in old @dishes {
+      @dishes[at].card is :standing(printed)
+        and @dishes[at].warnings == was.warnings
+        and printed.covers(was.warnings)
+        and printed.covers(was.card.last_printed() else Warnings {})
+    }
+  }
+
+  claim @gaps == old @gaps
+    and @pending_substitutions == old @pending_substitutions
+    and @approval == old @approval
+
   @check_revision(revision)
   if @dishes.is_empty() {
     fail error.conflict("the menu has no dishes", code: "empty_menu")

@@ -31,7 +31,24 @@ pub fn missing_courses(servings: [Serving], avoids: [Allergen]) -> List<Course> 
 // A profile that has no full meal.
 pub data Gap is Json { profile: Text, avoids: Avoided, missing: List<Course> }
 
+pub spec fn can_eat(person: Profile, course: Course, servings: [Serving]) -> Bool {
+  any serving in servings {
+    serving.course == course
+      and every allergen in person.avoids { serving.warnings.is_free_of(allergen) }
+  }
+}
+
+pub spec fn feeds_everyone(profiles: Map<Text, Profile>, date: Date, servings: [Serving]) -> Bool {
+  every _, person in profiles {
+    date < person.arrives
+      or (person.leaves is some(last_day) and date > last_day)
+      or (can_eat(person, :main, servings) and can_eat(person, :side, servings))
+  }
+}
+
 pub fn gaps(profiles: Map<Text, Profile>, date: Date, servings: [Serving]) -> List<Gap> {
+  claim result.is_empty() == feeds_everyone(profiles, date, servings)
+
   var found = List<Gap>()
   for id, each in profiles {
     if not each.is_aboard(date) { continue }

@@ -1,6 +1,6 @@
 // A substitution puts one ingredient in place of another, in every recipe, until it's ended.
 import bitset { BitSet }
-import ./allergens { Warnings }
+import ./allergens { Allergen, Warnings }
 import ./approval { Approval }
 import ./exposure { Exposure }
 import ./ingredient { Ingredient, Number }
@@ -11,6 +11,11 @@ pub data Substitution { original: Number, substitute: Number, filed_at: Moment, 
 
 // An original's unchecked label might hide anything, but that doesn't excuse the substitute.
 pub fn adds_allergen(original: Ingredient, substitute: Ingredient) -> Bool {
+  claim if not substitute.is_checked { result }
+  claim every allergen: Allergen {
+    if substitute.label.names(allergen) and not original.label.names(allergen) { result }
+  }
+
   declared = Warnings { contains: original.label.contains, may_contain: original.label.may_contain }
   not declared.covers(substitute.warnings())
 }
@@ -23,17 +28,52 @@ pub fn Substitution.reaches(self, food: Exposure) -> Bool {
 // What may go into the pot when a recipe calls for `written`. Until a substitution is approved,
 // that's both the original and its substitute. A substitute may have a substitute of its own.
 pub fn as_cooked(written: BitSet, in_force: Map<Text, Substitution>) -> BitSet {
-  var food = copy written, has_grown = true
-  while has_grown {
-    has_grown = false
-    for _, each in in_force {
-      if food.has(each.original) and food.add(each.substitute) { has_grown = true }
+  // Only an approved substitution takes an ingredient out.
+  claim every number: Int {
+    if written.has(number) { result.has(number) or is_replaced(number, in_force) }
+  }
+
+  // A substitute is in wherever its original was written or is still in.
+  claim every _, each in in_force {
+    if written.has(each.original) or result.has(each.original) {
+      result.has(each.substitute) or is_replaced(each.substitute, in_force)
     }
   }
 
-  for _, each in in_force {
-    if each.approval.is_complete() { food.remove(each.original) }
+  var food = with_substitutes(written, in_force)
+  food.remove_all(replaced(in_force))
+  food
+}
+
+fn with_substitutes(written: BitSet, in_force: Map<Text, Substitution>) -> BitSet {
+  claim result.has_all(written)
+  claim every _, each in in_force {
+    if result.has(each.original) { result.has(each.substitute) }
+  }
+
+  var food = copy written
+  while in_force.any((_, each) => food.has(each.original) and not food.has(each.substitute)) {
+    for _, each in in_force {
+      if food.has(each.original) { food.add(each.substitute) }
+    }
   }
 
   food
+}
+
+fn replaced(in_force: Map<Text, Substitution>) -> BitSet {
+  claim every number: Int {
+    if result.has(number) { is_replaced(number, in_force) }
+  }
+
+  var originals = BitSet.new()
+  for _, each in in_force {
+    if each.approval.is_complete() { originals.add(each.original) }
+  }
+
+  originals
+}
+
+spec fn is_replaced(number: Int, in_force: Map<Text, Substitution>) -> Bool {
+  any _, each in in_force { each.original == number and each.approval.is_complete() }
 }
