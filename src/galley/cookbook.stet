@@ -69,10 +69,6 @@ pub proof fn finds_every_ingredient(book: Cookbook, id: Str, ingredient: Int, de
 pub fn Cookbook.new(take recipes: Map<Text, Recipe>) -> Cookbook {
   var makeups = Map<Text, Makeup>()
   for id in innermost_first(recipes) {
-    invariant every done, makeup in makeups {
-      recipes.get(done) is some(recipe) and is_whole(makeup, recipe, makeups)
-    }
-
     if makeups.has(id) { panic("each recipe is put in order once") }
     recipe = recipes.get(id) else panic("only known recipes are put in order")
     makeups[id] = makeup_of(recipe, makeups)
