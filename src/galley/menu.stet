@@ -13,7 +13,7 @@ import ./pantry { Pantry }
 import ./profile { Gap, Profile, Serving }
 import ./substitution { Substitution }
 
-pub const max_open_menus = 124  // a month of four sittings a day
+pub const max_open_menus = 84  // three weeks of four sittings a day
 const max_dishes = 40
 
 pub type Reason = Text

@@ -34,20 +34,18 @@ pub fn Kitchen.retrace(self, edit menus: [Menu], take oils: Oils) {
 // Adds all that a meal fries to the oils, and returns what it has put into each fryer. Nobody knows
 // the order of its batches, so they all count as sharing the oil.
 fn Kitchen.fry(self, meal: Menu, edit oils: Oils) -> Map<FryerNumber, BitSet> {
-  var loads = Map<FryerNumber, Food>()
+  var loads = Map<FryerNumber, Food>(), fried = meal.already_fried()
   for dish in meal.dishes {
     // The cook doesn't say which part the leftovers go into, so they count as being in them all.
     leftovers = dish.inherited.everything()
     for number, food in @cookbook.makeup(dish.recipe).fried {
-      edit load = loads.get_or_insert(number, Food {})
-      load.add_all(Food { ..food, ingredients: as_cooked(food.ingredients, @substitutions) })
-      load.ingredients.add_all(leftovers)
+      loads.get_or_insert(number, Food {}).add_all(food)
+      fried.get_or_insert(number, BitSet.new()).add_all(leftovers)
     }
   }
 
-  var fried = meal.already_fried()
   for number, load in loads {
-    fried.get_or_insert(number, BitSet.new()).add_all(load.ingredients)
+    fried[number].add_all(as_cooked(load.ingredients, @substitutions))
   }
 
   // Food that's fried twice takes the first fryer's oil into the second. It may go on from there,

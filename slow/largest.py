@@ -1,0 +1,146 @@
+#!/usr/bin/env python3
+"""Fills the built server to every limit, and times each route there. It takes several minutes.
+
+    PROGRAM=tmp/main PORT=8099 slow/largest.py
+"""
+import datetime, http.client, json, os, subprocess, tempfile, time
+
+INGREDIENTS, RECIPES, SUBSTITUTIONS, PROFILES, FRYERS, DAYS, DISHES = 5000, 2000, 500, 500, 12, 21, 40
+ALLERGENS = "celery crustaceans eggs fish gluten lupin milk molluscs mustard peanuts sesame soya sulphites".split()
+MEALS = [
+    {"date": str(datetime.date(2027, 3, 1 + day)), "sitting": sitting}
+    for day in range(DAYS)
+    for sitting in ["breakfast", "lunch", "dinner", "night"]
+]
+tokens = {}
+
+
+def start(data):
+    global connection
+    settings = {"DATA": data, "ADMIN_NAME": "admin", "ADMIN_PASSWORD": "admin password"}
+    server = subprocess.Popen(
+        [os.environ["PROGRAM"]], env=os.environ | settings, stdout=subprocess.PIPE, stderr=subprocess.DEVNULL
+    )
+    assert server.stdout.readline(), "the server didn't start"
+    connection = http.client.HTTPConnection("127.0.0.1", int(os.environ["PORT"]))
+    return server
+
+
+def call(role, method, path, body=None, error=None):
+    headers = {"content-type": "application/json"}
+    if role:
+        headers["authorization"] = "Bearer " + tokens[role]
+    connection.request(method, path, None if body is None else json.dumps(body), headers)
+    response = connection.getresponse()
+    reply = json.loads(response.read() or "{}")
+    assert reply.get("error") == error, (method, path, response.status, reply)
+    return reply
+
+
+def timed(role, method, path, body=None, error=None):
+    began = time.monotonic()
+    reply = call(role, method, path, body, error)
+    print(f"{time.monotonic() - began:6.3f} s  {method} {path}", flush=True)
+    return reply
+
+
+def path_of(meal):
+    return f"/menus/{meal['date']}/{meal['sitting']}"
+
+
+def label(n, more=[]):
+    return {"name": f"Ingredient {n}", "contains": [ALLERGENS[n % 13]] + more, "may_contain": []}
+
+
+def recipe(n):
+    """Each recipe is fried and has the 20 after it inside, so the first ones reach everything."""
+    return {
+        "name": f"Recipe {n}",
+        "ingredients": [f"i{(n * 60 + i) % INGREDIENTS}" for i in range(60)],
+        "recipes": [f"r{inner}" for inner in range(n + 1, min(n + 21, RECIPES))],
+        "fryer": 1 + n % FRYERS,
+    }
+
+
+def revision(menu):
+    return {"revision": call("medic", "GET", menu)["revision"]}
+
+
+def fill():
+    for role in ["admin", "storekeeper", "head_cook", "medic"]:
+        login = {"name": role, "password": f"{role} password"}
+        if role != "admin":
+            call("admin", "POST", "/staff", login | {"role": role})
+        tokens[role] = call(None, "POST", "/login", login)["token"]
+
+    # Every change traces all that's stored, so the costly parts come last.
+    for n in range(INGREDIENTS):
+        call("storekeeper", "PUT", f"/ingredients/i{n}", label(n))
+        call("medic", "POST", f"/ingredients/i{n}/check", {"revision": 1})
+    for number in range(1, FRYERS + 1):
+        call("head_cook", "POST", f"/fryers/{number}/oil", {"oil": "i0"})
+    for n in range(DISHES):
+        call("head_cook", "PUT", f"/recipes/r{n}", {"name": f"Recipe {n}", "ingredients": ["i0"]})
+    for at, meal in enumerate(MEALS):
+        leftovers = [MEALS[at - 1] | {"recipe": f"r{n}"} for n in range(10)] if at else []
+        for n in range(DISHES):
+            dish = {"recipe": f"r{n}", "course": ["main", "side"][n % 2], "leftovers": leftovers}
+            call("head_cook", "POST", path_of(meal) + "/dishes", dish)
+        call("medic", "POST", path_of(meal) + "/override", revision(path_of(meal)) | {"reason": "Muster"})
+    print("filled the menus", flush=True)
+    for n in reversed(range(DISHES, RECIPES)):
+        call("head_cook", "PUT", f"/recipes/r{n}", recipe(n))
+    print("filled the recipes", flush=True)
+    for n in range(SUBSTITUTIONS - 1):
+        call("storekeeper", "POST", "/substitutions", {"original": f"i{n + 1}", "substitute": f"i{n + 2}"})
+    for n in range(PROFILES):
+        call("medic", "POST", "/profiles", {"avoids": ["tree_nuts"] + ALLERGENS[::-1], "arrives": "2027-01-01"})
+    for n in reversed(range(DISHES)):
+        call("head_cook", "PUT", f"/recipes/r{n}", recipe(n))
+    for meal in MEALS:
+        call("medic", "POST", path_of(meal) + "/override", revision(path_of(meal)) | {"reason": "Muster"})
+
+
+def try_routes():
+    first, last = path_of(MEALS[0]), path_of(MEALS[-1])
+    timed("storekeeper", "PUT", "/ingredients/extra", label(0), "over_limit")
+    timed("head_cook", "PUT", "/recipes/extra", recipe(0), "over_limit")
+    timed("medic", "POST", "/profiles", {"avoids": [], "arrives": "2027-01-01"}, "over_limit")
+    for menu in [first, "/menus/2027-04-01/lunch"]:
+        timed("head_cook", "POST", menu + "/dishes", {"recipe": "r99", "course": "main"}, "over_limit")
+    for listed in ["ingredients", "recipes", "fryers", "substitutions", "profiles", "menus"]:
+        timed("medic", "GET", f"/{listed}?limit=200")
+    for path in ["/recipes/r0", last, last + "/dishes/r0", last + "/history?limit=200"]:
+        timed("medic", "GET", path)
+    assert len(timed("medic", "GET", last + "/cards")["cards"]) == DISHES
+
+    filed = timed("storekeeper", "POST", "/substitutions", {"original": "i4998", "substitute": "i4999"})
+    assert len(filed["withdrawn_cards"]) == len(MEALS) * DISHES
+    timed("storekeeper", "POST", "/substitutions", {"original": "i4000", "substitute": "i4001"}, "over_limit")
+    for role in ["head_cook", "medic"]:
+        timed(role, "POST", f"/substitutions/{filed['id']}/signatures")
+    timed("medic", "DELETE", f"/substitutions/{filed['id']}")
+    timed("storekeeper", "PUT", "/ingredients/i4999", label(4999, ["tree_nuts"]))
+    timed("medic", "POST", "/ingredients/i4999/check", {"revision": 2})
+    timed("head_cook", "PUT", "/recipes/r1999", recipe(1999))
+    timed("head_cook", "POST", "/fryers/1/oil", {"oil": "i1"})
+    timed("head_cook", "POST", "/fryers/1/uses", {"ingredients": [f"i{n}" for n in range(INGREDIENTS)]})
+    timed("head_cook", "DELETE", last + "/dishes/r0")
+    timed("head_cook", "POST", last + "/dishes", {"recipe": "r0", "course": "main"})
+    timed("medic", "POST", last + "/override", revision(last) | {"reason": "Muster"})
+    timed("head_cook", "POST", first + "/served")
+    timed(None, "POST", "/login", {"name": "medic", "password": "medic password"})
+
+
+with tempfile.TemporaryDirectory() as data:
+    server = start(data)
+    try:
+        fill()
+        try_routes()
+        server.kill()
+        server.wait()
+        server = start(data)
+        card = timed("medic", "GET", path_of(MEALS[-1]) + "/cards")["cards"][0]
+        assert "tree_nuts" in card["allergens"]["contains"]
+    finally:
+        server.kill()
