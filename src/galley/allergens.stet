@@ -66,6 +66,16 @@ pub fn Warnings.covers(self, other: Warnings) -> Bool {
     }
   }
 
+  // No "contains" is softened, and no allergen goes unnamed.
+  claim if result {
+    every allergen: Allergen {
+      (if other.contains.has(allergen) { @contains.has(allergen) })
+        and (if other.may_contain.has(allergen) {
+          @contains.has(allergen) or @may_contain.has(allergen)
+        })
+    }
+  }
+
   other.contains.all(allergen => @contains.has(allergen))
     and other.may_contain.all(allergen => @names(allergen))
     and (@has_unchecked_label or not other.has_unchecked_label)

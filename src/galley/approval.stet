@@ -21,6 +21,8 @@ pub fn Approval.new() -> Approval { Approval {} }
 
 pub fn Approval.is_complete(self) -> Bool { @head_cook is not none and @medic is not none }
 
+pub spec fn Approval.is_unsigned(self) -> Bool { @head_cook is none and @medic is none }
+
 pub fn Approval.signatures(self) -> List<Signature> {
   [@head_cook, @medic].filter_map(signature => signature)
 }

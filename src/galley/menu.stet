@@ -56,6 +56,8 @@ pub fn Menu.dish(self, recipe: Str) -> read Dish? {
 }
 
 pub fn Menu.add_dish(edit self, take new: Dish) {
+  claim if succeeds { @revision > old @revision and @approval.is_unsigned() }
+
   if @dish(new.recipe) is not none {
     fail error.conflict("that dish is already on the menu", code: "duplicate_dish")
   }
@@ -67,6 +69,8 @@ pub fn Menu.add_dish(edit self, take new: Dish) {
 }
 
 pub fn Menu.remove_dish(edit self, recipe: Str) {
+  claim if succeeds { @revision > old @revision and @approval.is_unsigned() }
+
   at = error.found(@dishes.find_where(each => each.recipe == recipe))
   @start_revision()
   if @dishes.remove(at).card.last_printed() is some(printed) { @removed_cards[recipe] = printed }
@@ -109,7 +113,7 @@ pub fn Menu.retrace(edit self, trace: Trace, pantry: Pantry, profiles: Map<Text,
   claim if @revision == old @revision {
     every at, each in @dishes { each.warnings == (old @dishes)[at].warnings }
   } else {
-    @approval.head_cook is none and @approval.medic is none
+    @approval.is_unsigned()
   }
 
   var dishes = copy @dishes
