@@ -6,6 +6,8 @@
 - **Who may override?** Here it's the head cook or the medic alone, with a reason, since an emergency usually means that the other can't come.
 - **Who checks a label?** Here it's a storekeeper, a head cook or a medic, but not the person who recorded it.
 - **Is food fried in the order of its meals?** That's assumed, so dinner's frying doesn't reach lunch. Whatever is fried early or off the menu has to be recorded as a use of the fryer.
+- **When does cooking begin?** Here it may have from a menu's first release, so its dishes never lose an ingredient after that. That's safe, but a menu that's cleared days ahead can warn of more than it has to.
+- **Is the admin trusted?** Here they are. They choose each account's first password, so they could sign as both the head cook and the medic.
 
 ## Rules that must always hold
 1. An ingredient with an unchecked label is never treated as free of any allergen.
@@ -15,3 +17,21 @@
 5. A menu is cleared only when a head cook and a medic, who are two people, have signed it as it stands.
 6. A menu isn't cleared while someone aboard has no full meal on it.
 7. A dietary profile never says whose it is.
+
+## Other rules
+- A label can't lose an allergen that a check has confirmed. A product that has changed is a new ingredient, and comes in as a substitute.
+- A substitute adds an allergen if it's unchecked, names one that its original doesn't, or contains one that its original only may contain.
+- An ingredient has one substitute at a time, and an ingredient that has one can't become another's.
+- Approving a substitution says that the original is out of every dish that's still a draft, including its sauces.
+- Ending a substitution brings its original back, and withdraws only the cards that then lack a warning.
+- A dish on a released menu keeps all that has ever reached it, even a substitute that was then rejected. To start a fresh batch, take it off the menu and propose it again. Only a clearance then takes a warning off its card.
+- A fryer keeps what a released menu would have fried in it, even if the dish has left the menu, and keeps a substitute for its oil. An oil change clears both.
+- Record an oil change after ending the meal before it. Until a meal has ended, its frying counts as still to come.
+- Food that's fried twice carries the first fryer's oil into the second. A dish's leftovers count as going into each fryer that its recipe uses.
+- A dish keeps the name that its recipe had when it was proposed.
+- A profile is aboard on the day that it arrives and the day that it leaves. Cooks see a gap's random id and allergens, but only the medic sees its dates.
+- A new gap reopens a cleared menu, and leaves its cards up. The serving line is told how many profiles the cards that are up don't feed.
+- A signature that's waiting for the other is taken back if its signer's role changes or they're removed.
+- Only a released menu can be marked as served, and only a draft can be discarded. A served menu has no cards, and its warnings stay as they were.
+- Ingredients, recipes and fryers are never removed.
+- There may be 5,000 ingredients, 2,000 recipes with 20 recipes directly inside each, 12 fryers, 500 substitutions in force, 500 profiles, and 84 open menus of 40 dishes with 10 leftovers each. A request's body may have 64 KiB.
