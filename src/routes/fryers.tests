@@ -107,3 +107,27 @@ test "food that's fried twice carries the first oil into the second, and not bac
     expect galley.traced(lunch, "fried-cod", "may_contain") == "[]"
   })
 }
+
+// Each dish is fried in one fryer and then in the next. The order of the menu mustn't matter.
+test "oil is carried along a chain of twice-fried dishes, through any number of fryers" {
+  (last, is_reversed) = (each(3, 12), each(false, true))
+  with_galley(galley => {
+    galley.stock("potato", [])
+    galley.stock("cod", ["fish"])
+    for number in 1..=last {
+      galley.change_oil(number)
+      galley.write_fried_recipe("chips-{number}", number, ["potato"])
+    }
+
+    expect galley.cook.post("/fryers/1/uses", `{"ingredients":["cod"]}`).status() == 200
+    _ = galley.propose(lunch, "chips-{last}", "side")
+    for link in 1..last {
+      expect galley.traced(lunch, "chips-{last}", "may_contain") == "[]"
+      first = if is_reversed { last - link } else { link }
+      galley.write_fried_recipe("twice-{first}", first + 1, [], ["chips-{first}"])
+      _ = galley.propose(lunch, "twice-{first}", "main")
+    }
+
+    expect galley.traced(lunch, "chips-{last}", "may_contain") == `["fish"]`
+  })
+}
