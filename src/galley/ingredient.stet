@@ -35,10 +35,16 @@ pub fn Ingredient.warnings(self) -> Warnings {
     result.is_free_of(allergen) == (@is_checked and not @label.names(allergen))
   }
 
+  claim every allergen: Allergen {
+    result.contains.has(allergen) == @label.contains.has(allergen)
+  }
+
   allergens.warnings_of(@label.contains, @label.may_contain, not @is_checked)
 }
 
 pub fn Label.names(self, allergen: Allergen) -> Bool {
+  claim result == (@contains + @may_contain).has(allergen)
+
   @contains.has(allergen) or @may_contain.has(allergen)
 }
 

@@ -16,6 +16,18 @@ pub fn adds_allergen(original: Ingredient, substitute: Ingredient) -> Bool {
     if substitute.label.names(allergen) and not original.label.names(allergen) { result }
   }
 
+  // Someone who risks a "may contain" may not be able to eat a "contains".
+  claim every allergen in substitute.label.contains {
+    original.label.contains.has(allergen) or result
+  }
+
+  // Nothing else counts, so a like-for-like substitute takes no card off the line.
+  claim if substitute.is_checked
+      and substitute.label.contains.all(allergen => original.label.contains.has(allergen))
+      and substitute.label.may_contain.all(allergen => original.label.names(allergen)) {
+    not result
+  }
+
   declared = Warnings { contains: original.label.contains, may_contain: original.label.may_contain }
   not declared.covers(substitute.warnings())
 }

@@ -124,3 +124,19 @@ test "a substitute that adds nothing leaves the cards up, unless its label is un
     expect galley.card(lunch, "stew", "free_from") == "[]"
   })
 }
+
+test "a substitute that contains what its original only may contain adds an allergen" {
+  with_galley(galley => {
+    plan_buttered_rice(galley)
+    galley.stock("rice", [], ["milk"])
+    galley.clear(lunch)
+
+    // The butter has already put "contains milk" on the card, so only rule 3 takes it down.
+    galley.stock("rice-pudding", ["milk"])
+    expect galley.substitute("rice", "rice-pudding").json_at("adds_allergen") == "true"
+    expect galley.line(lunch).json_at("do_not_serve") == `["rice"]`
+
+    galley.stock("spread", [], ["milk"])
+    expect galley.substitute("butter", "spread").json_at("adds_allergen") == "false"
+  })
+}
