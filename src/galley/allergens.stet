@@ -53,6 +53,7 @@ pub fn Warnings.names(self, allergen: Allergen) -> Bool {
 
 pub fn Warnings.is_free_of(self, allergen: Allergen) -> Bool {
   claim if @has_unchecked_label { not result }
+  claim if @contains.has(allergen) or @may_contain.has(allergen) { not result }
 
   not @has_unchecked_label and not @names(allergen)
 }
@@ -75,6 +76,8 @@ pub fn Warnings.covers(self, other: Warnings) -> Bool {
         })
     }
   }
+
+  claim if result and other.has_unchecked_label { @has_unchecked_label }
 
   other.contains.all(allergen => @contains.has(allergen))
     and other.may_contain.all(allergen => @names(allergen))
@@ -103,6 +106,9 @@ pub fn Warnings.declaration(self) -> Declaration {
   claim result.contains == @contains and result.may_contain == @may_contain
   claim every allergen: Allergen { result.free_from.has(allergen) == @is_free_of(allergen) }
   claim if @has_unchecked_label { result.free_from.is_empty() }
+  claim every allergen: Allergen {
+    result.unknown.has(allergen) == (@has_unchecked_label and not @names(allergen))
+  }
 
   unnamed = Allergen.all.filter(allergen => not @names(allergen))
   Declaration {
@@ -110,5 +116,16 @@ pub fn Warnings.declaration(self) -> Declaration {
     may_contain: @may_contain,
     unknown: if @has_unchecked_label { unnamed } else { [] },
     free_from: if @has_unchecked_label { [] } else { unnamed },
+  }
+}
+
+// Whether someone who reads this is told all that `known` says, and is promised nothing more.
+pub spec fn Declaration.warns_of(self, known: Warnings) -> Bool {
+  every allergen: Allergen {
+    is_named = @contains.has(allergen) or @may_contain.has(allergen)
+    (if known.contains.has(allergen) { @contains.has(allergen) })
+      and (if known.may_contain.has(allergen) { is_named })
+      and (if known.has_unchecked_label { is_named or @unknown.has(allergen) })
+      and (if @free_from.has(allergen) { known.is_free_of(allergen) })
   }
 }

@@ -279,6 +279,8 @@ pub fn Menu.servings_on_line(self) -> List<Serving> {
 
 // The dishes that have no card up, including those that had one and have left the menu.
 pub fn Menu.off_the_line(self) -> List<Text> {
+  claim every each in @dishes { each.card is :standing(_) or result.has(each.recipe) }
+
   var recipes = List<Text>()
   for each in @dishes {
     if each.card is not :standing(_) { recipes.push(each.recipe) }

@@ -7,8 +7,8 @@ import /src/access
 import /src/galley/allergens { Declaration }
 import /src/galley/dish { Course, Dish }
 import /src/galley/meal { Meal, Sitting }
-import /src/galley/menu { Status }
-import /src/galley/profile
+import /src/galley/menu { Menu, Status }
+import /src/galley/profile { Profile }
 import /src/state { database }
 
 pub fn add_routes(edit router: http.Router<Text>) {
@@ -17,10 +17,22 @@ pub fn add_routes(edit router: http.Router<Text>) {
 
 data CardView is Json { recipe: Text, name: Text, course: Course, allergens: Declaration }
 
+spec fn CardView.is_for(self, served: Dish) -> Bool {
+  @recipe == served.recipe and @name == served.name and @course == served.course
+}
+
 fn card_of(shown: Dish) -> CardView? {
   claim (result is not none) == (shown.card is :standing(_))
   claim if result is some(card) {
     every allergen in card.allergens.free_from { shown.warnings.is_free_of(allergen) }
+  }
+
+  // The card has every warning of the dish that it names, and is the one that was issued.
+  claim if result is some(card) {
+    card.is_for(shown)
+      and card.allergens.warns_of(shown.warnings)
+      and shown.card is :standing(printed)
+      and card.allergens == printed.declaration()
   }
 
   :standing(printed) = shown.card else return none
@@ -40,17 +52,36 @@ data LineView is Json {
   profiles_without_full_meal: Int,
 }
 
+fn line_view(shown: Menu, profiles: Map<Text, Profile>) -> LineView {
+  // Every card on the line is for one of the menu's dishes, and has all of its warnings.
+  claim every card in result.cards {
+    any each in shown.dishes {
+      card.is_for(each) and each.card is :standing(_) and card.allergens.warns_of(each.warnings)
+    }
+  }
+
+  // The line is told of every dish, either by its card or as one not to serve.
+  claim every each in shown.dishes {
+    if each.card is :standing(_) {
+      any card in result.cards { card.is_for(each) }
+    } else {
+      result.do_not_serve.has(each.recipe)
+    }
+  }
+
+  gaps = profile.gaps(profiles, shown.meal.date, shown.servings_on_line())
+  LineView {
+    status: shown.status(),
+    revision: shown.revision,
+    cards: shown.dishes.filter_map(each => card_of(each)),
+    do_not_serve: shown.off_the_line(),
+    profiles_without_full_meal: gaps.size,
+  }
+}
+
 fn show(caller: SignedIn<Text>, request: Request, date: Date, sitting: Sitting) -> LineView {
   database.read(request, state => {
     _ = access.permit(state, caller.id, :see_cards)
-    shown = state.open_menu(Meal { date, sitting })
-    gaps = profile.gaps(state.profiles.all().to_map(), date, shown.servings_on_line())
-    LineView {
-      status: shown.status(),
-      revision: shown.revision,
-      cards: shown.dishes.filter_map(each => card_of(each)),
-      do_not_serve: shown.off_the_line(),
-      profiles_without_full_meal: gaps.size,
-    }
+    line_view(state.open_menu(Meal { date, sitting }), state.profiles.all().to_map())
   })
 }
