@@ -7,6 +7,7 @@
 - **Who checks a label?** Here it's a storekeeper, a head cook or a medic, but not the person who recorded it.
 - **Is food fried in the order of its meals?** That's assumed, so dinner's frying doesn't reach lunch. Whatever is fried early or off the menu has to be recorded as a use of the fryer.
 - **When does cooking begin?** Here it may have from a menu's first release, so its dishes never lose an ingredient after that. That's safe, but a menu that's cleared days ahead can warn of more than it has to.
+- **How anonymous can a profile be?** No reply but the medic's has a profile's dates. But a cook can plan a menu for any day, with nothing to eat on it, and see the id and allergens of everyone who's aboard then. So they can work out the dates, and set them beside the flight lists. Someone who watches a menu also sees when a gap appears, and a draft's serving line counts all who are aboard. Here that's accepted, since cooks have to know whom they can't feed.
 - **Is the admin trusted?** Here they are. They choose each account's first password, so they could sign as both the head cook and the medic.
 
 ## Rules that must always hold
@@ -30,7 +31,7 @@
 - Food that's fried twice carries the first fryer's oil into the second. A dish's leftovers count as going into each fryer that its recipe uses.
 - A dish keeps the name that its recipe had when it was proposed.
 - A profile is aboard on the day that it arrives and the day that it leaves. Cooks see a gap's random id and allergens, but only the medic sees its dates.
-- A new gap reopens a cleared menu, and leaves its cards up. The serving line is told how many profiles the cards that are up don't feed.
+- A new gap reopens a cleared menu, and leaves its cards up. The serving line is told how many profiles the cards that are up don't feed. From the revision it can tell that the gaps have changed, but not how.
 - A signature that's waiting for the other is taken back if its signer's role changes or they're removed.
 - Only a released menu can be marked as served, and only a draft can be discarded. A served menu has no cards, and its warnings stay as they were.
 - Ingredients, recipes and fryers are never removed.
