@@ -29,7 +29,7 @@ pub type State {
   pub recipes: store.Table<Text, Recipe> = store.Table(),
   pub substitutions: store.Table<Text, Substitution> = store.Table(),
   pub fryers: store.Table<FryerNumber, Fryer> = store.Table(),
-  pub profiles: store.Table<Text, Profile> = store.Table(),
+  profiles: store.Table<Text, Profile> = store.Table(),
   pub menus: store.Table<MealKey, Menu> = store.Table(),  // those that are still open
   pub served: store.Table<MealKey, Menu> = store.Table(),
   pub history: store.Table<(Date, Int, Text), Entry> = store.Table(),  // by meal key and id
@@ -45,6 +45,19 @@ pub const database = saved_state.Database<State>.new()
 pub fn State.pantry(self) -> Pantry { Pantry(@ingredients.all().to_map()) }
 
 pub fn State.cookbook(self) -> Cookbook { Cookbook(@recipes.all().to_map()) }
+
+// package.stet lets only the medic's routes call these two. Other code learns of the profiles from
+// a menu's gaps, or from the count below.
+pub fn State.private_profiles(self) -> read store.Table<Text, Profile> { @profiles }
+
+pub fn State.set_profile(edit self, id: Str, details: Profile?) {
+  if details is some(person) { @profiles.put(id, person) } else { @profiles.remove(id) }
+}
+
+// How many of the profiles aboard have no full meal among the cards that are up.
+pub fn State.count_unfed(self, shown: Menu) -> Size {
+  profile.gaps(@profiles.all().to_map(), shown.meal.date, shown.servings_on_line()).size
+}
 
 pub fn State.menu(self, served_at: Meal) -> Menu? {
   @menus.get(served_at.key()) else @served.get(served_at.key())

@@ -1,7 +1,10 @@
 // The menu for one meal.
+part privacy
+
 import bitset { BitSet }
 import error
 import json
+import time { Date }
 import server/store
 import ./allergens { Warnings }
 import ./approval { Approval, Signature }
@@ -108,6 +111,8 @@ pub fn Menu.retrace(edit self, trace: Trace, pantry: Pantry, profiles: Map<Text,
   }
 
   claim @gaps.is_empty() == profile.feeds_everyone(profiles, @meal.date, servings(@dishes))
+  claim @gaps == profile.gaps_among(profiles.entry_list(), @meal.date, servings(@dishes))
+  claim identical(@dishes, (old self).retraced_dishes(trace, pantry))
 
   // No signature outlasts a change to the warnings that it was given for.
   claim if @revision == old @revision {
@@ -116,13 +121,34 @@ pub fn Menu.retrace(edit self, trace: Trace, pantry: Pantry, profiles: Map<Text,
     @approval.is_unsigned()
   }
 
-  var dishes = copy @dishes
-  for at, edit each in dishes { each.retrace(trace.exposures[at], pantry, @is_released) }
+  dishes = @retraced_dishes(trace, pantry)
   gaps = profile.gaps(profiles, @meal.date, servings(dishes))
   if servings(dishes) != servings(@dishes) or gaps != @gaps { @start_revision() }
   @dishes = dishes
   @gaps = gaps
   @fried = trace.fried
+}
+
+fn Menu.retraced_dishes(self, trace: Trace, pantry: Pantry) -> List<Dish> {
+  require trace.exposures.size == @dishes.size
+
+  claim result.size == @dishes.size
+  claim every at, each in result {
+    each.warnings == pantry.warnings(each.exposure) and every number: Int {
+      if trace.exposures[at].has(number) { each.exposure.has(number) }
+    }
+  }
+
+  claim every at, each in result {
+    was = @dishes[at]
+    if was.card == :standing(was.warnings) and each.warnings == was.warnings {
+      each.card == was.card
+    }
+  }
+
+  var dishes = copy @dishes
+  for at, edit each in dishes { each.retrace(trace.exposures[at], pantry, @is_released) }
+  dishes
 }
 
 pub fn Menu.note_pending(edit self, in_force: Map<Text, Substitution>) {

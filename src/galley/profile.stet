@@ -46,17 +46,43 @@ pub spec fn feeds_everyone(profiles: Map<Text, Profile>, date: Date, servings: [
   }
 }
 
+pub spec fn goes_hungry(person: Profile, date: Date, servings: [Serving]) -> Bool {
+  person.arrives <= date
+    and (if person.leaves is some(last_day) { date <= last_day })
+    and not (can_eat(person, :main, servings) and can_eat(person, :side, servings))
+}
+
+// Gaps are made from just the id and the allergens of each profile that goes hungry.
+pub spec fn gaps_among(
+  entries: [MapEntry<Text, Profile>],
+  date: Date,
+  servings: [Serving],
+) -> [Gap] {
+  entries
+    .filter(entry => goes_hungry(entry.value, date, servings))
+    .map(entry => gap(entry.key, entry.value.avoids, servings))
+}
+
 pub fn gaps(profiles: Map<Text, Profile>, date: Date, servings: [Serving]) -> List<Gap> {
   claim result.is_empty() == feeds_everyone(profiles, date, servings)
+  claim result == gaps_among(profiles.entry_list(), date, servings)
 
   var found = List<Gap>()
+  spec var done = 0
   for id, each in profiles {
+    invariant done == profiles.size - _rest.size()
+    invariant found == gaps_among(profiles.entry_list()[..done], date, servings)
+
+    spec done += 1
     if not each.is_aboard(date) { continue }
-    missing = missing_courses(servings, each.avoids)
-    if not missing.is_empty() {
-      found.push(Gap { profile: id, avoids: each.avoids, missing })
-    }
+    lacking = gap(id, each.avoids, servings)
+    prove lacking.missing.is_empty() == not goes_hungry(each, date, servings)
+    if not lacking.missing.is_empty() { found.push(lacking) }
   }
 
   found
+}
+
+fn gap(id: Str, avoids: Avoided, servings: [Serving]) -> Gap {
+  Gap { profile: id, avoids, missing: missing_courses(servings, avoids) }
 }

@@ -33,20 +33,21 @@ fn view(id: Str, details: Profile) -> ProfileView { ProfileView { id, details: F
 fn list(caller: SignedIn<Text>, request: Request, query: PageQuery) -> Listing<ProfileView> {
   database.read(request, state => {
     _ = access.permit(state, caller.id, :keep_profiles)
-    paging.listing(state.profiles.all().page(query.from, query.limit, (id, row) => view(id, row)))
+    rows = state.private_profiles().all()
+    paging.listing(rows.page(query.from, query.limit, (id, row) => view(id, row)))
   })
 }
 
 fn add(caller: SignedIn<Text>, request: Request, new: NewProfile) -> Response {
   database.write(request, caller, (state, tx) => {
     _ = access.permit(state, tx.user_id, :keep_profiles)
-    if state.profiles.size() >= profile.max_profiles {
+    if state.private_profiles().size() >= profile.max_profiles {
       fail error.conflict("there are too many profiles", code: "over_limit")
     }
 
     // Cooks see this id. One from `tx.new_id` would tell them when its owner saw the medic.
     id = "{uuid.v4(Random.bytes(16))}"
-    state.profiles.insert(id, new.details())
+    state.set_profile(id, new.details())
     http.json_of(201, view(id, new.details()))
   })
 }
@@ -54,8 +55,8 @@ fn add(caller: SignedIn<Text>, request: Request, new: NewProfile) -> Response {
 fn update(caller: SignedIn<Text>, request: Request, id: Str, new: NewProfile) -> Response {
   database.write(request, caller, (state, tx) => {
     _ = access.permit(state, tx.user_id, :keep_profiles)
-    if not state.profiles.has(id) { fail error.not_found() }
-    state.profiles.put(id, new.details())
+    if not state.private_profiles().has(id) { fail error.not_found() }
+    state.set_profile(id, new.details())
     http.json_of(200, view(id, new.details()))
   })
 }
@@ -63,8 +64,8 @@ fn update(caller: SignedIn<Text>, request: Request, id: Str, new: NewProfile) ->
 fn remove(caller: SignedIn<Text>, request: Request, id: Str) -> Response {
   database.write(request, caller, (state, tx) => {
     _ = access.permit(state, tx.user_id, :keep_profiles)
-    if not state.profiles.has(id) { fail error.not_found() }
-    state.profiles.remove(id)
+    if not state.private_profiles().has(id) { fail error.not_found() }
+    state.set_profile(id, none)
     http.empty(204)
   })
 }

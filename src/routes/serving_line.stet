@@ -8,7 +8,6 @@ import /src/galley/allergens { Declaration }
 import /src/galley/dish { Course, Dish }
 import /src/galley/meal { Meal, Sitting }
 import /src/galley/menu { Menu, Status }
-import /src/galley/profile { Profile }
 import /src/state { database }
 
 pub fn add_routes(edit router: http.Router<Text>) {
@@ -52,7 +51,7 @@ data LineView is Json {
   profiles_without_full_meal: Int,
 }
 
-fn line_view(shown: Menu, profiles: Map<Text, Profile>) -> LineView {
+fn line_view(shown: Menu, unfed_count: Size) -> LineView {
   // Every card on the line is for one of the menu's dishes, and has all of its warnings.
   claim every card in result.cards {
     any each in shown.dishes {
@@ -69,19 +68,19 @@ fn line_view(shown: Menu, profiles: Map<Text, Profile>) -> LineView {
     }
   }
 
-  gaps = profile.gaps(profiles, shown.meal.date, shown.servings_on_line())
   LineView {
     status: shown.status(),
     revision: shown.revision,
     cards: shown.dishes.filter_map(each => card_of(each)),
     do_not_serve: shown.off_the_line(),
-    profiles_without_full_meal: gaps.size,
+    profiles_without_full_meal: unfed_count,
   }
 }
 
 fn show(caller: SignedIn<Text>, request: Request, date: Date, sitting: Sitting) -> LineView {
   database.read(request, state => {
     _ = access.permit(state, caller.id, :see_cards)
-    line_view(state.open_menu(Meal { date, sitting }), state.profiles.all().to_map())
+    shown = state.open_menu(Meal { date, sitting })
+    line_view(shown, state.count_unfed(shown))
   })
 }
