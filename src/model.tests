@@ -1,8 +1,10 @@
 // A slow, plain model of the galley, which the server is compared with after each of a random
-// series of steps. It's written from SPEC.md and README.md, and uses nothing of the server's code.
+// series of steps. It says which steps are refused and why, and exactly what each menu and card
+// then says. It's written from SPEC.md, README.md and NOTES.md, and uses nothing of the server's
+// code.
 import json { Json }
 import random
-import server/scenarios { Reply }
+import server/scenarios { Reply, TestClient }
 import ./scenes { at_revision, Galley, with_galley }
 
 // The world is small, so that steps keep meeting each other.
@@ -10,6 +12,7 @@ type Hazard = fish | milk | soya
 type Product = oil | cod | butter | tofu | potato
 type Dish = sauce | batter | pie | chips | rice
 type Vat = left | middle | right
+type Signer = head_cook | medic
 
 // A profile's stay can begin or end on either side of the two days that have meals.
 table Day  | date: Str {
@@ -61,7 +64,7 @@ fn Warning.is_free_of(self, hazard: Hazard) -> Bool {
 data Label { says: Warning = Warning {}, confirmed: List<Hazard> = [] }
 data Person { id: Text, avoids: Hazard, arrives: Day, leaves: Day? }
 data Recipe { product: Product, inner: List<Dish>, vat: Vat? }
-data Swap { id: Text, from: Text, to: Text, is_approved: Bool }
+data Swap { id: Text, from: Text, to: Text, signers: Set<Signer> = Set() }
 
 data Food {
   made_of: Set<Text> = Set(),
@@ -78,7 +81,11 @@ data Batch {
   leftover: (Sitting, Dish)?,
   inherited: Food = Food {},
   food: Food = Food {},
+  warning: Warning = Warning {},
+  has_card_up: Bool = false,
 }
+
+data Gap { profile: Text, avoids: List<Text>, missing: List<Text> }
 
 data Meal {
   exists: Bool = false,
@@ -86,6 +93,34 @@ data Meal {
   is_released: Bool = false,
   is_served: Bool = false,
   fried: Map<Vat, Set<Text>> = Map(),
+  gaps: List<Gap> = [],
+  last_cards: Map<Dish, Warning> = Map(),  // even of a dish that has left the menu
+  signers: Set<Signer> = Set(),
+  is_overridden: Bool = false,
+  is_revised: Bool = false,  // by the latest step
+}
+
+fn Meal.revise(edit self) {
+  @signers = Set()
+  @is_overridden = false
+  @is_revised = true
+}
+
+fn Meal.status(self) -> Str {
+  if @is_served { return "served" }
+  if @signers.size == 2 { return "cleared" }
+  if @is_overridden { return "overridden" }
+  if @is_released { "needs_clearance" } else { "draft" }
+}
+
+// Only a clearance may leave out a warning that a dish's last card had.
+fn Meal.release(edit self, is_cleared: Bool) {
+  @is_released = true
+  for edit batch in @batches {
+    kept = if is_cleared { Warning {} } else { @last_cards.get(batch.dish) else Warning {} }
+    @last_cards[batch.dish] = batch.warning.with_all_of(kept)
+    batch.has_card_up = true
+  }
 }
 
 data Model {
@@ -101,7 +136,7 @@ data Model {
 fn Model.stand_ins(self, product: Str) -> Set<Text> {
   swap = @swaps.first_where(each => each.from == product) else return Set.of([copy product])
   var products = @stand_ins(swap.to)
-  if not swap.is_approved { products.add(product) }
+  if swap.signers.size < 2 { products.add(product) }
   products
 }
 
@@ -157,8 +192,40 @@ fn Model.trace(edit self) {
     }
 
     for vat, food in meal.fried { vats[vat].add_all(food) }
+    @update_warnings(edit meal, sitting.day)
     @meals[Int(sitting)] = meal
   }
+}
+
+fn Model.update_warnings(self, edit meal: Meal, day: Day) {
+  was = copy meal
+  for edit batch in meal.batches {
+    batch.warning = @warning(batch.food)
+    if batch.has_card_up {
+      batch.has_card_up = was.last_cards[batch.dish].says_all_of(batch.warning)
+    }
+  }
+
+  if meal.exists {
+    meal.gaps = @gaps(day, meal.batches.map(each => (each.dish, each.warning)))
+  }
+
+  is_same = meal.batches.map(each => each.warning) == was.batches.map(each => each.warning)
+  if not is_same or meal.gaps != was.gaps { meal.revise() }
+}
+
+fn Model.gaps(self, day: Day, offered: [(Dish, Warning)]) -> List<Gap> {
+  found = @people.filter(each => each.is_aboard(day)).map(person => {
+    eaten = offered.filter(each => each.1.is_free_of(person.avoids)).map(each => each.0.course())
+    missing = ["main", "side"].filter(course => not eaten.has(course))
+    Gap {
+      profile: person.id,
+      avoids: [person.avoids.name],
+      missing: missing.map(each => copy each),
+    }
+  })
+
+  found.filter(gap => not gap.missing.is_empty()).sorted_by(gap => gap.profile[..])
 }
 
 fn Model.warning(self, food: Food) -> Warning {
@@ -193,15 +260,165 @@ type Step =
   | add_profile(Hazard, Day, Day?)
   | remove_profile
   | substitute(Product, Product)
-  | approve(Product)
+  | sign_substitution(Product, Signer)
   | end_substitution(Product)
-  | clear(Sitting)
+  | sign(Sitting, Signer)
   | override(Sitting)
   | serve(Sitting)
 
-fn is_accepted(reply: Reply) -> Bool {
-  expect reply.status() is 200 | 201 | 204 | 400 | 404 | 409
-  reply.status() < 300
+fn Model.swap_of(self, product: Product) -> read Swap? {
+  @swaps.first_where(each => each.from == product.name)
+}
+
+fn Model.relabelled(self, product: Product, hazard: Hazard, level: Level) -> Label {
+  was = copy @labels.get(product.name)
+  var label = was else Label {}
+  label.says.levels[Int(hazard)] = level
+  if was != label { label.says.is_unchecked = true }
+  label
+}
+
+fn Model.is_inside(self, part: Dish, whole: Dish) -> Bool {
+  part == whole or @recipes[whole].inner.any(inner => @is_inside(part, inner))
+}
+
+fn Model.obstacles(self, meal: Meal) -> List<Text> {
+  var found = List<Text>()
+  waiting = @swaps.filter(swap => swap.signers.size < 2)
+  if waiting.any(swap => meal.batches.any(batch => batch.food.made_of.has(swap.from))) {
+    found.push("substitution_pending")
+  }
+
+  if Set.of(meal.batches.map(batch => copy batch.dish.course())).size < 2 {
+    found.push("missing_course")
+  }
+
+  if not meal.gaps.is_empty() { found.push("no_full_meal") }
+  found
+}
+
+// The error that a step has to be refused with, or none if it has to be accepted.
+fn Model.refusal(self, step: Step) -> Text? {
+  match step {
+    :label(product, hazard, :absent)
+      if @labels.get(product.name) is some(label) and label.confirmed.has(hazard) =>
+        "allergen_dropped"
+    :write(dish, _, some(inner), _) if @is_inside(dish, inner) => "recipe_cycle"
+    :propose(sitting, _, _) if @meals[Int(sitting)].is_served => "already_served"
+    :propose(sitting, _, some((earlier, _))) if Int(earlier) >= Int(sitting) => "leftover_too_late"
+    :propose(_, _, some((earlier, dish))) if @batch(earlier, dish) is none => "unknown_leftover"
+    :propose(sitting, dish, _) if @batch(sitting, dish) is not none => "duplicate_dish"
+    :add_profile(_, arrives, some(leaves)) if Int(leaves) < Int(arrives) => "bad_request"
+    :remove_profile if @people.is_empty() => "not_found"
+    :substitute(from, to) if from == to => "bad_request"
+    :substitute(from, _) if @swap_of(from) is not none => "already_substituted"
+    :substitute(_, to) if @swap_of(to) is not none => "substitute_replaced"
+    :sign_substitution(from, _) | :end_substitution(from) if @swap_of(from) is none => "not_found"
+    :sign_substitution(from, _) if @swap_of(from)?.signers.size == 2 => "already_signed"
+    :remove(at, _) | :discard(at) | :sign(at, _) | :override(at) | :serve(at) =>
+      @menu_refusal(at, step)
+    else => none
+  }
+}
+
+fn Model.menu_refusal(self, sitting: Sitting, step: Step) -> Text? {
+  meal = @meals[Int(sitting)]
+  if not meal.exists { return "not_found" }
+  if meal.is_served { return "already_served" }
+  match step {
+    :remove(_, dish) if @batch(sitting, dish) is none => "not_found"
+    :discard(_) if meal.is_released => "already_released"
+    :sign(_, _) if @obstacles(meal).first() is some(obstacle) => obstacle
+    :sign(_, _) if meal.status() == "cleared" => "already_signed"
+    :override(_) if meal.batches.is_empty() => "empty_menu"
+    :override(_) if meal.status() is "cleared" | "overridden" => "already_released"
+    :serve(_) if not meal.is_released => "not_released"
+    else => none
+  }
+}
+
+// Takes a step that was accepted. The reply is only read for the id of something new.
+fn Model.follow(edit self, step: Step, reply: Reply) {
+  match step {
+    :label(product, hazard, level) => @labels[product.name] = @relabelled(product, hazard, level)
+    :check_label(product) => {
+      edit label = @labels[product.name]
+      label.says.is_unchecked = false
+      label.confirmed = Hazard.all.filter(each => label.says.level(each) is not :absent)
+    }
+    :write(dish, product, inner, vat) => @recipes[dish] = Recipe {
+      product,
+      inner: [inner].filter_map(each => each),
+      vat,
+    }
+    :change_oil(vat, fresh) => {
+      @oils[vat] = Set.of([copy fresh.name])
+      @residue[vat] = Set()
+      for edit meal in @meals { _ = meal.fried.swap_remove(vat) }
+    }
+    :fry_off_menu(vat, product) => @residue[vat].add(product.name)
+    :propose(sitting, dish, leftover) => {
+      edit meal = @meals[Int(sitting)]
+      meal.exists = true
+      meal.batches.push(Batch { dish, leftover })
+      meal.revise()
+    }
+    :remove(sitting, dish) => {
+      @meals[Int(sitting)].batches.retain(each => each.dish != dish)
+      @meals[Int(sitting)].revise()
+    }
+    :discard(sitting) => @meals[Int(sitting)] = Meal {}
+    :add_profile(avoids, arrives, leaves) =>
+      @people.push(Person { id: reply.text_at("id"), avoids, arrives, leaves })
+    :remove_profile => _ = @people.remove(0)
+    :substitute(from, to) => {
+      @swaps.push(Swap { id: reply.text_at("id"), from: from.name, to: to.name })
+      if @adds_allergen(from, to) { @withdraw_cards(from, to) }
+    }
+    :sign_substitution(from, signer) => for edit swap in @swaps {
+      if swap.from == from.name { swap.signers.add(signer) }
+    }
+    :end_substitution(from) => @swaps.retain(each => each.from != from.name)
+    :sign(sitting, signer) => {
+      edit meal = @meals[Int(sitting)]
+      meal.signers.add(signer)
+      if meal.signers.size == 2 { meal.release(is_cleared: true) }
+    }
+    :override(sitting) => {
+      @meals[Int(sitting)].is_overridden = true
+      @meals[Int(sitting)].release(is_cleared: false)
+    }
+    :serve(sitting) => {
+      @meals[Int(sitting)].is_served = true
+      for vat, food in copy @meals[Int(sitting)].fried { @residue[vat].add_all(food) }
+    }
+  }
+}
+
+fn Model.adds_allergen(self, from: Product, to: Product) -> Bool {
+  not Warning { levels: @labels[from.name].says.levels }.says_all_of(@labels[to.name].says)
+}
+
+fn Model.withdraw_cards(edit self, from: Product, to: Product) {
+  @trace()
+  for edit meal in @meals {
+    for at, batch in copy meal.batches {
+      if meal.is_served
+          or not batch.food.touched.has(from.name)
+          or not batch.food.touched.has(to.name) {
+        continue
+      }
+
+      meal.batches[at].has_card_up = false
+      meal.revise()
+    }
+  }
+}
+
+// The rest of this file talks to the server.
+
+fn Signer.client(self, galley: Galley) -> TestClient {
+  if self is :medic { galley.medic } else { galley.head_cook }
 }
 
 // This is 0 if there's no such menu.
@@ -210,129 +427,87 @@ fn revision(galley: Galley, sitting: Sitting) -> Int {
   if reply.status() == 404 { 0 } else { reply.int_at("revision") }
 }
 
-// Takes a step on the server, and in the model too unless the server refuses it.
-fn Model.follow(edit self, galley: Galley, step: Step) {
+fn Model.send(self, galley: Galley, step: Step) -> Reply {
   match step {
     :label(product, hazard, level) => {
-      was = copy @labels.get(product.name)
-      var label = was else Label {}
-      label.says.levels[Int(hazard)] = level
-      if was != label { label.says.is_unchecked = true }
-      (contains, may_contain) = (label.says.names_at(:contains), label.says.names_at(:may_contain))
-      reply = galley.record_label(
+      shown = @relabelled(product, hazard, level).says.as_shown()
+      galley.record_label(
         product.name,
-        contains.map(each => each[..]),
-        may_contain.map(each => each[..]),
+        shown.contains.map(each => each[..]),
+        shown.may_contain.map(each => each[..]),
       )
-      if is_accepted(reply) { @labels[product.name] = label }
     }
     :check_label(product) => {
       path = "/ingredients/{product.name}"
-      seen = at_revision(galley.medic.get(path).int_at("revision"))
-      expect is_accepted(galley.medic.post("{path}/check", seen))
-      edit label = @labels[product.name]
-      label.says.is_unchecked = false
-      label.confirmed = Hazard.all.filter(each => label.says.level(each) is not :absent)
+      galley.medic.post("{path}/check", at_revision(galley.medic.get(path).int_at("revision")))
     }
     :write(dish, product, inner, vat) => {
-      recipe = Recipe { product, inner: [inner].filter_map(each => each), vat }
-      body = json.object()
-        .put("name", dish.name)
-        .put("ingredients", [product.name])
-        .put("recipes", recipe.inner.map(each => each.name))
-      text = if vat is some(used) {
-        body.put("fryer", used.number()).finish()
-      } else {
-        body.finish()
-      }
-
-      if is_accepted(galley.cook.put("/recipes/{dish.name}", text)) { @recipes[dish] = recipe }
+      var body = json.object().put("name", dish.name).put("ingredients", [product.name])
+      if inner is some(used) { body = body.put("recipes", [used.name]) }
+      if vat is some(used) { body = body.put("fryer", used.number()) }
+      galley.cook.put("/recipes/{dish.name}", body.finish())
     }
-    :change_oil(vat, fresh) => {
-      body = json.object().put("oil", fresh.name).finish()
-      expect is_accepted(galley.cook.post("/fryers/{vat.number()}/oil", body))
-      @oils[vat] = Set.of([copy fresh.name])
-      @residue[vat] = Set()
-      for edit meal in @meals { _ = meal.fried.swap_remove(vat) }
-    }
+    :change_oil(vat, fresh) =>
+      galley.cook.post("/fryers/{vat.number()}/oil", json.object().put("oil", fresh.name).finish())
     :fry_off_menu(vat, product) => {
-      body = json.object().put("ingredients", [product.name]).finish()
-      expect is_accepted(galley.cook.post("/fryers/{vat.number()}/uses", body))
-      @residue[vat].add(product.name)
+      body = json.object().put("ingredients", [product.name])
+      galley.cook.post("/fryers/{vat.number()}/uses", body.finish())
     }
     :propose(sitting, dish, leftover) => {
-      leftovers = [leftover].filter_map(each => each).map(((earlier, source)) => {
-        Leftover { date: earlier.day.date, sitting: earlier.name, recipe: source.name }
-      })
-
-      body = json.object()
-        .put("recipe", dish.name)
-        .put("course", dish.course())
-        .put("leftovers", leftovers)
-      if is_accepted(galley.cook.post("{sitting.path()}/dishes", body.finish())) {
-        @meals[Int(sitting)].exists = true
-        @meals[Int(sitting)].batches.push(Batch { dish, leftover })
+      var body = json.object().put("recipe", dish.name).put("course", dish.course())
+      if leftover is some((earlier, source)) {
+        named = Leftover { date: earlier.day.date, sitting: earlier.name, recipe: source.name }
+        body = body.put("leftovers", [named])
       }
+
+      galley.cook.post("{sitting.path()}/dishes", body.finish())
     }
-    :remove(sitting, dish) => if is_accepted(
-      galley.cook.delete("{sitting.path()}/dishes/{dish.name}")
-    ) {
-      @meals[Int(sitting)].batches.retain(each => each.dish != dish)
-    }
-    :discard(sitting) => if is_accepted(galley.cook.delete(sitting.path())) {
-      @meals[Int(sitting)] = Meal {}
-    }
+    :remove(sitting, dish) => galley.cook.delete("{sitting.path()}/dishes/{dish.name}")
+    :discard(sitting) => galley.cook.delete(sitting.path())
     :add_profile(avoids, arrives, leaves) => {
       var body = json.object().put("avoids", [avoids.name]).put("arrives", arrives.date)
       if leaves is some(last_day) { body = body.put("leaves", last_day.date) }
-      reply = galley.medic.post("/profiles", body.finish())
-      if is_accepted(reply) {
-        @people.push(Person { id: reply.text_at("id"), avoids, arrives, leaves })
-      }
+      galley.medic.post("/profiles", body.finish())
     }
-    :remove_profile => if not @people.is_empty() {
-      expect is_accepted(galley.medic.delete("/profiles/{@people.remove(0).id}"))
-    }
-    :substitute(from, to) => {
-      reply = galley.substitute(from.name, to.name)
-      if is_accepted(reply) {
-        @expect_cards_withdrawn(galley, from, to)
-        @swaps.push(Swap {
-          id: reply.text_at("id"),
-          from: from.name,
-          to: to.name,
-          is_approved: false,
-        })
-      }
-    }
-    :approve(product) => for edit swap in @swaps {
-      if swap.from != product.name or swap.is_approved { continue }
-      galley.approve(swap.id)
-      swap.is_approved = true
-    }
-    :end_substitution(product) => {
-      swap = copy @swaps.first_where(each => each.from == product.name) else return
-      expect is_accepted(galley.medic.delete("/substitutions/{swap.id}"))
-      @swaps.retain(each => each != swap)
-    }
-    :clear(sitting) => {
-      seen = at_revision(revision(galley, sitting))
-      _ = galley.head_cook.post("{sitting.path()}/signatures", seen)
-      if is_accepted(galley.medic.post("{sitting.path()}/signatures", seen)) {
-        @meals[Int(sitting)].is_released = true
-      }
-    }
+    :remove_profile => galley.medic.delete("/profiles/{@people.first()?.id else "x"}")
+    :substitute(from, to) => galley.substitute(from.name, to.name)
+    :sign_substitution(from, signer) =>
+      signer.client(galley).post("{@swap_path(from)}/signatures", "")
+    :end_substitution(from) => galley.medic.delete(@swap_path(from))
+    :sign(sitting, signer) => signer.client(galley)
+      .post("{sitting.path()}/signatures", at_revision(revision(galley, sitting)))
     :override(sitting) => {
       body = json.object().put("revision", revision(galley, sitting)).put("reason", "Muster")
-      if is_accepted(galley.medic.post("{sitting.path()}/override", body.finish())) {
-        @meals[Int(sitting)].is_released = true
-      }
+      galley.medic.post("{sitting.path()}/override", body.finish())
     }
-    :serve(sitting) => if is_accepted(galley.cook.post("{sitting.path()}/served", "")) {
-      @meals[Int(sitting)].is_served = true
-      for vat, food in copy @meals[Int(sitting)].fried { @residue[vat].add_all(food) }
-    }
+    :serve(sitting) => galley.cook.post("{sitting.path()}/served", "")
   }
+}
+
+fn Model.swap_path(self, from: Product) -> Text { "/substitutions/{@swap_of(from)?.id else "x"}" }
+
+// Takes a step on the server, which has to accept it or refuse it just as the model does.
+fn Model.take_step(edit self, galley: Galley, step: Step) {
+  for edit meal in @meals { meal.is_revised = false }
+  reply = @send(galley, step)
+  if @refusal(step) is some(error) {
+    expect reply.text_at("error") == error
+    expect reply.status() == match error {
+      "bad_request" => 400
+      "not_found" => 404
+      else => 409
+    }
+
+    return
+  }
+
+  expect reply.status() is 200 | 201 | 204
+  if step is :substitute(from, to) {
+    expect reply.json_at("adds_allergen") == "{@adds_allergen(from, to)}"
+    if @adds_allergen(from, to) { @expect_cards_withdrawn(galley, from) }
+  }
+
+  @follow(step, reply)
 }
 
 data Leftover is Json { date: Text, sitting: Text, recipe: Text }
@@ -345,8 +520,24 @@ data Allergens {
 }
 
 data Shown { recipe: Text, allergens: Allergens }
-data MenuReply is Json { status: Text, dishes: List<Shown> }
-data LineReply is Json { cards: List<Shown> }
+
+data MenuReply is Json {
+  status: Text,
+  revision: Int,
+  dishes: List<Shown>,
+  gaps: List<Gap>,
+  obstacles: List<Text>,
+}
+
+data LineReply is Json {
+  status: Text,
+  cards: List<Shown>,
+  do_not_serve: List<Text>,
+  profiles_without_full_meal: Int,
+}
+
+data Source { id: Text }
+data DishReply is Json { ingredients: List<Source>, shares_oil_with: List<Source> }
 
 // The part of a dish's or a card's four lists that's about the hazards.
 fn Allergens.of_hazards(self) -> Allergens {
@@ -375,12 +566,10 @@ fn Model.open_sittings(self) -> List<Sitting> {
 }
 
 // To see where a substitute gets to, this puts a dye in its place.
-fn Model.expect_cards_withdrawn(self, galley: Galley, from: Product, to: Product) {
-  (original, substitute) = (@labels[from.name], @labels[to.name])
-  if Warning { levels: original.says.levels }.says_all_of(substitute.says) { return }
-
+fn Model.expect_cards_withdrawn(self, galley: Galley, from: Product) {
   var dyed = copy self
-  dyed.swaps.push(Swap { id: "", from: from.name, to: "dye", is_approved: false })
+  dyed.labels["dye"] = Label {}
+  dyed.swaps.push(Swap { id: "", from: from.name, to: "dye" })
   dyed.trace()
   for sitting in @open_sittings() {
     standing = cards(galley, sitting).map(card => card.recipe)
@@ -390,29 +579,61 @@ fn Model.expect_cards_withdrawn(self, galley: Galley, from: Product, to: Product
   }
 }
 
-fn Model.expect_same_menu(self, galley: Galley, sitting: Sitting) {
-  batches = @meals[Int(sitting)].batches
-  shown = json.decode<MenuReply>(galley.cook.get(sitting.path()).body)
-  standing = cards(galley, sitting)
-  expect shown.dishes.map(each => each.recipe) == batches.map(each => copy each.dish.name)
-  for at, batch in batches {
-    warning = @warning(batch.food)
-    expect shown.dishes[at].allergens.of_hazards() == warning.as_shown()
-    if standing.first_where(card => card.recipe == batch.dish.name) is some(card) {
-      expect Hazard.all.all(
-        each => warning.is_free_of(each) or not card.allergens.free_from.has(each.name)
-      )
-    }
-  }
+fn expect_same_warnings(shown: [Shown], expected: [(Dish, Warning)]) {
+  expect shown.map(each => (each.recipe, each.allergens.of_hazards()))
+    == expected.map(((dish, warning)) => (copy dish.name, warning.as_shown()))
+}
 
-  if shown.status != "cleared" { return }
-  expect standing.size == batches.size
-  for person in @people.filter(each => each.is_aboard(sitting.day)) {
-    for course in ["main", "side"] {
-      expect batches.any(
-        batch => batch.dish.course() == course and @warning(batch.food).is_free_of(person.avoids)
-      )
-    }
+// `revisions` has the revision that each menu was last seen at.
+fn Model.expect_same_menu(
+  self,
+  galley: Galley,
+  sitting: Sitting,
+  edit revisions: Map<Sitting, Int>,
+) {
+  (meal, reply) = (@meals[Int(sitting)], galley.cook.get(sitting.path()))
+  expect reply.status() == if meal.exists { 200 } else { 404 }
+  if not meal.exists { return }
+
+  shown = json.decode<MenuReply>(reply.body)
+  expect_same_warnings(shown.dishes, meal.batches.map(each => (each.dish, each.warning)))
+  expect shown.status == meal.status() and shown.gaps == meal.gaps
+  expect (shown.revision - (revisions.get(sitting) else 0)).sign()
+    == if meal.is_revised { 1 } else { 0 }
+  revisions[sitting] = shown.revision
+  if meal.is_served { return }
+
+  expect shown.obstacles == @obstacles(meal)
+  if shown.status == "cleared" {
+    expect meal.gaps.is_empty() and meal.batches.all(each => each.has_card_up)
+  }
+}
+
+fn Model.expect_same_line(self, galley: Galley, sitting: Sitting) {
+  meal = @meals[Int(sitting)]
+  line = json.decode<LineReply>(galley.line(sitting.path()).body)
+  carded = meal.batches.filter(each => each.has_card_up)
+  offered = carded.map(each => (each.dish, meal.last_cards[each.dish]))
+  expect_same_warnings(line.cards, offered)
+  expect line.status == meal.status()
+  expect line.profiles_without_full_meal == @gaps(sitting.day, offered).size
+
+  known = Dish.all.filter(dish => @batch(sitting, dish) is not none or meal.last_cards.has(dish))
+  off = known.filter(dish => not carded.any(each => each.dish == dish))
+  expect line.do_not_serve.sorted() == off.map(dish => copy dish.name).sorted()
+
+  // Rule 2, whatever the model thinks of when a card comes down.
+  expect carded.all(each => meal.last_cards[each.dish].says_all_of(@warning(each.food)))
+}
+
+// An ingredient that goes missing may not change the warnings until later.
+fn Model.expect_same_sources(self, galley: Galley, sitting: Sitting) {
+  for batch in @meals[Int(sitting)].batches {
+    shown =
+      json.decode<DishReply>(galley.cook.get("{sitting.path()}/dishes/{batch.dish.name}").body)
+    expect Set.of(shown.ingredients.map(each => each.id)) == batch.food.made_of
+    expect Set.of(shown.shares_oil_with.map(each => each.id))
+      == batch.food.touched.difference(batch.food.made_of)
   }
 }
 
@@ -443,24 +664,32 @@ const opening: List<Step> = [
   :propose(:breakfast, :pie, (:lunch, :rice)),
   :propose(:breakfast, :chips, none),
   :propose(:dinner, :rice, none),
-  :clear(:lunch),
-  :clear(:night),
+  :sign(:lunch, :head_cook),
+  :sign(:lunch, :medic),
+  :sign(:night, :medic),
+  :sign(:night, :head_cook),
 ]
 
 fn compare_with_model(steps: [Step]) {
   with_galley(galley => {
     var model = Model {}, last_cards = Map<(Sitting, Text), List<Text>>()
-    for step in stocking { model.follow(galley, step) }
-    for step in opening + steps {
-      model.follow(galley, step)
+    var revisions = Map<Sitting, Int>()
+    for step in stocking { model.take_step(galley, step) }
+    for at, step in opening + steps {
+      model.take_step(galley, step)
       model.trace()
+      model.expect_same_sources(galley, Sitting.all[at % Sitting.all.size])
+      for sitting in Sitting.all { model.expect_same_menu(galley, sitting, edit revisions) }
       for sitting in model.open_sittings() {
-        model.expect_same_menu(galley, sitting)
+        model.expect_same_line(galley, sitting)
 
         // Only a clearance can make a card say that its dish is free of anything more.
+        is_cleared = step is :sign(signed, _)
+          and signed == sitting
+          and model.meals[Int(sitting)].signers.size == 2
         for card in cards(galley, sitting) {
           key = (sitting, copy card.recipe)
-          if step != :clear(sitting) and last_cards.get(key) is some(was_free_from) {
+          if not is_cleared and last_cards.get(key) is some(was_free_from) {
             expect card.allergens.free_from.all(allergen => was_free_from.has(allergen))
           }
 
@@ -482,6 +711,7 @@ fn random_step(edit rng: random.Rng) -> Step {
   (other_dish, vat) = (pick(edit rng, Dish.all), pick(edit rng, Vat.all))
   (heads, heads_again) = (rng.below(2) == 0, rng.below(2) == 0)
   (day, last_day) = (pick(edit rng, Day.all), pick(edit rng, Day.all))
+  signer = pick(edit rng, Signer.all)
   match rng.below(72) {
     0 => :serve(sitting)
     1 => :discard(sitting)
@@ -497,9 +727,9 @@ fn random_step(edit rng: random.Rng) -> Step {
       :propose(sitting, dish, if heads { (pick(edit rng, Sitting.all), other_dish) } else { none })
     30..=37 => :remove(sitting, dish)
     38..=42 => :substitute(product, pick(edit rng, Product.all))
-    43..=46 => :approve(product)
+    43..=46 => :sign_substitution(product, signer)
     47..=51 => :end_substitution(product)
-    52..=55 => :clear(sitting)
+    52..=55 => :sign(sitting, signer)
     56..=59 => :override(sitting)
     60..=65 => :check_label(product)
     66..=67 => :add_profile(hazard, day, if heads { last_day } else { none })
@@ -508,9 +738,24 @@ fn random_step(edit rng: random.Rng) -> Step {
   }
 }
 
-test "the server's traces and cards agree with a plain model" (seed: u64) with scenarios {
+fn with_other_signer(step: Step) -> Step? {
+  match step {
+    :sign(sitting, signer) => :sign(sitting, Signer.all[1 - Int(signer)])
+    :sign_substitution(from, signer) => :sign_substitution(from, Signer.all[1 - Int(signer)])
+    else => none
+  }
+}
+
+test "the server's refusals, traces and cards agree with a plain model" (seed: u64) with scenarios {
   set_time_limit(120s)
   var rng = random.new(seed), steps = List<Step>()
-  for _ in 0..80 { steps.push(random_step(edit rng)) }
+  for _ in 0..80 {
+    step = random_step(edit rng)
+    steps.push(step)
+
+    // The other signature usually follows at once, or few things would ever get both.
+    if rng.below(4) > 0 and with_other_signer(step) is some(next) { steps.push(next) }
+  }
+
   compare_with_model(steps)
 }
