@@ -1,4 +1,6 @@
 // Recipes, and what each is made of once the recipes inside it have been followed to the end.
+part proofs/nesting
+
 import bitset { BitSet }
 import error
 import graph { Graph }
@@ -24,49 +26,113 @@ pub fn Food.add_all(edit self, other: Food) {
   @fryers.add_all(other.fryers)
 }
 
+pub spec fn Food.includes(self, other: Food) -> Bool {
+  (every number: Int {
+    if other.ingredients.has(number) { @ingredients.has(number) }
+  })
+    and every number: Int {
+      if other.fryers.has(number) { @fryers.has(number) }
+    }
+}
+
+// What goes into each fryer.
+pub type Loads = Map<FryerNumber, Food>
+
+pub spec fn includes_loads(loads: Loads, other: Loads) -> Bool {
+  every number, food in other { loads.get(number) is some(load) and load.includes(food) }
+}
+
+pub fn add_loads(edit loads: Loads, other: Loads) {
+  claim includes_loads(loads, old loads) and includes_loads(loads, other)
+
+  for number, food in other {
+    invariant includes_loads(loads, old loads)
+    invariant every done, added in other {
+      _rest.has(done) or (loads.get(done) is some(load) and load.includes(added))
+    }
+
+    add_load(edit loads, number, food)
+  }
+}
+
+fn add_load(edit loads: Loads, number: FryerNumber, food: Food) {
+  claim includes_loads(loads, old loads) and loads.get(number) is some(load) and load.includes(food)
+
+  loads.get_or_insert(number, Food {}).add_all(food)
+}
+
 // `fried` is what goes into each fryer on the way. A sauce that's added afterward isn't in it.
-pub data Makeup { food: Food, fried: Map<FryerNumber, Food> = Map() }
+pub data Makeup { food: Food, fried: Loads = Map() }
+
+spec fn Makeup.includes(self, other: Makeup) -> Bool {
+  @food.includes(other.food) and includes_loads(@fried, other.fried)
+}
+
+// Whether all of the food goes into this fryer, from any others that it has been through.
+spec fn Makeup.is_fried_in(self, fryer: FryerNumber) -> Bool {
+  load = @fried.get(fryer) else return false
+  @food.fryers.has(fryer)
+    and (every number: Int {
+      if @food.ingredients.has(number) { load.ingredients.has(number) }
+    })
+    and every number: Int {
+      if @food.fryers.has(number) and number != fryer { load.fryers.has(number) }
+    }
+}
 
 pub type Cookbook { pub readonly recipes: Map<Text, Recipe>, makeups: Map<Text, Makeup> }
   claim every id, makeup in @makeups {
     @recipes.get(id) is some(recipe) and is_whole(makeup, recipe, @makeups)
   }
 
-// Whether a makeup has the recipe's own ingredients, and all that's in each inner recipe.
+// Whether a makeup has what the recipe itself says, and all that's in each inner recipe.
 spec fn is_whole(makeup: Makeup, recipe: Recipe, known: Map<Text, Makeup>) -> Bool {
-  makeup.food.ingredients.has_all(recipe.ingredients) and every id in recipe.recipes {
-    known.get(id) is some(inner) and makeup.food.ingredients.has_all(inner.food.ingredients)
-  }
+  makeup.food.ingredients.has_all(recipe.ingredients)
+    and (if recipe.fryer is some(number) { makeup.is_fried_in(number) })
+    and every id in recipe.recipes { known.get(id) is some(inner) and makeup.includes(inner) }
 }
 
-// Whether an ingredient is in a recipe, no more than `depth` recipes down.
-spec fn calls_for(recipes: Map<Text, Recipe>, id: Str, ingredient: Int, depth: Int) -> Bool {
+// Whether `piece` is the recipe `id` itself, or is inside it no more than `depth` recipes down.
+spec fn is_within(recipes: Map<Text, Recipe>, id: Str, piece: Str, depth: Int) -> Bool {
   recipe = recipes.get(id) else return false
-  recipe.ingredients.has(ingredient)
-    or (depth > 0
-      and any inner in recipe.recipes { calls_for(recipes, inner, ingredient, depth - 1) })
+  piece == id
+    or (depth > 0 and any inner in recipe.recipes { is_within(recipes, inner, piece, depth - 1) })
 }
 
-// No ingredient is lost, however deeply it's nested.
-pub proof fn finds_every_ingredient(book: Cookbook, id: Str, ingredient: Int, depth: Int) {
-  claim if book.makeups.get(id) is some(makeup) and calls_for(book.recipes, id, ingredient, depth) {
-    makeup.food.ingredients.has(ingredient)
-  }
+spec fn Cookbook.has_piece(self, id: Str, piece: Str) -> Bool {
+  any depth: Int { is_within(@recipes, id, piece, depth) }
+}
 
-  if depth > 0 and book.recipes.get(id) is some(recipe) {
-    prove every inner in recipe.recipes {
-      if book.makeups.get(inner) is some(makeup)
-          and calls_for(book.recipes, inner, ingredient, depth - 1) {
-        makeup.food.ingredients.has(ingredient)
-      }
-    } by {
-      finds_every_ingredient(book, inner, ingredient, depth - 1)
-    }
+pub spec fn Cookbook.calls_for(self, id: Str, ingredient: Int) -> Bool {
+  opaque
+  any piece, recipe in @recipes { @has_piece(id, piece) and recipe.ingredients.has(ingredient) }
+}
+
+pub spec fn Cookbook.goes_through(self, id: Str, fryer: FryerNumber) -> Bool {
+  opaque
+  any piece, recipe in @recipes { @has_piece(id, piece) and recipe.fryer == fryer }
+}
+
+// Whether making a recipe puts this ingredient into this fryer.
+pub spec fn Cookbook.fries(self, id: Str, fryer: FryerNumber, ingredient: Int) -> Bool {
+  opaque
+  any piece, recipe in @recipes {
+    @has_piece(id, piece) and recipe.fryer == fryer and @calls_for(piece, ingredient)
+  }
+}
+
+// Whether making a recipe takes food out of one fryer, and puts it into another.
+pub spec fn Cookbook.carries(self, id: Str, from: FryerNumber, to: FryerNumber) -> Bool {
+  opaque
+  from != to and any piece, recipe in @recipes {
+    @has_piece(id, piece) and recipe.fryer == to and @goes_through(piece, from)
   }
 }
 
 // Fails if a recipe needs one that doesn't exist, or needs itself.
 pub fn Cookbook.new(take recipes: Map<Text, Recipe>) -> Cookbook {
+  claim if succeeds { identical(result.recipes, old recipes) }
+
   var makeups = Map<Text, Makeup>()
   for id in innermost_first(recipes) {
     if makeups.has(id) { panic("each recipe is put in order once") }
@@ -103,14 +169,22 @@ fn makeup_of(recipe: Recipe, known: Map<Text, Makeup>) -> Makeup {
   claim is_whole(result, recipe, known)
 
   var makeup = Makeup { food: Food { ingredients: recipe.ingredients } }
-  for id in recipe.recipes {
+  for at, id in recipe.recipes {
+    invariant every number: Int {
+      if recipe.ingredients.has(number) { makeup.food.ingredients.has(number) }
+    }
+
+    invariant every done in recipe.recipes[..at] {
+      known.get(done) is some(added) and makeup.includes(added)
+    }
+
     inner = known.get(id) else panic("a recipe is traced after those inside it")
     makeup.food.add_all(inner.food)
-    for number, load in inner.fried { makeup.fried.get_or_insert(number, Food {}).add_all(load) }
+    add_loads(edit makeup.fried, inner.fried)
   }
 
   if recipe.fryer is some(number) {
-    makeup.fried[number] = makeup.food
+    add_load(edit makeup.fried, number, makeup.food)
     makeup.food.fryers.add(number)
   }
 
@@ -118,5 +192,36 @@ fn makeup_of(recipe: Recipe, known: Map<Text, Makeup>) -> Makeup {
 }
 
 pub fn Cookbook.makeup(self, id: Str) -> read Makeup {
+  // No ingredient and no frying is lost, however deeply it's nested.
+  claim every ingredient: Int {
+    if @calls_for(id, ingredient) { result.food.ingredients.has(ingredient) }
+  } by {
+    finds_ingredient(self, id, ingredient)
+  }
+
+  claim every fryer: FryerNumber {
+    if @goes_through(id, fryer) { result.food.fryers.has(fryer) and result.fried.has(fryer) }
+  } by {
+    finds_fryer(self, id, fryer)
+  }
+
+  claim every fryer: FryerNumber {
+    every ingredient: Int {
+      if @fries(id, fryer, ingredient) {
+        result.fried.get(fryer) is some(load) and load.ingredients.has(ingredient)
+      }
+    }
+  } by {
+    finds_load(self, id, fryer)
+  }
+
+  claim every to: FryerNumber {
+    every from: FryerNumber {
+      if @carries(id, from, to) { result.fried.get(to) is some(load) and load.fryers.has(from) }
+    }
+  } by {
+    finds_load(self, id, to)
+  }
+
   @makeups.get(id) else panic("recipes are never removed")
 }
