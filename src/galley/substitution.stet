@@ -37,6 +37,21 @@ pub fn Substitution.reaches(self, food: Exposure) -> Bool {
   food.has(@original) and food.has(@substitute)
 }
 
+// Whether a chain of at most `steps` substitutions leads from `written` to `number`.
+spec fn leads_to(written: Int, number: Int, in_force: Map<Text, Substitution>, steps: Int) -> Bool {
+  number == written
+    or (steps > 0 and any _, each in in_force {
+      each.substitute == number and leads_to(written, each.original, in_force, steps - 1)
+    })
+}
+
+// Whether `number` may go into the pot when a recipe calls for `written`.
+pub spec fn is_cooked_for(written: Int, number: Int, in_force: Map<Text, Substitution>) -> Bool {
+  opaque
+  not is_replaced(number, in_force)
+    and any steps: Int { leads_to(written, number, in_force, steps) }
+}
+
 // What may go into the pot when a recipe calls for `written`. Until a substitution is approved,
 // that's both the original and its substitute. A substitute may have a substitute of its own.
 pub fn as_cooked(written: BitSet, in_force: Map<Text, Substitution>) -> BitSet {
@@ -52,7 +67,17 @@ pub fn as_cooked(written: BitSet, in_force: Map<Text, Substitution>) -> BitSet {
     }
   }
 
+  // That goes on down a chain of substitutes, however long it is.
+  claim every ingredient: Int {
+    every number: Int {
+      if written.has(ingredient) and is_cooked_for(ingredient, number, in_force) {
+        result.has(number)
+      }
+    }
+  }
+
   var food = with_substitutes(written, in_force)
+  proof has_every_substitute(food, in_force)
   food.remove_all(replaced(in_force))
   food
 }
@@ -88,4 +113,48 @@ fn replaced(in_force: Map<Text, Substitution>) -> BitSet {
 
 spec fn is_replaced(number: Int, in_force: Map<Text, Substitution>) -> Bool {
   any _, each in in_force { each.original == number and each.approval.is_complete() }
+}
+
+proof fn has_every_substitute(food: BitSet, in_force: Map<Text, Substitution>) {
+  require every _, each in in_force {
+    if food.has(each.original) { food.has(each.substitute) }
+  }
+
+  claim every written: Int {
+    every number: Int {
+      if food.has(written) and is_cooked_for(written, number, in_force) {
+        food.has(number) and not is_replaced(number, in_force)
+      }
+    }
+  } by {
+    prove every steps: Int {
+      if food.has(written) and leads_to(written, number, in_force, steps) { food.has(number) }
+    } by {
+      follows_chain(food, written, number, in_force, steps)
+    }
+  }
+}
+
+proof fn follows_chain(
+  food: BitSet,
+  written: Int,
+  number: Int,
+  in_force: Map<Text, Substitution>,
+  steps: Int,
+) {
+  require every _, each in in_force {
+    if food.has(each.original) { food.has(each.substitute) }
+  }
+
+  claim if food.has(written) and leads_to(written, number, in_force, steps) { food.has(number) }
+
+  if steps > 0 {
+    prove every _, each in in_force {
+      if food.has(written) and leads_to(written, each.original, in_force, steps - 1) {
+        food.has(each.original)
+      }
+    } by {
+      follows_chain(food, written, each.original, in_force, steps - 1)
+    }
+  }
 }
