@@ -129,6 +129,22 @@ pub spec fn Cookbook.carries(self, id: Str, from: FryerNumber, to: FryerNumber) 
   }
 }
 
+// Whether these loads have all of a recipe's frying.
+pub spec fn Cookbook.has_loads_of(self, loads: Loads, id: Str) -> Bool {
+  (every fryer: FryerNumber {
+    every ingredient: Int {
+      if @fries(id, fryer, ingredient) {
+        loads.get(fryer) is some(load) and load.ingredients.has(ingredient)
+      }
+    }
+  })
+    and every to: FryerNumber {
+      every from: FryerNumber {
+        if @carries(id, from, to) { loads.get(to) is some(load) and load.fryers.has(from) }
+      }
+    }
+}
+
 // Fails if a recipe needs one that doesn't exist, or needs itself.
 pub fn Cookbook.new(take recipes: Map<Text, Recipe>) -> Cookbook {
   claim if succeeds { identical(result.recipes, old recipes) }

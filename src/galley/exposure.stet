@@ -7,6 +7,15 @@ pub data Exposure {
   traces: BitSet = BitSet.new(),       // what it has shared oil with
 }
 
+pub spec fn Exposure.includes(self, other: Exposure) -> Bool {
+  (every number: Int {
+    if other.ingredients.has(number) { @ingredients.has(number) }
+  })
+    and every number: Int {
+      if other.traces.has(number) { @traces.has(number) }
+    }
+}
+
 pub fn Exposure.add_all(edit self, other: Exposure) {
   @ingredients.add_all(other.ingredients)
   @traces.add_all(other.traces)

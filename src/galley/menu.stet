@@ -10,7 +10,7 @@ import ./allergens { Warnings }
 import ./approval { Approval, Signature }
 import ./dish { Dish }
 import ./exposure { Exposure }
-import ./fryer { FryerNumber }
+import ./fryer { FryerNumber, Frying }
 import ./meal { Meal }
 import ./pantry { Pantry }
 import ./profile { Gap, Profile, Serving }
@@ -91,14 +91,14 @@ pub fn Menu.follow_leftovers(edit self, earlier: [Menu]) {
 }
 
 // What may be in each fryer because of this meal, even if its dish has since left the menu.
-pub fn Menu.already_fried(self) -> Map<FryerNumber, BitSet> {
+pub fn Menu.already_fried(self) -> Frying {
   if @is_released { @fried } else { Map() }
 }
 
 pub fn Menu.note_oil_change(edit self, number: FryerNumber) { _ = @fried.swap_remove(number) }
 
 // What reaches each of a menu's dishes, and what the meal puts into each fryer.
-pub data Trace { exposures: List<Exposure>, fried: Map<FryerNumber, BitSet> }
+pub data Trace { exposures: List<Exposure>, fried: Frying }
 
 pub fn Menu.retrace(edit self, trace: Trace, pantry: Pantry, profiles: Map<Text, Profile>) {
   require trace.exposures.size == @dishes.size

@@ -1,13 +1,15 @@
-// Works out what reaches each dish of the open menus.
+// Works out what reaches each dish of the open menus. traced.stet says what that has to include.
+part frying, traced
+
 import bitset { BitSet }
-import ./cookbook { Cookbook, Food }
+import ./cookbook { Cookbook, Loads }
 import ./dish { Dish }
 import ./exposure { Exposure }
-import ./fryer { FryerNumber }
+import ./fryer { FryerNumber, Frying, includes_frying, put_in, puts_in }
 import ./menu { Menu, Trace }
 import ./pantry { Pantry }
 import ./profile { Profile }
-import ./substitution { as_cooked, Substitution }
+import ./substitution { as_cooked, is_cooked_for, Substitution }
 
 pub data Kitchen {
   pantry: Pantry,
@@ -31,43 +33,24 @@ pub fn Kitchen.retrace(self, edit menus: [Menu], take oils: Oils) {
   }
 }
 
-// Adds all that a meal fries to the oils, and returns what it has put into each fryer. Nobody knows
-// the order of its batches, so they all count as sharing the oil.
-fn Kitchen.fry(self, meal: Menu, edit oils: Oils) -> Map<FryerNumber, BitSet> {
-  var loads = Map<FryerNumber, Food>(), fried = meal.already_fried()
-  for dish in meal.dishes {
-    // The cook doesn't say which part the leftovers go into, so they count as being in them all.
-    leftovers = dish.inherited.everything()
-    for number, food in @cookbook.makeup(dish.recipe).fried {
-      loads.get_or_insert(number, Food {}).add_all(food)
-      fried.get_or_insert(number, BitSet.new()).add_all(leftovers)
-    }
-  }
-
-  for number, load in loads {
-    fried[number].add_all(as_cooked(load.ingredients, @substitutions))
-  }
-
-  // Food that's fried twice takes the first fryer's oil into the second. It may go on from there,
-  // but through each fryer at most once.
-  for _ in 0..loads.size {
-    for number, load in loads {
-      for earlier in load.fryers.list() {
-        var carried = oils[FryerNumber(earlier)].everything()
-        carried.add_all(fried[FryerNumber(earlier)])
-        fried[number].add_all(carried)
-      }
-    }
-  }
-
-  for number, food in fried { oils[number].traces.add_all(food) }
-  fried
-}
-
 fn Kitchen.exposure(self, dish: Dish, oils: Oils) -> Exposure {
+  claim @has_recipe(dish.recipe, result) and result.includes(dish.inherited)
+  claim every fryer, oil in oils {
+    if @cookbook.goes_through(dish.recipe, fryer) { result.includes(oil) }
+  }
+
   food = @cookbook.makeup(dish.recipe).food
   var reached = Exposure { ingredients: as_cooked(food.ingredients, @substitutions) }
   reached.add_all(dish.inherited)
-  for number in food.fryers.list() { reached.add_all(oils[FryerNumber(number)]) }
+  fryers = food.fryers.list()
+  for at, number in fryers {
+    invariant @has_recipe(dish.recipe, reached) and reached.includes(dish.inherited)
+    invariant every fryer, oil in oils {
+      if any done in fryers[..at] { done == fryer } { reached.includes(oil) }
+    }
+
+    reached.add_all(oils[FryerNumber(number)])
+  }
+
   reached
 }

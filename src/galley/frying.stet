@@ -1,0 +1,171 @@
+// Works out what one meal puts into each fryer.
+part of trace
+
+// Adds all that a meal fries to the oils, and returns what it has put into each fryer. Nobody knows
+// the order of its batches, so they all count as sharing the oil.
+fn Kitchen.fry(self, meal: Menu, edit oils: Oils) -> Frying {
+  claim includes_frying(result, meal.already_fried())
+  claim every dish in meal.dishes {
+    @is_put_in_fryers(dish, result) and @is_oil_carried(dish, old oils, result)
+  }
+
+  claim includes_oils(oils, old oils) and has_frying(oils, result)
+
+  loads = @loads(meal.dishes)
+  var fried = meal.already_fried()
+  @fry_leftovers(meal.dishes, edit fried)
+  @fry_loads(loads, edit fried)
+  carry_oil(loads, oils, edit fried)
+  add_frying(edit oils, fried)
+  fried
+}
+
+fn Kitchen.loads(self, dishes: [Dish]) -> Loads {
+  claim every dish in dishes { @cookbook.has_loads_of(result, dish.recipe) }
+
+  var loads = Loads()
+  for at, dish in dishes {
+    invariant every done in dishes[..at] { @cookbook.has_loads_of(loads, done.recipe) }
+
+    cookbook.add_loads(edit loads, @cookbook.makeup(dish.recipe).fried)
+  }
+
+  loads
+}
+
+// The cook doesn't say which part the leftovers go into, so they count as being in them all.
+fn Kitchen.fry_leftovers(self, dishes: [Dish], edit fried: Frying) {
+  claim includes_frying(fried, old fried)
+  claim every dish in dishes { @fries_leftovers(dish, fried) }
+
+  for at, dish in dishes {
+    invariant includes_frying(fried, old fried)
+    invariant every done in dishes[..at] { @fries_leftovers(done, fried) }
+
+    put_in_each(edit fried, @cookbook.makeup(dish.recipe).fried, dish.inherited.everything())
+  }
+}
+
+fn put_in_each(edit fried: Frying, loads: Loads, food: BitSet) {
+  claim includes_frying(fried, old fried)
+  claim every fryer, _ in loads {
+    every number: Int {
+      if food.has(number) { puts_in(fried, fryer, number) }
+    }
+  }
+
+  for fryer, _ in loads {
+    invariant includes_frying(fried, old fried)
+    invariant every done, _ in loads {
+      every number: Int {
+        if not _rest.has(done) and food.has(number) { puts_in(fried, done, number) }
+      }
+    }
+
+    put_in(edit fried, fryer, food)
+  }
+}
+
+fn Kitchen.fry_loads(self, loads: Loads, edit fried: Frying) {
+  claim includes_frying(fried, old fried)
+  claim every fryer, load in loads { @is_load_fried(load.ingredients, fryer, fried) }
+
+  for fryer, load in loads {
+    invariant includes_frying(fried, old fried)
+    invariant every done, food in loads {
+      _rest.has(done) or @is_load_fried(food.ingredients, done, fried)
+    }
+
+    put_in(edit fried, fryer, as_cooked(load.ingredients, @substitutions))
+  }
+}
+
+spec fn Kitchen.is_load_fried(self, load: BitSet, fryer: FryerNumber, fried: Frying) -> Bool {
+  every written: Int {
+    every number: Int {
+      if load.has(written) and is_cooked_for(written, number, @substitutions) {
+        puts_in(fried, fryer, number)
+      }
+    }
+  }
+}
+
+// Food that's fried twice takes the first fryer's oil into the second. It may go on from there, so
+// this goes round until there's nothing more to carry.
+fn carry_oil(loads: Loads, oils: Oils, edit fried: Frying) {
+  claim includes_frying(fried, old fried)
+  claim every to, load in loads { has_oil_from(load.fryers, to, oils, fried) }
+
+  while loads.any((to, load) => not fried[to].has_all(oil_of(load.fryers, oils, fried))) {
+    invariant includes_frying(fried, old fried)
+
+    for to, load in loads {
+      invariant includes_frying(fried, old fried)
+
+      put_in(edit fried, to, oil_of(load.fryers, oils, fried))
+    }
+  }
+}
+
+spec fn has_oil_from(fryers: BitSet, to: FryerNumber, oils: Oils, fried: Frying) -> Bool {
+  every from: FryerNumber {
+    every number: Int {
+      if fryers.has(from) and is_in_oil(oils, fried, from, number) { puts_in(fried, to, number) }
+    }
+  }
+}
+
+// All that's in any of these fryers.
+fn oil_of(fryers: BitSet, oils: Oils, fried: Frying) -> BitSet {
+  claim every fryer: FryerNumber {
+    every number: Int {
+      if fryers.has(fryer) and is_in_oil(oils, fried, fryer, number) { result.has(number) }
+    }
+  }
+
+  var food = BitSet.new()
+  listed = fryers.list()
+  for at, fryer in listed {
+    invariant every done in listed[..at] {
+      every number: Int {
+        if 1 <= done <= 12 and is_in_oil(oils, fried, FryerNumber(done), number) {
+          food.has(number)
+        }
+      }
+    }
+
+    food.add_all(oils[FryerNumber(fryer)].everything())
+    food.add_all(fried[FryerNumber(fryer)])
+  }
+
+  food
+}
+
+fn add_frying(edit oils: Oils, fried: Frying) {
+  claim includes_oils(oils, old oils) and has_frying(oils, fried)
+
+  for fryer, food in fried {
+    invariant includes_oils(oils, old oils)
+    invariant every done, _ in fried {
+      every number: Int {
+        if not _rest.has(done) and puts_in(fried, done, number) {
+          oils.get(done) is some(oil) and oil.has(number)
+        }
+      }
+    }
+
+    oils[fryer].traces.add_all(food)
+  }
+}
+
+spec fn includes_oils(oils: Oils, other: Oils) -> Bool {
+  every fryer, was in other { oils.get(fryer) is some(oil) and oil.includes(was) }
+}
+
+spec fn has_frying(oils: Oils, fried: Frying) -> Bool {
+  every fryer: FryerNumber {
+    every number: Int {
+      if puts_in(fried, fryer, number) { oils.get(fryer) is some(oil) and oil.has(number) }
+    }
+  }
+}
