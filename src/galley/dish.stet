@@ -48,7 +48,20 @@ pub fn Dish.new(recipe: Id, name: Name, course: Course, leftovers: [Leftover]) -
   Dish { recipe, name, course, leftovers }
 }
 
-pub fn Dish.inherit(edit self, source: Dish) { @inherited.add_all(source.exposure) }
+pub fn Dish.inherit(edit self, source: Dish) {
+  claim @inherited.includes(source.exposure) and @inherited.includes(old @inherited)
+  claim identical(self, Dish { ..old self, inherited: @inherited })
+
+  @inherited.add_all(source.exposure)
+}
+
+// Whether this is the same dish as `was`, with no less from its leftovers and no new card.
+pub spec fn Dish.follows(self, was: Dish) -> Bool {
+  @recipe == was.recipe
+    and @leftovers == was.leftovers
+    and @inherited.includes(was.inherited)
+    and (@card is not :standing(_) or @card == was.card)
+}
 
 // Takes in a new trace of the dish, and the labels as they are now. A dish that may already have
 // been cooked keeps whatever has reached it before.
@@ -58,6 +71,9 @@ pub fn Dish.retrace(edit self, exposure: Exposure, pantry: Pantry, may_be_cooked
     @exposure.has(number)
       == (exposure.has(number) or (may_be_cooked and (old @exposure).has(number)))
   }
+
+  claim @exposure.includes(exposure) and pantry.warns_of(@exposure, @warnings)
+  claim @follows(old self) and identical(@inherited, old @inherited)
 
   // A trace never rewrites a card or puts one up, and leaves one up for as long as it's right.
   claim @card.last_printed() == (old @card).last_printed()

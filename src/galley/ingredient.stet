@@ -42,6 +42,14 @@ pub fn Ingredient.warnings(self) -> Warnings {
   allergens.warnings_of(@label.contains, @label.may_contain, not @is_checked)
 }
 
+// Whether food's warnings pass on this label. Only shared oil may soften a "contains".
+pub spec fn Ingredient.is_warned_of(self, warnings: Warnings, is_made_of_it: Bool) -> Bool {
+  (@is_checked or warnings.has_unchecked_label) and every allergen: Allergen {
+    (if @label.names(allergen) { warnings.names(allergen) })
+      and (if is_made_of_it and @label.contains.has(allergen) { warnings.contains.has(allergen) })
+  }
+}
+
 pub fn Label.names(self, allergen: Allergen) -> Bool {
   claim result == (@contains + @may_contain).has(allergen)
 

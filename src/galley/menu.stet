@@ -8,7 +8,7 @@ import time { Date }
 import server/store
 import ./allergens { Warnings }
 import ./approval { Approval, Signature }
-import ./dish { Dish }
+import ./dish { Dish, Leftover }
 import ./exposure { Exposure }
 import ./fryer { FryerNumber, Frying }
 import ./meal { Meal }
@@ -82,13 +82,49 @@ pub fn Menu.remove_dish(edit self, recipe: Str) {
 // Catches up with the dishes that this menu uses leftovers of. One that isn't in `earlier` has been
 // served or taken off its menu, and so can't gain anything more.
 pub fn Menu.follow_leftovers(edit self, earlier: [Menu]) {
-  for edit each in @dishes {
-    for leftover in copy each.leftovers {
-      source_menu = earlier.first_where(other => other.meal == leftover.meal()) else continue
-      each.inherit(source_menu.dish(leftover.recipe) else continue)
+  claim every each in @dishes { has_leftovers(each, earlier) }
+  claim @follows(old self) and identical(self, Menu { ..old self, dishes: @dishes })
+
+  for edit each in @dishes { inherit_leftovers(edit each, earlier) }
+}
+
+fn inherit_leftovers(edit heir: Dish, earlier: [Menu]) {
+  claim has_leftovers(heir, earlier) and heir.follows(old heir)
+  claim heir.card == old heir.card and heir.warnings == old heir.warnings
+
+  leftovers = copy heir.leftovers
+  for at, leftover in leftovers {
+    invariant heir.follows(old heir)
+      and heir.card == old heir.card
+      and heir.warnings == old heir.warnings
+    invariant every done in leftovers[..at] {
+      if source_of(done, earlier) is some(source) { heir.inherited.includes(source.exposure) }
     }
+
+    heir.inherit(source_of(leftover, earlier) else continue)
   }
 }
+
+pub fn source_of(leftover: Leftover, earlier: [Menu]) -> read Dish? {
+  source_menu = try earlier.first_where(other => other.meal == leftover.meal())
+  source_menu.dish(leftover.recipe)
+}
+
+// Whether a dish has inherited all that has reached each dish that it uses leftovers of.
+pub spec fn has_leftovers(heir: Dish, earlier: [Menu]) -> Bool {
+  every leftover in heir.leftovers {
+    if source_of(leftover, earlier) is some(source) { heir.inherited.includes(source.exposure) }
+  }
+}
+
+// Whether this is the same meal as `was`, with the same dishes and no new card.
+pub spec fn Menu.follows(self, was: Menu) -> Bool {
+  @meal == was.meal
+    and @dishes.size == was.dishes.size
+    and every at, each in @dishes { each.follows(was.dishes[at]) }
+}
+
+pub spec fn Menu.frying(self) -> Frying { @fried }
 
 // What may be in each fryer because of this meal, even if its dish has since left the menu.
 pub fn Menu.already_fried(self) -> Frying {
@@ -108,6 +144,13 @@ pub fn Menu.retrace(edit self, trace: Trace, pantry: Pantry, profiles: Map<Text,
     each.warnings == pantry.warnings(each.exposure) and every number: Int {
       if trace.exposures[at].has(number) { each.exposure.has(number) }
     }
+  }
+
+  claim @follows(old self) and identical(@fried, trace.fried)
+  claim every at, each in @dishes {
+    each.exposure.includes(trace.exposures[at])
+      and pantry.warns_of(each.exposure, each.warnings)
+      and identical(each.inherited, (old @dishes)[at].inherited)
   }
 
   claim @gaps.is_empty() == profile.feeds_everyone(profiles, @meal.date, servings(@dishes))
@@ -140,6 +183,14 @@ fn Menu.retraced_dishes(self, trace: Trace, pantry: Pantry) -> List<Dish> {
   }
 
   claim every at, each in result {
+    each.exposure.includes(trace.exposures[at]) and pantry.warns_of(each.exposure, each.warnings)
+  }
+
+  claim every at, each in result {
+    each.follows(@dishes[at]) and identical(each.inherited, @dishes[at].inherited)
+  }
+
+  claim every at, each in result {
     was = @dishes[at]
     if was.card == :standing(was.warnings) and each.warnings == was.warnings {
       each.card == was.card
@@ -152,6 +203,8 @@ fn Menu.retraced_dishes(self, trace: Trace, pantry: Pantry) -> List<Dish> {
 }
 
 pub fn Menu.note_pending(edit self, in_force: Map<Text, Substitution>) {
+  claim identical(self, Menu { ..old self, pending_substitutions: @pending_substitutions })
+
   var used = BitSet.new()
   for each in @dishes { used.add_all(each.exposure.ingredients) }
   @pending_substitutions = in_force.filter_map((id, each) => {
@@ -178,7 +231,7 @@ pub fn Menu.withdraw_cards(edit self, cause: Substitution) {
   }
 }
 
-fn servings(dishes: [Dish]) -> List<Serving> {
+pub fn servings(dishes: [Dish]) -> List<Serving> {
   dishes.map(each => Serving { course: each.course, warnings: each.warnings })
 }
 

@@ -50,6 +50,15 @@ fn numbers_where(
   numbers
 }
 
+// Whether these warnings say all that the labels do, of each ingredient that has reached the food.
+pub spec fn Pantry.warns_of(self, food: Exposure, warnings: Warnings) -> Bool {
+  every _, each in @ingredients {
+    if food.has(each.number) {
+      each.is_warned_of(warnings, food.ingredients.has(each.number))
+    }
+  }
+}
+
 // An allergen that only reaches food through shared oil is one that it may contain.
 pub fn Pantry.warnings(self, food: Exposure) -> Warnings {
   // Food is only free of an allergen if everything that reached it has a checked label without it.
@@ -70,10 +79,19 @@ pub fn Pantry.warnings(self, food: Exposure) -> Warnings {
     }
   }
 
+  claim @warns_of(food, result)
+
   everything = food.everything()
+  named = Allergen.all.filter(allergen => everything.has_any(@naming[Int(allergen)]))
+  prove every allergen: Allergen {
+    every _, each in @ingredients {
+      if food.has(each.number) and each.label.names(allergen) { named.has(allergen) }
+    }
+  }
+
   allergens.warnings_of(
     Allergen.all.filter(allergen => food.ingredients.has_any(@containing[Int(allergen)])),
-    Allergen.all.filter(allergen => everything.has_any(@naming[Int(allergen)])),
+    named,
     everything.has_any(@unchecked),
   )
 }

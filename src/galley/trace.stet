@@ -23,21 +23,46 @@ pub type Oils = Map<FryerNumber, Exposure>
 // The menus are in the order that they're served, and `oils` is what the fryers hold now. Each meal
 // is fried in the oil that the earlier ones leave, since nobody has promised to change it.
 pub fn Kitchen.retrace(self, edit menus: [Menu], take oils: Oils) {
+  claim @has_traced(menus, old oils)
+  claim every at, each in menus { each.follows((old menus)[at]) }
+
   for at in 0..menus.size {
-    menus[at].follow_leftovers(menus[..at])
-    edit each = menus[at]
-    fried = @fry(each, edit oils)
-    exposures = each.dishes.map(dish => @exposure(dish, oils))
-    each.retrace(Trace { exposures, fried }, @pantry, @profiles)
-    each.note_pending(@substitutions)
+    invariant is_left_by(oils, old oils, menus[..at])
+    invariant every done in 0..at {
+      @has_traced_at(menus[done], menus[..done], old oils)
+        and menus[done].follows((old menus)[done])
+    }
+
+    invariant every later in at..menus.size { identical(menus[later], (old menus)[later]) }
+
+    @retrace_meal(edit menus[at], menus[..at], edit oils)
+  }
+}
+
+fn Kitchen.retrace_meal(self, edit meal: Menu, earlier: [Menu], edit oils: Oils) {
+  claim @has_traced_meal(meal, earlier, old oils) and meal.follows(old meal)
+  claim includes_oils(oils, old oils) and has_frying(oils, meal.frying())
+
+  meal.follow_leftovers(earlier)
+  fried = @fry(meal, edit oils)
+  exposures = meal.dishes.map(dish => @exposure(dish, oils))
+  spec planned = meal.dishes
+  meal.retrace(Trace { exposures, fried }, @pantry, @profiles)
+  meal.note_pending(@substitutions)
+  prove every dish in meal.dishes { @has_recipe(dish.recipe, dish.exposure) }
+  prove every dish in meal.dishes { dish.exposure.includes(dish.inherited) }
+  prove every dish in meal.dishes { menu.has_leftovers(dish, earlier) }
+  prove every dish in meal.dishes { @is_put_in_fryers(dish, meal.frying()) }
+  prove every dish in meal.dishes { @is_oil_carried(dish, old oils, meal.frying()) }
+  prove every dish in meal.dishes { @takes_oil(dish.recipe, oils, dish.exposure) }
+  prove every dish in meal.dishes { @has_oil(dish, old oils, meal.frying()) } by {
+    shares_oil(self, dish, old oils, meal.frying(), oils)
   }
 }
 
 fn Kitchen.exposure(self, dish: Dish, oils: Oils) -> Exposure {
   claim @has_recipe(dish.recipe, result) and result.includes(dish.inherited)
-  claim every fryer, oil in oils {
-    if @cookbook.goes_through(dish.recipe, fryer) { result.includes(oil) }
-  }
+  claim @takes_oil(dish.recipe, oils, result)
 
   food = @cookbook.makeup(dish.recipe).food
   var reached = Exposure { ingredients: as_cooked(food.ingredients, @substitutions) }
@@ -53,4 +78,17 @@ fn Kitchen.exposure(self, dish: Dish, oils: Oils) -> Exposure {
   }
 
   reached
+}
+
+spec fn Kitchen.takes_oil(self, recipe: Str, oils: Oils, food: Exposure) -> Bool {
+  every fryer, oil in oils {
+    if @cookbook.goes_through(recipe, fryer) { food.includes(oil) }
+  }
+}
+
+proof fn shares_oil(kitchen: Kitchen, dish: Dish, before: Oils, fried: Frying, after: Oils) {
+  require includes_oils(after, before) and has_frying(after, fried)
+  require kitchen.takes_oil(dish.recipe, after, dish.exposure)
+
+  claim kitchen.has_oil(dish, before, fried)
 }

@@ -2,6 +2,39 @@
 // written, and trace.stet is proved to meet it.
 part of trace
 
+// The menus are in the order that they're served, and `start` is what the fryers hold now.
+pub spec fn Kitchen.has_traced(self, menus: [Menu], start: Oils) -> Bool {
+  every at in 0..menus.size { @has_traced_at(menus[at], menus[..at], start) }
+}
+
+spec fn Kitchen.has_traced_at(self, meal: Menu, earlier: [Menu], start: Oils) -> Bool {
+  opaque
+  any oils: Oils {
+    is_left_by(oils, start, earlier) and @has_traced_meal(meal, earlier, oils)
+  }
+}
+
+// Whether the oils have all that they hold now, and all that the earlier meals fry.
+spec fn is_left_by(oils: Oils, start: Oils, earlier: [Menu]) -> Bool {
+  includes_oils(oils, start) and every each in earlier { has_frying(oils, each.frying()) }
+}
+
+// `oils` is what the fryers hold as the meal begins.
+spec fn Kitchen.has_traced_meal(self, meal: Menu, earlier: [Menu], oils: Oils) -> Bool {
+  opaque
+  meal.gaps.is_empty()
+      == profile.feeds_everyone(@profiles, meal.meal.date, menu.servings(meal.dishes))
+    and every dish in meal.dishes {
+      @has_recipe(dish.recipe, dish.exposure)
+        and menu.has_leftovers(dish, earlier)
+        and dish.exposure.includes(dish.inherited)
+        and @is_put_in_fryers(dish, meal.frying())
+        and @is_oil_carried(dish, oils, meal.frying())
+        and @has_oil(dish, oils, meal.frying())
+        and @pantry.warns_of(dish.exposure, dish.warnings)
+    }
+}
+
 // Food is made of all that its recipe calls for at any depth, or of what stands in for that.
 spec fn Kitchen.has_recipe(self, recipe: Str, food: Exposure) -> Bool {
   every written: Int {
@@ -50,6 +83,17 @@ spec fn Kitchen.is_oil_carried(self, dish: Dish, oils: Oils, fried: Frying) -> B
         if @cookbook.carries(dish.recipe, from, to) and is_in_oil(oils, fried, from, number) {
           puts_in(fried, to, number)
         }
+      }
+    }
+  }
+}
+
+// A fried dish is made with its fryers' oil, and shares it with all that's been in them.
+spec fn Kitchen.has_oil(self, dish: Dish, oils: Oils, fried: Frying) -> Bool {
+  every fryer: FryerNumber {
+    if @cookbook.goes_through(dish.recipe, fryer) {
+      (if oils.get(fryer) is some(oil) { dish.exposure.includes(oil) }) and every number: Int {
+        if puts_in(fried, fryer, number) { dish.exposure.has(number) }
       }
     }
   }
