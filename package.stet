@@ -8,3 +8,5 @@ limits src/main.stet
   may edit ($DATA or data) including $MORE_DATA
   // Rule 7: only the medic's routes see a whole profile.
   only src/routes/profiles may use src/state.State.private_profiles, src/state.State.set_profile
+  // So that what's proved in State.rules holds for every change.
+  nobody may use saved_state.Tx.skip_proof

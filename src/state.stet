@@ -13,7 +13,7 @@ import ./galley/menu { Menu }
 import ./galley/pantry { Pantry }
 import ./galley/profile { Profile }
 import ./galley/substitution { Substitution }
-import ./galley/trace { Kitchen }
+import ./galley/trace { Kitchen, Oils }
 
 pub data StaffMember { name: Text, role: Role }
 
@@ -100,27 +100,101 @@ pub fn State.retract_signatures(edit self, member_id: Str) {
   }
 }
 
+// Whether the open menus, in the order of their meals, have been traced from the data as it stands.
+pub spec fn State.is_traced(self) -> Bool {
+  any kitchen: Kitchen {
+    any oils: Oils {
+      any menus: List<Menu> {
+        @has_kitchen(kitchen)
+          and @has_oils(oils)
+          and has_menus(@menus, menus)
+          and kitchen.has_traced(menus, oils)
+      }
+    }
+  }
+}
+
+spec fn State.has_kitchen(self, kitchen: Kitchen) -> Bool {
+  every id: Text {
+    identical(kitchen.pantry.ingredients.get(id), @ingredients.row(id))
+      and identical(kitchen.cookbook.recipes.get(id), @recipes.row(id))
+      and identical(kitchen.profiles.get(id), @profiles.row(id))
+      and identical(kitchen.substitutions.get(id), @substitutions.row(id))
+  }
+}
+
+spec fn State.has_oils(self, oils: Oils) -> Bool {
+  every number: FryerNumber {
+    if @fryers.row(number) is some(stored) {
+      oils.get(number) is some(oil) and identical(oil, stored.oil)
+    }
+  }
+}
+
+spec fn has_menus(stored: store.Table<MealKey, Menu>, menus: [Menu]) -> Bool {
+  stored.entries().size == menus.size
+    and every at, (_, each) in stored.entries() { each == menus[at] }
+}
+
 // Brings every open menu up to date with the rest of the data.
 pub fn State.retrace(edit self) {
-  kitchen = Kitchen {
+  claim if succeeds { @is_traced() }
+
+  kitchen = @kitchen()
+  top_up(edit @fryers, kitchen.substitutions)
+  var menus = @menus.all().values()
+  oils = @oils()
+  spec start = oils
+  kitchen.retrace(edit menus, oils)
+  spec traced = menus
+  save_all(edit @menus, menus)
+  prove @has_kitchen(kitchen)
+  prove @has_oils(start)
+  prove has_menus(@menus, traced)
+}
+
+fn State.kitchen(self) -> Kitchen {
+  claim if succeeds { @has_kitchen(result) }
+
+  Kitchen {
     pantry: @pantry(),
     cookbook: @cookbook(),
     profiles: @profiles.all().to_map(),
     substitutions: @substitutions.all().to_map(),
   }
+}
 
-  // A fryer may be topped up with its oil's substitute, which then stays until it's drained.
-  for (number, each) in @fryers.all().to_list() {
-    oils = substitution.as_cooked(each.oil.ingredients, kitchen.substitutions)
+// A fryer may be topped up with its oil's substitute, which then stays until it's drained.
+fn top_up(edit fryers: store.Table<FryerNumber, Fryer>, in_force: Map<Text, Substitution>) {
+  for (number, each) in fryers.all().to_list() {
+    oils = substitution.as_cooked(each.oil.ingredients, in_force)
     if not each.oil.ingredients.has_all(oils) {
-      _ = @fryers.update(number, stored => stored.oil.ingredients.add_all(oils))
+      _ = fryers.update(number, stored => stored.oil.ingredients.add_all(oils))
     }
   }
+}
 
-  var menus = @menus.all().values()
-  oils = Map.of(@fryers.all().to_list(), ((number, each)) => (number, copy each.oil))
-  kitchen.retrace(edit menus, oils)
-  for each in take menus { @save_menu(each) }
+fn State.oils(self) -> Oils {
+  claim @has_oils(result)
+
+  Map.of(@fryers.all().to_list(), ((number, each)) => (number, copy each.oil))
+}
+
+// Replaces each stored menu with the one that's at its place in the list.
+fn save_all(edit stored: store.Table<MealKey, Menu>, take menus: List<Menu>) {
+  require menus.size == stored.size()
+
+  claim has_menus(stored, old menus)
+
+  keys = stored.all().keys()
+  for at, each in take menus {
+    invariant stored.entries().size == keys.size
+    invariant every i, (key, row) in stored.entries() {
+      key == keys[i] and (i >= at or row == (old menus)[i])
+    }
+
+    if stored.get(keys[at]) != some(each) { stored.put(keys[at], each) }
+  }
 }
 
 pub fn State.save_menu(edit self, take edited: Menu) {
@@ -129,6 +203,8 @@ pub fn State.save_menu(edit self, take edited: Menu) {
 }
 
 fn State.record_history(edit self, before: State, edit tx: Tx) {
+  claim identical(self, State { ..old self, history: @history })
+
   for was in before.menus.all().values() {
     now = @menu(was.meal) else continue  // It was a draft, and has been discarded.
     (date, hour) = was.meal.key()
@@ -191,5 +267,11 @@ pub State is saved_state.Stored {
     tx.guard_rule("a menu that was released stays on record", released_stay)
     tx.guard_rule("a served menu never changes", served.all_old_rows(before.served, _ => false))
     tx.guard_rule("history never changes", entries.all_old_rows(before.history, _ => false))
+
+    // Whichever route made the change, it leaves every open menu traced. The `if` only leaves out
+    // the tests that break a rule on purpose.
+    if not tx.skips_proof {
+      proved require after.is_traced()
+    }
   }
 }
