@@ -13,7 +13,7 @@ import ./galley/menu { Menu }
 import ./galley/pantry { Pantry }
 import ./galley/profile { Profile }
 import ./galley/substitution { Substitution }
-import ./galley/trace { Kitchen, Oils }
+import ./galley/trace { Kitchen, Oils, Plan }
 
 pub data StaffMember { name: Text, role: Role }
 
@@ -102,16 +102,11 @@ pub fn State.retract_signatures(edit self, member_id: Str) {
 
 // Whether the open menus, in the order of their meals, have been traced from the data as it stands.
 pub spec fn State.is_traced(self) -> Bool {
-  any kitchen: Kitchen {
-    any oils: Oils {
-      any menus: List<Menu> {
-        @has_kitchen(kitchen)
-          and @has_oils(oils)
-          and has_menus(@menus, menus)
-          and kitchen.has_traced(menus, oils)
-      }
-    }
-  }
+  any plan: Plan { @has_plan(plan) and plan.is_traced() }
+}
+
+spec fn State.has_plan(self, plan: Plan) -> Bool {
+  @has_kitchen(plan.kitchen) and @has_oils(plan.oils) and has_menus(@menus, plan.menus)
 }
 
 spec fn State.has_kitchen(self, kitchen: Kitchen) -> Bool {
@@ -124,11 +119,7 @@ spec fn State.has_kitchen(self, kitchen: Kitchen) -> Bool {
 }
 
 spec fn State.has_oils(self, oils: Oils) -> Bool {
-  every number: FryerNumber {
-    if @fryers.row(number) is some(stored) {
-      oils.get(number) is some(oil) and identical(oil, stored.oil)
-    }
-  }
+  every number: FryerNumber { identical(oils.get(number), @fryers.row(number)?.oil) }
 }
 
 spec fn has_menus(stored: store.Table<MealKey, Menu>, menus: [Menu]) -> Bool {
@@ -150,7 +141,10 @@ pub fn State.retrace(edit self) {
   save_all(edit @menus, menus)
   prove @has_kitchen(kitchen)
   prove @has_oils(start)
+  prove kitchen.has_topped_up(start)
   prove has_menus(@menus, traced)
+  spec plan = Plan { kitchen, menus: traced, oils: start }
+  prove @has_plan(plan) and plan.is_traced()
 }
 
 fn State.kitchen(self) -> Kitchen {
@@ -166,7 +160,21 @@ fn State.kitchen(self) -> Kitchen {
 
 // A fryer may be topped up with its oil's substitute, which then stays until it's drained.
 fn top_up(edit fryers: store.Table<FryerNumber, Fryer>, in_force: Map<Text, Substitution>) {
-  for (number, each) in fryers.all().to_list() {
+  claim every number: FryerNumber {
+    if fryers.row(number) is some(each) { trace.is_topped_up(each.oil, in_force) }
+  }
+
+  rows = fryers.all().to_list()
+  for at, (number, each) in rows {
+    invariant every other: FryerNumber {
+      (fryers.row(other) is none) == ((old fryers).row(other) is none)
+    }
+
+    invariant every i, (key, row) in rows {
+      fryers.row(key) is some(now)
+        and if i < at { trace.is_topped_up(now.oil, in_force) } else { identical(now, row) }
+    }
+
     oils = substitution.as_cooked(each.oil.ingredients, in_force)
     if not each.oil.ingredients.has_all(oils) {
       _ = fryers.update(number, stored => stored.oil.ingredients.add_all(oils))

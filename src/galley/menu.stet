@@ -101,11 +101,22 @@ fn inherit_leftovers(edit heir: Dish, earlier: [Menu]) {
       if source_of(done, earlier) is some(source) { heir.inherited.includes(source.exposure) }
     }
 
-    heir.inherit(source_of(leftover, earlier) else continue)
+    heir.inherit(find_source(leftover, earlier) else continue)
   }
 }
 
-pub fn source_of(leftover: Leftover, earlier: [Menu]) -> read Dish? {
+pub spec fn source_of(leftover: Leftover, earlier: [Menu]) -> Dish? {
+  at = earlier.find_where(
+    other => other.meal.date == leftover.date and other.meal.sitting == leftover.sitting
+  ) else return none
+  dishes = earlier[at].dishes
+  place = dishes.find_where(each => each.recipe == leftover.recipe) else return none
+  dishes[place]
+}
+
+fn find_source(leftover: Leftover, earlier: [Menu]) -> read Dish? {
+  claim identical(result, source_of(leftover, earlier))
+
   source_menu = try earlier.first_where(other => other.meal == leftover.meal())
   source_menu.dish(leftover.recipe)
 }

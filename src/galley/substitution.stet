@@ -70,7 +70,8 @@ pub fn as_cooked(written: BitSet, in_force: Map<Text, Substitution>) -> BitSet {
   // That goes on down a chain of substitutes, however long it is.
   claim every ingredient: Int {
     every number: Int {
-      if written.has(ingredient) and is_cooked_for(ingredient, number, in_force) {
+      if (written.has(ingredient) or result.has(ingredient))
+          and is_cooked_for(ingredient, number, in_force) {
         result.has(number)
       }
     }
@@ -111,7 +112,7 @@ fn replaced(in_force: Map<Text, Substitution>) -> BitSet {
   originals
 }
 
-spec fn is_replaced(number: Int, in_force: Map<Text, Substitution>) -> Bool {
+pub spec fn is_replaced(number: Int, in_force: Map<Text, Substitution>) -> Bool {
   any _, each in in_force { each.original == number and each.approval.is_complete() }
 }
 
@@ -157,4 +158,16 @@ proof fn follows_chain(
       follows_chain(food, written, each.original, in_force, steps - 1)
     }
   }
+}
+
+// Until a substitution is approved, either ingredient may go into the pot.
+pub proof fn cooks_both(filed: Substitution, in_force: Map<Text, Substitution>) {
+  require any _, each in in_force { each == filed }
+  require not is_replaced(filed.original, in_force) and not is_replaced(filed.substitute, in_force)
+
+  claim is_cooked_for(filed.original, filed.original, in_force)
+  claim is_cooked_for(filed.original, filed.substitute, in_force)
+
+  prove leads_to(filed.original, filed.original, in_force, 0)
+  prove leads_to(filed.original, filed.substitute, in_force, 1)
 }

@@ -1,5 +1,5 @@
 // Works out what reaches each dish of the open menus. traced.stet says what that has to include.
-part frying, traced
+part frying, traced, paths, proofs/induction
 
 import bitset { BitSet }
 import ./cookbook { Cookbook, Loads }

@@ -2,9 +2,30 @@
 // written, and trace.stet is proved to meet it.
 part of trace
 
-// The menus are in the order that they're served, and `start` is what the fryers hold now.
+// The open menus in the order that they're served, and what the fryers hold now.
+pub spec data Plan { kitchen: Kitchen, menus: List<Menu>, oils: Oils }
+
+pub spec fn Plan.is_traced(self) -> Bool {
+  @kitchen.has_topped_up(@oils) and @kitchen.has_traced(@menus, @oils)
+}
+
 pub spec fn Kitchen.has_traced(self, menus: [Menu], start: Oils) -> Bool {
   every at in 0..menus.size { @has_traced_at(menus[at], menus[..at], start) }
+}
+
+pub spec fn Kitchen.has_topped_up(self, oils: Oils) -> Bool {
+  every _, oil in oils { is_topped_up(oil, @substitutions) }
+}
+
+// A fryer that was filled with an oil has that oil's substitutes too.
+pub spec fn is_topped_up(oil: Exposure, in_force: Map<Text, Substitution>) -> Bool {
+  every written: Int {
+    every number: Int {
+      if oil.ingredients.has(written) and is_cooked_for(written, number, in_force) {
+        oil.ingredients.has(number)
+      }
+    }
+  }
 }
 
 spec fn Kitchen.has_traced_at(self, meal: Menu, earlier: [Menu], start: Oils) -> Bool {

@@ -1,0 +1,117 @@
+// Rules 2 and 3 from the side of someone who eats. An ingredient may take any path to their plate,
+// through any number of sauces, leftovers and fryers. Nothing calls this.
+part of trace
+
+// An ingredient that a recipe or a fryer's filling calls for may be substituted. One that's already
+// in old oil or a leftover is just what it is.
+pub type Origin = called_for(Int) | already_in(Int)
+
+spec fn Plan.has_dish(self, at: Int, dish: Dish) -> Bool {
+  0 <= at < @menus.size and any each in @menus[at].dishes { identical(each, dish) }
+}
+
+spec fn Plan.turns_out_as(self, origin: Origin, number: Int) -> Bool {
+  match origin {
+    :called_for(written) => is_cooked_for(written, number, @kitchen.substitutions)
+    :already_in(present) => number == present
+  }
+}
+
+// Whether there's a path of at most `steps` to a dish of the meal at position `at`.
+spec fn Plan.gets_to_dish(self, origin: Origin, at: Int, dish: Dish, steps: Int) -> Bool {
+  decreases max(steps, 0)
+
+  if steps <= 0 or not @has_dish(at, dish) { return false }
+
+  book = @kitchen.cookbook
+  (origin is :called_for(written) and book.calls_for(dish.recipe, written))
+    or @gets_to_leftovers(origin, at, dish, steps - 1)
+    or any fryer: FryerNumber {
+      book.goes_through(dish.recipe, fryer) and @gets_to_oil(origin, at, fryer, steps - 1)
+    }
+}
+
+spec fn Plan.gets_to_leftovers(self, origin: Origin, at: Int, dish: Dish, steps: Int) -> Bool {
+  decreases max(steps, 0)
+
+  if steps <= 0 or not @has_dish(at, dish) { return false }
+
+  (origin is :already_in(present) and dish.inherited.has(present))
+    or any leftover in dish.leftovers {
+      menu.source_of(leftover, @menus[..at]) is some(source)
+        and any earlier in 0..at { @gets_to_dish(origin, earlier, source, steps - 1) }
+    }
+}
+
+spec fn Plan.gets_to_oil(self, origin: Origin, at: Int, fryer: FryerNumber, steps: Int) -> Bool {
+  decreases max(steps, 0)
+
+  if steps <= 0 or not (0 <= at < @menus.size) { return false }
+
+  @starts_in_oil(origin, fryer) or any meal in 0..=at {
+    (origin is :already_in(present) and puts_in(@menus[meal].frying(), fryer, present))
+      or any dish in @menus[meal].dishes { @is_fried_with(origin, meal, dish, fryer, steps - 1) }
+  }
+}
+
+spec fn Plan.starts_in_oil(self, origin: Origin, fryer: FryerNumber) -> Bool {
+  @oils.get(fryer) is some(oil) and match origin {
+    :called_for(written) => oil.ingredients.has(written)
+    :already_in(present) => oil.has(present)
+  }
+}
+
+spec fn Plan.is_fried_with(
+  self,
+  origin: Origin,
+  at: Int,
+  dish: Dish,
+  fryer: FryerNumber,
+  steps: Int,
+) -> Bool {
+  decreases max(steps, 0)
+
+  if steps <= 0 or not @has_dish(at, dish) { return false }
+
+  book = @kitchen.cookbook
+  (origin is :called_for(written) and book.fries(dish.recipe, fryer, written))
+    or (book.goes_through(dish.recipe, fryer) and @gets_to_leftovers(origin, at, dish, steps - 1))
+    or any from: FryerNumber {
+      book.carries(dish.recipe, from, fryer) and @gets_to_oil(origin, at, from, steps - 1)
+    }
+}
+
+// A card that's up names each allergen on the label of anything that gets to its dish. It only
+// calls the dish free of one if that label has been checked.
+pub proof fn cards_warn_of_every_path(plan: Plan, origin: Origin, at: Int, dish: Dish, steps: Int) {
+  require plan.is_traced() and plan.gets_to_dish(origin, at, dish, steps)
+
+  claim every _, each in plan.kitchen.pantry.ingredients {
+    if plan.turns_out_as(origin, each.number) and dish.card is :standing(printed) {
+      each.is_warned_of(printed, false)
+    }
+  } by {
+    dish_has(plan, origin, each.number, at, dish, steps)
+    meal_is_traced(plan, at, dish)
+  }
+}
+
+// A substitution that has just been filed reaches every dish that its original gets to.
+pub proof fn substitution_reaches_every_path(
+  plan: Plan,
+  filed: Substitution,
+  at: Int,
+  dish: Dish,
+  steps: Int,
+) {
+  require plan.is_traced() and plan.gets_to_dish(:called_for(filed.original), at, dish, steps)
+  require any _, each in plan.kitchen.substitutions { each == filed }
+  require not substitution.is_replaced(filed.original, plan.kitchen.substitutions)
+  require not substitution.is_replaced(filed.substitute, plan.kitchen.substitutions)
+
+  claim filed.reaches(dish.exposure)
+
+  substitution.cooks_both(filed, plan.kitchen.substitutions)
+  dish_has(plan, :called_for(filed.original), filed.original, at, dish, steps)
+  dish_has(plan, :called_for(filed.original), filed.substitute, at, dish, steps)
+}

@@ -1,0 +1,131 @@
+// Why whatever has a path to a dish is in its trace. It goes by the length of the path.
+part of trace
+
+// Whether an ingredient is in a fryer by the end of the meal at position `at`.
+spec fn Plan.has_in_oil(self, at: Int, fryer: FryerNumber, number: Int) -> Bool {
+  (@oils.get(fryer) is some(oil) and oil.has(number))
+    or any meal in 0..min(at + 1, @menus.size) { puts_in(@menus[meal].frying(), fryer, number) }
+}
+
+spec fn Plan.is_served_by(self, at: Int, dish: Dish) -> Bool {
+  0 <= at < @menus.size
+    and @kitchen.has_recipe(dish.recipe, dish.exposure)
+    and menu.has_leftovers(dish, @menus[..at])
+    and dish.exposure.includes(dish.inherited)
+    and @kitchen.is_put_in_fryers(dish, @menus[at].frying())
+    and @kitchen.pantry.warns_of(dish.exposure, dish.warnings)
+}
+
+proof fn meal_is_traced(plan: Plan, at: Int, dish: Dish) {
+  require plan.is_traced()
+  claim if plan.has_dish(at, dish) { plan.is_served_by(at, dish) }
+
+  if 0 <= at < plan.menus.size {
+    prove plan.kitchen.has_traced_at(plan.menus[at], plan.menus[..at], plan.oils)
+  }
+}
+
+proof fn oil_is_traced(plan: Plan, at: Int, dish: Dish, fryer: FryerNumber, number: Int) {
+  require plan.is_traced() and plan.has_dish(at, dish) and plan.has_in_oil(at, fryer, number)
+
+  claim if plan.kitchen.cookbook.goes_through(dish.recipe, fryer) { dish.exposure.has(number) }
+  claim every to: FryerNumber {
+    if plan.kitchen.cookbook.carries(dish.recipe, fryer, to) {
+      puts_in(plan.menus[at].frying(), to, number)
+    }
+  }
+
+  prove plan.kitchen.has_traced_at(plan.menus[at], plan.menus[..at], plan.oils)
+  prove every oils: Oils {
+    if is_left_by(oils, plan.oils, plan.menus[..at]) {
+      is_in_oil(oils, plan.menus[at].frying(), fryer, number)
+    }
+  }
+}
+
+proof fn dish_has(plan: Plan, origin: Origin, number: Int, at: Int, dish: Dish, steps: Int) {
+  require plan.is_traced()
+  decreases max(steps, 0)
+  claim if plan.turns_out_as(origin, number) and plan.gets_to_dish(origin, at, dish, steps) {
+    dish.exposure.has(number)
+  }
+
+  if steps > 0 and plan.turns_out_as(origin, number) and plan.has_dish(at, dish) {
+    meal_is_traced(plan, at, dish)
+    leftovers_have(plan, origin, number, at, dish, steps - 1)
+    prove every fryer: FryerNumber {
+      if plan.kitchen.cookbook.goes_through(dish.recipe, fryer)
+          and plan.gets_to_oil(origin, at, fryer, steps - 1) {
+        dish.exposure.has(number)
+      }
+    } by {
+      oil_has(plan, origin, number, at, fryer, steps - 1)
+      oil_is_traced(plan, at, dish, fryer, number)
+    }
+  }
+}
+
+proof fn leftovers_have(plan: Plan, origin: Origin, number: Int, at: Int, dish: Dish, steps: Int) {
+  require plan.is_traced() and plan.turns_out_as(origin, number)
+  decreases max(steps, 0)
+  claim if plan.gets_to_leftovers(origin, at, dish, steps) { dish.inherited.has(number) }
+
+  if steps > 0 {
+    meal_is_traced(plan, at, dish)
+    prove every source: Dish {
+      every earlier in 0..at {
+        if plan.gets_to_dish(origin, earlier, source, steps - 1) { source.exposure.has(number) }
+      }
+    } by {
+      dish_has(plan, origin, number, earlier, source, steps - 1)
+    }
+  }
+}
+
+proof fn oil_has(plan: Plan, origin: Origin, number: Int, at: Int, fryer: FryerNumber, steps: Int) {
+  require plan.is_traced() and plan.turns_out_as(origin, number)
+  decreases max(steps, 0)
+  claim if plan.gets_to_oil(origin, at, fryer, steps) { plan.has_in_oil(at, fryer, number) }
+
+  if steps > 0 {
+    prove every meal in 0..plan.menus.size {
+      every dish in plan.menus[meal].dishes {
+        if plan.is_fried_with(origin, meal, dish, fryer, steps - 1) {
+          puts_in(plan.menus[meal].frying(), fryer, number)
+        }
+      }
+    } by {
+      frying_has(plan, origin, number, meal, dish, fryer, steps - 1)
+    }
+  }
+}
+
+proof fn frying_has(
+  plan: Plan,
+  origin: Origin,
+  number: Int,
+  at: Int,
+  dish: Dish,
+  fryer: FryerNumber,
+  steps: Int,
+) {
+  require plan.is_traced() and plan.turns_out_as(origin, number)
+  decreases max(steps, 0)
+  claim if plan.is_fried_with(origin, at, dish, fryer, steps) {
+    puts_in(plan.menus[at].frying(), fryer, number)
+  }
+
+  if steps > 0 and plan.has_dish(at, dish) {
+    meal_is_traced(plan, at, dish)
+    leftovers_have(plan, origin, number, at, dish, steps - 1)
+    prove every from: FryerNumber {
+      if plan.kitchen.cookbook.carries(dish.recipe, from, fryer)
+          and plan.gets_to_oil(origin, at, from, steps - 1) {
+        puts_in(plan.menus[at].frying(), fryer, number)
+      }
+    } by {
+      oil_has(plan, origin, number, at, from, steps - 1)
+      oil_is_traced(plan, at, dish, from, number)
+    }
+  }
+}
