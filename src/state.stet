@@ -4,6 +4,7 @@ import time { Date }
 import server/saved_state { Tx }
 import server/store
 import ./access { Role }
+import ./galley/approval { Approval }
 import ./galley/cookbook { Cookbook, Recipe }
 import ./galley/fryer { Fryer, FryerNumber }
 import ./galley/history { Entry }
@@ -43,6 +44,11 @@ pub State is store.Tables
 pub const database = saved_state.Database<State>.new()
 
 pub fn State.pantry(self) -> Pantry { Pantry(@ingredients.all().to_map()) }
+
+// The ingredient that has this number, and its id.
+pub fn State.numbered(self, number: Number) -> (Text, Ingredient) {
+  @ingredients.find(it => it.number, number) else panic("ingredients are never removed")
+}
 
 pub fn State.cookbook(self) -> Cookbook { Cookbook(@recipes.all().to_map()) }
 
@@ -89,6 +95,73 @@ pub fn State.change_oil(edit self, number: FryerNumber, take filled: Fryer) {
   for key in @menus.all().keys() { _ = @menus.update(key, each => each.note_oil_change(number)) }
 }
 
+pub fn State.file_substitution(
+  edit self,
+  id: Str,
+  original: Ingredient,
+  substitute: Ingredient,
+  filed_at: Moment,
+) -> Substitution {
+  claim if succeeds {
+    @substitutions.row(id) == some(result)
+      and result.original == original.number
+      and result.substitute == substitute.number
+      and result.approval.is_unsigned()
+  }
+
+  // Rule 3, for every open menu.
+  claim if succeeds and substitution.adds_allergen(original, substitute) {
+    every (_, each) in @menus.entries() { not each.has_card_despite(result) }
+  }
+
+  filed = Substitution {
+    original: original.number,
+    substitute: substitute.number,
+    filed_at,
+    approval: Approval(),
+  }
+
+  substitution.check_fits(@substitutions.all().values(), filed)
+  @substitutions.insert(id, filed)
+  if substitution.adds_allergen(original, substitute) {
+    @retrace()
+    @withdraw_cards(filed)
+  }
+
+  filed
+}
+
+fn State.withdraw_cards(edit self, cause: Substitution) {
+  proved require @is_traced()  // or it wouldn't yet have reached any dish
+  claim every (_, each) in @menus.entries() { not each.has_card_despite(cause) }
+  claim identical(self, State { ..old self, menus: @menus })
+
+  var menus = @menus.all().values()
+  for edit each in menus { each.withdraw_cards(cause) }
+  spec edited = menus
+  prove every each in edited { not each.has_card_despite(cause) }
+  save_all(edit @menus, menus)
+  prove every at, (_, each) in @menus.entries() { not each.has_card_despite(cause) } by {
+    same_cards(each, edited[at], cause)
+  }
+}
+
+proof fn same_cards(one: Menu, other: Menu, cause: Substitution) {
+  require one == other
+  claim one.has_card_despite(cause) == other.has_card_despite(cause)
+
+  prove one.dishes.size == other.dishes.size
+  prove every at, each in one.dishes { each == other.dishes[at] }
+  prove every at, each in one.dishes { each.card == other.dishes[at].card }
+  prove every at, each in one.dishes {
+    each.exposure.ingredients == other.dishes[at].exposure.ingredients
+  }
+
+  prove every at, each in one.dishes {
+    cause.reaches(each.exposure) == cause.reaches(other.dishes[at].exposure)
+  }
+}
+
 // Takes back the signatures of someone who has lost their role, where the other is still to come.
 pub fn State.retract_signatures(edit self, member_id: Str) {
   for key in @menus.all().keys() {
@@ -130,6 +203,7 @@ spec fn has_menus(stored: store.Table<MealKey, Menu>, menus: [Menu]) -> Bool {
 // Brings every open menu up to date with the rest of the data.
 pub fn State.retrace(edit self) {
   claim if succeeds { @is_traced() }
+  claim identical(self, State { ..old self, fryers: @fryers, menus: @menus })
 
   kitchen = @kitchen()
   top_up(edit @fryers, kitchen.substitutions)
@@ -228,6 +302,12 @@ fn State.record_history(edit self, before: State, edit tx: Tx) {
   }
 }
 
+fn State.leaves_card_up(self, filed: Substitution) -> Bool {
+  ((_, original), (_, substitute)) = (@numbered(filed.original), @numbered(filed.substitute))
+  substitution.adds_allergen(original, substitute)
+    and @menus.all().values().any(each => each.has_card_despite(filed))
+}
+
 pub State is saved_state.Stored {
   keeps_members = true
 
@@ -243,7 +323,7 @@ pub State is saved_state.Stored {
       staff,
       ingredients,
       recipes,
-      substitutions: _,
+      substitutions,
       fryers,
       profiles: _,
       menus,
@@ -267,6 +347,15 @@ pub State is saved_state.Stored {
 
     fryers_stay = fryers.all_changes(before.fryers, (_, _, now) => now is not none)
     tx.guard_rule("a fryer is never removed", fryers_stay)
+
+    // This looks at the menus after their last trace, whichever route filed the substitution.
+    cards_come_down = substitutions.all_changes(before.substitutions, (_, was, now) => {
+      filed = now else return true
+      is_new = was?.original != filed.original or was?.substitute != filed.substitute
+      not is_new or not after.leaves_card_up(filed)
+    })
+
+    tx.guard_rule("an added allergen withdraws each card that it reaches", cards_come_down)
 
     released_stay = menus.all_changes(before.menus, (key, was, now) => {
       was?.is_released != true or now?.is_released == true or served.has(key)

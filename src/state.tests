@@ -69,3 +69,20 @@ test "each rule refuses the change that it's about" {
 }
 
 expect broken_rule(state => state.end_service(meal_on(2))) == "none"
+
+// Files an unchecked substitute for the beef and traces it. Both are unchecked, so the stew's card
+// still has all of its warnings.
+fn file_without_withdrawing(edit state: State) {
+  state.ingredients.put("goat", beef(1))
+  state.substitutions.put("a", Substitution {
+    original: 0,
+    substitute: 1,
+    filed_at: Moment.epoch(),
+    approval: Approval(),
+  })
+
+  state.retrace() catch _ { panic("the recipes are in order") }
+}
+
+expect broken_rule(state => file_without_withdrawing(edit state))
+  == "an added allergen withdraws each card that it reaches"

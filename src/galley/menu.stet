@@ -235,11 +235,19 @@ pub fn Menu.withdraw_cards(edit self, cause: Substitution) {
     }
   }
 
+  claim not @has_card_despite(cause)
+
   if not @dishes.any(each => cause.reaches(each.exposure)) { return }
   @start_revision()
   for edit each in @dishes {
     if cause.reaches(each.exposure) { each.withdraw_card() }
   }
+}
+
+pub fn Menu.has_card_despite(self, cause: Substitution) -> Bool {
+  claim result == any each in @dishes { each.card is :standing(_) and cause.reaches(each.exposure) }
+
+  @dishes.any(each => each.card is :standing(_) and cause.reaches(each.exposure))
 }
 
 pub fn servings(dishes: [Dish]) -> List<Serving> {

@@ -1,5 +1,6 @@
 // A substitution puts one ingredient in place of another, in every recipe, until it's ended.
 import bitset { BitSet }
+import error
 import ./allergens { Allergen, Warnings }
 import ./approval { Approval }
 import ./exposure { Exposure }
@@ -30,6 +31,26 @@ pub fn adds_allergen(original: Ingredient, substitute: Ingredient) -> Bool {
 
   declared = Warnings { contains: original.label.contains, may_contain: original.label.may_contain }
   not declared.covers(substitute.warnings())
+}
+
+pub fn check_fits(in_force: [Substitution], new: Substitution) {
+  claim succeeds
+    == (in_force.size < max_substitutions and every each in in_force {
+      each.original != new.original and each.original != new.substitute
+    })
+
+  if in_force.any(each => each.original == new.original) {
+    fail error.conflict("that ingredient already has a substitute", code: "already_substituted")
+  }
+
+  // This also keeps substitutions from going round in a circle, and leaving nothing to trace.
+  if in_force.any(each => each.original == new.substitute) {
+    fail error.conflict("the substitute has itself been replaced", code: "substitute_replaced")
+  }
+
+  if in_force.size >= max_substitutions {
+    fail error.conflict("there are too many substitutions", code: "over_limit")
+  }
 }
 
 // Whether a substitution that has just been filed, and then traced, gets into this food.

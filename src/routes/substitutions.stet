@@ -5,9 +5,8 @@ import json { Json }
 import server/http { Request, Response, SignedIn }
 import server/verbs { Verbs }
 import /src/access
-import /src/galley/approval { Approval, Signature }
+import /src/galley/approval { Signature }
 import /src/galley/ids { Id }
-import /src/galley/ingredient { Number }
 import /src/galley/meal { Meal }
 import /src/galley/substitution { Substitution }
 import /src/state { database, State }
@@ -35,18 +34,12 @@ data SubstitutionView is Json {
 fn view(state: State, id: Str, shown: Substitution) -> SubstitutionView {
   SubstitutionView {
     id,
-    original: id_of(state, shown.original),
-    substitute: id_of(state, shown.substitute),
+    original: state.numbered(shown.original).0,
+    substitute: state.numbered(shown.substitute).0,
     filed_at: shown.filed_at,
     status: if shown.approval.is_complete() { :approved } else { :pending },
     signatures: shown.approval.signatures(),
   }
-}
-
-fn id_of(state: State, number: Number) -> Text {
-  (id, _) =
-    state.ingredients.find(it => it.number, number) else panic("ingredients are never removed")
-  id
 }
 
 fn list(caller: SignedIn<Text>, request: Request, query: PageQuery) -> Listing<SubstitutionView> {
@@ -74,59 +67,29 @@ fn file(caller: SignedIn<Text>, request: Request, new: NewSubstitution) -> Respo
     _ = access.permit(state, tx.user_id, :file_substitution)
     original = ingredients.named(state, new.original)
     substitute = ingredients.named(state, new.substitute)
-    filed = Substitution {
-      original: original.number,
-      substitute: substitute.number,
-      filed_at: tx.now,
-      approval: Approval(),
-    }
-
-    check_fits(state.substitutions.all().values(), filed)
-
     id = tx.new_id()
-    state.substitutions.insert(id, filed)
+    filed = state.file_substitution(id, original, substitute, tx.now)
     adds_allergen = substitution.adds_allergen(original, substitute)
-    withdrawn_cards = if adds_allergen { withdraw_cards(edit state, filed) } else { [] }
     http.json_of(201, Filed {
       details: Flat(view(state, id, filed)),
       adds_allergen,
-      withdrawn_cards,
+      withdrawn_cards: if adds_allergen { withdrawn_cards(state, filed) } else { [] },
     })
   })
 }
 
-// Returns the cards that have to come off the line, with any of theirs that were already withdrawn.
-fn withdraw_cards(edit state: State, cause: Substitution) -> List<WithdrawnCard> {
-  state.retrace()
+// The cards that have to come off the line, with any of theirs that were already withdrawn.
+fn withdrawn_cards(state: State, cause: Substitution) -> List<WithdrawnCard> {
   var withdrawn = List<WithdrawnCard>()
-  for each in take state.menus.all().values() {
-    var reached = each
-    reached.withdraw_cards(cause)
-    for dish in reached.dishes {
+  for each in state.menus.all().values() {
+    for dish in each.dishes {
       if cause.reaches(dish.exposure) and dish.card is :withdrawn(_) {
-        withdrawn.push(WithdrawnCard { meal: Flat(reached.meal), recipe: dish.recipe })
+        withdrawn.push(WithdrawnCard { meal: Flat(each.meal), recipe: dish.recipe })
       }
     }
-
-    state.save_menu(reached)
   }
 
   withdrawn
-}
-
-fn check_fits(in_force: [Substitution], new: Substitution) {
-  if in_force.any(each => each.original == new.original) {
-    fail error.conflict("that ingredient already has a substitute", code: "already_substituted")
-  }
-
-  // This also keeps substitutions from going round in a circle, and leaving nothing to trace.
-  if in_force.any(each => each.original == new.substitute) {
-    fail error.conflict("the substitute has itself been replaced", code: "substitute_replaced")
-  }
-
-  if in_force.size >= substitution.max_substitutions {
-    fail error.conflict("there are too many substitutions", code: "over_limit")
-  }
 }
 
 fn add_signature(caller: SignedIn<Text>, request: Request, id: Str) -> Response {
