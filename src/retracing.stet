@@ -1,0 +1,175 @@
+// Keeps the open menus up to date with the rest of the stored data.
+part of state
+
+// Whether the open menus, in the order of their meals, have been traced from the data as it stands.
+pub spec fn State.is_traced(self) -> Bool {
+  any plan: Plan { @has_plan(plan) and plan.is_traced() }
+}
+
+spec fn State.has_plan(self, plan: Plan) -> Bool {
+  @has_kitchen(plan.kitchen) and @has_oils(plan.oils) and has_menus(@menus, plan.menus)
+}
+
+spec fn State.has_kitchen(self, kitchen: Kitchen) -> Bool {
+  every id: Text {
+    identical(kitchen.pantry.ingredients.get(id), @ingredients.row(id))
+      and identical(kitchen.cookbook.recipes.get(id), @recipes.row(id))
+      and identical(kitchen.profiles.get(id), @profiles.row(id))
+      and identical(kitchen.substitutions.get(id), @substitutions.row(id))
+  }
+}
+
+spec fn State.has_oils(self, oils: Oils) -> Bool {
+  every number: FryerNumber { identical(oils.get(number), @fryers.row(number)?.oil) }
+}
+
+spec fn has_menus(stored: store.Table<MealKey, Menu>, menus: [Menu]) -> Bool {
+  stored.entries().size == menus.size
+    and every at, (_, each) in stored.entries() { each == menus[at] }
+}
+
+// Brings every open menu up to date with the rest of the data.
+pub fn State.retrace(edit self) {
+  claim if succeeds { @is_traced() }
+  claim identical(self, State { ..old self, fryers: @fryers, menus: @menus })
+
+  kitchen = @kitchen()
+  top_up(edit @fryers, kitchen.substitutions)
+  var menus = @menus.all().values()
+  oils = @oils()
+  spec start = oils
+  kitchen.retrace(edit menus, oils)
+  spec traced = menus
+  save_all(edit @menus, menus)
+  prove @has_kitchen(kitchen)
+  prove @has_oils(start)
+  prove kitchen.has_topped_up(start)
+  prove has_menus(@menus, traced)
+  spec plan = Plan { kitchen, menus: traced, oils: start }
+  prove @has_plan(plan) and plan.is_traced()
+}
+
+fn State.kitchen(self) -> Kitchen {
+  claim if succeeds { @has_kitchen(result) }
+
+  Kitchen {
+    pantry: @pantry(),
+    cookbook: @cookbook(),
+    profiles: @profiles.all().to_map(),
+    substitutions: @substitutions.all().to_map(),
+  }
+}
+
+// A fryer may be topped up with its oil's substitute, which then stays until it's drained.
+fn top_up(edit fryers: store.Table<FryerNumber, Fryer>, in_force: Map<Text, Substitution>) {
+  claim every number: FryerNumber {
+    if fryers.row(number) is some(each) { trace.is_topped_up(each.oil, in_force) }
+  }
+
+  rows = fryers.all().to_list()
+  for at, (number, each) in rows {
+    invariant every other: FryerNumber {
+      (fryers.row(other) is none) == ((old fryers).row(other) is none)
+    }
+
+    invariant every i, (key, row) in rows {
+      fryers.row(key) is some(now)
+        and if i < at { trace.is_topped_up(now.oil, in_force) } else { identical(now, row) }
+    }
+
+    oils = substitution.as_cooked(each.oil.ingredients, in_force)
+    if not each.oil.ingredients.has_all(oils) {
+      _ = fryers.update(number, stored => stored.oil.ingredients.add_all(oils))
+    }
+  }
+}
+
+fn State.oils(self) -> Oils {
+  claim @has_oils(result)
+
+  Map.of(@fryers.all().to_list(), ((number, each)) => (number, copy each.oil))
+}
+
+// Replaces each stored menu with the one that's at its place in the list.
+fn save_all(edit stored: store.Table<MealKey, Menu>, take menus: List<Menu>) {
+  require menus.size == stored.size()
+
+  claim has_menus(stored, old menus)
+
+  keys = stored.all().keys()
+  for at, each in take menus {
+    invariant stored.entries().size == keys.size
+    invariant every i, (key, row) in stored.entries() {
+      key == keys[i] and (i >= at or row == (old menus)[i])
+    }
+
+    if stored.get(keys[at]) != some(each) { stored.put(keys[at], each) }
+  }
+}
+
+pub fn State.file_substitution(
+  edit self,
+  id: Str,
+  original: Ingredient,
+  substitute: Ingredient,
+  filed_at: Moment,
+) -> Substitution {
+  claim if succeeds {
+    @substitutions.row(id) == some(result)
+      and result.original == original.number
+      and result.substitute == substitute.number
+      and result.approval.is_unsigned()
+  }
+
+  // Rule 3, for every open menu.
+  claim if succeeds and substitution.adds_allergen(original, substitute) {
+    every (_, each) in @menus.entries() { not each.has_card_despite(result) }
+  }
+
+  filed = Substitution {
+    original: original.number,
+    substitute: substitute.number,
+    filed_at,
+    approval: Approval(),
+  }
+
+  substitution.check_fits(@substitutions.all().values(), filed)
+  @substitutions.insert(id, filed)
+  if substitution.adds_allergen(original, substitute) {
+    @retrace()
+    @withdraw_cards(filed)
+  }
+
+  filed
+}
+
+fn State.withdraw_cards(edit self, cause: Substitution) {
+  proved require @is_traced()  // or it wouldn't yet have reached any dish
+  claim every (_, each) in @menus.entries() { not each.has_card_despite(cause) }
+  claim identical(self, State { ..old self, menus: @menus })
+
+  var menus = @menus.all().values()
+  for edit each in menus { each.withdraw_cards(cause) }
+  spec edited = menus
+  prove every each in edited { not each.has_card_despite(cause) }
+  save_all(edit @menus, menus)
+  prove every at, (_, each) in @menus.entries() { not each.has_card_despite(cause) } by {
+    same_cards(each, edited[at], cause)
+  }
+}
+
+proof fn same_cards(one: Menu, other: Menu, cause: Substitution) {
+  require one == other
+  claim one.has_card_despite(cause) == other.has_card_despite(cause)
+
+  prove one.dishes.size == other.dishes.size
+  prove every at, each in one.dishes { each == other.dishes[at] }
+  prove every at, each in one.dishes { each.card == other.dishes[at].card }
+  prove every at, each in one.dishes {
+    each.exposure.ingredients == other.dishes[at].exposure.ingredients
+  }
+
+  prove every at, each in one.dishes {
+    cause.reaches(each.exposure) == cause.reaches(other.dishes[at].exposure)
+  }
+}
