@@ -8,7 +8,7 @@ import server/store
 import ./access { Role }
 import ./galley/approval { Approval }
 import ./galley/cookbook { Cookbook, Recipe }
-import ./galley/fryer { Fryer, FryerNumber }
+import ./galley/fryer { Fryer, FryerNumber, Frying }
 import ./galley/history { Entry }
 import ./galley/ingredient { Ingredient, Number }
 import ./galley/meal { Meal, MealKey }
@@ -82,14 +82,42 @@ pub fn State.open_menu(self, served_at: Meal) -> Menu {
 }
 
 pub fn State.end_service(edit self, served_at: Meal) {
-  var ended = @open_menu(served_at)
-  ended.end_service()
-  for number, food in ended.already_fried() {
-    _ = @fryers.update(number, each => each.oil.traces.add_all(food))
+  // What the meal fried stays in the oil, now that no trace will add it.
+  claim if succeeds and (old @menus).row(served_at.key()) is some(meal) {
+    holds_frying(@fryers, meal.frying())
   }
 
+  var ended = @open_menu(served_at)
+  ended.end_service()
+  leave_in_oil(edit @fryers, ended.already_fried())
   @menus.remove(served_at.key())
   @served.insert(served_at.key(), ended)
+}
+
+fn leave_in_oil(edit fryers: store.Table<FryerNumber, Fryer>, fried: Frying) {
+  claim holds_frying(fryers, fried)
+
+  for fryer_number, food in fried {
+    invariant every done, put in fried {
+      every number: Int {
+        if not _rest.has(done) and put.has(number) and fryers.row(done) is some(each) {
+          each.oil.has(number)
+        }
+      }
+    }
+
+    _ = fryers.update(fryer_number, each => each.oil.traces.add_all(food))
+  }
+}
+
+spec fn holds_frying(fryers: store.Table<FryerNumber, Fryer>, fried: Frying) -> Bool {
+  every fryer_number: FryerNumber {
+    every number: Int {
+      if fryer.puts_in(fried, fryer_number, number) and fryers.row(fryer_number) is some(each) {
+        each.oil.has(number)
+      }
+    }
+  }
 }
 
 pub fn State.change_oil(edit self, number: FryerNumber, take filled: Fryer) {

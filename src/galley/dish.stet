@@ -73,6 +73,7 @@ pub fn Dish.retrace(edit self, exposure: Exposure, pantry: Pantry, may_be_cooked
   }
 
   claim @exposure.includes(exposure) and pantry.warns_of(@exposure, @warnings)
+  claim if may_be_cooked { @exposure.includes(old @exposure) }
   claim @follows(old self) and identical(@inherited, old @inherited)
 
   // A trace never rewrites a card or puts one up, and leaves one up for as long as it's right.

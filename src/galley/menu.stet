@@ -84,19 +84,23 @@ pub fn Menu.remove_dish(edit self, recipe: Str) {
 pub fn Menu.follow_leftovers(edit self, earlier: [Menu]) {
   claim every each in @dishes { has_leftovers(each, earlier) }
   claim @follows(old self) and identical(self, Menu { ..old self, dishes: @dishes })
+  claim every at, each in @dishes { identical(each.exposure, (old @dishes)[at].exposure) }
 
   for edit each in @dishes { inherit_leftovers(edit each, earlier) }
 }
 
 fn inherit_leftovers(edit heir: Dish, earlier: [Menu]) {
   claim has_leftovers(heir, earlier) and heir.follows(old heir)
-  claim heir.card == old heir.card and heir.warnings == old heir.warnings
+  claim heir.card == old heir.card
+    and heir.warnings == old heir.warnings
+    and identical(heir.exposure, old heir.exposure)
 
   leftovers = copy heir.leftovers
   for at, leftover in leftovers {
     invariant heir.follows(old heir)
       and heir.card == old heir.card
       and heir.warnings == old heir.warnings
+      and identical(heir.exposure, old heir.exposure)
     invariant every done in leftovers[..at] {
       if source_of(done, earlier) is some(source) { heir.inherited.includes(source.exposure) }
     }
@@ -135,6 +139,14 @@ pub spec fn Menu.follows(self, was: Menu) -> Bool {
     and every at, each in @dishes { each.follows(was.dishes[at]) }
 }
 
+// Whether this still has all that may have been cooked for `was`.
+pub spec fn Menu.remembers(self, was: Menu) -> Bool {
+  not was.is_released
+    or (fryer.includes_frying(@fried, was.fried)
+      and @dishes.size == was.dishes.size
+      and every at, each in @dishes { each.exposure.includes(was.dishes[at].exposure) })
+}
+
 pub spec fn Menu.frying(self) -> Frying { @fried }
 
 // What may be in each fryer because of this meal, even if its dish has since left the menu.
@@ -158,6 +170,7 @@ pub fn Menu.retrace(edit self, trace: Trace, pantry: Pantry, profiles: Map<Text,
   }
 
   claim @follows(old self) and identical(@fried, trace.fried)
+  claim if fryer.includes_frying(trace.fried, old @fried) { @remembers(old self) }
   claim every at, each in @dishes {
     each.exposure.includes(trace.exposures[at])
       and pantry.warns_of(each.exposure, each.warnings)
@@ -198,7 +211,9 @@ fn Menu.retraced_dishes(self, trace: Trace, pantry: Pantry) -> List<Dish> {
   }
 
   claim every at, each in result {
-    each.follows(@dishes[at]) and identical(each.inherited, @dishes[at].inherited)
+    each.follows(@dishes[at])
+      and identical(each.inherited, @dishes[at].inherited)
+      and (if @is_released { each.exposure.includes(@dishes[at].exposure) })
   }
 
   claim every at, each in result {

@@ -24,13 +24,18 @@ pub type Oils = Map<FryerNumber, Exposure>
 // is fried in the oil that the earlier ones leave, since nobody has promised to change it.
 pub fn Kitchen.retrace(self, edit menus: [Menu], take oils: Oils) {
   claim @has_traced(menus, old oils)
-  claim every at, each in menus { each.follows((old menus)[at]) }
+
+  // A trace puts up no card, and takes nothing out of a leftover or a released meal.
+  claim every at, each in menus {
+    each.follows((old menus)[at]) and each.remembers((old menus)[at])
+  }
 
   for at in 0..menus.size {
     invariant is_left_by(oils, old oils, menus[..at])
     invariant every done in 0..at {
       @has_traced_at(menus[done], menus[..done], old oils)
         and menus[done].follows((old menus)[done])
+        and menus[done].remembers((old menus)[done])
     }
 
     invariant every later in at..menus.size { identical(menus[later], (old menus)[later]) }
@@ -40,7 +45,9 @@ pub fn Kitchen.retrace(self, edit menus: [Menu], take oils: Oils) {
 }
 
 fn Kitchen.retrace_meal(self, edit meal: Menu, earlier: [Menu], edit oils: Oils) {
-  claim @has_traced_meal(meal, earlier, old oils) and meal.follows(old meal)
+  claim @has_traced_meal(meal, earlier, old oils)
+    and meal.follows(old meal)
+    and meal.remembers(old meal)
   claim includes_oils(oils, old oils) and has_frying(oils, meal.frying())
 
   meal.follow_leftovers(earlier)

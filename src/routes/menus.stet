@@ -6,7 +6,7 @@ import server/http { Request, Response, SignedIn }
 import server/verbs { Verbs }
 import /src/access
 import /src/galley/dish { Course, Dish, Leftover }
-import /src/galley/ids { Id }
+import /src/galley/ids { Id, Name }
 import /src/galley/meal { Meal, Sitting }
 import /src/galley/menu { Menu }
 import /src/state { database, State }
@@ -88,11 +88,29 @@ fn propose_dish(
       else fail error.conflict("there's no such recipe", code: "unknown_recipe")
     served_at = Meal { date, sitting }
     var planned = open_or_new_menu(state, served_at)
-    var proposed = Dish(new.recipe, recipe.name, new.course, new.leftovers)
-    for leftover in new.leftovers { proposed.inherit(source_of(state, leftover, served_at)) }
-    planned.add_dish(proposed)
+    planned.add_dish(new_dish(state, new, recipe.name, served_at))
     save_and_show(edit state, planned, 201)
   })
+}
+
+fn new_dish(state: State, new: NewDish, name: Name, served_at: Meal) -> Dish {
+  claim if succeeds {
+    result.recipe == new.recipe and result.leftovers == new.leftovers
+  }
+
+  // A meal that has been served is never traced again, so its leftovers have to be taken in now.
+  claim if succeeds {
+    every leftover in new.leftovers {
+      leftover.meal().key() < served_at.key()
+        and state.menu(leftover.meal()) is some(earlier)
+        and earlier.dish(leftover.recipe) is some(source)
+        and result.inherited.includes(source.exposure)
+    }
+  }
+
+  var proposed = Dish(new.recipe, name, new.course, new.leftovers)
+  for leftover in new.leftovers { proposed.inherit(source_of(state, leftover, served_at)) }
+  proposed
 }
 
 fn source_of(state: State, leftover: Leftover, served_at: Meal) -> Dish {
