@@ -165,6 +165,20 @@ fn State.leaves_card_up(self, filed: Substitution) -> Bool {
     and @menus.all().values().any(each => each.has_card_despite(filed))
 }
 
+// Whether each signature that an approval has gained is this member's, in the role that they have.
+fn State.is_signed_by(self, member_id: Str, was: Approval?, now: Approval?) -> Bool {
+  member = @staff.get(member_id)
+  (now else Approval()).signatures().all(signature => {
+    role = match signature.office {
+      :head_cook => Role.head_cook
+      :medic => Role.medic
+    }
+
+    (was else Approval()).signatures().has(signature)
+      or (signature.id == member_id and member?.role == role)
+  })
+}
+
 pub State is saved_state.Stored {
   keeps_members = true
 
@@ -199,6 +213,13 @@ pub State is saved_state.Stored {
 
     tx.guard_rule("an ingredient is never removed or renumbered", numbers_stay)
 
+    starts_unchecked = ingredients.all_changes(before.ingredients, (_, was, now) => {
+      now?.is_checked != true or was?.label == now?.label
+    })
+
+    kept_starts_unchecked = tx.keeps_rule("a new or changed label is unchecked", starts_unchecked)
+    proved require kept_starts_unchecked
+
     recipes_stay = recipes.all_changes(before.recipes, (_, _, now) => now is not none)
     tx.guard_rule("a recipe is never removed", recipes_stay)
 
@@ -213,6 +234,38 @@ pub State is saved_state.Stored {
     })
 
     tx.guard_rule("an added allergen withdraws each card that it reaches", cards_come_down)
+
+    // A trace takes the order of the keys for the order of the meals.
+    in_place =
+      menus.all_changes(before.menus, (key, _, now) => now is none or now?.meal.key() == key)
+    tx.guard_rule("a menu is kept under its own meal", in_place)
+
+    warnings_stay = menus.all_changes(before.menus, (_, was, now) => {
+      if was is some(earlier) and now is some(later) {
+        is_cleared = later.approval.is_complete() and not earlier.approval.is_complete()
+        is_cleared or later.keeps_warnings_of(earlier)
+      } else {
+        true
+      }
+    })
+
+    tx.guard_rule("only a clearance takes a warning off a card", warnings_stay)
+
+    signed_as_seen = menus.all_changes(before.menus, (_, was, now) => {
+      later = now else return true
+      later.approval.signatures().is_empty() or (was is some(earlier) and later.reads_as(earlier))
+    })
+
+    tx.guard_rule("a signature is for the menu as it stands", signed_as_seen)
+
+    signed_in_person = menus.all_changes(before.menus, (_, was, now) => {
+      before.is_signed_by(tx.user_id, was?.approval, now?.approval)
+    })
+      and substitutions.all_changes(before.substitutions, (_, was, now) => {
+        before.is_signed_by(tx.user_id, was?.approval, now?.approval)
+      })
+
+    tx.guard_rule("people sign only for themselves, and in their own office", signed_in_person)
 
     released_stay = menus.all_changes(before.menus, (key, was, now) => {
       was?.is_released != true or now?.is_released == true or served.has(key)

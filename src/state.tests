@@ -1,8 +1,9 @@
 // These tests break each rule in `State.rules` on purpose. The routes never do, so nothing else
 // would notice if a rule were weakened or removed.
 import bitset { BitSet }
-import ./galley/approval { Signature }
+import ./galley/approval { Office, Signature }
 import ./galley/dish { Dish }
+import ./galley/ids { Id }
 import ./galley/ingredient { Label }
 import ./galley/menu { Override }
 
@@ -13,9 +14,27 @@ fn meal_on(day: Int) -> Meal {
 fn released_menu(day: Int) -> Menu {
   var released = Menu(meal_on(day), 0)
   released.add_dish(Dish("stew", "Stew", :main, []))
-  by = Signature { id: "hana", name: "hana", office: :head_cook, at: Moment.epoch() }
-  released.release_in_emergency(released.revision, Override { by, reason: "Muster" })
+  released.release_in_emergency(released.revision, muster)
   released
+}
+
+fn signature(id: Str, office: Office) -> Signature {
+  Signature { id, name: id, office, at: Moment.epoch() }
+}
+
+const muster = Override { by: signature("hana", :head_cook), reason: "Muster" }
+
+fn draft_menu(day: Int, side: Id) -> Menu {
+  var draft = Menu(meal_on(day), 0)
+  draft.add_dish(Dish("stew", "Stew", :main, []))
+  draft.add_dish(Dish(side, "Side", :side, []))
+  draft
+}
+
+fn signed_menu(side: Id, by: Signature) -> Menu {
+  var signed = draft_menu(3, side)
+  signed.sign(signed.revision, by)
+  signed
 }
 
 fn beef(number: Number) -> Ingredient {
@@ -26,7 +45,7 @@ fn beef(number: Number) -> Ingredient {
 fn broken_rule(make_edit: fn(edit State)) -> Text {
   var before = State {}
   before.ingredients.put("beef", beef(0))
-  for id in ["stew", "unused"] {
+  for id in ["stew", "rice", "peas", "unused"] {
     before.recipes.put(id, Recipe {
       name: "Stew",
       ingredients: BitSet.of([0]),
@@ -38,6 +57,8 @@ fn broken_rule(make_edit: fn(edit State)) -> Text {
   before.fryers.put(1, Fryer(0, Moment.epoch()))
   before.served.put(meal_on(1).key(), released_menu(1))
   before.menus.put(meal_on(2).key(), released_menu(2))
+  before.menus.put(meal_on(3).key(), draft_menu(3, "rice"))
+  before.staff.put("hana", StaffMember { name: "hana", role: :head_cook })
   before.history.put((meal_on(1).date, 12, "a"), Entry {
     at: Moment.epoch(),
     by: none,
@@ -70,7 +91,7 @@ test "each rule refuses the change that it's about" {
 
 expect broken_rule(state => state.end_service(meal_on(2))) == "none"
 
-// Files an unchecked substitute for the beef and traces it. Both are unchecked, so the stew's card
+// Files an unchecked substitute for the beef. Both are unchecked, so the stew's card
 // still has all of its warnings.
 fn file_without_withdrawing(edit state: State) {
   state.ingredients.put("goat", beef(1))
@@ -80,9 +101,45 @@ fn file_without_withdrawing(edit state: State) {
     filed_at: Moment.epoch(),
     approval: Approval(),
   })
-
-  state.retrace() catch _ { panic("the recipes are in order") }
 }
 
 expect broken_rule(state => file_without_withdrawing(edit state))
   == "an added allergen withdraws each card that it reaches"
+
+test "a label can't be saved as checked without a check of its own" {
+  var checked = beef(1)
+  checked.check_label(1, "hana")
+  expect broken_rule(state => state.ingredients.put("goat", checked))
+    == "a new or changed label is unchecked"
+}
+
+test "a menu can't be moved to another meal, or forget a card" {
+  expect broken_rule(state => state.menus.put(meal_on(4).key(), draft_menu(5, "rice")))
+    == "a menu is kept under its own meal"
+
+  var forgetful = Menu(meal_on(2), 0)
+  forgetful.add_dish(Dish("rice", "Side", :side, []))
+  forgetful.release_in_emergency(forgetful.revision, muster)
+  expect broken_rule(state => state.save_menu(forgetful))
+    == "only a clearance takes a warning off a card"
+}
+
+test "a signature can't be forged, or moved to another menu" {
+  own = signature("hana", :head_cook)
+  expect broken_rule(state => state.save_menu(signed_menu("rice", own))) == "none"
+  expect broken_rule(state => state.save_menu(signed_menu("peas", own)))
+    == "a signature is for the menu as it stands"
+
+  for forged in [signature("hugo", :head_cook), signature("hana", :medic)] {
+    expect broken_rule(state => state.save_menu(signed_menu("rice", forged)))
+      == "people sign only for themselves, and in their own office"
+
+    var approval = Approval()
+    approval.sign(forged)
+    filed = Substitution { original: 1, substitute: 2, filed_at: Moment.epoch(), approval }
+    expect broken_rule(state => {
+      for number in [Number(1), 2] { state.ingredients.put("unused-{number}", beef(number)) }
+      state.substitutions.put("a", filed)
+    }) == "people sign only for themselves, and in their own office"
+  }
+}

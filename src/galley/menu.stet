@@ -390,6 +390,31 @@ pub fn Menu.servings_on_line(self) -> List<Serving> {
   })
 }
 
+// What a dish's last card said, even if that was withdrawn or the dish has left the menu.
+fn Menu.last_card(self, recipe: Str) -> Warnings? {
+  if @dish(recipe) is some(each) {
+    each.card.last_printed()
+  } else {
+    copy @removed_cards.get(recipe)
+  }
+}
+
+// Whether each dish's last card has all the warnings that it had on an earlier copy of the menu.
+pub fn Menu.keeps_warnings_of(self, was: Menu) -> Bool {
+  recipes = was.dishes.map(each => copy each.recipe[..]) + was.removed_cards.keys()
+  recipes.all(recipe => {
+    printed = was.last_card(recipe) else return true
+    @last_card(recipe) is some(now) and now.covers(printed)
+  })
+}
+
+// Whether whoever signed an earlier copy of the menu would be signing the same thing now.
+pub fn Menu.reads_as(self, was: Menu) -> Bool {
+  @dishes.map(each => (each.recipe, each.course, each.warnings))
+      == was.dishes.map(each => (each.recipe, each.course, each.warnings))
+    and @gaps == was.gaps
+}
+
 // The dishes that have no card up, including those that had one and have left the menu.
 pub fn Menu.off_the_line(self) -> List<Text> {
   claim every each in @dishes { each.card is :standing(_) or result.has(each.recipe) }
