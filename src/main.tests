@@ -2,7 +2,7 @@
 import tasks
 import server/access_test { Customer }
 import server/request_search
-import server/scenarios { anonymous, kill, start }
+import server/scenarios { anonymous, fill_in_path, kill, served_routes, start }
 import ./scenes { dinner, Galley, hire_galley, log_in, lunch, with_galley, with_server }
 
 with scenarios
@@ -75,6 +75,16 @@ test "each route is open to just the roles that README.md gives it" {
         is_allowed = roles.words().has(person.get("/me").text_at("role"))
         expect (person.call(method, path, body).status() != 403) == is_allowed
       }
+    }
+  })
+}
+
+test "that table has every route that needs a role" {
+  with_server(() => {
+    for (method, pattern) in served_routes() {
+      if pattern is "/login" | "/logout" | "/me" | "/me/password" | "/healthz" { continue }
+      paths = fill_in_path(pattern.replace("/menus/:date/:sitting", lunch), ["x", "1"])
+      expect requests.any(each => each.0 == method and paths.has(each.1))
     }
   })
 }

@@ -48,6 +48,8 @@ pub fn warnings_of(
 }
 
 pub fn Warnings.names(self, allergen: Allergen) -> Bool {
+  claim result == (@contains + @may_contain).has(allergen)
+
   @contains.has(allergen) or @may_contain.has(allergen)
 }
 

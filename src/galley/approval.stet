@@ -19,7 +19,11 @@ pub Approval is store.Row
 
 pub fn Approval.new() -> Approval { Approval {} }
 
-pub fn Approval.is_complete(self) -> Bool { @head_cook is not none and @medic is not none }
+pub fn Approval.is_complete(self) -> Bool {
+  claim result == (@head_cook is some(first) and @medic is some(second) and first.id != second.id)
+
+  @head_cook is not none and @medic is not none
+}
 
 pub spec fn Approval.is_unsigned(self) -> Bool { @head_cook is none and @medic is none }
 

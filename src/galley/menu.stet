@@ -266,6 +266,10 @@ pub fn Menu.has_card_despite(self, cause: Substitution) -> Bool {
 }
 
 pub fn servings(dishes: [Dish]) -> List<Serving> {
+  claim result.size == dishes.size and every at, each in dishes {
+    result[at].course == each.course and result[at].warnings == each.warnings
+  }
+
   dishes.map(each => Serving { course: each.course, warnings: each.warnings })
 }
 

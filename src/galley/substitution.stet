@@ -55,6 +55,10 @@ pub fn check_fits(in_force: [Substitution], new: Substitution) {
 
 // Whether a substitution that has just been filed, and then traced, gets into this food.
 pub fn Substitution.reaches(self, food: Exposure) -> Bool {
+  claim result == [@original, @substitute].all(
+    number => food.ingredients.has(number) or food.traces.has(number)
+  )
+
   food.has(@original) and food.has(@substitute)
 }
 
