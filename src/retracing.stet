@@ -151,7 +151,6 @@ fn State.withdraw_cards(edit self, cause: Substitution) {
   var menus = @menus.all().values()
   for edit each in menus { each.withdraw_cards(cause) }
   spec edited = menus
-  prove every each in edited { not each.has_card_despite(cause) }
   save_all(edit @menus, menus)
   prove every at, (_, each) in @menus.entries() { not each.has_card_despite(cause) } by {
     same_cards(each, edited[at], cause)

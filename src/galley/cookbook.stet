@@ -46,7 +46,6 @@ pub fn add_loads(edit loads: Loads, other: Loads) {
   claim includes_loads(loads, old loads) and includes_loads(loads, other)
 
   for number, food in other {
-    invariant includes_loads(loads, old loads)
     invariant every done, added in other {
       _rest.has(done) or (loads.get(done) is some(load) and load.includes(added))
     }

@@ -38,10 +38,7 @@ fn Kitchen.fry_leftovers(self, dishes: [Dish], edit fried: Frying) {
   claim includes_frying(fried, old fried)
   claim every dish in dishes { @fries_leftovers(dish, fried) }
 
-  for at, dish in dishes {
-    invariant includes_frying(fried, old fried)
-    invariant every done in dishes[..at] { @fries_leftovers(done, fried) }
-
+  for dish in dishes {
     put_in_each(edit fried, @cookbook.makeup(dish.recipe).fried, dish.inherited.everything())
   }
 }
@@ -54,16 +51,7 @@ fn put_in_each(edit fried: Frying, loads: Loads, food: BitSet) {
     }
   }
 
-  for fryer, _ in loads {
-    invariant includes_frying(fried, old fried)
-    invariant every done, _ in loads {
-      every number: Int {
-        if not _rest.has(done) and food.has(number) { puts_in(fried, done, number) }
-      }
-    }
-
-    put_in(edit fried, fryer, food)
-  }
+  for fryer, _ in loads { put_in(edit fried, fryer, food) }
 }
 
 fn Kitchen.fry_loads(self, loads: Loads, edit fried: Frying) {
@@ -71,11 +59,6 @@ fn Kitchen.fry_loads(self, loads: Loads, edit fried: Frying) {
   claim every fryer, load in loads { @is_load_fried(load.ingredients, fryer, fried) }
 
   for fryer, load in loads {
-    invariant includes_frying(fried, old fried)
-    invariant every done, food in loads {
-      _rest.has(done) or @is_load_fried(food.ingredients, done, fried)
-    }
-
     put_in(edit fried, fryer, as_cooked(load.ingredients, @substitutions))
   }
 }
@@ -97,13 +80,7 @@ fn carry_oil(loads: Loads, oils: Oils, edit fried: Frying) {
   claim every to, load in loads { has_oil_from(load.fryers, to, oils, fried) }
 
   while loads.any((to, load) => not fried[to].has_all(oil_of(load.fryers, oils, fried))) {
-    invariant includes_frying(fried, old fried)
-
-    for to, load in loads {
-      invariant includes_frying(fried, old fried)
-
-      put_in(edit fried, to, oil_of(load.fryers, oils, fried))
-    }
+    for to, load in loads { put_in(edit fried, to, oil_of(load.fryers, oils, fried)) }
   }
 }
 

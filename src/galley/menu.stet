@@ -97,10 +97,6 @@ fn inherit_leftovers(edit heir: Dish, earlier: [Menu]) {
 
   leftovers = copy heir.leftovers
   for at, leftover in leftovers {
-    invariant heir.follows(old heir)
-      and heir.card == old heir.card
-      and heir.warnings == old heir.warnings
-      and identical(heir.exposure, old heir.exposure)
     invariant every done in leftovers[..at] {
       if source_of(done, earlier) is some(source) { heir.inherited.includes(source.exposure) }
     }

@@ -193,6 +193,5 @@ pub proof fn cooks_both(filed: Substitution, in_force: Map<Text, Substitution>) 
   claim is_cooked_for(filed.original, filed.original, in_force)
   claim is_cooked_for(filed.original, filed.substitute, in_force)
 
-  prove leads_to(filed.original, filed.original, in_force, 0)
   prove leads_to(filed.original, filed.substitute, in_force, 1)
 }

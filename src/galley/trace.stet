@@ -58,9 +58,6 @@ fn Kitchen.retrace_meal(self, edit meal: Menu, earlier: [Menu], edit oils: Oils)
   meal.note_pending(@substitutions)
   prove every dish in meal.dishes { @has_recipe(dish.recipe, dish.exposure) }
   prove every dish in meal.dishes { dish.exposure.includes(dish.inherited) }
-  prove every dish in meal.dishes { menu.has_leftovers(dish, earlier) }
-  prove every dish in meal.dishes { @is_put_in_fryers(dish, meal.frying()) }
-  prove every dish in meal.dishes { @is_oil_carried(dish, old oils, meal.frying()) }
   prove every dish in meal.dishes { @takes_oil(dish.recipe, oils, dish.exposure) }
   prove every dish in meal.dishes { @has_oil(dish, old oils, meal.frying()) } by {
     shares_oil(self, dish, old oils, meal.frying(), oils)
@@ -76,7 +73,6 @@ fn Kitchen.exposure(self, dish: Dish, oils: Oils) -> Exposure {
   reached.add_all(dish.inherited)
   fryers = food.fryers.list()
   for at, number in fryers {
-    invariant @has_recipe(dish.recipe, reached) and reached.includes(dish.inherited)
     invariant every fryer, oil in oils {
       if any done in fryers[..at] { done == fryer } { reached.includes(oil) }
     }

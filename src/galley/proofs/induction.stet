@@ -19,10 +19,6 @@ spec fn Plan.is_served_by(self, at: Int, dish: Dish) -> Bool {
 proof fn meal_is_traced(plan: Plan, at: Int, dish: Dish) {
   require plan.is_traced()
   claim if plan.has_dish(at, dish) { plan.is_served_by(at, dish) }
-
-  if 0 <= at < plan.menus.size {
-    prove plan.kitchen.has_traced_at(plan.menus[at], plan.menus[..at], plan.oils)
-  }
 }
 
 proof fn oil_is_traced(plan: Plan, at: Int, dish: Dish, fryer: FryerNumber, number: Int) {
@@ -51,7 +47,6 @@ proof fn dish_has(plan: Plan, origin: Origin, number: Int, at: Int, dish: Dish, 
   }
 
   if steps > 0 and plan.turns_out_as(origin, number) and plan.has_dish(at, dish) {
-    meal_is_traced(plan, at, dish)
     leftovers_have(plan, origin, number, at, dish, steps - 1)
     prove every fryer: FryerNumber {
       if plan.kitchen.cookbook.goes_through(dish.recipe, fryer)
