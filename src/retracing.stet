@@ -31,6 +31,18 @@ spec fn has_menus(stored: store.Table<MealKey, Menu>, menus: [Menu]) -> Bool {
 // Brings every open menu up to date with the rest of the data.
 pub fn State.retrace(edit self) {
   claim if succeeds { @is_traced() }
+
+  // It puts up no card, and takes nothing out of a leftover or a released meal.
+  claim if succeeds {
+    any menus: List<Menu> {
+      has_menus(@menus, menus)
+        and menus.size == (old @menus).entries().size
+        and every at, (_, was) in (old @menus).entries() {
+          menus[at].follows(was) and menus[at].remembers(was)
+        }
+    }
+  }
+
   claim identical(self, State { ..old self, fryers: @fryers, menus: @menus })
 
   kitchen = @kitchen()

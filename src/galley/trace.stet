@@ -53,7 +53,6 @@ fn Kitchen.retrace_meal(self, edit meal: Menu, earlier: [Menu], edit oils: Oils)
   meal.follow_leftovers(earlier)
   fried = @fry(meal, edit oils)
   exposures = meal.dishes.map(dish => @exposure(dish, oils))
-  spec planned = meal.dishes
   meal.retrace(Trace { exposures, fried }, @pantry, @profiles)
   meal.note_pending(@substitutions)
   prove every dish in meal.dishes { @has_recipe(dish.recipe, dish.exposure) }
