@@ -89,18 +89,43 @@ Send the token from `POST /login` as a bearer token. A "cook" below includes a h
 The allergens are `celery`, `crustaceans`, `eggs`, `fish`, `gluten`, `lupin`, `milk`, `molluscs`, `mustard`, `peanuts`, `sesame`, `soya`, `sulphites` and `tree_nuts`. A list takes `?limit=` and `?from=`, and returns `items` and `next`. A refusal looks like `{"error":"stale_revision","message":"the menu has changed"}`.
 
 ## What's proved
-- A dish is only called free of an allergen if every ingredient that was traced to it has a checked label that doesn't name it.
-- The trace of a recipe has every ingredient of the recipes inside it, at any depth. Only an approved substitution takes one out, and its substitute is then traced, unless that has been replaced too.
-- A card that's up has all the warnings that were traced to its dish, and only such a card is shown to the serving line.
-- A substitute that's unchecked, or names an allergen that its original doesn't, counts as adding one. Withdrawing a menu's cards for it takes down the card of every dish that both ingredients were traced to, and no other.
+The proofs are about calls that finish, and take the store's and the bit sets' libraries at their word.
+
+**Tracing** (src/galley/traced.stet and paths.stet)
+- Every change, by any route, leaves every open menu traced from the labels, recipes, substitutions, fryers and profiles as they're then stored.
+- A traced dish has the ingredients of its recipe at any depth, all that has reached its leftovers, and all that's in each fryer that it goes through. That's the oil, what's on record as fried in it, what this meal and the earlier open ones fry, and what twice-fried food carries in from other fryers.
+- Only an approved substitution takes a recipe's ingredient out, and substitutes are followed to the end of their chain.
+- So however long an ingredient's path to a dish is, a card that's up names each allergen on its label. What the dish is made of is never softened to "may contain".
+- A dish is only called free of an allergen if every ingredient that was traced to it has a checked label that doesn't name it. No route saves a new or changed label as checked.
+- A new dish takes in its leftovers, even from a meal that has been served. Ending a meal leaves its frying in the oil. Tracing again takes nothing out of a leftover or a released meal, and puts up no card.
+
+**Cards**
+- The serving line is shown just the cards that are up, and is told not to serve the menu's other dishes. Each card has its own dish's name and all of its warnings: `contains`, `may_contain` and `unknown`, as well as `free_from`.
+- A substitute adds an allergen exactly when it's unchecked, names one that its original doesn't, or contains one that its original only may contain.
+- Filing such a substitution takes down, on every open menu, the card of every dish that both ingredients were traced to. Both are traced to every dish that the original gets to from a recipe or a fryer's filling.
 - An override gives every dish a card that has all of its warnings and all of its last card's, and hides no gap. Neither a gap nor a waiting substitution stops one.
+
+**Clearance**
 - A cleared menu has the signatures of two different people, one as head cook and one as medic, and no gaps. Adding or removing a dish, or a change to one's warnings, voids the signatures.
-- A trace leaves a menu without gaps exactly when each profile aboard that day has a main and a side that are free of all that it avoids.
+- After every change, an open menu is without gaps exactly when each profile aboard that day has a main and a side that are free of all that it avoids.
+
+**Profiles**
+- A menu's gaps are made from just the id and the allergens of each profile that's aboard and has no full meal. Changing anything else about a profile makes no difference to what tracing a menu gives (src/galley/privacy.stet).
+- The compiler lets no route but the medic's read the table of profiles. The serving line gets only a count.
+
+## What's checked on every change
+A change that breaks one of these is refused, whichever route made it. They aren't proved.
+- After its last trace, a new substitution that adds an allergen has left no card up on a dish that it reaches.
+- Only a clearance takes a warning off a card, even if its dish leaves the menu and comes back.
+- People sign only for themselves and in their own office, and a menu's signatures don't outlast a change to its dishes, their warnings or its gaps.
+- Only an admin gives out roles. Ingredients, recipes and fryers are never removed, a menu is kept under its own meal, a released menu stays on record, and served menus and history never change.
 
 ## What's only tested
-- Putting a dish's trace together from its recipe, fryers and leftovers, tracing again after every change, and withdrawing cards when a substitution is filed. These have examples, and the whole server is compared with a plain model over random steps.
-- That a dish which leaves a menu and comes back remembers its last card, and that a checked label can't lose an allergen.
-- Who may use each route, that a profile takes no name, and that data outlasts crashes and races.
+- That a trace has no more than it should. One that warned of everything would pass the proofs.
+- That a valid request is accepted, and saves what was sent, such as a label, a recipe or a use of a fryer.
+- That between traces a fryer only loses something by an oil change, and that substitutions can't go round in a circle and leave nothing to trace.
+- That a menu can't be signed while a substitution waits, and that a checked label can't lose an allergen.
+- For those four, the server is compared with a plain model over random steps (src/model.tests). It says which steps are refused and why, and exactly what each dish, card and gap then says.
+- That whole replies to everyone but the medic keep a profile's secrets. A day is played twice with different profiles, and the replies are compared, apart from their ids and the minutes of their times (src/privacy.tests). A profile's id is tested to have no time or count in it, and a profile takes no name. How long a reply takes isn't compared, and NOTES.md says what cooks can still work out.
+- Who may use each route, and that data outlasts crashes and races.
 - Speed. With every limit in NOTES.md reached at once, a change takes under a second (slow/largest.py).
-
-It's checked on every change that only an admin gives out roles, that a released menu stays on record, and that served menus and history never change.
