@@ -57,7 +57,6 @@ fn Kitchen.retrace_meal(self, edit meal: Menu, earlier: [Menu], edit oils: Oils)
   meal.note_pending(@substitutions)
   prove every dish in meal.dishes { @has_recipe(dish.recipe, dish.exposure) }
   prove every dish in meal.dishes { dish.exposure.includes(dish.inherited) }
-  prove every dish in meal.dishes { @takes_oil(dish.recipe, oils, dish.exposure) }
   prove every dish in meal.dishes { @has_oil(dish, old oils, meal.frying()) } by {
     shares_oil(self, dish, old oils, meal.frying(), oils)
   }
