@@ -131,3 +131,38 @@ test "oil is carried along a chain of twice-fried dishes, through any number of 
     expect galley.traced(lunch, "chips-{last}", "may_contain") == `["fish"]`
   })
 }
+
+// Clears a lunch whose "kiev" is fried in fryer 1, and then approves margarine for its butter. The
+// kievs may have been stuffed by then, so they keep the milk.
+fn clear_kiev_and_substitute(galley: Galley) {
+  write_fish_and_chips(galley)
+  galley.stock("butter", ["milk"])
+  galley.stock("margarine", ["soya"])
+  galley.write_fried_recipe("kiev", 1, ["butter"])
+  galley.plan_plain_meal(lunch)
+  _ = galley.propose(lunch, "kiev", "main")
+  galley.clear(lunch)
+  galley.approve(galley.substitute("butter", "margarine").text_at("id"))
+  expect galley.traced(lunch, "kiev", "contains") == `["milk","soya"]`
+}
+
+test "a released dish takes what it has kept into fresh oil" {
+  with_galley(galley => {
+    clear_kiev_and_substitute(galley)
+    galley.change_oil(1)
+    _ = galley.propose(lunch, "chips", "side")
+    galley.clear(lunch)
+    expect galley.card(lunch, "chips", "may_contain") == `["milk","soya"]`
+  })
+}
+
+test "a released dish takes what it has kept into a fryer that it's moved to" {
+  with_galley(galley => {
+    clear_kiev_and_substitute(galley)
+    galley.change_oil(2)
+    galley.write_fried_recipe("chips", 2, ["potato"])
+    _ = galley.propose(dinner, "chips", "side")
+    galley.write_fried_recipe("kiev", 2, ["butter"])
+    expect galley.traced(dinner, "chips", "may_contain") == `["milk","soya"]`
+  })
+}
