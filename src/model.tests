@@ -80,6 +80,7 @@ data Batch {
   dish: Dish,
   leftover: (Sitting, Dish)?,
   inherited: Food = Food {},
+  prepared_with: Set<Text> = Set(),  // what its recipe has called for, since cooking may have begun
   food: Food = Food {},
   warning: Warning = Warning {},
   has_card_up: Bool = false,
@@ -140,6 +141,18 @@ fn Model.stand_ins(self, product: Str) -> Set<Text> {
   products
 }
 
+// The recipe itself, and those inside it.
+fn Model.parts(self, dish: Dish) -> List<Dish> { Dish.all.filter(part => @is_inside(part, dish)) }
+
+fn Model.calls_for(self, dish: Dish) -> Set<Text> {
+  Set.of(@parts(dish).flat_map(part => @stand_ins(@recipes[part].product.name).keys()))
+}
+
+// The parts of a recipe that go into a fryer.
+fn Model.parts_in(self, vat: Vat, dish: Dish) -> Set<Dish> {
+  Set.of(@parts(dish).filter(part => @recipes[part].vat == vat).flat_map(part => @parts(part)))
+}
+
 // A recipe's food, given what each fryer holds. Its frying is added to `fried`.
 fn Model.cook(
   self,
@@ -177,8 +190,12 @@ fn Model.trace(edit self) {
     if meal.is_served { continue }
     if not meal.is_released {
       meal.fried = Map()
-      for edit batch in meal.batches { batch.food = Food {} }
+      for edit batch in meal.batches {
+        batch = Batch { ..batch, food: Food {}, prepared_with: Set() }
+      }
     }
+
+    for edit batch in meal.batches { batch.prepared_with.add_all(@calls_for(batch.dish)) }
 
     // Cooking everything a few times over lets each batch come before each other one.
     for _ in 0..6 {
@@ -637,6 +654,22 @@ fn Model.expect_same_sources(self, galley: Galley, sitting: Sitting) {
   }
 }
 
+// Rule 2, whatever the model thinks that a fryer holds. All that may be in a dish that's fried
+// whole reaches the others in that fryer, at its own meal and at the later ones.
+fn Model.expect_oil_shared(self) {
+  sittings = @open_sittings()
+  for at, sitting in sittings {
+    for fried in @meals[Int(sitting)].batches {
+      vat = @recipes[fried.dish].vat else continue
+      for other in sittings[at..].flat_map(each => copy @meals[Int(each)].batches) {
+        if not @parts_in(vat, other.dish).is_empty() {
+          expect other.food.touched.has_all(fried.prepared_with)
+        }
+      }
+    }
+  }
+}
+
 const labels: List<Step> = [
   :label(:oil, :soya, :absent),
   :label(:cod, :fish, :contains),
@@ -678,6 +711,7 @@ fn compare_with_model(steps: [Step]) {
     for at, step in opening + steps {
       model.take_step(galley, step)
       model.trace()
+      model.expect_oil_shared()
       model.expect_same_sources(galley, Sitting.all[at % Sitting.all.size])
       for sitting in Sitting.all { model.expect_same_menu(galley, sitting, edit revisions) }
       for sitting in model.open_sittings() {
