@@ -363,15 +363,19 @@ fn Model.follow(edit self, step: Step, reply: Reply) {
       label.says.is_unchecked = false
       label.confirmed = Hazard.all.filter(each => label.says.level(each) is not :absent)
     }
-    :write(dish, product, inner, vat) => @recipes[dish] = Recipe {
-      product,
-      inner: [inner].filter_map(each => each),
-      vat,
+    :write(dish, product, inner, vat) => {
+      was = copy self
+      @recipes[dish] = Recipe { product, inner: [inner].filter_map(each => each), vat }
+      @follow_moved_food(was)
     }
     :change_oil(vat, fresh) => {
       @oils[vat] = Set.of([copy fresh.name])
       @residue[vat] = Set()
-      for edit meal in @meals { _ = meal.fried.swap_remove(vat) }
+      for at, meal in copy @meals {
+        to_come = meal.batches.filter(each => not @parts_in(vat, each.dish).is_empty())
+        @meals[at].fried.get_or_insert(vat, Set())
+          .retain(product => to_come.any(each => each.food.made_of.has(product)))
+      }
     }
     :fry_off_menu(vat, product) => @residue[vat].add(product.name)
     :propose(sitting, dish, leftover) => {
@@ -408,6 +412,21 @@ fn Model.follow(edit self, step: Step, reply: Reply) {
     :serve(sitting) => {
       @meals[Int(sitting)].is_served = true
       for vat, food in copy @meals[Int(sitting)].fried { @residue[vat].add_all(food) }
+    }
+  }
+}
+
+// A fryer that gets a new part of a released dish also gets what the dish has kept.
+fn Model.follow_moved_food(edit self, was: Model) {
+  for at, meal in was.meals {
+    if not meal.is_released { continue }
+    for batch in meal.batches {
+      kept = batch.food.made_of.difference(@calls_for(batch.dish))
+      for vat in Vat.all {
+        if not was.parts_in(vat, batch.dish).has_all(@parts_in(vat, batch.dish)) {
+          @meals[at].fried.get_or_insert(vat, Set()).add_all(kept)
+        }
+      }
     }
   }
 }

@@ -122,7 +122,23 @@ spec fn holds_frying(fryers: store.Table<FryerNumber, Fryer>, fried: Frying) -> 
 
 pub fn State.change_oil(edit self, number: FryerNumber, take filled: Fryer) {
   @fryers.put(number, filled)
-  for key in @menus.all().keys() { _ = @menus.update(key, each => each.note_oil_change(number)) }
+  book = @cookbook()
+  for key in @menus.all().keys() {
+    _ = @menus.update(key, each => each.note_oil_change(number, book))
+  }
+}
+
+pub fn State.save_recipe(edit self, id: Str, take recipe: Recipe) {
+  // A new recipe is in no dish. After that it keeps its place, so the two cookbooks can be
+  // compared.
+  if not @recipes.has(id) { return @recipes.insert(id, recipe) }
+
+  was = @cookbook()
+  @recipes.put(id, recipe)
+  (now, in_force) = (@cookbook(), @substitutions.all().to_map())
+  for key in @menus.all().keys() {
+    _ = @menus.update(key, each => each.note_recipe_change(was, now, in_force))
+  }
 }
 
 // Takes back the signatures of someone who has lost their role, where the other is still to come.

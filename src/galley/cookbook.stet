@@ -19,11 +19,13 @@ pub data Recipe {
 pub data Food {
   ingredients: BitSet = BitSet.new(),
   fryers: BitSet = BitSet.new(),  // those that any part of it has been through
+  parts: BitSet = BitSet.new(),   // the recipes that it's made of, by their places in the cookbook
 }
 
 pub fn Food.add_all(edit self, other: Food) {
   @ingredients.add_all(other.ingredients)
   @fryers.add_all(other.fryers)
+  @parts.add_all(other.parts)
 }
 
 pub spec fn Food.includes(self, other: Food) -> Bool {
@@ -149,19 +151,21 @@ pub fn Cookbook.new(take recipes: Map<Text, Recipe>) -> Cookbook {
   claim if succeeds { identical(result.recipes, old recipes) }
 
   var makeups = Map<Text, Makeup>()
-  for id in innermost_first(recipes) {
+  all_ids = recipes.keys()
+  for place in innermost_first(recipes) {
+    id = all_ids[place]
     if makeups.has(id) { panic("each recipe is put in order once") }
     recipe = recipes.get(id) else panic("only known recipes are put in order")
-    makeups[id] = makeup_of(recipe, makeups)
+    makeups[id] = makeup_of(recipe, place, makeups)
   }
 
   Cookbook { recipes, makeups }
 }
 
-fn innermost_first(recipes: Map<Text, Recipe>) -> List<Text> {
-  all_ids = recipes.keys()
+// The recipes' places in the map, with each after those inside it.
+fn innermost_first(recipes: Map<Text, Recipe>) -> List<u32> {
   var positions = Map<Text, Int>(), needs = Graph.new()
-  for position, id in all_ids { positions[id] = position }
+  for position, id in recipes.keys() { positions[id] = position }
   for _, recipe in recipes {
     for inner in recipe.recipes {
       needs.add(
@@ -173,17 +177,15 @@ fn innermost_first(recipes: Map<Text, Recipe>) -> List<Text> {
     needs.end_node()
   }
 
-  order = needs.reverse_toposort() catch _ {
+  needs.reverse_toposort() catch _ {
     fail error.conflict("a recipe can't be part of itself", code: "recipe_cycle")
   }
-
-  order.map(position => copy all_ids[position])
 }
 
-fn makeup_of(recipe: Recipe, known: Map<Text, Makeup>) -> Makeup {
+fn makeup_of(recipe: Recipe, place: Size, known: Map<Text, Makeup>) -> Makeup {
   claim is_whole(result, recipe, known)
 
-  var makeup = Makeup { food: Food { ingredients: recipe.ingredients } }
+  var makeup = Makeup { food: Food { ingredients: recipe.ingredients, parts: BitSet.of([place]) } }
   for at, id in recipe.recipes {
     invariant every number: Int {
       if recipe.ingredients.has(number) { makeup.food.ingredients.has(number) }

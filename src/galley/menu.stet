@@ -1,5 +1,5 @@
 // The menu for one meal.
-part privacy
+part prepared, privacy
 
 import bitset { BitSet }
 import error
@@ -8,6 +8,7 @@ import time { Date }
 import server/store
 import ./allergens { Warnings }
 import ./approval { Approval, Signature }
+import ./cookbook { Cookbook }
 import ./dish { Dish, Leftover }
 import ./exposure { Exposure }
 import ./fryer { FryerNumber, Frying }
@@ -150,8 +151,6 @@ pub spec fn Menu.frying(self) -> Frying { @fried }
 pub fn Menu.already_fried(self) -> Frying {
   if @is_released { @fried } else { Map() }
 }
-
-pub fn Menu.note_oil_change(edit self, number: FryerNumber) { _ = @fried.swap_remove(number) }
 
 // What reaches each of a menu's dishes, and what the meal puts into each fryer.
 pub data Trace { exposures: List<Exposure>, fried: Frying }

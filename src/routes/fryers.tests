@@ -166,3 +166,21 @@ test "a released dish takes what it has kept into a fryer that it's moved to" {
     expect galley.traced(dinner, "chips", "may_contain") == `["milk","soya"]`
   })
 }
+
+test "what a released dish has kept outside its fryer stays out of the oil" {
+  with_galley(galley => {
+    write_fish_and_chips(galley)
+    galley.simple_recipe("tartare", ["eggs"])
+    galley.simple_recipe("lemon", [])
+    galley.write_recipe("sauced-cod", [], ["fried-cod", "tartare"])
+    _ = galley.propose(lunch, "sauced-cod", "main")
+    _ = galley.release_in_emergency(lunch)
+    _ = galley.propose(dinner, "chips", "side")
+
+    galley.write_recipe("sauced-cod", [], ["fried-cod", "lemon"])
+    galley.write_fried_recipe("fried-cod", 1, ["cod", "potato"])
+    galley.change_oil(1)
+    expect galley.traced(lunch, "sauced-cod", "contains") == `["eggs","fish"]`
+    expect galley.traced(dinner, "chips", "may_contain") == `["fish"]`
+  })
+}

@@ -84,7 +84,7 @@ fn save(caller: SignedIn<Text>, request: Request, id: Id, new: NewRecipe) -> Res
     }
 
     numbers = ingredients.numbers_of(state, new.ingredients)
-    state.recipes.put(id, Recipe {
+    state.save_recipe(id, Recipe {
       name: new.name,
       ingredients: numbers,
       recipes: new.recipes,
