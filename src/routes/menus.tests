@@ -132,3 +132,22 @@ test "a leftover has to be of a dish at an earlier meal" {
     expect never_made.text_at("error") == "unknown_leftover"
   })
 }
+
+// A batch that's taken off the line is the likeliest one to be left over.
+test "a leftover may be from a batch that has left its released menu" {
+  has_fresh_batch = each(true, false)
+  with_galley(galley => {
+    galley.plan_plain_meal(lunch)
+    galley.stock("butter", ["milk"])
+    galley.write_recipe("rice", ["rice", "butter"])
+    galley.clear(lunch)
+    _ = galley.cook.delete("{lunch}/dishes/rice")
+    galley.write_recipe("rice", ["rice"])
+    if has_fresh_batch { _ = galley.propose(lunch, "rice", "side") }
+    galley.end_service(lunch)
+
+    galley.simple_recipe("soup", [])
+    expect galley.propose_with_leftover(dinner, "soup", "lunch", "rice").status() == 201
+    expect galley.traced(dinner, "soup", "contains") == `["milk"]`
+  })
+}
