@@ -94,6 +94,7 @@ data Meal {
   is_released: Bool = false,
   is_served: Bool = false,
   fried: Map<Vat, Set<Text>> = Map(),
+  cooked: Map<Dish, Food> = Map(),  // all that has been in any batch since the release
   gaps: List<Gap> = [],
   last_cards: Map<Dish, Warning> = Map(),  // even of a dish that has left the menu
   signers: Set<Signer> = Set(),
@@ -178,6 +179,11 @@ fn Model.batch(self, sitting: Sitting, dish: Dish) -> read Batch? {
   @meals[Int(sitting)].batches.first_where(each => each.dish == dish)
 }
 
+// What may be left of a dish is the batch that's planned, or any that may have been cooked.
+fn Model.left_of(self, sitting: Sitting, dish: Dish) -> Food? {
+  copy @meals[Int(sitting)].cooked.get(dish) else copy @batch(sitting, dish)?.food
+}
+
 fn Model.trace(edit self) {
   var vats = Map<Vat, Set<Text>>()
   for vat in Vat.all {
@@ -200,11 +206,17 @@ fn Model.trace(edit self) {
     // Cooking everything a few times over lets each batch come before each other one.
     for _ in 0..6 {
       for edit batch in meal.batches {
-        if batch.leftover is some((earlier, dish)) and @batch(earlier, dish) is some(source) {
-          batch.inherited.add_all(source.food)
+        if batch.leftover is some((earlier, dish)) and @left_of(earlier, dish) is some(food) {
+          batch.inherited.add_all(food)
         }
 
         batch.food.add_all(@cook(batch.dish, batch.inherited, vats, edit meal.fried))
+      }
+    }
+
+    if meal.is_released {
+      for batch in meal.batches {
+        meal.cooked.get_or_insert(batch.dish, Food {}).add_all(batch.food)
       }
     }
 
@@ -323,7 +335,7 @@ fn Model.refusal(self, step: Step) -> Text? {
     :write(dish, _, some(inner), _) if @is_inside(dish, inner) => "recipe_cycle"
     :propose(sitting, _, _) if @meals[Int(sitting)].is_served => "already_served"
     :propose(sitting, _, some((earlier, _))) if Int(earlier) >= Int(sitting) => "leftover_too_late"
-    :propose(_, _, some((earlier, dish))) if @batch(earlier, dish) is none => "unknown_leftover"
+    :propose(_, _, some((earlier, dish))) if @left_of(earlier, dish) is none => "unknown_leftover"
     :propose(sitting, dish, _) if @batch(sitting, dish) is not none => "duplicate_dish"
     :add_profile(_, arrives, some(leaves)) if Int(leaves) < Int(arrives) => "bad_request"
     :remove_profile if @people.is_empty() => "not_found"
@@ -808,6 +820,14 @@ test "the server's refusals, traces and cards agree with a plain model" (seed: u
 
     // The other signature usually follows at once, or few things would ever get both.
     if rng.below(4) > 0 and with_other_signer(step) is some(next) { steps.push(next) }
+
+    // A dish that's taken off is often made afresh, and often used up.
+    if step is :remove(sitting, dish) {
+      if rng.below(2) == 0 { steps.push(:propose(sitting, dish, none)) }
+      if rng.below(2) == 0 {
+        steps.push(:propose(:dinner, pick(edit rng, Dish.all), (sitting, dish)))
+      }
+    }
   }
 
   compare_with_model(steps)
