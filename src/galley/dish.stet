@@ -48,11 +48,11 @@ pub fn Dish.new(recipe: Id, name: Name, course: Course, leftovers: [Leftover]) -
   Dish { recipe, name, course, leftovers }
 }
 
-pub fn Dish.inherit(edit self, source: Dish) {
-  claim @inherited.includes(source.exposure) and @inherited.includes(old @inherited)
+pub fn Dish.inherit(edit self, leftover: Exposure) {
+  claim @inherited.includes(leftover) and @inherited.includes(old @inherited)
   claim identical(self, Dish { ..old self, inherited: @inherited })
 
-  @inherited.add_all(source.exposure)
+  @inherited.add_all(leftover)
 }
 
 // Whether this is the same dish as `was`, with no less from its leftovers and no new card.

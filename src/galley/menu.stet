@@ -45,6 +45,9 @@ pub type Menu {
 
   // What the last card said, for each dish that had one when it was taken off the menu.
   removed_cards: Map<Text, Warnings> = Map(),
+
+  // All that had reached the batches that were taken off the menu after its release, by recipe.
+  pub readonly removed_batches: Map<Text, Exposure> = Map(),
 }
   // A menu stays cleared only while it has no gaps, and each dish has the card that was signed for.
   claim if @approval.is_complete() {
@@ -75,10 +78,36 @@ pub fn Menu.add_dish(edit self, take new: Dish) {
 
 pub fn Menu.remove_dish(edit self, recipe: Str) {
   claim if succeeds { @revision > old @revision and @approval.is_unsigned() }
+  claim if succeeds and old @is_released {
+    (old self).dish(recipe) is some(removed)
+      and @removed_batches.get(recipe) is some(kept)
+      and kept.includes(removed.exposure)
+  }
+
+  claim every id, was in old @removed_batches {
+    @removed_batches.get(id) is some(kept) and kept.includes(was)
+  }
 
   at = error.found(@dishes.find_where(each => each.recipe == recipe))
   @start_revision()
-  if @dishes.remove(at).card.last_printed() is some(printed) { @removed_cards[recipe] = printed }
+  removed = @dishes.remove(at)
+  if removed.card.last_printed() is some(printed) { @removed_cards[recipe] = printed }
+  if @is_released {
+    @removed_batches.get_or_insert(recipe, Exposure {}).add_all(removed.exposure)
+  }
+}
+
+// All that may be in a dish's leftovers. Nothing says which batch they're from.
+pub fn Menu.left_of(self, recipe: Str) -> Exposure? {
+  claim if @dish(recipe) is some(each) { result is some(food) and food.includes(each.exposure) }
+  claim if @removed_batches.get(recipe) is some(removed) {
+    result is some(food) and food.includes(removed)
+  }
+
+  planned = @dish(recipe) else return copy @removed_batches.get(recipe)
+  var food = copy planned.exposure
+  if @removed_batches.get(recipe) is some(removed) { food.add_all(removed) }
+  food
 }
 
 // Catches up with the dishes that this menu uses leftovers of. One that isn't in `earlier` has been
@@ -103,7 +132,8 @@ fn inherit_leftovers(edit heir: Dish, earlier: [Menu]) {
       if source_of(done, earlier) is some(source) { heir.inherited.includes(source.exposure) }
     }
 
-    heir.inherit(find_source(leftover, earlier) else continue)
+    source = find_source(leftover, earlier) else continue
+    heir.inherit(source.exposure)
   }
 }
 

@@ -6,6 +6,7 @@ import server/http { Request, Response, SignedIn }
 import server/verbs { Verbs }
 import /src/access
 import /src/galley/dish { Course, Dish, Leftover }
+import /src/galley/exposure { Exposure }
 import /src/galley/ids { Id, Name }
 import /src/galley/meal { Meal, Sitting }
 import /src/galley/menu { Menu }
@@ -98,29 +99,29 @@ fn new_dish(state: State, new: NewDish, name: Name, served_at: Meal) -> Dish {
     result.recipe == new.recipe and result.leftovers == new.leftovers
   }
 
-  // A meal that has been served is never traced again, so its leftovers have to be taken in now.
+  // A served meal or a removed batch is never traced again, so its leftovers are taken in now.
   claim if succeeds {
     every leftover in new.leftovers {
       leftover.meal().key() < served_at.key()
         and state.menu(leftover.meal()) is some(earlier)
-        and earlier.dish(leftover.recipe) is some(source)
-        and result.inherited.includes(source.exposure)
+        and earlier.left_of(leftover.recipe) is some(food)
+        and result.inherited.includes(food)
     }
   }
 
   var proposed = Dish(new.recipe, name, new.course, new.leftovers)
-  for leftover in new.leftovers { proposed.inherit(source_of(state, leftover, served_at)) }
+  for leftover in new.leftovers { proposed.inherit(food_in(state, leftover, served_at)) }
   proposed
 }
 
-fn source_of(state: State, leftover: Leftover, served_at: Meal) -> Dish {
+fn food_in(state: State, leftover: Leftover, served_at: Meal) -> Exposure {
   if leftover.meal().key() >= served_at.key() {
     fail error.conflict("a leftover has to come from an earlier meal", code: "leftover_too_late")
   }
 
   if state.menu(leftover.meal()) is some(earlier)
-      and earlier.dish(leftover.recipe) is some(source) {
-    return source
+      and earlier.left_of(leftover.recipe) is some(food) {
+    return food
   }
 
   fail error.conflict("a leftover's dish isn't on that meal's menu", code: "unknown_leftover")
