@@ -1,5 +1,5 @@
 import server/scenarios
-import /src/scenes { Galley, with_galley }
+import /src/scenes { dinner, Galley, lunch, with_galley }
 
 with scenarios
 
@@ -42,6 +42,22 @@ test "an allergen can be taken off a label only until a check confirms it" {
     // Making the label unchecked first doesn't get around that.
     expect galley.record_label("butter", ["milk", "soya"]).status() == 200
     expect galley.record_label("butter", ["soya"]).text_at("error") == "allergen_dropped"
+  })
+}
+
+test "a label that was checked can't soften what's already been cooked to a may-contain" {
+  with_galley(galley => {
+    galley.simple_recipe("butter", ["milk"])
+    _ = galley.propose(lunch, "butter", "side")
+    _ = galley.release_in_emergency(lunch)
+    galley.end_service(lunch)
+    galley.simple_recipe("soup", [])
+    _ = galley.propose_with_leftover(dinner, "soup", "lunch", "butter")
+
+    softened = galley.record_label("butter", [], ["milk"])
+    _ = galley.release_in_emergency(dinner)
+    expect galley.card(dinner, "soup", "contains") == `["milk"]`
+    expect softened.text_at("error") == "allergen_dropped"
   })
 }
 
