@@ -61,7 +61,7 @@ fn Warning.is_free_of(self, hazard: Hazard) -> Bool {
   not @is_unchecked and @level(hazard) is :absent
 }
 
-data Label { says: Warning = Warning {}, confirmed: List<Hazard> = [] }
+data Label { says: Warning = Warning {}, confirmed: Warning = Warning {} }
 data Person { id: Text, avoids: Hazard, arrives: Day, leaves: Day? }
 data Recipe { product: Product, inner: List<Dish>, vat: Vat? }
 data Swap { id: Text, from: Text, to: Text, signers: Set<Signer> = Set() }
@@ -329,9 +329,9 @@ fn Model.obstacles(self, meal: Meal) -> List<Text> {
 // The error that a step has to be refused with, or none if it has to be accepted.
 fn Model.refusal(self, step: Step) -> Text? {
   match step {
-    :label(product, hazard, :absent)
-      if @labels.get(product.name) is some(label) and label.confirmed.has(hazard) =>
-        "allergen_dropped"
+    :label(product, hazard, level)
+      if @labels.get(product.name) is some(label)
+        and Int(level) < Int(label.confirmed.level(hazard)) => "allergen_dropped"
     :write(dish, _, some(inner), _) if @is_inside(dish, inner) => "recipe_cycle"
     :propose(sitting, _, _) if @meals[Int(sitting)].is_served => "already_served"
     :propose(sitting, _, some((earlier, _))) if Int(earlier) >= Int(sitting) => "leftover_too_late"
@@ -373,7 +373,7 @@ fn Model.follow(edit self, step: Step, reply: Reply) {
     :check_label(product) => {
       edit label = @labels[product.name]
       label.says.is_unchecked = false
-      label.confirmed = Hazard.all.filter(each => label.says.level(each) is not :absent)
+      label.confirmed = label.says
     }
     :write(dish, product, inner, vat) => {
       was = copy self

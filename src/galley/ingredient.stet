@@ -60,6 +60,7 @@ pub fn Label.names(self, allergen: Allergen) -> Bool {
 // has to stay. A product that no longer has it is a new ingredient.
 pub fn Ingredient.relabel(edit self, label: Label, recorded_by: Str) {
   claim if @is_checked { @label == old @label and old @is_checked }
+  claim if old @is_checked { @warnings().covers((old self).warnings()) }
 
   if label == @label { return }
   if not @confirmed.all(allergen => label.names(allergen)) {
