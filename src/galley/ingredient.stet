@@ -19,15 +19,41 @@ pub type Ingredient {
   pub readonly revision: Int,
   pub readonly is_checked: Bool,
   recorded_by: Text,
-  confirmed: List<Allergen>,  // what the label named when it was last checked
+  confirmed: Warnings,  // what the label said when it was last checked
+}
+  claim if @is_checked { @confirmed == @label.warnings() }
+
+pub Ingredient is store.Row {
+  version = 2
+
+  // Version 1 didn't say how strongly an allergen was confirmed, so this goes by the label.
+  fn upgrade(take old: IngredientV1) -> Ingredient {
+    IngredientV1 { number, label, revision, is_checked, recorded_by, confirmed: named } = take old
+    confirmed = if is_checked {
+      label.warnings()
+    } else {
+      allergens.warnings_of(named.filter(allergen => label.contains.has(allergen)), named, false)
+    }
+
+    Ingredient { number, label, revision, is_checked, recorded_by, confirmed }
+  }
 }
 
-pub Ingredient is store.Row
+data IngredientV1 {
+  number: Number,
+  label: Label,
+  revision: Int,
+  is_checked: Bool,
+  recorded_by: Text,
+  confirmed: List<Allergen>,
+}
+
+pub IngredientV1 is store.Row
 
 pub fn Ingredient.new(number: Number, label: Label, recorded_by: Str) -> Ingredient {
   claim not result.is_checked
 
-  Ingredient { number, label, revision: 1, is_checked: false, recorded_by, confirmed: [] }
+  Ingredient { number, label, revision: 1, is_checked: false, recorded_by, confirmed: Warnings {} }
 }
 
 pub fn Ingredient.warnings(self) -> Warnings {
@@ -50,6 +76,9 @@ pub spec fn Ingredient.is_warned_of(self, warnings: Warnings, is_made_of_it: Boo
   }
 }
 
+// What a label says, if it's taken at its word.
+pub fn Label.warnings(self) -> Warnings { allergens.warnings_of(@contains, @may_contain, false) }
+
 pub fn Label.names(self, allergen: Allergen) -> Bool {
   claim result == (@contains + @may_contain).has(allergen)
 
@@ -57,15 +86,17 @@ pub fn Label.names(self, allergen: Allergen) -> Bool {
 }
 
 // Food that was made under the old label may still be about, so an allergen that a check confirmed
-// has to stay. A product that no longer has it is a new ingredient.
+// has to stay, and as strongly. A product that has less of it is a new ingredient.
 pub fn Ingredient.relabel(edit self, label: Label, recorded_by: Str) {
   claim if @is_checked { @label == old @label and old @is_checked }
   claim if old @is_checked { @warnings().covers((old self).warnings()) }
+  claim @confirmed == old @confirmed
+    and (@label == old @label or @label.warnings().covers(@confirmed))
 
   if label == @label { return }
-  if not @confirmed.all(allergen => label.names(allergen)) {
+  if not label.warnings().covers(@confirmed) {
     fail error.conflict(
-      "a label that was checked can't lose an allergen, so record a new ingredient and substitute it",
+      "a label that was checked can't lose or soften a warning, so record a new ingredient and substitute it",
       code: "allergen_dropped",
     )
   }
@@ -87,5 +118,5 @@ pub fn Ingredient.check_label(edit self, revision: Int, checked_by: Str) {
   }
 
   @is_checked = true
-  @confirmed = @label.contains + @label.may_contain
+  @confirmed = @label.warnings()
 }
