@@ -68,3 +68,15 @@ test "a label that leaves out a list or misspells an allergen is refused" {
     expect galley.cook.get("/ingredients").int_at("items.size") == 0
   })
 }
+
+test "a label that's sent back as it was shown stays checked, and takes no card down" {
+  with_galley(galley => {
+    galley.plan_plain_meal(lunch)
+    galley.stock("stew", ["milk", "eggs"])
+    galley.clear(lunch)
+
+    expect galley.cook.get("/ingredients/stew").json_at("allergens.contains") == `["eggs","milk"]`
+    expect galley.record_label("stew", ["eggs", "milk"]).json_at("is_checked") == "true"
+    expect galley.line(lunch).text_at("status") == "cleared"
+  })
+}

@@ -66,3 +66,16 @@ test "a profile can't hold a name, and only the medic sees its dates" {
     expect galley.head_cook.get("/profiles").status() == 403
   })
 }
+
+test "a profile that's sent again in another order doesn't undo an override" {
+  with_galley(galley => {
+    galley.plan_plain_meal(lunch)
+    galley.stock("stew", ["milk"])
+    id = galley.add_profile(["milk", "eggs"])
+    _ = galley.release_in_emergency(lunch)
+
+    again = `{"avoids":["eggs","milk"],"arrives":"2027-02-17"}`
+    expect galley.medic.put("/profiles/{id}", again).status() == 200
+    expect galley.line(lunch).text_at("status") == "overridden"
+  })
+}
