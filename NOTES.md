@@ -21,6 +21,7 @@
 
 ## Other rules
 - A label can't lose an allergen that a check has confirmed, or soften it to "may contain". A product that has changed is a new ingredient, and comes in as a substitute.
+- The order of a list of allergens, or a repeat in it, means nothing. A label that has the same name and warnings as before stays checked.
 - A substitute adds an allergen if it's unchecked, names one that its original doesn't, or contains one that its original only may contain.
 - An ingredient has one substitute at a time, and an ingredient that has one can't become another's.
 - Approving a substitution says that the original is out of every dish that's still a draft, including its sauces.

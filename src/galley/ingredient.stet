@@ -93,7 +93,7 @@ pub fn Ingredient.relabel(edit self, label: Label, recorded_by: Str) {
   claim @confirmed == old @confirmed
     and (@label == old @label or @label.warnings().covers(@confirmed))
 
-  if label == @label { return }
+  if label.name == @label.name and label.warnings() == @label.warnings() { return }
   if not label.warnings().covers(@confirmed) {
     fail error.conflict(
       "a label that was checked can't lose or soften a warning, so record a new ingredient and substitute it",

@@ -7,6 +7,7 @@ import uuid
 import server/http { Request, Response, SignedIn }
 import server/verbs { Verbs }
 import /src/access
+import /src/galley/allergens { Allergen }
 import /src/galley/profile { Avoided, Profile }
 import /src/state { database }
 import ./paging { Listing, PageQuery }
@@ -22,8 +23,10 @@ pub fn add_routes(edit router: http.Router<Text>) {
 data NewProfile is Json { avoids: Avoided, arrives: Date, leaves: Date? = none }
   where arrives <= (leaves else arrives), "can't leave before arriving"
 
+// Lists each allergen once and in a fixed order, so that profiles that say the same are equal.
 fn NewProfile.details(self) -> Profile {
-  Profile { avoids: @avoids, arrives: @arrives, leaves: @leaves }
+  avoids = Allergen.all.filter(allergen => @avoids.has(allergen))
+  Profile { avoids, arrives: @arrives, leaves: @leaves }
 }
 
 data ProfileView is Json { id: Text, details: Flat<Profile> }
