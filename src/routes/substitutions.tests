@@ -61,6 +61,16 @@ test "a substitute for a fryer's oil joins the oil that's already in it" {
   })
 }
 
+test "a cook who fills a fryer is told that its oil has a substitute" {
+  with_galley(galley => {
+    galley.change_oil(1)
+    galley.stock("groundnut-oil", ["peanuts"])
+    _ = galley.substitute("oil", "groundnut-oil")
+    filled = galley.cook.post("/fryers/1/oil", `{"oil":"oil"}`)
+    expect filled.json_at("oil") == `["groundnut-oil","oil"]`
+  })
+}
+
 test "someone who has left can't be half of a substitution's approval" {
   with_galley(galley => {
     plan_buttered_rice(galley)
