@@ -555,7 +555,24 @@ fn Model.take_step(edit self, galley: Galley, step: Step) {
     if @adds_allergen(from, to) { @expect_cards_withdrawn(galley, from) }
   }
 
+  if path_to_read_back(step) is some(path) {
+    expect galley.medic.get(path).body.contains(reply.body)
+  }
+
   @follow(step, reply)
+}
+
+// Where to read what a step's reply shows. The two have to agree, though a trace comes between.
+fn path_to_read_back(step: Step) -> Text? {
+  match step {
+    :label(product, _, _) | :check_label(product) => "/ingredients/{product.name}"
+    :write(dish, _, _, _) => "/recipes/{dish.name}"
+    :change_oil(_, _) | :fry_off_menu(_, _) => "/fryers"
+    :propose(at, _, _) | :remove(at, _) | :sign(at, _) | :override(at) => at.path()
+    :add_profile(_, _, _) => "/profiles"
+    :sign_substitution(_, _) => "/substitutions"
+    :discard(_) | :remove_profile | :substitute(_, _) | :end_substitution(_) | :serve(_) => none
+  }
 }
 
 data Leftover is Json { date: Text, sitting: Text, recipe: Text }
