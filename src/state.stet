@@ -122,6 +122,7 @@ spec fn holds_frying(fryers: store.Table<FryerNumber, Fryer>, fried: Frying) -> 
 
 pub fn State.change_oil(edit self, number: FryerNumber, take filled: Fryer) {
   @fryers.put(number, filled)
+  top_up(edit @fryers, @substitutions.all().to_map())
   book = @cookbook()
   for key in @menus.all().keys() {
     _ = @menus.update(key, each => each.note_oil_change(number, book))

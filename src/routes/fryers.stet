@@ -49,9 +49,8 @@ fn change_oil(
 ) -> Response {
   database.write(request, caller, (state, tx) => {
     _ = access.permit(state, tx.user_id, :plan_food)
-    filled = Fryer(ingredients.named(state, fresh.oil).number, tx.now)
-    state.change_oil(number, filled)
-    http.json_of(200, view(number, filled, state.pantry()))
+    state.change_oil(number, Fryer(ingredients.named(state, fresh.oil).number, tx.now))
+    http.json_of(200, view(number, error.found(state.fryers.get(number)), state.pantry()))
   })
 }
 
