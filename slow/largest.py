@@ -123,6 +123,10 @@ def try_routes():
     timed("storekeeper", "PUT", "/ingredients/i4999", label(4999, ["tree_nuts"]))
     timed("medic", "POST", "/ingredients/i4999/check", {"revision": 2})
     timed("head_cook", "PUT", "/recipes/r1999", recipe(1999))
+    # The last recipe leaves every dish, and then comes back into each of their fryers.
+    for n in range(RECIPES - 21, RECIPES - 1):
+        call("head_cook", "PUT", f"/recipes/r{n}", recipe(n) | {"recipes": recipe(n)["recipes"][:-1]})
+    timed("head_cook", "PUT", "/recipes/r1998", recipe(1998))
     timed("head_cook", "POST", "/fryers/1/oil", {"oil": "i1"})
     timed("head_cook", "POST", "/fryers/1/uses", {"ingredients": [f"i{n}" for n in range(INGREDIENTS)]})
     timed("head_cook", "DELETE", last + "/dishes/r0")

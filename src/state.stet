@@ -137,9 +137,9 @@ pub fn State.save_recipe(edit self, id: Str, take recipe: Recipe) {
   was = @cookbook()
   @recipes.put(id, recipe)
   (now, in_force) = (@cookbook(), @substitutions.all().to_map())
-  for key in @menus.all().keys() {
-    _ = @menus.update(key, each => each.note_recipe_change(was, now, in_force))
-  }
+  var menus = @menus.all().values()
+  for edit each in menus { each.note_recipe_change(was, now, in_force) }
+  save_all(edit @menus, menus)
 }
 
 // Takes back the signatures of someone who has lost their role, where the other is still to come.

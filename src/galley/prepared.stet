@@ -44,11 +44,10 @@ pub fn Menu.note_recipe_change(
   if not @is_released { return }
   for each in @dishes {
     (earlier, later) = (was.makeup(each.recipe), now.makeup(each.recipe))
+    var kept = copy each.exposure.ingredients
+    kept.remove_all(substitution.as_cooked(later.food.ingredients, in_force))
     for number, load in later.fried {
       if earlier.fried.get(number) is some(same) and same.parts.has_all(load.parts) { continue }
-
-      var kept = copy each.exposure.ingredients
-      kept.remove_all(substitution.as_cooked(later.food.ingredients, in_force))
       fryer.put_in(edit @fried, number, kept)
     }
   }
