@@ -406,6 +406,9 @@ pub fn Menu.end_service(edit self) {
 pub type Status = draft | cleared | overridden | needs_clearance | served
 
 pub fn Menu.status(self) -> Status {
+  // Nothing but both signatures gets a menu called cleared.
+  claim (result is :cleared) == (@approval.is_complete() and not @is_served)
+
   if @is_served { return :served }
   if @approval.is_complete() { return :cleared }
   if @override is not none { return :overridden }

@@ -68,6 +68,8 @@ fn line_view(shown: Menu, unfed_count: Size) -> LineView {
     }
   }
 
+  claim if result.status is :cleared { shown.approval.is_complete() and shown.gaps.is_empty() }
+
   LineView {
     status: shown.status(),
     revision: shown.revision,
