@@ -184,3 +184,20 @@ test "what a released dish has kept outside its fryer stays out of the oil" {
     expect galley.traced(dinner, "chips", "may_contain") == `["fish"]`
   })
 }
+
+test "a part that's moved to another fryer may have kept what another part still calls for" {
+  with_galley(galley => {
+    write_fish_and_chips(galley)
+    galley.change_oil(2)
+    galley.simple_recipe("egg", ["eggs"])
+    galley.write_fried_recipe("fried-cod", 1, ["cod", "egg"])
+    galley.write_fried_recipe("chips", 2, ["potato"])
+    galley.write_recipe("cod-and-egg", [], ["fried-cod", "egg"])
+    _ = galley.propose(lunch, "cod-and-egg", "main")
+    _ = galley.propose(lunch, "chips", "side")
+    _ = galley.release_in_emergency(lunch)
+
+    galley.write_fried_recipe("fried-cod", 2, ["cod"])
+    expect galley.traced(lunch, "chips", "may_contain") == `["eggs","fish"]`
+  })
+}
