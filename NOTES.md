@@ -29,7 +29,7 @@
 - A dish on a released menu keeps all that has ever reached it, even a substitute that was then rejected. To start a fresh batch, take it off the menu and propose it again. Only a clearance then takes a warning off its card.
 - A leftover has all that reached any batch of its dish since that menu's release, even a batch that has been taken off.
 - A fryer keeps what a released menu would have fried in it, even if the dish has left the menu, and keeps a substitute for its oil. An oil change clears both, apart from what's in the dishes that are still to be fried there.
-- If a recipe change sends part of a released dish into a fryer that it didn't go into, all that the dish has kept and no longer calls for goes in too, even its last fryer's oil. To avoid that, take the dish off the menu first.
+- If a recipe change sends part of a released dish into a fryer that it didn't go into, all of the dish's ingredients count as going in, even its sauces and its last fryer's oil. To avoid that, take the dish off the menu first.
 - A use of a fryer names what really went into it, so substitutions don't apply to it.
 - Record an oil change after ending the meal before it. Until a meal has ended, its frying counts as still to come.
 - Food that's fried twice carries the first fryer's oil into the second. A dish's leftovers count as going into each fryer that its recipe uses.

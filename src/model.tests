@@ -428,15 +428,14 @@ fn Model.follow(edit self, step: Step, reply: Reply) {
   }
 }
 
-// A fryer that gets a new part of a released dish also gets what the dish has kept.
+// A fryer that gets a new part of a released dish gets all that the dish is made of.
 fn Model.follow_moved_food(edit self, was: Model) {
   for at, meal in was.meals {
     if not meal.is_released { continue }
     for batch in meal.batches {
-      kept = batch.food.made_of.difference(@calls_for(batch.dish))
       for vat in Vat.all {
         if not was.parts_in(vat, batch.dish).has_all(@parts_in(vat, batch.dish)) {
-          @meals[at].fried.get_or_insert(vat, Set()).add_all(kept)
+          @meals[at].fried.get_or_insert(vat, Set()).add_all(batch.food.made_of)
         }
       }
     }

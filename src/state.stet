@@ -136,9 +136,9 @@ pub fn State.save_recipe(edit self, id: Str, take recipe: Recipe) {
 
   was = @cookbook()
   @recipes.put(id, recipe)
-  (now, in_force) = (@cookbook(), @substitutions.all().to_map())
+  now = @cookbook()
   var menus = @menus.all().values()
-  for edit each in menus { each.note_recipe_change(was, now, in_force) }
+  for edit each in menus { each.note_recipe_change(was, now) }
   save_all(edit @menus, menus)
 }
 

@@ -31,24 +31,17 @@ pub fn Menu.note_oil_change(edit self, drained: FryerNumber, book: Cookbook) {
   if edit @fried.get(drained) is some(food) { food.retain_all(to_come) }
 }
 
-// A new recipe may send part of a dish into a fryer that it didn't go into. Nobody knows which part
-// has the ingredients that the dish has kept, so they all count as going in.
-pub fn Menu.note_recipe_change(
-  edit self,
-  was: Cookbook,
-  now: Cookbook,
-  in_force: Map<Text, Substitution>,
-) {
+// A new recipe may send part of a dish into a fryer that it didn't go into. Nobody knows what that
+// part was prepared with, so all of the dish's ingredients count as going in.
+pub fn Menu.note_recipe_change(edit self, was: Cookbook, now: Cookbook) {
   claim fryer.includes_frying(@fried, old @fried)
 
   if not @is_released { return }
   for each in @dishes {
-    (earlier, later) = (was.makeup(each.recipe), now.makeup(each.recipe))
-    var kept = copy each.exposure.ingredients
-    kept.remove_all(substitution.as_cooked(later.food.ingredients, in_force))
-    for number, load in later.fried {
-      if earlier.fried.get(number) is some(same) and same.parts.has_all(load.parts) { continue }
-      fryer.put_in(edit @fried, number, kept)
+    earlier = was.makeup(each.recipe).fried
+    for number, load in now.makeup(each.recipe).fried {
+      if earlier.get(number) is some(same) and same.parts.has_all(load.parts) { continue }
+      fryer.put_in(edit @fried, number, each.exposure.ingredients)
     }
   }
 }
