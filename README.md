@@ -46,7 +46,7 @@ as $cook GET $lunch/cards  # "do_not_serve":["mash"],"profiles_without_full_meal
 - **Labels.** A label is unchecked until a second person checks it, and again whenever it changes. While it's unchecked, nothing that it reaches is free from any allergen.
 - **Warnings.** A dish or a card sorts every allergen into `contains`, `may_contain`, `unknown` or `free_from`. Only `free_from` feeds a profile. What reaches a dish only through shared oil is a `may_contain`.
 - **Fryers.** A fried dish contains the oil, and shares it with all that's fried at the same meal, at earlier open meals, and since the oil was last changed.
-- **Leftovers.** A dish can name dishes from earlier meals, and has all that reached them.
+- **Leftovers.** A dish can name dishes from earlier meals, and has all that reached them, even in a batch that was taken off a released menu.
 - **Clearance.** The head cook and the medic each sign the menu's `revision`, and the second signature issues the cards. A change to its dishes, their warnings or its `gaps` (the profiles with no full meal) starts a new revision, which needs both again. Nobody can sign while there are `obstacles`: a gap, no main or no side, or a substitution that's waiting for approval.
 - **Cards.** A card is withdrawn in the very change that gives its dish a warning that it lacks. Other cards stay up. A menu's status is `draft`, `cleared`, `overridden`, `needs_clearance` or `served`.
 - **Substitutions** apply to every recipe until they're ended. Both ingredients count until the head cook and the medic have signed. One that adds an allergen at once withdraws the card of every dish that it reaches, and those menus need clearing again.
@@ -95,9 +95,11 @@ The proofs are about calls that finish, and take the store's and the bit sets' l
 - Every change, by any route, leaves every open menu traced from the labels, recipes, substitutions, fryers and profiles as they're then stored.
 - A traced dish has the ingredients of its recipe at any depth, all that has reached its leftovers, and all that's in each fryer that it goes through. That's the oil, what's on record as fried in it, what this meal and the earlier open ones fry, and what twice-fried food carries in from other fryers.
 - Only an approved substitution takes a recipe's ingredient out, and substitutes are followed to the end of their chain.
-- So however long an ingredient's path to a dish is, a card that's up names each allergen on its label. What the dish is made of is never softened to "may contain".
+- So however long an ingredient's path to a dish is, a card that's up names each allergen on its label. If the dish is made of it, a "contains" on the label is a "contains" on the card.
 - A dish is only called free of an allergen if every ingredient that was traced to it has a checked label that doesn't name it. No route saves a new or changed label as checked.
-- A new dish takes in its leftovers, even from a meal that has been served. Ending a meal leaves its frying in the oil. Tracing again takes nothing out of a leftover or a released meal, and puts up no card.
+- A new label says all that the last check confirmed, and as strongly.
+- A new dish takes in its leftovers, even from a meal that has been served or a batch that has left a released menu. Ending a meal leaves its frying in the oil. Tracing again takes nothing out of a leftover or a released meal, and puts up no card.
+- A released dish keeps ingredients that its recipe no longer calls for (src/galley/prepared.stet). A menu that's told of an oil change still counts those that it was going to fry there. That it's told, and that they follow a dish to another fryer, is only tested.
 
 **Cards**
 - The serving line is shown just the cards that are up, and is told not to serve the menu's other dishes. Each card has its own dish's name and all of its warnings: `contains`, `may_contain` and `unknown`, as well as `free_from`.
@@ -106,12 +108,12 @@ The proofs are about calls that finish, and take the store's and the bit sets' l
 - An override gives every dish a card that has all of its warnings and all of its last card's, and hides no gap. Neither a gap nor a waiting substitution stops one.
 
 **Clearance**
-- A cleared menu has the signatures of two different people, one as head cook and one as medic, and no gaps. Adding or removing a dish, or a change to one's warnings, voids the signatures.
+- A menu that's shown as cleared has the signatures of two different people, one as head cook and one as medic, and no gaps. Adding or removing a dish, or a change to one's warnings, voids the signatures.
 - After every change, an open menu is without gaps exactly when each profile aboard that day has a main and a side that are free of all that it avoids.
 
 **Profiles**
 - A menu's gaps are made from just the id and the allergens of each profile that's aboard and has no full meal. Changing anything else about a profile makes no difference to what tracing a menu gives (src/galley/privacy.stet).
-- The compiler lets no route but the medic's read the table of profiles. The serving line gets only a count.
+- The compiler lets no routes but those for `/profiles` read the table of profiles. That only the medic may use them, and that the serving line gets just a count, is only tested.
 
 ## What's checked on every change
 A change that breaks one of these is refused, whichever route made it. They aren't proved.
@@ -124,8 +126,9 @@ A change that breaks one of these is refused, whichever route made it. They aren
 - That a trace has no more than it should. One that warned of everything would pass the proofs.
 - That a valid request is accepted, and saves what was sent, such as a label, a recipe or a use of a fryer.
 - That between traces a fryer only loses something by an oil change, and that substitutions can't go round in a circle and leave nothing to trace.
-- That a menu can't be signed while a substitution waits, and that a checked label can't lose an allergen.
-- For those four, the server is compared with a plain model over random steps (src/model.tests). It says which steps are refused and why, and exactly what each dish, card and gap then says.
+- That a menu can't be signed while a substitution waits, and that the serving line's count of profiles without a full meal is right.
+- For those four, the server is compared with a plain model over random steps (src/model.tests). It says which steps are refused and why, and exactly what each dish, card and gap then says. Those runs also check that all that may be in a dish that's fried whole reaches the others in its fryer.
+- That the order of a list of allergens makes no difference.
 - That whole replies to everyone but the medic keep a profile's secrets. A day is played twice with different profiles, and the replies are compared, apart from their ids and the minutes of their times (src/privacy.tests). A profile's id is tested to have no time or count in it, and a profile takes no name. How long a reply takes isn't compared, and NOTES.md says what cooks can still work out.
 - Who may use each route, and that data outlasts crashes and races.
 - Speed. With every limit in NOTES.md reached at once, a change takes under a second (slow/largest.py).
