@@ -1,19 +1,7 @@
 # Notes
 
 ## Open questions about the spec
-- **What is a full meal?** Here it's a main and a side that the profile can eat. Starters and desserts are extras.
-- **What does a dietary profile cover?** Here it's only the 14 allergens of UK and EU labels. Diets such as vegetarian or halal aren't traced.
-- **Who may override?** Here it's the head cook or the medic alone, with a reason, since an emergency usually means that the other can't come.
-- **Who checks a label?** Here it's a storekeeper, a head cook or a medic, but not the person who recorded it.
-- **Is food fried in the order of its meals?** That's assumed, so dinner's frying doesn't reach lunch. Whatever is fried early or off the menu has to be recorded as a use of the fryer.
-- **When does cooking begin?** Here it may have from a menu's first release, so its dishes never lose an ingredient after that. A menu that's cleared days ahead can so warn of more than it has to. And what's cooked while its menu is a draft can be warned of too little: chips that are fried in the prawns' oil lose that warning if the oil is changed before the release. Counting drafts too would mean that no change of plan ever took a warning away.
-- **Can oil be changed between a dish's two fryings?** Here both count as still to come. So chips that really were par-fried in the prawns' oil keep their own warning, but don't pass it to the fresh oil that they're finished in, unless a cook records that as a use. If they did, an oil change might never clear a fryer that's used for twice-fried food each day.
-- **May a meal be ended before its day?** Here it may, since the service doesn't know the platform's time zone. It can't be undone: a cook who ends next week's lunch by mistake leaves it with no cards, and not even an override can release it. Ending a meal early could be refused, or a signer could be allowed to reopen one.
-- **Can a served dish be corrected?** Here it can't. If its recipe turns out to have left out butter, or a substitution is filed after the meal, its leftovers aren't told. The cook has to add the ingredient to the dish that uses them. A corrected label does reach them.
-- **Is going back to the original a substitution?** Here it isn't. One signer can end a substitution, and a card that already warns of the original's allergens stays up. Under rule 3, it would come down.
-- **What does a substitution's approval cover?** Here it's the two ingredients, and not their labels, so the first signature stands if a label changes before the second. The cards still follow the labels. A substitute that adds no allergen leaves a menu cleared while it waits for approval.
-- **How anonymous can a profile be?** No reply but the medic's has a profile's dates. But a cook can plan a menu for any day, with nothing to eat on it, and see the id and allergens of everyone who's aboard then. So they can work out the dates, and set them beside the flight lists. Someone who watches a menu also sees when a gap appears, and a draft's serving line counts all who are aboard. Here that's accepted, since cooks have to know whom they can't feed. A served menu also keeps its gaps, with their allergens, after the medic has deleted the profile.
-- **Is the admin trusted?** Here they are. They choose each account's first password, so they could sign as both the head cook and the medic.
+None.
 
 ## Rules that must always hold
 1. An ingredient with an unchecked label is never treated as free of any allergen.
@@ -25,23 +13,32 @@
 7. A dietary profile never says whose it is.
 
 ## Other rules
+- A full meal is a main and a side that the profile can eat. Starters and desserts are extras.
+- A dietary profile covers only the 14 allergens of UK and EU labels. Diets such as vegetarian or halal aren't traced.
+- The head cook or the medic may override alone, with a reason.
+- A label is checked by a storekeeper, a head cook or a medic, but not by the person who recorded it.
+- The admin is trusted. They choose each account's first password, so they could sign as both the head cook and the medic.
 - A label can't lose an allergen that a check has confirmed, or soften it to "may contain". A product that has changed is a new ingredient, and comes in as a substitute.
 - The order of a list of allergens, or a repeat in it, means nothing. A label that has the same name and warnings as before stays checked.
 - A substitute adds an allergen if it's unchecked, names one that its original doesn't, or contains one that its original only may contain.
 - An ingredient has one substitute at a time, and an ingredient that has one can't become another's.
 - Approving a substitution says that the original is out of every dish that's still a draft, including its sauces. It stays in any leftovers that a dish has already named.
-- Ending a substitution brings its original back, and withdraws only the cards that then lack a warning.
+- A substitute that adds no allergen leaves a menu cleared while it waits for approval.
+- Ending a substitution isn't itself a substitution. One signer can do it. It brings the original back, and withdraws only the cards that then lack a warning.
+- Cooking may have begun from a menu's first release, and not before. So a menu that's cleared days ahead can warn of more than it has to.
 - A dish on a released menu keeps all that has ever reached it, even a substitute that was then rejected. To start a fresh batch, take it off the menu and propose it again. Only a clearance then takes a warning off its card.
 - A leftover has all that reached any batch of its dish since that menu's release, even a batch that has been taken off.
+- Food is fried in the order of its meals, so dinner's frying doesn't reach lunch. Whatever is fried early or off the menu has to be recorded as a use of the fryer.
 - A fryer keeps what a released menu would have fried in it, even if the dish has left the menu, and keeps a substitute for its oil. An oil change clears both, apart from what's in the dishes that are still to be fried there.
 - If a recipe change sends part of a released dish into a fryer that it didn't go into, all of the dish's ingredients count as going in, even its sauces and its last fryer's oil. To avoid that, take the dish off the menu first.
 - A use of a fryer names what really went into it, so substitutions don't apply to it.
-- Record an oil change after ending the meal before it. Until a meal has ended, its frying counts as still to come.
+- Record an oil change after ending the meal before it. Until a meal has ended, its frying counts as still to come, including both fryings of food that's fried twice.
 - Food that's fried twice carries the first fryer's oil into the second. A dish's leftovers count as going into each fryer that its recipe uses.
 - A dish keeps the name that its recipe had when it was proposed.
-- A profile is aboard on the day that it arrives and the day that it leaves. Cooks see a gap's random id and allergens, but only the medic sees its dates.
+- A profile is aboard on the day that it arrives and the day that it leaves. Cooks see a gap's random id and allergens, but only the medic is shown its dates. Someone who watches a menu sees when a gap appears, and a draft's serving line counts all who are aboard.
 - A new gap reopens a cleared menu, and leaves its cards up. The serving line is told how many profiles the cards that are up don't feed. From the revision it can tell that the gaps have changed, but not how.
 - A signature that's waiting for the other is taken back if its signer's role changes or they're removed.
+- A meal may be ended before its day, since the service doesn't know the platform's time zone.
 - Only a released menu can be marked as served, and only a draft can be discarded. A served menu has no cards, and its warnings stay as they were.
 - Ingredients, recipes and fryers are never removed.
 - There may be 5,000 ingredients, 2,000 recipes with 20 recipes directly inside each, 12 fryers, 500 substitutions in force, 500 profiles, and 84 open menus of 40 dishes with 10 leftovers each. A request's body may have 64 KiB.

@@ -52,7 +52,13 @@ as $cook GET $lunch/cards  # "do_not_serve":["mash"],"profiles_without_full_meal
 - **Substitutions** apply to every recipe until they're ended. Both ingredients count until the head cook and the medic have signed. One that adds an allergen at once withdraws the card of every dish that it reaches, and those menus need clearing again.
 - **Overrides.** The head cook or the medic can release a menu alone, with a reason. Each card then has all of its dish's warnings and all of its last card's, and the gaps stay in sight.
 
-NOTES.md has the finer rules, and the questions that the spec leaves open.
+NOTES.md has the finer rules.
+
+## Limits to know
+- **Release a menu before cooking for it.** A draft's warnings follow the plan. Chips that are fried in the prawns' oil for a draft lose that warning if the oil is changed before the release.
+- **After an oil change, record food that was par-fried before it as a use.** Otherwise what it picked up from the old oil isn't traced into the fresh oil.
+- **A correction doesn't reach what a served meal left in the oil.** Record the ingredient that was missed as a use of that fryer.
+- **Cooks can work out a profile's dates,** by planning menus with nothing to eat on them and seeing whose gaps appear. **A served menu keeps its gaps,** with their allergens, after a profile is deleted.
 
 ## Routes
 Send the token from `POST /login` as a bearer token. A "cook" below includes a head cook, and "signers" are head cooks and medics. `MENU` is `/menus/:date/:sitting`, where a sitting is `breakfast`, `lunch`, `dinner` or `night`.
@@ -129,6 +135,6 @@ A change that breaks one of these is refused, whichever route made it. They aren
 - That a menu can't be signed while a substitution waits, and that the serving line's count of profiles without a full meal is right.
 - For those four, the server is compared with a plain model over random steps (src/model.tests). It says which steps are refused and why, and exactly what each dish, card and gap then says. Those runs also check that all that may be in a dish that's fried whole reaches the others in its fryer.
 - That the order of a list of allergens makes no difference.
-- That whole replies to everyone but the medic keep a profile's secrets. A day is played twice with different profiles, and the replies are compared, apart from their ids and the minutes of their times (src/privacy.tests). A profile's id is tested to have no time or count in it, and a profile takes no name. How long a reply takes isn't compared, and NOTES.md says what cooks can still work out.
+- That whole replies to everyone but the medic keep a profile's secrets. A day is played twice with different profiles, and the replies are compared, apart from their ids and the minutes of their times (src/privacy.tests). A profile's id is tested to have no time or count in it, and a profile takes no name. How long a reply takes isn't compared, and "Limits to know" says what cooks can still work out.
 - Who may use each route, and that data outlasts crashes and races.
 - Speed. With every limit in NOTES.md reached at once, a change takes under a second (slow/largest.py).
