@@ -150,3 +150,36 @@ test "a substitute that contains what its original only may contain adds an alle
     expect galley.substitute("butter", "spread").json_at("adds_allergen") == "false"
   })
 }
+
+// Files a spread with no allergens in place of butter, and has the medic sign for it. Returns the
+// path to sign at.
+fn sign_for_spread(galley: Galley) -> Text {
+  galley.stock("butter", ["milk"])
+  galley.stock("spread", [])
+  path = "/substitutions/{galley.substitute("butter", "spread").text_at("id")}/signatures"
+  expect galley.medic.post(path, "").text_at("status") == "pending"
+  path
+}
+
+test "a change to either label takes back a signature that's waiting for the other" {
+  (id, contains) = each(("spread", ["peanuts", "soya"]), ("butter", ["milk", "soya"]))
+  with_galley(galley => {
+    path = sign_for_spread(galley)
+    expect galley.record_label(id, contains).status() == 200
+    expect galley.cook.get("/substitutions").json_at("items.0.signatures") == "[]"
+    expect galley.head_cook.post(path, "").text_at("status") == "pending"
+  })
+}
+
+test "a signature outlasts a label that's checked or sent again, and an approval any label" {
+  with_galley(galley => {
+    path = sign_for_spread(galley)
+    galley.stock("spread", [])
+    galley.stock("jam", [])
+    galley.stock("jam", ["sulphites"])
+    expect galley.head_cook.post(path, "").text_at("status") == "approved"
+
+    galley.stock("spread", ["peanuts"])
+    expect galley.cook.get("/substitutions").text_at("items.0.status") == "approved"
+  })
+}
