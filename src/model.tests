@@ -369,7 +369,14 @@ fn Model.menu_refusal(self, sitting: Sitting, step: Step) -> Text? {
 // Takes a step that was accepted. The reply is only read for the id of something new.
 fn Model.follow(edit self, step: Step, reply: Reply) {
   match step {
-    :label(product, hazard, level) => @labels[product.name] = @relabelled(product, hazard, level)
+    :label(product, hazard, level) => {
+      is_changed = @labels.get(product.name)?.says.level(hazard) != level
+      @labels[product.name] = @relabelled(product, hazard, level)
+      for edit swap in @swaps {
+        is_named = swap.from == product.name or swap.to == product.name
+        if is_changed and is_named and swap.signers.size < 2 { swap.signers = Set() }
+      }
+    }
     :check_label(product) => {
       edit label = @labels[product.name]
       label.says.is_unchecked = false
@@ -600,6 +607,10 @@ data LineReply is Json {
   profiles_without_full_meal: Int,
 }
 
+data Signed { office: Text }
+data SwapReply { original: Text, signatures: List<Signed> }
+data SwapsReply is Json { items: List<SwapReply> }
+
 data Source { id: Text }
 data DishReply is Json { ingredients: List<Source>, shares_oil_with: List<Source> }
 
@@ -690,6 +701,12 @@ fn Model.expect_same_line(self, galley: Galley, sitting: Sitting) {
   expect carded.all(each => meal.last_cards[each.dish].says_all_of(@warning(each.food)))
 }
 
+fn Model.expect_same_swaps(self, galley: Galley) {
+  shown = json.decode<SwapsReply>(galley.cook.get("/substitutions").body).items
+  expect shown.map(swap => (swap.original, Set.of(swap.signatures.map(each => each.office))))
+    == @swaps.map(swap => (swap.from, Set.of(swap.signers.map(each => copy each.name))))
+}
+
 // An ingredient that goes missing may not change the warnings until later.
 fn Model.expect_same_sources(self, galley: Galley, sitting: Sitting) {
   for batch in @meals[Int(sitting)].batches {
@@ -759,6 +776,7 @@ fn compare_with_model(steps: [Step]) {
       model.take_step(galley, step)
       model.trace()
       model.expect_oil_shared()
+      model.expect_same_swaps(galley)
       model.expect_same_sources(galley, Sitting.all[at % Sitting.all.size])
       for sitting in Sitting.all { model.expect_same_menu(galley, sitting, edit revisions) }
       for sitting in model.open_sittings() {
@@ -836,6 +854,13 @@ test "the server's refusals, traces and cards agree with a plain model" (seed: u
 
     // The other signature usually follows at once, or few things would ever get both.
     if rng.below(4) > 0 and with_other_signer(step) is some(next) { steps.push(next) }
+
+    // A label is sometimes changed, or sent again, between a substitution's signatures.
+    if step is :substitute(from, to) and rng.below(3) == 0 {
+      (hazard, level) = (pick(edit rng, Hazard.all), pick(edit rng, Level.all))
+      steps.push(:sign_substitution(from, pick(edit rng, Signer.all)))
+      steps.push(:label(pick(edit rng, [from, to]), hazard, level))
+    }
 
     // A dish that's taken off is often made afresh, and often used up.
     if step is :remove(sitting, dish) {

@@ -182,6 +182,13 @@ fn State.leaves_card_up(self, filed: Substitution) -> Bool {
     and @menus.all().values().any(each => each.has_card_despite(filed))
 }
 
+// Whether a substitution to or from this ingredient has just one of its signatures.
+fn State.is_half_approved(self, number: Number) -> Bool {
+  @substitutions.all().values().any(each => {
+    (each.original == number or each.substitute == number) and each.approval.signatures().size == 1
+  })
+}
+
 // Whether each signature that an approval has gained is this member's, in the role that they have.
 fn State.is_signed_by(self, member_id: Str, was: Approval?, now: Approval?) -> Bool {
   member = @staff.get(member_id)
@@ -274,6 +281,13 @@ pub State is saved_state.Stored {
     })
 
     tx.guard_rule("a signature is for the menu as it stands", signed_as_seen)
+
+    labels_as_seen = ingredients.all_changes(before.ingredients, (_, was, now) => {
+      earlier = was else return true
+      now?.label == earlier.label or not after.is_half_approved(earlier.number)
+    })
+
+    tx.guard_rule("a substitution's two signatures are for the same labels", labels_as_seen)
 
     signed_in_person = menus.all_changes(before.menus, (_, was, now) => {
       before.is_signed_by(tx.user_id, was?.approval, now?.approval)

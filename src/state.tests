@@ -37,6 +37,12 @@ fn signed_menu(side: Id, by: Signature) -> Menu {
   signed
 }
 
+fn signed_substitution(original: Number, substitute: Number, by: Signature) -> Substitution {
+  var approval = Approval()
+  approval.sign(by)
+  Substitution { original, substitute, filed_at: Moment.epoch(), approval }
+}
+
 fn beef(number: Number) -> Ingredient {
   Ingredient(number, Label { name: "Beef", contains: [], may_contain: [] }, "stan")
 }
@@ -54,6 +60,8 @@ fn broken_rule(make_edit: fn(edit State)) -> Text {
     })
   }
 
+  for number in [Number(3), 4] { before.ingredients.put("spare-{number}", beef(number)) }
+  before.substitutions.put("waiting", signed_substitution(3, 4, signature("hana", :head_cook)))
   before.fryers.put(1, Fryer(0, Moment.epoch()))
   before.served.put(meal_on(1).key(), released_menu(1))
   before.menus.put(meal_on(2).key(), released_menu(2))
@@ -134,12 +142,16 @@ test "a signature can't be forged, or moved to another menu" {
     expect broken_rule(state => state.save_menu(signed_menu("rice", forged)))
       == "people sign only for themselves, and in their own office"
 
-    var approval = Approval()
-    approval.sign(forged)
-    filed = Substitution { original: 1, substitute: 2, filed_at: Moment.epoch(), approval }
+    filed = signed_substitution(1, 2, forged)
     expect broken_rule(state => {
       for number in [Number(1), 2] { state.ingredients.put("unused-{number}", beef(number)) }
       state.substitutions.put("a", filed)
     }) == "people sign only for themselves, and in their own office"
   }
+}
+
+test "a label can't change under a substitution's first signature" {
+  (id, label) = (each("spare-3", "spare-4"), Label { name: "Goat", contains: [], may_contain: [] })
+  expect broken_rule(state => _ = state.ingredients.update(id, row => row.relabel(label, "stan")))
+    == "a substitution's two signatures are for the same labels"
 }
