@@ -1,7 +1,7 @@
 # Notes
 
 ## Open questions about the spec
-None.
+- **Should a substitution's signer say which labels they saw?** Here they don't, since that route has no body. A label that changes while the first signer is reading it is signed for as it then stands. A menu's signer sends a revision, which rules that out.
 
 ## Rules that must always hold
 1. An ingredient with an unchecked label is never treated as free of any allergen.
@@ -23,6 +23,7 @@ None.
 - A substitute adds an allergen if it's unchecked, names one that its original doesn't, or contains one that its original only may contain.
 - An ingredient has one substitute at a time, and an ingredient that has one can't become another's.
 - Approving a substitution says that the original is out of every dish that's still a draft, including its sauces. It stays in any leftovers that a dish has already named.
+- A change to either ingredient's label, even to its name, takes back a substitution's signature that's waiting for the other. Checking a label, or sending the same one again, isn't a change. An approved substitution stays approved.
 - A substitute that adds no allergen leaves a menu cleared while it waits for approval.
 - Ending a substitution isn't itself a substitution. One signer can do it. It brings the original back, and withdraws only the cards that then lack a warning.
 - Cooking may have begun from a menu's first release, and not before. So a menu that's cleared days ahead can warn of more than it has to.

@@ -49,7 +49,7 @@ as $cook GET $lunch/cards  # "do_not_serve":["mash"],"profiles_without_full_meal
 - **Leftovers.** A dish can name dishes from earlier meals, and has all that reached them, even in a batch that was taken off a released menu.
 - **Clearance.** The head cook and the medic each sign the menu's `revision`, and the second signature issues the cards. A change to its dishes, their warnings or its `gaps` (the profiles with no full meal) starts a new revision, which needs both again. Nobody can sign while there are `obstacles`: a gap, no main or no side, or a substitution that's waiting for approval.
 - **Cards.** A card is withdrawn in the very change that gives its dish a warning that it lacks. Other cards stay up. A menu's status is `draft`, `cleared`, `overridden`, `needs_clearance` or `served`.
-- **Substitutions** apply to every recipe until they're ended. Both ingredients count until the head cook and the medic have signed. One that adds an allergen at once withdraws the card of every dish that it reaches, and those menus need clearing again.
+- **Substitutions** apply to every recipe until they're ended. Both ingredients count until the head cook and the medic have signed, and a change to either label takes back a signature that's waiting for the other. One that adds an allergen at once withdraws the card of every dish that it reaches, and those menus need clearing again.
 - **Overrides.** The head cook or the medic can release a menu alone, with a reason. Each card then has all of its dish's warnings and all of its last card's, and the gaps stay in sight.
 
 NOTES.md has the finer rules.
@@ -126,6 +126,7 @@ A change that breaks one of these is refused, whichever route made it. They aren
 - After its last trace, a new substitution that adds an allergen has left no card up on a dish that it reaches.
 - Only a clearance takes a warning off a card, even if its dish leaves the menu and comes back.
 - People sign only for themselves and in their own office, and a menu's signatures don't outlast a change to its dishes, their warnings or its gaps.
+- A substitution's first signature doesn't outlast a change to either label.
 - Only an admin gives out roles. Ingredients, recipes and fryers are never removed, a menu is kept under its own meal, a released menu stays on record, and served menus and history never change.
 
 ## What's only tested

@@ -10,7 +10,7 @@ import ./galley/approval { Approval }
 import ./galley/cookbook { Cookbook, Recipe }
 import ./galley/fryer { Fryer, FryerNumber, Frying }
 import ./galley/history { Entry }
-import ./galley/ingredient { Ingredient, Number }
+import ./galley/ingredient { Ingredient, Label, Number }
 import ./galley/meal { Meal, MealKey }
 import ./galley/menu { Menu }
 import ./galley/pantry { Pantry }
@@ -150,6 +150,21 @@ pub fn State.retract_signatures(edit self, member_id: Str) {
 
   for id in @substitutions.all().keys() {
     _ = @substitutions.update(id, each => each.approval.retract(member_id))
+  }
+}
+
+// A signature that's waiting for the other was given for the labels as they were.
+pub fn State.relabel(edit self, id: Str, label: Label, recorded_by: Str) {
+  was = error.found(@ingredients.get(id))
+  var now = copy was
+  now.relabel(label, recorded_by)
+  if now.label == was.label { return }
+
+  @ingredients.put(id, now)
+  for key, each in @substitutions.all().to_map() {
+    if [each.original, each.substitute].has(was.number) and not each.approval.is_complete() {
+      @substitutions.put(key, Substitution { ..each, approval: Approval() })
+    }
   }
 }
 

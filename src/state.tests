@@ -4,7 +4,6 @@ import bitset { BitSet }
 import ./galley/approval { Office, Signature }
 import ./galley/dish { Dish }
 import ./galley/ids { Id }
-import ./galley/ingredient { Label }
 import ./galley/menu { Override }
 
 fn meal_on(day: Int) -> Meal {

@@ -55,8 +55,10 @@ fn show(caller: SignedIn<Text>, request: Request, id: Id) -> IngredientView {
 fn record(caller: SignedIn<Text>, request: Request, id: Id, label: Label) -> Response {
   database.write(request, caller, (state, tx) => {
     _ = access.permit(state, tx.user_id, :record_label)
-    is_known = state.ingredients.update(id, stored => stored.relabel(label, tx.user_id))
-    if not is_known {
+    is_known = state.ingredients.has(id)
+    if is_known {
+      state.relabel(id, label, tx.user_id)
+    } else {
       number = Number.of(state.ingredients.size())
         else fail error.conflict("there are too many ingredients", code: "over_limit")
       state.ingredients.insert(id, Ingredient(number, label, tx.user_id))
