@@ -70,6 +70,7 @@ pub fn Galley.simple_recipe(self, id: Str, contains: [Str]) {
 
 pub const lunch: Str = "/menus/2027-03-01/lunch"
 pub const dinner: Str = "/menus/2027-03-01/dinner"
+pub const night: Str = "/menus/2027-03-01/night"
 
 pub fn Galley.propose(self, menu: Str, recipe: Str, course: Str) -> Reply {
   reply =
@@ -179,4 +180,37 @@ pub fn Galley.approve(self, substitution: Str) {
   path = "/substitutions/{substitution}/signatures"
   expect @head_cook.post(path, "").text_at("status") == "pending"
   expect @medic.post(path, "").text_at("status") == "approved"
+}
+
+// Runs a scene in a galley that has two fryers and seven recipes. Only the butter, which is in the
+// mash and the kiev, and the margarine have allergens.
+pub fn with_recipes(scene: fn(Galley)) {
+  with_galley(galley => {
+    for id in ["chicken", "beef", "rice", "potato"] { galley.stock(id, []) }
+    galley.stock("butter", ["milk"])
+    galley.stock("margarine", ["soya"])
+    for fryer in 1..=2 { galley.change_oil(fryer) }
+    galley.write_recipe("roast", ["chicken"])
+    for id in ["stew", "soup"] { galley.write_recipe(id, ["beef"]) }
+    galley.write_recipe("rice", ["rice"])
+    galley.write_recipe("mash", ["potato", "butter"])
+    galley.write_fried_recipe("kiev", 1, ["chicken", "butter"])
+    galley.write_fried_recipe("chips", 2, ["potato"])
+    scene(galley)
+  })
+}
+
+// Plans a meal, clears it and ends it.
+pub fn Galley.serve(self, menu: Str, main_dish: Str, side: Str) {
+  _ = @propose(menu, main_dish, "main")
+  _ = @propose(menu, side, "side")
+  @clear(menu)
+  @end_service(menu)
+}
+
+// Clears a dinner of chips, and a stew that uses what's left of a dish from lunch.
+pub fn Galley.clear_stew_with(self, leftover: Str) {
+  _ = @propose(dinner, "chips", "side")
+  expect @propose_with_leftover(dinner, "stew", "lunch", leftover).status() == 201
+  @clear(dinner)
 }

@@ -1,5 +1,5 @@
 import server/scenarios
-import /src/scenes { dinner, lunch, with_galley }
+import /src/scenes { dinner, lunch, night, with_galley }
 
 with scenarios
 
@@ -96,7 +96,6 @@ test "a leftover keeps what it was made with, and follows those ingredients' lab
 
 test "leftovers that are planned ahead follow their dish, even once it's off its menu" {
   with_galley(galley => {
-    night = "/menus/2027-03-01/night"
     galley.plan_plain_meal(lunch)
     for recipe in ["soup", "pie"] { galley.simple_recipe(recipe, []) }
     _ = galley.propose_with_leftover(dinner, "soup", "lunch", "stew")

@@ -1,0 +1,96 @@
+// A recipe may be corrected, or a substitution filed, after its dish has been cooked.
+import server/scenarios
+import ./scenes { dinner, lunch, night, with_recipes }
+
+with scenarios
+
+test "a served dish's corrected recipe reaches its leftovers, and not its own menu" {
+  with_recipes(galley => {
+    galley.serve(lunch, "roast", "rice")
+    galley.clear_stew_with("rice")
+    record = galley.cook.get(lunch).body
+
+    galley.write_recipe("rice", ["rice", "butter"])
+    expect galley.line(dinner).text_at("status") == "needs_clearance"
+    expect galley.traced(dinner, "stew", "contains") == `["milk"]`
+    expect galley.cook.get("{dinner}/dishes/stew").text_at("card") == "withdrawn"
+    expect galley.card(dinner, "chips", "contains") == "[]"
+    expect galley.traced(lunch, "rice", "free_from").contains("milk")
+    expect galley.cook.get(lunch).body == record
+  })
+}
+
+test "a correction reaches a leftover within a leftover, and stays" {
+  with_recipes(galley => {
+    galley.serve(lunch, "roast", "rice")
+    galley.clear_stew_with("rice")
+    galley.end_service(dinner)
+
+    galley.write_recipe("rice", ["rice", "butter"])
+    _ = galley.propose_with_leftover(night, "soup", "dinner", "stew")
+    expect galley.traced(night, "soup", "contains") == `["milk"]`
+    galley.write_recipe("rice", ["rice"])
+    expect galley.traced(night, "soup", "contains") == `["milk"]`
+  })
+}
+
+test "a substitution that's filed after a meal reaches its leftovers, and stays" {
+  with_recipes(galley => {
+    galley.serve(lunch, "roast", "mash")
+    galley.clear_stew_with("mash")
+
+    filed = galley.substitute("butter", "margarine")
+    expect filed.json_at("withdrawn_cards")
+      == `[{"date":"2027-03-01","sitting":"dinner","recipe":"stew"}]`
+    expect galley.traced(dinner, "stew", "contains") == `["milk","soya"]`
+    expect galley.medic.delete("/substitutions/{filed.text_at("id")}").status() == 204
+    expect galley.traced(dinner, "stew", "contains") == `["milk","soya"]`
+  })
+}
+
+test "a correction to a sauce reaches the leftovers within a batch that was taken off" {
+  (is_released, is_named_first) = each((true, false), (true, true), (false, true))
+  with_recipes(galley => {
+    galley.write_recipe("sauce", ["beef"])
+    galley.write_recipe("rice", ["rice"], ["sauce"])
+    galley.serve(lunch, "roast", "rice")
+    _ = galley.propose_with_leftover(dinner, "stew", "lunch", "rice")
+    if is_released { _ = galley.release_in_emergency(dinner) }
+    if is_named_first {
+      _ = galley.propose_with_leftover(night, "soup", "dinner", "stew")
+    }
+
+    expect galley.cook.delete("{dinner}/dishes/stew").status() == 200
+    if not is_named_first {
+      _ = galley.propose_with_leftover(night, "soup", "dinner", "stew")
+    }
+
+    galley.write_recipe("sauce", ["beef", "butter"])
+    expect galley.traced(night, "soup", "contains") == `["milk"]`
+  })
+}
+
+test "a correction goes into the oil with a leftover, but not into what a served meal left" {
+  with_recipes(galley => {
+    galley.write_fried_recipe("kiev", 1, ["chicken"])
+    galley.serve(lunch, "kiev", "rice")
+    galley.write_fried_recipe("stew", 2, ["beef"])
+    galley.clear_stew_with("kiev")
+
+    galley.write_fried_recipe("kiev", 1, ["chicken", "butter"])
+    expect galley.traced(dinner, "chips", "may_contain") == `["milk"]`
+    expect galley.cook.get("/fryers").json_at("items.0.traces") == `["chicken"]`
+  })
+}
+
+test "a leftover follows its own recipe, whatever recipes are written later" {
+  with_recipes(galley => {
+    galley.serve(lunch, "roast", "rice")
+    galley.clear_stew_with("rice")
+    for id in ["a", "pie", "rib", "z"] { galley.write_recipe(id, ["margarine"]) }
+    expect galley.line(dinner).text_at("status") == "cleared"
+
+    galley.write_recipe("rice", ["rice", "butter"])
+    expect galley.traced(dinner, "stew", "contains") == `["milk"]`
+  })
+}
