@@ -68,12 +68,14 @@ data Swap { id: Text, from: Text, to: Text, signers: Set<Signer> = Set() }
 
 data Food {
   made_of: Set<Text> = Set(),
-  touched: Set<Text> = Set(),  // all that has reached it, whether it's made of that or not
+  touched: Set<Text> = Set(),    // all that has reached it, whether it's made of that or not
+  leftovers: Set<Dish> = Set(),  // those that are in it, at any depth
 }
 
 fn Food.add_all(edit self, other: Food) {
   @made_of.add_all(other.made_of)
   @touched.add_all(other.touched)
+  @leftovers.add_all(other.leftovers)
 }
 
 data Batch {
@@ -201,15 +203,21 @@ fn Model.trace(edit self) {
       }
     }
 
-    for edit batch in meal.batches { batch.prepared_with.add_all(@calls_for(batch.dish)) }
+    for edit batch in meal.batches {
+      batch.prepared_with.add_all(@calls_for(batch.dish))
+      if batch.leftover is some((earlier, dish)) {
+        batch.inherited.leftovers.add(dish)
+        batch.inherited.add_all(@left_of(earlier, dish) else Food {})
+      }
+
+      for dish in batch.inherited.leftovers.keys() {
+        batch.inherited.add_all(Food { made_of: @calls_for(dish), touched: @calls_for(dish) })
+      }
+    }
 
     // Cooking everything a few times over lets each batch come before each other one.
     for _ in 0..6 {
       for edit batch in meal.batches {
-        if batch.leftover is some((earlier, dish)) and @left_of(earlier, dish) is some(food) {
-          batch.inherited.add_all(food)
-        }
-
         batch.food.add_all(@cook(batch.dish, batch.inherited, vats, edit meal.fried))
       }
     }
@@ -845,8 +853,7 @@ fn with_other_signer(step: Step) -> Step? {
   }
 }
 
-test "the server's refusals, traces and cards agree with a plain model" (seed: u64) with scenarios {
-  set_time_limit(120s)
+fn random_steps(seed: u64) -> List<Step> {
   var rng = random.new(seed), steps = List<Step>()
   for _ in 0..80 {
     step = random_step(edit rng)
@@ -871,5 +878,26 @@ test "the server's refusals, traces and cards agree with a plain model" (seed: u
     }
   }
 
-  compare_with_model(steps)
+  steps
+}
+
+test "the server's refusals, traces and cards agree with a plain model" (seed: u64) with scenarios {
+  set_time_limit(120s)
+  compare_with_model(random_steps(seed))
+}
+
+// Random steps seldom get as far as a chain of leftovers through meals that are over.
+const served_chain: List<Step> = [
+  :propose(:night, :rice, (:lunch, :batter)),
+  :override(:night),
+  :serve(:lunch),
+  :serve(:night),
+  :propose(:breakfast, :sauce, (:night, :rice)),
+  :override(:breakfast),
+  :propose(:dinner, :chips, (:breakfast, :sauce)),
+]
+
+test "they agree with the model when leftovers come from served meals" (seed: u64) with scenarios {
+  set_time_limit(120s)
+  compare_with_model(served_chain + random_steps(seed))
 }
