@@ -11,6 +11,7 @@
 5. A menu is cleared only when a head cook and a medic, who are two people, have signed it as it stands.
 6. A menu isn't cleared while someone aboard has no full meal on it.
 7. A dietary profile never says whose it is.
+8. A card that's up warns of all that its leftovers' recipes now call for.
 
 ## Other rules
 - A full meal is a main and a side that the profile can eat. Starters and desserts are extras.
@@ -29,6 +30,7 @@
 - Cooking may have begun from a menu's first release, and not before. So a menu that's cleared days ahead can warn of more than it has to.
 - A dish on a released menu keeps all that has ever reached it, even a substitute that was then rejected. To start a fresh batch, take it off the menu and propose it again. Only a clearance then takes a warning off its card.
 - A leftover has all that reached any batch of its dish since that menu's release, even a batch that has been taken off.
+- For a dish on an open menu, each leftover also has every ingredient that its recipe calls for now, at any depth, with the substitutions in force. That holds whether its meal is open or over, for a batch that was taken off, and for leftovers within leftovers. What a dish gains this way stays.
 - Food is fried in the order of its meals, so dinner's frying doesn't reach lunch. Whatever is fried early or off the menu has to be recorded as a use of the fryer.
 - A fryer keeps what a released menu would have fried in it, even if the dish has left the menu, and keeps a substitute for its oil. An oil change clears both, apart from what's in the dishes that are still to be fried there.
 - If a recipe change sends part of a released dish into a fryer that it didn't go into, all of the dish's ingredients count as going in, even its sauces and its last fryer's oil. To avoid that, take the dish off the menu first.

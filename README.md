@@ -46,7 +46,7 @@ as $cook GET $lunch/cards  # "do_not_serve":["mash"],"profiles_without_full_meal
 - **Labels.** A label is unchecked until a second person checks it, and again whenever it changes. While it's unchecked, nothing that it reaches is free from any allergen.
 - **Warnings.** A dish or a card sorts every allergen into `contains`, `may_contain`, `unknown` or `free_from`. Only `free_from` feeds a profile. What reaches a dish only through shared oil is a `may_contain`.
 - **Fryers.** A fried dish contains the oil, and shares it with all that's fried at the same meal, at earlier open meals, and since the oil was last changed.
-- **Leftovers.** A dish can name dishes from earlier meals, and has all that reached them, even in a batch that was taken off a released menu.
+- **Leftovers.** A dish can name dishes from earlier meals, and has all that reached them, even in a batch that was taken off a released menu. It also has all that their recipes now call for, so a late correction or substitution reaches it through any chain of leftovers. Served menus read as before.
 - **Clearance.** The head cook and the medic each sign the menu's `revision`, and the second signature issues the cards. A change to its dishes, their warnings or its `gaps` (the profiles with no full meal) starts a new revision, which needs both again. Nobody can sign while there are `obstacles`: a gap, no main or no side, or a substitution that's waiting for approval.
 - **Cards.** A card is withdrawn in the very change that gives its dish a warning that it lacks. Other cards stay up. A menu's status is `draft`, `cleared`, `overridden`, `needs_clearance` or `served`.
 - **Substitutions** apply to every recipe until they're ended. Both ingredients count until the head cook and the medic have signed, and a change to either label takes back a signature that's waiting for the other. One that adds an allergen at once withdraws the card of every dish that it reaches, and those menus need clearing again.

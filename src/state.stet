@@ -130,9 +130,8 @@ pub fn State.change_oil(edit self, number: FryerNumber, take filled: Fryer) {
 }
 
 pub fn State.save_recipe(edit self, id: Str, take recipe: Recipe) {
-  // A new recipe is in no dish. After that it keeps its place, so the two cookbooks can be
-  // compared.
-  if not @recipes.has(id) { return @recipes.insert(id, recipe) }
+  recipe.written_after = @recipes.get(id)?.written_after else @recipes.size()
+  if not @recipes.has(id) { return @recipes.insert(id, recipe) }  // It's in no dish yet.
 
   was = @cookbook()
   @recipes.put(id, recipe)
@@ -261,6 +260,18 @@ pub State is saved_state.Stored {
 
     recipes_stay = recipes.all_changes(before.recipes, (_, _, now) => now is not none)
     tx.guard_rule("a recipe is never removed", recipes_stay)
+
+    // Leftovers know a recipe by its number, which comes from this order.
+    order_stays = recipes.all_changes(before.recipes, (_, was, now) => {
+      later = now else return true
+      if was is some(earlier) {
+        later.written_after == earlier.written_after
+      } else {
+        later.written_after >= before.recipes.size()
+      }
+    })
+
+    tx.guard_rule("a recipe is never renumbered", order_stays)
 
     fryers_stay = fryers.all_changes(before.fryers, (_, _, now) => now is not none)
     tx.guard_rule("a fryer is never removed", fryers_stay)

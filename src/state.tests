@@ -154,3 +154,11 @@ test "a label can't change under a substitution's first signature" {
   expect broken_rule(state => _ = state.ingredients.update(id, row => row.relabel(label, "stan")))
     == "a substitution's two signatures are for the same labels"
 }
+
+test "a recipe can't move in the order that numbers them, or be put before the others" {
+  (id, written_after) = each(("stew", 4), ("pie", 0))
+  recipe = Recipe { name: "Stew", ingredients: BitSet.of([0]), recipes: [], fryer: none }
+  expect broken_rule(state => state.save_recipe(id, recipe)) == "none"
+  expect broken_rule(state => state.recipes.put(id, Recipe { ..recipe, written_after }))
+    == "a recipe is never renumbered"
+}

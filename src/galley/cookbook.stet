@@ -14,12 +14,15 @@ pub data Recipe {
   ingredients: BitSet,  // by their numbers
   recipes: List<Id>,    // the sauces, stocks and other recipes that go into it
   fryer: FryerNumber?,  // All of it goes into this fryer.
+
+  // How many recipes there were when it was first written, or 0 if that wasn't recorded.
+  written_after: Int = 0,
 }
 
 pub data Food {
   ingredients: BitSet = BitSet.new(),
   fryers: BitSet = BitSet.new(),  // those that any part of it has been through
-  parts: BitSet = BitSet.new(),   // the recipes that it's made of, by their places in the cookbook
+  parts: BitSet = BitSet.new(),   // the recipes that it's made of, by their numbers
 }
 
 pub fn Food.add_all(edit self, other: Food) {
@@ -63,7 +66,7 @@ fn add_load(edit loads: Loads, number: FryerNumber, food: Food) {
 }
 
 // `fried` is what goes into each fryer on the way. A sauce that's added afterward isn't in it.
-pub data Makeup { food: Food, fried: Loads = Map() }
+pub data Makeup { number: Size, food: Food, fried: Loads = Map() }
 
 spec fn Makeup.includes(self, other: Makeup) -> Bool {
   @food.includes(other.food) and includes_loads(@fried, other.fried)
@@ -151,15 +154,25 @@ pub fn Cookbook.new(take recipes: Map<Text, Recipe>) -> Cookbook {
   claim if succeeds { identical(result.recipes, old recipes) }
 
   var makeups = Map<Text, Makeup>()
-  all_ids = recipes.keys()
+  (all_ids, numbers) = (recipes.keys(), numbers_of(recipes))
   for place in innermost_first(recipes) {
     id = all_ids[place]
     if makeups.has(id) { panic("each recipe is put in order once") }
     recipe = recipes.get(id) else panic("only known recipes are put in order")
-    makeups[id] = makeup_of(recipe, place, makeups)
+    makeups[id] = makeup_of(recipe, numbers[id], makeups)
   }
 
   Cookbook { recipes, makeups }
+}
+
+// A new recipe comes last and none is removed, so each keeps its number, and menus can store it.
+fn numbers_of(recipes: Map<Text, Recipe>) -> Map<Text, Size> {
+  var numbers = Map<Text, Size>()
+  for (_, id) in recipes.map((id, recipe) => (recipe.written_after, copy id)).sorted() {
+    numbers[id] = numbers.size
+  }
+
+  numbers
 }
 
 // The recipes' places in the map, with each after those inside it.
@@ -182,10 +195,14 @@ fn innermost_first(recipes: Map<Text, Recipe>) -> List<u32> {
   }
 }
 
-fn makeup_of(recipe: Recipe, place: Size, known: Map<Text, Makeup>) -> Makeup {
+fn makeup_of(recipe: Recipe, own_number: Size, known: Map<Text, Makeup>) -> Makeup {
   claim is_whole(result, recipe, known)
 
-  var makeup = Makeup { food: Food { ingredients: recipe.ingredients, parts: BitSet.of([place]) } }
+  var makeup = Makeup {
+    number: own_number,
+    food: Food { ingredients: recipe.ingredients, parts: BitSet.of([own_number]) },
+  }
+
   for at, id in recipe.recipes {
     invariant every number: Int {
       if recipe.ingredients.has(number) { makeup.food.ingredients.has(number) }
@@ -241,4 +258,26 @@ pub fn Cookbook.makeup(self, id: Str) -> read Makeup {
   }
 
   @makeups.get(id) else panic("recipes are never removed")
+}
+
+pub spec fn Cookbook.is_among(self, id: Str, numbers: BitSet) -> Bool {
+  @makeups.get(id) is some(makeup) and numbers.has(makeup.number)
+}
+
+// All that the recipes with these numbers call for, at any depth.
+pub fn Cookbook.ingredients_of(self, numbers: BitSet) -> BitSet {
+  claim every id: Text {
+    every ingredient: Int {
+      if @is_among(id, numbers) and @calls_for(id, ingredient) { result.has(ingredient) }
+    }
+  } by {
+    finds_ingredient(self, id, ingredient)
+  }
+
+  var ingredients = BitSet.new()
+  for _, makeup in @makeups {
+    if numbers.has(makeup.number) { ingredients.add_all(makeup.food.ingredients) }
+  }
+
+  ingredients
 }

@@ -3,10 +3,12 @@ import json { Json }
 import time { Date }
 import server/store
 import ./allergens { Warnings }
+import ./cookbook { Cookbook }
 import ./exposure { Exposure }
 import ./ids { Id, Name }
 import ./meal { Meal, Sitting }
 import ./pantry { Pantry }
+import ./substitution { as_cooked, is_cooked_for, Substitution }
 
 pub type Course = starter | main | side | dessert
 
@@ -53,6 +55,37 @@ pub fn Dish.inherit(edit self, leftover: Exposure) {
   claim identical(self, Dish { ..old self, inherited: @inherited })
 
   @inherited.add_all(leftover)
+}
+
+// Nobody can tell a correction from a new recipe, so each leftover also has all that its recipe
+// calls for now.
+pub fn Dish.correct_leftovers(edit self, book: Cookbook, in_force: Map<Text, Substitution>) {
+  claim @has_corrections(book, in_force) and @inherited.includes(old @inherited)
+  claim identical(self, Dish { ..old self, inherited: @inherited })
+
+  var recipes = copy @inherited.leftover_recipes
+  for leftover in @leftovers { recipes.add(book.makeup(leftover.recipe).number) }
+  if recipes.is_empty() { return }
+
+  ingredients = as_cooked(book.ingredients_of(recipes), in_force)
+  @inherit(Exposure { ingredients, leftover_recipes: recipes })
+}
+
+// Whether a dish has the recipe of each leftover that it names, and all that its leftovers' recipes
+// call for.
+pub spec fn Dish.has_corrections(self, book: Cookbook, in_force: Map<Text, Substitution>) -> Bool {
+  (every leftover in @leftovers { book.is_among(leftover.recipe, @inherited.leftover_recipes) })
+    and every id: Text {
+      every written: Int {
+        every number: Int {
+          if book.is_among(id, @inherited.leftover_recipes)
+              and book.calls_for(id, written)
+              and is_cooked_for(written, number, in_force) {
+            @inherited.ingredients.has(number)
+          }
+        }
+      }
+    }
 }
 
 // Whether this is the same dish as `was`, with no less from its leftovers and no new card.

@@ -111,13 +111,22 @@ pub fn Menu.left_of(self, recipe: Str) -> Exposure? {
 }
 
 // Catches up with the dishes that this menu uses leftovers of. One that isn't in `earlier` has been
-// served or taken off its menu, and so can't gain anything more.
-pub fn Menu.follow_leftovers(edit self, earlier: [Menu]) {
+// served or taken off its menu, and so can only gain what its recipes now call for.
+pub fn Menu.follow_leftovers(
+  edit self,
+  earlier: [Menu],
+  book: Cookbook,
+  in_force: Map<Text, Substitution>,
+) {
   claim every each in @dishes { has_leftovers(each, earlier) }
+  claim every each in @dishes { each.has_corrections(book, in_force) }
   claim @follows(old self) and identical(self, Menu { ..old self, dishes: @dishes })
   claim every at, each in @dishes { identical(each.exposure, (old @dishes)[at].exposure) }
 
-  for edit each in @dishes { inherit_leftovers(edit each, earlier) }
+  for edit each in @dishes {
+    inherit_leftovers(edit each, earlier)
+    each.correct_leftovers(book, in_force)
+  }
 }
 
 fn inherit_leftovers(edit heir: Dish, earlier: [Menu]) {

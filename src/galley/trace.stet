@@ -50,7 +50,7 @@ fn Kitchen.retrace_meal(self, edit meal: Menu, earlier: [Menu], edit oils: Oils)
     and meal.remembers(old meal)
   claim includes_oils(oils, old oils) and has_frying(oils, meal.frying())
 
-  meal.follow_leftovers(earlier)
+  meal.follow_leftovers(earlier, @cookbook, @substitutions)
   fried = @fry(meal, edit oils)
   exposures = meal.dishes.map(dish => @exposure(dish, oils))
   meal.retrace(Trace { exposures, fried }, @pantry, @profiles)

@@ -48,7 +48,7 @@ spec fn Kitchen.has_traced_meal(self, meal: Menu, earlier: [Menu], oils: Oils) -
     and every dish in meal.dishes {
       @has_recipe(dish.recipe, dish.exposure)
         and menu.has_leftovers(dish, earlier)
-        and @has_corrections(dish)
+        and dish.has_corrections(@cookbook, @substitutions)
         and dish.exposure.includes(dish.inherited)
         and @is_put_in_fryers(dish, meal.frying())
         and @is_oil_carried(dish, oils, meal.frying())
@@ -66,11 +66,6 @@ spec fn Kitchen.has_recipe(self, recipe: Str, food: Exposure) -> Bool {
       }
     }
   }
-}
-
-// A leftover has all that its recipe calls for now, even if its own dish is no longer traced.
-spec fn Kitchen.has_corrections(self, dish: Dish) -> Bool {
-  every leftover in dish.leftovers { @has_recipe(leftover.recipe, dish.inherited) }
 }
 
 // Each fryer gets all that the dish's recipe fries in it, and the dish's leftovers.
