@@ -31,6 +31,7 @@
 - A dish on a released menu keeps all that has ever reached it, even a substitute that was then rejected. To start a fresh batch, take it off the menu and propose it again. Only a clearance then takes a warning off its card.
 - A leftover has all that reached any batch of its dish since that menu's release, even a batch that has been taken off.
 - For a dish on an open menu, each leftover also has every ingredient that its recipe calls for now, at any depth, with the substitutions in force. That holds whether its meal is open or over, for a batch that was taken off, and for leftovers within leftovers. What a dish gains this way stays.
+- If a dish is proposed again with another leftover, chains of leftovers that run through it gain that one's recipe, even past a meal that's over. A batch that has been taken off keeps just the leftovers that it had.
 - Food is fried in the order of its meals, so dinner's frying doesn't reach lunch. Whatever is fried early or off the menu has to be recorded as a use of the fryer.
 - A fryer keeps what a released menu would have fried in it, even if the dish has left the menu, and keeps a substitute for its oil. An oil change clears both, apart from what's in the dishes that are still to be fried there.
 - If a recipe change sends part of a released dish into a fryer that it didn't go into, all of the dish's ingredients count as going in, even its sauces and its last fryer's oil. To avoid that, take the dish off the menu first.

@@ -9,6 +9,8 @@ An HTTP service for a platform's galley. It traces the 14 allergens of UK and EU
 
 It listens on `HOST` and `PORT` (127.0.0.1:8080), and keeps its data in `DATA` (./data). If it's reached by a name, list that in `HOSTS`. The admin is added at the first start, and gives everyone else an account.
 
+The first start on an earlier build's data follows its chains of leftovers, and so may withdraw cards. It can't find the leftovers within a batch that had already been taken off its menu. Back up first, since the earlier build can't open the data afterward.
+
 This clears a lunch, and then the boat brings margarine in place of butter:
 
 ```sh

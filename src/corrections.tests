@@ -94,3 +94,26 @@ test "a leftover follows its own recipe, whatever recipes are written later" {
     expect galley.traced(dinner, "stew", "contains") == `["milk"]`
   })
 }
+
+test "a leftover that's named late is followed through a meal that's already over" {
+  is_planned_first = each(true, false)
+  with_recipes(galley => {
+    _ = galley.propose("/menus/2027-03-01/breakfast", "mash", "side")
+    _ = galley.propose(lunch, "rice", "side")
+    galley.clear_stew_with("rice")
+    galley.end_service(dinner)
+    record = galley.cook.get(dinner).body
+    if is_planned_first {
+      _ = galley.propose_with_leftover(night, "soup", "dinner", "stew")
+    }
+
+    _ = galley.cook.delete("{lunch}/dishes/rice")
+    _ = galley.propose_with_leftover(lunch, "rice", "breakfast", "mash")
+    if not is_planned_first {
+      _ = galley.propose_with_leftover(night, "soup", "dinner", "stew")
+    }
+
+    expect galley.traced(night, "soup", "contains") == `["milk"]`
+    expect galley.cook.get(dinner).body == record
+  })
+}

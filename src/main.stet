@@ -9,6 +9,7 @@ import server/auth
 import server/config
 import server/http
 import server/members
+import server/rules
 import server/saved_state
 import ./access
 import ./routes/accounts
@@ -62,6 +63,10 @@ fn main() {
         role: :admin,
       }),
     )
+
+    if not database.state().has_followed_old_chains {
+      database.change(rules.no_caller(), (state, _) => state.follow_old_chains())
+    }
 
     cores.each(config.core_count(port), _ => {
       http.serve(

@@ -195,7 +195,11 @@ fn Model.trace(edit self) {
 
   for sitting in Sitting.all {
     var meal = copy @meals[Int(sitting)]
-    if meal.is_served { continue }
+    if meal.is_served {
+      @follow_served_chain(sitting)
+      continue
+    }
+
     if not meal.is_released {
       meal.fried = Map()
       for edit batch in meal.batches {
@@ -231,6 +235,17 @@ fn Model.trace(edit self) {
     for vat, food in meal.fried { vats[vat].add_all(food) }
     @update_warnings(edit meal, sitting.day)
     @meals[Int(sitting)] = meal
+  }
+}
+
+// A served dish gains no food, but a chain of leftovers still runs through it.
+fn Model.follow_served_chain(edit self, sitting: Sitting) {
+  for at, batch in copy @meals[Int(sitting)].batches {
+    (earlier, dish) = batch.leftover else continue
+    within = @left_of(earlier, dish) else continue
+    edit meal = @meals[Int(sitting)]
+    meal.batches[at].inherited.leftovers.add_all(within.leftovers)
+    meal.cooked[batch.dish].leftovers.add_all(within.leftovers)
   }
 }
 
@@ -897,7 +912,17 @@ const served_chain: List<Step> = [
   :propose(:dinner, :chips, (:breakfast, :sauce)),
 ]
 
+// In this one, an early dish names a leftover after the one that uses it has been served.
+const late_chain: List<Step> = [
+  :propose(:breakfast, :sauce, (:night, :pie)),
+  :override(:breakfast),
+  :serve(:breakfast),
+  :propose(:dinner, :chips, (:breakfast, :sauce)),
+  :remove(:night, :pie),
+  :propose(:night, :pie, (:lunch, :batter)),
+]
+
 test "they agree with the model when leftovers come from served meals" (seed: u64) with scenarios {
   set_time_limit(120s)
-  compare_with_model(served_chain + random_steps(seed))
+  compare_with_model([served_chain, late_chain][Int(seed % 2)] + random_steps(seed))
 }

@@ -1,5 +1,5 @@
 // The stored data, and the rules that every change to it has to pass.
-part retracing
+part retracing, leftovers
 
 import error
 import time { Date }
@@ -8,6 +8,8 @@ import server/store
 import ./access { Role }
 import ./galley/approval { Approval }
 import ./galley/cookbook { Cookbook, Recipe }
+import ./galley/dish { Dish }
+import ./galley/exposure { Exposure }
 import ./galley/fryer { Fryer, FryerNumber, Frying }
 import ./galley/history { Entry }
 import ./galley/ingredient { Ingredient, Label, Number }
@@ -35,10 +37,12 @@ pub type State {
   profiles: store.Table<Text, Profile> = store.Table(),
   pub menus: store.Table<MealKey, Menu> = store.Table(),  // those that are still open
   pub served: store.Table<MealKey, Menu> = store.Table(),
+  late_leftovers: store.Table<DishKey, Exposure> = store.Table(),
   pub history: store.Table<(Date, Int, Text), Entry> = store.Table(),  // by meal key and id
 
   // A new menu's revisions go on from here, so it can't be mistaken for one that was discarded.
   pub last_discarded_revision: Int = 0,
+  pub readonly has_followed_old_chains: Bool = false,
 }
 
 pub State is store.Tables
@@ -237,8 +241,10 @@ pub State is saved_state.Stored {
       profiles: _,
       menus,
       served,
+      late_leftovers: _,
       history: entries,
       last_discarded_revision: _,
+      has_followed_old_chains: _,
     } = after
 
     by_admin = staff.all_changes(before.staff, (_, _, _) => tx.role >= access.admin_rank)

@@ -2,7 +2,7 @@
 // would notice if a rule were weakened or removed.
 import bitset { BitSet }
 import ./galley/approval { Office, Signature }
-import ./galley/dish { Dish }
+import ./galley/dish { Leftover }
 import ./galley/ids { Id }
 import ./galley/menu { Override }
 
@@ -161,4 +161,27 @@ test "a recipe can't move in the order that numbers them, or be put before the o
   expect broken_rule(state => state.save_recipe(id, recipe)) == "none"
   expect broken_rule(state => state.recipes.put(id, Recipe { ..recipe, written_after }))
     == "a recipe is never renumbered"
+}
+
+test "a correction reaches the end of a chain that an earlier build saved" {
+  var state = State {}, leftovers = List<Leftover>()
+  for number in [Number(0), 1] { state.ingredients.put("beef-{number}", beef(number)) }
+  for day, id in [Id("rice"), "stew", "soup", "pie", "hash"] {
+    ingredients = BitSet.of([if id == "rice" { 1 } else { 0 }])
+    state.recipes.put(id, Recipe { name: id, ingredients, recipes: [], fryer: none })
+
+    // Like that build's dishes, this one has none of its leftovers' recipes.
+    var planned = Menu(meal_on(day + 1), 0)
+    planned.add_dish(Dish(id, id, :main, leftovers))
+    planned.release_in_emergency(planned.revision, muster)
+    state.save_menu(planned)
+    if id != "hash" { state.end_service(meal_on(day + 1)) }
+    leftovers = [Leftover { date: meal_on(day + 1).date, sitting: :lunch, recipe: id }]
+  }
+
+  served = state.served.all().values()
+  state.follow_old_chains()
+  state.retrace()
+  expect state.open_menu(meal_on(5)).dishes[0].exposure.ingredients.list() == [0, 1]
+  expect state.served.all().values() == served
 }

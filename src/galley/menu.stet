@@ -106,8 +106,16 @@ pub fn Menu.left_of(self, recipe: Str) -> Exposure? {
 
   planned = @dish(recipe) else return copy @removed_batches.get(recipe)
   var food = copy planned.exposure
+  food.add_all(planned.inherited)  // Some of that may be newer than its last trace.
   if @removed_batches.get(recipe) is some(removed) { food.add_all(removed) }
   food
+}
+
+// Gives each dish more from its leftovers.
+pub fn Menu.inherit(edit self, foods: [Exposure]) {
+  require foods.size == @dishes.size
+
+  for at, edit each in @dishes { each.inherit(foods[at]) }
 }
 
 // Catches up with the dishes that this menu uses leftovers of. One that isn't in `earlier` has been

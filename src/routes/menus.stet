@@ -26,9 +26,13 @@ pub fn add_routes(edit router: http.Router<Text>) {
 }
 
 // Saves a menu, and replies with it as it is once everything has been traced again.
-pub fn save_and_show(edit state: State, take edited: Menu, status: u16 = 200) -> Response {
+pub fn save_and_show(edit state: State, take edited: Menu) -> Response {
   served_at = edited.meal
   state.save_menu(edited)
+  trace_and_show(edit state, served_at, 200)
+}
+
+fn trace_and_show(edit state: State, served_at: Meal, status: u16) -> Response {
   state.retrace()
   http.json_of(status, menu_views.menu_view(state, state.open_menu(served_at)))
 }
@@ -90,7 +94,9 @@ fn propose_dish(
     served_at = Meal { date, sitting }
     var planned = open_or_new_menu(state, served_at)
     planned.add_dish(new_dish(state, new, recipe.name, served_at))
-    save_and_show(edit state, planned, 201)
+    state.save_menu(planned)
+    if not new.leftovers.is_empty() { state.follow_chains_from(served_at) }
+    trace_and_show(edit state, served_at, 201)
   })
 }
 

@@ -1,0 +1,65 @@
+// Follows chains of leftovers through the meals that are over, which a trace doesn't read. A served
+// dish has the recipes of the leftovers that were known to be in it when its meal ended. Its menu
+// can't change, so any that are found later go in `late_leftovers`.
+part of state
+
+// Passes the leftovers of this meal's dishes on to all the later ones that use them.
+pub fn State.follow_chains_from(edit self, first: Meal) {
+  @follow_chains(@menus.all().from(first.key()).keys() + @served.all().from(first.key()).keys())
+}
+
+// Earlier builds saved dishes without their leftovers' recipes.
+pub fn State.follow_old_chains(edit self) {
+  @follow_chains(@menus.all().keys() + @served.all().keys())
+  @has_followed_old_chains = true
+}
+
+fn State.follow_chains(edit self, keys: [MealKey]) {
+  book = @cookbook()
+  for key in keys.sorted() {
+    if @menus.get(key) is some(planned) {
+      @save_menu(@with_leftovers(planned, book))
+    } else {
+      @note_late_leftovers(@served.get(key) else panic("a menu is open or served"), book)
+    }
+  }
+}
+
+fn State.with_leftovers(self, take planned: Menu, book: Cookbook) -> Menu {
+  planned.inherit(planned.dishes.map(each => @leftovers_of(each, book)))
+  planned
+}
+
+fn State.note_late_leftovers(edit self, ended: Menu, book: Cookbook) {
+  for each in ended.dishes {
+    key = dish_key(ended.meal, each.recipe)
+    found = @leftovers_of(each, book).leftover_recipes
+    if not each.exposure.leftover_recipes.has_all(found) {
+      var late = @late_leftovers.get(key) else Exposure {}
+      late.leftover_recipes.add_all(found)
+      if @late_leftovers.get(key) != some(late) { @late_leftovers.put(key, late) }
+    }
+  }
+}
+
+// All that's on record for the leftovers that a dish names. A draft's dish may since have gone.
+fn State.leftovers_of(self, heir: Dish, book: Cookbook) -> Exposure {
+  var food = Exposure {}
+  for leftover in heir.leftovers {
+    (key, recipe) = (leftover.meal().key(), leftover.recipe)
+    left = @menus.read(key, each => each.left_of(recipe) else Exposure {})
+      else @served.read(key, each => each.left_of(recipe) else Exposure {})
+    if left is some(found) { food.add_all(found) }
+    if @late_leftovers.get(dish_key(leftover.meal(), recipe)) is some(late) { food.add_all(late) }
+    food.leftover_recipes.add(book.makeup(recipe).number)
+  }
+
+  food
+}
+
+type DishKey = (Date, Int, Text)
+
+fn dish_key(served_at: Meal, recipe: Str) -> DishKey {
+  (date, hour) = served_at.key()
+  (date, hour, recipe)
+}
