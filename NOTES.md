@@ -12,6 +12,7 @@
 6. A menu isn't cleared while someone aboard has no full meal on it.
 7. A dietary profile never says whose it is.
 8. A card that's up warns of all that its leftovers' recipes now call for.
+9. Ending a meal and reopening it takes no warning off any dish, and puts up no card.
 
 ## Other rules
 - A full meal is a main and a side that the profile can eat. Starters and desserts are extras.
@@ -44,5 +45,9 @@
 - A signature that's waiting for the other is taken back if its signer's role changes or they're removed.
 - A meal may be ended before its day, since the service doesn't know the platform's time zone.
 - Only a released menu can be marked as served, and only a draft can be discarded. A served menu has no cards, and its warnings stay as they were.
+- Reopening is the only way that a served menu may change. The head cook or the medic can do it, if fewer than 84 menus are open. It becomes an open, released menu with a new revision, no signatures, no override and every card withdrawn.
+- A reopened menu is traced from things as they now stand, including what has since reached its leftovers. Its dishes keep all that had reached them, and an override keeps their last cards' warnings.
+- What ending a meal left in the oil stays there when it's reopened. Its frying counts as still to come, even if the oil has been changed since. All of a dish's ingredients, sauces too and any that it has gained, count as going into each fryer that its recipe now uses.
+- A reopened menu keeps its history, which gains `cards_withdrawn` for the cards that were up when it ended, and then `reopened`.
 - Ingredients, recipes and fryers are never removed.
 - There may be 5,000 ingredients, 2,000 recipes with 20 recipes directly inside each, 12 fryers, 500 substitutions in force, 500 profiles, and 84 open menus of 40 dishes with 10 leftovers each. A request's body may have 64 KiB.
