@@ -53,6 +53,7 @@ as $cook GET $lunch/cards  # "do_not_serve":["mash"],"profiles_without_full_meal
 - **Cards.** A card is withdrawn in the very change that gives its dish a warning that it lacks. Other cards stay up. A menu's status is `draft`, `cleared`, `overridden`, `needs_clearance` or `served`.
 - **Substitutions** apply to every recipe until they're ended. Both ingredients count until the head cook and the medic have signed, and a change to either label takes back a signature that's waiting for the other. One that adds an allergen at once withdraws the card of every dish that it reaches, and those menus need clearing again.
 - **Overrides.** The head cook or the medic can release a menu alone, with a reason. Each card then has all of its dish's warnings and all of its last card's, and the gaps stay in sight.
+- **Reopening.** The head cook or the medic can reopen a meal that was ended by mistake. Its dishes keep their warnings, and it has no cards until it's cleared or overridden again.
 
 NOTES.md has the finer rules.
 
@@ -92,6 +93,7 @@ Send the token from `POST /login` as a bearer token. A "cook" below includes a h
 | `POST MENU/override` | `revision`, `reason` | signers |
 | `GET MENU/cards` | | everyone but the admin |
 | `POST MENU/served` ends the meal | | cook |
+| `DELETE MENU/served` reopens it | | signers |
 | `GET /healthz` | | anyone |
 
 The allergens are `celery`, `crustaceans`, `eggs`, `fish`, `gluten`, `lupin`, `milk`, `molluscs`, `mustard`, `peanuts`, `sesame`, `soya`, `sulphites` and `tree_nuts`. A list takes `?limit=` and `?from=`, and returns `items` and `next`. A refusal looks like `{"error":"stale_revision","message":"the menu has changed"}`.
@@ -129,7 +131,8 @@ A change that breaks one of these is refused, whichever route made it. They aren
 - Only a clearance takes a warning off a card, even if its dish leaves the menu and comes back.
 - People sign only for themselves and in their own office, and a menu's signatures don't outlast a change to its dishes, their warnings or its gaps.
 - A substitution's first signature doesn't outlast a change to either label.
-- Only an admin gives out roles. Ingredients, recipes and fryers are never removed, a menu is kept under its own meal, a released menu stays on record, and served menus and history never change.
+- Only an admin gives out roles. Ingredients, recipes and fryers are never removed, a menu is kept under its own meal, a released menu stays on record, and history never changes. A recipe keeps its place in the order that numbers them.
+- A served menu only changes by being reopened. It then has a new revision, no signatures, no override and no card up, and its dishes keep all that had reached them and their last cards' warnings.
 
 ## What's only tested
 - That a trace has no more than it should. One that warned of everything would pass the proofs.

@@ -22,6 +22,7 @@ pub type Action =
   | see_menus
   | keep_profiles
   | sign
+  | reopen_meal
   | see_cards
   | file_substitution
 
@@ -33,7 +34,7 @@ pub table may(role: Role, action: Action) -> Bool {
   :cook or :head_cook                  | :plan_food                      => true
   :cook or :head_cook or :medic        | :see_menus                      => true
   :medic                               | :keep_profiles                  => true
-  :head_cook or :medic                 | :sign                           => true
+  :head_cook or :medic                 | :sign or :reopen_meal           => true
   :storekeeper or :cook or :head_cook or :medic or :steward | :see_cards => true
   :storekeeper or :cook or :head_cook  | :file_substitution              => true
   _                                    | _                               => false

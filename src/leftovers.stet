@@ -17,17 +17,18 @@ pub fn State.follow_old_chains(edit self) {
 fn State.follow_chains(edit self, keys: [MealKey]) {
   book = @cookbook()
   for key in keys.sorted() {
-    if @menus.get(key) is some(planned) {
-      @save_menu(@with_leftovers(planned, book))
+    var found = @menus.get(key) else @served.get(key) else panic("a menu is open or served")
+    if found.is_served {
+      @note_late_leftovers(found, book)
     } else {
-      @note_late_leftovers(@served.get(key) else panic("a menu is open or served"), book)
+      @inherit_leftovers(edit found, book)
+      @save_menu(found)
     }
   }
 }
 
-fn State.with_leftovers(self, take planned: Menu, book: Cookbook) -> Menu {
+fn State.inherit_leftovers(self, edit planned: Menu, book: Cookbook) {
   planned.inherit(planned.dishes.map(each => @leftovers_of(each, book)))
-  planned
 }
 
 fn State.note_late_leftovers(edit self, ended: Menu, book: Cookbook) {
@@ -40,6 +41,14 @@ fn State.note_late_leftovers(edit self, ended: Menu, book: Cookbook) {
       if @late_leftovers.get(key) != some(late) { @late_leftovers.put(key, late) }
     }
   }
+}
+
+// Gives a menu that's being reopened all that its leftovers gained while it wasn't traced.
+fn State.catch_up(edit self, edit reopened: Menu, book: Cookbook) {
+  keys = reopened.dishes.map(each => dish_key(reopened.meal, each.recipe))
+  reopened.inherit(keys.map(key => @late_leftovers.get(key) else Exposure {}))
+  for key in keys { @late_leftovers.remove(key) }
+  @inherit_leftovers(edit reopened, book)
 }
 
 // All that's on record for the leftovers that a dish names. A draft's dish may since have gone.

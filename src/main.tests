@@ -56,6 +56,7 @@ const requests: List<(Str, Str, Str, Str)> = [
   ("POST", "{lunch}/signatures", `{"revision":1}`, signers),
   ("POST", "{lunch}/override", `{"revision":1,"reason":"Muster"}`, signers),
   ("POST", "{lunch}/served", "", planners),
+  ("DELETE", "{lunch}/served", "", signers),
   ("DELETE", lunch, "", planners),
 ]
 
@@ -129,6 +130,8 @@ fn set_up_day(_name: Str) -> Customer {
   _ = galley.add_profile(["fish"])
   galley.clear(lunch)
   _ = galley.propose_with_leftover(dinner, "stew", "lunch", "cod")
+  galley.end_service(lunch)
+  _ = galley.reopen(lunch)
   galley.end_service(lunch)
   _ = galley.release_in_emergency(dinner)
   _ = galley.propose("/menus/2027-03-01/night", "rice", "side")

@@ -134,6 +134,8 @@ pub fn Galley.end_service(self, menu: Str) {
   expect @cook.post("{menu}/served", "").status() == 204
 }
 
+pub fn Galley.reopen(self, menu: Str) -> Reply { @medic.delete("{menu}/served") }
+
 // Fills a fryer with "oil", which has no allergens.
 pub fn Galley.change_oil(self, fryer: Int) {
   @stock("oil", [])

@@ -98,6 +98,26 @@ pub fn State.end_service(edit self, served_at: Meal) {
   @served.insert(served_at.key(), ended)
 }
 
+pub fn State.check_room_for_menu(self) {
+  if @menus.size() >= menu.max_open_menus {
+    fail error.conflict("there are too many open menus", code: "over_limit")
+  }
+}
+
+pub fn State.reopen(edit self, served_at: Meal) {
+  var reopened = error.found(@menu(served_at))
+  reopened.reopen()
+  @check_room_for_menu()
+  book = @cookbook()
+  @catch_up(edit reopened, book)
+  @served.remove(served_at.key())
+  @menus.insert(served_at.key(), reopened)
+
+  // The trace comes first, so that what its dishes have gained meanwhile goes into the oil too.
+  @retrace()
+  _ = @menus.update(served_at.key(), each => each.fry_whole_dishes(book))
+}
+
 fn leave_in_oil(edit fryers: store.Table<FryerNumber, Fryer>, fried: Frying) {
   claim holds_frying(fryers, fried)
 
@@ -179,7 +199,8 @@ pub fn State.save_menu(edit self, take edited: Menu) {
 fn State.record_history(edit self, before: State, edit tx: Tx) {
   claim identical(self, State { ..old self, history: @history })
 
-  for was in before.menus.all().values() {
+  reopened = @menus.all().keys().filter_map(key => before.served.get(key))
+  for was in before.menus.all().values() + reopened {
     now = @menu(was.meal) else continue  // It was a draft, and has been discarded.
     (date, hour) = was.meal.key()
     for event in history.events_between(was, now) {
@@ -335,7 +356,13 @@ pub State is saved_state.Stored {
     })
 
     tx.guard_rule("a menu that was released stays on record", released_stay)
-    tx.guard_rule("a served menu never changes", served.all_old_rows(before.served, _ => false))
+
+    only_reopened = served.all_changes(before.served, (key, was, now) => {
+      ended = was else return true
+      now is none and menus.get(key) is some(reopened) and reopened.is_reopening_of(ended)
+    })
+
+    tx.guard_rule("a served menu only changes by being reopened", only_reopened)
     tx.guard_rule("history never changes", entries.all_old_rows(before.history, _ => false))
 
     // Whichever route made the change, it leaves every open menu traced. The `if` only leaves out

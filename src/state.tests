@@ -17,6 +17,12 @@ fn released_menu(day: Int) -> Menu {
   released
 }
 
+fn served_menu() -> Menu {
+  var ended = released_menu(1)
+  ended.end_service()
+  ended
+}
+
 fn signature(id: Str, office: Office) -> Signature {
   Signature { id, name: id, office, at: Moment.epoch() }
 }
@@ -62,7 +68,7 @@ fn broken_rule(make_edit: fn(edit State)) -> Text {
   for number in [Number(3), 4] { before.ingredients.put("spare-{number}", beef(number)) }
   before.substitutions.put("waiting", signed_substitution(3, 4, signature("hana", :head_cook)))
   before.fryers.put(1, Fryer(0, Moment.epoch()))
-  before.served.put(meal_on(1).key(), released_menu(1))
+  before.served.put(meal_on(1).key(), served_menu())
   before.menus.put(meal_on(2).key(), released_menu(2))
   before.menus.put(meal_on(3).key(), draft_menu(3, "rice"))
   before.staff.put("hana", StaffMember { name: "hana", role: :head_cook })
@@ -91,7 +97,7 @@ test "each rule refuses the change that it's about" {
   expect broken_rule(state => state.menus.remove(meal_on(2).key()))
     == "a menu that was released stays on record"
   expect broken_rule(state => state.served.remove(meal_on(1).key()))
-    == "a served menu never changes"
+    == "a served menu only changes by being reopened"
   expect broken_rule(state => state.history.remove((meal_on(1).date, 12, "a")))
     == "history never changes"
 }
@@ -184,4 +190,22 @@ test "a correction reaches the end of a chain that an earlier build saved" {
   state.retrace()
   expect state.open_menu(meal_on(5)).dishes[0].exposure.ingredients.list() == [0, 1]
   expect state.served.all().values() == served
+}
+
+test "a served menu can't be edited, or come back with a card up or a dish missing" {
+  rule = "a served menu only changes by being reopened"
+  expect broken_rule(state => state.reopen(meal_on(1))) == "none"
+  expect broken_rule(state => state.served.put(meal_on(1).key(), released_menu(1))) == rule
+
+  var with_card = served_menu(), without_dish = served_menu()
+  with_card.reopen()
+  with_card.release_in_emergency(with_card.revision, muster)
+  without_dish.reopen()
+  without_dish.remove_dish("stew")
+  for bad in [with_card, without_dish] {
+    expect broken_rule(state => {
+      state.served.remove(meal_on(1).key())
+      state.save_menu(bad)
+    }) == rule
+  }
 }

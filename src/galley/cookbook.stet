@@ -4,7 +4,7 @@ part proofs/nesting
 import bitset { BitSet }
 import error
 import graph { Graph }
-import ./fryer { FryerNumber }
+import ./fryer { FryerNumber, Frying, includes_frying, put_in, puts_in }
 import ./ids { Id, Name }
 
 pub const max_recipes = 2_000
@@ -63,6 +63,18 @@ fn add_load(edit loads: Loads, number: FryerNumber, food: Food) {
   claim includes_loads(loads, old loads) and loads.get(number) is some(load) and load.includes(food)
 
   loads.get_or_insert(number, Food {}).add_all(food)
+}
+
+// Puts this food into each fryer that has a load.
+pub fn put_in_each(edit fried: Frying, loads: Loads, food: BitSet) {
+  claim includes_frying(fried, old fried)
+  claim every fryer, _ in loads {
+    every number: Int {
+      if food.has(number) { puts_in(fried, fryer, number) }
+    }
+  }
+
+  for fryer, _ in loads { put_in(edit fried, fryer, food) }
 }
 
 // `fried` is what goes into each fryer on the way. A sauce that's added afterward isn't in it.

@@ -39,19 +39,12 @@ fn Kitchen.fry_leftovers(self, dishes: [Dish], edit fried: Frying) {
   claim every dish in dishes { @fries_leftovers(dish, fried) }
 
   for dish in dishes {
-    put_in_each(edit fried, @cookbook.makeup(dish.recipe).fried, dish.inherited.everything())
+    cookbook.put_in_each(
+      edit fried,
+      @cookbook.makeup(dish.recipe).fried,
+      dish.inherited.everything(),
+    )
   }
-}
-
-fn put_in_each(edit fried: Frying, loads: Loads, food: BitSet) {
-  claim includes_frying(fried, old fried)
-  claim every fryer, _ in loads {
-    every number: Int {
-      if food.has(number) { puts_in(fried, fryer, number) }
-    }
-  }
-
-  for fryer, _ in loads { put_in(edit fried, fryer, food) }
 }
 
 fn Kitchen.fry_loads(self, loads: Loads, edit fried: Frying) {

@@ -16,6 +16,7 @@ pub type Event =
   | cards_issued(Cards)
   | cards_withdrawn(Cards)
   | served
+  | reopened
 
 pub Event is Json { tag = :member("type") }
 
@@ -41,6 +42,7 @@ pub fn events_between(was: Menu, now: Menu) -> List<Event> {
   if not issued.is_empty() { events.push(:cards_issued(Cards { cards: issued })) }
 
   if now.is_served and not was.is_served { events.push(:served) }
+  if was.is_served and not now.is_served { events.push(:reopened) }
   events
 }
 

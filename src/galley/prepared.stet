@@ -45,3 +45,23 @@ pub fn Menu.note_recipe_change(edit self, was: Cookbook, now: Cookbook) {
     }
   }
 }
+
+// Nobody knows what was prepared while a meal was thought to be over, so all of a dish's
+// ingredients count as going into each of its fryers.
+pub fn Menu.fry_whole_dishes(edit self, book: Cookbook) {
+  claim fryer.includes_frying(@fried, old @fried)
+  claim identical(self, Menu { ..old self, fried: @fried })
+  claim every each in @dishes {
+    every used: FryerNumber {
+      every number: Int {
+        if book.goes_through(each.recipe, used) and each.exposure.ingredients.has(number) {
+          fryer.puts_in(@fried, used, number)
+        }
+      }
+    }
+  }
+
+  for each in @dishes {
+    cookbook.put_in_each(edit @fried, book.makeup(each.recipe).fried, each.exposure.ingredients)
+  }
+}

@@ -23,6 +23,7 @@ pub fn add_routes(edit router: http.Router<Text>) {
   router.read("GET /menus/:date/:sitting/dishes/:recipe", show_dish)
   router.write("DELETE /menus/:date/:sitting/dishes/:recipe", remove_dish)
   router.write("POST /menus/:date/:sitting/served", end_service)
+  router.write("DELETE /menus/:date/:sitting/served", reopen)
 }
 
 // Saves a menu, and replies with it as it is once everything has been traced again.
@@ -135,10 +136,7 @@ fn food_in(state: State, leftover: Leftover, served_at: Meal) -> Exposure {
 
 fn open_or_new_menu(state: State, served_at: Meal) -> Menu {
   if state.menu(served_at) is not none { return state.open_menu(served_at) }
-  if state.menus.size() >= menu.max_open_menus {
-    fail error.conflict("there are too many open menus", code: "over_limit")
-  }
-
+  state.check_room_for_menu()
   Menu(served_at, state.last_discarded_revision)
 }
 
@@ -176,5 +174,14 @@ fn end_service(caller: SignedIn<Text>, request: Request, date: Date, sitting: Si
     _ = access.permit(state, tx.user_id, :plan_food)
     state.end_service(Meal { date, sitting })
     http.empty(204)
+  })
+}
+
+fn reopen(caller: SignedIn<Text>, request: Request, date: Date, sitting: Sitting) -> Response {
+  database.write(request, caller, (state, tx) => {
+    _ = access.permit(state, tx.user_id, :reopen_meal)
+    served_at = Meal { date, sitting }
+    state.reopen(served_at)
+    trace_and_show(edit state, served_at, 200)
   })
 }
