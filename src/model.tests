@@ -317,6 +317,7 @@ type Step =
   | sign(Sitting, Signer)
   | override(Sitting)
   | serve(Sitting)
+  | reopen(Sitting)
 
 fn Model.swap_of(self, product: Product) -> read Swap? {
   @swaps.first_where(each => each.from == product.name)
@@ -367,7 +368,7 @@ fn Model.refusal(self, step: Step) -> Text? {
     :substitute(_, to) if @swap_of(to) is not none => "substitute_replaced"
     :sign_substitution(from, _) | :end_substitution(from) if @swap_of(from) is none => "not_found"
     :sign_substitution(from, _) if @swap_of(from)?.signers.size == 2 => "already_signed"
-    :remove(at, _) | :discard(at) | :sign(at, _) | :override(at) | :serve(at) =>
+    :remove(at, _) | :discard(at) | :sign(at, _) | :override(at) | :serve(at) | :reopen(at) =>
       @menu_refusal(at, step)
     else => none
   }
@@ -376,6 +377,10 @@ fn Model.refusal(self, step: Step) -> Text? {
 fn Model.menu_refusal(self, sitting: Sitting, step: Step) -> Text? {
   meal = @meals[Int(sitting)]
   if not meal.exists { return "not_found" }
+  if step is :reopen(_) {
+    return if meal.is_served { none } else { "not_served" }
+  }
+
   if meal.is_served { return "already_served" }
   match step {
     :remove(_, dish) if @batch(sitting, dish) is none => "not_found"
@@ -414,6 +419,7 @@ fn Model.follow(edit self, step: Step, reply: Reply) {
       @oils[vat] = Set.of([copy fresh.name])
       @residue[vat] = Set()
       for at, meal in copy @meals {
+        if meal.is_served { continue }
         to_come = meal.batches.filter(each => not @parts_in(vat, each.dish).is_empty())
         @meals[at].fried.get_or_insert(vat, Set())
           .retain(product => to_come.any(each => each.food.made_of.has(product)))
@@ -455,13 +461,27 @@ fn Model.follow(edit self, step: Step, reply: Reply) {
       @meals[Int(sitting)].is_served = true
       for vat, food in copy @meals[Int(sitting)].fried { @residue[vat].add_all(food) }
     }
+    :reopen(sitting) => @reopen(sitting)
+  }
+}
+
+fn Model.reopen(edit self, sitting: Sitting) {
+  at = Int(sitting)
+  @meals[at].is_served = false
+  @meals[at].revise()
+  for edit batch in @meals[at].batches { batch.has_card_up = false }
+  @trace()
+  for batch in copy @meals[at].batches {
+    for vat in Vat.all.filter(each => not @parts_in(each, batch.dish).is_empty()) {
+      @meals[at].fried.get_or_insert(vat, Set()).add_all(batch.food.made_of)
+    }
   }
 }
 
 // A fryer that gets a new part of a released dish gets all that the dish is made of.
 fn Model.follow_moved_food(edit self, was: Model) {
   for at, meal in was.meals {
-    if not meal.is_released { continue }
+    if not meal.is_released or meal.is_served { continue }
     for batch in meal.batches {
       for vat in Vat.all {
         if not was.parts_in(vat, batch.dish).has_all(@parts_in(vat, batch.dish)) {
@@ -558,6 +578,7 @@ fn Model.send(self, galley: Galley, step: Step) -> Reply {
       galley.medic.post("{sitting.path()}/override", body.finish())
     }
     :serve(sitting) => galley.cook.post("{sitting.path()}/served", "")
+    :reopen(sitting) => galley.reopen(sitting.path())
   }
 }
 
@@ -597,7 +618,7 @@ fn path_to_read_back(step: Step) -> Text? {
     :label(product, _, _) | :check_label(product) => "/ingredients/{product.name}"
     :write(dish, _, _, _) => "/recipes/{dish.name}"
     :change_oil(_, _) | :fry_off_menu(_, _) => "/fryers"
-    :propose(at, _, _) | :remove(at, _) | :sign(at, _) | :override(at) => at.path()
+    :propose(at, _, _) | :remove(at, _) | :sign(at, _) | :override(at) | :reopen(at) => at.path()
     :add_profile(_, _, _) => "/profiles"
     :sign_substitution(_, _) => "/substitutions"
     :discard(_) | :remove_profile | :substitute(_, _) | :end_substitution(_) | :serve(_) => none
@@ -757,6 +778,20 @@ fn Model.expect_oil_shared(self) {
   }
 }
 
+// Rule 9, whatever the model thinks that ending or reopening a meal does. It's about the dishes of
+// every meal. A label may have been checked meanwhile, so this goes by what has reached them.
+fn Model.expect_nothing_lost(self, was: Model) {
+  for at, meal in was.meals {
+    for place, earlier in meal.batches {
+      batch = @meals[at].batches[place]
+      expect batch.food.made_of.has_all(earlier.food.made_of)
+      expect batch.food.touched.has_all(earlier.food.touched)
+      expect not batch.has_card_up
+        or (earlier.has_card_up and (@meals[at].is_served or not meal.is_served))
+    }
+  }
+}
+
 const labels: List<Step> = [
   :label(:oil, :soya, :absent),
   :label(:cod, :fish, :contains),
@@ -796,8 +831,10 @@ fn compare_with_model(steps: [Step]) {
     var revisions = Map<Sitting, Int>()
     for step in stocking { model.take_step(galley, step) }
     for at, step in opening + steps {
+      was = copy model
       model.take_step(galley, step)
       model.trace()
+      if step is :serve(_) | :reopen(_) { model.expect_nothing_lost(was) }
       model.expect_oil_shared()
       model.expect_same_swaps(galley)
       model.expect_same_sources(galley, Sitting.all[at % Sitting.all.size])
@@ -826,7 +863,7 @@ fn pick<T: Copy + Owned>(edit rng: random.Rng, choices: [T]) -> T {
   choices[rng.below(choices.size)]
 }
 
-// The steps that end a meal or spoil a label for good are rare, so that a run stays interesting.
+// The steps that end a meal or spoil a label are rare, so that a run stays interesting.
 fn random_step(edit rng: random.Rng) -> Step {
   (sitting, dish) = (pick(edit rng, Sitting.all), pick(edit rng, Dish.all))
   (product, hazard) = (pick(edit rng, Product.all), pick(edit rng, Hazard.all))
@@ -834,8 +871,9 @@ fn random_step(edit rng: random.Rng) -> Step {
   (heads, heads_again) = (rng.below(2) == 0, rng.below(2) == 0)
   (day, last_day) = (pick(edit rng, Day.all), pick(edit rng, Day.all))
   signer = pick(edit rng, Signer.all)
-  match rng.below(72) {
-    0 => :serve(sitting)
+  match rng.below(80) {
+    0 | 72..=74 => :serve(sitting)
+    75..=79 => :reopen(sitting)
     1 => :discard(sitting)
     2..=4 => :label(product, hazard, pick(edit rng, Level.all))
     5..=14 => :write(
