@@ -53,14 +53,13 @@ fn State.catch_up(edit self, edit reopened: Menu, book: Cookbook) {
 
 // All that's on record for the leftovers that a dish names. A draft's dish may since have gone.
 fn State.leftovers_of(self, heir: Dish, book: Cookbook) -> Exposure {
-  var food = Exposure {}
+  var food = Exposure { leftover_recipes: heir.named_recipes(book) }
   for leftover in heir.leftovers {
     (key, recipe) = (leftover.meal().key(), leftover.recipe)
     left = @menus.read(key, each => each.left_of(recipe) else Exposure {})
       else @served.read(key, each => each.left_of(recipe) else Exposure {})
     if left is some(found) { food.add_all(found) }
     if @late_leftovers.get(dish_key(leftover.meal(), recipe)) is some(late) { food.add_all(late) }
-    food.leftover_recipes.add(book.makeup(recipe).number)
   }
 
   food

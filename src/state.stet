@@ -91,6 +91,11 @@ pub fn State.end_service(edit self, served_at: Meal) {
     holds_frying(@fryers, meal.frying())
   }
 
+  // Its dishes are kept just as they were.
+  claim if succeeds and (old @menus).row(served_at.key()) is some(meal) {
+    @served.row(served_at.key()) is some(kept) and identical(kept.dishes, meal.dishes)
+  }
+
   var ended = @open_menu(served_at)
   ended.end_service()
   leave_in_oil(edit @fryers, ended.already_fried())

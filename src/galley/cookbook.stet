@@ -276,6 +276,19 @@ pub spec fn Cookbook.is_among(self, id: Str, numbers: BitSet) -> Bool {
   @makeups.get(id) is some(makeup) and numbers.has(makeup.number)
 }
 
+pub fn Cookbook.numbers(self, wanted: [Text]) -> BitSet {
+  claim every id in wanted { @is_among(id, result) }
+
+  var numbers = BitSet.new()
+  for at, id in wanted {
+    invariant every done in wanted[..at] { @is_among(done, numbers) }
+
+    numbers.add((@makeups.get(id) else panic("recipes are never removed")).number)
+  }
+
+  numbers
+}
+
 // All that the recipes with these numbers call for, at any depth.
 pub fn Cookbook.ingredients_of(self, numbers: BitSet) -> BitSet {
   claim every id: Text {

@@ -1,4 +1,5 @@
 // One dish on one menu.
+import bitset { BitSet }
 import json { Json }
 import time { Date }
 import server/store
@@ -63,12 +64,16 @@ pub fn Dish.correct_leftovers(edit self, book: Cookbook, in_force: Map<Text, Sub
   claim @has_corrections(book, in_force) and @inherited.includes(old @inherited)
   claim identical(self, Dish { ..old self, inherited: @inherited })
 
-  var recipes = copy @inherited.leftover_recipes
-  for leftover in @leftovers { recipes.add(book.makeup(leftover.recipe).number) }
-  if recipes.is_empty() { return }
+  @inherited.leftover_recipes.add_all(@named_recipes(book))
+  if @inherited.leftover_recipes.is_empty() { return }
+  written = book.ingredients_of(@inherited.leftover_recipes)
+  @inherited.ingredients.add_all(as_cooked(written, in_force))
+}
 
-  ingredients = as_cooked(book.ingredients_of(recipes), in_force)
-  @inherit(Exposure { ingredients, leftover_recipes: recipes })
+pub fn Dish.named_recipes(self, book: Cookbook) -> BitSet {
+  claim every leftover in @leftovers { book.is_among(leftover.recipe, result) }
+
+  book.numbers(@leftovers.map(each => copy each.recipe[..]))
 }
 
 // Whether a dish has the recipe of each leftover that it names, and all that its leftovers' recipes

@@ -36,7 +36,11 @@ spec fn Plan.gets_to_leftovers(self, origin: Origin, at: Int, dish: Dish, steps:
 
   if steps <= 0 or not @has_dish(at, dish) { return false }
 
+  book = @kitchen.cookbook
   (origin is :already_in(present) and dish.inherited.has(present))
+    or (origin is :called_for(written) and any id: Text {
+      book.is_among(id, dish.inherited.leftover_recipes) and book.calls_for(id, written)
+    })
     or any leftover in dish.leftovers {
       menu.source_of(leftover, @menus[..at]) is some(source)
         and any earlier in 0..at { @gets_to_dish(origin, earlier, source, steps - 1) }
@@ -92,6 +96,23 @@ pub proof fn cards_warn_of_every_path(plan: Plan, origin: Origin, at: Int, dish:
     }
   } by {
     dish_has(plan, origin, each.number, at, dish, steps)
+    meal_is_traced(plan, at, dish)
+  }
+}
+
+// Rule 8. It holds for each leftover that the dish names, wherever that dish is now, and for each
+// that's on record as being within one.
+pub proof fn cards_warn_of_corrections(plan: Plan, at: Int, dish: Dish, id: Text, written: Int) {
+  require plan.is_traced() and plan.has_dish(at, dish)
+  require plan.kitchen.cookbook.calls_for(id, written)
+  require (any leftover in dish.leftovers { leftover.recipe == id })
+    or plan.kitchen.cookbook.is_among(id, dish.inherited.leftover_recipes)
+
+  claim every _, each in plan.kitchen.pantry.ingredients {
+    if plan.turns_out_as(:called_for(written), each.number) and dish.card is :standing(printed) {
+      each.is_warned_of(printed, true)
+    }
+  } by {
     meal_is_traced(plan, at, dish)
   }
 }
