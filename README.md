@@ -104,6 +104,7 @@ The proofs are about calls that finish, and take the store's and the bit sets' l
 **Tracing** (src/galley/traced.stet and paths.stet)
 - Every change, by any route, leaves every open menu traced from the labels, recipes, substitutions, fryers and profiles as they're then stored.
 - A traced dish has the ingredients of its recipe at any depth, all that has reached its leftovers, and all that's in each fryer that it goes through. That's the oil, what's on record as fried in it, what this meal and the earlier open ones fry, and what twice-fried food carries in from other fryers.
+- It also has all that its leftovers' recipes now call for, at any depth and with the substitutions in force, so a card that's up warns of that. This covers each leftover that the dish names, wherever that dish is now, and each that's on record as being within one. That the record has every leftover in a chain is only tested.
 - Only an approved substitution takes a recipe's ingredient out, and substitutes are followed to the end of their chain.
 - So however long an ingredient's path to a dish is, a card that's up names each allergen on its label. If the dish is made of it, a "contains" on the label is a "contains" on the card.
 - A dish is only called free of an allergen if every ingredient that was traced to it has a checked label that doesn't name it. No route saves a new or changed label as checked.
@@ -114,8 +115,12 @@ The proofs are about calls that finish, and take the store's and the bit sets' l
 **Cards**
 - The serving line is shown just the cards that are up, and is told not to serve the menu's other dishes. Each card has its own dish's name and all of its warnings: `contains`, `may_contain` and `unknown`, as well as `free_from`.
 - A substitute adds an allergen exactly when it's unchecked, names one that its original doesn't, or contains one that its original only may contain.
-- Filing such a substitution takes down, on every open menu, the card of every dish that both ingredients were traced to. Both are traced to every dish that the original gets to from a recipe or a fryer's filling.
+- Filing such a substitution takes down, on every open menu, the card of every dish that both ingredients were traced to. Both are traced to every dish that the original gets to from a recipe, a leftover's recipe or a fryer's filling.
 - An override gives every dish a card that has all of its warnings and all of its last card's, and hides no gap. Neither a gap nor a waiting substitution stops one.
+
+**Reopening** (the steps that a menu goes through; the whole change is checked, as below)
+- Ending a meal keeps its dishes just as they were. Reopening a menu starts a new revision with no signatures and no override, leaves no card up, and keeps each dish's food, its last card and the meal's frying.
+- Counting a menu's dishes as fried whole puts all of their ingredients into each fryer that their recipes use. That a reopened menu gets this step, and what its leftovers gained meanwhile, is only tested.
 
 **Clearance**
 - A menu that's shown as cleared has the signatures of two different people, one as head cook and one as medic, and no gaps. Adding or removing a dish, or a change to one's warnings, voids the signatures.
@@ -140,6 +145,7 @@ A change that breaks one of these is refused, whichever route made it. They aren
 - That between traces a fryer only loses something by an oil change, and that substitutions can't go round in a circle and leave nothing to trace.
 - That a menu can't be signed while a substitution waits, and that the serving line's count of profiles without a full meal is right.
 - For those four, the server is compared with a plain model over random steps (src/model.tests). It says which steps are refused and why, and exactly what each dish, card and gap then says. Those runs also check that all that may be in a dish that's fried whole reaches the others in its fryer.
+- That ending or reopening a meal takes nothing from the dishes of other meals, and that a correction reaches the end of a chain of leftovers. The model's runs check both. A chain that an earlier build saved has a test of its own.
 - That the order of a list of allergens makes no difference.
 - That whole replies to everyone but the medic keep a profile's secrets. A day is played twice with different profiles, and the replies are compared, apart from their ids and the minutes of their times (src/privacy.tests). A profile's id is tested to have no time or count in it, and a profile takes no name. How long a reply takes isn't compared, and "Limits to know" says what cooks can still work out.
 - Who may use each route, and that data outlasts crashes and races.

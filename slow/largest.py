@@ -12,6 +12,10 @@ MEALS = [
     for day in range(DAYS)
     for sitting in ["breakfast", "lunch", "dinner", "night"]
 ]
+PAST = [
+    {"date": str(datetime.date(2027, 1, 1) + datetime.timedelta(day)), "sitting": "lunch"}
+    for day in range(RECIPES // DISHES + 2)
+]
 tokens = {}
 
 
@@ -66,6 +70,21 @@ def revision(menu):
     return {"revision": call("medic", "GET", menu)["revision"]}
 
 
+def past_leftovers(at, n):
+    return [PAST[at] | {"recipe": f"r{(at * DISHES + (n * 10 + i) % DISHES) % RECIPES}"} for i in range(10)]
+
+
+def serve_past_meals():
+    """Each dish of the last one has every recipe within its leftovers."""
+    for at, meal in enumerate(PAST):
+        for n in range(DISHES):
+            dish = {"recipe": f"r{(at * DISHES + n) % RECIPES}", "course": "main"}
+            leftovers = past_leftovers(at - 1, n) if at else []
+            call("head_cook", "POST", path_of(meal) + "/dishes", dish | {"leftovers": leftovers})
+        call("medic", "POST", path_of(meal) + "/override", revision(path_of(meal)) | {"reason": "Muster"})
+        call("head_cook", "POST", path_of(meal) + "/served")
+
+
 def fill():
     for role in ["admin", "storekeeper", "head_cook", "medic"]:
         login = {"name": role, "password": f"{role} password"}
@@ -79,8 +98,9 @@ def fill():
         call("medic", "POST", f"/ingredients/i{n}/check", {"revision": 1})
     for number in range(1, FRYERS + 1):
         call("head_cook", "POST", f"/fryers/{number}/oil", {"oil": "i0"})
-    for n in range(DISHES):
+    for n in range(RECIPES):
         call("head_cook", "PUT", f"/recipes/r{n}", {"name": f"Recipe {n}", "ingredients": ["i0"]})
+    serve_past_meals()
     for at, meal in enumerate(MEALS):
         leftovers = [MEALS[at - 1] | {"recipe": f"r{n}"} for n in range(10)] if at else []
         for n in range(DISHES):
@@ -97,6 +117,10 @@ def fill():
         call("medic", "POST", "/profiles", {"avoids": ["tree_nuts"] + ALLERGENS[::-1], "arrives": "2027-01-01"})
     for n in reversed(range(DISHES)):
         call("head_cook", "PUT", f"/recipes/r{n}", recipe(n))
+    # This puts every recipe within the leftovers of every later dish.
+    dish = {"recipe": "r0", "course": "main", "leftovers": past_leftovers(len(PAST) - 1, 0)}
+    call("head_cook", "DELETE", path_of(MEALS[0]) + "/dishes/r0")
+    timed("head_cook", "POST", path_of(MEALS[0]) + "/dishes", dish)
     for meal in MEALS:
         call("medic", "POST", path_of(meal) + "/override", revision(path_of(meal)) | {"reason": "Muster"})
 
@@ -132,7 +156,14 @@ def try_routes():
     timed("head_cook", "DELETE", last + "/dishes/r0")
     timed("head_cook", "POST", last + "/dishes", {"recipe": "r0", "course": "main"})
     timed("medic", "POST", last + "/override", revision(last) | {"reason": "Muster"})
+    timed("medic", "DELETE", path_of(PAST[0]) + "/served", error="over_limit")
     timed("head_cook", "POST", first + "/served")
+    timed("medic", "DELETE", first + "/served")
+    timed("head_cook", "POST", first + "/served")
+    timed("medic", "DELETE", path_of(PAST[1]) + "/served")
+    timed("head_cook", "DELETE", path_of(PAST[1]) + "/dishes/r40")
+    dish = {"recipe": "r40", "course": "main", "leftovers": past_leftovers(0, 1)}
+    timed("head_cook", "POST", path_of(PAST[1]) + "/dishes", dish)
     timed(None, "POST", "/login", {"name": "medic", "password": "medic password"})
 
 
