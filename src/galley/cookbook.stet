@@ -280,9 +280,7 @@ pub fn Cookbook.numbers(self, wanted: [Text]) -> BitSet {
   claim every id in wanted { @is_among(id, result) }
 
   var numbers = BitSet.new()
-  for at, id in wanted {
-    invariant every done in wanted[..at] { @is_among(done, numbers) }
-
+  for id in wanted {
     numbers.add((@makeups.get(id) else panic("recipes are never removed")).number)
   }
 
