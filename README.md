@@ -149,4 +149,4 @@ A change that breaks one of these is refused, whichever route made it. They aren
 - That the order of a list of allergens makes no difference.
 - That whole replies to everyone but the medic keep a profile's secrets. A day is played twice with different profiles, and the replies are compared, apart from their ids and the minutes of their times (src/privacy.tests). A profile's id is tested to have no time or count in it, and a profile takes no name. How long a reply takes isn't compared, and "Limits to know" says what cooks can still work out.
 - Who may use each route, and that data outlasts crashes and races.
-- Speed. With every limit in NOTES.md reached at once, a change takes under a second (slow/largest.py).
+- Speed. With every limit in NOTES.md reached at once, and every recipe within nearly every dish's leftovers, the slowest change takes under a second and a half (slow/largest.py). Naming a leftover also reads every later menu, so it's slower for a meal that's years old.
