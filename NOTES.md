@@ -1,7 +1,7 @@
 # Notes
 
 ## Open questions about the spec
-- **Should a substitution's signer say which labels they saw?** Here they don't, since that route has no body. A label that changes while the first signer is reading it is signed for as it then stands. A menu's signer sends a revision, which rules that out.
+- **Should a dish that stops being fried while a plan waits get the old oil if the plan is then cancelled?** Here it doesn't, since cooks are told to fry nothing for that meal in the old oil. That goes for a batch that was taken off, and its leftovers, and for a dish whose recipe no longer uses a fryer. If one was fried anyway, no card warns of the old oil.
 
 ## Rules that must always hold
 1. An ingredient with an unchecked label is never treated as free of any allergen.
@@ -13,6 +13,8 @@
 7. A dietary profile never says whose it is.
 8. A card that's up warns of all that its leftovers' recipes now call for.
 9. Ending a meal and reopening it takes no warning off any dish, and puts up no card.
+10. No card on the serving line counts on an oil change that hasn't been made.
+11. A substitution never takes its original out of food cooked for a meal that it doesn't cover.
 
 ## Other rules
 - A full meal is a main and a side that the profile can eat. Starters and desserts are extras.
@@ -23,15 +25,20 @@
 - A label can't lose an allergen that a check has confirmed, or soften it to "may contain". A product that has changed is a new ingredient, and comes in as a substitute.
 - The order of a list of allergens, or a repeat in it, means nothing. A label that has the same name and warnings as before stays checked.
 - A substitute adds an allergen if it's unchecked, names one that its original doesn't, or contains one that its original only may contain.
-- An ingredient has one substitute at a time, and an ingredient that has one can't become another's.
-- Approving a substitution says that the original is out of every dish that's still a draft, including its sauces. It stays in any leftovers that a dish has already named.
+- A substitution covers the meals from its `from` to its `until`, and stays in force, and counts toward the limit, until it's ended. A dish's recipe is cooked with just those that cover its meal, and only those hold up its menu.
+- An ingredient has one substitute at any meal, and an ingredient that has one can't become another's at that meal.
+- A substitution that adds an allergen withdraws the card of each dish that then has both ingredients, on the menus that it covers. On later menus it does so only if the dish is fried or has leftovers. If its original is a fryer's oil, a planned oil or a substitute that's in either, earlier menus count as later ones.
+- Any substitution for a fryer's oil adds its substitute, whatever its bounds. In a chain of substitutes for oil, only an approved one with no bounds takes out a link, because of rule 11.
+- A substitution's signer needn't say which labels they saw. A label that changes while the first signer is reading it is signed for as it then stands.
+- Approving a substitution says that the original is out of every dish that it covers and that's still a draft, including its sauces. It stays in any leftovers that a dish has already named.
 - A change to either ingredient's label, even to its name, takes back a substitution's signature that's waiting for the other. Checking a label, or sending the same one again, isn't a change. An approved substitution stays approved.
 - A substitute that adds no allergen leaves a menu cleared while it waits for approval.
 - Ending a substitution isn't itself a substitution. One signer can do it. It brings the original back, and withdraws only the cards that then lack a warning.
 - Cooking may have begun from a menu's first release, and not before. So a menu that's cleared days ahead can warn of more than it has to.
 - A dish on a released menu keeps all that has ever reached it, even a substitute that was then rejected. To start a fresh batch, take it off the menu and propose it again. Only a clearance then takes a warning off its card.
 - A leftover has all that reached any batch of its dish since that menu's release, even a batch that has been taken off.
-- For a dish on an open menu, each leftover also has every ingredient that its recipe calls for now, at any depth, with the substitutions in force. That holds whether its meal is open or over, for a batch that was taken off, and for leftovers within leftovers. What a dish gains this way stays.
+- For a dish on an open menu, each leftover also has every ingredient that its recipe calls for now, at any depth. That holds whether its meal is open or over, for a batch that was taken off, and for leftovers within leftovers. What a dish gains this way stays.
+- Those recipes count as cooked for all the meals from the dish's oldest leftover, in any chain, to its newest. A substitution that covers any of them adds its substitute, and only an approved one that covers them all takes its original out.
 - If a dish is proposed again with another leftover, chains of leftovers that run through it gain that one's recipe, even past a meal that's over. A batch that has been taken off keeps just the leftovers that it had.
 - Food is fried in the order of its meals, so dinner's frying doesn't reach lunch. Whatever is fried early or off the menu has to be recorded as a use of the fryer.
 - A fryer keeps what a released menu would have fried in it, even if the dish has left the menu, and keeps a substitute for its oil. An oil change clears both, apart from what's in the dishes that are still to be fried there.
@@ -39,6 +46,11 @@
 - A use of a fryer names what really went into it, so substitutions don't apply to it.
 - Record an oil change after ending the meal before it. Until a meal has ended, its frying counts as still to come, including both fryings of food that's fried twice.
 - Food that's fried twice carries the first fryer's oil into the second. A dish's leftovers count as going into each fryer that its recipe uses.
+- A planned oil change comes just before its meal. That meal and later ones are traced from the planned oil and its substitutes in force. A released menu keeps all that has reached it, and what it would have fried still goes into the planned oil.
+- Filling a fryer, with any oil, carries out its earliest plan, unless a dish on an open menu before the plan's goes through that fryer.
+- While a plan waits, its menu and all later open ones hold each standing card whose dish is fried or has leftovers, and can't be ended. Holding changes no status, revision or signature, and isn't in the history.
+- A dish counts as fried if any part of its recipe, as it's now written, uses a fryer.
+- Planning the same oil again changes nothing, and isn't in the history. Nor is the loss of a discarded draft's plans.
 - A dish keeps the name that its recipe had when it was proposed.
 - A profile is aboard on the day that it arrives and the day that it leaves. Cooks see a gap's random id and allergens, but only the medic is shown its dates. Someone who watches a menu sees when a gap appears, and a draft's serving line counts all who are aboard.
 - A new gap reopens a cleared menu, and leaves its cards up. The serving line is told how many profiles the cards that are up don't feed. From the revision it can tell that the gaps have changed, but not how.
