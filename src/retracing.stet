@@ -89,7 +89,7 @@ fn top_up(edit fryers: store.Table<FryerNumber, Fryer>, in_force: Map<Text, Subs
         and if i < at { trace.is_topped_up(now.oil, in_force) } else { identical(now, row) }
     }
 
-    oils = substitution.as_cooked(each.oil.ingredients, in_force)
+    oils = substitution.as_cooked(each.oil.ingredients, in_force, all_meals)
     if not each.oil.ingredients.has_all(oils) {
       _ = fryers.update(number, stored => stored.oil.ingredients.add_all(oils))
     }
@@ -124,18 +124,20 @@ pub fn State.file_substitution(
   id: Str,
   original: Ingredient,
   substitute: Ingredient,
+  meals: Span,
   filed_at: Moment,
 ) -> Substitution {
   claim if succeeds {
     @substitutions.row(id) == some(result)
       and result.original == original.number
       and result.substitute == substitute.number
+      and result.meals == meals
       and result.approval.is_unsigned()
   }
 
   // Rule 3, for every open menu.
   claim if succeeds and substitution.adds_allergen(original, substitute) {
-    every (_, each) in @menus.entries() { not each.has_card_despite(result) }
+    every (_, each) in @menus.entries() { not each.has_card_despite(@withdrawal(result)) }
   }
 
   filed = Substitution {
@@ -143,19 +145,25 @@ pub fn State.file_substitution(
     substitute: substitute.number,
     filed_at,
     approval: Approval(),
+    meals,
   }
 
   substitution.check_fits(@substitutions.all().values(), filed)
   @substitutions.insert(id, filed)
   if substitution.adds_allergen(original, substitute) {
     @retrace()
-    @withdraw_cards(filed)
+    @withdraw_cards(@withdrawal(filed))
   }
 
   filed
 }
 
-fn State.withdraw_cards(edit self, cause: Substitution) {
+pub fn State.withdrawal(self, filed: Substitution) -> Withdrawal {
+  is_for_oil = @fryers.all().values().any(each => each.oil.ingredients.has(filed.original))
+  Withdrawal { filed, is_for_oil }
+}
+
+fn State.withdraw_cards(edit self, cause: Withdrawal) {
   proved require @is_traced()  // or it wouldn't yet have reached any dish
   claim every (_, each) in @menus.entries() { not each.has_card_despite(cause) }
   claim identical(self, State { ..old self, menus: @menus })
@@ -169,7 +177,7 @@ fn State.withdraw_cards(edit self, cause: Substitution) {
   }
 }
 
-proof fn same_cards(one: Menu, other: Menu, cause: Substitution) {
+proof fn same_cards(one: Menu, other: Menu, cause: Withdrawal) {
   require one == other
   claim one.has_card_despite(cause) == other.has_card_despite(cause)
 
@@ -181,6 +189,6 @@ proof fn same_cards(one: Menu, other: Menu, cause: Substitution) {
   }
 
   prove every at, each in one.dishes {
-    cause.reaches(each.exposure) == cause.reaches(other.dishes[at].exposure)
+    cause.reaches(one.meal, each) == cause.reaches(other.meal, other.dishes[at])
   }
 }

@@ -1,5 +1,5 @@
 // Helpers for the tests that run the real server on a simulated network, disk and clock.
-import json
+import json { Json }
 import server/scenarios { Reply, TestClient, anonymous, as_user }
 import ./main
 
@@ -215,4 +215,74 @@ pub fn Galley.clear_stew_with(self, leftover: Str) {
   _ = @propose(dinner, "chips", "side")
   expect @propose_with_leftover(dinner, "stew", "lunch", leftover).status() == 201
   @clear(dinner)
+}
+
+// The rest is for scenes that plan several days ahead. A day stands for its lunch.
+pub const monday: Str = "/menus/2027-03-01/lunch"
+pub const tuesday: Str = "/menus/2027-03-02/lunch"
+pub const tuesday_dinner: Str = "/menus/2027-03-02/dinner"
+pub const wednesday: Str = "/menus/2027-03-03/lunch"
+pub const thursday: Str = "/menus/2027-03-04/lunch"
+
+// Adds fish and groundnut oil to the galley of `with_recipes`, and fries everything in fryer 1.
+pub fn with_week(scene: fn(Galley)) {
+  with_recipes(galley => {
+    galley.stock("cod", ["fish"])
+    galley.stock("groundnut-oil", ["peanuts"])
+    galley.write_fried_recipe("fish", 1, ["cod"])
+    galley.write_fried_recipe("chips", 1, ["potato"])
+    scene(galley)
+  })
+}
+
+data Meal is Json { date: Text, sitting: Text }
+data Leftover is Json { date: Text, sitting: Text, recipe: Text }
+
+fn meal_of(menu: Str) -> Meal {
+  [_, _, date, sitting] = menu.split('/').list() else panic("that's a menu's path")
+  Meal { date, sitting }
+}
+
+fn dish_of(menu: Str, recipe: Str) -> Leftover {
+  Leftover { date: meal_of(menu).date, sitting: meal_of(menu).sitting, recipe }
+}
+
+// The JSON for a list of dishes, each given by its menu and its recipe.
+pub fn dishes_json(dishes: [(Str, Str)]) -> Text {
+  json.encode(dishes.map(((menu, recipe)) => dish_of(menu, recipe)))
+}
+
+pub fn Galley.plan(self, menu: Str, recipes: [Str]) {
+  for recipe in recipes {
+    _ = @propose(menu, recipe, if recipe is "rice" | "mash" | "chips" { "side" } else { "main" })
+  }
+}
+
+pub fn Galley.plan_and_clear(self, menu: Str, recipes: [Str]) {
+  @plan(menu, recipes)
+  @clear(menu)
+}
+
+// Proposes a stew that uses what's left of an earlier menu's dish.
+pub fn Galley.plan_stew(self, menu: Str, earlier: Str, leftover: Str) {
+  stew = json.object().put("recipe", "stew").put("course", "main")
+  body = stew.put("leftovers", [dish_of(earlier, leftover)]).finish()
+  expect @cook.post("{menu}/dishes", body).status() == 201
+}
+
+pub fn Galley.substitute_between(
+  self,
+  original: Str,
+  substitute: Str,
+  from: Str?,
+  until: Str?,
+) -> Reply {
+  var swap = json.object().put("original", original).put("substitute", substitute)
+  if from is some(menu) { swap = swap.put("from", meal_of(menu)) }
+  if until is some(menu) { swap = swap.put("until", meal_of(menu)) }
+  @storekeeper.post("/substitutions", swap.finish())
+}
+
+pub fn Galley.file_margarine_for(self, menu: Str) -> Reply {
+  @substitute_between("butter", "margarine", menu, menu)
 }

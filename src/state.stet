@@ -13,8 +13,8 @@ import ./galley/exposure { Exposure }
 import ./galley/fryer { Fryer, FryerNumber, Frying }
 import ./galley/history { Entry }
 import ./galley/ingredient { Ingredient, Label, Number }
-import ./galley/meal { Meal, MealKey }
-import ./galley/menu { Menu }
+import ./galley/meal { all_meals, Meal, MealKey, Span }
+import ./galley/menu { Menu, Withdrawal }
 import ./galley/pantry { Pantry }
 import ./galley/profile { Profile }
 import ./galley/substitution { Substitution }
@@ -222,8 +222,9 @@ fn State.record_history(edit self, before: State, edit tx: Tx) {
 
 fn State.leaves_card_up(self, filed: Substitution) -> Bool {
   ((_, original), (_, substitute)) = (@numbered(filed.original), @numbered(filed.substitute))
+  cause = @withdrawal(filed)
   substitution.adds_allergen(original, substitute)
-    and @menus.all().values().any(each => each.has_card_despite(filed))
+    and @menus.all().values().any(each => each.has_card_despite(cause))
 }
 
 // Whether a substitution to or from this ingredient has just one of its signatures.
@@ -311,7 +312,9 @@ pub State is saved_state.Stored {
     // This looks at the menus after their last trace, whichever route filed the substitution.
     cards_come_down = substitutions.all_changes(before.substitutions, (_, was, now) => {
       filed = now else return true
-      is_new = was?.original != filed.original or was?.substitute != filed.substitute
+      is_new = was?.original != filed.original
+        or was?.substitute != filed.substitute
+        or was?.meals != filed.meals
       not is_new or not after.leaves_card_up(filed)
     })
 

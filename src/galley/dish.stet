@@ -6,8 +6,9 @@ import server/store
 import ./allergens { Warnings }
 import ./cookbook { Cookbook }
 import ./exposure { Exposure }
+import ./fryer { FryerNumber }
 import ./ids { Id, Name }
-import ./meal { Meal, Sitting }
+import ./meal { Meal, Sitting, Span }
 import ./pantry { Pantry }
 import ./substitution { as_cooked, is_cooked_for, Substitution }
 
@@ -41,6 +42,7 @@ pub type Dish {
   // Nothing is ruled out until the dish has been traced.
   pub readonly warnings: Warnings = Warnings { has_unchecked_label: true },
   pub readonly card: Card = :not_issued,
+  pub readonly is_fried: Bool = false,  // in any part, as of its last trace
 }
   // A card on the line says all that's known about its dish.
   claim if @card is :standing(printed) { printed.covers(@warnings) }
@@ -67,8 +69,26 @@ pub fn Dish.correct_leftovers(edit self, book: Cookbook, in_force: Map<Text, Sub
   @inherited.leftover_recipes.add_all(@named_recipes(book))
   if @inherited.leftover_recipes.is_empty() { return }
   written = book.ingredients_of(@inherited.leftover_recipes)
-  @inherited.ingredients.add_all(as_cooked(written, in_force))
+  @inherited.ingredients.add_all(as_cooked(written, in_force, @leftover_meals()))
 }
+
+// The meals that its leftovers may have been cooked for.
+pub fn Dish.leftover_meals(self) -> Span {
+  Span { until: @leftovers.max_by(each => each.meal().key())?.meal() }
+}
+
+pub fn Dish.note_frying(edit self, book: Cookbook) {
+  claim every fryer: FryerNumber {
+    if book.goes_through(@recipe, fryer) { @is_fried }
+  }
+
+  claim identical(self, Dish { ..old self, is_fried: @is_fried })
+
+  @is_fried = not book.makeup(@recipe).fried.is_empty()
+}
+
+// Whether anything can reach it from another meal.
+pub fn Dish.is_fried_or_has_leftovers(self) -> Bool { @is_fried or not @leftovers.is_empty() }
 
 pub fn Dish.named_recipes(self, book: Cookbook) -> BitSet {
   claim every leftover in @leftovers { book.is_among(leftover.recipe, result) }
@@ -85,7 +105,7 @@ pub spec fn Dish.has_corrections(self, book: Cookbook, in_force: Map<Text, Subst
         every number: Int {
           if book.is_among(id, @inherited.leftover_recipes)
               and book.calls_for(id, written)
-              and is_cooked_for(written, number, in_force) {
+              and is_cooked_for(written, number, in_force, @leftover_meals()) {
             @inherited.ingredients.has(number)
           }
         }

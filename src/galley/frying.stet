@@ -6,7 +6,7 @@ part of trace
 fn Kitchen.fry(self, meal: Menu, edit oils: Oils) -> Frying {
   claim includes_frying(result, meal.already_fried())
   claim every dish in meal.dishes {
-    @is_put_in_fryers(dish, result) and @is_oil_carried(dish, old oils, result)
+    @is_put_in_fryers(dish, meal.meal, result) and @is_oil_carried(dish, old oils, result)
   }
 
   claim includes_oils(oils, old oils) and has_frying(oils, result)
@@ -14,7 +14,7 @@ fn Kitchen.fry(self, meal: Menu, edit oils: Oils) -> Frying {
   loads = @loads(meal.dishes)
   var fried = meal.already_fried()
   @fry_leftovers(meal.dishes, edit fried)
-  @fry_loads(loads, edit fried)
+  @fry_loads(loads, meal.meal, edit fried)
   carry_oil(loads, oils, edit fried)
   add_frying(edit oils, fried)
   fried
@@ -47,19 +47,25 @@ fn Kitchen.fry_leftovers(self, dishes: [Dish], edit fried: Frying) {
   }
 }
 
-fn Kitchen.fry_loads(self, loads: Loads, edit fried: Frying) {
+fn Kitchen.fry_loads(self, loads: Loads, served_at: Meal, edit fried: Frying) {
   claim includes_frying(fried, old fried)
-  claim every fryer, load in loads { @is_load_fried(load.ingredients, fryer, fried) }
+  claim every fryer, load in loads { @is_load_fried(load.ingredients, served_at, fryer, fried) }
 
   for fryer, load in loads {
-    put_in(edit fried, fryer, as_cooked(load.ingredients, @substitutions))
+    put_in(edit fried, fryer, as_cooked(load.ingredients, @substitutions, served_at.alone()))
   }
 }
 
-spec fn Kitchen.is_load_fried(self, load: BitSet, fryer: FryerNumber, fried: Frying) -> Bool {
+spec fn Kitchen.is_load_fried(
+  self,
+  load: BitSet,
+  served_at: Meal,
+  fryer: FryerNumber,
+  fried: Frying,
+) -> Bool {
   every written: Int {
     every number: Int {
-      if load.has(written) and is_cooked_for(written, number, @substitutions) {
+      if load.has(written) and is_cooked_for(written, number, @substitutions, served_at.alone()) {
         puts_in(fried, fryer, number)
       }
     }

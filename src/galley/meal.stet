@@ -18,3 +18,37 @@ pub data Meal is Json { date: Date, sitting: Sitting }
 pub type MealKey = (Date, Int)
 
 pub fn Meal.key(self) -> MealKey { (@date, @sitting.hour) }
+
+// Two meals and all those between them. A missing bound sets no limit.
+pub data Span is Json { from: Meal? = none, until: Meal? = none } where is_in_order(from, until)
+
+pub const all_meals = Span {}
+
+pub fn is_in_order(from: Meal?, until: Meal?) -> Bool {
+  if from is some(first) and until is some(last) { first.key() <= last.key() } else { true }
+}
+
+pub fn Meal.alone(self) -> Span { Span { from: self, until: self } }
+
+pub fn Span.has(self, served_at: Meal) -> Bool {
+  is_in_order(@from, served_at) and is_in_order(served_at, @until)
+}
+
+pub fn Span.starts_after(self, served_at: Meal) -> Bool { not is_in_order(@from, served_at) }
+
+pub fn Span.has_any(self, other: Span) -> Bool {
+  claim every served_at: Meal {
+    if @has(served_at) and other.has(served_at) { result }
+  }
+
+  is_in_order(@from, other.until) and is_in_order(other.from, @until)
+}
+
+pub fn Span.has_all(self, other: Span) -> Bool {
+  claim every served_at: Meal {
+    if result and other.has(served_at) { @has(served_at) }
+  }
+
+  (@from is none or (other.from is not none and is_in_order(@from, other.from)))
+    and (@until is none or (other.until is not none and is_in_order(other.until, @until)))
+}

@@ -1,5 +1,5 @@
 // The menu for one meal.
-part prepared, privacy
+part prepared, privacy, withdrawal
 
 import bitset { BitSet }
 import error
@@ -277,35 +277,13 @@ pub fn Menu.note_pending(edit self, in_force: Map<Text, Substitution>) {
   var used = BitSet.new()
   for each in @dishes { used.add_all(each.exposure.ingredients) }
   @pending_substitutions = in_force.filter_map((id, each) => {
-    if used.has(each.original) and not each.approval.is_complete() { some(copy id) } else { none }
+    is_used = used.has(each.original) and each.meals.has(@meal)
+    if is_used and not each.approval.is_complete() { some(copy id) } else { none }
   })
 }
 
-// Withdraws the card of every dish that a substitution reaches, even one that already warns of all
-// that it adds.
-pub fn Menu.withdraw_cards(edit self, cause: Substitution) {
-  claim @dishes.size == old @dishes.size
-  claim every at, was in old @dishes {
-    if cause.reaches(was.exposure) {
-      @dishes[at].card is not :standing(_)
-    } else {
-      @dishes[at].card == was.card
-    }
-  }
-
-  claim not @has_card_despite(cause)
-
-  if not @dishes.any(each => cause.reaches(each.exposure)) { return }
-  @start_revision()
-  for edit each in @dishes {
-    if cause.reaches(each.exposure) { each.withdraw_card() }
-  }
-}
-
-pub fn Menu.has_card_despite(self, cause: Substitution) -> Bool {
-  claim result == any each in @dishes { each.card is :standing(_) and cause.reaches(each.exposure) }
-
-  @dishes.any(each => each.card is :standing(_) and cause.reaches(each.exposure))
+pub fn Menu.note_frying(edit self, book: Cookbook) {
+  for edit each in @dishes { each.note_frying(book) }
 }
 
 pub fn servings(dishes: [Dish]) -> List<Serving> {

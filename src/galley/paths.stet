@@ -2,9 +2,9 @@
 // through any number of sauces, leftovers and fryers. Nothing calls this.
 part of trace
 
-// An ingredient that a recipe or a fryer's filling calls for may be substituted. One that's already
-// in old oil or a leftover is just what it is.
-pub type Origin = called_for(Int) | already_in(Int)
+// An ingredient that a recipe or a fryer's filling calls for may be substituted, at the meals that
+// it's cooked for. One that's already in old oil or a leftover is just what it is.
+pub type Origin = called_for(Int, Span) | already_in(Int)
 
 spec fn Plan.has_dish(self, at: Int, dish: Dish) -> Bool {
   0 <= at < @menus.size and any each in @menus[at].dishes { identical(each, dish) }
@@ -12,7 +12,7 @@ spec fn Plan.has_dish(self, at: Int, dish: Dish) -> Bool {
 
 spec fn Plan.turns_out_as(self, origin: Origin, number: Int) -> Bool {
   match origin {
-    :called_for(written) => is_cooked_for(written, number, @kitchen.substitutions)
+    :called_for(written, meals) => is_cooked_for(written, number, @kitchen.substitutions, meals)
     :already_in(present) => number == present
   }
 }
@@ -24,7 +24,9 @@ spec fn Plan.gets_to_dish(self, origin: Origin, at: Int, dish: Dish, steps: Int)
   if steps <= 0 or not @has_dish(at, dish) { return false }
 
   book = @kitchen.cookbook
-  (origin is :called_for(written) and book.calls_for(dish.recipe, written))
+  (origin is :called_for(written, meals)
+      and meals == @menus[at].meal.alone()
+      and book.calls_for(dish.recipe, written))
     or @gets_to_leftovers(origin, at, dish, steps - 1)
     or any fryer: FryerNumber {
       book.goes_through(dish.recipe, fryer) and @gets_to_oil(origin, at, fryer, steps - 1)
@@ -38,7 +40,7 @@ spec fn Plan.gets_to_leftovers(self, origin: Origin, at: Int, dish: Dish, steps:
 
   book = @kitchen.cookbook
   (origin is :already_in(present) and dish.inherited.has(present))
-    or (origin is :called_for(written) and any id: Text {
+    or (origin is :called_for(written, meals) and meals == dish.leftover_meals() and any id: Text {
       book.is_among(id, dish.inherited.leftover_recipes) and book.calls_for(id, written)
     })
     or any leftover in dish.leftovers {
@@ -60,7 +62,7 @@ spec fn Plan.gets_to_oil(self, origin: Origin, at: Int, fryer: FryerNumber, step
 
 spec fn Plan.starts_in_oil(self, origin: Origin, fryer: FryerNumber) -> Bool {
   @oils.get(fryer) is some(oil) and match origin {
-    :called_for(written) => oil.ingredients.has(written)
+    :called_for(written, meals) => meals == all_meals and oil.ingredients.has(written)
     :already_in(present) => oil.has(present)
   }
 }
@@ -78,7 +80,9 @@ spec fn Plan.is_fried_with(
   if steps <= 0 or not @has_dish(at, dish) { return false }
 
   book = @kitchen.cookbook
-  (origin is :called_for(written) and book.fries(dish.recipe, fryer, written))
+  (origin is :called_for(written, meals)
+      and meals == @menus[at].meal.alone()
+      and book.fries(dish.recipe, fryer, written))
     or (book.goes_through(dish.recipe, fryer) and @gets_to_leftovers(origin, at, dish, steps - 1))
     or any from: FryerNumber {
       book.carries(dish.recipe, from, fryer) and @gets_to_oil(origin, at, from, steps - 1)
@@ -109,7 +113,8 @@ pub proof fn cards_warn_of_corrections(plan: Plan, at: Int, dish: Dish, id: Text
     or plan.kitchen.cookbook.is_among(id, dish.inherited.leftover_recipes)
 
   claim every _, each in plan.kitchen.pantry.ingredients {
-    if plan.turns_out_as(:called_for(written), each.number) and dish.card is :standing(printed) {
+    if plan.turns_out_as(:called_for(written, dish.leftover_meals()), each.number)
+        and dish.card is :standing(printed) {
       each.is_warned_of(printed, true)
     }
   } by {
@@ -117,22 +122,26 @@ pub proof fn cards_warn_of_corrections(plan: Plan, at: Int, dish: Dish, id: Text
   }
 }
 
-// A substitution that has just been filed reaches every dish that its original gets to.
+// A substitution that has just been filed reaches every dish that its original gets to from food
+// that's cooked for a meal that it covers.
 pub proof fn substitution_reaches_every_path(
   plan: Plan,
   filed: Substitution,
+  meals: Span,
   at: Int,
   dish: Dish,
   steps: Int,
 ) {
-  require plan.is_traced() and plan.gets_to_dish(:called_for(filed.original), at, dish, steps)
+  require plan.is_traced()
+    and plan.gets_to_dish(:called_for(filed.original, meals), at, dish, steps)
   require any _, each in plan.kitchen.substitutions { each == filed }
-  require not substitution.is_replaced(filed.original, plan.kitchen.substitutions)
-  require not substitution.is_replaced(filed.substitute, plan.kitchen.substitutions)
+  require filed.meals.has_any(meals)
+  require not substitution.is_replaced(filed.original, plan.kitchen.substitutions, meals)
+  require not substitution.is_replaced(filed.substitute, plan.kitchen.substitutions, meals)
 
   claim filed.reaches(dish.exposure)
 
-  substitution.cooks_both(filed, plan.kitchen.substitutions)
-  dish_has(plan, :called_for(filed.original), filed.original, at, dish, steps)
-  dish_has(plan, :called_for(filed.original), filed.substitute, at, dish, steps)
+  substitution.cooks_both(filed, plan.kitchen.substitutions, meals)
+  dish_has(plan, :called_for(filed.original, meals), filed.original, at, dish, steps)
+  dish_has(plan, :called_for(filed.original, meals), filed.substitute, at, dish, steps)
 }

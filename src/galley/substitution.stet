@@ -1,14 +1,22 @@
-// A substitution puts one ingredient in place of another, in every recipe, until it's ended.
+// A substitution puts one ingredient in place of another, in every recipe that's cooked for the
+// meals that it covers, until it's ended.
 import bitset { BitSet }
 import error
 import ./allergens { Allergen, Warnings }
 import ./approval { Approval }
 import ./exposure { Exposure }
 import ./ingredient { Ingredient, Number }
+import ./meal { Span }
 
 pub const max_substitutions = 500
 
-pub data Substitution { original: Number, substitute: Number, filed_at: Moment, approval: Approval }
+pub data Substitution {
+  original: Number,
+  substitute: Number,
+  filed_at: Moment,
+  approval: Approval,
+  meals: Span = Span {},
+}
 
 // An original's unchecked label might hide anything, but that doesn't excuse the substitute.
 pub fn adds_allergen(original: Ingredient, substitute: Ingredient) -> Bool {
@@ -36,15 +44,19 @@ pub fn adds_allergen(original: Ingredient, substitute: Ingredient) -> Bool {
 pub fn check_fits(in_force: [Substitution], new: Substitution) {
   claim succeeds
     == (in_force.size < max_substitutions and every each in in_force {
-      each.original != new.original and each.original != new.substitute
+      if each.meals.has_any(new.meals) {
+        each.original != new.original and each.original != new.substitute
+      }
     })
 
-  if in_force.any(each => each.original == new.original) {
+  rivals = in_force.filter(each => each.meals.has_any(new.meals))
+  if rivals.any(each => each.original == new.original) {
     fail error.conflict("that ingredient already has a substitute", code: "already_substituted")
   }
 
-  // This also keeps substitutions from going round in a circle, and leaving nothing to trace.
-  if in_force.any(each => each.original == new.substitute) {
+  // This also keeps a meal's substitutions from going round in a circle, and leaving nothing to
+  // trace.
+  if rivals.any(each => each.original == new.substitute) {
     fail error.conflict("the substitute has itself been replaced", code: "substitute_replaced")
   }
 
@@ -63,32 +75,46 @@ pub fn Substitution.reaches(self, food: Exposure) -> Bool {
 }
 
 // Whether a chain of at most `steps` substitutions leads from `written` to `number`.
-spec fn leads_to(written: Int, number: Int, in_force: Map<Text, Substitution>, steps: Int) -> Bool {
+spec fn leads_to(
+  written: Int,
+  number: Int,
+  in_force: Map<Text, Substitution>,
+  meals: Span,
+  steps: Int,
+) -> Bool {
   number == written
     or (steps > 0 and any _, each in in_force {
-      each.substitute == number and leads_to(written, each.original, in_force, steps - 1)
+      each.substitute == number
+        and each.meals.has_any(meals)
+        and leads_to(written, each.original, in_force, meals, steps - 1)
     })
 }
 
-// Whether `number` may go into the pot when a recipe calls for `written`.
-pub spec fn is_cooked_for(written: Int, number: Int, in_force: Map<Text, Substitution>) -> Bool {
+// Whether `number` may go into the pot at any of these meals when a recipe calls for `written`.
+pub spec fn is_cooked_for(
+  written: Int,
+  number: Int,
+  in_force: Map<Text, Substitution>,
+  meals: Span,
+) -> Bool {
   opaque
-  not is_replaced(number, in_force)
-    and any steps: Int { leads_to(written, number, in_force, steps) }
+  not is_replaced(number, in_force, meals)
+    and any steps: Int { leads_to(written, number, in_force, meals, steps) }
 }
 
-// What may go into the pot when a recipe calls for `written`. Until a substitution is approved,
-// that's both the original and its substitute. A substitute may have a substitute of its own.
-pub fn as_cooked(written: BitSet, in_force: Map<Text, Substitution>) -> BitSet {
-  // Only an approved substitution takes an ingredient out.
+// What may go into the pot at any of these meals when a recipe calls for `written`. Unless a
+// substitution is approved for them all, that's both the original and its substitute. A substitute
+// may have a substitute of its own.
+pub fn as_cooked(written: BitSet, in_force: Map<Text, Substitution>, meals: Span) -> BitSet {
+  // Only an approved substitution that covers all of the meals takes an ingredient out.
   claim every number: Int {
-    if written.has(number) { result.has(number) or is_replaced(number, in_force) }
+    if written.has(number) { result.has(number) or is_replaced(number, in_force, meals) }
   }
 
   // A substitute is in wherever its original was written or is still in.
   claim every _, each in in_force {
-    if written.has(each.original) or result.has(each.original) {
-      result.has(each.substitute) or is_replaced(each.substitute, in_force)
+    if (written.has(each.original) or result.has(each.original)) and each.meals.has_any(meals) {
+      result.has(each.substitute) or is_replaced(each.substitute, in_force, meals)
     }
   }
 
@@ -96,67 +122,75 @@ pub fn as_cooked(written: BitSet, in_force: Map<Text, Substitution>) -> BitSet {
   claim every ingredient: Int {
     every number: Int {
       if (written.has(ingredient) or result.has(ingredient))
-          and is_cooked_for(ingredient, number, in_force) {
+          and is_cooked_for(ingredient, number, in_force, meals) {
         result.has(number)
       }
     }
   }
 
-  var food = with_substitutes(written, in_force)
-  proof has_every_substitute(food, in_force)
-  food.remove_all(replaced(in_force))
+  var food = with_substitutes(written, in_force, meals)
+  proof has_every_substitute(food, in_force, meals)
+  food.remove_all(replaced(in_force, meals))
   food
 }
 
-fn with_substitutes(written: BitSet, in_force: Map<Text, Substitution>) -> BitSet {
+fn with_substitutes(written: BitSet, in_force: Map<Text, Substitution>, meals: Span) -> BitSet {
   claim result.has_all(written)
   claim every _, each in in_force {
-    if result.has(each.original) { result.has(each.substitute) }
+    if result.has(each.original) and each.meals.has_any(meals) { result.has(each.substitute) }
   }
 
   var food = copy written
-  while in_force.any((_, each) => food.has(each.original) and not food.has(each.substitute)) {
+  while in_force.any(
+    (_, each) => food.has(each.original)
+      and not food.has(each.substitute)
+      and each.meals.has_any(meals)
+  ) {
     for _, each in in_force {
-      if food.has(each.original) { food.add(each.substitute) }
+      if food.has(each.original) and each.meals.has_any(meals) { food.add(each.substitute) }
     }
   }
 
   food
 }
 
-fn replaced(in_force: Map<Text, Substitution>) -> BitSet {
+fn replaced(in_force: Map<Text, Substitution>, meals: Span) -> BitSet {
   claim every number: Int {
-    if result.has(number) { is_replaced(number, in_force) }
+    if result.has(number) { is_replaced(number, in_force, meals) }
   }
 
   var originals = BitSet.new()
   for _, each in in_force {
-    if each.approval.is_complete() { originals.add(each.original) }
+    if each.approval.is_complete() and each.meals.has_all(meals) { originals.add(each.original) }
   }
 
   originals
 }
 
-pub spec fn is_replaced(number: Int, in_force: Map<Text, Substitution>) -> Bool {
-  any _, each in in_force { each.original == number and each.approval.is_complete() }
+pub spec fn is_replaced(number: Int, in_force: Map<Text, Substitution>, meals: Span) -> Bool {
+  any _, each in in_force {
+    each.original == number and each.approval.is_complete() and each.meals.has_all(meals)
+  }
 }
 
-proof fn has_every_substitute(food: BitSet, in_force: Map<Text, Substitution>) {
+proof fn has_every_substitute(food: BitSet, in_force: Map<Text, Substitution>, meals: Span) {
   require every _, each in in_force {
-    if food.has(each.original) { food.has(each.substitute) }
+    if food.has(each.original) and each.meals.has_any(meals) { food.has(each.substitute) }
   }
 
   claim every written: Int {
     every number: Int {
-      if food.has(written) and is_cooked_for(written, number, in_force) {
-        food.has(number) and not is_replaced(number, in_force)
+      if food.has(written) and is_cooked_for(written, number, in_force, meals) {
+        food.has(number) and not is_replaced(number, in_force, meals)
       }
     }
   } by {
     prove every steps: Int {
-      if food.has(written) and leads_to(written, number, in_force, steps) { food.has(number) }
+      if food.has(written) and leads_to(written, number, in_force, meals, steps) {
+        food.has(number)
+      }
     } by {
-      follows_chain(food, written, number, in_force, steps)
+      follows_chain(food, written, number, in_force, meals, steps)
     }
   }
 }
@@ -166,32 +200,37 @@ proof fn follows_chain(
   written: Int,
   number: Int,
   in_force: Map<Text, Substitution>,
+  meals: Span,
   steps: Int,
 ) {
   require every _, each in in_force {
-    if food.has(each.original) { food.has(each.substitute) }
+    if food.has(each.original) and each.meals.has_any(meals) { food.has(each.substitute) }
   }
 
-  claim if food.has(written) and leads_to(written, number, in_force, steps) { food.has(number) }
+  claim if food.has(written) and leads_to(written, number, in_force, meals, steps) {
+    food.has(number)
+  }
 
   if steps > 0 {
     prove every _, each in in_force {
-      if food.has(written) and leads_to(written, each.original, in_force, steps - 1) {
+      if food.has(written) and leads_to(written, each.original, in_force, meals, steps - 1) {
         food.has(each.original)
       }
     } by {
-      follows_chain(food, written, each.original, in_force, steps - 1)
+      follows_chain(food, written, each.original, in_force, meals, steps - 1)
     }
   }
 }
 
 // Until a substitution is approved, either ingredient may go into the pot.
-pub proof fn cooks_both(filed: Substitution, in_force: Map<Text, Substitution>) {
+pub proof fn cooks_both(filed: Substitution, in_force: Map<Text, Substitution>, meals: Span) {
   require any _, each in in_force { each == filed }
-  require not is_replaced(filed.original, in_force) and not is_replaced(filed.substitute, in_force)
+  require filed.meals.has_any(meals)
+  require not is_replaced(filed.original, in_force, meals)
+    and not is_replaced(filed.substitute, in_force, meals)
 
-  claim is_cooked_for(filed.original, filed.original, in_force)
-  claim is_cooked_for(filed.original, filed.substitute, in_force)
+  claim is_cooked_for(filed.original, filed.original, in_force, meals)
+  claim is_cooked_for(filed.original, filed.substitute, in_force, meals)
 
-  prove leads_to(filed.original, filed.substitute, in_force, 1)
+  prove leads_to(filed.original, filed.substitute, in_force, meals, 1)
 }

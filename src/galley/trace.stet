@@ -6,6 +6,7 @@ import ./cookbook { Cookbook, Loads }
 import ./dish { Dish }
 import ./exposure { Exposure }
 import ./fryer { FryerNumber, Frying, includes_frying, put_in, puts_in }
+import ./meal { all_meals, Meal, Span }
 import ./menu { Menu, Trace }
 import ./pantry { Pantry }
 import ./profile { Profile }
@@ -52,22 +53,26 @@ fn Kitchen.retrace_meal(self, edit meal: Menu, earlier: [Menu], edit oils: Oils)
 
   meal.follow_leftovers(earlier, @cookbook, @substitutions)
   fried = @fry(meal, edit oils)
-  exposures = meal.dishes.map(dish => @exposure(dish, oils))
+  exposures = meal.dishes.map(dish => @exposure(dish, meal.meal, oils))
   meal.retrace(Trace { exposures, fried }, @pantry, @profiles)
   meal.note_pending(@substitutions)
-  prove every dish in meal.dishes { @has_recipe(dish.recipe, dish.exposure) }
+  meal.note_frying(@cookbook)
+  prove every dish in meal.dishes { @has_recipe(dish.recipe, meal.meal, dish.exposure) }
   prove every dish in meal.dishes { dish.exposure.includes(dish.inherited) }
   prove every dish in meal.dishes { @has_oil(dish, old oils, meal.frying()) } by {
     shares_oil(self, dish, old oils, meal.frying(), oils)
   }
 }
 
-fn Kitchen.exposure(self, dish: Dish, oils: Oils) -> Exposure {
-  claim @has_recipe(dish.recipe, result) and result.includes(dish.inherited)
+fn Kitchen.exposure(self, dish: Dish, served_at: Meal, oils: Oils) -> Exposure {
+  claim @has_recipe(dish.recipe, served_at, result) and result.includes(dish.inherited)
   claim @takes_oil(dish.recipe, oils, result)
 
   food = @cookbook.makeup(dish.recipe).food
-  var reached = Exposure { ingredients: as_cooked(food.ingredients, @substitutions) }
+  var reached = Exposure {
+    ingredients: as_cooked(food.ingredients, @substitutions, served_at.alone()),
+  }
+
   reached.add_all(dish.inherited)
   fryers = food.fryers.list()
   for at, number in fryers {

@@ -17,11 +17,11 @@ pub spec fn Kitchen.has_topped_up(self, oils: Oils) -> Bool {
   every _, oil in oils { is_topped_up(oil, @substitutions) }
 }
 
-// A fryer that was filled with an oil has that oil's substitutes too.
+// A fryer that was filled with an oil has that oil's substitutes too, whatever their bounds.
 pub spec fn is_topped_up(oil: Exposure, in_force: Map<Text, Substitution>) -> Bool {
   every written: Int {
     every number: Int {
-      if oil.ingredients.has(written) and is_cooked_for(written, number, in_force) {
+      if oil.ingredients.has(written) and is_cooked_for(written, number, in_force, all_meals) {
         oil.ingredients.has(number)
       }
     }
@@ -46,11 +46,11 @@ spec fn Kitchen.has_traced_meal(self, meal: Menu, earlier: [Menu], oils: Oils) -
   meal.gaps.is_empty()
       == profile.feeds_everyone(@profiles, meal.meal.date, menu.servings(meal.dishes))
     and every dish in meal.dishes {
-      @has_recipe(dish.recipe, dish.exposure)
+      @has_recipe(dish.recipe, meal.meal, dish.exposure)
         and menu.has_leftovers(dish, earlier)
         and dish.has_corrections(@cookbook, @substitutions)
         and dish.exposure.includes(dish.inherited)
-        and @is_put_in_fryers(dish, meal.frying())
+        and @is_put_in_fryers(dish, meal.meal, meal.frying())
         and @is_oil_carried(dish, oils, meal.frying())
         and @has_oil(dish, oils, meal.frying())
         and @pantry.warns_of(dish.exposure, dish.warnings)
@@ -58,10 +58,11 @@ spec fn Kitchen.has_traced_meal(self, meal: Menu, earlier: [Menu], oils: Oils) -
 }
 
 // Food is made of all that its recipe calls for at any depth, or of what stands in for that.
-spec fn Kitchen.has_recipe(self, recipe: Str, food: Exposure) -> Bool {
+spec fn Kitchen.has_recipe(self, recipe: Str, served_at: Meal, food: Exposure) -> Bool {
   every written: Int {
     every number: Int {
-      if @cookbook.calls_for(recipe, written) and is_cooked_for(written, number, @substitutions) {
+      if @cookbook.calls_for(recipe, written)
+          and is_cooked_for(written, number, @substitutions, served_at.alone()) {
         food.ingredients.has(number)
       }
     }
@@ -69,12 +70,12 @@ spec fn Kitchen.has_recipe(self, recipe: Str, food: Exposure) -> Bool {
 }
 
 // Each fryer gets all that the dish's recipe fries in it, and the dish's leftovers.
-spec fn Kitchen.is_put_in_fryers(self, dish: Dish, fried: Frying) -> Bool {
+spec fn Kitchen.is_put_in_fryers(self, dish: Dish, served_at: Meal, fried: Frying) -> Bool {
   @fries_leftovers(dish, fried) and every fryer: FryerNumber {
     every written: Int {
       every number: Int {
         if @cookbook.fries(dish.recipe, fryer, written)
-            and is_cooked_for(written, number, @substitutions) {
+            and is_cooked_for(written, number, @substitutions, served_at.alone()) {
           puts_in(fried, fryer, number)
         }
       }

@@ -7,7 +7,7 @@ import server/verbs { Verbs }
 import /src/access
 import /src/galley/approval { Signature }
 import /src/galley/ids { Id }
-import /src/galley/meal { Meal }
+import /src/galley/meal { Meal, Span }
 import /src/galley/substitution { Substitution }
 import /src/state { database, State }
 import ./ingredients
@@ -26,6 +26,7 @@ data SubstitutionView is Json {
   id: Text,
   original: Text,
   substitute: Text,
+  meals: Flat<Span>,
   filed_at: Moment,
   status: Status,
   signatures: List<Signature>,
@@ -36,6 +37,7 @@ fn view(state: State, id: Str, shown: Substitution) -> SubstitutionView {
     id,
     original: state.numbered(shown.original).0,
     substitute: state.numbered(shown.substitute).0,
+    meals: Flat(shown.meals),
     filed_at: shown.filed_at,
     status: if shown.approval.is_complete() { :approved } else { :pending },
     signatures: shown.approval.signatures(),
@@ -51,8 +53,14 @@ fn list(caller: SignedIn<Text>, request: Request, query: PageQuery) -> Listing<S
   })
 }
 
-data NewSubstitution is Json { original: Id, substitute: Id }
-  where original != substitute, "can't be its own substitute"
+data NewSubstitution is Json {
+  original: Id,
+  substitute: Id,
+  from: Meal? = none,
+  until: Meal? = none,
+}
+  where original != substitute, "can't be its own substitute",
+    meal.is_in_order(from, until), "can't end before it begins"
 
 data Filed is Json {
   details: Flat<SubstitutionView>,
@@ -68,7 +76,8 @@ fn file(caller: SignedIn<Text>, request: Request, new: NewSubstitution) -> Respo
     original = ingredients.named(state, new.original)
     substitute = ingredients.named(state, new.substitute)
     id = tx.new_id()
-    filed = state.file_substitution(id, original, substitute, tx.now)
+    meals = Span { from: new.from, until: new.until }
+    filed = state.file_substitution(id, original, substitute, meals, tx.now)
     adds_allergen = substitution.adds_allergen(original, substitute)
     http.json_of(201, Filed {
       details: Flat(view(state, id, filed)),
@@ -79,11 +88,12 @@ fn file(caller: SignedIn<Text>, request: Request, new: NewSubstitution) -> Respo
 }
 
 // The cards that have to come off the line, with any of theirs that were already withdrawn.
-fn withdrawn_cards(state: State, cause: Substitution) -> List<WithdrawnCard> {
+fn withdrawn_cards(state: State, filed: Substitution) -> List<WithdrawnCard> {
+  cause = state.withdrawal(filed)
   var withdrawn = List<WithdrawnCard>()
   for each in state.menus.all().values() {
     for dish in each.dishes {
-      if cause.reaches(dish.exposure) and dish.card is :withdrawn(_) {
+      if cause.reaches(each.meal, dish) and dish.card is :withdrawn(_) {
         withdrawn.push(WithdrawnCard { meal: Flat(each.meal), recipe: dish.recipe })
       }
     }

@@ -9,11 +9,11 @@ spec fn Plan.has_in_oil(self, at: Int, fryer: FryerNumber, number: Int) -> Bool 
 
 spec fn Plan.is_served_by(self, at: Int, dish: Dish) -> Bool {
   0 <= at < @menus.size
-    and @kitchen.has_recipe(dish.recipe, dish.exposure)
+    and @kitchen.has_recipe(dish.recipe, @menus[at].meal, dish.exposure)
     and menu.has_leftovers(dish, @menus[..at])
     and dish.has_corrections(@kitchen.cookbook, @kitchen.substitutions)
     and dish.exposure.includes(dish.inherited)
-    and @kitchen.is_put_in_fryers(dish, @menus[at].frying())
+    and @kitchen.is_put_in_fryers(dish, @menus[at].meal, @menus[at].frying())
     and @kitchen.pantry.warns_of(dish.exposure, dish.warnings)
 }
 

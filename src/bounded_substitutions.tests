@@ -1,0 +1,103 @@
+// A substitution may cover only certain meals.
+import server/scenarios
+import ./scenes { dishes_json, monday, thursday, tuesday, tuesday_dinner, wednesday, with_week }
+
+with scenarios
+
+test "a substitution for one meal leaves the others alone" {
+  with_week(galley => {
+    for day in [monday, tuesday, wednesday] { galley.plan_and_clear(day, ["roast", "mash"]) }
+    others = [monday, wednesday].map(day => copy galley.cook.get(day).body)
+
+    filed = galley.file_margarine_for(tuesday)
+    expect filed.json_at("withdrawn_cards") == dishes_json([(tuesday, "mash")])
+    expect galley.traced(tuesday, "mash", "contains") == `["milk","soya"]`
+    expect [monday, wednesday].map(day => copy galley.cook.get(day).body) == others
+
+    galley.approve(filed.text_at("id"))
+    galley.plan(tuesday_dinner, ["mash"])
+    expect galley.traced(tuesday_dinner, "mash", "contains") == `["milk"]`
+    expect galley.traced(tuesday_dinner, "mash", "free_from").contains("soya")
+  })
+}
+
+test "substitutions show their bounds, and only clash if they share a meal" {
+  with_week(galley => {
+    galley.approve(galley.substitute_between("butter", "margarine", none, tuesday).text_at("id"))
+    listed = galley.cook.get("/substitutions")
+    expect listed.json_at("items.0.until") == `{"date":"2027-03-02","sitting":"lunch"}`
+    expect not listed.body.contains(`"from"`)
+    galley.plan(tuesday, ["mash"])
+    expect galley.traced(tuesday, "mash", "contains") == `["soya"]`
+    expect galley.traced(tuesday, "mash", "free_from").contains("milk")
+
+    again = galley.substitute_between("butter", "margarine", tuesday, none)
+    expect again.status() == 409 and again.text_at("error") == "already_substituted"
+    expect galley.substitute_between("butter", "margarine", tuesday_dinner, none).status() == 201
+    back = galley.substitute_between("margarine", "butter", monday, monday)
+    expect back.status() == 409 and back.text_at("error") == "substitute_replaced"
+    expect galley.substitute_between("beef", "chicken", wednesday, tuesday).status() == 400
+  })
+}
+
+test "a substitution reaches a later meal's leftovers, and doesn't hold up its menu" {
+  with_week(galley => {
+    galley.serve(monday, "roast", "mash")
+    galley.plan_stew(wednesday, monday, "mash")
+    galley.plan_and_clear(wednesday, ["rice"])
+
+    expect galley.file_margarine_for(tuesday).json_at("withdrawn_cards") == "[]"
+    expect galley.traced(wednesday, "stew", "free_from").contains("soya")
+    expect galley.file_margarine_for(monday).json_at("withdrawn_cards")
+      == dishes_json([(wednesday, "stew")])
+    expect galley.traced(wednesday, "stew", "contains") == `["milk","soya"]`
+    galley.clear(wednesday)
+  })
+}
+
+test "a substitution reaches a later meal through the oil" {
+  with_week(galley => {
+    galley.plan_and_clear(monday, ["kiev", "rice"])
+    galley.plan_and_clear(tuesday, ["roast", "chips"])
+    expect galley.file_margarine_for(monday).json_at("withdrawn_cards")
+      == dishes_json([(monday, "kiev"), (tuesday, "chips")])
+    expect galley.traced(tuesday, "chips", "may_contain") == `["milk","soya"]`
+  })
+}
+
+test "having both ingredients only costs another meal's dish its card if it's later, and fried or has leftovers" {
+  with_week(galley => {
+    galley.write_recipe("mash", ["butter", "margarine"])
+    galley.write_fried_recipe("kiev", 1, ["butter", "margarine"])
+    for day in [monday, wednesday] { galley.plan_and_clear(day, ["kiev", "mash"]) }
+    galley.plan_stew(thursday, monday, "mash")
+    galley.plan_and_clear(thursday, ["mash"])
+    expect galley.file_margarine_for(tuesday).json_at("withdrawn_cards")
+      == dishes_json([(wednesday, "kiev"), (thursday, "stew")])
+    expect galley.line(monday).text_at("status") == "cleared"
+    expect galley.line(wednesday).json_at("do_not_serve") == `["kiev"]`
+  })
+}
+
+test "a substitution for a fryer's oil reaches earlier meals too" {
+  with_week(galley => {
+    // Their cards already warn of peanuts, so only rule 3 takes one down.
+    galley.write_fried_recipe("chips", 1, ["groundnut-oil"])
+    galley.write_recipe("roast", ["oil", "groundnut-oil"])
+    galley.plan_and_clear(monday, ["roast", "chips"])
+    filed = galley.substitute_between("oil", "groundnut-oil", thursday, thursday)
+    expect filed.json_at("withdrawn_cards") == dishes_json([(monday, "chips")])
+    expect galley.cook.get("/fryers").json_at("items.0.oil") == `["groundnut-oil","oil"]`
+    galley.clear(monday)
+  })
+}
+
+test "two oils that stand in for each other on different days are both in a fresh fryer" {
+  with_week(galley => {
+    galley.approve(galley.substitute_between("oil", "groundnut-oil", monday, monday).text_at("id"))
+    galley.approve(galley.substitute_between("groundnut-oil", "oil", tuesday, none).text_at("id"))
+    galley.change_oil(1)
+    galley.plan(monday, ["chips"])
+    expect galley.traced(monday, "chips", "contains") == `["peanuts"]`
+  })
+}
