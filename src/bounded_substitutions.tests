@@ -101,3 +101,51 @@ test "two oils that stand in for each other on different days are both in a fres
     expect galley.traced(monday, "chips", "contains") == `["peanuts"]`
   })
 }
+
+test "a corrected leftover only loses an original that's replaced at every meal of its chain" {
+  with_week(galley => {
+    galley.serve(monday, "roast", "rice")
+    galley.approve(galley.file_margarine_for(tuesday).text_at("id"))
+    galley.plan_stew(tuesday, monday, "rice")
+    galley.plan_and_clear(tuesday, ["rice"])
+    galley.end_service(tuesday)
+    galley.plan_stew(wednesday, tuesday, "stew")
+    galley.plan_stew(thursday, tuesday, "rice")
+
+    galley.write_recipe("rice", ["rice", "butter"])
+    expect galley.traced(wednesday, "stew", "contains") == `["milk","soya"]`
+    expect galley.traced(thursday, "stew", "contains") == `["soya"]`
+    expect galley.traced(thursday, "stew", "free_from").contains("milk")
+  })
+}
+
+test "a substitution reaches a chain from a meal between its ends, but not from before them" {
+  with_week(galley => {
+    galley.serve(tuesday, "roast", "mash")
+    galley.plan_stew(wednesday, tuesday, "mash")
+    galley.plan_stew(thursday, wednesday, "stew")
+    _ = galley.file_margarine_for(monday)
+    expect galley.traced(thursday, "stew", "contains") == `["milk"]`
+
+    _ = galley.file_margarine_for(tuesday_dinner)
+    expect galley.traced(wednesday, "stew", "contains") == `["milk"]`
+    expect galley.traced(thursday, "stew", "contains") == `["milk","soya"]`
+  })
+}
+
+test "an older leftover of the same recipe lengthens a chain, even past a meal that's over" {
+  with_week(galley => {
+    galley.serve(monday, "stew", "rice")
+    galley.plan(tuesday, ["stew"])
+    galley.plan_stew(wednesday, tuesday, "stew")
+    galley.plan_and_clear(wednesday, ["rice"])
+    galley.end_service(wednesday)
+    galley.plan_stew(thursday, wednesday, "stew")
+    _ = galley.substitute_between("beef", "cod", monday, monday)
+    expect galley.traced(thursday, "stew", "contains") == "[]"
+
+    _ = galley.cook.delete("{tuesday}/dishes/stew")
+    galley.plan_stew(tuesday, monday, "stew")
+    expect galley.traced(thursday, "stew", "contains") == `["fish"]`
+  })
+}

@@ -1,6 +1,6 @@
 // Follows chains of leftovers through the meals that are over, which a trace doesn't read. A served
-// dish has the recipes of the leftovers that were known to be in it when its meal ended. Its menu
-// can't change, so any that are found later go in `late_leftovers`.
+// dish has the recipes and meals of the leftovers that were known to be in it when its meal ended.
+// Its menu can't change, so any that are found later go in `late_leftovers`.
 part of state
 
 // Passes the leftovers of this meal's dishes on to all the later ones that use them.
@@ -8,10 +8,10 @@ pub fn State.follow_chains_from(edit self, first: Meal) {
   @follow_chains(@menus.all().from(first.key()).keys() + @served.all().from(first.key()).keys())
 }
 
-// Earlier builds saved dishes without their leftovers' recipes.
+// Earlier builds saved dishes without their leftovers' recipes, or without their meals.
 pub fn State.follow_old_chains(edit self) {
   @follow_chains(@menus.all().keys() + @served.all().keys())
-  @has_followed_old_chains = true
+  @has_dated_old_chains = true
 }
 
 fn State.follow_chains(edit self, keys: [MealKey]) {
@@ -34,12 +34,17 @@ fn State.inherit_leftovers(self, edit planned: Menu, book: Cookbook) {
 fn State.note_late_leftovers(edit self, ended: Menu, book: Cookbook) {
   for each in ended.dishes {
     key = dish_key(ended.meal, each.recipe)
-    found = @leftovers_of(each, book).leftover_recipes
-    if not each.exposure.leftover_recipes.has_all(found) {
-      var late = @late_leftovers.get(key) else Exposure {}
-      late.leftover_recipes.add_all(found)
-      if @late_leftovers.get(key) != some(late) { @late_leftovers.put(key, late) }
+    var found = @leftovers_of(each, book), late = @late_leftovers.get(key) else Exposure {}
+    allow_for_lost_chain(edit found, late)
+    if not each.exposure.leftover_recipes.has_all(found.leftover_recipes) {
+      late.leftover_recipes.add_all(found.leftover_recipes)
     }
+
+    if found.leftover_meals is some(meals) and not each.exposure.spans(meals) {
+      late.add_leftover_meals(meals)
+    }
+
+    if late != (@late_leftovers.get(key) else Exposure {}) { @late_leftovers.put(key, late) }
   }
 }
 
@@ -53,7 +58,7 @@ fn State.catch_up(edit self, edit reopened: Menu, book: Cookbook) {
 
 // All that's on record for the leftovers that a dish names. A draft's dish may since have gone.
 fn State.leftovers_of(self, heir: Dish, book: Cookbook) -> Exposure {
-  var food = Exposure { leftover_recipes: heir.named_recipes(book) }
+  var food = heir.named_leftovers(book)
   for leftover in heir.leftovers {
     (key, recipe) = (leftover.meal().key(), leftover.recipe)
     left = @menus.read(key, each => each.left_of(recipe) else Exposure {})
@@ -62,7 +67,15 @@ fn State.leftovers_of(self, heir: Dish, book: Cookbook) -> Exposure {
     if @late_leftovers.get(dish_key(leftover.meal(), recipe)) is some(late) { food.add_all(late) }
   }
 
+  allow_for_lost_chain(edit food, heir.inherited)
   food
+}
+
+// What an earlier build saved may have come through a dish that has since gone.
+fn allow_for_lost_chain(edit found: Exposure, saved: Exposure) {
+  if saved.leftover_meals is none and not found.leftover_recipes.has_all(saved.leftover_recipes) {
+    found.add_leftover_meals(Span { until: found.leftover_meals?.until })
+  }
 }
 
 type DishKey = (Date, Int, Text)

@@ -64,7 +64,7 @@ fn main() {
       }),
     )
 
-    if not database.state().has_followed_old_chains {
+    if not database.state().has_dated_old_chains {
       database.change(rules.no_caller(), (state, _) => state.follow_old_chains())
     }
 

@@ -42,10 +42,10 @@ pub type State {
 
   // A new menu's revisions go on from here, so it can't be mistaken for one that was discarded.
   pub last_discarded_revision: Int = 0,
-  pub readonly has_followed_old_chains: Bool = false,
+  pub readonly has_dated_old_chains: Bool = false,
 }
 
-pub State is store.Tables
+pub State is store.Tables { removed = ["has_followed_old_chains"] }
 
 pub const database = saved_state.Database<State>.new()
 
@@ -271,7 +271,7 @@ pub State is saved_state.Stored {
       late_leftovers: _,
       history: entries,
       last_discarded_revision: _,
-      has_followed_old_chains: _,
+      has_dated_old_chains: _,
     } = after
 
     by_admin = staff.all_changes(before.staff, (_, _, _) => tx.role >= access.admin_rank)

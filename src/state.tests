@@ -189,7 +189,36 @@ test "a correction reaches the end of a chain that an earlier build saved" {
   state.follow_old_chains()
   state.retrace()
   expect state.open_menu(meal_on(5)).dishes[0].exposure.ingredients.list() == [0, 1]
+  expect state.open_menu(meal_on(5)).dishes[0].leftover_meals()
+    == Span { from: meal_on(1), until: meal_on(4) }
   expect state.served.all().values() == served
+}
+
+test "an earlier build's leftovers may be from any meal, if their dish has gone" {
+  (is_released, old_food) = (each(true, false), Exposure { leftover_recipes: BitSet.of([0, 1]) })
+  var state = State {}
+  for id in ["rice", "stew"] {
+    state.save_recipe(id, Recipe {
+      name: "Stew",
+      ingredients: BitSet.of([0]),
+      recipes: [],
+      fryer: none,
+    })
+  }
+
+  for day in [2, 3] {
+    var planned = Menu(meal_on(day), 0)
+    leftover = Leftover { date: meal_on(day - 1).date, sitting: :lunch, recipe: "stew" }
+    planned.add_dish(Dish("stew", "Stew", :main, [leftover]))
+    planned.inherit([old_food])
+    planned.retrace(menu.Trace { exposures: [old_food], fried: Map() }, state.pantry(), Map())
+    if is_released { planned.release_in_emergency(planned.revision, muster) }
+    if day == 2 { planned.remove_dish("stew") }
+    state.save_menu(planned)
+  }
+
+  state.follow_old_chains()
+  expect state.open_menu(meal_on(3)).dishes[0].leftover_meals() == Span { until: meal_on(2) }
 }
 
 test "a served menu can't be edited, or come back with a card up or a dish missing" {

@@ -1,5 +1,4 @@
 // One dish on one menu.
-import bitset { BitSet }
 import json { Json }
 import time { Date }
 import server/store
@@ -8,7 +7,7 @@ import ./cookbook { Cookbook }
 import ./exposure { Exposure }
 import ./fryer { FryerNumber }
 import ./ids { Id, Name }
-import ./meal { Meal, Sitting, Span }
+import ./meal { all_meals, Meal, Sitting, Span }
 import ./pantry { Pantry }
 import ./substitution { as_cooked, is_cooked_for, Substitution }
 
@@ -66,16 +65,14 @@ pub fn Dish.correct_leftovers(edit self, book: Cookbook, in_force: Map<Text, Sub
   claim @has_corrections(book, in_force) and @inherited.includes(old @inherited)
   claim identical(self, Dish { ..old self, inherited: @inherited })
 
-  @inherited.leftover_recipes.add_all(@named_recipes(book))
+  @inherited.add_all(@named_leftovers(book))
   if @inherited.leftover_recipes.is_empty() { return }
   written = book.ingredients_of(@inherited.leftover_recipes)
   @inherited.ingredients.add_all(as_cooked(written, in_force, @leftover_meals()))
 }
 
 // The meals that its leftovers may have been cooked for.
-pub fn Dish.leftover_meals(self) -> Span {
-  Span { until: @leftovers.max_by(each => each.meal().key())?.meal() }
-}
+pub fn Dish.leftover_meals(self) -> Span { @inherited.leftover_meals else all_meals }
 
 pub fn Dish.note_frying(edit self, book: Cookbook) {
   claim every fryer: FryerNumber {
@@ -90,16 +87,28 @@ pub fn Dish.note_frying(edit self, book: Cookbook) {
 // Whether anything can reach it from another meal.
 pub fn Dish.is_fried_or_has_leftovers(self) -> Bool { @is_fried or not @leftovers.is_empty() }
 
-pub fn Dish.named_recipes(self, book: Cookbook) -> BitSet {
-  claim every leftover in @leftovers { book.is_among(leftover.recipe, result) }
+// The recipes and the meals of the leftovers that it names.
+pub fn Dish.named_leftovers(self, book: Cookbook) -> Exposure {
+  claim every leftover in @leftovers {
+    book.is_among(leftover.recipe, result.leftover_recipes)
+      and result.spans(leftover.meal().alone())
+  }
 
-  book.numbers(@leftovers.map(each => copy each.recipe[..]))
+  var named = Exposure {
+    leftover_recipes: book.numbers(@leftovers.map(each => copy each.recipe[..])),
+  }
+
+  for leftover in @leftovers { named.add_leftover_meals(leftover.meal().alone()) }
+  named
 }
 
-// Whether a dish has the recipe of each leftover that it names, and all that its leftovers' recipes
-// call for.
+// Whether a dish has the recipe and the meal of each leftover that it names, and all that its
+// leftovers' recipes call for.
 pub spec fn Dish.has_corrections(self, book: Cookbook, in_force: Map<Text, Substitution>) -> Bool {
-  (every leftover in @leftovers { book.is_among(leftover.recipe, @inherited.leftover_recipes) })
+  (every leftover in @leftovers {
+    book.is_among(leftover.recipe, @inherited.leftover_recipes)
+      and @inherited.spans(leftover.meal().alone())
+  })
     and every id: Text {
       every written: Int {
         every number: Int {

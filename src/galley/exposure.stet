@@ -1,6 +1,7 @@
 // The ingredients that have reached a dish or a fryer's oil. It keeps ingredients and not their
 // allergens, so that a label that's checked or corrected later still counts.
 import bitset { BitSet }
+import ./meal { Span }
 
 pub data Exposure {
   ingredients: BitSet = BitSet.new(),  // what it's made of
@@ -9,6 +10,7 @@ pub data Exposure {
   // The recipes of the leftovers in it, at any depth, by their numbers in the cookbook. A recipe
   // that's corrected later counts too.
   leftover_recipes: BitSet = BitSet.new(),
+  leftover_meals: Span? = none,  // from the oldest of those leftovers to the newest
 }
 
 pub spec fn Exposure.includes(self, other: Exposure) -> Bool {
@@ -21,12 +23,26 @@ pub spec fn Exposure.includes(self, other: Exposure) -> Bool {
     and every number: Int {
       if other.leftover_recipes.has(number) { @leftover_recipes.has(number) }
     }
+    and @spans(other.leftover_meals)
+}
+
+pub fn Exposure.spans(self, meals: Span?) -> Bool {
+  wanted = meals else return true
+  @leftover_meals is some(known) and known.has_all(wanted)
 }
 
 pub fn Exposure.add_all(edit self, other: Exposure) {
   @ingredients.add_all(other.ingredients)
   @traces.add_all(other.traces)
   @leftover_recipes.add_all(other.leftover_recipes)
+  if other.leftover_meals is some(meals) { @add_leftover_meals(meals) }
+}
+
+pub fn Exposure.add_leftover_meals(edit self, meals: Span) {
+  claim @spans(meals) and @spans(old @leftover_meals)
+  claim identical(self, Exposure { ..old self, leftover_meals: @leftover_meals })
+
+  @leftover_meals = meals.joined_with(@leftover_meals else meals)
 }
 
 pub fn Exposure.has(self, ingredient: Int) -> Bool {

@@ -52,3 +52,15 @@ pub fn Span.has_all(self, other: Span) -> Bool {
   (@from is none or (other.from is not none and is_in_order(@from, other.from)))
     and (@until is none or (other.until is not none and is_in_order(other.until, @until)))
 }
+
+// The shortest span that has all of both.
+pub fn Span.joined_with(self, other: Span) -> Span {
+  claim result.has_all(self) and result.has_all(other)
+
+  starts_first = @from is none or (other.from is not none and is_in_order(@from, other.from))
+  ends_last = @until is none or (other.until is not none and is_in_order(other.until, @until))
+  Span {
+    from: if starts_first { @from } else { other.from },
+    until: if ends_last { @until } else { other.until },
+  }
+}

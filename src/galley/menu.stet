@@ -12,7 +12,7 @@ import ./cookbook { Cookbook }
 import ./dish { Dish, Leftover }
 import ./exposure { Exposure }
 import ./fryer { FryerNumber, Frying }
-import ./meal { Meal }
+import ./meal { Meal, Span }
 import ./pantry { Pantry }
 import ./profile { Gap, Profile, Serving }
 import ./substitution { Substitution }
@@ -93,8 +93,21 @@ pub fn Menu.remove_dish(edit self, recipe: Str) {
   removed = @dishes.remove(at)
   if removed.card.last_printed() is some(printed) { @removed_cards[recipe] = printed }
   if @is_released {
-    @removed_batches.get_or_insert(recipe, Exposure {}).add_all(removed.exposure)
+    var batches = @removed_batch(recipe) else Exposure {}
+    batches.add_all(removed.exposure)
+    @removed_batches[recipe] = batches
   }
+}
+
+fn Menu.removed_batch(self, recipe: Str) -> Exposure? {
+  var food = copy try @removed_batches.get(recipe)
+
+  // Earlier builds didn't save which meals its leftovers were from, so they may be from any.
+  if food.leftover_meals is none and not food.leftover_recipes.is_empty() {
+    food.add_leftover_meals(Span { until: @meal })
+  }
+
+  food
 }
 
 // All that may be in a dish's leftovers. Nothing says which batch they're from.
@@ -104,10 +117,10 @@ pub fn Menu.left_of(self, recipe: Str) -> Exposure? {
     result is some(food) and food.includes(removed)
   }
 
-  planned = @dish(recipe) else return copy @removed_batches.get(recipe)
+  planned = @dish(recipe) else return @removed_batch(recipe)
   var food = copy planned.exposure
   food.add_all(planned.inherited)  // Some of that may be newer than its last trace.
-  if @removed_batches.get(recipe) is some(removed) { food.add_all(removed) }
+  if @removed_batch(recipe) is some(removed) { food.add_all(removed) }
   food
 }
 
