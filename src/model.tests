@@ -64,12 +64,22 @@ fn Warning.is_free_of(self, hazard: Hazard) -> Bool {
 data Label { says: Warning = Warning {}, confirmed: Warning = Warning {} }
 data Person { id: Text, avoids: Hazard, arrives: Day, leaves: Day? }
 data Recipe { product: Product, inner: List<Dish>, vat: Vat? }
-data Swap { id: Text, from: Text, to: Text, signers: Set<Signer> = Set() }
+data Swap { id: Text, from: Text, to: Text, meals: List<Int>, signers: Set<Signer> = Set() }
+
+// Meals are given by their places. The first and the last stand for all before and after the four.
+const every_meal: List<Int> = [-1, 0, 1, 2, 3, 4]
+
+data Bounds { first: Sitting?, last: Sitting? }
+
+fn Bounds.meals(self) -> List<Int> {
+  (first, last) = (@first.map(each => Int(each)) else -1, @last.map(each => Int(each)) else 4)
+  every_meal.filter(at => first <= at <= last)
+}
 
 data Food {
   made_of: Set<Text> = Set(),
-  touched: Set<Text> = Set(),    // all that has reached it, whether it's made of that or not
-  leftovers: Set<Dish> = Set(),  // those that are in it, at any depth
+  touched: Set<Text> = Set(),  // all that has reached it, whether it's made of that or not
+  leftovers: Set<(Sitting, Dish)> = Set(),  // those that are in it, at any depth
 }
 
 fn Food.add_all(edit self, other: Food) {
@@ -137,18 +147,23 @@ data Model {
   people: List<Person> = [],
 }
 
-fn Model.stand_ins(self, product: Str) -> Set<Text> {
-  swap = @swaps.first_where(each => each.from == product) else return Set.of([copy product])
-  var products = @stand_ins(swap.to)
-  if swap.signers.size < 2 { products.add(product) }
-  products
+fn Model.stand_ins(self, product: Str, meals: [Int]) -> Set<Text> {
+  var products = Set.of([copy product])
+  for _ in @swaps {
+    for swap in @swaps {
+      if products.has(swap.from) and meals.any(at => swap.meals.has(at)) { products.add(swap.to) }
+    }
+  }
+
+  replacing = @swaps.filter(swap => swap.signers.size == 2 and meals.all(at => swap.meals.has(at)))
+  products.difference(Set.of(replacing.map(swap => swap.from)))
 }
 
 // The recipe itself, and those inside it.
 fn Model.parts(self, dish: Dish) -> List<Dish> { Dish.all.filter(part => @is_inside(part, dish)) }
 
-fn Model.calls_for(self, dish: Dish) -> Set<Text> {
-  Set.of(@parts(dish).flat_map(part => @stand_ins(@recipes[part].product.name).keys()))
+fn Model.calls_for(self, dish: Dish, meals: [Int]) -> Set<Text> {
+  Set.of(@parts(dish).flat_map(part => @stand_ins(@recipes[part].product.name, meals).keys()))
 }
 
 // The parts of a recipe that go into a fryer.
@@ -160,15 +175,19 @@ fn Model.parts_in(self, vat: Vat, dish: Dish) -> Set<Dish> {
 fn Model.cook(
   self,
   dish: Dish,
+  sitting: Sitting,
   leftovers: Food,
   vats: Map<Vat, Set<Text>>,
   edit fried: Map<Vat, Set<Text>>,
 ) -> Food {
   recipe = @recipes[dish]
-  products = @stand_ins(recipe.product.name)
+  products = @stand_ins(recipe.product.name, [Int(sitting)])
   var food = Food { made_of: products, touched: products }
   food.add_all(leftovers)
-  for inner in recipe.inner { food.add_all(@cook(inner, leftovers, vats, edit fried)) }
+  for inner in recipe.inner {
+    food.add_all(@cook(inner, sitting, leftovers, vats, edit fried))
+  }
+
   if recipe.vat is some(vat) {
     fried.get_or_insert(vat, Set()).add_all(food.touched)
     food.add_all(Food { made_of: @oils[vat], touched: vats[vat].union(fried[vat]) })
@@ -189,7 +208,7 @@ fn Model.left_of(self, sitting: Sitting, dish: Dish) -> Food? {
 fn Model.trace(edit self) {
   var vats = Map<Vat, Set<Text>>()
   for vat in Vat.all {
-    for oil in @oils[vat].keys() { @oils[vat].add_all(@stand_ins(oil)) }
+    for oil in @oils[vat].keys() { @oils[vat].add_all(@stand_ins(oil, every_meal)) }
     vats[vat] = @oils[vat].union(@residue[vat])
   }
 
@@ -208,21 +227,25 @@ fn Model.trace(edit self) {
     }
 
     for edit batch in meal.batches {
-      batch.prepared_with.add_all(@calls_for(batch.dish))
+      batch.prepared_with.add_all(@calls_for(batch.dish, [Int(sitting)]))
       if batch.leftover is some((earlier, dish)) {
-        batch.inherited.leftovers.add(dish)
+        batch.inherited.leftovers.add((earlier, dish))
         batch.inherited.add_all(@left_of(earlier, dish) else Food {})
       }
 
-      for dish in batch.inherited.leftovers.keys() {
-        batch.inherited.add_all(Food { made_of: @calls_for(dish), touched: @calls_for(dish) })
+      places = batch.inherited.leftovers.map(each => Int(each.0))
+      between =
+        every_meal.filter(at => places.any(each => each <= at) and places.any(each => each >= at))
+      for (_, dish) in batch.inherited.leftovers.keys() {
+        products = @calls_for(dish, between)
+        batch.inherited.add_all(Food { made_of: products, touched: products })
       }
     }
 
     // Cooking everything a few times over lets each batch come before each other one.
     for _ in 0..6 {
       for edit batch in meal.batches {
-        batch.food.add_all(@cook(batch.dish, batch.inherited, vats, edit meal.fried))
+        batch.food.add_all(@cook(batch.dish, sitting, batch.inherited, vats, edit meal.fried))
       }
     }
 
@@ -311,7 +334,7 @@ type Step =
   | discard(Sitting)
   | add_profile(Hazard, Day, Day?)
   | remove_profile
-  | substitute(Product, Product)
+  | substitute(Product, Product, Bounds)
   | sign_substitution(Product, Signer)
   | end_substitution(Product)
   | sign(Sitting, Signer)
@@ -319,8 +342,13 @@ type Step =
   | serve(Sitting)
   | reopen(Sitting)
 
+// A step that names a product is about its latest substitution.
 fn Model.swap_of(self, product: Product) -> read Swap? {
-  @swaps.first_where(each => each.from == product.name)
+  @swaps.last_where(each => each.from == product.name)
+}
+
+fn Model.is_swapped(self, product: Product, bounds: Bounds) -> Bool {
+  @swaps.any(each => each.from == product.name and bounds.meals().any(at => each.meals.has(at)))
 }
 
 fn Model.relabelled(self, product: Product, hazard: Hazard, level: Level) -> Label {
@@ -335,9 +363,10 @@ fn Model.is_inside(self, part: Dish, whole: Dish) -> Bool {
   part == whole or @recipes[whole].inner.any(inner => @is_inside(part, inner))
 }
 
-fn Model.obstacles(self, meal: Meal) -> List<Text> {
+fn Model.obstacles(self, sitting: Sitting) -> List<Text> {
+  meal = @meals[Int(sitting)]
   var found = List<Text>()
-  waiting = @swaps.filter(swap => swap.signers.size < 2)
+  waiting = @swaps.filter(swap => swap.signers.size < 2 and swap.meals.has(Int(sitting)))
   if waiting.any(swap => meal.batches.any(batch => batch.food.made_of.has(swap.from))) {
     found.push("substitution_pending")
   }
@@ -363,9 +392,9 @@ fn Model.refusal(self, step: Step) -> Text? {
     :propose(sitting, dish, _) if @batch(sitting, dish) is not none => "duplicate_dish"
     :add_profile(_, arrives, some(leaves)) if Int(leaves) < Int(arrives) => "bad_request"
     :remove_profile if @people.is_empty() => "not_found"
-    :substitute(from, to) if from == to => "bad_request"
-    :substitute(from, _) if @swap_of(from) is not none => "already_substituted"
-    :substitute(_, to) if @swap_of(to) is not none => "substitute_replaced"
+    :substitute(from, to, bounds) if from == to or bounds.meals().is_empty() => "bad_request"
+    :substitute(from, _, bounds) if @is_swapped(from, bounds) => "already_substituted"
+    :substitute(_, to, bounds) if @is_swapped(to, bounds) => "substitute_replaced"
     :sign_substitution(from, _) | :end_substitution(from) if @swap_of(from) is none => "not_found"
     :sign_substitution(from, _) if @swap_of(from)?.signers.size == 2 => "already_signed"
     :remove(at, _) | :discard(at) | :sign(at, _) | :override(at) | :serve(at) | :reopen(at) =>
@@ -385,7 +414,7 @@ fn Model.menu_refusal(self, sitting: Sitting, step: Step) -> Text? {
   match step {
     :remove(_, dish) if @batch(sitting, dish) is none => "not_found"
     :discard(_) if meal.is_released => "already_released"
-    :sign(_, _) if @obstacles(meal).first() is some(obstacle) => obstacle
+    :sign(_, _) if @obstacles(sitting).first() is some(obstacle) => obstacle
     :sign(_, _) if meal.status() == "cleared" => "already_signed"
     :override(_) if meal.batches.is_empty() => "empty_menu"
     :override(_) if meal.status() is "cleared" | "overridden" => "already_released"
@@ -440,14 +469,21 @@ fn Model.follow(edit self, step: Step, reply: Reply) {
     :add_profile(avoids, arrives, leaves) =>
       @people.push(Person { id: reply.text_at("id"), avoids, arrives, leaves })
     :remove_profile => _ = @people.remove(0)
-    :substitute(from, to) => {
-      @swaps.push(Swap { id: reply.text_at("id"), from: from.name, to: to.name })
-      if @adds_allergen(from, to) { @withdraw_cards(from, to) }
+    :substitute(from, to, bounds) => {
+      swap = Swap { id: reply.text_at("id"), from: from.name, to: to.name, meals: bounds.meals() }
+      @swaps.push(swap)
+      if @adds_allergen(from, to) { @withdraw_cards(swap) }
     }
-    :sign_substitution(from, signer) => for edit swap in @swaps {
-      if swap.from == from.name { swap.signers.add(signer) }
+    :sign_substitution(from, signer) => {
+      id = copy @swap_of(from)?.id
+      for edit swap in @swaps {
+        if id == swap.id { swap.signers.add(signer) }
+      }
     }
-    :end_substitution(from) => @swaps.retain(each => each.from != from.name)
+    :end_substitution(from) => {
+      id = copy @swap_of(from)?.id
+      @swaps.retain(each => id != each.id)
+    }
     :sign(sitting, signer) => {
       edit meal = @meals[Int(sitting)]
       meal.signers.add(signer)
@@ -496,13 +532,22 @@ fn Model.adds_allergen(self, from: Product, to: Product) -> Bool {
   not Warning { levels: @labels[from.name].says.levels }.says_all_of(@labels[to.name].says)
 }
 
-fn Model.withdraw_cards(edit self, from: Product, to: Product) {
+fn Model.is_fried_or_has_leftover(self, batch: Batch) -> Bool {
+  batch.leftover is not none or @parts(batch.dish).any(part => @recipes[part].vat is not none)
+}
+
+fn Model.withdraw_cards(edit self, swap: Swap) {
   @trace()
-  for edit meal in @meals {
+  traced = copy self
+  is_for_oil = @oils.any((_, oil) => oil.has(swap.from))
+  for place, edit meal in @meals {
+    counts_as_later = is_for_oil or swap.meals.all(each => each < place)
     for at, batch in copy meal.batches {
       if meal.is_served
-          or not batch.food.touched.has(from.name)
-          or not batch.food.touched.has(to.name) {
+          or not (swap.meals.has(place)
+            or (counts_as_later and traced.is_fried_or_has_leftover(batch)))
+          or not batch.food.touched.has(swap.from)
+          or not batch.food.touched.has(swap.to) {
         continue
       }
 
@@ -567,7 +612,10 @@ fn Model.send(self, galley: Galley, step: Step) -> Reply {
       galley.medic.post("/profiles", body.finish())
     }
     :remove_profile => galley.medic.delete("/profiles/{@people.first()?.id else "x"}")
-    :substitute(from, to) => galley.substitute(from.name, to.name)
+    :substitute(from, to, bounds) => {
+      (first, last) = (bounds.first?.path(), bounds.last?.path())
+      galley.substitute_between(from.name, to.name, first, last)
+    }
     :sign_substitution(from, signer) =>
       signer.client(galley).post("{@swap_path(from)}/signatures", "")
     :end_substitution(from) => galley.medic.delete(@swap_path(from))
@@ -600,9 +648,9 @@ fn Model.take_step(edit self, galley: Galley, step: Step) {
   }
 
   expect reply.status() is 200 | 201 | 204
-  if step is :substitute(from, to) {
+  if step is :substitute(from, to, bounds) {
     expect reply.json_at("adds_allergen") == "{@adds_allergen(from, to)}"
-    if @adds_allergen(from, to) { @expect_cards_withdrawn(galley, from) }
+    if @adds_allergen(from, to) { @expect_cards_withdrawn(galley, from, bounds) }
   }
 
   if path_to_read_back(step) is some(path) {
@@ -621,7 +669,7 @@ fn path_to_read_back(step: Step) -> Text? {
     :propose(at, _, _) | :remove(at, _) | :sign(at, _) | :override(at) | :reopen(at) => at.path()
     :add_profile(_, _, _) => "/profiles"
     :sign_substitution(_, _) => "/substitutions"
-    :discard(_) | :remove_profile | :substitute(_, _) | :end_substitution(_) | :serve(_) => none
+    :discard(_) | :remove_profile | :substitute(_, _, _) | :end_substitution(_) | :serve(_) => none
   }
 }
 
@@ -685,10 +733,10 @@ fn Model.open_sittings(self) -> List<Sitting> {
 }
 
 // To see where a substitute gets to, this puts a dye in its place.
-fn Model.expect_cards_withdrawn(self, galley: Galley, from: Product) {
+fn Model.expect_cards_withdrawn(self, galley: Galley, from: Product, bounds: Bounds) {
   var dyed = copy self
   dyed.labels["dye"] = Label {}
-  dyed.swaps.push(Swap { id: "", from: from.name, to: "dye" })
+  dyed.swaps.push(Swap { id: "", from: from.name, to: "dye", meals: bounds.meals() })
   dyed.trace()
   for sitting in @open_sittings() {
     standing = cards(galley, sitting).map(card => card.recipe)
@@ -722,7 +770,7 @@ fn Model.expect_same_menu(
   revisions[sitting] = shown.revision
   if meal.is_served { return }
 
-  expect shown.obstacles == @obstacles(meal)
+  expect shown.obstacles == @obstacles(sitting)
   if shown.status == "cleared" {
     expect meal.gaps.is_empty() and meal.batches.all(each => each.has_card_up)
   }
@@ -886,7 +934,10 @@ fn random_step(edit rng: random.Rng) -> Step {
     20..=29 =>
       :propose(sitting, dish, if heads { (pick(edit rng, Sitting.all), other_dish) } else { none })
     30..=37 => :remove(sitting, dish)
-    38..=42 => :substitute(product, pick(edit rng, Product.all))
+    38..=42 => :substitute(product, pick(edit rng, Product.all), Bounds {
+      first: if heads { sitting } else { none },
+      last: if heads_again { Sitting.all.get(rng.below(6)) else sitting } else { none },
+    })
     43..=46 => :sign_substitution(product, signer)
     47..=51 => :end_substitution(product)
     52..=55 => :sign(sitting, signer)
@@ -916,7 +967,7 @@ fn random_steps(seed: u64) -> List<Step> {
     if rng.below(4) > 0 and with_other_signer(step) is some(next) { steps.push(next) }
 
     // A label is sometimes changed, or sent again, between a substitution's signatures.
-    if step is :substitute(from, to) and rng.below(3) == 0 {
+    if step is :substitute(from, to, _) and rng.below(3) == 0 {
       (hazard, level) = (pick(edit rng, Hazard.all), pick(edit rng, Level.all))
       steps.push(:sign_substitution(from, pick(edit rng, Signer.all)))
       steps.push(:label(pick(edit rng, [from, to]), hazard, level))
