@@ -53,6 +53,8 @@ const requests: List<(Str, Str, Str, Str)> = [
   ("GET", "{lunch}/cards", "", "{galley_staff} steward"),
   ("POST", "{lunch}/dishes", `{"recipe":"x","course":"main"}`, planners),
   ("DELETE", "{lunch}/dishes/x", "", planners),
+  ("PUT", "{lunch}/oil/1", `{"oil":"x"}`, planners),
+  ("DELETE", "{lunch}/oil/1", "", planners),
   ("POST", "{lunch}/signatures", `{"revision":1}`, signers),
   ("POST", "{lunch}/override", `{"revision":1,"reason":"Muster"}`, signers),
   ("POST", "{lunch}/served", "", planners),
@@ -134,6 +136,9 @@ fn set_up_day(_name: Str) -> Customer {
   _ = galley.reopen(lunch)
   galley.end_service(lunch)
   _ = galley.release_in_emergency(dinner)
+  galley.plan_oil(dinner, 1)
+  _ = galley.cook.delete("{dinner}/oil/1")
+  galley.plan_oil(dinner, 1)
   _ = galley.propose("/menus/2027-03-01/night", "rice", "side")
   _ = galley.cook.delete("/menus/2027-03-01/night/dishes/rice")
   _ = galley.cook.delete("/menus/2027-03-01/night")

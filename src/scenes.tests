@@ -286,3 +286,13 @@ pub fn Galley.substitute_between(
 pub fn Galley.file_margarine_for(self, menu: Str) -> Reply {
   @substitute_between("butter", "margarine", menu, menu)
 }
+
+pub fn Galley.plan_oil(self, menu: Str, fryer: Int, oil: Str = "oil") {
+  expect @cook.put("{menu}/oil/{fryer}", json.object().put("oil", oil).finish()).status() == 200
+}
+
+pub fn Galley.fill(self, fryer: Int, oil: Str = "oil") -> Reply {
+  reply = @cook.post("/fryers/{fryer}/oil", json.object().put("oil", oil).finish())
+  expect reply.status() == 200
+  reply
+}

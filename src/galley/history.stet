@@ -9,6 +9,7 @@ pub data Signed { office: Office }
 pub data Overridden { reason: Text }
 pub data PrintedCard { recipe: Text, warnings: Warnings }
 pub data Cards { cards: List<PrintedCard> }
+pub data OilChange { fryer: Int }
 
 pub type Event =
   | signed(Signed)
@@ -17,6 +18,9 @@ pub type Event =
   | cards_withdrawn(Cards)
   | served
   | reopened
+  | oil_planned(OilChange)
+  | oil_cancelled(OilChange)
+  | oil_changed(OilChange)
 
 pub Event is Json { tag = :member("type") }
 
@@ -24,7 +28,7 @@ pub Event is Json { tag = :member("type") }
 pub data Entry { at: Moment, by: Text?, revision: Int, event: Event }
 
 pub fn events_between(was: Menu, now: Menu) -> List<Event> {
-  var events = List<Event>()
+  var events = oil_events(was, now)
   for signature in now.approval.signatures() {
     if not was.approval.signatures().has(signature) {
       events.push(:signed(Signed { office: signature.office }))
@@ -43,6 +47,22 @@ pub fn events_between(was: Menu, now: Menu) -> List<Event> {
 
   if now.is_served and not was.is_served { events.push(:served) }
   if was.is_served and not now.is_served { events.push(:reopened) }
+  events
+}
+
+fn oil_events(was: Menu, now: Menu) -> List<Event> {
+  var events = List<Event>()
+  for fryer, oil in now.oil_changes {
+    if was.oil_changes.get(fryer) != oil { events.push(:oil_planned(OilChange { fryer })) }
+  }
+
+  is_made = now.oil_changes_made > was.oil_changes_made
+  for fryer, _ in was.oil_changes {
+    if now.oil_changes.has(fryer) { continue }
+    change = OilChange { fryer }
+    events.push(if is_made { :oil_changed(change) } else { :oil_cancelled(change) })
+  }
+
   events
 }
 

@@ -1,5 +1,5 @@
 // The menu for one meal.
-part prepared, privacy, withdrawal
+part oil_changes, prepared, privacy, withdrawal
 
 import bitset { BitSet }
 import error
@@ -12,6 +12,7 @@ import ./cookbook { Cookbook }
 import ./dish { Dish, Leftover }
 import ./exposure { Exposure }
 import ./fryer { FryerNumber, Frying }
+import ./ingredient { Number }
 import ./meal { Meal, Span }
 import ./pantry { Pantry }
 import ./profile { Gap, Profile, Serving }
@@ -48,6 +49,12 @@ pub type Menu {
 
   // All that had reached the batches that were taken off the menu after its release, by recipe.
   pub readonly removed_batches: Map<Text, Exposure> = Map(),
+
+  // The oil that each of these fryers is to be filled with, just before this meal.
+  pub readonly oil_changes: Map<FryerNumber, Number> = Map(),
+
+  // This is how the history tells a plan that was carried out from one that was cancelled.
+  pub readonly oil_changes_made: Int = 0,
 }
   // A menu stays cleared only while it has no gaps, and each dish has the card that was signed for.
   claim if @approval.is_complete() {

@@ -31,9 +31,12 @@ pub data MenuView is Json {
   obstacles: List<Obstacle>,
   signatures: List<Signature>,
   override: Override?,
+  oil_changes: List<OilChangeView>,
 }
 
-pub fn menu_view(_state: State, shown: Menu) -> MenuView {
+pub data OilChangeView is Json { fryer: Int, oil: Text }
+
+pub fn menu_view(state: State, shown: Menu) -> MenuView {
   MenuView {
     summary: Flat(summary(shown)),
     dishes: shown.dishes.map(each => dish_view(each)),
@@ -42,6 +45,9 @@ pub fn menu_view(_state: State, shown: Menu) -> MenuView {
     obstacles: shown.obstacles(),
     signatures: shown.approval.signatures(),
     override: shown.override,
+    oil_changes: shown.fryers_to_change().map(fryer => {
+      OilChangeView { fryer, oil: state.numbered(shown.oil_changes[fryer]).0 }
+    }),
   }
 }
 
