@@ -60,3 +60,46 @@ test "a filling carries out the earliest plan, unless an earlier meal is to use 
     expect galley.fill(1).text_at("planned_for.date") == "2027-03-04"
   })
 }
+
+fn card_status(galley: Galley, menu: Str, recipe: Str) -> Text {
+  galley.cook.get("{menu}/dishes/{recipe}").text_at("card")
+}
+
+test "an override doesn't lift a hold, and discarding the plan's draft does" {
+  with_week(galley => {
+    galley.plan(tuesday, ["roast"])
+    galley.plan_oil(tuesday, 1)
+    galley.plan(wednesday, ["chips", "rice"])
+    galley.plan_stew(wednesday, tuesday, "roast")
+    released = galley.release_in_emergency(wednesday)
+    expect [0, 1, 2].map(at => released.text_at("dishes.{at}.card")) == ["held", "standing", "held"]
+    expect galley.line(wednesday).int_at("cards.size") == 1
+
+    expect galley.cook.delete(tuesday).status() == 204
+    line = galley.line(wednesday)
+    expect line.text_at("status") == "overridden" and line.int_at("cards.size") == 3
+  })
+}
+
+test "a plan for any fryer holds later open menus, and leaves earlier and served ones alone" {
+  with_week(galley => {
+    galley.serve(thursday, "roast", "chips")
+    for day in [monday, tuesday, wednesday] { galley.plan_and_clear(day, ["roast", "chips"]) }
+    before = galley.line(wednesday).body
+    for (day, fryer) in [(wednesday, 2), (wednesday, 1), (tuesday, 2)] {
+      galley.plan_oil(day, fryer)
+    }
+
+    expect [monday, tuesday, wednesday, thursday].map(day => card_status(galley, day, "chips"))
+      == ["standing", "held", "held", "standing"]
+    expect galley.line(wednesday).json_at("waiting_for_oil")
+      == `[{"date":"2027-03-02","sitting":"lunch","fryer":2},`
+        + `{"date":"2027-03-03","sitting":"lunch","fryer":1},`
+        + `{"date":"2027-03-03","sitting":"lunch","fryer":2}]`
+
+    for fryer in 1..=2 { _ = galley.cook.delete("{wednesday}/oil/{fryer}") }
+    expect galley.cook.post("{wednesday}/served", "").text_at("error") == "oil_change_due"
+    _ = galley.fill(2)
+    expect galley.line(wednesday).body == before
+  })
+}

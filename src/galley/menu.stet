@@ -55,6 +55,9 @@ pub type Menu {
 
   // This is how the history tells a plan that was carried out from one that was cancelled.
   pub readonly oil_changes_made: Int = 0,
+
+  // Whether an oil change is planned for this meal or an earlier one.
+  pub readonly awaits_oil: Bool = false,
 }
   // A menu stays cleared only while it has no gaps, and each dish has the card that was signed for.
   claim if @approval.is_complete() {
@@ -409,8 +412,14 @@ fn Obstacle.refusal(self) -> error.Error {
 pub fn Menu.retract_signature(edit self, member_id: Str) { @approval.retract(member_id) }
 
 pub fn Menu.end_service(edit self) {
+  claim succeeds == (old @is_released and not old @awaits_oil)
+
   if not @is_released {
     fail error.conflict("the menu was never released", code: "not_released")
+  }
+
+  if @awaits_oil {
+    fail error.conflict("a planned oil change hasn't been made", code: "oil_change_due")
   }
 
   @is_served = true
@@ -476,6 +485,7 @@ pub fn Menu.status(self) -> Status {
 // What someone at the serving line can choose from, going by the cards.
 pub fn Menu.servings_on_line(self) -> List<Serving> {
   @dishes.filter_map(each => {
+    if @holds(each) { return none }
     :standing(printed) = each.card else return none
     Serving { course: each.course, warnings: printed }
   })
@@ -508,11 +518,11 @@ pub fn Menu.reads_as(self, was: Menu) -> Bool {
 
 // The dishes that have no card up, including those that had one and have left the menu.
 pub fn Menu.off_the_line(self) -> List<Text> {
-  claim every each in @dishes { each.card is :standing(_) or result.has(each.recipe) }
+  claim every each in @dishes { @shows_card(each) or result.has(each.recipe) }
 
   var recipes = List<Text>()
   for each in @dishes {
-    if each.card is not :standing(_) { recipes.push(each.recipe) }
+    if not @shows_card(each) { recipes.push(each.recipe) }
   }
 
   recipes + @removed_cards.keys()

@@ -19,3 +19,23 @@ pub fn Menu.fryers_to_change(self) -> List<FryerNumber> { @oil_changes.keys().so
 pub fn Menu.uses_fryer(self, number: FryerNumber, book: Cookbook) -> Bool {
   @dishes.any(each => book.makeup(each.recipe).fried.has(number))
 }
+
+pub fn Menu.note_oil_awaited(edit self, earlier: [Menu]) {
+  claim @knows_of_plans(earlier)
+  claim identical(self, Menu { ..old self, awaits_oil: @awaits_oil })
+
+  @awaits_oil = not @oil_changes.is_empty() or earlier.any(each => not each.oil_changes.is_empty())
+}
+
+pub spec fn Menu.knows_of_plans(self, earlier: [Menu]) -> Bool {
+  @awaits_oil == (@oil_changes.size > 0 or any each in earlier { each.oil_changes.size > 0 })
+}
+
+// Whether a dish's card is kept off the line, since its trace may count on oil that isn't in yet.
+pub fn Menu.holds(self, planned: Dish) -> Bool {
+  @awaits_oil and planned.is_fried_or_has_leftovers()
+}
+
+pub fn Menu.shows_card(self, planned: Dish) -> Bool {
+  planned.card is :standing(_) and not @holds(planned)
+}

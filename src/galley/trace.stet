@@ -57,6 +57,7 @@ fn Kitchen.retrace_meal(self, edit meal: Menu, earlier: [Menu], edit oils: Oils)
   meal.retrace(Trace { exposures, fried }, @pantry, @profiles)
   meal.note_pending(@substitutions)
   meal.note_frying(@cookbook)
+  meal.note_oil_awaited(earlier)
   prove every dish in meal.dishes { @has_recipe(dish.recipe, meal.meal, dish.exposure) }
   prove every dish in meal.dishes { dish.exposure.includes(dish.inherited) }
   prove every dish in meal.dishes { @has_oil(dish, old oils, meal.frying()) } by {

@@ -39,7 +39,7 @@ pub data OilChangeView is Json { fryer: Int, oil: Text }
 pub fn menu_view(state: State, shown: Menu) -> MenuView {
   MenuView {
     summary: Flat(summary(shown)),
-    dishes: shown.dishes.map(each => dish_view(each)),
+    dishes: shown.dishes.map(each => dish_view(shown, each)),
     gaps: shown.gaps,
     pending_substitutions: shown.pending_substitutions,
     obstacles: shown.obstacles(),
@@ -51,7 +51,7 @@ pub fn menu_view(state: State, shown: Menu) -> MenuView {
   }
 }
 
-pub type CardStatus = not_issued | standing | withdrawn
+pub type CardStatus = not_issued | standing | held | withdrawn
 
 pub data DishView is Json {
   recipe: Text,
@@ -62,7 +62,7 @@ pub data DishView is Json {
   card: CardStatus,
 }
 
-fn dish_view(shown: Dish) -> DishView {
+fn dish_view(planned: Menu, shown: Dish) -> DishView {
   DishView {
     recipe: shown.recipe,
     name: shown.name,
@@ -71,6 +71,7 @@ fn dish_view(shown: Dish) -> DishView {
     allergens: shown.warnings.declaration(),
     card: match shown.card {
       :not_issued => :not_issued
+      :standing(_) if planned.holds(shown) => :held
       :standing(_) => :standing
       :withdrawn(_) => :withdrawn
     },
@@ -86,11 +87,11 @@ pub data DishTrace is Json {
 
 pub data Source is Json { id: Text, label: Flat<Warnings> }
 
-pub fn dish_trace(shown: Dish, pantry: Pantry) -> DishTrace {
+pub fn dish_trace(planned: Menu, shown: Dish, pantry: Pantry) -> DishTrace {
   var strangers = copy shown.exposure.traces
   strangers.remove_all(shown.exposure.ingredients)
   DishTrace {
-    dish: Flat(dish_view(shown)),
+    dish: Flat(dish_view(planned, shown)),
     ingredients: sources(shown.exposure.ingredients, pantry),
     shares_oil_with: sources(strangers, pantry),
   }

@@ -73,7 +73,7 @@ fn show_dish(
   database.read(request, state => {
     _ = access.permit(state, caller.id, :see_menus)
     shown = error.found(state.menu(Meal { date, sitting }))
-    menu_views.dish_trace(shown.dish(recipe) else fail error.not_found(), state.pantry())
+    menu_views.dish_trace(shown, shown.dish(recipe) else fail error.not_found(), state.pantry())
   })
 }
 

@@ -8,7 +8,7 @@ import /src/galley/allergens { Declaration }
 import /src/galley/dish { Course, Dish }
 import /src/galley/meal { Meal, Sitting }
 import /src/galley/menu { Menu, Status }
-import /src/state { database }
+import /src/state { database, State }
 
 pub fn add_routes(edit router: http.Router<Text>) {
   router.read("GET /menus/:date/:sitting/cards", show)
@@ -43,25 +43,28 @@ fn card_of(shown: Dish) -> CardView? {
   }
 }
 
+data OilPlan is Json { date: Date, sitting: Sitting, fryer: Int }
+
 data LineView is Json {
   status: Status,
   revision: Int,
   cards: List<CardView>,
   do_not_serve: List<Text>,
   profiles_without_full_meal: Int,
+  waiting_for_oil: List<OilPlan>,
 }
 
-fn line_view(shown: Menu, unfed_count: Size) -> LineView {
+fn line_view(shown: Menu, unfed_count: Size, take waiting_for_oil: List<OilPlan>) -> LineView {
   // Every card on the line is for one of the menu's dishes, and has all of its warnings.
   claim every card in result.cards {
     any each in shown.dishes {
-      card.is_for(each) and each.card is :standing(_) and card.allergens.warns_of(each.warnings)
+      card.is_for(each) and shown.shows_card(each) and card.allergens.warns_of(each.warnings)
     }
   }
 
   // The line is told of every dish, either by its card or as one not to serve.
   claim every each in shown.dishes {
-    if each.card is :standing(_) {
+    if shown.shows_card(each) {
       any card in result.cards { card.is_for(each) }
     } else {
       result.do_not_serve.has(each.recipe)
@@ -73,16 +76,30 @@ fn line_view(shown: Menu, unfed_count: Size) -> LineView {
   LineView {
     status: shown.status(),
     revision: shown.revision,
-    cards: shown.dishes.filter_map(each => card_of(each)),
+    cards: shown.dishes.filter_map(each => if shown.holds(each) { none } else { card_of(each) }),
     do_not_serve: shown.off_the_line(),
     profiles_without_full_meal: unfed_count,
+    waiting_for_oil,
   }
+}
+
+fn plans_through(state: State, last: Meal) -> List<OilPlan> {
+  var plans = List<OilPlan>()
+  for row in state.menus.all().through(last.key()) {
+    planned = row.value()
+    for fryer in planned.fryers_to_change() {
+      plans.push(OilPlan { date: planned.meal.date, sitting: planned.meal.sitting, fryer })
+    }
+  }
+
+  plans
 }
 
 fn show(caller: SignedIn<Text>, request: Request, date: Date, sitting: Sitting) -> LineView {
   database.read(request, state => {
     _ = access.permit(state, caller.id, :see_cards)
     shown = state.open_menu(Meal { date, sitting })
-    line_view(shown, state.count_unfed(shown))
+    waiting = if shown.awaits_oil { plans_through(state, shown.meal) } else { [] }
+    line_view(shown, state.count_unfed(shown), waiting)
   })
 }
