@@ -1,6 +1,7 @@
 // An oil change may be planned for just before a meal.
+import tasks
 import server/scenarios
-import ./scenes { Galley, monday, thursday, tuesday, wednesday, with_week }
+import ./scenes { dishes_json, Galley, monday, thursday, tuesday, wednesday, with_week }
 
 with scenarios
 
@@ -101,5 +102,121 @@ test "a plan for any fryer holds later open menus, and leaves earlier and served
     expect galley.cook.post("{wednesday}/served", "").text_at("error") == "oil_change_due"
     _ = galley.fill(2)
     expect galley.line(wednesday).body == before
+  })
+}
+
+// Clears Monday's fish, and chips for Tuesday that need fresh oil to feed someone who avoids it.
+fn clear_with_plan(galley: Galley) {
+  _ = galley.add_profile(["fish"])
+  galley.plan(monday, ["fish", "roast", "chips", "rice"])
+  galley.plan(tuesday, ["roast", "chips"])
+  expect galley.traced(tuesday, "chips", "may_contain") == `["fish"]`
+  expect galley.cook.get(tuesday).int_at("gaps.size") == 1
+
+  galley.plan_oil(tuesday, 1)
+  expect galley.traced(tuesday, "chips", "free_from").contains("fish")
+  for day in [monday, tuesday] { galley.clear(day) }
+}
+
+test "a card that counts on fresh oil is held until the oil is in" {
+  with_week(galley => {
+    clear_with_plan(galley)
+    expect galley.line(monday).int_at("cards.size") == 4
+    expect card_status(galley, tuesday, "chips") == "held"
+    held = galley.line(tuesday)
+    expect held.int_at("cards.size") == 1 and held.json_at("do_not_serve") == `["chips"]`
+    expect held.int_at("profiles_without_full_meal") == 1
+    expect held.json_at("waiting_for_oil") == `[{"date":"2027-03-02","sitting":"lunch","fryer":1}]`
+    ended = galley.cook.post("{tuesday}/served", "")
+    expect ended.status() == 409 and ended.text_at("error") == "oil_change_due"
+
+    galley.end_service(monday)
+    expect galley.fill(1).json_at("planned_for") == `{"date":"2027-03-02","sitting":"lunch"}`
+    line = galley.line(tuesday)
+    expect line.text_at("status") == "cleared"
+      and line.int_at("revision") == held.int_at("revision")
+    expect line.int_at("cards.size") == 2 and line.json_at("waiting_for_oil") == "[]"
+    expect galley.cook.get(tuesday).json_at("oil_changes") == "[]"
+    expect oil_history(galley, tuesday) == ["oil_planned 1", "oil_changed 1"]
+  })
+}
+
+test "a filling that's too early lifts no hold, and cancelling brings the old oil back" {
+  with_week(galley => {
+    clear_with_plan(galley)
+    expect not galley.fill(1).body.contains("planned_for")
+    expect card_status(galley, tuesday, "chips") == "held"
+
+    cancelled = galley.cook.delete("{tuesday}/oil/1")
+    expect cancelled.text_at("status") == "needs_clearance" and cancelled.int_at("gaps.size") == 1
+    expect galley.traced(tuesday, "chips", "may_contain") == `["fish"]`
+    expect card_status(galley, tuesday, "chips") == "withdrawn"
+  })
+}
+
+test "another oil carries out a plan, and withdraws the cards that lack its warning" {
+  with_week(galley => {
+    clear_with_plan(galley)
+    galley.end_service(monday)
+    _ = galley.fill(1, "groundnut-oil")
+    expect galley.cook.get(tuesday).json_at("oil_changes") == "[]"
+    expect galley.traced(tuesday, "chips", "contains") == `["peanuts"]`
+    expect galley.traced(tuesday, "chips", "free_from").contains("fish")
+    expect card_status(galley, tuesday, "chips") == "withdrawn"
+  })
+}
+
+test "a plan keeps an earlier meal's substitute from the later ones" {
+  with_week(galley => {
+    galley.plan(monday, ["kiev", "rice"])
+    galley.plan(tuesday, ["roast", "chips"])
+    galley.plan_oil(tuesday, 1)
+    for day in [monday, tuesday] { galley.clear(day) }
+    expect galley.file_margarine_for(monday).json_at("withdrawn_cards")
+      == dishes_json([(monday, "kiev")])
+    expect galley.line(tuesday).text_at("status") == "cleared"
+    expect galley.cook.get("{tuesday}/dishes/chips").int_at("allergens.free_from.size") == 14
+  })
+}
+
+test "a menu that was released before the plan keeps the old oil" {
+  with_week(galley => {
+    galley.plan(monday, ["fish"])
+    galley.plan_and_clear(tuesday, ["roast", "chips"])
+    galley.plan(wednesday, ["chips"])
+    galley.plan_oil(tuesday, 1)
+    expect [tuesday, wednesday].map(day => galley.traced(day, "chips", "may_contain"))
+      == [`["fish"]`, "[]"]
+  })
+}
+
+test "a substitution for a planned oil, or for its substitute, withdraws an earlier held card" {
+  original = each("lard", "dripping")
+  with_week(galley => {
+    for id in ["lard", "dripping"] { galley.stock(id, []) }
+    galley.approve(galley.substitute_between("lard", "dripping", monday, monday).text_at("id"))
+
+    // The card already warns of peanuts, so only rule 3 takes it down.
+    galley.write_fried_recipe("chips", 1, ["groundnut-oil"])
+    galley.plan(tuesday, ["roast", "chips"])
+    galley.plan_oil(tuesday, 1, "lard")
+    galley.clear(tuesday)
+    filed = galley.substitute_between(original, "groundnut-oil", thursday, thursday)
+    expect filed.json_at("withdrawn_cards") == dishes_json([(tuesday, "chips")])
+  })
+}
+
+test "however a filling races a cancelling and a reopening, no card promises chips without fish" {
+  with_week(galley => {
+    clear_with_plan(galley)
+    galley.end_service(monday)
+    _ = simulate(only: [], () => tasks.map_index(3, i => match i {
+      0 => galley.fill(1)
+      1 => galley.cook.delete("{tuesday}/oil/1")
+      else => galley.reopen(monday)
+    }))
+
+    expect card_status(galley, tuesday, "chips") == "withdrawn"
+    expect oil_history(galley, tuesday).size == 2
   })
 }

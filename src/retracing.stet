@@ -159,8 +159,14 @@ pub fn State.file_substitution(
 }
 
 pub fn State.withdrawal(self, filed: Substitution) -> Withdrawal {
-  is_for_oil = @fryers.all().values().any(each => each.oil.ingredients.has(filed.original))
-  Withdrawal { filed, is_for_oil }
+  var planned = BitSet.new()
+  for row in @menus.all() {
+    for _, oil in row.value().oil_changes { planned.add(oil) }
+  }
+
+  var oils = substitution.as_cooked(planned, @substitutions.all().to_map(), all_meals)
+  for each in @fryers.all().values() { oils.add_all(each.oil.ingredients) }
+  Withdrawal { filed, is_for_oil: oils.has(filed.original) }
 }
 
 fn State.withdraw_cards(edit self, cause: Withdrawal) {

@@ -1,6 +1,7 @@
 // The stored data, and the rules that every change to it has to pass.
 part retracing, leftovers
 
+import bitset { BitSet }
 import error
 import time { Date }
 import server/saved_state { Tx }

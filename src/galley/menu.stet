@@ -200,9 +200,10 @@ pub spec fn has_leftovers(heir: Dish, earlier: [Menu]) -> Bool {
   }
 }
 
-// Whether this is the same meal as `was`, with the same dishes and no new card.
+// Whether this is the same meal as `was`, with the same plans and dishes and no new card.
 pub spec fn Menu.follows(self, was: Menu) -> Bool {
   @meal == was.meal
+    and identical(@oil_changes, was.oil_changes)
     and @dishes.size == was.dishes.size
     and every at, each in @dishes { each.follows(was.dishes[at]) }
 }

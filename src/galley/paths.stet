@@ -54,9 +54,23 @@ spec fn Plan.gets_to_oil(self, origin: Origin, at: Int, fryer: FryerNumber, step
 
   if steps <= 0 or not (0 <= at < @menus.size) { return false }
 
-  @starts_in_oil(origin, fryer) or any meal in 0..=at {
-    (origin is :already_in(present) and puts_in(@menus[meal].frying(), fryer, present))
-      or any dish in @menus[meal].dishes { @is_fried_with(origin, meal, dish, fryer, steps - 1) }
+  (@starts_in_oil(origin, fryer) and @keeps_oil(fryer, 0, at)) or any meal in 0..=at {
+    @keeps_oil(fryer, meal + 1, at)
+      and (@is_planned_oil(origin, meal, fryer)
+        or (origin is :already_in(present) and puts_in(@menus[meal].frying(), fryer, present))
+        or any dish in @menus[meal].dishes { @is_fried_with(origin, meal, dish, fryer, steps - 1) })
+  }
+}
+
+// Whether a fryer isn't drained for any of the meals at these positions.
+spec fn Plan.keeps_oil(self, fryer: FryerNumber, first: Int, last: Int) -> Bool {
+  every at, each in @menus { not (first <= at <= last and each.oil_changes.has(fryer)) }
+}
+
+spec fn Plan.is_planned_oil(self, origin: Origin, at: Int, fryer: FryerNumber) -> Bool {
+  0 <= at < @menus.size and @menus[at].oil_changes.get(fryer) is some(fresh) and match origin {
+    :called_for(written, meals) => meals == all_meals and written == fresh
+    :already_in(present) => present == fresh
   }
 }
 

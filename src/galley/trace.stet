@@ -6,6 +6,7 @@ import ./cookbook { Cookbook, Loads }
 import ./dish { Dish }
 import ./exposure { Exposure }
 import ./fryer { FryerNumber, Frying, includes_frying, put_in, puts_in }
+import ./ingredient { Number }
 import ./meal { all_meals, Meal, Span }
 import ./menu { Menu, Trace }
 import ./pantry { Pantry }
@@ -22,7 +23,7 @@ pub data Kitchen {
 pub type Oils = Map<FryerNumber, Exposure>
 
 // The menus are in the order that they're served, and `oils` is what the fryers hold now. Each meal
-// is fried in the oil that the earlier ones leave, since nobody has promised to change it.
+// is fried in the oil that the earlier ones leave, unless a change is planned for it.
 pub fn Kitchen.retrace(self, edit menus: [Menu], take oils: Oils) {
   claim @has_traced(menus, old oils)
 
@@ -32,7 +33,7 @@ pub fn Kitchen.retrace(self, edit menus: [Menu], take oils: Oils) {
   }
 
   for at in 0..menus.size {
-    invariant is_left_by(oils, old oils, menus[..at])
+    invariant @is_left_by(oils, old oils, menus[..at])
     invariant every done in 0..at {
       @has_traced_at(menus[done], menus[..done], old oils)
         and menus[done].follows((old menus)[done])
@@ -41,8 +42,24 @@ pub fn Kitchen.retrace(self, edit menus: [Menu], take oils: Oils) {
 
     invariant every later in at..menus.size { identical(menus[later], (old menus)[later]) }
 
+    @refill(menus[at], edit oils)
     @retrace_meal(edit menus[at], menus[..at], edit oils)
   }
+}
+
+fn Kitchen.refill(self, meal: Menu, edit oils: Oils) {
+  claim @is_refilled(oils, old oils, meal)
+
+  for fryer, oil in meal.oil_changes { oils[fryer] = fresh_oil(oil, @substitutions) }
+}
+
+// What a fryer holds when it has just been filled.
+pub fn fresh_oil(oil: Number, in_force: Map<Text, Substitution>) -> Exposure {
+  claim is_filled_with(result, oil, in_force)
+
+  var ingredients = as_cooked(BitSet.of([oil]), in_force, all_meals)
+  ingredients.add(oil)
+  Exposure { ingredients }
 }
 
 fn Kitchen.retrace_meal(self, edit meal: Menu, earlier: [Menu], edit oils: Oils) {

@@ -28,16 +28,61 @@ pub spec fn is_topped_up(oil: Exposure, in_force: Map<Text, Substitution>) -> Bo
   }
 }
 
-spec fn Kitchen.has_traced_at(self, meal: Menu, earlier: [Menu], start: Oils) -> Bool {
-  opaque
-  any oils: Oils {
-    is_left_by(oils, start, earlier) and @has_traced_meal(meal, earlier, oils)
+spec fn is_filled_with(oil: Exposure, fresh: Int, in_force: Map<Text, Substitution>) -> Bool {
+  every number: Int {
+    if number == fresh or is_cooked_for(fresh, number, in_force, all_meals) {
+      oil.ingredients.has(number)
+    }
   }
 }
 
-// Whether the oils have all that they hold now, and all that the earlier meals fry.
-spec fn is_left_by(oils: Oils, start: Oils, earlier: [Menu]) -> Bool {
-  includes_oils(oils, start) and every each in earlier { has_frying(oils, each.frying()) }
+spec fn Kitchen.has_traced_at(self, meal: Menu, earlier: [Menu], start: Oils) -> Bool {
+  opaque
+  any left: Oils {
+    @is_left_by(left, start, earlier) and any oils: Oils {
+      @is_refilled(oils, left, meal) and @has_traced_meal(meal, earlier, oils)
+    }
+  }
+}
+
+// Whether no change of a fryer's oil is planned for the menus from position `first` on.
+spec fn is_kept(fryer: FryerNumber, menus: [Menu], first: Int) -> Bool {
+  every at, each in menus { at < first or not each.oil_changes.has(fryer) }
+}
+
+// Whether the oils have all that they hold now, and all that the earlier meals put in. Only a
+// change that's planned for that fryer, and comes afterward, takes anything out.
+spec fn Kitchen.is_left_by(self, oils: Oils, start: Oils, earlier: [Menu]) -> Bool {
+  every fryer: FryerNumber {
+    (if is_kept(fryer, earlier, 0) { includes_oil(oils, start, fryer) })
+      and every at, each in earlier {
+        if is_kept(fryer, earlier, at + 1) {
+          @has_planned_oil(oils, each, fryer) and every number: Int {
+            if puts_in(each.frying(), fryer, number) {
+              oils.get(fryer) is some(oil) and oil.has(number)
+            }
+          }
+        }
+      }
+  }
+}
+
+// Whether the oils are those that were `left`, with this meal's planned changes made.
+spec fn Kitchen.is_refilled(self, oils: Oils, left: Oils, meal: Menu) -> Bool {
+  every fryer: FryerNumber {
+    @has_planned_oil(oils, meal, fryer)
+      and (meal.oil_changes.has(fryer) or includes_oil(oils, left, fryer))
+  }
+}
+
+spec fn Kitchen.has_planned_oil(self, oils: Oils, meal: Menu, fryer: FryerNumber) -> Bool {
+  fresh = meal.oil_changes.get(fryer) else return true
+  oils.get(fryer) is some(oil) and is_filled_with(oil, fresh, @substitutions)
+}
+
+spec fn includes_oil(oils: Oils, other: Oils, fryer: FryerNumber) -> Bool {
+  was = other.get(fryer) else return true
+  oils.get(fryer) is some(oil) and oil.includes(was)
 }
 
 // `oils` is what the fryers hold as the meal begins.

@@ -1,7 +1,7 @@
 // Which cards come down when a substitution that adds an allergen is filed.
 part of menu
 
-// `is_for_oil` says whether the original is an oil that's in a fryer.
+// `is_for_oil` says whether the original is an oil that's in a fryer or a plan.
 pub data Withdrawal { filed: Substitution, is_for_oil: Bool }
 
 // Only oil and leftovers take a substitute to a meal that it doesn't cover, and only a fryer's own

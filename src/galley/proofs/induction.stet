@@ -34,7 +34,7 @@ proof fn oil_is_traced(plan: Plan, at: Int, dish: Dish, fryer: FryerNumber, numb
 
   prove plan.kitchen.has_traced_at(plan.menus[at], plan.menus[..at], plan.oils)
   prove every oils: Oils {
-    if is_left_by(oils, plan.oils, plan.menus[..at]) {
+    if plan.kitchen.is_left_by(oils, plan.oils, plan.menus[..at]) {
       is_in_oil(oils, plan.menus[at].frying(), fryer, number)
     }
   }
