@@ -107,6 +107,7 @@ data Meal {
   is_served: Bool = false,
   fried: Map<Vat, Set<Text>> = Map(),
   cooked: Map<Dish, Food> = Map(),  // all that has been in any batch since the release
+  plans: Map<Vat, Product> = Map(),
   gaps: List<Gap> = [],
   last_cards: Map<Dish, Warning> = Map(),  // even of a dish that has left the menu
   signers: Set<Signer> = Set(),
@@ -177,7 +178,7 @@ fn Model.cook(
   dish: Dish,
   sitting: Sitting,
   leftovers: Food,
-  vats: Map<Vat, Set<Text>>,
+  vats: Map<Vat, Food>,
   edit fried: Map<Vat, Set<Text>>,
 ) -> Food {
   recipe = @recipes[dish]
@@ -190,7 +191,7 @@ fn Model.cook(
 
   if recipe.vat is some(vat) {
     fried.get_or_insert(vat, Set()).add_all(food.touched)
-    food.add_all(Food { made_of: @oils[vat], touched: vats[vat].union(fried[vat]) })
+    food.add_all(Food { made_of: vats[vat].made_of, touched: vats[vat].touched.union(fried[vat]) })
   }
 
   food
@@ -205,11 +206,39 @@ fn Model.left_of(self, sitting: Sitting, dish: Dish) -> Food? {
   copy @meals[Int(sitting)].cooked.get(dish) else copy @batch(sitting, dish)?.food
 }
 
+fn Model.topped_up(self, oil: Product) -> Set<Text> {
+  @stand_ins(oil.name, every_meal).union(Set.of([copy oil.name]))
+}
+
+// The plans for this meal and the earlier ones.
+fn Model.awaited(self, last: Sitting) -> List<OilPlan> {
+  var plans = List<OilPlan>()
+  for sitting in Sitting.all[..Int(last) + 1] {
+    for vat in Vat.all.filter(each => @meals[Int(sitting)].plans.has(each)) {
+      plans.push(OilPlan { date: sitting.day.date, sitting: sitting.name, fryer: vat.number() })
+    }
+  }
+
+  plans
+}
+
+fn Model.is_on_line(self, sitting: Sitting, batch: Batch) -> Bool {
+  batch.has_card_up and (@awaited(sitting).is_empty() or not @is_fried_or_has_leftover(batch))
+}
+
+// The meal whose plan a filling would carry out.
+fn Model.due(self, vat: Vat) -> Sitting? {
+  sittings = @open_sittings()
+  at = try sittings.find_where(each => @meals[Int(each)].plans.has(vat))
+  earlier = sittings[..at].flat_map(each => copy @meals[Int(each)].batches)
+  if earlier.all(each => @parts_in(vat, each.dish).is_empty()) { sittings[at] } else { none }
+}
+
 fn Model.trace(edit self) {
-  var vats = Map<Vat, Set<Text>>()
+  var vats = Map<Vat, Food>()
   for vat in Vat.all {
     for oil in @oils[vat].keys() { @oils[vat].add_all(@stand_ins(oil, every_meal)) }
-    vats[vat] = @oils[vat].union(@residue[vat])
+    vats[vat] = Food { made_of: @oils[vat], touched: @oils[vat].union(@residue[vat]) }
   }
 
   for sitting in Sitting.all {
@@ -217,6 +246,10 @@ fn Model.trace(edit self) {
     if meal.is_served {
       @follow_served_chain(sitting)
       continue
+    }
+
+    for vat, oil in meal.plans {
+      vats[vat] = Food { made_of: @topped_up(oil), touched: @topped_up(oil) }
     }
 
     if not meal.is_released {
@@ -255,7 +288,7 @@ fn Model.trace(edit self) {
       }
     }
 
-    for vat, food in meal.fried { vats[vat].add_all(food) }
+    for vat, food in meal.fried { vats[vat].touched.add_all(food) }
     @update_warnings(edit meal, sitting.day)
     @meals[Int(sitting)] = meal
   }
@@ -328,6 +361,8 @@ type Step =
   | check_label(Product)
   | write(Dish, Product, Dish?, Vat?)
   | change_oil(Vat, Product)
+  | plan_oil(Sitting, Vat, Product)
+  | cancel_oil(Sitting, Vat)
   | fry_off_menu(Vat, Product)
   | propose(Sitting, Dish, (Sitting, Dish)?)
   | remove(Sitting, Dish)
@@ -399,6 +434,7 @@ fn Model.refusal(self, step: Step) -> Text? {
     :sign_substitution(from, _) if @swap_of(from)?.signers.size == 2 => "already_signed"
     :remove(at, _) | :discard(at) | :sign(at, _) | :override(at) | :serve(at) | :reopen(at) =>
       @menu_refusal(at, step)
+    :plan_oil(at, _, _) | :cancel_oil(at, _) => @menu_refusal(at, step)
     else => none
   }
 }
@@ -419,6 +455,8 @@ fn Model.menu_refusal(self, sitting: Sitting, step: Step) -> Text? {
     :override(_) if meal.batches.is_empty() => "empty_menu"
     :override(_) if meal.status() is "cleared" | "overridden" => "already_released"
     :serve(_) if not meal.is_released => "not_released"
+    :serve(_) if not @awaited(sitting).is_empty() => "oil_change_due"
+    :cancel_oil(_, vat) if not meal.plans.has(vat) => "not_found"
     else => none
   }
 }
@@ -444,7 +482,10 @@ fn Model.follow(edit self, step: Step, reply: Reply) {
       @recipes[dish] = Recipe { product, inner: [inner].filter_map(each => each), vat }
       @follow_moved_food(was)
     }
+    :plan_oil(sitting, vat, fresh) => @meals[Int(sitting)].plans[vat] = fresh
+    :cancel_oil(sitting, vat) => _ = @meals[Int(sitting)].plans.swap_remove(vat)
     :change_oil(vat, fresh) => {
+      if @due(vat) is some(sitting) { _ = @meals[Int(sitting)].plans.swap_remove(vat) }
       @oils[vat] = Set.of([copy fresh.name])
       @residue[vat] = Set()
       for at, meal in copy @meals {
@@ -540,6 +581,7 @@ fn Model.withdraw_cards(edit self, swap: Swap) {
   @trace()
   traced = copy self
   is_for_oil = @oils.any((_, oil) => oil.has(swap.from))
+    or @meals.any(meal => meal.plans.any((_, oil) => @topped_up(oil).has(swap.from)))
   for place, edit meal in @meals {
     counts_as_later = is_for_oil or swap.meals.all(each => each < place)
     for at, batch in copy meal.batches {
@@ -591,6 +633,11 @@ fn Model.send(self, galley: Galley, step: Step) -> Reply {
     }
     :change_oil(vat, fresh) =>
       galley.cook.post("/fryers/{vat.number()}/oil", json.object().put("oil", fresh.name).finish())
+    :plan_oil(sitting, vat, fresh) => {
+      body = json.object().put("oil", fresh.name)
+      galley.cook.put("{sitting.path()}/oil/{vat.number()}", body.finish())
+    }
+    :cancel_oil(sitting, vat) => galley.cook.delete("{sitting.path()}/oil/{vat.number()}")
     :fry_off_menu(vat, product) => {
       body = json.object().put("ingredients", [product.name])
       galley.cook.post("/fryers/{vat.number()}/uses", body.finish())
@@ -653,9 +700,14 @@ fn Model.take_step(edit self, galley: Galley, step: Step) {
     if @adds_allergen(from, to) { @expect_cards_withdrawn(galley, from, bounds) }
   }
 
-  if path_to_read_back(step) is some(path) {
-    expect galley.medic.get(path).body.contains(reply.body)
+  var stored = copy reply.body
+  if step is :change_oil(vat, _) and @due(vat) is some(sitting) {
+    planned_for = json.object().put("date", sitting.day.date).put("sitting", sitting.name).finish()
+    expect reply.json_at("planned_for") == planned_for
+    stored = stored.replace(`,"planned_for":` + planned_for, "")
   }
+
+  if path_to_read_back(step) is some(path) { expect galley.medic.get(path).body.contains(stored) }
 
   @follow(step, reply)
 }
@@ -667,6 +719,7 @@ fn path_to_read_back(step: Step) -> Text? {
     :write(dish, _, _, _) => "/recipes/{dish.name}"
     :change_oil(_, _) | :fry_off_menu(_, _) => "/fryers"
     :propose(at, _, _) | :remove(at, _) | :sign(at, _) | :override(at) | :reopen(at) => at.path()
+    :plan_oil(at, _, _) | :cancel_oil(at, _) => at.path()
     :add_profile(_, _, _) => "/profiles"
     :sign_substitution(_, _) => "/substitutions"
     :discard(_) | :remove_profile | :substitute(_, _, _) | :end_substitution(_) | :serve(_) => none
@@ -682,7 +735,7 @@ data Allergens {
   free_from: List<Text>,
 }
 
-data Shown { recipe: Text, allergens: Allergens }
+data Shown { recipe: Text, allergens: Allergens, card: Text? }
 
 data MenuReply is Json {
   status: Text,
@@ -692,11 +745,14 @@ data MenuReply is Json {
   obstacles: List<Text>,
 }
 
+data OilPlan { date: Text, sitting: Text, fryer: Int }
+
 data LineReply is Json {
   status: Text,
   cards: List<Shown>,
   do_not_serve: List<Text>,
   profiles_without_full_meal: Int,
+  waiting_for_oil: List<OilPlan>,
 }
 
 data Signed { office: Text }
@@ -739,7 +795,9 @@ fn Model.expect_cards_withdrawn(self, galley: Galley, from: Product, bounds: Bou
   dyed.swaps.push(Swap { id: "", from: from.name, to: "dye", meals: bounds.meals() })
   dyed.trace()
   for sitting in @open_sittings() {
-    standing = cards(galley, sitting).map(card => card.recipe)
+    dishes = json.decode<MenuReply>(galley.cook.get(sitting.path()).body).dishes
+    standing =
+      dishes.filter(each => each.card is some("standing" | "held")).map(each => each.recipe)
     for batch in dyed.meals[Int(sitting)].batches {
       expect not (batch.food.touched.has("dye") and standing.has(batch.dish.name))
     }
@@ -749,6 +807,12 @@ fn Model.expect_cards_withdrawn(self, galley: Galley, from: Product, bounds: Bou
 fn expect_same_warnings(shown: [Shown], expected: [(Dish, Warning)]) {
   expect shown.map(each => (each.recipe, each.allergens.of_hazards()))
     == expected.map(((dish, warning)) => (copy dish.name, warning.as_shown()))
+}
+
+fn Model.card_status(self, sitting: Sitting, batch: Batch) -> Text {
+  if @is_on_line(sitting, batch) { return "standing" }
+  if batch.has_card_up { return "held" }
+  if @meals[Int(sitting)].last_cards.has(batch.dish) { "withdrawn" } else { "not_issued" }
 }
 
 // `revisions` has the revision that each menu was last seen at.
@@ -770,6 +834,8 @@ fn Model.expect_same_menu(
   revisions[sitting] = shown.revision
   if meal.is_served { return }
 
+  for at, batch in meal.batches { expect shown.dishes[at].card == @card_status(sitting, batch) }
+
   expect shown.obstacles == @obstacles(sitting)
   if shown.status == "cleared" {
     expect meal.gaps.is_empty() and meal.batches.all(each => each.has_card_up)
@@ -779,10 +845,10 @@ fn Model.expect_same_menu(
 fn Model.expect_same_line(self, galley: Galley, sitting: Sitting) {
   meal = @meals[Int(sitting)]
   line = json.decode<LineReply>(galley.line(sitting.path()).body)
-  carded = meal.batches.filter(each => each.has_card_up)
+  carded = meal.batches.filter(each => @is_on_line(sitting, each))
   offered = carded.map(each => (each.dish, meal.last_cards[each.dish]))
   expect_same_warnings(line.cards, offered)
-  expect line.status == meal.status()
+  expect line.status == meal.status() and line.waiting_for_oil == @awaited(sitting)
   expect line.profiles_without_full_meal == @gaps(sitting.day, offered).size
 
   known = Dish.all.filter(dish => @batch(sitting, dish) is not none or meal.last_cards.has(dish))
@@ -811,13 +877,15 @@ fn Model.expect_same_sources(self, galley: Galley, sitting: Sitting) {
 }
 
 // Rule 2, whatever the model thinks that a fryer holds. All that may be in a dish that's fried
-// whole reaches the others in that fryer, at its own meal and at the later ones.
+// whole reaches the others in that fryer, at its own meal and at the later ones up to a plan.
 fn Model.expect_oil_shared(self) {
   sittings = @open_sittings()
   for at, sitting in sittings {
     for fried in @meals[Int(sitting)].batches {
       vat = @recipes[fried.dish].vat else continue
-      for other in sittings[at..].flat_map(each => copy @meals[Int(each)].batches) {
+      drained = sittings[at + 1..].find_where(each => @meals[Int(each)].plans.has(vat))
+      sharing = sittings[at..].first_items(1 + (drained else sittings.size))
+      for other in sharing.flat_map(each => copy @meals[Int(each)].batches) {
         if not @parts_in(vat, other.dish).is_empty() {
           expect other.food.touched.has_all(fried.prepared_with)
         }
@@ -836,6 +904,21 @@ fn Model.expect_nothing_lost(self, was: Model) {
       expect batch.food.touched.has_all(earlier.food.touched)
       expect not batch.has_card_up
         or (earlier.has_card_up and (@meals[at].is_served or not meal.is_served))
+    }
+  }
+}
+
+// Rule 10, whatever the model thinks is held. A card on the line is right if no plan is carried
+// out.
+fn Model.expect_no_card_needs_plans(self, galley: Galley) {
+  var unplanned = copy self
+  for edit meal in unplanned.meals { meal.plans = Map() }
+  unplanned.trace()
+  for sitting in @open_sittings() {
+    for card in cards(galley, sitting) {
+      expect unplanned.meals[Int(sitting)].batches.any(
+        each => each.dish.name == card.recipe and each.has_card_up
+      )
     }
   }
 }
@@ -884,6 +967,7 @@ fn compare_with_model(steps: [Step]) {
       model.trace()
       if step is :serve(_) | :reopen(_) { model.expect_nothing_lost(was) }
       model.expect_oil_shared()
+      if not model.awaited(:dinner).is_empty() { model.expect_no_card_needs_plans(galley) }
       model.expect_same_swaps(galley)
       model.expect_same_sources(galley, Sitting.all[at % Sitting.all.size])
       for sitting in Sitting.all { model.expect_same_menu(galley, sitting, edit revisions) }
@@ -1014,4 +1098,22 @@ const late_chain: List<Step> = [
 test "they agree with the model when leftovers come from served meals" (seed: u64) with scenarios {
   set_time_limit(120s)
   compare_with_model([served_chain, late_chain][Int(seed % 2)] + random_steps(seed))
+}
+
+// A plan keeps meals from ending, so plans have runs of their own.
+test "they agree with the model when oil changes are planned" (seed: u64) with scenarios {
+  set_time_limit(120s)
+  var rng = random.new(seed +% 1), steps: List<Step> = [:write(:chips, :potato, none, :left)]
+  for step in random_steps(seed) {
+    (sitting, vat) = (pick(edit rng, Sitting.all), pick(edit rng, [Vat.left, :left, :right]))
+    match rng.below(10) {
+      0 => steps.push(:plan_oil(sitting, vat, pick(edit rng, Product.all)))
+      1 | 2 => steps.push(:cancel_oil(sitting, vat))
+      else => {}
+    }
+
+    steps.push(step)
+  }
+
+  compare_with_model(steps)
 }
