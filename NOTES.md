@@ -1,7 +1,7 @@
 # Notes
 
 ## Open questions about the spec
-- **Should a dish that stops being fried while a plan waits get the old oil if the plan is then cancelled?** Here it doesn't, since cooks are told to fry nothing for that meal in the old oil. That goes for a batch that was taken off, and its leftovers, and for a dish whose recipe no longer uses a fryer. If one was fried anyway, no card warns of the old oil.
+- **Should a held card stay held if its recipe stops using a fryer?** Here it returns at once, since the dish is no longer fried and cooks are told to fry nothing for that meal in the old oil. If some was fried there anyway, its card doesn't warn of that oil.
 
 ## Rules that must always hold
 1. An ingredient with an unchecked label is never treated as free of any allergen.
@@ -49,6 +49,7 @@
 - A planned oil change comes just before its meal. That meal and later ones are traced from the planned oil and its substitutes in force. A released menu keeps all that has reached it, and what it would have fried still goes into the planned oil.
 - Filling a fryer, with any oil, carries out its earliest plan, unless a dish on an open menu before the plan's goes through that fryer.
 - While a plan waits, its menu and all later open ones hold each standing card whose dish is fried or has leftovers, and can't be ended. Holding changes no status, revision or signature, and isn't in the history.
+- When a plan is cancelled or discarded, a batch that has left that menu or a later open one gets the old oil, if it or a leftover in it is fried, in any fryer. So does a dish that names such a batch, or names any that has left those menus and has a fried leftover. That's for rule 10.
 - A dish counts as fried if any part of its recipe, as it's now written, uses a fryer.
 - Planning the same oil again changes nothing, and isn't in the history. Nor is the loss of a discarded draft's plans.
 - A dish keeps the name that its recipe had when it was proposed.

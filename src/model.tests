@@ -106,8 +106,10 @@ data Meal {
   is_released: Bool = false,
   is_served: Bool = false,
   fried: Map<Vat, Set<Text>> = Map(),
-  cooked: Map<Dish, Food> = Map(),  // all that has been in any batch since the release
+  cooked: Map<Dish, Food> = Map(),     // all that has been in any batch since the release
+  removed: Set<(Dish, Dish)> = Set(),  // each batch that has left since then, with each dish in it
   plans: Map<Vat, Product> = Map(),
+  old_oil: Map<Vat, Food> = Map(),  // what the fryers hold before those plans are carried out
   gaps: List<Gap> = [],
   last_cards: Map<Dish, Warning> = Map(),  // even of a dish that has left the menu
   signers: Set<Signer> = Set(),
@@ -248,6 +250,7 @@ fn Model.trace(edit self) {
       continue
     }
 
+    meal.old_oil = vats
     for vat, oil in meal.plans {
       vats[vat] = Food { made_of: @topped_up(oil), touched: @topped_up(oil) }
     }
@@ -483,7 +486,10 @@ fn Model.follow(edit self, step: Step, reply: Reply) {
       @follow_moved_food(was)
     }
     :plan_oil(sitting, vat, fresh) => @meals[Int(sitting)].plans[vat] = fresh
-    :cancel_oil(sitting, vat) => _ = @meals[Int(sitting)].plans.swap_remove(vat)
+    :cancel_oil(sitting, vat) => {
+      _ = @meals[Int(sitting)].plans.swap_remove(vat)
+      @restore_oil(sitting, @meals[Int(sitting)].old_oil[vat])
+    }
     :change_oil(vat, fresh) => {
       if @due(vat) is some(sitting) { _ = @meals[Int(sitting)].plans.swap_remove(vat) }
       @oils[vat] = Set.of([copy fresh.name])
@@ -503,10 +509,18 @@ fn Model.follow(edit self, step: Step, reply: Reply) {
       meal.revise()
     }
     :remove(sitting, dish) => {
+      if @meals[Int(sitting)].is_released and copy @batch(sitting, dish) is some(batch) {
+        @meals[Int(sitting)].removed.add((dish, dish))
+        for (_, within) in batch.food.leftovers { @meals[Int(sitting)].removed.add((dish, within)) }
+      }
+
       @meals[Int(sitting)].batches.retain(each => each.dish != dish)
       @meals[Int(sitting)].revise()
     }
-    :discard(sitting) => @meals[Int(sitting)] = Meal {}
+    :discard(sitting) => {
+      draft = replace(edit @meals[Int(sitting)], Meal {})
+      for vat, _ in draft.plans { @restore_oil(sitting, draft.old_oil[vat]) }
+    }
     :add_profile(avoids, arrives, leaves) =>
       @people.push(Person { id: reply.text_at("id"), avoids, arrives, leaves })
     :remove_profile => _ = @people.remove(0)
@@ -542,6 +556,28 @@ fn Model.follow(edit self, step: Step, reply: Reply) {
   }
 }
 
+// A dropped plan's old oil reaches the fried food that has left that menu or a later one.
+fn Model.restore_oil(edit self, planned_for: Sitting, old_oil: Food) {
+  was = copy self
+  for at, edit meal in @meals {
+    if at < Int(planned_for) or meal.is_served { continue }
+    for (dish, within) in was.meals[at].removed {
+      if was.is_fried(within) { meal.cooked[dish].add_all(old_oil) }
+    }
+
+    for edit batch in meal.batches {
+      (earlier, dish) = batch.leftover else continue
+      source = was.meals[Int(earlier)]
+      if Int(earlier) >= Int(planned_for)
+          and not source.is_served
+          and (was.batch(earlier, dish) is none or source.removed.has((dish, dish)))
+          and batch.inherited.leftovers.any(each => was.is_fried(each.1)) {
+        batch.inherited.add_all(old_oil)
+      }
+    }
+  }
+}
+
 fn Model.reopen(edit self, sitting: Sitting) {
   at = Int(sitting)
   @meals[at].is_served = false
@@ -573,8 +609,12 @@ fn Model.adds_allergen(self, from: Product, to: Product) -> Bool {
   not Warning { levels: @labels[from.name].says.levels }.says_all_of(@labels[to.name].says)
 }
 
+fn Model.is_fried(self, dish: Dish) -> Bool {
+  @parts(dish).any(part => @recipes[part].vat is not none)
+}
+
 fn Model.is_fried_or_has_leftover(self, batch: Batch) -> Bool {
-  batch.leftover is not none or @parts(batch.dish).any(part => @recipes[part].vat is not none)
+  batch.leftover is not none or @is_fried(batch.dish)
 }
 
 fn Model.withdraw_cards(edit self, swap: Swap) {

@@ -220,3 +220,24 @@ test "however a filling races a cancelling and a reopening, no card promises chi
     expect oil_history(galley, tuesday).size == 2
   })
 }
+
+test "a dropped plan gives the old oil to the leftovers of fried food that has left its menu" {
+  (source, warning) = each(("chips", `["fish"]`), ("rice", "[]"))
+  way = each("discarded", "taken off", "taken off and named later")
+  with_week(galley => {
+    galley.plan(monday, ["fish"])
+    galley.plan(tuesday, ["roast", source])
+    galley.plan_oil(tuesday, 1)
+    if way != "taken off and named later" { galley.plan_stew(wednesday, tuesday, source) }
+    if way == "discarded" {
+      _ = galley.cook.delete(tuesday)
+    } else {
+      galley.clear(tuesday)
+      _ = galley.cook.delete("{tuesday}/dishes/{source}")
+      _ = galley.cook.delete("{tuesday}/oil/1")
+    }
+
+    if way == "taken off and named later" { galley.plan_stew(wednesday, tuesday, source) }
+    expect galley.traced(wednesday, "stew", "may_contain") == warning
+  })
+}

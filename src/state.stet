@@ -1,5 +1,5 @@
 // The stored data, and the rules that every change to it has to pass.
-part retracing, leftovers
+part retracing, leftovers, dropped_plans
 
 import bitset { BitSet }
 import error
@@ -9,7 +9,7 @@ import server/store
 import ./access { Role }
 import ./galley/approval { Approval }
 import ./galley/cookbook { Cookbook, Recipe }
-import ./galley/dish { Dish }
+import ./galley/dish { Dish, Leftover }
 import ./galley/exposure { Exposure }
 import ./galley/fryer { Fryer, FryerNumber, Frying }
 import ./galley/history { Entry }

@@ -2,7 +2,6 @@
 // would notice if a rule were weakened or removed.
 import bitset { BitSet }
 import ./galley/approval { Office, Signature }
-import ./galley/dish { Leftover }
 import ./galley/ids { Id }
 import ./galley/menu { Override }
 

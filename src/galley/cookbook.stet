@@ -304,3 +304,12 @@ pub fn Cookbook.ingredients_of(self, numbers: BitSet) -> BitSet {
 
   ingredients
 }
+
+// The numbers of the recipes that have any part fried.
+pub fn Cookbook.fried_recipes(self) -> BitSet {
+  BitSet.of(@makeups.filter_map((_, each) => if each.fried.is_empty() {
+    none
+  } else {
+    some(each.number)
+  }))
+}

@@ -42,7 +42,7 @@ pub type Menu {
   pub readonly is_served: Bool = false,
 
   // What this meal puts into each fryer.
-  fried: Map<FryerNumber, BitSet> = Map(),
+  pub readonly fried: Map<FryerNumber, BitSet> = Map(),
 
   // What the last card said, for each dish that had one when it was taken off the menu.
   removed_cards: Map<Text, Warnings> = Map(),

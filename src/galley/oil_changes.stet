@@ -39,3 +39,13 @@ pub fn Menu.holds(self, planned: Dish) -> Bool {
 pub fn Menu.shows_card(self, planned: Dish) -> Bool {
   planned.card is :standing(_) and not @holds(planned)
 }
+
+// Adds to each batch that has been taken off, if it or any leftover in it is fried.
+pub fn Menu.add_to_fried_batches(edit self, oil: Exposure, book: Cookbook) {
+  fried = book.fried_recipes()
+  for recipe, edit batch in @removed_batches {
+    if fried.has(book.makeup(recipe).number) or fried.has_any(batch.leftover_recipes) {
+      batch.add_all(oil)
+    }
+  }
+}

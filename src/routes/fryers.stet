@@ -91,7 +91,9 @@ fn cancel_change(
     _ = access.permit(state, tx.user_id, :plan_food)
     var planned = state.open_menu(Meal { date, sitting })
     planned.cancel_oil_change(number)
-    menus.save_and_show(edit state, planned)
+    state.save_menu(planned)
+    state.restore_old_oil(planned.meal, [number])
+    menus.trace_and_show(edit state, planned.meal, 200)
   })
 }
 

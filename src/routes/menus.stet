@@ -33,7 +33,7 @@ pub fn save_and_show(edit state: State, take edited: Menu) -> Response {
   trace_and_show(edit state, served_at, 200)
 }
 
-fn trace_and_show(edit state: State, served_at: Meal, status: u16) -> Response {
+pub fn trace_and_show(edit state: State, served_at: Meal, status: u16) -> Response {
   state.retrace()
   http.json_of(status, menu_views.menu_view(state, state.open_menu(served_at)))
 }
@@ -165,6 +165,7 @@ fn discard(caller: SignedIn<Text>, request: Request, date: Date, sitting: Sittin
 
     state.last_discarded_revision = max(state.last_discarded_revision, draft.revision)
     state.menus.remove(draft.meal.key())
+    state.restore_old_oil(draft.meal, draft.fryers_to_change())
     http.empty(204)
   })
 }
