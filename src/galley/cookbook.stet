@@ -305,6 +305,19 @@ pub fn Cookbook.ingredients_of(self, numbers: BitSet) -> BitSet {
   ingredients
 }
 
+// Some recipes, by their numbers, with all that they call for.
+pub data Selection { numbers: BitSet, ingredients: BitSet }
+
+pub spec fn Cookbook.has_filled(self, selection: Selection) -> Bool {
+  every id: Text {
+    every ingredient: Int {
+      if @is_among(id, selection.numbers) and @calls_for(id, ingredient) {
+        selection.ingredients.has(ingredient)
+      }
+    }
+  }
+}
+
 // The numbers of the recipes that have any part fried.
 pub fn Cookbook.fried_recipes(self) -> BitSet {
   BitSet.of(@makeups.filter_map((_, each) => if each.fried.is_empty() {

@@ -3,7 +3,7 @@ import json { Json }
 import time { Date }
 import server/store
 import ./allergens { Warnings }
-import ./cookbook { Cookbook }
+import ./cookbook { Cookbook, Selection }
 import ./exposure { Exposure }
 import ./fryer { FryerNumber }
 import ./ids { Id, Name }
@@ -60,14 +60,23 @@ pub fn Dish.inherit(edit self, leftover: Exposure) {
 }
 
 // Nobody can tell a correction from a new recipe, so each leftover also has all that its recipe
-// calls for now.
-pub fn Dish.correct_leftovers(edit self, book: Cookbook, in_force: Map<Text, Substitution>) {
+// calls for now. `shared` is some of those recipes, which needn't be looked up again.
+pub fn Dish.correct_leftovers(
+  edit self,
+  book: Cookbook,
+  shared: Selection,
+  in_force: Map<Text, Substitution>,
+) {
+  proved require book.has_filled(shared)
   claim @has_corrections(book, in_force) and @inherited.includes(old @inherited)
   claim identical(self, Dish { ..old self, inherited: @inherited })
 
   @inherited.add_all(@named_leftovers(book))
   if @inherited.leftover_recipes.is_empty() { return }
-  written = book.ingredients_of(@inherited.leftover_recipes)
+  var others = copy @inherited.leftover_recipes
+  others.remove_all(shared.numbers)
+  var written = book.ingredients_of(others)
+  written.add_all(shared.ingredients)
   @inherited.ingredients.add_all(as_cooked(written, in_force, @leftover_meals()))
 }
 

@@ -8,7 +8,7 @@ import time { Date }
 import server/store
 import ./allergens { Warnings }
 import ./approval { Approval, Signature }
-import ./cookbook { Cookbook }
+import ./cookbook { Cookbook, Selection }
 import ./dish { Dish, Leftover }
 import ./exposure { Exposure }
 import ./fryer { FryerNumber, Frying }
@@ -154,10 +154,24 @@ pub fn Menu.follow_leftovers(
   claim @follows(old self) and identical(self, Menu { ..old self, dishes: @dishes })
   claim every at, each in @dishes { identical(each.exposure, (old @dishes)[at].exposure) }
 
+  shared = @shared_leftovers(book)
   for edit each in @dishes {
     inherit_leftovers(edit each, earlier)
-    each.correct_leftovers(book, in_force)
+    each.correct_leftovers(book, shared, in_force)
   }
+}
+
+// The recipes that are within every dish that has leftovers. Long chains share most of theirs.
+fn Menu.shared_leftovers(self, book: Cookbook) -> Selection {
+  claim book.has_filled(result)
+
+  first = @dishes.first_where(each => not each.leftovers.is_empty())
+  var numbers = copy first?.inherited.leftover_recipes else BitSet.new()
+  for each in @dishes {
+    if not each.leftovers.is_empty() { numbers.retain_all(each.inherited.leftover_recipes) }
+  }
+
+  Selection { ingredients: book.ingredients_of(numbers), numbers }
 }
 
 fn inherit_leftovers(edit heir: Dish, earlier: [Menu]) {
