@@ -1,21 +1,28 @@
 #!/usr/bin/env python3
 """Fills the built server to every limit, and times each route there. It takes several minutes.
 
-    PROGRAM=tmp/main PORT=8099 slow/largest.py
+    PROGRAM=tmp/main PORT=8099 slow/largest.py [--week-ahead]
+
+With --week-ahead, every substitution has different bounds, and every fryer is planned at every meal.
 """
-import datetime, http.client, json, os, subprocess, tempfile, time
+import datetime, http.client, json, os, subprocess, sys, tempfile, time
 
 INGREDIENTS, RECIPES, SUBSTITUTIONS, PROFILES, FRYERS, DAYS, DISHES = 5000, 2000, 500, 500, 12, 21, 40
 ALLERGENS = "celery crustaceans eggs fish gluten lupin milk molluscs mustard peanuts sesame soya sulphites".split()
+WEEK_AHEAD = "--week-ahead" in sys.argv
+SITTINGS = ["breakfast", "lunch", "dinner", "night"]
+FIRST_DAY = datetime.date(2026, 9, 1)
 MEALS = [
     {"date": str(datetime.date(2027, 3, 1 + day)), "sitting": sitting}
     for day in range(DAYS)
-    for sitting in ["breakfast", "lunch", "dinner", "night"]
+    for sitting in SITTINGS
 ]
 PAST = [
-    {"date": str(datetime.date(2027, 1, 1) + datetime.timedelta(day)), "sitting": "lunch"}
+    {"date": str(FIRST_DAY + datetime.timedelta(3 * day)), "sitting": "lunch"}
     for day in range(RECIPES // DISHES + 2)
 ]
+# The substitutions form one chain from i1, and no recipe calls for the rest of it.
+CALLED_FOR = [n for n in range(INGREDIENTS) if not 2 <= n <= SUBSTITUTIONS]
 tokens = {}
 
 
@@ -60,7 +67,7 @@ def recipe(n):
     """Each recipe is fried and has the 20 after it inside, so the first ones reach everything."""
     return {
         "name": f"Recipe {n}",
-        "ingredients": [f"i{(n * 60 + i) % INGREDIENTS}" for i in range(60)],
+        "ingredients": [f"i{CALLED_FOR[(n * 60 + i) % len(CALLED_FOR)]}" for i in range(60)],
         "recipes": [f"r{inner}" for inner in range(n + 1, min(n + 21, RECIPES))],
         "fryer": 1 + n % FRYERS,
     }
@@ -85,6 +92,15 @@ def serve_past_meals():
         call("head_cook", "POST", path_of(meal) + "/served")
 
 
+def file_substitutions():
+    """With bounds, the chain is filed last link first, for meals that nearly every dish's leftovers span."""
+    chain = [1 + n * 173 % SUBSTITUTIONS for n in range(SUBSTITUTIONS)]
+    links = [{"original": f"i{one}", "substitute": f"i{other}"} for one, other in zip(chain, chain[1:])]
+    for n, link in enumerate(reversed(links) if WEEK_AHEAD else links):
+        meal = {"date": str(FIRST_DAY + datetime.timedelta(1 + n // 4)), "sitting": SITTINGS[n % 4]}
+        call("storekeeper", "POST", "/substitutions", link | ({"from": meal, "until": meal} if WEEK_AHEAD else {}))
+
+
 def fill():
     for role in ["admin", "storekeeper", "head_cook", "medic"]:
         login = {"name": role, "password": f"{role} password"}
@@ -107,12 +123,13 @@ def fill():
             dish = {"recipe": f"r{n}", "course": ["main", "side"][n % 2], "leftovers": leftovers}
             call("head_cook", "POST", path_of(meal) + "/dishes", dish)
         call("medic", "POST", path_of(meal) + "/override", revision(path_of(meal)) | {"reason": "Muster"})
+        for number in range(1, FRYERS + 1) if WEEK_AHEAD else []:
+            call("head_cook", "PUT", f"{path_of(meal)}/oil/{number}", {"oil": "i1"})
     print("filled the menus", flush=True)
     for n in reversed(range(DISHES, RECIPES)):
         call("head_cook", "PUT", f"/recipes/r{n}", recipe(n))
     print("filled the recipes", flush=True)
-    for n in range(SUBSTITUTIONS - 1):
-        call("storekeeper", "POST", "/substitutions", {"original": f"i{n + 1}", "substitute": f"i{n + 2}"})
+    file_substitutions()
     for n in range(PROFILES):
         call("medic", "POST", "/profiles", {"avoids": ["tree_nuts"] + ALLERGENS[::-1], "arrives": "2027-01-01"})
     for n in reversed(range(DISHES)):
@@ -136,9 +153,11 @@ def try_routes():
         timed("medic", "GET", f"/{listed}?limit=200")
     for path in ["/recipes/r0", last, last + "/dishes/r0", last + "/history?limit=200"]:
         timed("medic", "GET", path)
-    assert len(timed("medic", "GET", last + "/cards")["cards"]) == DISHES
+    line = timed("medic", "GET", last + "/cards")
+    assert (len(line["cards"]), len(line["waiting_for_oil"])) == ((0, len(MEALS) * FRYERS) if WEEK_AHEAD else (DISHES, 0))
 
-    filed = timed("storekeeper", "POST", "/substitutions", {"original": "i4998", "substitute": "i4999"})
+    bounds = {"from": MEALS[0], "until": MEALS[1]} if WEEK_AHEAD else {}
+    filed = timed("storekeeper", "POST", "/substitutions", {"original": "i4998", "substitute": "i4999"} | bounds)
     assert len(filed["withdrawn_cards"]) == len(MEALS) * DISHES
     timed("storekeeper", "POST", "/substitutions", {"original": "i4000", "substitute": "i4001"}, "over_limit")
     for role in ["head_cook", "medic"]:
@@ -151,7 +170,12 @@ def try_routes():
     for n in range(RECIPES - 21, RECIPES - 1):
         call("head_cook", "PUT", f"/recipes/r{n}", recipe(n) | {"recipes": recipe(n)["recipes"][:-1]})
     timed("head_cook", "PUT", "/recipes/r1998", recipe(1998))
-    timed("head_cook", "POST", "/fryers/1/oil", {"oil": "i1"})
+    timed("head_cook", "PUT", first + "/oil/1", {"oil": "i0"})
+    timed("head_cook", "POST", first + "/served", error="oil_change_due")
+    timed("head_cook", "DELETE", first + "/oil/1")
+    for number in range(1, FRYERS + 1):
+        filled = timed("head_cook", "POST", f"/fryers/{number}/oil", {"oil": "i1"})
+        assert ("planned_for" in filled) == (WEEK_AHEAD and number > 1)
     timed("head_cook", "POST", "/fryers/1/uses", {"ingredients": [f"i{n}" for n in range(INGREDIENTS)]})
     timed("head_cook", "DELETE", last + "/dishes/r0")
     timed("head_cook", "POST", last + "/dishes", {"recipe": "r0", "course": "main"})
@@ -160,6 +184,11 @@ def try_routes():
     timed("head_cook", "POST", first + "/served")
     timed("medic", "DELETE", first + "/served")
     timed("head_cook", "POST", first + "/served")
+    draft = "/menus/2027-02-28/lunch"
+    call("head_cook", "POST", draft + "/dishes", {"recipe": "r0", "course": "main"})
+    for number in range(1, FRYERS + 1):
+        call("head_cook", "PUT", f"{draft}/oil/{number}", {"oil": "i1"})
+    timed("head_cook", "DELETE", draft)
     timed("medic", "DELETE", path_of(PAST[1]) + "/served")
     timed("head_cook", "DELETE", path_of(PAST[1]) + "/dishes/r40")
     dish = {"recipe": "r40", "course": "main", "leftovers": past_leftovers(0, 1)}
@@ -175,7 +204,8 @@ with tempfile.TemporaryDirectory() as data:
         server.kill()
         server.wait()
         server = start(data)
-        card = timed("medic", "GET", path_of(MEALS[-1]) + "/cards")["cards"][0]
+        path, listed = ("", "dishes") if WEEK_AHEAD else ("/cards", "cards")
+        card = timed("medic", "GET", path_of(MEALS[-1]) + path)[listed][0]
         assert "tree_nuts" in card["allergens"]["contains"]
     finally:
         server.kill()

@@ -146,12 +146,32 @@ fn with_substitutes(written: BitSet, in_force: Map<Text, Substitution>, meals: S
       and not food.has(each.substitute)
       and each.meals.has_any(meals)
   ) {
-    for _, each in in_force {
-      if food.has(each.original) and each.meals.has_any(meals) { food.add(each.substitute) }
-    }
+    follow_chains(edit food, in_force, meals)
   }
 
   food
+}
+
+// Substitutions for different meals can form a chain in any order, so going round them all until
+// nothing changes could take a round for each link.
+fn follow_chains(edit food: BitSet, in_force: Map<Text, Substitution>, meals: Span) {
+  claim food.has_all(old food)
+
+  var links = List<(Number, Number)>(), found = List<Number>()
+  for _, each in in_force {
+    if not each.meals.has_any(meals) { continue }
+    links.push((each.original, each.substitute))
+    if food.has(each.original) { found.push(each.substitute) }
+  }
+
+  links.sort_by_int(link => link.0)
+  while found.pop() is some(number) {
+    if not food.add(number) { continue }
+    for (original, substitute) in links[links.partition_point(link => link.0 < number)..] {
+      if original != number { break }
+      found.push(substitute)
+    }
+  }
 }
 
 fn replaced(in_force: Map<Text, Substitution>, meals: Span) -> BitSet {
