@@ -126,18 +126,18 @@ pub fn State.file_substitution(
   substitute: Ingredient,
   meals: Span,
   filed_at: Moment,
-) -> Substitution {
+) -> Withdrawal {
   claim if succeeds {
-    @substitutions.row(id) == some(result)
-      and result.original == original.number
-      and result.substitute == substitute.number
-      and result.meals == meals
-      and result.approval.is_unsigned()
+    @substitutions.row(id) == some(result.filed)
+      and result.filed.original == original.number
+      and result.filed.substitute == substitute.number
+      and result.filed.meals == meals
+      and result.filed.approval.is_unsigned()
   }
 
   // Rule 3, for every open menu.
   claim if succeeds and substitution.adds_allergen(original, substitute) {
-    every (_, each) in @menus.entries() { not each.has_card_despite(@withdrawal(result)) }
+    every (_, each) in @menus.entries() { not each.has_card_despite(result) }
   }
 
   filed = Substitution {
@@ -150,15 +150,15 @@ pub fn State.file_substitution(
 
   substitution.check_fits(@substitutions.all().values(), filed)
   @substitutions.insert(id, filed)
-  if substitution.adds_allergen(original, substitute) {
-    @retrace()
-    @withdraw_cards(@withdrawal(filed))
-  }
+  if not substitution.adds_allergen(original, substitute) { return @withdrawal(filed) }
 
-  filed
+  @retrace()
+  cause = @withdrawal(filed)
+  @withdraw_cards(cause)
+  cause
 }
 
-pub fn State.withdrawal(self, filed: Substitution) -> Withdrawal {
+fn State.withdrawal(self, filed: Substitution) -> Withdrawal {
   var planned = BitSet.new()
   for row in @menus.all() {
     for _, oil in row.value().oil_changes { planned.add(oil) }

@@ -84,13 +84,16 @@ pub fn Dish.correct_leftovers(
 pub fn Dish.leftover_meals(self) -> Span { @inherited.leftover_meals else all_meals }
 
 pub fn Dish.note_frying(edit self, book: Cookbook) {
-  claim every fryer: FryerNumber {
-    if book.goes_through(@recipe, fryer) { @is_fried }
-  }
-
+  claim @knows_if_fried(book)
   claim identical(self, Dish { ..old self, is_fried: @is_fried })
 
   @is_fried = not book.makeup(@recipe).fried.is_empty()
+}
+
+pub spec fn Dish.knows_if_fried(self, book: Cookbook) -> Bool {
+  every fryer: FryerNumber {
+    if book.goes_through(@recipe, fryer) { @is_fried }
+  }
 }
 
 // Whether anything can reach it from another meal.
@@ -150,7 +153,7 @@ pub fn Dish.retrace(edit self, exposure: Exposure, pantry: Pantry, may_be_cooked
 
   claim @exposure.includes(exposure) and pantry.warns_of(@exposure, @warnings)
   claim if may_be_cooked { @exposure.includes(old @exposure) }
-  claim @follows(old self) and identical(@inherited, old @inherited)
+  claim @follows(old self) and identical(@inherited, old @inherited) and @is_fried == old @is_fried
 
   // A trace never rewrites a card or puts one up, and leaves one up for as long as it's right.
   claim @card.last_printed() == (old @card).last_printed()

@@ -68,12 +68,17 @@ fn Kitchen.retrace_meal(self, edit meal: Menu, earlier: [Menu], edit oils: Oils)
     and meal.remembers(old meal)
   claim includes_oils(oils, old oils) and has_frying(oils, meal.frying())
 
+  meal.note_frying(@cookbook)
   meal.follow_leftovers(earlier, @cookbook, @substitutions)
   fried = @fry(meal, edit oils)
   exposures = meal.dishes.map(dish => @exposure(dish, meal.meal, oils))
+  spec traced = exposures
   meal.retrace(Trace { exposures, fried }, @pantry, @profiles)
+  prove every at, dish in meal.dishes { @takes_oil(dish.recipe, oils, dish.exposure) } by {
+    still_takes_oil(self, dish.recipe, oils, traced[at], dish.exposure)
+  }
+
   meal.note_pending(@substitutions)
-  meal.note_frying(@cookbook)
   meal.note_oil_awaited(earlier)
   prove every dish in meal.dishes { @has_recipe(dish.recipe, meal.meal, dish.exposure) }
   prove every dish in meal.dishes { dish.exposure.includes(dish.inherited) }
@@ -108,6 +113,18 @@ spec fn Kitchen.takes_oil(self, recipe: Str, oils: Oils, food: Exposure) -> Bool
   every fryer, oil in oils {
     if @cookbook.goes_through(recipe, fryer) { food.includes(oil) }
   }
+}
+
+proof fn still_takes_oil(
+  kitchen: Kitchen,
+  recipe: Str,
+  oils: Oils,
+  food: Exposure,
+  more: Exposure,
+) {
+  require kitchen.takes_oil(recipe, oils, food) and more.includes(food)
+
+  claim kitchen.takes_oil(recipe, oils, more)
 }
 
 proof fn shares_oil(kitchen: Kitchen, dish: Dish, before: Oils, fried: Frying, after: Oils) {

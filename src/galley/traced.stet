@@ -90,8 +90,10 @@ spec fn Kitchen.has_traced_meal(self, meal: Menu, earlier: [Menu], oils: Oils) -
   opaque
   meal.gaps.is_empty()
       == profile.feeds_everyone(@profiles, meal.meal.date, menu.servings(meal.dishes))
+    and meal.knows_of_plans(earlier)
     and every dish in meal.dishes {
       @has_recipe(dish.recipe, meal.meal, dish.exposure)
+        and dish.knows_if_fried(@cookbook)
         and menu.has_leftovers(dish, earlier)
         and dish.has_corrections(@cookbook, @substitutions)
         and dish.exposure.includes(dish.inherited)

@@ -8,6 +8,7 @@ import /src/access
 import /src/galley/approval { Signature }
 import /src/galley/ids { Id }
 import /src/galley/meal { Meal, Span }
+import /src/galley/menu { Withdrawal }
 import /src/galley/substitution { Substitution }
 import /src/state { database, State }
 import ./ingredients
@@ -77,19 +78,18 @@ fn file(caller: SignedIn<Text>, request: Request, new: NewSubstitution) -> Respo
     substitute = ingredients.named(state, new.substitute)
     id = tx.new_id()
     meals = Span { from: new.from, until: new.until }
-    filed = state.file_substitution(id, original, substitute, meals, tx.now)
+    cause = state.file_substitution(id, original, substitute, meals, tx.now)
     adds_allergen = substitution.adds_allergen(original, substitute)
     http.json_of(201, Filed {
-      details: Flat(view(state, id, filed)),
+      details: Flat(view(state, id, cause.filed)),
       adds_allergen,
-      withdrawn_cards: if adds_allergen { withdrawn_cards(state, filed) } else { [] },
+      withdrawn_cards: if adds_allergen { withdrawn_cards(state, cause) } else { [] },
     })
   })
 }
 
 // The cards that have to come off the line, with any of theirs that were already withdrawn.
-fn withdrawn_cards(state: State, filed: Substitution) -> List<WithdrawnCard> {
-  cause = state.withdrawal(filed)
+fn withdrawn_cards(state: State, cause: Withdrawal) -> List<WithdrawnCard> {
   var withdrawn = List<WithdrawnCard>()
   for each in state.menus.all().values() {
     for dish in each.dishes {

@@ -3,8 +3,16 @@ part of trace
 
 // Whether an ingredient is in a fryer by the end of the meal at position `at`.
 spec fn Plan.has_in_oil(self, at: Int, fryer: FryerNumber, number: Int) -> Bool {
-  (@oils.get(fryer) is some(oil) and oil.has(number))
-    or any meal in 0..min(at + 1, @menus.size) { puts_in(@menus[meal].frying(), fryer, number) }
+  (@oils.get(fryer) is some(oil) and oil.has(number) and @keeps_oil(fryer, 0, at))
+    or any meal in 0..min(at + 1, @menus.size) {
+      @keeps_oil(fryer, meal + 1, at) and @kitchen.adds_to_oil(@menus[meal], fryer, number)
+    }
+}
+
+spec fn Kitchen.adds_to_oil(self, meal: Menu, fryer: FryerNumber, number: Int) -> Bool {
+  puts_in(meal.frying(), fryer, number)
+    or (meal.oil_changes.get(fryer) is some(fresh)
+      and (number == fresh or is_cooked_for(fresh, number, @substitutions, all_meals)))
 }
 
 spec fn Plan.is_served_by(self, at: Int, dish: Dish) -> Bool {
@@ -33,9 +41,35 @@ proof fn oil_is_traced(plan: Plan, at: Int, dish: Dish, fryer: FryerNumber, numb
   }
 
   prove plan.kitchen.has_traced_at(plan.menus[at], plan.menus[..at], plan.oils)
-  prove every oils: Oils {
-    if plan.kitchen.is_left_by(oils, plan.oils, plan.menus[..at]) {
-      is_in_oil(oils, plan.menus[at].frying(), fryer, number)
+  prove every left: Oils {
+    every oils: Oils {
+      if plan.kitchen.is_left_by(left, plan.oils, plan.menus[..at])
+          and plan.kitchen.is_refilled(oils, left, plan.menus[at]) {
+        is_in_oil(oils, plan.menus[at].frying(), fryer, number)
+      }
+    }
+  } by {
+    stays_in_oil(plan, at, left, oils, fryer, number)
+  }
+}
+
+proof fn stays_in_oil(
+  plan: Plan,
+  at: Int,
+  left: Oils,
+  oils: Oils,
+  fryer: FryerNumber,
+  number: Int,
+) {
+  require 0 <= at < plan.menus.size and plan.has_in_oil(at, fryer, number)
+  require plan.kitchen.is_left_by(left, plan.oils, plan.menus[..at])
+  require plan.kitchen.is_refilled(oils, left, plan.menus[at])
+
+  claim is_in_oil(oils, plan.menus[at].frying(), fryer, number)
+
+  prove every first in 0..=at {
+    if plan.keeps_oil(fryer, first, at) {
+      is_kept(fryer, plan.menus[..at], first) and includes_oil(oils, left, fryer)
     }
   }
 }
