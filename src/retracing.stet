@@ -57,7 +57,7 @@ pub fn State.retrace(edit self) {
   prove @has_oils(start)
   prove kitchen.has_topped_up(start)
   prove has_menus(@menus, traced)
-  spec plan = Plan { kitchen, menus: traced, oils: start }
+  spec plan = Plan { kitchen, menus: traced, oils: start, missed_changes: [] }
   prove @has_plan(plan) and plan.is_traced()
 }
 
@@ -192,6 +192,10 @@ proof fn same_cards(one: Menu, other: Menu, cause: Withdrawal) {
   prove every at, each in one.dishes { each.card == other.dishes[at].card }
   prove every at, each in one.dishes {
     each.exposure.ingredients == other.dishes[at].exposure.ingredients
+  }
+
+  prove every at, each in one.dishes {
+    cause.filed.reaches(each.exposure) == cause.filed.reaches(other.dishes[at].exposure)
   }
 
   prove every at, each in one.dishes {

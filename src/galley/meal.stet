@@ -31,6 +31,8 @@ pub fn is_in_order(from: Meal?, until: Meal?) -> Bool {
 pub fn Meal.alone(self) -> Span { Span { from: self, until: self } }
 
 pub fn Span.has(self, served_at: Meal) -> Bool {
+  claim result == ((@from else served_at).key() <= served_at.key() <= (@until else served_at).key())
+
   is_in_order(@from, served_at) and is_in_order(served_at, @until)
 }
 

@@ -1,4 +1,4 @@
-// Rules 2 and 3 from the side of someone who eats. An ingredient may take any path to their plate,
+// The rules from the side of someone who eats. An ingredient may take any path to their plate,
 // through any number of sauces, leftovers and fryers. Nothing calls this.
 part of trace
 
@@ -64,7 +64,16 @@ spec fn Plan.gets_to_oil(self, origin: Origin, at: Int, fryer: FryerNumber, step
 
 // Whether a fryer isn't drained for any of the meals at these positions.
 spec fn Plan.keeps_oil(self, fryer: FryerNumber, first: Int, last: Int) -> Bool {
-  every at, each in @menus { not (first <= at <= last and each.oil_changes.has(fryer)) }
+  every at, each in @menus {
+    if first <= at <= last and each.oil_changes.has(fryer) {
+      @missed_changes.has((each.meal, fryer))
+    }
+  }
+}
+
+// Whether the oil is sure to be as the trace has it, up to the meal at position `last`.
+spec fn Plan.goes_as_traced(self, last: Int) -> Bool {
+  @missed_changes.size == 0 or every at, each in @menus { at > last or each.oil_changes.size == 0 }
 }
 
 spec fn Plan.is_planned_oil(self, origin: Origin, at: Int, fryer: FryerNumber) -> Bool {
@@ -107,6 +116,7 @@ spec fn Plan.is_fried_with(
 // calls the dish free of one if that label has been checked.
 pub proof fn cards_warn_of_every_path(plan: Plan, origin: Origin, at: Int, dish: Dish, steps: Int) {
   require plan.is_traced() and plan.gets_to_dish(origin, at, dish, steps)
+  require plan.missed_changes.size == 0
 
   claim every _, each in plan.kitchen.pantry.ingredients {
     if plan.turns_out_as(origin, each.number) and dish.card is :standing(printed) {
@@ -116,6 +126,56 @@ pub proof fn cards_warn_of_every_path(plan: Plan, origin: Origin, at: Int, dish:
     dish_has(plan, origin, each.number, at, dish, steps)
     meal_is_traced(plan, at, dish)
   }
+}
+
+// Rule 10. That's so for a card on the serving line whichever planned oil changes are missed.
+pub proof fn line_counts_on_no_plan(plan: Plan, origin: Origin, at: Int, dish: Dish, steps: Int) {
+  require plan.is_traced() and plan.gets_to_dish(origin, at, dish, steps)
+  require 0 <= at < plan.menus.size and plan.menus[at].shows_card(dish)
+
+  claim every _, each in plan.kitchen.pantry.ingredients {
+    if plan.turns_out_as(origin, each.number) {
+      dish.card is :standing(printed) and each.is_warned_of(printed, false)
+    }
+  } by {
+    unheld_dish_has(plan, origin, each.number, at, dish, steps)
+    meal_is_traced(plan, at, dish)
+  }
+}
+
+// Rule 11, for a dish's own recipe and for each leftover that it names.
+pub proof fn uncovered_food_keeps_original(
+  plan: Plan,
+  at: Int,
+  dish: Dish,
+  cooked: Leftover,
+  original: Int,
+) {
+  require plan.is_traced() and plan.has_dish(at, dish)
+  require dish.leftovers.has(cooked)
+    or (cooked.recipe == dish.recipe and cooked.meal() == plan.menus[at].meal)
+  require plan.kitchen.cookbook.calls_for(cooked.recipe, original)
+  require every _, each in plan.kitchen.substitutions {
+    each.original != original
+      or (each.meals.from is some(first) and cooked.meal().key() < first.key())
+      or (each.meals.until is some(last) and cooked.meal().key() > last.key())
+  }
+
+  claim dish.exposure.ingredients.has(original)
+
+  meal_is_traced(plan, at, dish)
+  substitution.keeps_original(
+    original,
+    plan.kitchen.substitutions,
+    cooked.meal().alone(),
+    cooked.meal(),
+  )
+  substitution.keeps_original(
+    original,
+    plan.kitchen.substitutions,
+    dish.leftover_meals(),
+    cooked.meal(),
+  )
 }
 
 // Rule 8. It holds for each leftover that the dish names, wherever that dish is now, and for each
@@ -149,7 +209,7 @@ pub proof fn substitution_reaches_every_path(
   require plan.is_traced()
     and plan.gets_to_dish(:called_for(filed.original, meals), at, dish, steps)
   require any _, each in plan.kitchen.substitutions { each == filed }
-  require filed.meals.has_any(meals)
+  require filed.meals.has_any(meals) and plan.missed_changes.size == 0
   require not substitution.is_replaced(filed.original, plan.kitchen.substitutions, meals)
   require not substitution.is_replaced(filed.substitute, plan.kitchen.substitutions, meals)
 

@@ -6,7 +6,7 @@ import ./allergens { Allergen, Warnings }
 import ./approval { Approval }
 import ./exposure { Exposure }
 import ./ingredient { Ingredient, Number }
-import ./meal { Span }
+import ./meal { Meal, Span }
 
 pub const max_substitutions = 500
 
@@ -253,4 +253,18 @@ pub proof fn cooks_both(filed: Substitution, in_force: Map<Text, Substitution>, 
   claim is_cooked_for(filed.original, filed.substitute, in_force, meals)
 
   prove leads_to(filed.original, filed.substitute, in_force, meals, 1)
+}
+
+pub proof fn keeps_original(
+  original: Int,
+  in_force: Map<Text, Substitution>,
+  meals: Span,
+  uncovered: Meal,
+) {
+  claim if meals.has(uncovered)
+      and every _, each in in_force { each.original != original or not each.meals.has(uncovered) } {
+    is_cooked_for(original, original, in_force, meals)
+  }
+
+  prove leads_to(original, original, in_force, meals, 0)
 }

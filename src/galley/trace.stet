@@ -3,7 +3,7 @@ part frying, traced, paths, proofs/induction
 
 import bitset { BitSet }
 import ./cookbook { Cookbook, Loads }
-import ./dish { Dish }
+import ./dish { Dish, Leftover }
 import ./exposure { Exposure }
 import ./fryer { FryerNumber, Frying, includes_frying, put_in, puts_in }
 import ./ingredient { Number }

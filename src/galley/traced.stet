@@ -2,8 +2,14 @@
 // written, and trace.stet is proved to meet it.
 part of trace
 
-// The open menus in the order that they're served, and what the fryers hold now.
-pub spec data Plan { kitchen: Kitchen, menus: List<Menu>, oils: Oils }
+// The open menus in the order that they're served, and what the fryers hold now. A trace counts on
+// every planned oil change, and `missed_changes` is for asking what happens if some aren't made.
+pub spec data Plan {
+  kitchen: Kitchen,
+  menus: List<Menu>,
+  oils: Oils,
+  missed_changes: List<(Meal, FryerNumber)>,
+}
 
 pub spec fn Plan.is_traced(self) -> Bool {
   @kitchen.has_topped_up(@oils) and @kitchen.has_traced(@menus, @oils)

@@ -18,6 +18,8 @@ spec fn Kitchen.adds_to_oil(self, meal: Menu, fryer: FryerNumber, number: Int) -
 spec fn Plan.is_served_by(self, at: Int, dish: Dish) -> Bool {
   0 <= at < @menus.size
     and @kitchen.has_recipe(dish.recipe, @menus[at].meal, dish.exposure)
+    and @menus[at].knows_of_plans(@menus[..at])
+    and dish.knows_if_fried(@kitchen.cookbook)
     and menu.has_leftovers(dish, @menus[..at])
     and dish.has_corrections(@kitchen.cookbook, @kitchen.substitutions)
     and dish.exposure.includes(dish.inherited)
@@ -32,6 +34,7 @@ proof fn meal_is_traced(plan: Plan, at: Int, dish: Dish) {
 
 proof fn oil_is_traced(plan: Plan, at: Int, dish: Dish, fryer: FryerNumber, number: Int) {
   require plan.is_traced() and plan.has_dish(at, dish) and plan.has_in_oil(at, fryer, number)
+  require plan.goes_as_traced(at)
 
   claim if plan.kitchen.cookbook.goes_through(dish.recipe, fryer) { dish.exposure.has(number) }
   claim every to: FryerNumber {
@@ -62,6 +65,7 @@ proof fn stays_in_oil(
   number: Int,
 ) {
   require 0 <= at < plan.menus.size and plan.has_in_oil(at, fryer, number)
+  require plan.goes_as_traced(at)
   require plan.kitchen.is_left_by(left, plan.oils, plan.menus[..at])
   require plan.kitchen.is_refilled(oils, left, plan.menus[at])
 
@@ -75,7 +79,7 @@ proof fn stays_in_oil(
 }
 
 proof fn dish_has(plan: Plan, origin: Origin, number: Int, at: Int, dish: Dish, steps: Int) {
-  require plan.is_traced()
+  require plan.is_traced() and plan.goes_as_traced(at)
   decreases max(steps, 0)
   claim if plan.turns_out_as(origin, number) and plan.gets_to_dish(origin, at, dish, steps) {
     dish.exposure.has(number)
@@ -95,8 +99,21 @@ proof fn dish_has(plan: Plan, origin: Origin, number: Int, at: Int, dish: Dish, 
   }
 }
 
+// Either no change is planned by then, or no oil gets to the dish at all.
+proof fn unheld_dish_has(plan: Plan, origin: Origin, number: Int, at: Int, dish: Dish, steps: Int) {
+  require plan.is_traced() and 0 <= at < plan.menus.size and not plan.menus[at].holds(dish)
+  claim if plan.turns_out_as(origin, number) and plan.gets_to_dish(origin, at, dish, steps) {
+    dish.exposure.has(number)
+  }
+
+  meal_is_traced(plan, at, dish)
+  if plan.has_dish(at, dish) and not plan.menus[at].awaits_oil {
+    dish_has(plan, origin, number, at, dish, steps)
+  }
+}
+
 proof fn leftovers_have(plan: Plan, origin: Origin, number: Int, at: Int, dish: Dish, steps: Int) {
-  require plan.is_traced() and plan.turns_out_as(origin, number)
+  require plan.is_traced() and plan.goes_as_traced(at) and plan.turns_out_as(origin, number)
   decreases max(steps, 0)
   claim if plan.gets_to_leftovers(origin, at, dish, steps) { dish.inherited.has(number) }
 
@@ -113,12 +130,12 @@ proof fn leftovers_have(plan: Plan, origin: Origin, number: Int, at: Int, dish: 
 }
 
 proof fn oil_has(plan: Plan, origin: Origin, number: Int, at: Int, fryer: FryerNumber, steps: Int) {
-  require plan.is_traced() and plan.turns_out_as(origin, number)
+  require plan.is_traced() and plan.goes_as_traced(at) and plan.turns_out_as(origin, number)
   decreases max(steps, 0)
   claim if plan.gets_to_oil(origin, at, fryer, steps) { plan.has_in_oil(at, fryer, number) }
 
   if steps > 0 {
-    prove every meal in 0..plan.menus.size {
+    prove every meal in 0..min(at + 1, plan.menus.size) {
       every dish in plan.menus[meal].dishes {
         if plan.is_fried_with(origin, meal, dish, fryer, steps - 1) {
           puts_in(plan.menus[meal].frying(), fryer, number)
@@ -139,7 +156,7 @@ proof fn frying_has(
   fryer: FryerNumber,
   steps: Int,
 ) {
-  require plan.is_traced() and plan.turns_out_as(origin, number)
+  require plan.is_traced() and plan.goes_as_traced(at) and plan.turns_out_as(origin, number)
   decreases max(steps, 0)
   claim if plan.is_fried_with(origin, at, dish, fryer, steps) {
     puts_in(plan.menus[at].frying(), fryer, number)
