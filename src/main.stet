@@ -47,8 +47,9 @@ fn main() {
   host = settings.host("HOST") else "127.0.0.1"
   port = settings.port("PORT") else 8080
 
-  // Each change traces every open menu, and mustn't be refused when the galley is at its limits.
-  http_config = http.Config { max_body: 65_536, cpu: 2s, staff_role: access.admin_rank }
+  // Each change traces every open menu, and mustn't be refused when the galley is at its limits,
+  // even on a slow machine.
+  http_config = http.Config { max_body: 65_536, cpu: 10s, staff_role: access.admin_rank }
 
   // Check the settings first, since opening the data may upgrade it, and that can't be undone.
   http_config.validate(host)
