@@ -9,7 +9,7 @@ An HTTP service for a platform's galley. It traces the 14 allergens of UK and EU
 
 It listens on `HOST` and `PORT` (127.0.0.1:8080), and keeps its data in `DATA` (./data). If it's reached by a name, list that in `HOSTS`. The admin is added at the first start, and gives everyone else an account.
 
-The first start on an earlier build's data follows its chains of leftovers, and so may withdraw cards. It can't find the leftovers within a batch that had already been taken off its menu. Back up first, since the earlier build can't open the data afterward.
+The first start on an earlier build's data follows its chains of leftovers, and so may withdraw cards. It can't find the leftovers within a batch that had already been taken off its menu. Leftovers that are on record, but whose meals it can't find, count as being from any earlier meal. It misses that for one within a draft's dish that has gone, if the rest of the chain has the same recipe. Back up first, since the earlier build can't open the data afterward.
 
 This clears a lunch, and then the boat brings margarine in place of butter:
 
@@ -48,10 +48,12 @@ as $cook GET $lunch/cards  # "do_not_serve":["mash"],"profiles_without_full_meal
 - **Labels.** A label is unchecked until a second person checks it, and again whenever it changes. While it's unchecked, nothing that it reaches is free from any allergen.
 - **Warnings.** A dish or a card sorts every allergen into `contains`, `may_contain`, `unknown` or `free_from`. Only `free_from` feeds a profile. What reaches a dish only through shared oil is a `may_contain`.
 - **Fryers.** A fried dish contains the oil, and shares it with all that's fried at the same meal, at earlier open meals, and since the oil was last changed.
+- **Planned oil changes.** A cook can plan to drain and fill a fryer just before a meal, and that meal and later ones are traced as if it were done. Filling the fryer carries out its earliest plan, unless an earlier open menu still has a dish for it, and the reply's `planned_for` then names the meal.
+- **Held cards.** While a plan waits, its menu and all later open ones can't be ended, and hold the card of each dish that's fried or has leftovers. The serving line treats a `held` card as none, even after an override, and lists the plans in `waiting_for_oil`. The card returns once none waits, unless it has been withdrawn.
 - **Leftovers.** A dish can name dishes from earlier meals, and has all that reached them, even in a batch that was taken off a released menu. It also has all that their recipes now call for, so a late correction or substitution reaches it through any chain of leftovers. Served menus read as before.
 - **Clearance.** The head cook and the medic each sign the menu's `revision`, and the second signature issues the cards. A change to its dishes, their warnings or its `gaps` (the profiles with no full meal) starts a new revision, which needs both again. Nobody can sign while there are `obstacles`: a gap, no main or no side, or a substitution that's waiting for approval.
 - **Cards.** A card is withdrawn in the very change that gives its dish a warning that it lacks. Other cards stay up. A menu's status is `draft`, `cleared`, `overridden`, `needs_clearance` or `served`.
-- **Substitutions** apply to every recipe until they're ended. Both ingredients count until the head cook and the medic have signed, and a change to either label takes back a signature that's waiting for the other. One that adds an allergen at once withdraws the card of every dish that it reaches, and those menus need clearing again.
+- **Substitutions** apply to every recipe that's cooked for the meals from their `from` to their `until`, and stay listed until they're ended. Oil and leftovers can carry a substitute to later meals, and a fryer's own oil ignores the bounds. Both ingredients count until the head cook and the medic have signed, and a change to either label takes back a signature that's waiting for the other. One that adds an allergen at once withdraws the card of every dish that it reaches, and those menus need clearing again.
 - **Overrides.** The head cook or the medic can release a menu alone, with a reason. Each card then has all of its dish's warnings and all of its last card's, and the gaps stay in sight.
 - **Reopening.** The head cook or the medic can reopen a meal that was ended by mistake. Its dishes keep their warnings, and it has no cards until it's cleared or overridden again.
 
@@ -59,6 +61,8 @@ NOTES.md has the finer rules.
 
 ## Limits to know
 - **Release a menu before cooking for it.** A draft's warnings follow the plan. Chips that are fried in the prawns' oil for a draft lose that warning if the oil is changed before the release.
+- **Plan oil changes before clearing.** A released menu keeps all that has reached it, so a later plan takes no warning off its dishes.
+- **Fry nothing in the old oil for a plan's meal, or for a later one.** Their cards will say nothing of that oil.
 - **After an oil change, record food that was par-fried before it as a use.** Otherwise what it picked up from the old oil isn't traced into the fresh oil.
 - **A correction doesn't reach what a served meal left in the oil.** Record the ingredient that was missed as a use of that fryer.
 - **Cooks can work out a profile's dates,** by planning menus with nothing to eat on them and seeing whose gaps appear. **A served menu keeps its gaps,** with their allergens, after a profile is deleted.
@@ -82,13 +86,15 @@ Send the token from `POST /login` as a bearer token. A "cook" below includes a h
 | `POST /fryers/:number/uses` records frying off the menu | `ingredients` | cook |
 | `GET /profiles`, `DELETE /profiles/:id` | | medic |
 | `POST /profiles`, `PUT /profiles/:id` | `avoids`, `arrives`, and optionally `leaves` | medic |
-| `POST /substitutions` | `original`, `substitute` | storekeeper, cook |
+| `POST /substitutions` | `original`, `substitute`, and optionally `from` and `until`, each with `date` and `sitting` | storekeeper, cook |
 | `POST /substitutions/:id/signatures` | | signers |
 | `DELETE /substitutions/:id` rejects or ends one | | signers |
 | `GET /menus`, `/served`, `MENU`, `MENU/history` | | cook, medic |
 | `GET MENU/dishes/:recipe` says where its warnings come from | | cook, medic |
 | `POST MENU/dishes` starts the menu if need be | `recipe`, `course` (`starter`, `main`, `side` or `dessert`), and optionally `leftovers`, each with `date`, `sitting` and `recipe` | cook |
 | `DELETE MENU/dishes/:recipe`, `DELETE MENU` for a draft | | cook |
+| `PUT MENU/oil/:fryer` plans an oil change | `oil`, an ingredient | cook |
+| `DELETE MENU/oil/:fryer` cancels it | | cook |
 | `POST MENU/signatures` | `revision` | signers |
 | `POST MENU/override` | `revision`, `reason` | signers |
 | `GET MENU/cards` | | everyone but the admin |
@@ -103,9 +109,10 @@ The proofs are about calls that finish, and take the store's and the bit sets' l
 
 **Tracing** (src/galley/traced.stet and paths.stet)
 - Every change, by any route, leaves every open menu traced from the labels, recipes, substitutions, fryers and profiles as they're then stored.
-- A traced dish has the ingredients of its recipe at any depth, all that has reached its leftovers, and all that's in each fryer that it goes through. That's the oil, what's on record as fried in it, what this meal and the earlier open ones fry, and what twice-fried food carries in from other fryers.
-- It also has all that its leftovers' recipes now call for, at any depth and with the substitutions in force, so a card that's up warns of that. This covers each leftover that the dish names, wherever that dish is now, and each that's on record as being within one. That the record has every leftover in a chain is only tested.
+- A traced dish has the ingredients of its recipe at any depth, all that has reached its leftovers, and all that's in each fryer that it goes through. That's the oil, what's on record as fried in it, what this meal and the earlier open ones fry, and what twice-fried food carries in from other fryers. Only a change that's planned for that fryer in between keeps any of it out, and the dish then has the planned oil and its substitutes.
+- It also has all that its leftovers' recipes now call for, at any depth and with the substitutions for the meals on record for them, so a card that's up warns of that. This covers each leftover that the dish names, wherever that dish is now, and each that's on record as being within one. That the record has every leftover in a chain, and its meal, is only tested.
 - Only an approved substitution takes a recipe's ingredient out, and substitutes are followed to the end of their chain.
+- A dish keeps an ingredient of its recipe if no substitution for it covers the dish's meal. So does each leftover that it names, going by that leftover's meal.
 - So however long an ingredient's path to a dish is, a card that's up names each allergen on its label. If the dish is made of it, a "contains" on the label is a "contains" on the card.
 - A dish is only called free of an allergen if every ingredient that was traced to it has a checked label that doesn't name it. No route saves a new or changed label as checked.
 - A new label says all that the last check confirmed, and as strongly.
@@ -113,9 +120,10 @@ The proofs are about calls that finish, and take the store's and the bit sets' l
 - A released dish keeps ingredients that its recipe no longer calls for (src/galley/prepared.stet). A menu that's told of an oil change still counts those that it was going to fry there. That it's told, and that they follow a dish to another fryer, is only tested.
 
 **Cards**
-- The serving line is shown just the cards that are up, and is told not to serve the menu's other dishes. Each card has its own dish's name and all of its warnings: `contains`, `may_contain` and `unknown`, as well as `free_from`.
+- The serving line is shown just the cards that are up and aren't held, and is told not to serve the menu's other dishes. Each card has its own dish's name and all of its warnings: `contains`, `may_contain` and `unknown`, as well as `free_from`.
+- Whichever of the waiting oil changes are never made, a card on the line names each allergen that then has a path to its dish. A meal can't be ended while one waits at or before it.
 - A substitute adds an allergen exactly when it's unchecked, names one that its original doesn't, or contains one that its original only may contain.
-- Filing such a substitution takes down, on every open menu, the card of every dish that both ingredients were traced to. Both are traced to every dish that the original gets to from a recipe, a leftover's recipe or a fryer's filling.
+- Filing such a substitution takes down the card of every dish that both ingredients were traced to, on each open menu that it covers, and on later ones if the dish is fried or has leftovers. Both are traced to every dish that the original gets to from a fryer's filling, or from a recipe or a leftover's recipe that's cooked for a meal that it covers. That one for oil does the same on earlier menus, and that a substitute gets to no other dish, is only tested.
 - An override gives every dish a card that has all of its warnings and all of its last card's, and hides no gap. Neither a gap nor a waiting substitution stops one.
 
 **Reopening** (the steps that a menu goes through; the whole change is checked, as below)
@@ -146,7 +154,8 @@ A change that breaks one of these is refused, whichever route made it. They aren
 - That a menu can't be signed while a substitution waits, and that the serving line's count of profiles without a full meal is right.
 - For those four, the server is compared with a plain model over random steps (src/model.tests). It says which steps are refused and why, and exactly what each dish, card and gap then says. Those runs also check that all that may be in a dish that's fried whole reaches the others in its fryer.
 - That ending or reopening a meal takes nothing from the dishes of other meals, and that a correction reaches the end of a chain of leftovers. The model's runs check both. A chain that an earlier build saved has a test of its own.
+- Which filling carries out a plan, what `waiting_for_oil` and the history list, and that a dropped plan's old oil reaches fried food that has left its menu.
 - That the order of a list of allergens makes no difference.
 - That whole replies to everyone but the medic keep a profile's secrets. A day is played twice with different profiles, and the replies are compared, apart from their ids and the minutes of their times (src/privacy.tests). A profile's id is tested to have no time or count in it, and a profile takes no name. How long a reply takes isn't compared, and "Limits to know" says what cooks can still work out.
 - Who may use each route, and that data outlasts crashes and races.
-- Speed. With every limit in NOTES.md reached at once, and every recipe within nearly every dish's leftovers, the slowest change takes under a second and a half (slow/largest.py). Naming a leftover also reads every later menu, so it's slower for a meal that's years old.
+- Speed. With every limit in NOTES.md reached at once, and every recipe within nearly every dish's leftovers, the slowest changes are reopening and filing a substitution (slow/largest.py). With all substitutions bounded differently and every fryer planned at every meal, they took 0.6 s on a fast machine, so expect 2 s on a slower one. They can take about twice as long if a menu's dishes have long chains with few recipes in common. A change is only refused after 10 s of CPU time. Naming a leftover also reads every later menu, so it's slower for a meal that's years old.
