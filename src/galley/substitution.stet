@@ -265,6 +265,4 @@ pub proof fn keeps_original(
       and every _, each in in_force { each.original != original or not each.meals.has(uncovered) } {
     is_cooked_for(original, original, in_force, meals)
   }
-
-  prove leads_to(original, original, in_force, meals, 0)
 }

@@ -70,12 +70,6 @@ proof fn stays_in_oil(
   require plan.kitchen.is_refilled(oils, left, plan.menus[at])
 
   claim is_in_oil(oils, plan.menus[at].frying(), fryer, number)
-
-  prove every first in 0..=at {
-    if plan.keeps_oil(fryer, first, at) {
-      is_kept(fryer, plan.menus[..at], first) and includes_oil(oils, left, fryer)
-    }
-  }
 }
 
 proof fn dish_has(plan: Plan, origin: Origin, number: Int, at: Int, dish: Dish, steps: Int) {
