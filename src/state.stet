@@ -92,6 +92,8 @@ pub fn State.end_service(edit self, served_at: Meal) {
     holds_frying(@fryers, meal.frying())
   }
 
+  claim if succeeds and (old @menus).row(served_at.key()) is some(meal) { not meal.awaits_oil }
+
   // Its dishes are kept just as they were.
   claim if succeeds and (old @menus).row(served_at.key()) is some(meal) {
     @served.row(served_at.key()) is some(kept) and identical(kept.dishes, meal.dishes)

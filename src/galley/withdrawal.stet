@@ -7,6 +7,12 @@ pub data Withdrawal { filed: Substitution, is_for_oil: Bool }
 // Only oil and leftovers take a substitute to a meal that it doesn't cover, and only a fryer's own
 // oil takes it to an earlier one.
 pub fn Withdrawal.reaches(self, served_at: Meal, planned: Dish) -> Bool {
+  spec has_begun = (@filed.meals.from else served_at).key() <= served_at.key()
+  spec has_ended = (@filed.meals.until else served_at).key() < served_at.key()
+  claim if @filed.reaches(planned.exposure) and has_begun {
+    result == (not has_ended or planned.is_fried or planned.leftovers.size > 0)
+  }
+
   can_be_carried = planned.is_fried_or_has_leftovers()
     and (@is_for_oil or not @filed.meals.starts_after(served_at))
   @filed.reaches(planned.exposure) and (@filed.meals.has(served_at) or can_be_carried)
