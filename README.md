@@ -158,4 +158,4 @@ A change that breaks one of these is refused, whichever route made it. They aren
 - That the order of a list of allergens makes no difference.
 - That whole replies to everyone but the medic keep a profile's secrets. A day is played twice with different profiles, and the replies are compared, apart from their ids and the minutes of their times (src/privacy.tests). A profile's id is tested to have no time or count in it, and a profile takes no name. How long a reply takes isn't compared, and "Limits to know" says what cooks can still work out.
 - Who may use each route, and that data outlasts crashes and races.
-- Speed. With every limit in NOTES.md reached at once, and every recipe within nearly every dish's leftovers, the slowest changes are reopening and filing a substitution (slow/largest.py). With all substitutions bounded differently and every fryer planned at every meal, they took 0.6 s on a fast machine, so expect 2 s on a slower one. They can take about twice as long if a menu's dishes have long chains with few recipes in common. A change is only refused after 10 s of CPU time. Naming a leftover also reads every later menu, so it's slower for a meal that's years old.
+- Speed. With every limit in NOTES.md reached at once, and every recipe within nearly every dish's leftovers, the slowest changes, such as reopening, took 0.4 s (slow/largest.py). With all substitutions bounded differently and every fryer planned at every meal, they took 0.6 s. That was on a fast machine, so expect up to 2 s on a slower one. They can take about twice as long if a menu's dishes have long chains with few recipes in common. A change is only refused after 10 s of CPU time. Naming a leftover also reads every later menu, so it's slower for a meal that's years old.

@@ -140,7 +140,12 @@ fn with_substitutes(written: BitSet, in_force: Map<Text, Substitution>, meals: S
     if result.has(each.original) and each.meals.has_any(meals) { result.has(each.substitute) }
   }
 
+  // A chain for one meal can only be filed in order, so one pass is usually enough.
   var food = copy written
+  for _, each in in_force {
+    if food.has(each.original) and each.meals.has_any(meals) { food.add(each.substitute) }
+  }
+
   while in_force.any(
     (_, each) => food.has(each.original)
       and not food.has(each.substitute)
