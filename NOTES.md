@@ -1,7 +1,7 @@
 # Notes
 
 ## Open questions about the spec
-- **Should a held card stay held if its recipe stops using a fryer?** Here it returns at once, since the dish is no longer fried and cooks are told to fry nothing for that meal in the old oil. If some was fried there anyway, its card doesn't warn of that oil.
+- **How should the sheet word a card that an unchecked label reaches?** The ticket prints only `contains` and `may_contain`, so such a card would read `No allergens`, or seem to have just those that it lists. Rule 1 outranks that. Here the card ends with `Unknown: ` and its `unknown`, which can be all 14 allergens.
 
 ## Rules that must always hold
 1. An ingredient with an unchecked label is never treated as free of any allergen.
@@ -15,6 +15,8 @@
 9. Ending a meal and reopening it takes no warning off any dish, and puts up no card.
 10. No card on the serving line counts on an oil change that hasn't been made.
 11. A substitution never takes its original out of food cooked for a meal that it doesn't cover.
+12. The sheet has a card for exactly the dishes that have one on the serving line at that moment.
+13. Nothing in a dish's name can add a line to the sheet.
 
 ## Other rules
 - A full meal is a main and a side that the profile can eat. Starters and desserts are extras.
@@ -49,10 +51,13 @@
 - A planned oil change comes just before its meal. That meal and later ones are traced from the planned oil and its substitutes in force. A released menu keeps all that has reached it, and what it would have fried still goes into the planned oil.
 - Filling a fryer, with any oil, carries out its earliest plan, unless a dish on an open menu before the plan's goes through that fryer.
 - While a plan waits, its menu and all later open ones hold each standing card whose dish is fried or has leftovers, and can't be ended. Holding changes no status, revision or signature, and isn't in the history.
+- A held card returns at once when its dish, having no leftovers, stops using a fryer.
 - When a plan is cancelled or discarded, a batch that has left that menu or a later open one gets the old oil, if it or a leftover in it is fried, in any fryer. So does a dish that names such a batch, or names any that has left those menus and has a fried leftover. That's for rule 10.
 - A dish counts as fried if any part of its recipe, as it's now written, uses a fryer.
 - Planning the same oil again changes nothing, and isn't in the history. Nor is the loss of a discarded draft's plans.
 - A dish keeps the name that its recipe had when it was proposed.
+- On the sheet, each control character (U+0000 to U+001F and U+007F to U+009F), line separator or paragraph separator in a name prints as one space, so CR LF prints as two. The rest of a name prints as it was written.
+- A card on the sheet reads `No allergens` only if it's free from all 14, because of rule 1.
 - A profile is aboard on the day that it arrives and the day that it leaves. Cooks see a gap's random id and allergens, but only the medic is shown its dates. Someone who watches a menu sees when a gap appears, and a draft's serving line counts all who are aboard.
 - A new gap reopens a cleared menu, and leaves its cards up. The serving line is told how many profiles the cards that are up don't feed. From the revision it can tell that the gaps have changed, but not how.
 - A signature that's waiting for the other is taken back if its signer's role changes or they're removed.
