@@ -241,3 +241,23 @@ test "a dropped plan gives the old oil to the leftovers of fried food that has l
     expect galley.traced(wednesday, "stew", "may_contain") == warning
   })
 }
+
+test "a held card returns when its dish stops using a fryer, unless it has leftovers" {
+  with_week(galley => {
+    galley.write_fried_recipe("stew", 1, ["beef"])
+    galley.plan(monday, ["roast"])
+    galley.plan(tuesday, ["chips"])
+    galley.plan_stew(tuesday, monday, "roast")
+    galley.plan_oil(tuesday, 1)
+    galley.clear(tuesday)
+    expect galley.line(tuesday).json_at("do_not_serve") == `["chips","stew"]`
+
+    galley.write_recipe("chips", ["potato"])
+    galley.write_recipe("stew", ["beef"])
+    expect ["chips", "stew"].map(recipe => card_status(galley, tuesday, recipe))
+      == ["standing", "held"]
+    line = galley.line(tuesday)
+    expect line.text_at("status") == "cleared" and line.int_at("waiting_for_oil.size") == 1
+    expect line.text_at("cards.0.recipe") == "chips" and line.json_at("do_not_serve") == `["stew"]`
+  })
+}
