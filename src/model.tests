@@ -1018,9 +1018,16 @@ fn compare_with_model(steps: [Step]) {
         is_cleared = step is :sign(signed, _)
           and signed == sitting
           and model.meals[Int(sitting)].signers.size == 2
+        if is_cleared {
+          // It also issues the cards that are held, which the line doesn't show until later.
+          for dish in json.decode<MenuReply>(galley.cook.get(sitting.path()).body).dishes {
+            last_cards[(sitting, copy dish.recipe)] = dish.allergens.free_from
+          }
+        }
+
         for card in cards(galley, sitting) {
           key = (sitting, copy card.recipe)
-          if not is_cleared and last_cards.get(key) is some(was_free_from) {
+          if last_cards.get(key) is some(was_free_from) {
             expect card.allergens.free_from.all(allergen => was_free_from.has(allergen))
           }
 
@@ -1156,4 +1163,17 @@ test "they agree with the model when oil changes are planned" (seed: u64) with s
   }
 
   compare_with_model(steps)
+}
+
+// The chips' first card can rule nothing out. The one that returns can, since it has been cleared.
+test "they agree with the model when a clearance replaces a card that's held" with scenarios {
+  compare_with_model([
+    :label(:potato, :soya, :may_contain),
+    :override(:night),
+    :plan_oil(:night, :left, :oil),
+    :check_label(:potato),
+    :sign(:night, :head_cook),
+    :sign(:night, :medic),
+    :cancel_oil(:night, :left),
+  ])
 }
