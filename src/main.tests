@@ -51,6 +51,7 @@ const requests: List<(Str, Str, Str, Str)> = [
   ("GET", "{lunch}/history", "", menu_readers),
   ("GET", "{lunch}/dishes/x", "", menu_readers),
   ("GET", "{lunch}/cards", "", "{galley_staff} steward"),
+  ("GET", "{lunch}/cards/sheet", "", "{galley_staff} steward"),
   ("POST", "{lunch}/dishes", `{"recipe":"x","course":"main"}`, planners),
   ("DELETE", "{lunch}/dishes/x", "", planners),
   ("PUT", "{lunch}/oil/1", `{"oil":"x"}`, planners),

@@ -104,6 +104,7 @@ pub fn Galley.clear(self, menu: Str) {
 }
 
 pub fn Galley.line(self, menu: Str) -> Reply { @steward.get("{menu}/cards") }
+pub fn Galley.sheet(self, menu: Str) -> Reply { @steward.get("{menu}/cards/sheet") }
 
 // One of the lists on a dish's card, such as "contains", as JSON.
 pub fn Galley.card(self, menu: Str, recipe: Str, list: Str) -> Text {

@@ -1,10 +1,12 @@
 // What the serving line is shown.
+part sheet
+
 import json { Json }
 import time { Date }
 import server/http { Request, SignedIn }
 import server/verbs { Verbs }
 import /src/access
-import /src/galley/allergens { Declaration }
+import /src/galley/allergens { Allergen, Declaration }
 import /src/galley/dish { Course, Dish }
 import /src/galley/meal { Meal, Sitting }
 import /src/galley/menu { Menu, Status }
@@ -12,6 +14,7 @@ import /src/state { database, State }
 
 pub fn add_routes(edit router: http.Router<Text>) {
   router.read("GET /menus/:date/:sitting/cards", show)
+  router.read("GET /menus/:date/:sitting/cards/sheet", show_sheet)
 }
 
 data CardView is Json { recipe: Text, name: Text, course: Course, allergens: Declaration }
@@ -102,4 +105,13 @@ fn show(caller: SignedIn<Text>, request: Request, date: Date, sitting: Sitting) 
     waiting = if shown.awaits_oil { plans_through(state, shown.meal) } else { [] }
     line_view(shown, state.count_unfed(shown), waiting)
   })
+}
+
+fn show_sheet(
+  caller: SignedIn<Text>,
+  request: Request,
+  date: Date,
+  sitting: Sitting,
+) -> http.Response {
+  http.text(200, sheet(Meal { date, sitting }, show(caller, request, date, sitting)))
 }
