@@ -789,6 +789,7 @@ data OilPlan { date: Text, sitting: Text, fryer: Int }
 
 data LineReply is Json {
   status: Text,
+  revision: Int,
   cards: List<Shown>,
   do_not_serve: List<Text>,
   profiles_without_full_meal: Int,
@@ -897,6 +898,30 @@ fn Model.expect_same_line(self, galley: Galley, sitting: Sitting) {
 
   // Rule 2, whatever the model thinks of when a card comes down.
   expect carded.all(each => meal.last_cards[each.dish].says_all_of(@warning(each.food)))
+  expect_sheet_of(galley, sitting, line)
+}
+
+// Rule 12. A dish's name here is its recipe's id.
+fn expect_sheet_of(galley: Galley, sitting: Sitting, line: LineReply) {
+  var sheet = "{sitting.day.date} {sitting.name}, revision {line.revision}, {line.status}\n"
+  for card in line.cards {
+    sheet += "\n{card.recipe}\n"
+    says = card.allergens
+    if says.free_from.size == 14 { sheet += "No allergens\n" }
+    for (title, names) in [
+      ("Contains", says.contains),
+      ("May contain", says.may_contain),
+      ("Unknown", says.unknown),
+    ] {
+      if not names.is_empty() { sheet += "{title}: {names.join(", ")}\n" }
+    }
+  }
+
+  if not line.do_not_serve.is_empty() {
+    sheet += "\nDo not serve: {line.do_not_serve.join(", ")}\n"
+  }
+
+  expect galley.sheet(sitting.path()).body == sheet.replace("tree_nuts", "tree nuts")
 }
 
 fn Model.expect_same_swaps(self, galley: Galley) {
