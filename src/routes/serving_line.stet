@@ -6,7 +6,7 @@ import time { Date }
 import server/http { Request, SignedIn }
 import server/verbs { Verbs }
 import /src/access
-import /src/galley/allergens { Allergen, Declaration }
+import /src/galley/allergens { Allergen, Declaration, Warnings }
 import /src/galley/dish { Course, Dish }
 import /src/galley/meal { Meal, Sitting }
 import /src/galley/menu { Menu, Status }
