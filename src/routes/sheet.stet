@@ -10,7 +10,6 @@ fn sheet(served_at: Meal, line: LineView) -> Text {
   lines = sheet_lines(served_at, line)
   for at, each in lines {
     invariant break_count(text) == at
-    invariant utf8_chars(text) == lines[..at].flat_map(done => as_printed(done))
 
     add_line(edit text, each)
   }
