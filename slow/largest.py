@@ -43,7 +43,10 @@ def call(role, method, path, body=None, error=None):
         headers["authorization"] = "Bearer " + tokens[role]
     connection.request(method, path, None if body is None else json.dumps(body), headers)
     response = connection.getresponse()
-    reply = json.loads(response.read() or "{}")
+    if response.getheader("content-type") == "text/plain; charset=utf-8":
+        reply = {"text": response.read().decode()}
+    else:
+        reply = json.loads(response.read() or "{}")
     assert reply.get("error") == error, (method, path, response.status, reply)
     return reply
 
@@ -115,7 +118,7 @@ def fill():
     for number in range(1, FRYERS + 1):
         call("head_cook", "POST", f"/fryers/{number}/oil", {"oil": "i0"})
     for n in range(RECIPES):
-        call("head_cook", "PUT", f"/recipes/r{n}", {"name": f"Recipe {n}", "ingredients": ["i0"]})
+        call("head_cook", "PUT", f"/recipes/r{n}", {"name": f"Recipe {n}".ljust(200, "\n"), "ingredients": ["i0"]})
     serve_past_meals()
     for at, meal in enumerate(MEALS):
         leftovers = [MEALS[at - 1] | {"recipe": f"r{n}"} for n in range(10)] if at else []
@@ -155,6 +158,10 @@ def try_routes():
         timed("medic", "GET", path)
     line = timed("medic", "GET", last + "/cards")
     assert (len(line["cards"]), len(line["waiting_for_oil"])) == ((0, len(MEALS) * FRYERS) if WEEK_AHEAD else (DISHES, 0))
+    blocks = timed("medic", "GET", last + "/cards/sheet")["text"].split("\n\n")
+    names = [f"Recipe {n}".ljust(200) for n in range(DISHES)]
+    held = "Do not serve: " + ", ".join(f"r{n}" for n in range(DISHES))
+    assert [block.splitlines()[0] for block in blocks[1:]] == ([held] if WEEK_AHEAD else names)
 
     bounds = {"from": MEALS[0], "until": MEALS[1]} if WEEK_AHEAD else {}
     filed = timed("storekeeper", "POST", "/substitutions", {"original": "i4998", "substitute": "i4999"} | bounds)
