@@ -1,6 +1,6 @@
 # Offshore Menu Clearance
 
-An HTTP service for a platform's galley. It traces the 14 allergens of UK and EU labels through nested recipes, leftovers and shared fryers, checks that each anonymous dietary profile aboard has a full meal, and takes menus and substitutions through approval by the head cook and the medic. A cleared menu gives the cards for the serving line.
+An HTTP service for a platform's galley. It traces the 14 allergens of UK and EU labels through nested recipes, leftovers and shared fryers, checks that each anonymous dietary profile aboard has a full meal, and takes menus and substitutions through approval by the head cook and the medic. A cleared menu gives the cards for the serving line, as JSON or as a sheet to print.
 
 ## Running it
 
@@ -38,6 +38,7 @@ seen=$(as $cook POST $lunch/dishes '{"recipe":"mash","course":"side"}' | grep -o
 as $cook POST $lunch/signatures "{$seen}"
 as $medic POST $lunch/signatures "{$seen}"
 as $cook GET $lunch/cards  # "cleared", with two cards
+as $cook GET $lunch/cards/sheet  # the same cards, to print
 
 as $store PUT /ingredients/margarine '{"name":"Margarine","contains":["soya"],"may_contain":[]}'
 as $store POST /substitutions '{"original":"butter","substitute":"margarine"}'
@@ -53,6 +54,7 @@ as $cook GET $lunch/cards  # "do_not_serve":["mash"],"profiles_without_full_meal
 - **Leftovers.** A dish can name dishes from earlier meals, and has all that reached them, even in a batch that was taken off a released menu. It also has all that their recipes now call for, so a late correction or substitution reaches it through any chain of leftovers. Served menus read as before.
 - **Clearance.** The head cook and the medic each sign the menu's `revision`, and the second signature issues the cards. A change to its dishes, their warnings or its `gaps` (the profiles with no full meal) starts a new revision, which needs both again. Nobody can sign while there are `obstacles`: a gap, no main or no side, or a substitution that's waiting for approval.
 - **Cards.** A card is withdrawn in the very change that gives its dish a warning that it lacks. Other cards stay up. A menu's status is `draft`, `cleared`, `overridden`, `needs_clearance` or `served`.
+- **The sheet** is the serving line as plain text, and says nothing of profiles. It starts with the meal, its revision and its status. Each card then has its dish's name and the lines `Contains:`, `May contain:` and `Unknown:`, leaving out any that's empty, or else `No allergens`. `Unknown:` lists what an unchecked label keeps from being ruled out. Any dishes without a card come last, after `Do not serve:`. Printing changes nothing, and isn't in the history.
 - **Substitutions** apply to every recipe that's cooked for the meals from their `from` to their `until`, and stay listed until they're ended. Oil and leftovers can carry a substitute to later meals, and a fryer's own oil ignores the bounds. Both ingredients count until the head cook and the medic have signed, and a change to either label takes back a signature that's waiting for the other. One that adds an allergen at once withdraws the card of every dish that it reaches, and those menus need clearing again.
 - **Overrides.** The head cook or the medic can release a menu alone, with a reason. Each card then has all of its dish's warnings and all of its last card's, and the gaps stay in sight.
 - **Reopening.** The head cook or the medic can reopen a meal that was ended by mistake. Its dishes keep their warnings, and it has no cards until it's cleared or overridden again.
@@ -60,6 +62,7 @@ as $cook GET $lunch/cards  # "do_not_serve":["mash"],"profiles_without_full_meal
 NOTES.md has the finer rules.
 
 ## Limits to know
+- **Paper can't be withdrawn, so a steward must compare the sheet with the line before serving.** Compare the cards themselves, since one can be held or return while the revision and the status stay the same.
 - **Release a menu before cooking for it.** A draft's warnings follow the plan. Chips that are fried in the prawns' oil for a draft lose that warning if the oil is changed before the release.
 - **Plan oil changes before clearing.** A released menu keeps all that has reached it, so a later plan takes no warning off its dishes.
 - **Fry nothing in the old oil for a plan's meal, or for a later one.** Their cards will say nothing of that oil.
@@ -98,6 +101,7 @@ Send the token from `POST /login` as a bearer token. A "cook" below includes a h
 | `POST MENU/signatures` | `revision` | signers |
 | `POST MENU/override` | `revision`, `reason` | signers |
 | `GET MENU/cards` | | everyone but the admin |
+| `GET MENU/cards/sheet` gives them as plain text | | everyone but the admin |
 | `POST MENU/served` ends the meal | | cook |
 | `DELETE MENU/served` reopens it | | signers |
 | `GET /healthz` | | anyone |
@@ -126,6 +130,11 @@ The proofs are about calls that finish, and take the store's and the bit sets' l
 - Filing such a substitution takes down the card of every dish that both ingredients were traced to, on each open menu that it covers, and on later ones if the dish is fried or has leftovers. Both are traced to every dish that the original gets to from a fryer's filling, or from a recipe or a leftover's recipe that's cooked for a meal that it covers. That one for oil does the same on earlier menus, and that a substitute gets to no other dish, is only tested.
 - An override gives every dish a card that has all of its warnings and all of its last card's, and hides no gap. Neither a gap nor a waiting substitution stops one.
 
+**The sheet** (src/routes/sheet.stet)
+- It has a block for each card of the line that it's made from, in order and under that card's name, and no other lines but the first and the block for `do_not_serve`. That the route makes it from the line as it then stands is only tested.
+- Nothing in a name adds a line. Each control character or line break prints as a space, and the rest of the name as it is.
+- The lines under a name read `No allergens` only if the dish is free of all 14. What the other lines say, including the allergens that they list, is only tested.
+
 **Reopening** (the steps that a menu goes through; the whole change is checked, as below)
 - Ending a meal keeps its dishes just as they were. Reopening a menu starts a new revision with no signatures and no override, leaves no card up, and keeps each dish's food, its last card and the meal's frying.
 - Counting a menu's dishes as fried whole puts all of their ingredients into each fryer that their recipes use. That a reopened menu gets this step, and what its leftovers gained meanwhile, is only tested.
@@ -152,7 +161,7 @@ A change that breaks one of these is refused, whichever route made it. They aren
 - That a valid request is accepted, and saves what was sent, such as a label, a recipe or a use of a fryer.
 - That between traces a fryer only loses something by an oil change, and that substitutions can't go round in a circle and leave nothing to trace.
 - That a menu can't be signed while a substitution waits, and that the serving line's count of profiles without a full meal is right.
-- For those four, the server is compared with a plain model over random steps (src/model.tests). It says which steps are refused and why, and exactly what each dish, card and gap then says. Those runs also check that all that may be in a dish that's fried whole reaches the others in its fryer.
+- For those four, the server is compared with a plain model over random steps (src/model.tests). It says which steps are refused and why, and exactly what each dish, card, sheet and gap then says. Those runs also check that all that may be in a dish that's fried whole reaches the others in its fryer.
 - That ending or reopening a meal takes nothing from the dishes of other meals, and that a correction reaches the end of a chain of leftovers. The model's runs check both. A chain that an earlier build saved has a test of its own.
 - Which filling carries out a plan, what `waiting_for_oil` and the history list, and that a dropped plan's old oil reaches fried food that has left its menu.
 - That the order of a list of allergens makes no difference.
