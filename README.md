@@ -109,26 +109,31 @@ Send the token from `POST /login` as a bearer token. A "cook" below includes a h
 The allergens are `celery`, `crustaceans`, `eggs`, `fish`, `gluten`, `lupin`, `milk`, `molluscs`, `mustard`, `peanuts`, `sesame`, `soya`, `sulphites` and `tree_nuts`. A list takes `?limit=` and `?from=`, and returns `items` and `next`. A refusal looks like `{"error":"stale_revision","message":"the menu has changed"}`.
 
 ## What's proved
-The proofs are about calls that finish, and take the store's and the bit sets' libraries at their word.
+The proofs are about calls that finish, and take the store's and the bit sets' libraries at their word. To *trace* a dish is to work out which ingredients reach it.
+
+**The proofs follow frying only for dishes that are still on an open menu, in the oil that's now in a fryer or planned for it.** For a served meal, a dish that was taken off or oil that was drained, they go by what was on record at the time. Nothing proves that a later substitution, correction or cancelled plan reaches that frying, and REVIEWS.md has cases where a card then lacks a warning. This limits every rule below about fryers or paths.
 
 **Tracing** (src/galley/traced.stet and paths.stet)
 - Every change, by any route, leaves every open menu traced from the labels, recipes, substitutions, fryers and profiles as they're then stored.
-- A traced dish has the ingredients of its recipe at any depth, all that has reached its leftovers, and all that's in each fryer that it goes through. That's the oil, what's on record as fried in it, what this meal and the earlier open ones fry, and what twice-fried food carries in from other fryers. Only a change that's planned for that fryer in between keeps any of it out, and the dish then has the planned oil and its substitutes.
-- It also has all that its leftovers' recipes now call for, at any depth and with the substitutions for the meals on record for them, so a card that's up warns of that. This covers each leftover that the dish names, wherever that dish is now, and each that's on record as being within one. That the record has every leftover in a chain, and its meal, is only tested.
+- A traced dish has the ingredients of its recipe at any depth, all that's on record as having reached its leftovers, and all that's in each fryer that it goes through.
+- A fryer has its oil, what's on record as fried in it, what this meal and the earlier open ones fry, and what twice-fried food carries in from other fryers. Only a planned change keeps any of that from a later dish, which then has the planned oil and its substitutes.
+- A card that's up warns of every ingredient that its leftovers' recipes now call for, at any depth and with the substitutions for their meals. That doesn't include the oil of a fryer that those recipes name. It covers leftovers within leftovers, but finding them all, and their meals, is only tested.
 - Only an approved substitution takes a recipe's ingredient out, and substitutes are followed to the end of their chain.
 - A dish keeps an ingredient of its recipe if no substitution for it covers the dish's meal. So does each leftover that it names, going by that leftover's meal.
-- So however long an ingredient's path to a dish is, a card that's up names each allergen on its label. If the dish is made of it, a "contains" on the label is a "contains" on the card.
+- However long an ingredient's path to a dish is, a card that's up names each allergen on its label. If the dish is made of it, a "contains" on the label is a "contains" on the card.
 - A dish is only called free of an allergen if every ingredient that was traced to it has a checked label that doesn't name it. No route saves a new or changed label as checked.
 - A new label says all that the last check confirmed, and as strongly.
 - A new dish takes in its leftovers, even from a meal that has been served or a batch that has left a released menu. Ending a meal leaves its frying in the oil. Tracing again takes nothing out of a leftover or a released meal, and puts up no card.
-- A released dish keeps ingredients that its recipe no longer calls for (src/galley/prepared.stet). A menu that's told of an oil change still counts those that it was going to fry there. That it's told, and that they follow a dish to another fryer, is only tested.
+- A released dish keeps ingredients that its recipe no longer calls for. That they still go into its fryer after an oil change is only partly proved (src/galley/prepared.stet). That they follow it to another fryer is only tested.
 
 **Cards**
 - The serving line is shown just the cards that are up and aren't held, and is told not to serve the menu's other dishes. Each card has its own dish's name and all of its warnings: `contains`, `may_contain` and `unknown`, as well as `free_from`.
-- Whichever of the waiting oil changes are never made, a card on the line names each allergen that then has a path to its dish. A meal can't be ended while one waits at or before it.
+- While oil changes wait, a card on the line names each allergen that would have a path to its dish if any of them were never made. What happens once a plan is cancelled is only tested.
+- A meal can't be ended while an oil change waits at or before it.
 - A substitute adds an allergen exactly when it's unchecked, names one that its original doesn't, or contains one that its original only may contain.
-- Filing such a substitution takes down the card of every dish that both ingredients were traced to, on each open menu that it covers, and on later ones if the dish is fried or has leftovers. Both are traced to every dish that the original gets to from a fryer's filling, or from a recipe or a leftover's recipe that's cooked for a meal that it covers. That one for oil does the same on earlier menus, and that a substitute gets to no other dish, is only tested.
-- An override gives every dish a card that has all of its warnings and all of its last card's, and hides no gap. Neither a gap nor a waiting substitution stops one.
+- Filing such a substitution takes down the card of every dish that then has both ingredients, on each open menu that it covers, and on later ones if the dish is fried or has leftovers. That one for oil does the same on earlier menus is only tested.
+- A dish has both if it gets the original from a recipe or a leftover's recipe that's cooked for a covered meal, or from a fryer's present or planned oil. That the substitute gets to no other dish is only tested. The reply's `withdrawn_cards` isn't proved, and can miss a card that came down (REVIEWS.md).
+- An override gives every dish a card that has all of its warnings and all of its last card's, and hides no gap. Neither a gap nor a waiting substitution stops one, but a waiting oil change still holds cards off the line.
 
 **The sheet** (src/routes/sheet.stet)
 - It has a block for each card of the line that it's made from, in order and under that card's name, and no other lines but the first and the block for `do_not_serve`. That the route makes it from the line as it then stands is only tested.
@@ -137,14 +142,14 @@ The proofs are about calls that finish, and take the store's and the bit sets' l
 
 **Reopening** (the steps that a menu goes through; the whole change is checked, as below)
 - Ending a meal keeps its dishes just as they were. Reopening a menu starts a new revision with no signatures and no override, leaves no card up, and keeps each dish's food, its last card and the meal's frying.
-- Counting a menu's dishes as fried whole puts all of their ingredients into each fryer that their recipes use. That a reopened menu gets this step, and what its leftovers gained meanwhile, is only tested.
+- All of a reopened dish's ingredients count as going into each fryer that its recipe uses. The step that does this is proved. That reopening takes that step, and adds what its leftovers gained meanwhile, is only tested.
 
 **Clearance**
-- A menu that's shown as cleared has the signatures of two different people, one as head cook and one as medic, and no gaps. Adding or removing a dish, or a change to one's warnings, voids the signatures.
-- After every change, an open menu is without gaps exactly when each profile aboard that day has a main and a side that are free of all that it avoids.
+- A menu that's shown as cleared has the signatures of two different accounts, one as head cook and one as medic, and no gaps. Adding or removing a dish, or a change to one's warnings, voids the signatures.
+- After every change, an open menu is without gaps exactly when each profile aboard that day has a main and a side that are free of all that it avoids. A dish counts even if its card is held or withdrawn, so a menu without gaps may not feed everyone at the line. The line's `profiles_without_full_meal` says whether it does.
 
 **Profiles**
-- A menu's gaps are made from just the id and the allergens of each profile that's aboard and has no full meal. Changing anything else about a profile makes no difference to what tracing a menu gives (src/galley/privacy.stet).
+- A menu's gaps are made from just the id and the allergens of each profile that's aboard and has no full meal. A profile's dates only decide whether it's aboard, and the allergens of one that's fed or ashore make no difference to a traced menu (src/galley/privacy.stet).
 - The compiler lets no routes but those for `/profiles` read the table of profiles. That only the medic may use them, and that the serving line gets just a count, is only tested.
 
 ## What's checked on every change
