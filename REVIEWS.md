@@ -58,3 +58,43 @@ In "Limits to know":
 - Two signatures, an override and two filings at once, 26 times. Then `kill -9` and a restart.
 - Data from an earlier build (1f215b9), where the menu that was compared read the same.
 - `slow/largest.py --week-ahead`, whose slowest change took 0.6 s.
+
+## 2027-01-07, second review, at 1aba568
+
+Two more bugs, each seen on the built server. Both leave a warning off a card that's up, on a cleared menu. The code hasn't changed since the review above, so bugs 1 to 4 stand. The cases use the same galley, with an `olive` that has no allergens.
+
+### Bugs
+
+**5. A substitution misses an ingredient that a released dish has kept, once its recipe no longer calls for it.** No fryer is involved.
+- Input: A profile that avoids soya is aboard. Clear lunch, of roast and mash. Take the butter out of the mash's recipe, as for next week. File `margarine` in place of `butter` for lunch.
+- Right answer: The mash contains milk and soya, its card is withdrawn, and lunch has a gap (rules 2 and 3), as when the recipe is left alone. The mash may already have been made by the old recipe, which is why it keeps its butter, and what went in for that butter was margarine.
+- The program: It replies with `"adds_allergen":true,"withdrawn_cards":[]`. Lunch stays `cleared` with no gaps, and its sheet reads `Mash`, `Contains: milk`. Yet the mash's trace lists `butter`, and lunch has the obstacle `substitution_pending`. Approving it only takes the obstacle away.
+- It's the same for dinner's stew, if it has the served mash as a leftover. There even an unchecked substitute with no bounds leaves the card up with no `Unknown:` line (rule 1), and reopening lunch doesn't help.
+- It also happens with no change to a recipe. Approve `olive` in place of `butter`, clear and end lunch, and end the substitution. Clear dinner, of rice and a stew with lunch's mash, and file `groundnut` in place of `olive` for lunch. The stew's trace lists `olive`, but its card stays up, free from peanuts.
+
+**6. What a dish gains from a fryer stops at the first served meal in a chain of leftovers.**
+- Input: A profile that avoids peanuts is aboard, and fryer 1 holds `groundnut`. Every meal has rice. Clear and end breakfast (roast and chips), lunch (stew) and dinner (a beef `pie`, with lunch's stew as a leftover). Clear the night meal (a beef `soup`, with dinner's pie). The stew really had breakfast's chips in it, so reopen lunch, take the stew off, and propose it again with that leftover.
+- Right answer: The soup contains peanuts, its card is withdrawn, and the night meal has a gap (rule 2). That's what happens if dinner hasn't been ended, and ending it takes nothing out of the pie.
+- The program: The stew now contains peanuts, and the soup's trace gains the chips' `potato`, but not their `groundnut`. The night meal stays `cleared` with no gaps, and its sheet reads `Soup`, `No allergens`.
+- It needs no reopening. Clear lunch (roast and chips) and leave it open. Clear and end dinner (a stew with those chips), and clear the night meal (a soup with that stew). Add fish to lunch. The chips may now contain fish, but the soup still reads `No allergens`, and a dish that names the stew afterward is free from fish too. Reopening dinner takes the soup's card down.
+- It's the same if `cod` is recorded as a use of the fryer, with lunch reopened. README.md's limit on what a served meal left in the oil doesn't cover this, since the program has traced the allergen to a dish on an open menu.
+
+### For the owner to decide
+Each was seen, and none is in README.md's "Limits to know".
+- **A substitution with no `from` hides a correction to food that was cooked before it was filed.** Lunch's rice is served. Then `olive` is approved in place of `butter` with no bounds, as in README.md's example. Dinner is cleared, with a stew that has that rice, and the forgotten butter is added to the rice's recipe. The stew still reads `No allergens`, with someone aboard who avoids milk, even if lunch is reopened. With `from` dinner, or with no substitution, its card comes down. This follows the rule that a missing bound sets no limit, but it undoes rule 8, and a `from` is easy to leave out. Look at this one first.
+- **The reverse loses the substitute.** Margarine is approved for lunch, and ended once lunch's rice is served. Butter is then added to the rice's recipe. A stew with that rice is cleared with milk, and free from soya.
+- **The head cook alone can bring a withdrawn card back without the warning that withdrew it.** Margarine withdraws the mash's card. They reject it, take the mash off, propose it again and override. The card has no soya, and the gap has gone. Dropping a leftover in that way works too. Rule 4 only keeps the warnings that were once on a card.
+- **The storekeeper can't report a second substitute.** While `olive` is pending for butter, filing margarine gets 409 `already_substituted`, and ending the first gets 403. The mash's card stays up, free from soya, until a signer acts.
+- **Ending a future meal by mistake can clear a later one wrongly.** Tuesday's fish is cleared and ended, and the oil is then changed. Wednesday's chips are cleared with `No allergens`, until Tuesday is reopened.
+- **An ordinary oil change can't be undone, and is in no history.** One that's sent for the wrong fryer wipes its recorded uses, and a draft's chips lose their fish.
+- **A slip on a draft costs a later menu its clearance.** Fish was proposed for Monday's draft, which was discarded at once. Tuesday's cleared chips lost their card and kept the fish, leaving a gap.
+- **An admin can't be removed.** Starting with a new `ADMIN_NAME` adds a second admin. The first one's token still works, and deleting them gets 403 `outranked`.
+
+### Tried, with nothing found
+- Three years of service: 4,380 meals, with one chain of leftovers through them all. A correction to the first dish withdrew the last one's card at once. The data took 17 MB, and 60 restarts after `kill -9` all came back at the same revision.
+- Data files that were cut short, emptied, removed or had a bit flipped. The server either refused to start or showed the same line. Also a second server on the same folder, a folder behind a link, and one replaced while in use.
+- No room to save, by a limit on file size. Changes got 507, the line could still be read, and the last accepted change outlasted a restart.
+- Idempotency keys: an oil change repeated after a restart, a reply with 3,360 withdrawn cards, another caller's key, and a former medic's repeat.
+- Nine lists, each walked at five page sizes, and the order of a history over 30 reopenings.
+- Odd account names and passwords, a password change, an `ADMIN_NAME` that's a medic's, other spellings of dates and fryers, and a profile's allergens in the log.
+- 50 sheets read during 50 writes, with 84 full menus and 500 profiles. The slowest read took 25 ms.
