@@ -1,7 +1,7 @@
 # Notes
 
 ## Open questions about the spec
-- **How should the sheet word a card that an unchecked label reaches?** The ticket prints only `contains` and `may_contain`, so such a card would read `No allergens`, or seem to have just those that it lists. Rule 1 outranks that. Here the card ends with `Unknown: ` and its `unknown`, which can be all 14 allergens.
+None.
 
 ## Rules that must always hold
 1. An ingredient with an unchecked label is never treated as free of any allergen.
@@ -57,7 +57,7 @@
 - Planning the same oil again changes nothing, and isn't in the history. Nor is the loss of a discarded draft's plans.
 - A dish keeps the name that its recipe had when it was proposed.
 - On the sheet, each control character (U+0000 to U+001F and U+007F to U+009F), line separator or paragraph separator in a name prints as one space, so CR LF prints as two. The rest of a name prints as it was written.
-- A card on the sheet reads `No allergens` only if it's free from all 14, because of rule 1.
+- A card on the sheet reads `No allergens` only if it's free from all 14. One that an unchecked label reaches ends with `Unknown: ` and its `unknown`, which can be all 14.
 - A profile is aboard on the day that it arrives and the day that it leaves. Cooks see a gap's random id and allergens, but only the medic is shown its dates. Someone who watches a menu sees when a gap appears, and a draft's serving line counts all who are aboard.
 - A new gap reopens a cleared menu, and leaves its cards up. The serving line is told how many profiles the cards that are up don't feed. From the revision it can tell that the gaps have changed, but not how.
 - A signature that's waiting for the other is taken back if its signer's role changes or they're removed.
