@@ -62,10 +62,6 @@ test "a filling carries out the earliest plan, unless an earlier meal is to use 
   })
 }
 
-fn card_status(galley: Galley, menu: Str, recipe: Str) -> Text {
-  galley.cook.get("{menu}/dishes/{recipe}").text_at("card")
-}
-
 test "an override doesn't lift a hold, and discarding the plan's draft does" {
   with_week(galley => {
     galley.plan(tuesday, ["roast"])
@@ -91,7 +87,7 @@ test "a plan for any fryer holds later open menus, and leaves earlier and served
       galley.plan_oil(day, fryer)
     }
 
-    expect [monday, tuesday, wednesday, thursday].map(day => card_status(galley, day, "chips"))
+    expect [monday, tuesday, wednesday, thursday].map(day => galley.card_status(day, "chips"))
       == ["standing", "held", "held", "standing"]
     expect galley.line(wednesday).json_at("waiting_for_oil")
       == `[{"date":"2027-03-02","sitting":"lunch","fryer":2},`
@@ -122,7 +118,7 @@ test "a card that counts on fresh oil is held until the oil is in" {
   with_week(galley => {
     clear_with_plan(galley)
     expect galley.line(monday).int_at("cards.size") == 4
-    expect card_status(galley, tuesday, "chips") == "held"
+    expect galley.card_status(tuesday, "chips") == "held"
     held = galley.line(tuesday)
     expect held.int_at("cards.size") == 1 and held.json_at("do_not_serve") == `["chips"]`
     expect held.int_at("profiles_without_full_meal") == 1
@@ -145,12 +141,12 @@ test "a filling that's too early lifts no hold, and cancelling brings the old oi
   with_week(galley => {
     clear_with_plan(galley)
     expect not galley.fill(1).body.contains("planned_for")
-    expect card_status(galley, tuesday, "chips") == "held"
+    expect galley.card_status(tuesday, "chips") == "held"
 
     cancelled = galley.cook.delete("{tuesday}/oil/1")
     expect cancelled.text_at("status") == "needs_clearance" and cancelled.int_at("gaps.size") == 1
     expect galley.traced(tuesday, "chips", "may_contain") == `["fish"]`
-    expect card_status(galley, tuesday, "chips") == "withdrawn"
+    expect galley.card_status(tuesday, "chips") == "withdrawn"
   })
 }
 
@@ -162,7 +158,7 @@ test "another oil carries out a plan, and withdraws the cards that lack its warn
     expect galley.cook.get(tuesday).json_at("oil_changes") == "[]"
     expect galley.traced(tuesday, "chips", "contains") == `["peanuts"]`
     expect galley.traced(tuesday, "chips", "free_from").contains("fish")
-    expect card_status(galley, tuesday, "chips") == "withdrawn"
+    expect galley.card_status(tuesday, "chips") == "withdrawn"
   })
 }
 
@@ -216,7 +212,7 @@ test "however a filling races a cancelling and a reopening, no card promises chi
       else => galley.reopen(monday)
     }))
 
-    expect card_status(galley, tuesday, "chips") == "withdrawn"
+    expect galley.card_status(tuesday, "chips") == "withdrawn"
     expect oil_history(galley, tuesday).size == 2
   })
 }
@@ -254,7 +250,7 @@ test "a held card returns when its dish stops using a fryer, unless it has lefto
 
     galley.write_recipe("chips", ["potato"])
     galley.write_recipe("stew", ["beef"])
-    expect ["chips", "stew"].map(recipe => card_status(galley, tuesday, recipe))
+    expect ["chips", "stew"].map(recipe => galley.card_status(tuesday, recipe))
       == ["standing", "held"]
     line = galley.line(tuesday)
     expect line.text_at("status") == "cleared" and line.int_at("waiting_for_oil.size") == 1

@@ -68,6 +68,7 @@ pub fn Galley.simple_recipe(self, id: Str, contains: [Str]) {
   @write_recipe(id, [id])
 }
 
+pub const breakfast: Str = "/menus/2027-03-01/breakfast"
 pub const lunch: Str = "/menus/2027-03-01/lunch"
 pub const dinner: Str = "/menus/2027-03-01/dinner"
 pub const night: Str = "/menus/2027-03-01/night"
@@ -236,6 +237,17 @@ pub fn with_week(scene: fn(Galley)) {
   })
 }
 
+// Adds two oils with no allergens, egg, a pie, and wedges in fryer 2, to the galley of `with_week`.
+pub fn with_full_stores(scene: fn(Galley)) {
+  with_week(galley => {
+    for id in ["rapeseed", "olive"] { galley.stock(id, []) }
+    galley.stock("egg", ["eggs"])
+    galley.write_recipe("pie", ["beef"])
+    galley.write_fried_recipe("wedges", 2, ["potato"])
+    scene(galley)
+  })
+}
+
 data Meal is Json { date: Text, sitting: Text }
 data Leftover is Json { date: Text, sitting: Text, recipe: Text }
 
@@ -255,7 +267,8 @@ pub fn dishes_json(dishes: [(Str, Str)]) -> Text {
 
 pub fn Galley.plan(self, menu: Str, recipes: [Str]) {
   for recipe in recipes {
-    _ = @propose(menu, recipe, if recipe is "rice" | "mash" | "chips" { "side" } else { "main" })
+    is_side = recipe is "rice" | "mash" | "chips" | "wedges"
+    _ = @propose(menu, recipe, if is_side { "side" } else { "main" })
   }
 }
 
@@ -264,11 +277,29 @@ pub fn Galley.plan_and_clear(self, menu: Str, recipes: [Str]) {
   @clear(menu)
 }
 
-// Proposes a stew that uses what's left of an earlier menu's dish.
-pub fn Galley.plan_stew(self, menu: Str, earlier: Str, leftover: Str) {
-  stew = json.object().put("recipe", "stew").put("course", "main")
-  body = stew.put("leftovers", [dish_of(earlier, leftover)]).finish()
+// Proposes a main that uses what's left of an earlier menu's dish.
+pub fn Galley.plan_with(self, menu: Str, recipe: Str, earlier: Str, leftover: Str) {
+  dish = json.object().put("recipe", recipe).put("course", "main")
+  body = dish.put("leftovers", [dish_of(earlier, leftover)]).finish()
   expect @cook.post("{menu}/dishes", body).status() == 201
+}
+
+pub fn Galley.plan_stew(self, menu: Str, earlier: Str, leftover: Str) {
+  @plan_with(menu, "stew", earlier, leftover)
+}
+
+// Clears a menu of rice, and a main that uses what's left of an earlier menu's dish.
+pub fn Galley.clear_with(self, menu: Str, recipe: Str, earlier: Str, leftover: Str) {
+  @plan_with(menu, recipe, earlier, leftover)
+  @plan_and_clear(menu, ["rice"])
+}
+
+pub fn Galley.take_off(self, menu: Str, recipe: Str) {
+  expect @cook.delete("{menu}/dishes/{recipe}").status() == 200
+}
+
+pub fn Galley.card_status(self, menu: Str, recipe: Str) -> Text {
+  @cook.get("{menu}/dishes/{recipe}").text_at("card")
 }
 
 pub fn Galley.substitute_between(

@@ -1,0 +1,90 @@
+// A substitute follows its original from the meals that it covers, however that got into the food.
+import server/scenarios
+import ./scenes { dinner, dishes_json, lunch, tuesday, with_full_stores }
+
+with scenarios
+
+test "a late substitute for oil reaches the leftovers of what was fried in it" {
+  (way, is_bounded) = (each("served", "taken off", "drained"), each(true, false))
+  with_full_stores(galley => {
+    _ = galley.add_profile(["peanuts"])
+    galley.plan_and_clear(lunch, ["roast", "chips"])
+    match way {
+      "served" => galley.end_service(lunch)
+      "taken off" => galley.take_off(lunch, "chips")
+      else => _ = galley.fill(1, "rapeseed")
+    }
+
+    galley.clear_with(dinner, "stew", lunch, "chips")
+    record = galley.cook.get(lunch).body
+
+    bound = if is_bounded { some(lunch) } else { none }
+    withdrawn =
+      galley.substitute_between("oil", "groundnut-oil", bound, bound).json_at("withdrawn_cards")
+    expect galley.traced(dinner, "stew", "contains") == `["peanuts"]`
+    shown = galley.cook.get(dinner)
+    expect shown.text_at("status") == "needs_clearance" and shown.int_at("gaps.size") == 1
+    if way == "drained" {
+      expect withdrawn == dishes_json([(lunch, "chips"), (dinner, "stew")])
+      expect galley.traced(lunch, "chips", "contains") == `["peanuts"]`
+    } else {
+      expect withdrawn == dishes_json([(dinner, "stew")]) and galley.cook.get(lunch).body == record
+    }
+  })
+}
+
+test "a substitute for a later meal's oil leaves alone what has been served" {
+  with_full_stores(galley => {
+    galley.serve(lunch, "roast", "chips")
+    galley.clear_with(dinner, "stew", lunch, "chips")
+    filed = galley.substitute_between("oil", "groundnut-oil", tuesday, none)
+    expect filed.json_at("withdrawn_cards") == "[]"
+    expect galley.line(dinner).text_at("status") == "cleared"
+  })
+}
+
+test "a substitute reaches an ingredient that a released dish has kept" {
+  with_full_stores(galley => {
+    _ = galley.add_profile(["soya"])
+    galley.plan_and_clear(lunch, ["roast", "mash"])
+    galley.write_recipe("mash", ["potato"])
+    expect galley.file_margarine_for(lunch).json_at("withdrawn_cards")
+      == dishes_json([(lunch, "mash")])
+    expect galley.traced(lunch, "mash", "contains") == `["milk","soya"]`
+    shown = galley.cook.get(lunch)
+    expect shown.text_at("status") == "needs_clearance" and shown.int_at("gaps.size") == 1
+  })
+}
+
+test "a substitute reaches an earlier one whose substitution has ended" {
+  substitute = each("groundnut-oil", "mystery-tin")
+  with_full_stores(galley => {
+    _ = galley.record_label("mystery-tin", [])
+    id = galley.substitute("butter", "olive").text_at("id")
+    galley.approve(id)
+    galley.serve(lunch, "roast", "mash")
+    expect galley.medic.delete("/substitutions/{id}").status() == 204
+    galley.clear_with(dinner, "stew", lunch, "mash")
+
+    expect galley.substitute_between("olive", substitute, lunch, lunch).json_at("withdrawn_cards")
+      == dishes_json([(dinner, "stew")])
+    if substitute == "mystery-tin" {
+      expect galley.traced(dinner, "stew", "free_from") == "[]"
+    } else {
+      expect galley.traced(dinner, "stew", "contains") == `["milk","peanuts"]`
+    }
+  })
+}
+
+test "a substitute for what only came through shared oil is one that the dish may contain" {
+  way = each("served", "taken off", "served and drained")
+  with_full_stores(galley => {
+    galley.plan_and_clear(lunch, ["kiev", "rice"])
+    galley.plan_and_clear(dinner, ["roast", "chips"])
+    if way == "taken off" { galley.take_off(lunch, "kiev") } else { galley.end_service(lunch) }
+    if way == "served and drained" { _ = galley.fill(1) }
+    expect galley.file_margarine_for(lunch).json_at("withdrawn_cards")
+      == dishes_json([(dinner, "chips")])
+    expect galley.traced(dinner, "chips", "may_contain") == `["milk","soya"]`
+  })
+}
