@@ -17,6 +17,7 @@ None.
 11. A substitution never takes its original out of food cooked for a meal that it doesn't cover.
 12. The sheet has a card for exactly the dishes that have one on the serving line at that moment.
 13. Nothing in a dish's name can add a line to the sheet.
+14. A substitute reaches every dish on an open menu that has its original from a meal that the substitution covers.
 
 ## Other rules
 - A full meal is a main and a side that the profile can eat. Starters and desserts are extras.
@@ -40,7 +41,7 @@ None.
 - A dish on a released menu keeps all that has ever reached it, even a substitute that was then rejected. To start a fresh batch, take it off the menu and propose it again. Only a clearance then takes a warning off its card.
 - A leftover has all that reached any batch of its dish since that menu's release, even a batch that has been taken off.
 - For a dish on an open menu, each leftover also has every ingredient that its recipe calls for now, at any depth. That holds whether its meal is open or over, for a batch that was taken off, and for leftovers within leftovers. What a dish gains this way stays.
-- Those recipes count as cooked for all the meals from the dish's oldest leftover, in any chain, to its newest. A substitution that covers any of them adds its substitute, and only an approved one that covers them all takes its original out.
+- Those recipes, and all else that the leftovers are made of, count as cooked for all the meals from the dish's oldest leftover, in any chain, to its newest. A substitution that covers any of them adds its substitute, and only an approved one that covers them all takes its original out.
 - If a dish is proposed again with another leftover, chains of leftovers that run through it gain that one's recipe, even past a meal that's over. A batch that has been taken off keeps just the leftovers that it had.
 - Food is fried in the order of its meals, so dinner's frying doesn't reach lunch. Whatever is fried early or off the menu has to be recorded as a use of the fryer.
 - A fryer keeps what a released menu would have fried in it, even if the dish has left the menu, and keeps a substitute for its oil. An oil change clears both, apart from what's in the dishes that are still to be fried there.

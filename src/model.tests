@@ -82,6 +82,11 @@ data Food {
   leftovers: Set<(Sitting, Dish)> = Set(),  // those that are in it, at any depth
 }
 
+fn Food.add_ingredients(edit self, products: Set<Text>) {
+  @made_of.add_all(products)
+  @touched.add_all(products)
+}
+
 fn Food.add_all(edit self, other: Food) {
   @made_of.add_all(other.made_of)
   @touched.add_all(other.touched)
@@ -160,6 +165,10 @@ fn Model.stand_ins(self, product: Str, meals: [Int]) -> Set<Text> {
 
   replacing = @swaps.filter(swap => swap.signers.size == 2 and meals.all(at => swap.meals.has(at)))
   products.difference(Set.of(replacing.map(swap => swap.from)))
+}
+
+fn Model.with_stand_ins(self, products: Set<Text>, meals: [Int]) -> Set<Text> {
+  products.union(Set.of(products.keys().flat_map(each => @stand_ins(each, meals).keys())))
 }
 
 // The recipe itself, and those inside it.
@@ -263,7 +272,9 @@ fn Model.trace(edit self) {
     }
 
     for edit batch in meal.batches {
+      batch.prepared_with = @with_stand_ins(batch.prepared_with, [Int(sitting)])
       batch.prepared_with.add_all(@calls_for(batch.dish, [Int(sitting)]))
+      batch.food.add_ingredients(batch.prepared_with)
       if batch.leftover is some((earlier, dish)) {
         batch.inherited.leftovers.add((earlier, dish))
         batch.inherited.add_all(@left_of(earlier, dish) else Food {})
@@ -273,9 +284,10 @@ fn Model.trace(edit self) {
       between =
         every_meal.filter(at => places.any(each => each <= at) and places.any(each => each >= at))
       for (_, dish) in batch.inherited.leftovers.keys() {
-        products = @calls_for(dish, between)
-        batch.inherited.add_all(Food { made_of: products, touched: products })
+        batch.inherited.add_ingredients(@calls_for(dish, between))
       }
+
+      batch.inherited.add_ingredients(@with_stand_ins(batch.inherited.made_of, between))
     }
 
     // Cooking everything a few times over lets each batch come before each other one.

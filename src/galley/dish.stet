@@ -1,4 +1,5 @@
 // One dish on one menu.
+import bitset { BitSet }
 import json { Json }
 import time { Date }
 import server/store
@@ -38,6 +39,9 @@ pub type Dish {
   pub readonly inherited: Exposure = Exposure {},
   pub readonly exposure: Exposure = Exposure {},
 
+  // What its own recipe has put into it, since cooking may have begun.
+  pub readonly prepared: BitSet = BitSet.new(),
+
   // Nothing is ruled out until the dish has been traced.
   pub readonly warnings: Warnings = Warnings { has_unchecked_label: true },
   pub readonly card: Card = :not_issued,
@@ -60,7 +64,8 @@ pub fn Dish.inherit(edit self, leftover: Exposure) {
 }
 
 // Nobody can tell a correction from a new recipe, so each leftover also has all that its recipe
-// calls for now. `shared` is some of those recipes, which needn't be looked up again.
+// calls for now, and the substitutes for all that it's made of. `shared` is some of those recipes,
+// which needn't be looked up again.
 pub fn Dish.correct_leftovers(
   edit self,
   book: Cookbook,
@@ -77,17 +82,31 @@ pub fn Dish.correct_leftovers(
   others.remove_all(shared.numbers)
   var written = book.ingredients_of(others)
   written.add_all(shared.ingredients)
+  written.add_all(@inherited.ingredients)
   @inherited.ingredients.add_all(as_cooked(written, in_force, @leftover_meals()))
 }
 
 // The meals that its leftovers may have been cooked for.
 pub fn Dish.leftover_meals(self) -> Span { @inherited.leftover_meals else all_meals }
 
-pub fn Dish.note_frying(edit self, book: Cookbook) {
+// Follows its recipe. A dish that may have been cooked keeps what it had, and gains the substitutes
+// for that too.
+pub fn Dish.prepare(
+  edit self,
+  book: Cookbook,
+  in_force: Map<Text, Substitution>,
+  served_at: Meal,
+  may_be_cooked: Bool,
+) {
   claim @knows_if_fried(book)
-  claim identical(self, Dish { ..old self, is_fried: @is_fried })
+  claim identical(self, Dish { ..old self, is_fried: @is_fried, prepared: @prepared })
 
-  @is_fried = not book.makeup(@recipe).fried.is_empty()
+  makeup = book.makeup(@recipe)
+  @is_fried = not makeup.fried.is_empty()
+  if not may_be_cooked { @prepared.clear() }
+  var written = copy makeup.food.ingredients
+  written.add_all(@prepared)
+  @prepared.add_all(as_cooked(written, in_force, served_at.alone()))
 }
 
 pub spec fn Dish.knows_if_fried(self, book: Cookbook) -> Bool {

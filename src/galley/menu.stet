@@ -324,12 +324,12 @@ pub fn Menu.note_pending(edit self, in_force: Map<Text, Substitution>) {
   })
 }
 
-pub fn Menu.note_frying(edit self, book: Cookbook) {
+pub fn Menu.prepare(edit self, book: Cookbook, in_force: Map<Text, Substitution>) {
   claim every each in @dishes { each.knows_if_fried(book) }
   claim @follows(old self) and identical(self, Menu { ..old self, dishes: @dishes })
   claim every at, each in @dishes { identical(each.exposure, (old @dishes)[at].exposure) }
 
-  for edit each in @dishes { each.note_frying(book) }
+  for edit each in @dishes { each.prepare(book, in_force, @meal, @is_released) }
 }
 
 pub fn servings(dishes: [Dish]) -> List<Serving> {

@@ -68,7 +68,7 @@ fn Kitchen.retrace_meal(self, edit meal: Menu, earlier: [Menu], edit oils: Oils)
     and meal.remembers(old meal)
   claim includes_oils(oils, old oils) and has_frying(oils, meal.frying())
 
-  meal.note_frying(@cookbook)
+  meal.prepare(@cookbook, @substitutions)
   meal.follow_leftovers(earlier, @cookbook, @substitutions)
   fried = @fry(meal, edit oils)
   exposures = meal.dishes.map(dish => @exposure(dish, meal.meal, oils))
@@ -91,13 +91,9 @@ fn Kitchen.exposure(self, dish: Dish, served_at: Meal, oils: Oils) -> Exposure {
   claim @has_recipe(dish.recipe, served_at, result) and result.includes(dish.inherited)
   claim @takes_oil(dish.recipe, oils, result)
 
-  food = @cookbook.makeup(dish.recipe).food
-  var reached = Exposure {
-    ingredients: as_cooked(food.ingredients, @substitutions, served_at.alone()),
-  }
-
+  var reached = Exposure { ingredients: dish.prepared }
   reached.add_all(dish.inherited)
-  fryers = food.fryers.list()
+  fryers = @cookbook.makeup(dish.recipe).food.fryers.list()
   for at, number in fryers {
     invariant every fryer, oil in oils {
       if any done in fryers[..at] { done == fryer } { reached.includes(oil) }
