@@ -6,7 +6,7 @@ part of state
 pub fn State.restore_old_oil(edit self, planned_for: Meal, fryers: [FryerNumber]) {
   if fryers.is_empty() { return }
   var oil = Exposure {}
-  for number in fryers { oil.add_all(@oil_before(planned_for, number)) }
+  for number in fryers { oil.add_fryer(@oil_before(planned_for, number), planned_for) }
 
   book = @cookbook()
   fried = book.fried_recipes()

@@ -88,3 +88,14 @@ test "a substitute for what only came through shared oil is one that the dish ma
     expect galley.traced(dinner, "chips", "may_contain") == `["milk","soya"]`
   })
 }
+
+test "oil that was topped up at one meal is still in the fryer at the next" {
+  with_full_stores(galley => {
+    for menu in [lunch, dinner] { galley.serve(menu, "roast", "chips") }
+    galley.clear_with(tuesday, "stew", dinner, "chips")
+    expect galley.substitute_between("oil", "groundnut-oil", lunch, lunch)
+        .json_at("withdrawn_cards")
+      == dishes_json([(tuesday, "stew")])
+    expect galley.traced(tuesday, "stew", "contains") == `["peanuts"]`
+  })
+}

@@ -76,10 +76,35 @@ fn Bounds.meals(self) -> List<Int> {
   every_meal.filter(at => first <= at <= last)
 }
 
+// The first and the last of these meals, and all between them.
+fn between(places: [Int]) -> List<Int> {
+  every_meal.filter(at => places.any(each => each <= at) and places.any(each => each >= at))
+}
+
+// Each of the products counts as being from all of the meals.
+data Lot { products: Set<Text> = Set(), meals: List<Int> = [] }
+
+fn Lot.add_all(edit self, other: Lot) {
+  @products.add_all(other.products)
+  @meals = between(@meals + other.meals)
+}
+
+fn Lot.has_from(self, product: Str, meals: [Int]) -> Bool {
+  @products.has(product) and meals.any(at => @meals.has(at))
+}
+
 data Food {
   made_of: Set<Text> = Set(),
   touched: Set<Text> = Set(),  // all that has reached it, whether it's made of that or not
   leftovers: Set<(Sitting, Dish)> = Set(),  // those that are in it, at any depth
+  oil: Lot = Lot {},  // what any of it was fried in
+}
+
+fn Food.leftover_meals(self) -> List<Int> { between(@leftovers.map(each => Int(each.0))) }
+
+fn Food.add_vat(edit self, vat: Food, sitting: Sitting) {
+  @add_all(vat)
+  @oil.add_all(Lot { products: vat.made_of, meals: between([-1, Int(sitting)]) })
 }
 
 fn Food.add_ingredients(edit self, products: Set<Text>) {
@@ -91,6 +116,7 @@ fn Food.add_all(edit self, other: Food) {
   @made_of.add_all(other.made_of)
   @touched.add_all(other.touched)
   @leftovers.add_all(other.leftovers)
+  @oil.add_all(other.oil)
 }
 
 data Batch {
@@ -171,6 +197,11 @@ fn Model.with_stand_ins(self, products: Set<Text>, meals: [Int]) -> Set<Text> {
   products.union(Set.of(products.keys().flat_map(each => @stand_ins(each, meals).keys())))
 }
 
+fn Model.follow_oil(self, edit food: Food) {
+  food.oil.products = @with_stand_ins(food.oil.products, food.oil.meals)
+  food.add_ingredients(copy food.oil.products)
+}
+
 // The recipe itself, and those inside it.
 fn Model.parts(self, dish: Dish) -> List<Dish> { Dish.all.filter(part => @is_inside(part, dish)) }
 
@@ -181,6 +212,10 @@ fn Model.calls_for(self, dish: Dish, meals: [Int]) -> Set<Text> {
 // The parts of a recipe that go into a fryer.
 fn Model.parts_in(self, vat: Vat, dish: Dish) -> Set<Dish> {
   Set.of(@parts(dish).filter(part => @recipes[part].vat == vat).flat_map(part => @parts(part)))
+}
+
+fn Model.vats_of(self, dish: Dish) -> List<Vat> {
+  Vat.all.filter(vat => not @parts_in(vat, dish).is_empty())
 }
 
 // A recipe's food, given what each fryer holds. Its frying is added to `fried`.
@@ -280,14 +315,13 @@ fn Model.trace(edit self) {
         batch.inherited.add_all(@left_of(earlier, dish) else Food {})
       }
 
-      places = batch.inherited.leftovers.map(each => Int(each.0))
-      between =
-        every_meal.filter(at => places.any(each => each <= at) and places.any(each => each >= at))
+      @follow_oil(edit batch.inherited)
+      places = batch.inherited.leftover_meals()
       for (_, dish) in batch.inherited.leftovers.keys() {
-        batch.inherited.add_ingredients(@calls_for(dish, between))
+        batch.inherited.add_ingredients(@calls_for(dish, places))
       }
 
-      batch.inherited.add_ingredients(@with_stand_ins(batch.inherited.made_of, between))
+      batch.inherited.add_ingredients(@with_stand_ins(batch.inherited.made_of, places))
     }
 
     // Cooking everything a few times over lets each batch come before each other one.
@@ -297,13 +331,18 @@ fn Model.trace(edit self) {
       }
     }
 
+    for vat, food in meal.fried { vats[vat].touched.add_all(food) }
+    for edit batch in meal.batches {
+      for vat in @vats_of(batch.dish) { batch.food.add_vat(vats[vat], sitting) }
+      @follow_oil(edit batch.food)
+    }
+
     if meal.is_released {
       for batch in meal.batches {
         meal.cooked.get_or_insert(batch.dish, Food {}).add_all(batch.food)
       }
     }
 
-    for vat, food in meal.fried { vats[vat].touched.add_all(food) }
     @update_warnings(edit meal, sitting.day)
     @meals[Int(sitting)] = meal
   }
@@ -574,7 +613,7 @@ fn Model.restore_oil(edit self, planned_for: Sitting, old_oil: Food) {
   for at, edit meal in @meals {
     if at < Int(planned_for) or meal.is_served { continue }
     for (dish, within) in was.meals[at].removed {
-      if was.is_fried(within) { meal.cooked[dish].add_all(old_oil) }
+      if was.is_fried(within) { meal.cooked[dish].add_vat(old_oil, planned_for) }
     }
 
     for edit batch in meal.batches {
@@ -584,7 +623,7 @@ fn Model.restore_oil(edit self, planned_for: Sitting, old_oil: Food) {
           and not source.is_served
           and (was.batch(earlier, dish) is none or source.removed.has((dish, dish)))
           and batch.inherited.leftovers.any(each => was.is_fried(each.1)) {
-        batch.inherited.add_all(old_oil)
+        batch.inherited.add_vat(old_oil, planned_for)
       }
     }
   }
@@ -597,7 +636,7 @@ fn Model.reopen(edit self, sitting: Sitting) {
   for edit batch in @meals[at].batches { batch.has_card_up = false }
   @trace()
   for batch in copy @meals[at].batches {
-    for vat in Vat.all.filter(each => not @parts_in(each, batch.dish).is_empty()) {
+    for vat in @vats_of(batch.dish) {
       @meals[at].fried.get_or_insert(vat, Set()).add_all(batch.food.made_of)
     }
   }
@@ -639,6 +678,7 @@ fn Model.withdraw_cards(edit self, swap: Swap) {
     for at, batch in copy meal.batches {
       if meal.is_served
           or not (swap.meals.has(place)
+            or batch.food.oil.has_from(swap.from, swap.meals)
             or (counts_as_later and traced.is_fried_or_has_leftover(batch)))
           or not batch.food.touched.has(swap.from)
           or not batch.food.touched.has(swap.to) {

@@ -77,6 +77,7 @@ pub fn Dish.correct_leftovers(
   claim identical(self, Dish { ..old self, inherited: @inherited })
 
   @inherited.add_all(@named_leftovers(book))
+  @inherited.follow_oil(in_force)
   if @inherited.leftover_recipes.is_empty() { return }
   var others = copy @inherited.leftover_recipes
   others.remove_all(shared.numbers)

@@ -1,7 +1,9 @@
 // The ingredients that have reached a dish or a fryer's oil. It keeps ingredients and not their
 // allergens, so that a label that's checked or corrected later still counts.
 import bitset { BitSet }
-import ./meal { Span }
+import ./lot { Lot }
+import ./meal { Meal, Span }
+import ./substitution { as_cooked, Substitution }
 
 pub data Exposure {
   ingredients: BitSet = BitSet.new(),  // what it's made of
@@ -11,6 +13,8 @@ pub data Exposure {
   // that's corrected later counts too.
   leftover_recipes: BitSet = BitSet.new(),
   leftover_meals: Span? = none,  // from the oldest of those leftovers to the newest
+
+  oil: Lot = Lot {},  // those of its ingredients that any part of it was fried in
 }
 
 pub spec fn Exposure.includes(self, other: Exposure) -> Bool {
@@ -24,18 +28,32 @@ pub spec fn Exposure.includes(self, other: Exposure) -> Bool {
       if other.leftover_recipes.has(number) { @leftover_recipes.has(number) }
     }
     and @spans(other.leftover_meals)
+    and @oil.includes(other.oil)
 }
 
-pub fn Exposure.spans(self, meals: Span?) -> Bool {
-  wanted = meals else return true
-  @leftover_meals is some(known) and known.has_all(wanted)
-}
+pub fn Exposure.spans(self, meals: Span?) -> Bool { meal.spans(@leftover_meals, meals) }
 
 pub fn Exposure.add_all(edit self, other: Exposure) {
   @ingredients.add_all(other.ingredients)
   @traces.add_all(other.traces)
   @leftover_recipes.add_all(other.leftover_recipes)
   if other.leftover_meals is some(meals) { @add_leftover_meals(meals) }
+  @oil.add_all(other.oil)
+}
+
+// Takes in all that a fryer holds. Its oil may have been topped up at any meal until this one.
+pub fn Exposure.add_fryer(edit self, held: Exposure, served_at: Meal) {
+  @add_all(held)
+  @oil.add_all(Lot { ingredients: held.ingredients, meals: Span { until: served_at } })
+}
+
+// Adds the substitutes for what it has from fryers, even if they've since been drained.
+pub fn Exposure.follow_oil(edit self, in_force: Map<Text, Substitution>) {
+  if @oil.meals is some(meals) {
+    oils = as_cooked(@oil.ingredients, in_force, meals)
+    @oil.ingredients.add_all(oils)
+    @ingredients.add_all(oils)
+  }
 }
 
 pub fn Exposure.add_leftover_meals(edit self, meals: Span) {

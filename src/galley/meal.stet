@@ -66,3 +66,9 @@ pub fn Span.joined_with(self, other: Span) -> Span {
     until: if ends_last { @until } else { other.until },
   }
 }
+
+// None stands for no meals at all.
+pub fn spans(outer: Span?, inner: Span?) -> Bool {
+  wanted = inner else return true
+  outer is some(known) and known.has_all(wanted)
+}

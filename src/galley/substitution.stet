@@ -74,6 +74,11 @@ pub fn Substitution.reaches(self, food: Exposure) -> Bool {
   food.has(@original) and food.has(@substitute)
 }
 
+// Whether the food has its original from a fryer, even one that its recipe no longer uses.
+pub fn Substitution.follows_oil_into(self, food: Exposure) -> Bool {
+  food.oil.has_from(@original, @meals)
+}
+
 // Whether a chain of at most `steps` substitutions leads from `written` to `number`.
 spec fn leads_to(
   written: Int,

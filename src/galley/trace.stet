@@ -71,7 +71,7 @@ fn Kitchen.retrace_meal(self, edit meal: Menu, earlier: [Menu], edit oils: Oils)
   meal.prepare(@cookbook, @substitutions)
   meal.follow_leftovers(earlier, @cookbook, @substitutions)
   fried = @fry(meal, edit oils)
-  exposures = meal.dishes.map(dish => @exposure(dish, meal.meal, oils))
+  exposures = meal.dishes.map(dish => @exposure(dish, meal.meal, oils, meal.is_released))
   spec traced = exposures
   meal.retrace(Trace { exposures, fried }, @pantry, @profiles)
   prove every at, dish in meal.dishes { @takes_oil(dish.recipe, oils, dish.exposure) } by {
@@ -87,21 +87,29 @@ fn Kitchen.retrace_meal(self, edit meal: Menu, earlier: [Menu], edit oils: Oils)
   }
 }
 
-fn Kitchen.exposure(self, dish: Dish, served_at: Meal, oils: Oils) -> Exposure {
+fn Kitchen.exposure(
+  self,
+  dish: Dish,
+  served_at: Meal,
+  oils: Oils,
+  may_be_cooked: Bool,
+) -> Exposure {
   claim @has_recipe(dish.recipe, served_at, result) and result.includes(dish.inherited)
   claim @takes_oil(dish.recipe, oils, result)
 
   var reached = Exposure { ingredients: dish.prepared }
   reached.add_all(dish.inherited)
+  if may_be_cooked { reached.add_all(dish.exposure) }
   fryers = @cookbook.makeup(dish.recipe).food.fryers.list()
   for at, number in fryers {
     invariant every fryer, oil in oils {
       if any done in fryers[..at] { done == fryer } { reached.includes(oil) }
     }
 
-    reached.add_all(oils[FryerNumber(number)])
+    reached.add_fryer(oils[FryerNumber(number)], served_at)
   }
 
+  reached.follow_oil(@substitutions)
   reached
 }
 

@@ -10,12 +10,17 @@ pub fn Withdrawal.reaches(self, served_at: Meal, planned: Dish) -> Bool {
   spec has_begun = (@filed.meals.from else served_at).key() <= served_at.key()
   spec has_ended = (@filed.meals.until else served_at).key() < served_at.key()
   claim if @filed.reaches(planned.exposure) and has_begun {
-    result == (not has_ended or planned.is_fried or planned.leftovers.size > 0)
+    result
+      == (not has_ended
+        or planned.is_fried
+        or planned.leftovers.size > 0
+        or @filed.follows_oil_into(planned.exposure))
   }
 
   can_be_carried = planned.is_fried_or_has_leftovers()
     and (@is_for_oil or not @filed.meals.starts_after(served_at))
-  @filed.reaches(planned.exposure) and (@filed.meals.has(served_at) or can_be_carried)
+  @filed.reaches(planned.exposure)
+    and (@filed.meals.has(served_at) or can_be_carried or @filed.follows_oil_into(planned.exposure))
 }
 
 // Withdraws the card of every dish that a substitution reaches, even one that already warns of all

@@ -1,0 +1,24 @@
+// Some ingredients, and the meals that they came from. It doesn't say which came from which, so
+// each counts as being from them all.
+import bitset { BitSet }
+import ./meal { Span }
+
+pub data Lot { ingredients: BitSet = BitSet.new(), meals: Span? = none }
+
+pub spec fn Lot.includes(self, other: Lot) -> Bool {
+  (every number: Int {
+    if other.ingredients.has(number) { @ingredients.has(number) }
+  }) and meal.spans(@meals, other.meals)
+}
+
+pub fn Lot.add_all(edit self, other: Lot) {
+  claim @includes(other) and @includes(old self)
+
+  @ingredients.add_all(other.ingredients)
+  if other.meals is some(meals) { @meals = meals.joined_with(@meals else meals) }
+}
+
+// Whether it may have this ingredient from any of these meals.
+pub fn Lot.has_from(self, ingredient: Int, meals: Span) -> Bool {
+  @ingredients.has(ingredient) and @meals is some(own) and meals.has_any(own)
+}
