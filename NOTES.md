@@ -30,7 +30,9 @@ None.
 - A substitute adds an allergen if it's unchecked, names one that its original doesn't, or contains one that its original only may contain.
 - A substitution covers the meals from its `from` to its `until`, and stays in force, and counts toward the limit, until it's ended. A dish's recipe is cooked with just those that cover its meal, and only those hold up its menu.
 - An ingredient has one substitute at any meal, and an ingredient that has one can't become another's at that meal.
-- A substitution that adds an allergen withdraws the card of each dish that then has both ingredients, on the menus that it covers. On later menus it does so only if the dish is fried or has leftovers. If its original is a fryer's oil, a planned oil or a substitute that's in either, earlier menus count as later ones.
+- A substitution that adds an allergen withdraws the card of each dish that then has both ingredients, on the menus that it covers. On later menus it does so only if the dish is fried or has leftovers. If its original is a fryer's oil, a planned oil or a substitute that's in either, earlier menus count as later ones. On any menu, it withdraws the card of a dish that has the original from a covered meal by way of a fryer.
+- A substitute follows its original however that got into the food, even as an earlier substitute. What a dish's own recipe has ever put in it is from its own meal. Its frying oil is from that meal and every earlier one, and a leftover's is from every meal up to the last that fried any part of the dish.
+- What came only through shared oil gives a "may contain". It counts as being from each meal, from the first to the last whose food was in that oil, that had it in any fried dish when the substitution was filed. A substitute that reaches a fryer's oil this way stays there until it's drained.
 - Any substitution for a fryer's oil adds its substitute, whatever its bounds. In a chain of substitutes for oil, only an approved one with no bounds takes out a link, because of rule 11.
 - A substitution's signer needn't say which labels they saw. A label that changes while the first signer is reading it is signed for as it then stands.
 - Approving a substitution says that the original is out of every dish that it covers and that's still a draft, including its sauces. It stays in any leftovers that a dish has already named.

@@ -36,7 +36,7 @@ fn State.oil_before(self, served_at: Meal, number: FryerNumber) -> Exposure {
   for row in @menus.all().before(served_at.key()) {
     earlier = row.value()
     if earlier.oil_changes.get(number) is some(fresh) { oil = trace.fresh_oil(fresh, in_force) }
-    if earlier.fried.get(number) is some(food) { oil.traces.add_all(food) }
+    if earlier.fried.get(number) is some(food) { oil.add_frying(food, earlier.fried_from) }
   }
 
   oil

@@ -1,6 +1,6 @@
 // A substitute follows its original from the meals that it covers, however that got into the food.
 import server/scenarios
-import ./scenes { dinner, dishes_json, lunch, tuesday, with_full_stores }
+import ./scenes { dinner, dishes_json, lunch, tuesday, wednesday, with_full_stores }
 
 with scenarios
 
@@ -97,5 +97,60 @@ test "oil that was topped up at one meal is still in the fryer at the next" {
         .json_at("withdrawn_cards")
       == dishes_json([(tuesday, "stew")])
     expect galley.traced(tuesday, "stew", "contains") == `["peanuts"]`
+  })
+}
+
+test "a substitute stays in the oil once its substitution has ended, and can have one of its own" {
+  is_served = each(true, false)
+  with_full_stores(galley => {
+    galley.plan_and_clear(lunch, ["kiev", "rice"])
+    if is_served { galley.end_service(lunch) }
+    galley.write_fried_recipe("kiev", 1, ["chicken"])
+    id = galley.file_margarine_for(lunch).text_at("id")
+    expect galley.medic.delete("/substitutions/{id}").status() == 204
+    _ = galley.substitute_between("margarine", "egg", lunch, lunch)
+
+    galley.plan(dinner, ["chips"])
+    expect galley.traced(dinner, "chips", "may_contain") == `["eggs","milk","soya"]`
+  })
+}
+
+test "a substitute doesn't follow what another meal put in the oil" {
+  is_served = each(true, false)
+  with_full_stores(galley => {
+    galley.plan_and_clear(lunch, ["kiev", "rice"])
+    galley.plan_and_clear(dinner, ["roast", "mash", "chips"])
+    galley.plan_and_clear(tuesday, ["roast", "chips"])
+    galley.plan(wednesday, ["kiev"])
+    if is_served {
+      for menu in [lunch, dinner] { galley.end_service(menu) }
+    }
+
+    _ = galley.substitute_between("butter", "margarine", dinner, none)
+    expect galley.card(tuesday, "chips", "may_contain") == `["milk"]`
+  })
+}
+
+test "a substitute doesn't follow a recorded use of a fryer" {
+  with_full_stores(galley => {
+    _ = galley.cook.post("/fryers/2/uses", `{"ingredients":["butter"]}`)
+    galley.serve(lunch, "kiev", "wedges")
+    galley.plan_stew(dinner, lunch, "wedges")
+    galley.plan_and_clear(dinner, ["wedges"])
+    expect galley.substitute("butter", "margarine").json_at("withdrawn_cards") == "[]"
+    expect galley.line(dinner).text_at("status") == "cleared"
+  })
+}
+
+test "a substitute for a dish's own meal doesn't follow its leftovers, nor the other way round" {
+  with_full_stores(galley => {
+    galley.write_recipe("pie", ["butter"])
+    galley.serve(lunch, "roast", "mash")
+    galley.plan_with(dinner, "pie", lunch, "roast")
+    galley.clear_with(dinner, "stew", lunch, "mash")
+    expect galley.file_margarine_for(dinner).json_at("withdrawn_cards")
+      == dishes_json([(dinner, "pie")])
+    expect galley.substitute_between("butter", "egg", lunch, lunch).json_at("withdrawn_cards")
+      == dishes_json([(dinner, "stew")])
   })
 }

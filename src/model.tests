@@ -64,7 +64,15 @@ fn Warning.is_free_of(self, hazard: Hazard) -> Bool {
 data Label { says: Warning = Warning {}, confirmed: Warning = Warning {} }
 data Person { id: Text, avoids: Hazard, arrives: Day, leaves: Day? }
 data Recipe { product: Product, inner: List<Dish>, vat: Vat? }
-data Swap { id: Text, from: Text, to: Text, meals: List<Int>, signers: Set<Signer> = Set() }
+
+data Swap {
+  id: Text,
+  from: Text,
+  to: Text,
+  meals: List<Int>,
+  signers: Set<Signer> = Set(),
+  already_fried: List<Int> = [],
+}
 
 // Meals are given by their places. The first and the last stand for all before and after the four.
 const every_meal: List<Int> = [-1, 0, 1, 2, 3, 4]
@@ -89,6 +97,11 @@ fn Lot.add_all(edit self, other: Lot) {
   @meals = between(@meals + other.meals)
 }
 
+fn Lot.among(self, products: Set<Text>) -> Lot {
+  if not @products.has_any(products) { return Lot {} }
+  Lot { products: @products.intersection(products), meals: @meals }
+}
+
 fn Lot.has_from(self, product: Str, meals: [Int]) -> Bool {
   @products.has(product) and meals.any(at => @meals.has(at))
 }
@@ -98,6 +111,7 @@ data Food {
   touched: Set<Text> = Set(),  // all that has reached it, whether it's made of that or not
   leftovers: Set<(Sitting, Dish)> = Set(),  // those that are in it, at any depth
   oil: Lot = Lot {},  // what any of it was fried in
+  shared: Lot = Lot {},  // what menus had put in that oil
 }
 
 fn Food.leftover_meals(self) -> List<Int> { between(@leftovers.map(each => Int(each.0))) }
@@ -117,6 +131,7 @@ fn Food.add_all(edit self, other: Food) {
   @touched.add_all(other.touched)
   @leftovers.add_all(other.leftovers)
   @oil.add_all(other.oil)
+  @shared.add_all(other.shared)
 }
 
 data Batch {
@@ -129,6 +144,8 @@ data Batch {
   has_card_up: Bool = false,
 }
 
+fn Batch.meals(self, own: Int) -> List<Int> { between(@inherited.leftover_meals() + [own]) }
+
 data Gap { profile: Text, avoids: List<Text>, missing: List<Text> }
 
 data Meal {
@@ -137,6 +154,7 @@ data Meal {
   is_released: Bool = false,
   is_served: Bool = false,
   fried: Map<Vat, Set<Text>> = Map(),
+  fried_from: Lot = Lot {},
   cooked: Map<Dish, Food> = Map(),     // all that has been in any batch since the release
   removed: Set<(Dish, Dish)> = Set(),  // each batch that has left since then, with each dish in it
   plans: Map<Vat, Product> = Map(),
@@ -152,6 +170,12 @@ fn Meal.revise(edit self) {
   @signers = Set()
   @is_overridden = false
   @is_revised = true
+}
+
+fn Meal.leave_frying(self, edit vats: Map<Vat, Food>) {
+  for vat, products in @fried {
+    vats[vat].add_all(Food { touched: products, shared: @fried_from.among(products) })
+  }
 }
 
 fn Meal.status(self) -> Str {
@@ -176,7 +200,8 @@ data Model {
   recipes: Map<Dish, Recipe> = Map(),
   swaps: List<Swap> = [],
   oils: Map<Vat, Set<Text>> = Map(),
-  residue: Map<Vat, Set<Text>> = Map(),
+  residue: Map<Vat, Food> = Map(),
+  ever_fried: Set<(Text, Int)> = Set(),  // each product of a fried dish, with each meal it's from
   meals: List<Meal> = Sitting.all.map(_ => Meal {}),
   people: List<Person> = [],
 }
@@ -200,6 +225,52 @@ fn Model.with_stand_ins(self, products: Set<Text>, meals: [Int]) -> Set<Text> {
 fn Model.follow_oil(self, edit food: Food) {
   food.oil.products = @with_stand_ins(food.oil.products, food.oil.meals)
   food.add_ingredients(copy food.oil.products)
+  for _ in @swaps {
+    for swap in @swaps { food.follow_shared(swap) }
+  }
+}
+
+fn Food.follow_shared(edit self, swap: Swap) {
+  if not @shared.has_from(swap.from, swap.already_fried) { return }
+  @shared.products.add(swap.to)
+  @touched.add(swap.to)
+}
+
+// A substitute joins its original wherever a covered meal's food has already taken that into oil.
+fn Model.file(edit self, take swap: Swap) {
+  fried = swap.meals.filter(at => @ever_fried.has((swap.from, at)))
+  for at in fried { @ever_fried.add((swap.to, at)) }
+  swap.already_fried = between(fried)
+  for _, edit food in @residue { food.follow_shared(swap) }
+  for edit meal in @meals {
+    if meal.is_served or not meal.fried_from.has_from(swap.from, swap.already_fried) { continue }
+    meal.fried_from.products.add(swap.to)
+    for _, edit products in meal.fried {
+      if products.has(swap.from) { products.add(swap.to) }
+    }
+  }
+
+  @swaps.push(swap)
+}
+
+// Where the food that a batch takes into its fryers is from, apart from what was fried off the
+// menu.
+fn Model.sources(self, batch: Batch, sitting: Sitting, vats: Map<Vat, Food>) -> Lot {
+  if not @is_fried(batch.dish) { return Lot {} }
+  var lot = Lot {
+    products: batch.prepared_with.union(batch.inherited.made_of),
+    meals: batch.meals(Int(sitting)),
+  }
+
+  lot.add_all(batch.inherited.shared)
+  for part in @parts(batch.dish).filter(each => @recipes[each].vat is not none) {
+    for vat in @recipes[part].inner.flat_map(inner => @vats_of(inner)) {
+      lot.add_all(vats[vat].shared)
+      lot.products.add_all(vats[vat].made_of)
+    }
+  }
+
+  lot
 }
 
 // The recipe itself, and those inside it.
@@ -284,7 +355,8 @@ fn Model.trace(edit self) {
   var vats = Map<Vat, Food>()
   for vat in Vat.all {
     for oil in @oils[vat].keys() { @oils[vat].add_all(@stand_ins(oil, every_meal)) }
-    vats[vat] = Food { made_of: @oils[vat], touched: @oils[vat].union(@residue[vat]) }
+    vats[vat] = Food { made_of: @oils[vat], touched: @oils[vat] }
+    vats[vat].add_all(@residue[vat])
   }
 
   for sitting in Sitting.all {
@@ -301,6 +373,7 @@ fn Model.trace(edit self) {
 
     if not meal.is_released {
       meal.fried = Map()
+      meal.fried_from = Lot {}
       for edit batch in meal.batches {
         batch = Batch { ..batch, food: Food {}, prepared_with: Set() }
       }
@@ -322,6 +395,7 @@ fn Model.trace(edit self) {
       }
 
       batch.inherited.add_ingredients(@with_stand_ins(batch.inherited.made_of, places))
+      meal.fried_from.add_all(@sources(batch, sitting, vats))
     }
 
     // Cooking everything a few times over lets each batch come before each other one.
@@ -331,10 +405,11 @@ fn Model.trace(edit self) {
       }
     }
 
-    for vat, food in meal.fried { vats[vat].touched.add_all(food) }
+    meal.leave_frying(edit vats)
     for edit batch in meal.batches {
       for vat in @vats_of(batch.dish) { batch.food.add_vat(vats[vat], sitting) }
       @follow_oil(edit batch.food)
+      if @is_fried(batch.dish) { @note_fried(batch, sitting) }
     }
 
     if meal.is_released {
@@ -345,6 +420,16 @@ fn Model.trace(edit self) {
 
     @update_warnings(edit meal, sitting.day)
     @meals[Int(sitting)] = meal
+  }
+}
+
+fn Model.note_fried(edit self, batch: Batch, sitting: Sitting) {
+  for product in batch.prepared_with.union(batch.food.oil.products) {
+    @ever_fried.add((product, Int(sitting)))
+  }
+
+  for at in batch.inherited.leftover_meals() {
+    for product in batch.inherited.made_of { @ever_fried.add((product, at)) }
   }
 }
 
@@ -544,7 +629,7 @@ fn Model.follow(edit self, step: Step, reply: Reply) {
     :change_oil(vat, fresh) => {
       if @due(vat) is some(sitting) { _ = @meals[Int(sitting)].plans.swap_remove(vat) }
       @oils[vat] = Set.of([copy fresh.name])
-      @residue[vat] = Set()
+      @residue[vat] = Food {}
       for at, meal in copy @meals {
         if meal.is_served { continue }
         to_come = meal.batches.filter(each => not @parts_in(vat, each.dish).is_empty())
@@ -552,7 +637,7 @@ fn Model.follow(edit self, step: Step, reply: Reply) {
           .retain(product => to_come.any(each => each.food.made_of.has(product)))
       }
     }
-    :fry_off_menu(vat, product) => @residue[vat].add(product.name)
+    :fry_off_menu(vat, product) => @residue[vat].touched.add(product.name)
     :propose(sitting, dish, leftover) => {
       edit meal = @meals[Int(sitting)]
       meal.exists = true
@@ -577,8 +662,8 @@ fn Model.follow(edit self, step: Step, reply: Reply) {
     :remove_profile => _ = @people.remove(0)
     :substitute(from, to, bounds) => {
       swap = Swap { id: reply.text_at("id"), from: from.name, to: to.name, meals: bounds.meals() }
-      @swaps.push(swap)
-      if @adds_allergen(from, to) { @withdraw_cards(swap) }
+      @file(swap)
+      if @adds_allergen(from, to) { @withdraw_cards(@swaps[@swaps.size - 1]) }
     }
     :sign_substitution(from, signer) => {
       id = copy @swap_of(from)?.id
@@ -601,7 +686,7 @@ fn Model.follow(edit self, step: Step, reply: Reply) {
     }
     :serve(sitting) => {
       @meals[Int(sitting)].is_served = true
-      for vat, food in copy @meals[Int(sitting)].fried { @residue[vat].add_all(food) }
+      @meals[Int(sitting)].leave_frying(edit @residue)
     }
     :reopen(sitting) => @reopen(sitting)
   }
@@ -636,10 +721,13 @@ fn Model.reopen(edit self, sitting: Sitting) {
   for edit batch in @meals[at].batches { batch.has_card_up = false }
   @trace()
   for batch in copy @meals[at].batches {
-    for vat in @vats_of(batch.dish) {
-      @meals[at].fried.get_or_insert(vat, Set()).add_all(batch.food.made_of)
-    }
+    for vat in @vats_of(batch.dish) { @fry_whole(at, batch, vat) }
   }
+}
+
+fn Model.fry_whole(edit self, at: Int, batch: Batch, vat: Vat) {
+  @meals[at].fried.get_or_insert(vat, Set()).add_all(batch.food.made_of)
+  @meals[at].fried_from.add_all(Lot { products: batch.food.made_of, meals: batch.meals(at) })
 }
 
 // A fryer that gets a new part of a released dish gets all that the dish is made of.
@@ -649,7 +737,7 @@ fn Model.follow_moved_food(edit self, was: Model) {
     for batch in meal.batches {
       for vat in Vat.all {
         if not was.parts_in(vat, batch.dish).has_all(@parts_in(vat, batch.dish)) {
-          @meals[at].fried.get_or_insert(vat, Set()).add_all(batch.food.made_of)
+          @fry_whole(at, batch, vat)
         }
       }
     }
@@ -679,6 +767,7 @@ fn Model.withdraw_cards(edit self, swap: Swap) {
       if meal.is_served
           or not (swap.meals.has(place)
             or batch.food.oil.has_from(swap.from, swap.meals)
+            or batch.food.shared.has_from(swap.from, swap.already_fried)
             or (counts_as_later and traced.is_fried_or_has_leftover(batch)))
           or not batch.food.touched.has(swap.from)
           or not batch.food.touched.has(swap.to) {
@@ -885,7 +974,7 @@ fn Model.open_sittings(self) -> List<Sitting> {
 fn Model.expect_cards_withdrawn(self, galley: Galley, from: Product, bounds: Bounds) {
   var dyed = copy self
   dyed.labels["dye"] = Label {}
-  dyed.swaps.push(Swap { id: "", from: from.name, to: "dye", meals: bounds.meals() })
+  dyed.file(Swap { id: "", from: from.name, to: "dye", meals: bounds.meals() })
   dyed.trace()
   for sitting in @open_sittings() {
     dishes = json.decode<MenuReply>(galley.cook.get(sitting.path()).body).dishes

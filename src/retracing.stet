@@ -89,7 +89,7 @@ fn top_up(edit fryers: store.Table<FryerNumber, Fryer>, in_force: Map<Text, Subs
         and if i < at { trace.is_topped_up(now.oil, in_force) } else { identical(now, row) }
     }
 
-    oils = substitution.as_cooked(each.oil.ingredients, in_force, all_meals)
+    oils = substitution.as_cooked(each.oil.ingredients, in_force, topping_up)
     if not each.oil.ingredients.has_all(oils) {
       _ = fryers.update(number, stored => stored.oil.ingredients.add_all(oils))
     }
@@ -140,7 +140,7 @@ pub fn State.file_substitution(
     every (_, each) in @menus.entries() { not each.has_card_despite(result) }
   }
 
-  filed = Substitution {
+  var filed = Substitution {
     original: original.number,
     substitute: substitute.number,
     filed_at,
@@ -149,6 +149,7 @@ pub fn State.file_substitution(
   }
 
   substitution.check_fits(@substitutions.all().values(), filed)
+  filed.already_fried = @follow_into_fryers(filed)
   @substitutions.insert(id, filed)
   if not substitution.adds_allergen(original, substitute) { return @withdrawal(filed) }
 
@@ -164,7 +165,7 @@ fn State.withdrawal(self, filed: Substitution) -> Withdrawal {
     for _, oil in row.value().oil_changes { planned.add(oil) }
   }
 
-  var oils = substitution.as_cooked(planned, @substitutions.all().to_map(), all_meals)
+  var oils = substitution.as_cooked(planned, @substitutions.all().to_map(), topping_up)
   for each in @fryers.all().values() { oils.add_all(each.oil.ingredients) }
   Withdrawal { filed, is_for_oil: oils.has(filed.original) }
 }

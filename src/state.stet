@@ -1,5 +1,5 @@
 // The stored data, and the rules that every change to it has to pass.
-part retracing, leftovers, dropped_plans
+part retracing, leftovers, dropped_plans, past_frying
 
 import bitset { BitSet }
 import error
@@ -14,11 +14,12 @@ import ./galley/exposure { Exposure }
 import ./galley/fryer { Fryer, FryerNumber, Frying }
 import ./galley/history { Entry }
 import ./galley/ingredient { Ingredient, Label, Number }
-import ./galley/meal { all_meals, Meal, MealKey, Span }
+import ./galley/lot { Lot }
+import ./galley/meal { Meal, MealKey, Span }
 import ./galley/menu { Menu, Withdrawal }
 import ./galley/pantry { Pantry }
 import ./galley/profile { Profile }
-import ./galley/substitution { Substitution }
+import ./galley/substitution { Substitution, topping_up }
 import ./galley/trace { Kitchen, Oils, Plan }
 
 pub data StaffMember { name: Text, role: Role }
@@ -39,6 +40,7 @@ pub type State {
   pub menus: store.Table<MealKey, Menu> = store.Table(),  // those that are still open
   pub served: store.Table<MealKey, Menu> = store.Table(),
   late_leftovers: store.Table<DishKey, Exposure> = store.Table(),
+  past_frying: store.Table<MealKey, List<Lot>> = store.Table(),
   pub history: store.Table<(Date, Int, Text), Entry> = store.Table(),  // by meal key and id
 
   // A new menu's revisions go on from here, so it can't be mistaken for one that was discarded.
@@ -101,7 +103,7 @@ pub fn State.end_service(edit self, served_at: Meal) {
 
   var ended = @open_menu(served_at)
   ended.end_service()
-  leave_in_oil(edit @fryers, ended.already_fried())
+  leave_in_oil(edit @fryers, ended.already_fried(), ended.fried_from)
   @menus.remove(served_at.key())
   @served.insert(served_at.key(), ended)
 }
@@ -126,7 +128,7 @@ pub fn State.reopen(edit self, served_at: Meal) {
   _ = @menus.update(served_at.key(), each => each.fry_whole_dishes(book))
 }
 
-fn leave_in_oil(edit fryers: store.Table<FryerNumber, Fryer>, fried: Frying) {
+fn leave_in_oil(edit fryers: store.Table<FryerNumber, Fryer>, fried: Frying, fried_from: Lot) {
   claim holds_frying(fryers, fried)
 
   for fryer_number, food in fried {
@@ -138,7 +140,7 @@ fn leave_in_oil(edit fryers: store.Table<FryerNumber, Fryer>, fried: Frying) {
       }
     }
 
-    _ = fryers.update(fryer_number, each => each.oil.traces.add_all(food))
+    _ = fryers.update(fryer_number, each => each.oil.add_frying(food, fried_from))
   }
 }
 
@@ -272,6 +274,7 @@ pub State is saved_state.Stored {
   // This is part of every change, so no route can leave a menu out of date.
   fn add_to_change(before: State, edit after: State, edit tx: Tx) {
     after.retrace()
+    after.record_frying()
     after.record_history(before, edit tx)
   }
 
@@ -287,6 +290,7 @@ pub State is saved_state.Stored {
       menus,
       served,
       late_leftovers: _,
+      past_frying: _,
       history: entries,
       last_discarded_revision: _,
       has_dated_old_chains: _,

@@ -8,9 +8,10 @@ import ./cookbook { Cookbook, Selection }
 import ./exposure { Exposure }
 import ./fryer { FryerNumber }
 import ./ids { Id, Name }
+import ./lot { Lot }
 import ./meal { all_meals, Meal, Sitting, Span }
 import ./pantry { Pantry }
-import ./substitution { as_cooked, is_cooked_for, Substitution }
+import ./substitution { as_cooked, Cooking, is_cooked_for, Substitution }
 
 pub type Course = starter | main | side | dessert
 
@@ -84,11 +85,26 @@ pub fn Dish.correct_leftovers(
   var written = book.ingredients_of(others)
   written.add_all(shared.ingredients)
   written.add_all(@inherited.ingredients)
-  @inherited.ingredients.add_all(as_cooked(written, in_force, @leftover_meals()))
+  @inherited.ingredients.add_all(as_cooked(written, in_force, @leftover_cooking()))
 }
 
 // The meals that its leftovers may have been cooked for.
 pub fn Dish.leftover_meals(self) -> Span { @inherited.leftover_meals else all_meals }
+
+pub fn Dish.leftover_cooking(self) -> Cooking { Cooking { meals: @leftover_meals() } }
+
+pub fn Dish.cooking(self, served_at: Meal) -> Cooking { Cooking { meals: served_at.alone() } }
+
+// All that it's made of, by the meals that it came from.
+pub fn Dish.lots(self, served_at: Meal) -> List<Lot> {
+  var own = Lot { ingredients: @prepared, meals: served_at.alone() }
+  own.ingredients.add_all(@exposure.oil.ingredients)
+  [own, @leftover_lot()]
+}
+
+pub fn Dish.leftover_lot(self) -> Lot {
+  Lot { ingredients: @inherited.ingredients, meals: @inherited.leftover_meals }
+}
 
 // Follows its recipe. A dish that may have been cooked keeps what it had, and gains the substitutes
 // for that too.
@@ -107,7 +123,7 @@ pub fn Dish.prepare(
   if not may_be_cooked { @prepared.clear() }
   var written = copy makeup.food.ingredients
   written.add_all(@prepared)
-  @prepared.add_all(as_cooked(written, in_force, served_at.alone()))
+  @prepared.add_all(as_cooked(written, in_force, @cooking(served_at)))
 }
 
 pub spec fn Dish.knows_if_fried(self, book: Cookbook) -> Bool {
@@ -146,7 +162,7 @@ pub spec fn Dish.has_corrections(self, book: Cookbook, in_force: Map<Text, Subst
         every number: Int {
           if book.is_among(id, @inherited.leftover_recipes)
               and book.calls_for(id, written)
-              and is_cooked_for(written, number, in_force, @leftover_meals()) {
+              and is_cooked_for(written, number, in_force, @leftover_cooking()) {
             @inherited.ingredients.has(number)
           }
         }

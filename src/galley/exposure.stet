@@ -3,7 +3,7 @@
 import bitset { BitSet }
 import ./lot { Lot }
 import ./meal { Meal, Span }
-import ./substitution { as_cooked, Substitution }
+import ./substitution { as_cooked, Cooking, Substitution }
 
 pub data Exposure {
   ingredients: BitSet = BitSet.new(),  // what it's made of
@@ -14,7 +14,8 @@ pub data Exposure {
   leftover_recipes: BitSet = BitSet.new(),
   leftover_meals: Span? = none,  // from the oldest of those leftovers to the newest
 
-  oil: Lot = Lot {},  // those of its ingredients that any part of it was fried in
+  oil: Lot = Lot {},     // those of its ingredients that any part of it was fried in
+  shared: Lot = Lot {},  // those of its traces that a menu put in the oil, and not a recorded use
 }
 
 pub spec fn Exposure.includes(self, other: Exposure) -> Bool {
@@ -29,6 +30,7 @@ pub spec fn Exposure.includes(self, other: Exposure) -> Bool {
     }
     and @spans(other.leftover_meals)
     and @oil.includes(other.oil)
+    and @shared.includes(other.shared)
 }
 
 pub fn Exposure.spans(self, meals: Span?) -> Bool { meal.spans(@leftover_meals, meals) }
@@ -39,6 +41,13 @@ pub fn Exposure.add_all(edit self, other: Exposure) {
   @leftover_recipes.add_all(other.leftover_recipes)
   if other.leftover_meals is some(meals) { @add_leftover_meals(meals) }
   @oil.add_all(other.oil)
+  @shared.add_all(other.shared)
+}
+
+// Adds what a meal puts into this oil. `from_menus` says where any of that came from.
+pub fn Exposure.add_frying(edit self, food: BitSet, from_menus: Lot) {
+  @traces.add_all(food)
+  @shared.add_all(from_menus.among(food))
 }
 
 // Takes in all that a fryer holds. Its oil may have been topped up at any meal until this one.
@@ -50,9 +59,15 @@ pub fn Exposure.add_fryer(edit self, held: Exposure, served_at: Meal) {
 // Adds the substitutes for what it has from fryers, even if they've since been drained.
 pub fn Exposure.follow_oil(edit self, in_force: Map<Text, Substitution>) {
   if @oil.meals is some(meals) {
-    oils = as_cooked(@oil.ingredients, in_force, meals)
+    oils = as_cooked(@oil.ingredients, in_force, Cooking { meals })
     @oil.ingredients.add_all(oils)
     @ingredients.add_all(oils)
+  }
+
+  if @shared.meals is some(meals) {
+    food = as_cooked(@shared.ingredients, in_force, Cooking { meals, is_through_shared_oil: true })
+    @shared.ingredients.add_all(food)
+    @traces.add_all(food)
   }
 }
 

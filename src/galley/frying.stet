@@ -3,7 +3,7 @@ part of trace
 
 // Adds all that a meal fries to the oils, and returns what it has put into each fryer. Nobody knows
 // the order of its batches, so they all count as sharing the oil.
-fn Kitchen.fry(self, meal: Menu, edit oils: Oils) -> Frying {
+fn Kitchen.fry(self, meal: Menu, fried_from: Lot, edit oils: Oils) -> Frying {
   claim includes_frying(result, meal.already_fried())
   claim every dish in meal.dishes {
     @is_put_in_fryers(dish, meal.meal, result) and @is_oil_carried(dish, old oils, result)
@@ -16,8 +16,29 @@ fn Kitchen.fry(self, meal: Menu, edit oils: Oils) -> Frying {
   @fry_leftovers(meal.dishes, edit fried)
   @fry_loads(loads, meal.meal, edit fried)
   carry_oil(loads, oils, edit fried)
-  add_frying(edit oils, fried)
+  add_frying(edit oils, fried, fried_from)
   fried
+}
+
+// Where all that a meal fries came from. `oils` is what the fryers hold as it begins.
+fn Kitchen.fried_from(self, meal: Menu, oils: Oils) -> Lot {
+  var sources = if meal.is_released { copy meal.fried_from } else { Lot {} }
+  var first_fryers = BitSet.new()  // of the food that's fried twice
+  for dish in meal.dishes {
+    if not dish.is_fried { continue }
+    sources.add_all(Lot { ingredients: dish.prepared, meals: meal.meal.alone() })
+    sources.add_all(dish.leftover_lot())
+    sources.add_all(dish.inherited.shared)
+    for _, load in @cookbook.makeup(dish.recipe).fried { first_fryers.add_all(load.fryers) }
+  }
+
+  for fryer, oil in oils {
+    if not first_fryers.has(fryer) { continue }
+    sources.ingredients.add_all(oil.ingredients)
+    sources.add_all(oil.shared)
+  }
+
+  sources
 }
 
 fn Kitchen.loads(self, dishes: [Dish]) -> Loads {
@@ -52,7 +73,9 @@ fn Kitchen.fry_loads(self, loads: Loads, served_at: Meal, edit fried: Frying) {
   claim every fryer, load in loads { @is_load_fried(load.ingredients, served_at, fryer, fried) }
 
   for fryer, load in loads {
-    put_in(edit fried, fryer, as_cooked(load.ingredients, @substitutions, served_at.alone()))
+    put_in(edit fried, fryer, as_cooked(load.ingredients, @substitutions, Cooking {
+      meals: served_at.alone(),
+    }))
   }
 }
 
@@ -65,7 +88,8 @@ spec fn Kitchen.is_load_fried(
 ) -> Bool {
   every written: Int {
     every number: Int {
-      if load.has(written) and is_cooked_for(written, number, @substitutions, served_at.alone()) {
+      if load.has(written)
+          and is_cooked_for(written, number, @substitutions, Cooking { meals: served_at.alone() }) {
         puts_in(fried, fryer, number)
       }
     }
@@ -117,7 +141,7 @@ fn oil_of(fryers: BitSet, oils: Oils, fried: Frying) -> BitSet {
   food
 }
 
-fn add_frying(edit oils: Oils, fried: Frying) {
+fn add_frying(edit oils: Oils, fried: Frying, fried_from: Lot) {
   claim includes_oils(oils, old oils) and has_frying(oils, fried)
 
   for fryer, food in fried {
@@ -130,7 +154,7 @@ fn add_frying(edit oils: Oils, fried: Frying) {
       }
     }
 
-    oils[fryer].traces.add_all(food)
+    oils[fryer].add_frying(food, fried_from)
   }
 }
 

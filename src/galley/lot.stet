@@ -2,6 +2,7 @@
 // each counts as being from them all.
 import bitset { BitSet }
 import ./meal { Span }
+import ./substitution { Substitution }
 
 pub data Lot { ingredients: BitSet = BitSet.new(), meals: Span? = none }
 
@@ -21,4 +22,19 @@ pub fn Lot.add_all(edit self, other: Lot) {
 // Whether it may have this ingredient from any of these meals.
 pub fn Lot.has_from(self, ingredient: Int, meals: Span) -> Bool {
   @ingredients.has(ingredient) and @meals is some(own) and meals.has_any(own)
+}
+
+// The part of it that's among these ingredients.
+pub fn Lot.among(self, food: BitSet) -> Lot {
+  if not @ingredients.has_any(food) { return Lot {} }
+  var found = copy self
+  found.ingredients.retain_all(food)
+  found
+}
+
+// Adds a substitute if it may have the original from a covered meal, and says whether it did.
+pub fn Lot.follow(edit self, filed: Substitution) -> Bool {
+  if not @has_from(filed.original, filed.meals) { return false }
+  @ingredients.add(filed.substitute)
+  true
 }

@@ -72,3 +72,13 @@ pub fn spans(outer: Span?, inner: Span?) -> Bool {
   wanted = inner else return true
   outer is some(known) and known.has_all(wanted)
 }
+
+// The meals that are in both.
+pub fn Span.shared_with(self, other: Span) -> Span? {
+  if not @has_any(other) { return none }
+  whole = @joined_with(other)
+  Span {
+    from: if whole.from == @from { other.from } else { @from },
+    until: if whole.until == @until { other.until } else { @until },
+  }
+}

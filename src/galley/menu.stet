@@ -13,6 +13,7 @@ import ./dish { Dish, Leftover }
 import ./exposure { Exposure }
 import ./fryer { FryerNumber, Frying }
 import ./ingredient { Number }
+import ./lot { Lot }
 import ./meal { Meal, Span }
 import ./pantry { Pantry }
 import ./profile { Gap, Profile, Serving }
@@ -43,6 +44,9 @@ pub type Menu {
 
   // What this meal puts into each fryer.
   pub readonly fried: Map<FryerNumber, BitSet> = Map(),
+
+  // Where that came from, for all of the fryers together. It leaves out what's from recorded uses.
+  pub readonly fried_from: Lot = Lot {},
 
   // What the last card said, for each dish that had one when it was taken off the menu.
   removed_cards: Map<Text, Warnings> = Map(),
@@ -240,7 +244,7 @@ pub fn Menu.already_fried(self) -> Frying {
 }
 
 // What reaches each of a menu's dishes, and what the meal puts into each fryer.
-pub data Trace { exposures: List<Exposure>, fried: Frying }
+pub data Trace { exposures: List<Exposure>, fried: Frying, fried_from: Lot = Lot {} }
 
 pub fn Menu.retrace(edit self, trace: Trace, pantry: Pantry, profiles: Map<Text, Profile>) {
   require trace.exposures.size == @dishes.size
@@ -278,6 +282,7 @@ pub fn Menu.retrace(edit self, trace: Trace, pantry: Pantry, profiles: Map<Text,
   @dishes = dishes
   @gaps = gaps
   @fried = trace.fried
+  @fried_from = trace.fried_from
 }
 
 fn Menu.retraced_dishes(self, trace: Trace, pantry: Pantry) -> List<Dish> {

@@ -4,7 +4,7 @@ part of trace
 
 // An ingredient that a recipe or a fryer's filling calls for may be substituted, at the meals that
 // it's cooked for. One that's already in old oil or a leftover is just what it is.
-pub type Origin = called_for(Int, Span) | already_in(Int)
+pub type Origin = called_for(Int, Cooking) | already_in(Int)
 
 spec fn Plan.has_dish(self, at: Int, dish: Dish) -> Bool {
   0 <= at < @menus.size and any each in @menus[at].dishes { identical(each, dish) }
@@ -12,7 +12,7 @@ spec fn Plan.has_dish(self, at: Int, dish: Dish) -> Bool {
 
 spec fn Plan.turns_out_as(self, origin: Origin, number: Int) -> Bool {
   match origin {
-    :called_for(written, meals) => is_cooked_for(written, number, @kitchen.substitutions, meals)
+    :called_for(written, cooking) => is_cooked_for(written, number, @kitchen.substitutions, cooking)
     :already_in(present) => number == present
   }
 }
@@ -24,8 +24,8 @@ spec fn Plan.gets_to_dish(self, origin: Origin, at: Int, dish: Dish, steps: Int)
   if steps <= 0 or not @has_dish(at, dish) { return false }
 
   book = @kitchen.cookbook
-  (origin is :called_for(written, meals)
-      and meals == @menus[at].meal.alone()
+  (origin is :called_for(written, cooking)
+      and cooking == dish.cooking(@menus[at].meal)
       and book.calls_for(dish.recipe, written))
     or @gets_to_leftovers(origin, at, dish, steps - 1)
     or any fryer: FryerNumber {
@@ -40,9 +40,11 @@ spec fn Plan.gets_to_leftovers(self, origin: Origin, at: Int, dish: Dish, steps:
 
   book = @kitchen.cookbook
   (origin is :already_in(present) and dish.inherited.has(present))
-    or (origin is :called_for(written, meals) and meals == dish.leftover_meals() and any id: Text {
-      book.is_among(id, dish.inherited.leftover_recipes) and book.calls_for(id, written)
-    })
+    or (origin is :called_for(written, cooking)
+      and cooking == dish.leftover_cooking()
+      and any id: Text {
+        book.is_among(id, dish.inherited.leftover_recipes) and book.calls_for(id, written)
+      })
     or any leftover in dish.leftovers {
       menu.source_of(leftover, @menus[..at]) is some(source)
         and any earlier in 0..at { @gets_to_dish(origin, earlier, source, steps - 1) }
@@ -78,14 +80,14 @@ spec fn Plan.goes_as_traced(self, last: Int) -> Bool {
 
 spec fn Plan.is_planned_oil(self, origin: Origin, at: Int, fryer: FryerNumber) -> Bool {
   0 <= at < @menus.size and @menus[at].oil_changes.get(fryer) is some(fresh) and match origin {
-    :called_for(written, meals) => meals == all_meals and written == fresh
+    :called_for(written, cooking) => cooking == topping_up and written == fresh
     :already_in(present) => present == fresh
   }
 }
 
 spec fn Plan.starts_in_oil(self, origin: Origin, fryer: FryerNumber) -> Bool {
   @oils.get(fryer) is some(oil) and match origin {
-    :called_for(written, meals) => meals == all_meals and oil.ingredients.has(written)
+    :called_for(written, cooking) => cooking == topping_up and oil.ingredients.has(written)
     :already_in(present) => oil.has(present)
   }
 }
@@ -103,8 +105,8 @@ spec fn Plan.is_fried_with(
   if steps <= 0 or not @has_dish(at, dish) { return false }
 
   book = @kitchen.cookbook
-  (origin is :called_for(written, meals)
-      and meals == @menus[at].meal.alone()
+  (origin is :called_for(written, cooking)
+      and cooking == dish.cooking(@menus[at].meal)
       and book.fries(dish.recipe, fryer, written))
     or (book.goes_through(dish.recipe, fryer) and @gets_to_leftovers(origin, at, dish, steps - 1))
     or any from: FryerNumber {
@@ -167,13 +169,13 @@ pub proof fn uncovered_food_keeps_original(
   substitution.keeps_original(
     original,
     plan.kitchen.substitutions,
-    cooked.meal().alone(),
+    dish.cooking(cooked.meal()),
     cooked.meal(),
   )
   substitution.keeps_original(
     original,
     plan.kitchen.substitutions,
-    dish.leftover_meals(),
+    dish.leftover_cooking(),
     cooked.meal(),
   )
 }
@@ -187,7 +189,7 @@ pub proof fn cards_warn_of_corrections(plan: Plan, at: Int, dish: Dish, id: Text
     or plan.kitchen.cookbook.is_among(id, dish.inherited.leftover_recipes)
 
   claim every _, each in plan.kitchen.pantry.ingredients {
-    if plan.turns_out_as(:called_for(written, dish.leftover_meals()), each.number)
+    if plan.turns_out_as(:called_for(written, dish.leftover_cooking()), each.number)
         and dish.card is :standing(printed) {
       each.is_warned_of(printed, true)
     }
@@ -201,21 +203,21 @@ pub proof fn cards_warn_of_corrections(plan: Plan, at: Int, dish: Dish, id: Text
 pub proof fn substitution_reaches_every_path(
   plan: Plan,
   filed: Substitution,
-  meals: Span,
+  cooking: Cooking,
   at: Int,
   dish: Dish,
   steps: Int,
 ) {
   require plan.is_traced()
-    and plan.gets_to_dish(:called_for(filed.original, meals), at, dish, steps)
+    and plan.gets_to_dish(:called_for(filed.original, cooking), at, dish, steps)
   require any _, each in plan.kitchen.substitutions { each == filed }
-  require filed.meals.has_any(meals) and plan.missed_changes.size == 0
-  require not substitution.is_replaced(filed.original, plan.kitchen.substitutions, meals)
-  require not substitution.is_replaced(filed.substitute, plan.kitchen.substitutions, meals)
+  require filed.covers(cooking) and plan.missed_changes.size == 0
+  require not substitution.is_replaced(filed.original, plan.kitchen.substitutions, cooking)
+  require not substitution.is_replaced(filed.substitute, plan.kitchen.substitutions, cooking)
 
   claim filed.reaches(dish.exposure)
 
-  substitution.cooks_both(filed, plan.kitchen.substitutions, meals)
-  dish_has(plan, :called_for(filed.original, meals), filed.original, at, dish, steps)
-  dish_has(plan, :called_for(filed.original, meals), filed.substitute, at, dish, steps)
+  substitution.cooks_both(filed, plan.kitchen.substitutions, cooking)
+  dish_has(plan, :called_for(filed.original, cooking), filed.original, at, dish, steps)
+  dish_has(plan, :called_for(filed.original, cooking), filed.substitute, at, dish, steps)
 }

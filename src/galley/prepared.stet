@@ -42,6 +42,7 @@ pub fn Menu.note_recipe_change(edit self, was: Cookbook, now: Cookbook) {
     for number, load in now.makeup(each.recipe).fried {
       if earlier.get(number) is some(same) and same.parts.has_all(load.parts) { continue }
       fryer.put_in(edit @fried, number, each.exposure.ingredients)
+      for food in each.lots(@meal) { @fried_from.add_all(food) }
     }
   }
 }
@@ -50,7 +51,7 @@ pub fn Menu.note_recipe_change(edit self, was: Cookbook, now: Cookbook) {
 // ingredients count as going into each of its fryers.
 pub fn Menu.fry_whole_dishes(edit self, book: Cookbook) {
   claim fryer.includes_frying(@fried, old @fried)
-  claim identical(self, Menu { ..old self, fried: @fried })
+  claim identical(self, Menu { ..old self, fried: @fried, fried_from: @fried_from })
   claim every each in @dishes {
     every used: FryerNumber {
       every number: Int {
@@ -63,5 +64,20 @@ pub fn Menu.fry_whole_dishes(edit self, book: Cookbook) {
 
   for each in @dishes {
     cookbook.put_in_each(edit @fried, book.makeup(each.recipe).fried, each.exposure.ingredients)
+  }
+
+  for food in @fried_lots() { @fried_from.add_all(food) }
+}
+
+// All that its fried dishes are made of, by the meals that it came from.
+pub fn Menu.fried_lots(self) -> List<Lot> {
+  @dishes.flat_map(each => if each.is_fried { each.lots(@meal) } else { [] })
+}
+
+// A new substitute goes into each fryer that this meal has put its original in.
+pub fn Menu.fry_substitute(edit self, filed: Substitution) {
+  if not @fried_from.follow(filed) { return }
+  for _, edit food in @fried {
+    if food.has(filed.original) { food.add(filed.substitute) }
   }
 }

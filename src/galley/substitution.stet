@@ -16,6 +16,29 @@ pub data Substitution {
   filed_at: Moment,
   approval: Approval,
   meals: Span = Span {},
+
+  // From the first to the last of those meals whose food had taken the original into a fryer by the
+  // time this was filed. Any that's fried afterward takes the substitute in with it.
+  already_fried: Span? = none,
+}
+
+// What decides which substitutions apply to some ingredients.
+pub data Cooking { meals: Span, is_through_shared_oil: Bool = false }
+
+// A fryer may be topped up at any time.
+pub const topping_up = Cooking { meals: meal.all_meals }
+
+pub fn Substitution.covers(self, cooking: Cooking) -> Bool {
+  if cooking.is_through_shared_oil {
+    @already_fried is some(meals) and meals.has_any(cooking.meals)
+  } else {
+    @meals.has_any(cooking.meals)
+  }
+}
+
+// Whether the original is left out.
+fn Substitution.replaces_in(self, cooking: Cooking) -> Bool {
+  @approval.is_complete() and @meals.has_all(cooking.meals) and not cooking.is_through_shared_oil
 }
 
 // An original's unchecked label might hide anything, but that doesn't excuse the substitute.
@@ -77,6 +100,7 @@ pub fn Substitution.reaches(self, food: Exposure) -> Bool {
 // Whether the food has its original from a fryer, even one that its recipe no longer uses.
 pub fn Substitution.follows_oil_into(self, food: Exposure) -> Bool {
   food.oil.has_from(@original, @meals)
+    or (@already_fried is some(meals) and food.shared.has_from(@original, meals))
 }
 
 // Whether a chain of at most `steps` substitutions leads from `written` to `number`.
@@ -84,14 +108,14 @@ spec fn leads_to(
   written: Int,
   number: Int,
   in_force: Map<Text, Substitution>,
-  meals: Span,
+  cooking: Cooking,
   steps: Int,
 ) -> Bool {
   number == written
     or (steps > 0 and any _, each in in_force {
       each.substitute == number
-        and each.meals.has_any(meals)
-        and leads_to(written, each.original, in_force, meals, steps - 1)
+        and each.covers(cooking)
+        and leads_to(written, each.original, in_force, cooking, steps - 1)
     })
 }
 
@@ -100,26 +124,26 @@ pub spec fn is_cooked_for(
   written: Int,
   number: Int,
   in_force: Map<Text, Substitution>,
-  meals: Span,
+  cooking: Cooking,
 ) -> Bool {
   opaque
-  not is_replaced(number, in_force, meals)
-    and any steps: Int { leads_to(written, number, in_force, meals, steps) }
+  not is_replaced(number, in_force, cooking)
+    and any steps: Int { leads_to(written, number, in_force, cooking, steps) }
 }
 
 // What may go into the pot at any of these meals when a recipe calls for `written`. Unless a
 // substitution is approved for them all, that's both the original and its substitute. A substitute
 // may have a substitute of its own.
-pub fn as_cooked(written: BitSet, in_force: Map<Text, Substitution>, meals: Span) -> BitSet {
+pub fn as_cooked(written: BitSet, in_force: Map<Text, Substitution>, cooking: Cooking) -> BitSet {
   // Only an approved substitution that covers all of the meals takes an ingredient out.
   claim every number: Int {
-    if written.has(number) { result.has(number) or is_replaced(number, in_force, meals) }
+    if written.has(number) { result.has(number) or is_replaced(number, in_force, cooking) }
   }
 
   // A substitute is in wherever its original was written or is still in.
   claim every _, each in in_force {
-    if (written.has(each.original) or result.has(each.original)) and each.meals.has_any(meals) {
-      result.has(each.substitute) or is_replaced(each.substitute, in_force, meals)
+    if (written.has(each.original) or result.has(each.original)) and each.covers(cooking) {
+      result.has(each.substitute) or is_replaced(each.substitute, in_force, cooking)
     }
   }
 
@@ -127,36 +151,38 @@ pub fn as_cooked(written: BitSet, in_force: Map<Text, Substitution>, meals: Span
   claim every ingredient: Int {
     every number: Int {
       if (written.has(ingredient) or result.has(ingredient))
-          and is_cooked_for(ingredient, number, in_force, meals) {
+          and is_cooked_for(ingredient, number, in_force, cooking) {
         result.has(number)
       }
     }
   }
 
-  var food = with_substitutes(written, in_force, meals)
-  proof has_every_substitute(food, in_force, meals)
-  food.remove_all(replaced(in_force, meals))
+  var food = with_substitutes(written, in_force, cooking)
+  proof has_every_substitute(food, in_force, cooking)
+  food.remove_all(replaced(in_force, cooking))
   food
 }
 
-fn with_substitutes(written: BitSet, in_force: Map<Text, Substitution>, meals: Span) -> BitSet {
+fn with_substitutes(
+  written: BitSet,
+  in_force: Map<Text, Substitution>,
+  cooking: Cooking,
+) -> BitSet {
   claim result.has_all(written)
   claim every _, each in in_force {
-    if result.has(each.original) and each.meals.has_any(meals) { result.has(each.substitute) }
+    if result.has(each.original) and each.covers(cooking) { result.has(each.substitute) }
   }
 
   // A chain for one meal can only be filed in order, so one pass is usually enough.
   var food = copy written
   for _, each in in_force {
-    if food.has(each.original) and each.meals.has_any(meals) { food.add(each.substitute) }
+    if food.has(each.original) and each.covers(cooking) { food.add(each.substitute) }
   }
 
   while in_force.any(
-    (_, each) => food.has(each.original)
-      and not food.has(each.substitute)
-      and each.meals.has_any(meals)
+    (_, each) => food.has(each.original) and not food.has(each.substitute) and each.covers(cooking)
   ) {
-    follow_chains(edit food, in_force, meals)
+    follow_chains(edit food, in_force, cooking)
   }
 
   food
@@ -164,12 +190,12 @@ fn with_substitutes(written: BitSet, in_force: Map<Text, Substitution>, meals: S
 
 // Substitutions for different meals can form a chain in any order, so going round them all until
 // nothing changes could take a round for each link.
-fn follow_chains(edit food: BitSet, in_force: Map<Text, Substitution>, meals: Span) {
+fn follow_chains(edit food: BitSet, in_force: Map<Text, Substitution>, cooking: Cooking) {
   claim food.has_all(old food)
 
   var links = List<(Number, Number)>(), found = List<Number>()
   for _, each in in_force {
-    if not each.meals.has_any(meals) { continue }
+    if not each.covers(cooking) { continue }
     links.push((each.original, each.substitute))
     if food.has(each.original) { found.push(each.substitute) }
   }
@@ -184,43 +210,41 @@ fn follow_chains(edit food: BitSet, in_force: Map<Text, Substitution>, meals: Sp
   }
 }
 
-fn replaced(in_force: Map<Text, Substitution>, meals: Span) -> BitSet {
+fn replaced(in_force: Map<Text, Substitution>, cooking: Cooking) -> BitSet {
   claim every number: Int {
-    if result.has(number) { is_replaced(number, in_force, meals) }
+    if result.has(number) { is_replaced(number, in_force, cooking) }
   }
 
   var originals = BitSet.new()
   for _, each in in_force {
-    if each.approval.is_complete() and each.meals.has_all(meals) { originals.add(each.original) }
+    if each.replaces_in(cooking) { originals.add(each.original) }
   }
 
   originals
 }
 
-pub spec fn is_replaced(number: Int, in_force: Map<Text, Substitution>, meals: Span) -> Bool {
-  any _, each in in_force {
-    each.original == number and each.approval.is_complete() and each.meals.has_all(meals)
-  }
+pub spec fn is_replaced(number: Int, in_force: Map<Text, Substitution>, cooking: Cooking) -> Bool {
+  any _, each in in_force { each.original == number and each.replaces_in(cooking) }
 }
 
-proof fn has_every_substitute(food: BitSet, in_force: Map<Text, Substitution>, meals: Span) {
+proof fn has_every_substitute(food: BitSet, in_force: Map<Text, Substitution>, cooking: Cooking) {
   require every _, each in in_force {
-    if food.has(each.original) and each.meals.has_any(meals) { food.has(each.substitute) }
+    if food.has(each.original) and each.covers(cooking) { food.has(each.substitute) }
   }
 
   claim every written: Int {
     every number: Int {
-      if food.has(written) and is_cooked_for(written, number, in_force, meals) {
-        food.has(number) and not is_replaced(number, in_force, meals)
+      if food.has(written) and is_cooked_for(written, number, in_force, cooking) {
+        food.has(number) and not is_replaced(number, in_force, cooking)
       }
     }
   } by {
     prove every steps: Int {
-      if food.has(written) and leads_to(written, number, in_force, meals, steps) {
+      if food.has(written) and leads_to(written, number, in_force, cooking, steps) {
         food.has(number)
       }
     } by {
-      follows_chain(food, written, number, in_force, meals, steps)
+      follows_chain(food, written, number, in_force, cooking, steps)
     }
   }
 }
@@ -230,49 +254,49 @@ proof fn follows_chain(
   written: Int,
   number: Int,
   in_force: Map<Text, Substitution>,
-  meals: Span,
+  cooking: Cooking,
   steps: Int,
 ) {
   require every _, each in in_force {
-    if food.has(each.original) and each.meals.has_any(meals) { food.has(each.substitute) }
+    if food.has(each.original) and each.covers(cooking) { food.has(each.substitute) }
   }
 
-  claim if food.has(written) and leads_to(written, number, in_force, meals, steps) {
+  claim if food.has(written) and leads_to(written, number, in_force, cooking, steps) {
     food.has(number)
   }
 
   if steps > 0 {
     prove every _, each in in_force {
-      if food.has(written) and leads_to(written, each.original, in_force, meals, steps - 1) {
+      if food.has(written) and leads_to(written, each.original, in_force, cooking, steps - 1) {
         food.has(each.original)
       }
     } by {
-      follows_chain(food, written, each.original, in_force, meals, steps - 1)
+      follows_chain(food, written, each.original, in_force, cooking, steps - 1)
     }
   }
 }
 
 // Until a substitution is approved, either ingredient may go into the pot.
-pub proof fn cooks_both(filed: Substitution, in_force: Map<Text, Substitution>, meals: Span) {
+pub proof fn cooks_both(filed: Substitution, in_force: Map<Text, Substitution>, cooking: Cooking) {
   require any _, each in in_force { each == filed }
-  require filed.meals.has_any(meals)
-  require not is_replaced(filed.original, in_force, meals)
-    and not is_replaced(filed.substitute, in_force, meals)
+  require filed.covers(cooking)
+  require not is_replaced(filed.original, in_force, cooking)
+    and not is_replaced(filed.substitute, in_force, cooking)
 
-  claim is_cooked_for(filed.original, filed.original, in_force, meals)
-  claim is_cooked_for(filed.original, filed.substitute, in_force, meals)
+  claim is_cooked_for(filed.original, filed.original, in_force, cooking)
+  claim is_cooked_for(filed.original, filed.substitute, in_force, cooking)
 
-  prove leads_to(filed.original, filed.substitute, in_force, meals, 1)
+  prove leads_to(filed.original, filed.substitute, in_force, cooking, 1)
 }
 
 pub proof fn keeps_original(
   original: Int,
   in_force: Map<Text, Substitution>,
-  meals: Span,
+  cooking: Cooking,
   uncovered: Meal,
 ) {
-  claim if meals.has(uncovered)
+  claim if cooking.meals.has(uncovered)
       and every _, each in in_force { each.original != original or not each.meals.has(uncovered) } {
-    is_cooked_for(original, original, in_force, meals)
+    is_cooked_for(original, original, in_force, cooking)
   }
 }

@@ -7,11 +7,12 @@ import ./dish { Dish, Leftover }
 import ./exposure { Exposure }
 import ./fryer { FryerNumber, Frying, includes_frying, put_in, puts_in }
 import ./ingredient { Number }
-import ./meal { all_meals, Meal, Span }
+import ./lot { Lot }
+import ./meal { Meal }
 import ./menu { Menu, Trace }
 import ./pantry { Pantry }
 import ./profile { Profile }
-import ./substitution { as_cooked, is_cooked_for, Substitution }
+import ./substitution { as_cooked, Cooking, is_cooked_for, Substitution, topping_up }
 
 pub data Kitchen {
   pantry: Pantry,
@@ -57,7 +58,7 @@ fn Kitchen.refill(self, meal: Menu, edit oils: Oils) {
 pub fn fresh_oil(oil: Number, in_force: Map<Text, Substitution>) -> Exposure {
   claim is_filled_with(result, oil, in_force)
 
-  var ingredients = as_cooked(BitSet.of([oil]), in_force, all_meals)
+  var ingredients = as_cooked(BitSet.of([oil]), in_force, topping_up)
   ingredients.add(oil)
   Exposure { ingredients }
 }
@@ -70,17 +71,18 @@ fn Kitchen.retrace_meal(self, edit meal: Menu, earlier: [Menu], edit oils: Oils)
 
   meal.prepare(@cookbook, @substitutions)
   meal.follow_leftovers(earlier, @cookbook, @substitutions)
-  fried = @fry(meal, edit oils)
+  fried_from = @fried_from(meal, oils)
+  fried = @fry(meal, fried_from, edit oils)
   exposures = meal.dishes.map(dish => @exposure(dish, meal.meal, oils, meal.is_released))
   spec traced = exposures
-  meal.retrace(Trace { exposures, fried }, @pantry, @profiles)
+  meal.retrace(Trace { exposures, fried, fried_from }, @pantry, @profiles)
   prove every at, dish in meal.dishes { @takes_oil(dish.recipe, oils, dish.exposure) } by {
     still_takes_oil(self, dish.recipe, oils, traced[at], dish.exposure)
   }
 
   meal.note_pending(@substitutions)
   meal.note_oil_awaited(earlier)
-  prove every dish in meal.dishes { @has_recipe(dish.recipe, meal.meal, dish.exposure) }
+  prove every dish in meal.dishes { @has_recipe(dish, meal.meal, dish.exposure) }
   prove every dish in meal.dishes { dish.exposure.includes(dish.inherited) }
   prove every dish in meal.dishes { @has_oil(dish, old oils, meal.frying()) } by {
     shares_oil(self, dish, old oils, meal.frying(), oils)
@@ -94,7 +96,7 @@ fn Kitchen.exposure(
   oils: Oils,
   may_be_cooked: Bool,
 ) -> Exposure {
-  claim @has_recipe(dish.recipe, served_at, result) and result.includes(dish.inherited)
+  claim @has_recipe(dish, served_at, result) and result.includes(dish.inherited)
   claim @takes_oil(dish.recipe, oils, result)
 
   var reached = Exposure { ingredients: dish.prepared }

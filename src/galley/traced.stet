@@ -27,7 +27,7 @@ pub spec fn Kitchen.has_topped_up(self, oils: Oils) -> Bool {
 pub spec fn is_topped_up(oil: Exposure, in_force: Map<Text, Substitution>) -> Bool {
   every written: Int {
     every number: Int {
-      if oil.ingredients.has(written) and is_cooked_for(written, number, in_force, all_meals) {
+      if oil.ingredients.has(written) and is_cooked_for(written, number, in_force, topping_up) {
         oil.ingredients.has(number)
       }
     }
@@ -36,7 +36,7 @@ pub spec fn is_topped_up(oil: Exposure, in_force: Map<Text, Substitution>) -> Bo
 
 spec fn is_filled_with(oil: Exposure, fresh: Int, in_force: Map<Text, Substitution>) -> Bool {
   every number: Int {
-    if number == fresh or is_cooked_for(fresh, number, in_force, all_meals) {
+    if number == fresh or is_cooked_for(fresh, number, in_force, topping_up) {
       oil.ingredients.has(number)
     }
   }
@@ -98,7 +98,7 @@ spec fn Kitchen.has_traced_meal(self, meal: Menu, earlier: [Menu], oils: Oils) -
       == profile.feeds_everyone(@profiles, meal.meal.date, menu.servings(meal.dishes))
     and meal.knows_of_plans(earlier)
     and every dish in meal.dishes {
-      @has_recipe(dish.recipe, meal.meal, dish.exposure)
+      @has_recipe(dish, meal.meal, dish.exposure)
         and dish.knows_if_fried(@cookbook)
         and menu.has_leftovers(dish, earlier)
         and dish.has_corrections(@cookbook, @substitutions)
@@ -111,11 +111,11 @@ spec fn Kitchen.has_traced_meal(self, meal: Menu, earlier: [Menu], oils: Oils) -
 }
 
 // Food is made of all that its recipe calls for at any depth, or of what stands in for that.
-spec fn Kitchen.has_recipe(self, recipe: Str, served_at: Meal, food: Exposure) -> Bool {
+spec fn Kitchen.has_recipe(self, dish: Dish, served_at: Meal, food: Exposure) -> Bool {
   every written: Int {
     every number: Int {
-      if @cookbook.calls_for(recipe, written)
-          and is_cooked_for(written, number, @substitutions, served_at.alone()) {
+      if @cookbook.calls_for(dish.recipe, written)
+          and is_cooked_for(written, number, @substitutions, dish.cooking(served_at)) {
         food.ingredients.has(number)
       }
     }
@@ -128,7 +128,7 @@ spec fn Kitchen.is_put_in_fryers(self, dish: Dish, served_at: Meal, fried: Fryin
     every written: Int {
       every number: Int {
         if @cookbook.fries(dish.recipe, fryer, written)
-            and is_cooked_for(written, number, @substitutions, served_at.alone()) {
+            and is_cooked_for(written, number, @substitutions, dish.cooking(served_at)) {
           puts_in(fried, fryer, number)
         }
       }

@@ -12,12 +12,12 @@ spec fn Plan.has_in_oil(self, at: Int, fryer: FryerNumber, number: Int) -> Bool 
 spec fn Kitchen.adds_to_oil(self, meal: Menu, fryer: FryerNumber, number: Int) -> Bool {
   puts_in(meal.frying(), fryer, number)
     or (meal.oil_changes.get(fryer) is some(fresh)
-      and (number == fresh or is_cooked_for(fresh, number, @substitutions, all_meals)))
+      and (number == fresh or is_cooked_for(fresh, number, @substitutions, topping_up)))
 }
 
 spec fn Plan.is_served_by(self, at: Int, dish: Dish) -> Bool {
   0 <= at < @menus.size
-    and @kitchen.has_recipe(dish.recipe, @menus[at].meal, dish.exposure)
+    and @kitchen.has_recipe(dish, @menus[at].meal, dish.exposure)
     and @menus[at].knows_of_plans(@menus[..at])
     and dish.knows_if_fried(@kitchen.cookbook)
     and menu.has_leftovers(dish, @menus[..at])

@@ -1,0 +1,66 @@
+// Oil outlasts a meal, so a dish can't say which meal each of its traces came from. `past_frying`
+// has all that each meal's fried dishes have ever been made of. It keeps a substitute for
+// tomorrow's butter from following the butter that went into the oil yesterday.
+part of state
+
+fn State.record_frying(edit self) {
+  claim identical(self, State { ..old self, past_frying: @past_frying })
+
+  for row in @menus.all() {
+    record_lots(edit @past_frying, row.key(), row.value().fried_lots())
+  }
+}
+
+fn record_lots(edit past_frying: store.Table<MealKey, List<Lot>>, key: MealKey, lots: [Lot]) {
+  was = past_frying.get(key) else []
+  var now = copy was
+  for food in lots {
+    if now.find_where(each => each.meals == food.meals) is some(at) {
+      now[at].add_all(food)
+    } else {
+      now.push(food)
+    }
+  }
+
+  if now != was { past_frying.put(key, now) }
+}
+
+// Puts a new substitute in the oil wherever its original has already gone, so that it stays there
+// if the substitution is ended. Returns the meals that the original was from.
+fn State.follow_into_fryers(edit self, filed: Substitution) -> Span? {
+  claim identical(self, State {
+    ..old self,
+    past_frying: @past_frying,
+    menus: @menus,
+    fryers: @fryers,
+  })
+
+  late = Substitution { ..filed, meals: try follow_past_frying(edit @past_frying, filed) }
+  for key in @menus.all().keys() { _ = @menus.update(key, each => each.fry_substitute(late)) }
+  for number in @fryers.all().keys() {
+    _ = @fryers.update(number, each => {
+      if each.oil.shared.follow(late) { each.oil.traces.add(late.substitute) }
+    })
+  }
+
+  late.meals
+}
+
+fn follow_past_frying(
+  edit past_frying: store.Table<MealKey, List<Lot>>,
+  filed: Substitution,
+) -> Span? {
+  var found: Span? = none
+  for (key, was) in past_frying.all().to_list() {
+    var now = copy was
+    for edit food in now {
+      if food.follow(filed) and food.meals?.shared_with(filed.meals) is some(meals) {
+        found = meals.joined_with(found else meals)
+      }
+    }
+
+    if now != was { past_frying.put(key, now) }
+  }
+
+  found
+}
