@@ -1,6 +1,6 @@
 // A recipe may be corrected, or a substitution filed, after its dish has been cooked.
 import server/scenarios
-import ./scenes { dinner, lunch, night, with_recipes }
+import ./scenes { dinner, Galley, lunch, night, with_full_stores, with_recipes }
 
 with scenarios
 
@@ -115,5 +115,66 @@ test "a leftover that's named late is followed through a meal that's already ove
 
     expect galley.traced(night, "soup", "contains") == `["milk"]`
     expect galley.cook.get(dinner).body == record
+  })
+}
+
+fn approve_olive(galley: Galley, from: Str? = none) {
+  galley.approve(galley.substitute_between("butter", "olive", from, none).text_at("id"))
+}
+
+test "an approval doesn't hide a correction to a batch that was released before it" {
+  (from, is_served) = (each(none, some(lunch)), each(true, false))
+  with_full_stores(galley => {
+    _ = galley.add_profile(["milk"])
+    galley.plan_and_clear(lunch, ["roast", "rice"])
+    if is_served { galley.end_service(lunch) }
+    approve_olive(galley, from)
+    galley.plan_stew(dinner, lunch, "rice")
+    galley.plan_and_clear(dinner, ["wedges"])
+
+    galley.write_recipe("rice", ["rice", "butter"])
+    expect galley.traced(dinner, "stew", "contains") == `["milk"]`
+    expect galley.card_status(dinner, "stew") == "withdrawn"
+    expect galley.cook.get(dinner).int_at("gaps.size") == 1
+    if not is_served {
+      expect galley.traced(lunch, "rice", "contains") == `["milk"]`
+      expect galley.card_status(lunch, "rice") == "withdrawn"
+    }
+  })
+}
+
+test "the original goes into the oil with an earlier batch, and not with a later one" {
+  with_full_stores(galley => {
+    galley.plan_and_clear(lunch, ["fish", "rice"])
+    approve_olive(galley)
+    galley.write_fried_recipe("pie", 2, ["butter"])
+    galley.plan(lunch, ["pie"])
+    galley.plan(dinner, ["chips", "wedges"])
+
+    galley.write_fried_recipe("fish", 1, ["cod", "butter"])
+    expect galley.traced(dinner, "chips", "may_contain") == `["fish","milk"]`
+    expect galley.traced(dinner, "wedges", "may_contain") == "[]"
+  })
+}
+
+test "an approval takes the original out of a batch that's released after it" {
+  with_full_stores(galley => {
+    galley.plan(lunch, ["mash"])
+    approve_olive(galley)
+    galley.plan_and_clear(lunch, ["roast"])
+    galley.end_service(lunch)
+    galley.plan_stew(dinner, lunch, "mash")
+    galley.plan_and_clear(dinner, ["wedges"])
+    expect galley.sheet(dinner).body.contains("stew\nNo allergens")
+  })
+}
+
+test "an approval takes the original out of a fresh batch on a menu that was already released" {
+  with_full_stores(galley => {
+    galley.plan_and_clear(lunch, ["roast", "mash"])
+    approve_olive(galley)
+    galley.take_off(lunch, "mash")
+    galley.plan_and_clear(lunch, ["mash"])
+    expect galley.sheet(lunch).body.contains("mash\nNo allergens")
   })
 }
