@@ -151,7 +151,7 @@ fn with_stock(scene: fn(Galley)) {
   with_galley(galley => {
     for id in foods + oils + ["dye", "water"] { galley.stock(id, []) }
     for fryer in 1..=2 { _ = galley.fill(fryer, oils[fryer]) }
-    for id in recipes { galley.write_recipe(id, ["water"]) }
+    for id in recipes + ["hash"] { galley.write_recipe(id, ["water"]) }
     scene(galley)
   })
 }
@@ -196,4 +196,23 @@ test "a substitution that's filed last reaches all that it would have if filed f
     + [Step.end_oldest]
     + random_changes(edit rng, 15)
   expect_no_less(start + day + [Step.file(dye)], than: start + [Step.file(dye)] + day)
+}
+
+// Rule 15. The only fresh batches after the approval are of a hash that uses up leftovers.
+test "food that's been released gets all that it would if a substitution were never approved" (
+  seed: u64,
+) {
+  set_time_limit(120s)
+  var rng = random.new(seed)
+  swap = random_swap(edit rng, pick(edit rng, foods), "dye")
+  before = random_plan(edit rng)
+    + random_changes(edit rng, 10)
+    + menus.map(menu => Step.release(menu))
+    + [Step.file(swap)]
+  after = random_changes(edit rng, 25).map(step => match step {
+    :propose(place, leftover) => Step.propose(Place { ..place, recipe: "hash" }, leftover)
+    else => step
+  })
+
+  expect_no_less(before + [Step.approve_oldest] + after, than: before + after)
 }
