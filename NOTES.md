@@ -18,6 +18,7 @@ None.
 12. The sheet has a card for exactly the dishes that have one on the serving line at that moment.
 13. Nothing in a dish's name can add a line to the sheet.
 14. A substitute reaches every dish on an open menu that has its original from a meal that the substitution covers.
+15. A substitution never takes its original out of a batch that was on a released menu before the approval.
 
 ## Other rules
 - A full meal is a main and a side that the profile can eat. Starters and desserts are extras.
@@ -35,7 +36,7 @@ None.
 - What came only through shared oil gives a "may contain". It counts as being from each meal, from the first to the last whose food was in that oil, that had it in any fried dish when the substitution was filed. A substitute that reaches a fryer's oil this way stays there until it's drained.
 - Any substitution for a fryer's oil adds its substitute, whatever its bounds. In a chain of substitutes for oil, only an approved one with no bounds takes out a link, because of rule 11.
 - A substitution's signer needn't say which labels they saw. A label that changes while the first signer is reading it is signed for as it then stands.
-- Approving a substitution says that the original is out of every dish that it covers and that's still a draft, including its sauces. It stays in any leftovers that a dish has already named.
+- Approving a substitution says that the original is out of every dish that it covers and that's still a draft, including its sauces. It stays in any leftovers that a dish has already named. In a batch that was on a released menu before the approval, both ingredients count, even if its recipe only calls for the original later.
 - A change to either ingredient's label, even to its name, takes back a substitution's signature that's waiting for the other. Checking a label, or sending the same one again, isn't a change. An approved substitution stays approved.
 - A substitute that adds no allergen leaves a menu cleared while it waits for approval.
 - Ending a substitution isn't itself a substitution. One signer can do it. It brings the original back, and withdraws only the cards that then lack a warning.
@@ -43,7 +44,7 @@ None.
 - A dish on a released menu keeps all that has ever reached it, even a substitute that was then rejected. To start a fresh batch, take it off the menu and propose it again. Only a clearance then takes a warning off its card.
 - A leftover has all that reached any batch of its dish since that menu's release, even a batch that has been taken off.
 - For a dish on an open menu, each leftover also has every ingredient that its recipe calls for now, at any depth. That holds whether its meal is open or over, for a batch that was taken off, and for leftovers within leftovers. What a dish gains this way stays.
-- Those recipes, and all else that the leftovers are made of, count as cooked for all the meals from the dish's oldest leftover, in any chain, to its newest. A substitution that covers any of them adds its substitute, and only an approved one that covers them all takes its original out.
+- Those recipes, and all else that the leftovers are made of, count as cooked for all the meals from the dish's oldest leftover, in any chain, to its newest. A substitution that covers any of them adds its substitute, and only one that covers them all, and was approved before the dish or any of those leftovers was on a released menu, takes its original out.
 - If a dish is proposed again with another leftover, chains of leftovers that run through it gain that one's recipe, even past a meal that's over. A batch that has been taken off keeps just the leftovers that it had.
 - Food is fried in the order of its meals, so dinner's frying doesn't reach lunch. Whatever is fried early or off the menu has to be recorded as a use of the fryer.
 - A fryer keeps what a released menu would have fried in it, even if the dish has left the menu, and keeps a substitute for its oil. An oil change clears both, apart from what's in the dishes that are still to be fried there.

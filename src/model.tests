@@ -72,7 +72,11 @@ data Swap {
   meals: List<Int>,
   signers: Set<Signer> = Set(),
   already_fried: List<Int> = [],
+  approved_at: Int = not_yet,
 }
+
+// Times are counts of steps.
+const not_yet = Int.max_value()
 
 // Meals are given by their places. The first and the last stand for all before and after the four.
 const every_meal: List<Int> = [-1, 0, 1, 2, 3, 4]
@@ -112,6 +116,7 @@ data Food {
   leftovers: Set<(Sitting, Dish)> = Set(),  // those that are in it, at any depth
   oil: Lot = Lot {},  // what any of it was fried in
   shared: Lot = Lot {},  // what menus had put in that oil
+  released_at: Int = not_yet,  // when any batch in it was first on a released menu
 }
 
 fn Food.leftover_meals(self) -> List<Int> { between(@leftovers.map(each => Int(each.0))) }
@@ -132,6 +137,7 @@ fn Food.add_all(edit self, other: Food) {
   @leftovers.add_all(other.leftovers)
   @oil.add_all(other.oil)
   @shared.add_all(other.shared)
+  @released_at = min(@released_at, other.released_at)
 }
 
 data Batch {
@@ -142,6 +148,7 @@ data Batch {
   food: Food = Food {},
   warning: Warning = Warning {},
   has_card_up: Bool = false,
+  released_at: Int = not_yet,
 }
 
 fn Batch.meals(self, own: Int) -> List<Int> { between(@inherited.leftover_meals() + [own]) }
@@ -204,9 +211,10 @@ data Model {
   ever_fried: Set<(Text, Int)> = Set(),  // each product of a fried dish, with each meal it's from
   meals: List<Meal> = Sitting.all.map(_ => Meal {}),
   people: List<Person> = [],
+  now: Int = 0,
 }
 
-fn Model.stand_ins(self, product: Str, meals: [Int]) -> Set<Text> {
+fn Model.stand_ins(self, product: Str, meals: [Int], released_at: Int = not_yet) -> Set<Text> {
   var products = Set.of([copy product])
   for _ in @swaps {
     for swap in @swaps {
@@ -214,16 +222,24 @@ fn Model.stand_ins(self, product: Str, meals: [Int]) -> Set<Text> {
     }
   }
 
-  replacing = @swaps.filter(swap => swap.signers.size == 2 and meals.all(at => swap.meals.has(at)))
+  replacing =
+    @swaps.filter(swap => swap.approved_at < released_at and meals.all(at => swap.meals.has(at)))
   products.difference(Set.of(replacing.map(swap => swap.from)))
 }
 
-fn Model.with_stand_ins(self, products: Set<Text>, meals: [Int]) -> Set<Text> {
-  products.union(Set.of(products.keys().flat_map(each => @stand_ins(each, meals).keys())))
+fn Model.with_stand_ins(
+  self,
+  products: Set<Text>,
+  meals: [Int],
+  released_at: Int = not_yet,
+) -> Set<Text> {
+  products.union(
+    Set.of(products.keys().flat_map(each => @stand_ins(each, meals, released_at).keys()))
+  )
 }
 
 fn Model.follow_oil(self, edit food: Food) {
-  food.oil.products = @with_stand_ins(food.oil.products, food.oil.meals)
+  food.oil.products = @with_stand_ins(food.oil.products, food.oil.meals, food.released_at)
   food.add_ingredients(copy food.oil.products)
   for _ in @swaps {
     for swap in @swaps { food.follow_shared(swap) }
@@ -276,8 +292,11 @@ fn Model.sources(self, batch: Batch, sitting: Sitting, vats: Map<Vat, Food>) -> 
 // The recipe itself, and those inside it.
 fn Model.parts(self, dish: Dish) -> List<Dish> { Dish.all.filter(part => @is_inside(part, dish)) }
 
-fn Model.calls_for(self, dish: Dish, meals: [Int]) -> Set<Text> {
-  Set.of(@parts(dish).flat_map(part => @stand_ins(@recipes[part].product.name, meals).keys()))
+fn Model.calls_for(self, dish: Dish, meals: [Int], released_at: Int = not_yet) -> Set<Text> {
+  Set.of(
+    @parts(dish)
+      .flat_map(part => @stand_ins(@recipes[part].product.name, meals, released_at).keys())
+  )
 }
 
 // The parts of a recipe that go into a fryer.
@@ -294,17 +313,15 @@ fn Model.cook(
   self,
   dish: Dish,
   sitting: Sitting,
-  leftovers: Food,
+  batch: Batch,
   vats: Map<Vat, Food>,
   edit fried: Map<Vat, Set<Text>>,
 ) -> Food {
   recipe = @recipes[dish]
-  products = @stand_ins(recipe.product.name, [Int(sitting)])
+  products = @stand_ins(recipe.product.name, [Int(sitting)], batch.released_at)
   var food = Food { made_of: products, touched: products }
-  food.add_all(leftovers)
-  for inner in recipe.inner {
-    food.add_all(@cook(inner, sitting, leftovers, vats, edit fried))
-  }
+  food.add_all(batch.inherited)
+  for inner in recipe.inner { food.add_all(@cook(inner, sitting, batch, vats, edit fried)) }
 
   if recipe.vat is some(vat) {
     fried.get_or_insert(vat, Set()).add_all(food.touched)
@@ -380,28 +397,14 @@ fn Model.trace(edit self) {
     }
 
     for edit batch in meal.batches {
-      batch.prepared_with = @with_stand_ins(batch.prepared_with, [Int(sitting)])
-      batch.prepared_with.add_all(@calls_for(batch.dish, [Int(sitting)]))
-      batch.food.add_ingredients(batch.prepared_with)
-      if batch.leftover is some((earlier, dish)) {
-        batch.inherited.leftovers.add((earlier, dish))
-        batch.inherited.add_all(@left_of(earlier, dish) else Food {})
-      }
-
-      @follow_oil(edit batch.inherited)
-      places = batch.inherited.leftover_meals()
-      for (_, dish) in batch.inherited.leftovers.keys() {
-        batch.inherited.add_ingredients(@calls_for(dish, places))
-      }
-
-      batch.inherited.add_ingredients(@with_stand_ins(batch.inherited.made_of, places))
+      @prepare(edit batch, sitting)
       meal.fried_from.add_all(@sources(batch, sitting, vats))
     }
 
     // Cooking everything a few times over lets each batch come before each other one.
     for _ in 0..6 {
       for edit batch in meal.batches {
-        batch.food.add_all(@cook(batch.dish, sitting, batch.inherited, vats, edit meal.fried))
+        batch.food.add_all(@cook(batch.dish, sitting, batch, vats, edit meal.fried))
       }
     }
 
@@ -421,6 +424,28 @@ fn Model.trace(edit self) {
     @update_warnings(edit meal, sitting.day)
     @meals[Int(sitting)] = meal
   }
+}
+
+// Follows a batch's recipe and its leftovers.
+fn Model.prepare(self, edit batch: Batch, sitting: Sitting) {
+  if @meals[Int(sitting)].is_released { batch.released_at = min(batch.released_at, @now) }
+  batch.food.released_at = min(batch.food.released_at, batch.released_at)
+  batch.prepared_with = @with_stand_ins(batch.prepared_with, [Int(sitting)], batch.released_at)
+  batch.prepared_with.add_all(@calls_for(batch.dish, [Int(sitting)], batch.released_at))
+  batch.food.add_ingredients(batch.prepared_with)
+  if batch.leftover is some((earlier, dish)) {
+    batch.inherited.leftovers.add((earlier, dish))
+    batch.inherited.add_all(@left_of(earlier, dish) else Food {})
+  }
+
+  @follow_oil(edit batch.inherited)
+  places = batch.inherited.leftover_meals()
+  released_at = min(batch.released_at, batch.inherited.released_at)
+  for (_, dish) in batch.inherited.leftovers.keys() {
+    batch.inherited.add_ingredients(@calls_for(dish, places, released_at))
+  }
+
+  batch.inherited.add_ingredients(@with_stand_ins(batch.inherited.made_of, places, released_at))
 }
 
 fn Model.note_fried(edit self, batch: Batch, sitting: Sitting) {
@@ -668,7 +693,9 @@ fn Model.follow(edit self, step: Step, reply: Reply) {
     :sign_substitution(from, signer) => {
       id = copy @swap_of(from)?.id
       for edit swap in @swaps {
-        if id == swap.id { swap.signers.add(signer) }
+        if id != swap.id { continue }
+        swap.signers.add(signer)
+        if swap.signers.size == 2 { swap.approved_at = @now }
       }
     }
     :end_substitution(from) => {
@@ -863,6 +890,7 @@ fn Model.swap_path(self, from: Product) -> Text { "/substitutions/{@swap_of(from
 // Takes a step on the server, which has to accept it or refuse it just as the model does.
 fn Model.take_step(edit self, galley: Galley, step: Step) {
   for edit meal in @meals { meal.is_revised = false }
+  @now += 1
   reply = @send(galley, step)
   if @refusal(step) is some(error) {
     expect reply.text_at("error") == error

@@ -204,12 +204,17 @@ test "food that's been released gets all that it would if a substitution were ne
 ) {
   set_time_limit(120s)
   var rng = random.new(seed)
-  swap = random_swap(edit rng, pick(edit rng, foods), "dye")
+  var swap = Swap { original: pick(edit rng, foods), substitute: "dye" }
+  if rng.below(2) == 0 { swap = random_swap(edit rng, swap.original, "dye") }
   before = random_plan(edit rng)
     + random_changes(edit rng, 10)
     + menus.map(menu => Step.release(menu))
     + [Step.file(swap)]
-  after = random_changes(edit rng, 25).map(step => match step {
+  correction = Recipe { ..random_recipe(edit rng, "pie"), food: swap.original }
+  changes = random_changes(edit rng, 20)
+    + List.filled_by(menus.size, at => random_proposal(edit rng, at, "hash"))
+    + [Step.write(correction)]
+  after = changes.map(step => match step {
     :propose(place, leftover) => Step.propose(Place { ..place, recipe: "hash" }, leftover)
     else => step
   })

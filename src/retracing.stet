@@ -69,6 +69,7 @@ fn State.kitchen(self) -> Kitchen {
     cookbook: @cookbook(),
     profiles: @profiles.all().to_map(),
     substitutions: @substitutions.all().to_map(),
+    last_approval: @last_approval,
   }
 }
 

@@ -7,7 +7,7 @@ import time { Date }
 import server/saved_state { Tx }
 import server/store
 import ./access { Role }
-import ./galley/approval { Approval }
+import ./galley/approval { Approval, Signature }
 import ./galley/cookbook { Cookbook, Recipe }
 import ./galley/dish { Dish, Leftover }
 import ./galley/exposure { Exposure }
@@ -45,6 +45,7 @@ pub type State {
 
   // A new menu's revisions go on from here, so it can't be mistaken for one that was discarded.
   pub last_discarded_revision: Int = 0,
+  last_approval: Moment = Moment.epoch(),  // of any substitution, even one that has ended
   pub readonly has_dated_old_chains: Bool = false,
 }
 
@@ -190,6 +191,18 @@ pub fn State.save_recipe(edit self, id: Str, take recipe: Recipe) {
   save_all(edit @menus, menus)
 }
 
+pub fn State.sign_substitution(edit self, id: Str, signature: Signature) -> Substitution {
+  var signed = error.found(@substitutions.get(id))
+  signed.approval.sign(signature)
+  if signed.approval.is_complete() {
+    @last_approval = max(signature.at, @last_approval + 1ms)
+    signed.approved_at = @last_approval
+  }
+
+  @substitutions.put(id, signed)
+  signed
+}
+
 // Takes back the signatures of someone who has lost their role, where the other is still to come.
 pub fn State.retract_signatures(edit self, member_id: Str) {
   for key in @menus.all().keys() {
@@ -293,6 +306,7 @@ pub State is saved_state.Stored {
       past_frying: _,
       history: entries,
       last_discarded_revision: _,
+      last_approval: _,
       has_dated_old_chains: _,
     } = after
 

@@ -11,7 +11,7 @@ import ./ids { Id, Name }
 import ./lot { Lot }
 import ./meal { all_meals, Meal, Sitting, Span }
 import ./pantry { Pantry }
-import ./substitution { as_cooked, Cooking, is_cooked_for, Substitution }
+import ./substitution { as_cooked, Cooking, Cutoff, is_cooked_for, Substitution }
 
 pub type Course = starter | main | side | dessert
 
@@ -42,6 +42,7 @@ pub type Dish {
 
   // What its own recipe has put into it, since cooking may have begun.
   pub readonly prepared: BitSet = BitSet.new(),
+  pub readonly cutoff: Cutoff = none,
 
   // Nothing is ruled out until the dish has been traced.
   pub readonly warnings: Warnings = Warnings { has_unchecked_label: true },
@@ -91,9 +92,13 @@ pub fn Dish.correct_leftovers(
 // The meals that its leftovers may have been cooked for.
 pub fn Dish.leftover_meals(self) -> Span { @inherited.leftover_meals else all_meals }
 
-pub fn Dish.leftover_cooking(self) -> Cooking { Cooking { meals: @leftover_meals() } }
+pub fn Dish.leftover_cooking(self) -> Cooking {
+  Cooking { meals: @leftover_meals(), cutoff: substitution.earlier_of(@cutoff, @inherited.cutoff) }
+}
 
-pub fn Dish.cooking(self, served_at: Meal) -> Cooking { Cooking { meals: served_at.alone() } }
+pub fn Dish.cooking(self, served_at: Meal) -> Cooking {
+  Cooking { meals: served_at.alone(), cutoff: @cutoff }
+}
 
 // All that it's made of, by the meals that it came from.
 pub fn Dish.lots(self, served_at: Meal) -> List<Lot> {
@@ -107,20 +112,26 @@ pub fn Dish.leftover_lot(self) -> Lot {
 }
 
 // Follows its recipe. A dish that may have been cooked keeps what it had, and gains the substitutes
-// for that too.
+// for that too. `cutoff` is what a batch that was proposed for its menu now would have.
 pub fn Dish.prepare(
   edit self,
   book: Cookbook,
   in_force: Map<Text, Substitution>,
   served_at: Meal,
-  may_be_cooked: Bool,
+  cutoff: Cutoff,
 ) {
   claim @knows_if_fried(book)
-  claim identical(self, Dish { ..old self, is_fried: @is_fried, prepared: @prepared })
+  claim identical(self, Dish {
+    ..old self,
+    is_fried: @is_fried,
+    prepared: @prepared,
+    cutoff: @cutoff,
+  })
 
   makeup = book.makeup(@recipe)
   @is_fried = not makeup.fried.is_empty()
-  if not may_be_cooked { @prepared.clear() }
+  @cutoff = @cutoff else cutoff
+  if @cutoff is none { @prepared.clear() }
   var written = copy makeup.food.ingredients
   written.add_all(@prepared)
   @prepared.add_all(as_cooked(written, in_force, @cooking(served_at)))

@@ -3,7 +3,7 @@
 import bitset { BitSet }
 import ./lot { Lot }
 import ./meal { Meal, Span }
-import ./substitution { as_cooked, Cooking, Substitution }
+import ./substitution { as_cooked, Cooking, Cutoff, Substitution }
 
 pub data Exposure {
   ingredients: BitSet = BitSet.new(),  // what it's made of
@@ -16,6 +16,8 @@ pub data Exposure {
 
   oil: Lot = Lot {},     // those of its ingredients that any part of it was fried in
   shared: Lot = Lot {},  // those of its traces that a menu put in the oil, and not a recorded use
+
+  cutoff: Cutoff = none,  // the earliest of any batch that's in it
 }
 
 pub spec fn Exposure.includes(self, other: Exposure) -> Bool {
@@ -31,6 +33,7 @@ pub spec fn Exposure.includes(self, other: Exposure) -> Bool {
     and @spans(other.leftover_meals)
     and @oil.includes(other.oil)
     and @shared.includes(other.shared)
+    and substitution.is_by(@cutoff, other.cutoff)
 }
 
 pub fn Exposure.spans(self, meals: Span?) -> Bool { meal.spans(@leftover_meals, meals) }
@@ -42,6 +45,7 @@ pub fn Exposure.add_all(edit self, other: Exposure) {
   if other.leftover_meals is some(meals) { @add_leftover_meals(meals) }
   @oil.add_all(other.oil)
   @shared.add_all(other.shared)
+  @cutoff = substitution.earlier_of(@cutoff, other.cutoff)
 }
 
 // Adds what a meal puts into this oil. `from_menus` says where any of that came from.
@@ -59,7 +63,7 @@ pub fn Exposure.add_fryer(edit self, held: Exposure, served_at: Meal) {
 // Adds the substitutes for what it has from fryers, even if they've since been drained.
 pub fn Exposure.follow_oil(edit self, in_force: Map<Text, Substitution>) {
   if @oil.meals is some(meals) {
-    oils = as_cooked(@oil.ingredients, in_force, Cooking { meals })
+    oils = as_cooked(@oil.ingredients, in_force, Cooking { meals, cutoff: @cutoff })
     @oil.ingredients.add_all(oils)
     @ingredients.add_all(oils)
   }

@@ -11,10 +11,9 @@ fn Kitchen.fry(self, meal: Menu, fried_from: Lot, edit oils: Oils) -> Frying {
 
   claim includes_oils(oils, old oils) and has_frying(oils, result)
 
-  loads = @loads(meal.dishes)
   var fried = meal.already_fried()
   @fry_leftovers(meal.dishes, edit fried)
-  @fry_loads(loads, meal.meal, edit fried)
+  loads = @fry_recipes(meal.dishes, meal.meal, edit fried)
   carry_oil(loads, oils, edit fried)
   add_frying(edit oils, fried, fried_from)
   fried
@@ -41,14 +40,36 @@ fn Kitchen.fried_from(self, meal: Menu, oils: Oils) -> Lot {
   sources
 }
 
-fn Kitchen.loads(self, dishes: [Dish]) -> Loads {
-  claim every dish in dishes { @cookbook.has_loads_of(result, dish.recipe) }
+// The loads of the dishes that have this cutoff.
+fn Kitchen.loads(self, dishes: [Dish], cutoff: Cutoff) -> Loads {
+  claim every dish in dishes {
+    dish.cutoff != cutoff or @cookbook.has_loads_of(result, dish.recipe)
+  }
 
   var loads = Loads()
   for at, dish in dishes {
-    invariant every done in dishes[..at] { @cookbook.has_loads_of(loads, done.recipe) }
+    invariant every done in dishes[..at] {
+      done.cutoff != cutoff or @cookbook.has_loads_of(loads, done.recipe)
+    }
 
-    cookbook.add_loads(edit loads, @cookbook.makeup(dish.recipe).fried)
+    if dish.cutoff == cutoff {
+      cookbook.add_loads(edit loads, @cookbook.makeup(dish.recipe).fried)
+    }
+  }
+
+  loads
+}
+
+// Fries what the dishes' recipes call for, and returns their loads. Most share one cutoff, so those
+// are cooked together.
+fn Kitchen.fry_recipes(self, dishes: [Dish], served_at: Meal, edit fried: Frying) -> Loads {
+  var loads = Loads(), cutoffs = List<Cutoff>()
+  for dish in dishes {
+    if cutoffs.has(dish.cutoff) { continue }
+    cutoffs.push(dish.cutoff)
+    alike = @loads(dishes, dish.cutoff)
+    @fry_loads(alike, dish.cooking(served_at), edit fried)
+    cookbook.add_loads(edit loads, alike)
   }
 
   loads
@@ -68,28 +89,25 @@ fn Kitchen.fry_leftovers(self, dishes: [Dish], edit fried: Frying) {
   }
 }
 
-fn Kitchen.fry_loads(self, loads: Loads, served_at: Meal, edit fried: Frying) {
+fn Kitchen.fry_loads(self, loads: Loads, cooking: Cooking, edit fried: Frying) {
   claim includes_frying(fried, old fried)
-  claim every fryer, load in loads { @is_load_fried(load.ingredients, served_at, fryer, fried) }
+  claim every fryer, load in loads { @is_load_fried(load.ingredients, cooking, fryer, fried) }
 
   for fryer, load in loads {
-    put_in(edit fried, fryer, as_cooked(load.ingredients, @substitutions, Cooking {
-      meals: served_at.alone(),
-    }))
+    put_in(edit fried, fryer, as_cooked(load.ingredients, @substitutions, cooking))
   }
 }
 
 spec fn Kitchen.is_load_fried(
   self,
   load: BitSet,
-  served_at: Meal,
+  cooking: Cooking,
   fryer: FryerNumber,
   fried: Frying,
 ) -> Bool {
   every written: Int {
     every number: Int {
-      if load.has(written)
-          and is_cooked_for(written, number, @substitutions, Cooking { meals: served_at.alone() }) {
+      if load.has(written) and is_cooked_for(written, number, @substitutions, cooking) {
         puts_in(fried, fryer, number)
       }
     }

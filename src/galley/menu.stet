@@ -329,12 +329,18 @@ pub fn Menu.note_pending(edit self, in_force: Map<Text, Substitution>) {
   })
 }
 
-pub fn Menu.prepare(edit self, book: Cookbook, in_force: Map<Text, Substitution>) {
+pub fn Menu.prepare(
+  edit self,
+  book: Cookbook,
+  in_force: Map<Text, Substitution>,
+  last_approval: Moment,
+) {
   claim every each in @dishes { each.knows_if_fried(book) }
   claim @follows(old self) and identical(self, Menu { ..old self, dishes: @dishes })
   claim every at, each in @dishes { identical(each.exposure, (old @dishes)[at].exposure) }
 
-  for edit each in @dishes { each.prepare(book, in_force, @meal, @is_released) }
+  cutoff = if @is_released { some(last_approval) } else { none }
+  for edit each in @dishes { each.prepare(book, in_force, @meal, cutoff) }
 }
 
 pub fn servings(dishes: [Dish]) -> List<Serving> {

@@ -20,10 +20,26 @@ pub data Substitution {
   // From the first to the last of those meals whose food had taken the original into a fryer by the
   // time this was filed. Any that's fried afterward takes the substitute in with it.
   already_fried: Span? = none,
+
+  // This is later than every approval before it, whatever the clock said.
+  approved_at: Moment = Moment.epoch(),
 }
 
 // What decides which substitutions apply to some ingredients.
-pub data Cooking { meals: Span, is_through_shared_oil: Bool = false }
+pub data Cooking { meals: Span, cutoff: Cutoff = none, is_through_shared_oil: Bool = false }
+
+// The time of the last approval that came before some food was on a released menu. A later one
+// can't take anything out of it. A draft's food has none.
+pub type Cutoff = Moment?
+
+pub fn earlier_of(one: Cutoff, other: Cutoff) -> Cutoff {
+  if is_by(one, other) { one } else { other }
+}
+
+pub fn is_by(one: Cutoff, other: Cutoff) -> Bool {
+  last = other else return true
+  one is some(first) and first <= last
+}
 
 // A fryer may be topped up at any time.
 pub const topping_up = Cooking { meals: meal.all_meals }
@@ -38,7 +54,10 @@ pub fn Substitution.covers(self, cooking: Cooking) -> Bool {
 
 // Whether the original is left out.
 fn Substitution.replaces_in(self, cooking: Cooking) -> Bool {
-  @approval.is_complete() and @meals.has_all(cooking.meals) and not cooking.is_through_shared_oil
+  @approval.is_complete()
+    and @meals.has_all(cooking.meals)
+    and is_by(@approved_at, cooking.cutoff)
+    and not cooking.is_through_shared_oil
 }
 
 // An original's unchecked label might hide anything, but that doesn't excuse the substitute.

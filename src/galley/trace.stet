@@ -12,13 +12,14 @@ import ./meal { Meal }
 import ./menu { Menu, Trace }
 import ./pantry { Pantry }
 import ./profile { Profile }
-import ./substitution { as_cooked, Cooking, is_cooked_for, Substitution, topping_up }
+import ./substitution { as_cooked, Cooking, Cutoff, is_cooked_for, Substitution, topping_up }
 
 pub data Kitchen {
   pantry: Pantry,
   cookbook: Cookbook,
   profiles: Map<Text, Profile>,
   substitutions: Map<Text, Substitution>,
+  last_approval: Moment,
 }
 
 pub type Oils = Map<FryerNumber, Exposure>
@@ -69,7 +70,7 @@ fn Kitchen.retrace_meal(self, edit meal: Menu, earlier: [Menu], edit oils: Oils)
     and meal.remembers(old meal)
   claim includes_oils(oils, old oils) and has_frying(oils, meal.frying())
 
-  meal.prepare(@cookbook, @substitutions)
+  meal.prepare(@cookbook, @substitutions, @last_approval)
   meal.follow_leftovers(earlier, @cookbook, @substitutions)
   fried_from = @fried_from(meal, oils)
   fried = @fry(meal, fried_from, edit oils)
@@ -99,7 +100,7 @@ fn Kitchen.exposure(
   claim @has_recipe(dish, served_at, result) and result.includes(dish.inherited)
   claim @takes_oil(dish.recipe, oils, result)
 
-  var reached = Exposure { ingredients: dish.prepared }
+  var reached = Exposure { ingredients: dish.prepared, cutoff: dish.cutoff }
   reached.add_all(dish.inherited)
   if may_be_cooked { reached.add_all(dish.exposure) }
   fryers = @cookbook.makeup(dish.recipe).food.fryers.list()

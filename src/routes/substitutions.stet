@@ -105,9 +105,7 @@ fn withdrawn_cards(state: State, cause: Withdrawal) -> List<WithdrawnCard> {
 fn add_signature(caller: SignedIn<Text>, request: Request, id: Str) -> Response {
   database.write(request, caller, (state, tx) => {
     signature = access.signature(state, tx.user_id, tx.now)
-    var signed = error.found(state.substitutions.get(id))
-    signed.approval.sign(signature)
-    state.substitutions.put(id, signed)
+    signed = state.sign_substitution(id, signature)
     http.json_of(200, view(state, id, signed))
   })
 }
