@@ -1,0 +1,63 @@
+// A fried dish that's taken off a released menu may have been in the oil by then.
+import server/scenarios
+import ./scenes { breakfast, dinner, dishes_json, Galley, lunch, with_full_stores }
+
+with scenarios
+
+fn add_egg_to_kiev(galley: Galley) {
+  galley.write_fried_recipe("kiev", 1, ["chicken", "butter", "egg"])
+}
+
+test "a substitution or a correction for a dish that was taken off reaches its oil" {
+  is_correction = each(true, false)
+  with_full_stores(galley => {
+    galley.plan_and_clear(lunch, ["kiev", "chips"])
+    galley.plan_and_clear(dinner, ["roast", "chips"])
+    galley.take_off(lunch, "kiev")
+    if is_correction {
+      add_egg_to_kiev(galley)
+    } else {
+      expect galley.file_margarine_for(lunch).json_at("withdrawn_cards")
+        == dishes_json([(lunch, "chips"), (dinner, "chips")])
+    }
+
+    for menu in [lunch, dinner] {
+      expect galley.card_status(menu, "chips") == "withdrawn"
+      expect galley.traced(menu, "chips", "may_contain")
+        == if is_correction { `["eggs","milk"]` } else { `["milk","soya"]` }
+    }
+  })
+}
+
+test "a correction to its leftovers reaches that oil too, and stays once the meal is over" {
+  with_full_stores(galley => {
+    galley.serve(breakfast, "roast", "rice")
+    galley.clear_with(lunch, "fish", breakfast, "roast")
+    galley.take_off(lunch, "fish")
+    galley.write_recipe("roast", ["chicken", "egg"])
+    galley.end_service(lunch)
+    galley.plan(dinner, ["chips"])
+    expect galley.traced(dinner, "chips", "may_contain") == `["eggs","fish"]`
+  })
+}
+
+test "oil that was filled after a dish was taken off gains nothing from it" {
+  with_full_stores(galley => {
+    galley.plan_and_clear(lunch, ["kiev", "rice"])
+    galley.take_off(lunch, "kiev")
+    _ = galley.fill(1)
+    galley.plan_and_clear(dinner, ["roast", "chips"])
+    expect galley.file_margarine_for(lunch).json_at("withdrawn_cards") == "[]"
+    add_egg_to_kiev(galley)
+    expect galley.sheet(dinner).body.contains("chips\nNo allergens")
+  })
+}
+
+test "a dish that was taken off doesn't follow its recipe to another fryer" {
+  with_full_stores(galley => {
+    galley.plan_and_clear(lunch, ["kiev", "wedges"])
+    galley.take_off(lunch, "kiev")
+    galley.write_fried_recipe("kiev", 2, ["chicken", "butter"])
+    expect galley.sheet(lunch).body.contains("wedges\nNo allergens")
+  })
+}
