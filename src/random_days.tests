@@ -221,3 +221,29 @@ test "food that's been released gets all that it would if a substitution were ne
 
   expect_no_less(before + [Step.approve_oldest] + after, than: before + after)
 }
+
+// Nothing names the hash as a leftover. Once it could have gone, no fryer is drained, no meal is
+// reopened and recipes only change their ingredients.
+test "other dishes get all that they would from a released dish if it weren't taken off" (
+  seed: u64,
+) {
+  set_time_limit(120s)
+  var rng = random.new(seed)
+  at = rng.below(menus.size - 1)
+  before = random_plan(edit rng) + [
+    Step.write(random_recipe(edit rng, "hash")),
+    random_proposal(edit rng, at, "hash"),
+    :release(menus[at]),
+  ]
+
+  written = before.filter_map(step => if step is :write(recipe) { some(recipe) } else { none })
+  after = random_changes(edit rng, 25).map(step => match step {
+    :write(_) | :fill(_, _) =>
+      Step.write(Recipe { ..written[rng.below(written.size)], food: pick(edit rng, foods) })
+    :reopen(_) => :file(random_swap(edit rng, pick(edit rng, foods), "dye"))
+    else => step
+  })
+
+  removal = Step.take_off(Place { menu: menus[at], recipe: "hash" })
+  expect_no_less(before + [removal] + after, than: before + after)
+}
