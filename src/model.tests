@@ -149,6 +149,7 @@ data Batch {
   warning: Warning = Warning {},
   has_card_up: Bool = false,
   released_at: Int = not_yet,
+  vats: List<Vat> = Vat.all,  // those that it can still go into
 }
 
 fn Batch.meals(self, own: Int) -> List<Int> { between(@inherited.leftover_meals() + [own]) }
@@ -164,6 +165,7 @@ data Meal {
   fried_from: Lot = Lot {},
   cooked: Map<Dish, Food> = Map(),     // all that has been in any batch since the release
   removed: Set<(Dish, Dish)> = Set(),  // each batch that has left since then, with each dish in it
+  taken_off: List<Batch> = [],         // those of them that were fried
   plans: Map<Vat, Product> = Map(),
   old_oil: Map<Vat, Food> = Map(),  // what the fryers hold before those plans are carried out
   gaps: List<Gap> = [],
@@ -272,15 +274,18 @@ fn Model.file(edit self, take swap: Swap) {
 // Where the food that a batch takes into its fryers is from, apart from what was fried off the
 // menu.
 fn Model.sources(self, batch: Batch, sitting: Sitting, vats: Map<Vat, Food>) -> Lot {
-  if not @is_fried(batch.dish) { return Lot {} }
+  fried_parts =
+    @parts(batch.dish).filter(each => @recipes[each].vat is some(vat) and batch.vats.has(vat))
+  if fried_parts.is_empty() { return Lot {} }
   var lot = Lot {
     products: batch.prepared_with.union(batch.inherited.made_of),
     meals: batch.meals(Int(sitting)),
   }
 
   lot.add_all(batch.inherited.shared)
-  for part in @parts(batch.dish).filter(each => @recipes[each].vat is not none) {
+  for part in fried_parts {
     for vat in @recipes[part].inner.flat_map(inner => @vats_of(inner)) {
+      if not batch.vats.has(vat) { continue }
       lot.add_all(vats[vat].shared)
       lot.products.add_all(vats[vat].made_of)
     }
@@ -323,7 +328,7 @@ fn Model.cook(
   food.add_all(batch.inherited)
   for inner in recipe.inner { food.add_all(@cook(inner, sitting, batch, vats, edit fried)) }
 
-  if recipe.vat is some(vat) {
+  if recipe.vat is some(vat) and batch.vats.has(vat) {
     fried.get_or_insert(vat, Set()).add_all(food.touched)
     food.add_all(Food { made_of: vats[vat].made_of, touched: vats[vat].touched.union(fried[vat]) })
   }
@@ -401,8 +406,15 @@ fn Model.trace(edit self) {
       meal.fried_from.add_all(@sources(batch, sitting, vats))
     }
 
+    for edit batch in meal.taken_off {
+      @prepare(edit batch, sitting)
+      meal.fried_from.add_all(@sources(batch, sitting, vats))
+      @note_fried(batch, sitting)
+    }
+
     // Cooking everything a few times over lets each batch come before each other one.
     for _ in 0..6 {
+      for batch in meal.taken_off { _ = @cook(batch.dish, sitting, batch, vats, edit meal.fried) }
       for edit batch in meal.batches {
         batch.food.add_all(@cook(batch.dish, sitting, batch, vats, edit meal.fried))
       }
@@ -657,6 +669,7 @@ fn Model.follow(edit self, step: Step, reply: Reply) {
       @residue[vat] = Food {}
       for at, meal in copy @meals {
         if meal.is_served { continue }
+        for edit batch in @meals[at].taken_off { batch.vats.retain(each => each != vat) }
         to_come = meal.batches.filter(each => not @parts_in(vat, each.dish).is_empty())
         @meals[at].fried.get_or_insert(vat, Set())
           .retain(product => to_come.any(each => each.food.made_of.has(product)))
@@ -673,6 +686,9 @@ fn Model.follow(edit self, step: Step, reply: Reply) {
       if @meals[Int(sitting)].is_released and copy @batch(sitting, dish) is some(batch) {
         @meals[Int(sitting)].removed.add((dish, dish))
         for (_, within) in batch.food.leftovers { @meals[Int(sitting)].removed.add((dish, within)) }
+        if @is_fried(dish) {
+          @meals[Int(sitting)].taken_off.push(Batch { ..batch, vats: @vats_of(dish) })
+        }
       }
 
       @meals[Int(sitting)].batches.retain(each => each.dish != dish)

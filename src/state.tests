@@ -212,7 +212,7 @@ test "an earlier build's leftovers may be from any meal, if their dish has gone"
     planned.inherit([old_food])
     planned.retrace(menu.Trace { exposures: [old_food], fried: Map() }, state.pantry(), Map())
     if is_released { planned.release_in_emergency(planned.revision, muster) }
-    if day == 2 { planned.remove_dish("stew") }
+    if day == 2 { planned.remove_dish("stew", state.cookbook()) }
     state.save_menu(planned)
   }
 
@@ -229,7 +229,7 @@ test "a served menu can't be edited, or come back with a card up or a dish missi
   with_card.reopen()
   with_card.release_in_emergency(with_card.revision, muster)
   without_dish.reopen()
-  without_dish.remove_dish("stew")
+  without_dish.remove_dish("stew", Cookbook(Map()))
   for bad in [with_card, without_dish] {
     expect broken_rule(state => {
       state.served.remove(meal_on(1).key())

@@ -61,3 +61,17 @@ test "a dish that was taken off doesn't follow its recipe to another fryer" {
     expect galley.sheet(lunch).body.contains("wedges\nNo allergens")
   })
 }
+
+test "a dish that was fried twice and taken off carries the oil of a plan that's then cancelled" {
+  with_full_stores(galley => {
+    _ = galley.cook.post("/fryers/1/uses", `{"ingredients":["cod"]}`)
+    galley.write_fried_recipe("twice", 2, [], ["chips"])
+    galley.plan(lunch, ["roast"])
+    galley.plan_oil(lunch, 1)
+    galley.plan_and_clear(lunch, ["twice", "wedges"])
+    galley.take_off(lunch, "twice")
+    _ = galley.cook.delete("{lunch}/oil/1")
+    expect galley.traced(lunch, "wedges", "may_contain") == `["fish"]`
+    expect galley.card_status(lunch, "wedges") == "withdrawn"
+  })
+}

@@ -13,7 +13,8 @@ fn Kitchen.fry(self, meal: Menu, fried_from: Lot, edit oils: Oils) -> Frying {
 
   var fried = meal.already_fried()
   @fry_leftovers(meal.dishes, edit fried)
-  loads = @fry_recipes(meal.dishes, meal.meal, edit fried)
+  var loads = @fry_recipes(meal.dishes, meal.meal, edit fried)
+  @fry_taken_off(meal, edit loads, edit fried)
   carry_oil(loads, oils, edit fried)
   add_frying(edit oils, fried, fried_from)
   fried
@@ -24,11 +25,17 @@ fn Kitchen.fried_from(self, meal: Menu, oils: Oils) -> Lot {
   var sources = if meal.is_released { copy meal.fried_from } else { Lot {} }
   var first_fryers = BitSet.new()  // of the food that's fried twice
   for dish in meal.dishes {
-    if not dish.is_fried { continue }
-    sources.add_all(Lot { ingredients: dish.prepared, meals: meal.meal.alone() })
-    sources.add_all(dish.leftover_lot())
-    sources.add_all(dish.inherited.shared)
-    for _, load in @cookbook.makeup(dish.recipe).fried { first_fryers.add_all(load.fryers) }
+    add_sources(
+      dish,
+      @cookbook.makeup(dish.recipe).fried,
+      meal.meal,
+      edit sources,
+      edit first_fryers,
+    )
+  }
+
+  for each in meal.taken_off {
+    add_sources(each.batch, each.loads(@cookbook), meal.meal, edit sources, edit first_fryers)
   }
 
   for fryer, oil in oils {
@@ -38,6 +45,31 @@ fn Kitchen.fried_from(self, meal: Menu, oils: Oils) -> Lot {
   }
 
   sources
+}
+
+fn add_sources(
+  dish: Dish,
+  loads: Loads,
+  served_at: Meal,
+  edit sources: Lot,
+  edit first_fryers: BitSet,
+) {
+  if loads.is_empty() { return }
+  sources.add_all(Lot { ingredients: dish.prepared, meals: served_at.alone() })
+  sources.add_all(dish.leftover_lot())
+  sources.add_all(dish.inherited.shared)
+  for _, load in loads { first_fryers.add_all(load.fryers) }
+}
+
+fn Kitchen.fry_taken_off(self, meal: Menu, edit loads: Loads, edit fried: Frying) {
+  claim includes_frying(fried, old fried) and cookbook.includes_loads(loads, old loads)
+
+  for each in meal.taken_off {
+    own = each.loads(@cookbook)
+    cookbook.put_in_each(edit fried, own, each.batch.inherited.everything())
+    @fry_loads(own, each.batch.cooking(meal.meal), edit fried)
+    cookbook.add_loads(edit loads, own)
+  }
 }
 
 // The loads of the dishes that have this cutoff.

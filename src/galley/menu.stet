@@ -1,5 +1,5 @@
 // The menu for one meal.
-part oil_changes, prepared, privacy, withdrawal
+part oil_changes, prepared, privacy, taken_off, withdrawal
 
 import bitset { BitSet }
 import error
@@ -8,7 +8,7 @@ import time { Date }
 import server/store
 import ./allergens { Warnings }
 import ./approval { Approval, Signature }
-import ./cookbook { Cookbook, Selection }
+import ./cookbook { Cookbook, Loads, Selection }
 import ./dish { Dish, Leftover }
 import ./exposure { Exposure }
 import ./fryer { FryerNumber, Frying }
@@ -53,6 +53,7 @@ pub type Menu {
 
   // All that had reached the batches that were taken off the menu after its release, by recipe.
   pub readonly removed_batches: Map<Text, Exposure> = Map(),
+  pub readonly taken_off: List<TakenOff> = [],  // those of them that were fried
 
   // The oil that each of these fryers is to be filled with, just before this meal.
   pub readonly oil_changes: Map<FryerNumber, Number> = Map(),
@@ -90,7 +91,7 @@ pub fn Menu.add_dish(edit self, take new: Dish) {
   @dishes.push(new)
 }
 
-pub fn Menu.remove_dish(edit self, recipe: Str) {
+pub fn Menu.remove_dish(edit self, recipe: Str, book: Cookbook) {
   claim if succeeds { @revision > old @revision and @approval.is_unsigned() }
   claim if succeeds and old @is_released {
     (old self).dish(recipe) is some(removed)
@@ -110,6 +111,9 @@ pub fn Menu.remove_dish(edit self, recipe: Str) {
     var batches = @removed_batch(recipe) else Exposure {}
     batches.add_all(removed.exposure)
     @removed_batches[recipe] = batches
+    if removed.is_fried {
+      @taken_off.push_unique(TakenOff { batch: removed, fryers: book.makeup(recipe).food.fryers })
+    }
   }
 }
 

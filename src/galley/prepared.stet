@@ -29,6 +29,7 @@ pub fn Menu.note_oil_change(edit self, drained: FryerNumber, book: Cookbook) {
   }
 
   if edit @fried.get(drained) is some(food) { food.retain_all(to_come) }
+  for edit each in @taken_off { each.fryers.remove(drained) }
 }
 
 // A new recipe may send part of a dish into a fryer that it didn't go into. Nobody knows what that
@@ -64,14 +65,15 @@ pub fn Menu.fry_whole_dishes(edit self, book: Cookbook) {
 
   for each in @dishes {
     cookbook.put_in_each(edit @fried, book.makeup(each.recipe).fried, each.exposure.ingredients)
+    if not each.is_fried { continue }
+    for food in each.lots(@meal) { @fried_from.add_all(food) }
   }
-
-  for food in @fried_lots() { @fried_from.add_all(food) }
 }
 
 // All that its fried dishes are made of, by the meals that it came from.
 pub fn Menu.fried_lots(self) -> List<Lot> {
   @dishes.flat_map(each => if each.is_fried { each.lots(@meal) } else { [] })
+    + @taken_off.flat_map(each => each.batch.lots(@meal))
 }
 
 // A new substitute goes into each fryer that this meal has put its original in.

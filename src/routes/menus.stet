@@ -150,7 +150,7 @@ fn remove_dish(
   database.write(request, caller, (state, tx) => {
     _ = access.permit(state, tx.user_id, :plan_food)
     var planned = state.open_menu(Meal { date, sitting })
-    planned.remove_dish(recipe)
+    planned.remove_dish(recipe, state.cookbook())
     save_and_show(edit state, planned)
   })
 }
