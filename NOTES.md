@@ -48,7 +48,7 @@ None.
 - If a dish is proposed again with another leftover, chains of leftovers that run through it gain that one's recipe, even past a meal that's over. A batch that has been taken off keeps just the leftovers that it had.
 - Food is fried in the order of its meals, so dinner's frying doesn't reach lunch. Whatever is fried early or off the menu has to be recorded as a use of the fryer.
 - A fryer keeps what a released menu would have fried in it, even if the dish has left the menu, and keeps a substitute for its oil. An oil change clears both, apart from what's in the dishes that are still to be fried there.
-- A dish that's taken off a released menu still goes into each fryer that it used then, until that one is filled while the menu is open. It takes in what its recipe now fries there, its leftovers and their substitutes, and carries oil between those fryers.
+- A dish that's taken off a released menu still goes into each fryer that it used then, until that one is filled while the menu is open. It takes in what its recipe now fries there, its leftovers and their substitutes, and carries oil between those fryers. After that, an ingredient that's added to those recipes still reaches each released dish that shared the old oil.
 - If a recipe change sends part of a released dish into a fryer that it didn't go into, all of the dish's ingredients count as going in, even its sauces and its last fryer's oil. To avoid that, take the dish off the menu first.
 - A use of a fryer names what really went into it, so substitutions don't apply to it.
 - Record an oil change after ending the meal before it. Until a meal has ended, its frying counts as still to come, including both fryings of food that's fried twice.

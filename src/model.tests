@@ -149,7 +149,8 @@ data Batch {
   warning: Warning = Warning {},
   has_card_up: Bool = false,
   released_at: Int = not_yet,
-  vats: List<Vat> = Vat.all,  // those that it can still go into
+  vats: List<Vat> = Vat.all,        // those that it can still go into
+  drained_with: Set<Dish> = Set(),  // what had been taken off, and was in oil of its that has gone
 }
 
 fn Batch.meals(self, own: Int) -> List<Int> { between(@inherited.leftover_meals() + [own]) }
@@ -657,6 +658,7 @@ fn Model.follow(edit self, step: Step, reply: Reply) {
       was = copy self
       @recipes[dish] = Recipe { product, inner: [inner].filter_map(each => each), vat }
       @follow_moved_food(was)
+      @correct_drained(was)
     }
     :plan_oil(sitting, vat, fresh) => @meals[Int(sitting)].plans[vat] = fresh
     :cancel_oil(sitting, vat) => {
@@ -664,6 +666,7 @@ fn Model.follow(edit self, step: Step, reply: Reply) {
       @restore_oil(sitting, @meals[Int(sitting)].old_oil[vat])
     }
     :change_oil(vat, fresh) => {
+      @note_drained(vat)
       if @due(vat) is some(sitting) { _ = @meals[Int(sitting)].plans.swap_remove(vat) }
       @oils[vat] = Set.of([copy fresh.name])
       @residue[vat] = Food {}
@@ -766,6 +769,40 @@ fn Model.reopen(edit self, sitting: Sitting) {
   for batch in copy @meals[at].batches {
     for vat in @vats_of(batch.dish) { @fry_whole(at, batch, vat) }
   }
+}
+
+fn Model.note_drained(edit self, vat: Vat) {
+  was = copy self
+  var gone = Set<Dish>()
+  for sitting in was.open_sittings() {
+    edit meal = @meals[Int(sitting)]
+    if meal.plans.has(vat) { gone = Set() }
+    for batch in meal.taken_off {
+      if not batch.vats.has(vat) or not was.vats_of(batch.dish).has(vat) { continue }
+      gone.add_all(was.parts_in(vat, batch.dish))
+      gone.extend(batch.inherited.leftovers.map(each => each.1))
+    }
+
+    for edit batch in meal.batches {
+      if meal.is_released and was.vats_of(batch.dish).has(vat) { batch.drained_with.add_all(gone) }
+    }
+  }
+}
+
+// What's added to food that was taken off reaches the dishes that shared its drained oil.
+fn Model.correct_drained(edit self, was: Model) {
+  now = copy self
+  for sitting in was.open_sittings() {
+    for edit batch in @meals[Int(sitting)].batches {
+      added = now.as_written(batch.drained_with).difference(was.as_written(batch.drained_with))
+      products = now.with_stand_ins(added, batch.food.shared.meals, batch.released_at)
+      batch.food.add_all(Food { touched: products, shared: Lot { products } })
+    }
+  }
+}
+
+fn Model.as_written(self, dishes: Set<Dish>) -> Set<Text> {
+  Set.of(dishes.keys().flat_map(dish => @parts(dish)).map(part => copy @recipes[part].product.name))
 }
 
 fn Model.fry_whole(edit self, at: Int, batch: Batch, vat: Vat) {

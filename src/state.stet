@@ -160,8 +160,12 @@ pub fn State.change_oil(edit self, number: FryerNumber, take filled: Fryer) -> M
   @fryers.put(number, filled)
   top_up(edit @fryers, @substitutions.all().to_map())
   book = @cookbook()
+  var taken_off = BitSet.new()
   for key in @menus.all().keys() {
-    _ = @menus.update(key, each => each.note_oil_change(number, book))
+    _ = @menus.update(key, each => {
+      each.note_oil_change(number, book)
+      each.drain_taken_off(number, book, edit taken_off)
+    })
   }
 
   planned_for = try @due_oil_change(number, book)
@@ -187,7 +191,12 @@ pub fn State.save_recipe(edit self, id: Str, take recipe: Recipe) {
   @recipes.put(id, recipe)
   now = @cookbook()
   var menus = @menus.all().values()
-  for edit each in menus { each.note_recipe_change(was, now) }
+  in_force = @substitutions.all().to_map()
+  for edit each in menus {
+    each.note_recipe_change(was, now)
+    each.correct_drained(was, now, in_force)
+  }
+
   save_all(edit @menus, menus)
 }
 

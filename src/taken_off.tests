@@ -75,3 +75,18 @@ test "a dish that was fried twice and taken off carries the oil of a plan that's
     expect galley.card_status(lunch, "wedges") == "withdrawn"
   })
 }
+
+test "a dish that shared the old oil gains a correction, and one from the fresh oil doesn't" {
+  with_full_stores(galley => {
+    galley.plan_and_clear(lunch, ["kiev", "chips"])
+    galley.take_off(lunch, "kiev")
+    _ = galley.fill(1)
+    galley.plan_and_clear(dinner, ["roast", "chips"])
+    add_egg_to_kiev(galley)
+    expect galley.card_status(lunch, "chips") == "withdrawn"
+
+    _ = galley.substitute_between("egg", "cod", lunch, lunch)
+    expect galley.traced(lunch, "chips", "may_contain") == `["eggs","fish","milk"]`
+    expect galley.sheet(dinner).body.contains("chips\nNo allergens")
+  })
+}

@@ -44,6 +44,9 @@ pub type Dish {
   pub readonly prepared: BitSet = BitSet.new(),
   pub readonly cutoff: Cutoff = none,
 
+  // The recipes of any food that was taken off, and shared oil with it that has since been drained.
+  pub readonly drained_with: BitSet = BitSet.new(),
+
   // Nothing is ruled out until the dish has been traced.
   pub readonly warnings: Warnings = Warnings { has_unchecked_label: true },
   pub readonly card: Card = :not_issued,
@@ -141,6 +144,25 @@ pub spec fn Dish.knows_if_fried(self, book: Cookbook) -> Bool {
   every fryer: FryerNumber {
     if book.goes_through(@recipe, fryer) { @is_fried }
   }
+}
+
+pub fn Dish.note_drained(edit self, recipes: BitSet) { @drained_with.add_all(recipes) }
+
+// A trace can't take a correction through oil that has gone.
+pub fn Dish.correct_drained(
+  edit self,
+  was: Cookbook,
+  now: Cookbook,
+  in_force: Map<Text, Substitution>,
+) {
+  claim identical(self, Dish { ..old self, exposure: @exposure })
+
+  if @drained_with.is_empty() { return }
+  var added = now.ingredients_of(@drained_with)
+  added.remove_all(was.ingredients_of(@drained_with))
+  meals = @exposure.shared.meals else all_meals
+  added.add_all(as_cooked(added, in_force, Cooking { meals, cutoff: @cutoff }))
+  @exposure.add_frying(added, Lot { ingredients: added, meals })
 }
 
 // Whether anything can reach it from another meal.

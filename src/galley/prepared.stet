@@ -29,7 +29,6 @@ pub fn Menu.note_oil_change(edit self, drained: FryerNumber, book: Cookbook) {
   }
 
   if edit @fried.get(drained) is some(food) { food.retain_all(to_come) }
-  for edit each in @taken_off { each.fryers.remove(drained) }
 }
 
 // A new recipe may send part of a dish into a fryer that it didn't go into. Nobody knows what that

@@ -31,3 +31,31 @@ pub fn Menu.follow_taken_off(
     )
   }
 }
+
+// Call this for each open menu in turn when a fryer is filled. `in_oil` gathers the recipes of the
+// food that was taken off and had gone into it.
+pub fn Menu.drain_taken_off(edit self, drained: FryerNumber, book: Cookbook, edit in_oil: BitSet) {
+  if @oil_changes.has(drained) { in_oil.clear() }
+  for edit each in @taken_off {
+    if each.loads(book).get(drained) is some(load) {
+      in_oil.add_all(load.parts)
+      in_oil.add_all(each.batch.inherited.leftover_recipes)
+    }
+
+    each.fryers.remove(drained)
+  }
+
+  if not @is_released { return }
+  for edit each in @dishes {
+    if book.makeup(each.recipe).fried.has(drained) { each.note_drained(in_oil) }
+  }
+}
+
+pub fn Menu.correct_drained(
+  edit self,
+  was: Cookbook,
+  now: Cookbook,
+  in_force: Map<Text, Substitution>,
+) {
+  for edit each in @dishes { each.correct_drained(was, now, in_force) }
+}
