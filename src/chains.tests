@@ -1,0 +1,88 @@
+// All that reaches a dish on an open menu goes on down its chains of leftovers.
+import server/scenarios
+import ./scenes { breakfast, dinner, lunch, night, thursday, tuesday, wednesday, with_full_stores }
+
+with scenarios
+
+test "what a dish gains from a fryer goes on past a served meal" {
+  with_full_stores(galley => {
+    galley.plan_and_clear(lunch, ["roast", "chips"])
+    galley.clear_with(dinner, "stew", lunch, "chips")
+    galley.end_service(dinner)
+    galley.clear_with(night, "soup", dinner, "stew")
+    record = galley.cook.get(dinner).body
+
+    galley.plan(lunch, ["fish"])
+    expect galley.traced(night, "soup", "may_contain") == `["fish"]`
+    expect galley.card_status(night, "soup") == "withdrawn"
+    expect galley.cook.get(dinner).body == record
+    galley.plan_with(tuesday, "pie", dinner, "stew")
+    expect galley.traced(tuesday, "pie", "may_contain") == `["fish"]`
+
+    galley.end_service(lunch)
+    galley.plan_with(wednesday, "pie", dinner, "stew")
+    expect galley.traced(wednesday, "pie", "may_contain") == `["fish"]`
+  })
+}
+
+test "the oil of a leftover that's named late goes on past a served meal" {
+  with_full_stores(galley => {
+    _ = galley.fill(1, "groundnut-oil")
+    galley.serve(breakfast, "roast", "chips")
+    galley.serve(lunch, "stew", "rice")
+    galley.clear_with(dinner, "pie", lunch, "stew")
+    galley.end_service(dinner)
+    galley.clear_with(night, "soup", dinner, "pie")
+    record = galley.cook.get(dinner).body
+
+    _ = galley.reopen(lunch)
+    galley.take_off(lunch, "stew")
+    galley.plan_stew(lunch, breakfast, "chips")
+    expect galley.traced(night, "soup", "contains") == `["peanuts"]`
+    expect galley.card_status(night, "soup") == "withdrawn"
+    expect galley.cook.get(dinner).body == record
+  })
+}
+
+test "it goes on past a dish that has left its menu, and not into a fresh batch" {
+  way = each("released", "served", "draft", "discarded")
+  with_full_stores(galley => {
+    galley.plan_and_clear(lunch, ["roast", "chips"])
+    galley.plan_stew(dinner, lunch, "chips")
+    if way is "released" | "served" { galley.plan_and_clear(dinner, ["rice"]) }
+    galley.clear_with(night, "soup", dinner, "stew")
+    if way == "discarded" {
+      _ = galley.cook.delete(dinner)
+    } else {
+      galley.take_off(dinner, "stew")
+    }
+
+    galley.plan(dinner, ["stew"])
+    if way == "served" { galley.end_service(dinner) }
+    galley.plan_with(night, "pie", dinner, "stew")
+
+    galley.plan(lunch, ["fish"])
+    expect galley.traced(night, "soup", "may_contain") == `["fish"]`
+    expect galley.traced(dinner, "stew", "may_contain") == "[]"
+
+    // The pie may have either batch, if the first was ever released.
+    expect galley.traced(night, "pie", "may_contain")
+      == if way is "released" | "served" { `["fish"]` } else { "[]" }
+  })
+}
+
+test "it goes into a fryer with the leftover, and from there past another served meal" {
+  with_full_stores(galley => {
+    galley.plan(lunch, ["chips"])
+    galley.clear_with(dinner, "stew", lunch, "chips")
+    galley.write_fried_recipe("pie", 2, ["beef"])
+    galley.plan_with(night, "pie", dinner, "stew")
+    galley.plan(tuesday, ["wedges"])
+    galley.clear_with(wednesday, "stew", tuesday, "wedges")
+    galley.clear_with(thursday, "soup", wednesday, "stew")
+    for menu in [dinner, wednesday] { galley.end_service(menu) }
+
+    _ = galley.cook.post("/fryers/1/uses", `{"ingredients":["cod"]}`)
+    expect galley.traced(thursday, "soup", "may_contain") == `["fish"]`
+  })
+}
