@@ -247,3 +247,30 @@ test "other dishes get all that they would from a released dish if it weren't ta
   removal = Step.take_off(Place { menu: menus[at], recipe: "hash" })
   expect_no_less(before + [removal] + after, than: before + after)
 }
+
+// Rule 16. `within` has the leftovers that are in the latest batch of each dish, at any depth.
+test "a dish has all that has reached each open dish that's in its leftovers" (seed: u64) {
+  set_time_limit(120s)
+  var rng = random.new(seed), within = Map<Place, Set<Place>>()
+  steps = random_plan(edit rng) + random_changes(edit rng, 40)
+  with_stock(galley => {
+    for at, step in steps {
+      is_new = send(galley, step).status() == 201
+      if is_new and step is :propose(place, leftover) {
+        var chain = Set<Place>()
+        if leftover is some(named) { chain = within[named].union(Set.of([named])) }
+        for _, edit later in within {
+          if later.has(place) { later.add_all(chain) }
+        }
+
+        within[place] = chain
+      }
+
+      if at % 5 != 0 { continue }
+      dishes = open_dishes(galley)
+      for place, food in dishes {
+        for source in within[place] { expect_includes(food, dishes.get(source) else continue) }
+      }
+    }
+  })
+}
