@@ -19,6 +19,7 @@ None.
 13. Nothing in a dish's name can add a line to the sheet.
 14. A substitute reaches every dish on an open menu that has its original from a meal that the substitution covers.
 15. A substitution never takes its original out of a batch that was on a released menu before the approval.
+16. All that reaches a dish on an open menu reaches every open dish that has it as a leftover, through any chain, even past meals that are over.
 
 ## Other rules
 - A full meal is a main and a side that the profile can eat. Starters and desserts are extras.

@@ -27,6 +27,8 @@ pub fn State.restore_old_oil(edit self, planned_for: Meal, fryers: [FryerNumber]
 
     @save_menu(later)
   }
+
+  @follow_chains_from(planned_for.key())
 }
 
 // What the earlier meals leave in a fryer.

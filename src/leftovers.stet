@@ -1,34 +1,46 @@
 // Follows chains of leftovers through the meals that are over, which a trace doesn't read. A served
-// dish has the recipes and meals of the leftovers that were known to be in it when its meal ended.
-// Its menu can't change, so any that are found later go in `late_leftovers`.
+// dish has what was known to be in it when its meal ended. Its menu can't change, so all that its
+// leftovers gain later goes in `late_leftovers`.
 part of state
 
-// Passes the leftovers of this meal's dishes on to all the later ones that use them.
-pub fn State.follow_chains_from(edit self, first: Meal) {
-  @follow_chains(@menus.all().from(first.key()).keys() + @served.all().from(first.key()).keys())
+// Passes the leftovers of this meal's dishes on to all the later ones that use them. Returns
+// whether an open menu has gained anything.
+pub fn State.follow_chains_from(edit self, first: MealKey) -> ignorable Bool {
+  @follow_chains(@menus.all().from(first).keys() + @served.all().from(first).keys())
+}
+
+// Does that for the links that a trace misses, after an open menu has changed. Usually no later
+// meal is over, so there are none.
+fn State.follow_chains_after(edit self, changed: MealKey) -> ignorable Bool {
+  first = @served.all().after(changed).limit(1).keys().min() else return false
+  @follow_chains_from(first)
 }
 
 // Earlier builds saved dishes without their leftovers' recipes, or without their meals.
 pub fn State.follow_old_chains(edit self) {
-  @follow_chains(@menus.all().keys() + @served.all().keys())
+  _ = @follow_chains(@menus.all().keys() + @served.all().keys())
   @has_dated_old_chains = true
 }
 
-fn State.follow_chains(edit self, keys: [MealKey]) {
+fn State.follow_chains(edit self, keys: [MealKey]) -> Bool {
   book = @cookbook()
+  var has_gained = false
   for key in keys.sorted() {
     var found = @menus.get(key) else @served.get(key) else panic("a menu is open or served")
     if found.is_served {
       @note_late_leftovers(found, book)
     } else {
       @inherit_leftovers(edit found, book)
-      @save_menu(found)
+      if @save_menu(found) { has_gained = true }
     }
   }
+
+  has_gained
 }
 
 fn State.inherit_leftovers(self, edit planned: Menu, book: Cookbook) {
   planned.inherit(planned.dishes.map(each => @leftovers_of(each, book)))
+  planned.inherit_taken_off(planned.taken_off.map(each => @leftovers_of(each.batch, book)))
 }
 
 fn State.note_late_leftovers(edit self, ended: Menu, book: Cookbook) {
@@ -36,15 +48,9 @@ fn State.note_late_leftovers(edit self, ended: Menu, book: Cookbook) {
     key = dish_key(ended.meal, each.recipe)
     var found = @leftovers_of(each, book), late = @late_leftovers.get(key) else Exposure {}
     allow_for_lost_chain(edit found, late)
-    if not each.exposure.leftover_recipes.has_all(found.leftover_recipes) {
-      late.leftover_recipes.add_all(found.leftover_recipes)
-    }
-
-    if found.leftover_meals is some(meals) and not each.exposure.spans(meals) {
-      late.add_leftover_meals(meals)
-    }
-
-    if late != (@late_leftovers.get(key) else Exposure {}) { @late_leftovers.put(key, late) }
+    if each.exposure.has_all(found) or late.has_all(found) { continue }
+    late.add_all(found)
+    @late_leftovers.put(key, late)
   }
 }
 

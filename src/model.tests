@@ -471,14 +471,14 @@ fn Model.note_fried(edit self, batch: Batch, sitting: Sitting) {
   }
 }
 
-// A served dish gains no food, but a chain of leftovers still runs through it.
+// A served dish reads as it did, but a chain of leftovers still runs through it.
 fn Model.follow_served_chain(edit self, sitting: Sitting) {
   for at, batch in copy @meals[Int(sitting)].batches {
     (earlier, dish) = batch.leftover else continue
     within = @left_of(earlier, dish) else continue
     edit meal = @meals[Int(sitting)]
-    meal.batches[at].inherited.leftovers.add_all(within.leftovers)
-    meal.cooked[batch.dish].leftovers.add_all(within.leftovers)
+    meal.batches[at].inherited.add_all(within)
+    meal.cooked[batch.dish].add_all(within)
   }
 }
 

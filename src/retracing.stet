@@ -28,8 +28,22 @@ spec fn has_menus(stored: store.Table<MealKey, Menu>, menus: [Menu]) -> Bool {
     and every at, (_, each) in stored.entries() { each == menus[at] }
 }
 
-// Brings every open menu up to date with the rest of the data.
+// Brings every open menu up to date with the rest of the data. What's passed on through a meal
+// that's over may then go into a fryer, and from there down another chain.
 pub fn State.retrace(edit self) {
+  claim if succeeds { @is_traced() }
+  claim @has_same_inputs(old self)
+
+  while @trace_open_menus() is some(changed) and @follow_chains_after(changed) {}
+}
+
+// Whether they differ only in what a trace works out.
+spec fn State.has_same_inputs(self, was: State) -> Bool {
+  identical(self, State { ..was, fryers: @fryers, menus: @menus, late_leftovers: @late_leftovers })
+}
+
+// Returns the first meal whose menu has changed.
+fn State.trace_open_menus(edit self) -> MealKey? {
   claim if succeeds { @is_traced() }
 
   // It puts up no card, and takes nothing out of a leftover or a released meal.
@@ -52,13 +66,14 @@ pub fn State.retrace(edit self) {
   spec start = oils
   kitchen.retrace(edit menus, oils)
   spec traced = menus
-  save_all(edit @menus, menus)
+  changed = save_all(edit @menus, menus)
   prove @has_kitchen(kitchen)
   prove @has_oils(start)
   prove kitchen.has_topped_up(start)
   prove has_menus(@menus, traced)
   spec plan = Plan { kitchen, menus: traced, oils: start, missed_changes: [] }
   prove @has_plan(plan) and plan.is_traced()
+  changed
 }
 
 fn State.kitchen(self) -> Kitchen {
@@ -103,21 +118,28 @@ fn State.oils(self) -> Oils {
   Map.of(@fryers.all().to_list(), ((number, each)) => (number, copy each.oil))
 }
 
-// Replaces each stored menu with the one that's at its place in the list.
-fn save_all(edit stored: store.Table<MealKey, Menu>, take menus: List<Menu>) {
+// Replaces each stored menu with the one that's at its place in the list, and returns the key of
+// the first that has changed.
+fn save_all(edit stored: store.Table<MealKey, Menu>, take menus: List<Menu>) -> ignorable MealKey? {
   require menus.size == stored.size()
 
   claim has_menus(stored, old menus)
 
   keys = stored.all().keys()
+  var first: MealKey? = none
   for at, each in take menus {
     invariant stored.entries().size == keys.size
     invariant every i, (key, row) in stored.entries() {
       key == keys[i] and (i >= at or row == (old menus)[i])
     }
 
-    if stored.get(keys[at]) != some(each) { stored.put(keys[at], each) }
+    if stored.get(keys[at]) != some(each) {
+      stored.put(keys[at], each)
+      first = first else keys[at]
+    }
   }
+
+  first
 }
 
 pub fn State.file_substitution(

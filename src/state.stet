@@ -197,7 +197,7 @@ pub fn State.save_recipe(edit self, id: Str, take recipe: Recipe) {
     each.correct_drained(was, now, in_force)
   }
 
-  save_all(edit @menus, menus)
+  if save_all(edit @menus, menus) is some(changed) { @follow_chains_after(changed) }
 }
 
 pub fn State.sign_substitution(edit self, id: Str, signature: Signature) -> Substitution {
@@ -238,9 +238,12 @@ pub fn State.relabel(edit self, id: Str, label: Label, recorded_by: Str) {
   }
 }
 
-pub fn State.save_menu(edit self, take edited: Menu) {
+// Returns whether it had changed.
+pub fn State.save_menu(edit self, take edited: Menu) -> ignorable Bool {
   key = edited.meal.key()
-  if @menus.get(key) != some(edited) { @menus.put(key, edited) }
+  if @menus.read(key, was => was == edited) == true { return false }
+  @menus.put(key, edited)
+  true
 }
 
 fn State.record_history(edit self, before: State, edit tx: Tx) {

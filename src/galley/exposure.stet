@@ -86,6 +86,12 @@ pub fn Exposure.has(self, ingredient: Int) -> Bool {
   @ingredients.has(ingredient) or @traces.has(ingredient)
 }
 
+pub fn Exposure.has_all(self, other: Exposure) -> Bool {
+  var both = copy self
+  both.add_all(other)
+  both == self
+}
+
 pub fn Exposure.everything(self) -> BitSet {
   var both = copy @ingredients
   both.add_all(@traces)

@@ -32,6 +32,13 @@ pub fn Menu.follow_taken_off(
   }
 }
 
+// Gives each of them more from its leftovers.
+pub fn Menu.inherit_taken_off(edit self, foods: [Exposure]) {
+  require foods.size == @taken_off.size
+
+  for at, edit each in @taken_off { each.batch.inherit(foods[at]) }
+}
+
 // Call this for each open menu in turn when a fryer is filled. `in_oil` gathers the recipes of the
 // food that was taken off and had gone into it.
 pub fn Menu.drain_taken_off(edit self, drained: FryerNumber, book: Cookbook, edit in_oil: BitSet) {

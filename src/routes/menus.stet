@@ -96,7 +96,7 @@ fn propose_dish(
     var planned = open_or_new_menu(state, served_at)
     planned.add_dish(new_dish(state, new, recipe.name, served_at))
     state.save_menu(planned)
-    if not new.leftovers.is_empty() { state.follow_chains_from(served_at) }
+    if not new.leftovers.is_empty() { state.follow_chains_from(served_at.key()) }
     trace_and_show(edit state, served_at, 201)
   })
 }
