@@ -46,7 +46,7 @@ None.
 - A leftover has all that reached any batch of its dish since that menu's release, even a batch that has been taken off.
 - For a dish on an open menu, each leftover also has every ingredient that its recipe calls for now, at any depth. That holds whether its meal is open or over, for a batch that was taken off, and for leftovers within leftovers. What a dish gains this way stays.
 - Those recipes, and all else that the leftovers are made of, count as cooked for all the meals from the dish's oldest leftover, in any chain, to its newest. A substitution that covers any of them adds its substitute, and only one that covers them all, and was approved before the dish or any of those leftovers was on a released menu, takes its original out.
-- If a dish is proposed again with another leftover, chains of leftovers that run through it gain that one's recipe, even past a meal that's over. A batch that has been taken off keeps just the leftovers that it had.
+- If a dish is proposed again with another leftover, chains of leftovers that run through it gain all of that one. A chain also runs through a dish that has left its menu. If that was a draft, it only counts for food that has the recipes of its leftovers, and spans their meals.
 - Food is fried in the order of its meals, so dinner's frying doesn't reach lunch. Whatever is fried early or off the menu has to be recorded as a use of the fryer.
 - A fryer keeps what a released menu would have fried in it, even if the dish has left the menu, and keeps a substitute for its oil. An oil change clears both, apart from what's in the dishes that are still to be fried there.
 - A dish that's taken off a released menu still goes into each fryer that it used then, until that one is filled while the menu is open. It takes in what its recipe now fries there, its leftovers and their substitutes, and carries oil between those fryers. After that, an ingredient that's added to those recipes still reaches each released dish that shared the old oil.

@@ -1,19 +1,32 @@
-// Follows chains of leftovers through the meals that are over, which a trace doesn't read. A served
-// dish has what was known to be in it when its meal ended. Its menu can't change, so all that its
-// leftovers gain later goes in `late_leftovers`.
+// Follows chains of leftovers through the links that a trace doesn't read. A served menu can't
+// change, so all that its dishes' leftovers gain later goes in `late_leftovers`. A dish that had
+// leftovers and has left its menu is kept in `gone_dishes`.
 part of state
 
 // Passes the leftovers of this meal's dishes on to all the later ones that use them. Returns
 // whether an open menu has gained anything.
 pub fn State.follow_chains_from(edit self, first: MealKey) -> ignorable Bool {
-  @follow_chains(@menus.all().from(first).keys() + @served.all().from(first).keys())
+  @follow_chains(
+    @menus.all().from(first).keys()
+      + @served.all().from(first).keys()
+      + @gone_dishes.all().from(first).keys()
+  )
 }
 
-// Does that for the links that a trace misses, after an open menu has changed. Usually no later
-// meal is over, so there are none.
+// Does that for the links that a trace misses, after an open menu has changed. Usually there are
+// none.
 fn State.follow_chains_after(edit self, changed: MealKey) -> ignorable Bool {
-  first = @served.all().after(changed).limit(1).keys().min() else return false
-  @follow_chains_from(first)
+  next =
+    @served.all().after(changed).limit(1).keys() + @gone_dishes.all().after(changed).limit(1).keys()
+  @follow_chains_from(next.min() else return false)
+}
+
+// Call this when dishes have left a menu, since later ones may have named them.
+pub fn State.note_gone(edit self, key: MealKey, dishes: [Dish]) {
+  links = dishes.filter(each => not each.leftovers.is_empty())
+  if not links.is_empty() {
+    @gone_dishes.put(key, (@gone_dishes.get(key) else []) + links)
+  }
 }
 
 // Earlier builds saved dishes without their leftovers' recipes, or without their meals.
@@ -25,8 +38,9 @@ pub fn State.follow_old_chains(edit self) {
 fn State.follow_chains(edit self, keys: [MealKey]) -> Bool {
   book = @cookbook()
   var has_gained = false
-  for key in keys.sorted() {
-    var found = @menus.get(key) else @served.get(key) else panic("a menu is open or served")
+  for key in Set.of(keys).keys().sorted() {
+    @follow_gone_dishes(key, book)
+    var found = @menus.get(key) else @served.get(key) else continue  // It was discarded.
     if found.is_served {
       @note_late_leftovers(found, book)
     } else {
@@ -43,11 +57,26 @@ fn State.inherit_leftovers(self, edit planned: Menu, book: Cookbook) {
   planned.inherit_taken_off(planned.taken_off.map(each => @leftovers_of(each.batch, book)))
 }
 
+fn State.follow_gone_dishes(edit self, key: MealKey, book: Cookbook) {
+  was = @gone_dishes.get(key) else return
+
+  // One that's been proposed again with those leftovers is no longer needed as a link.
+  var now = was.filter(
+    gone => @menus.read(key, each => {
+      each.dish(gone.recipe) is some(again)
+        and gone.leftovers.all(named => again.leftovers.has(named))
+    }) != true
+  )
+
+  for edit gone in now { gone.inherit(@leftovers_of(gone, book)) }
+  if now.is_empty() { @gone_dishes.remove(key) } else if now != was { @gone_dishes.put(key, now) }
+}
+
 fn State.note_late_leftovers(edit self, ended: Menu, book: Cookbook) {
   for each in ended.dishes {
     key = dish_key(ended.meal, each.recipe)
-    var found = @leftovers_of(each, book), late = @late_leftovers.get(key) else Exposure {}
-    allow_for_lost_chain(edit found, late)
+    var late = @late_leftovers.get(key) else Exposure {}
+    found = @leftovers_of(each, book, late)
     if each.exposure.has_all(found) or late.has_all(found) { continue }
     late.add_all(found)
     @late_leftovers.put(key, late)
@@ -62,8 +91,14 @@ fn State.catch_up(edit self, edit reopened: Menu, book: Cookbook) {
   @inherit_leftovers(edit reopened, book)
 }
 
-// All that's on record for the leftovers that a dish names. A draft's dish may since have gone.
-fn State.leftovers_of(self, heir: Dish, book: Cookbook) -> Exposure {
+// All that's on record for the leftovers that a dish names. `gained` is what a served dish is
+// already known to have gained.
+fn State.leftovers_of(
+  self,
+  heir: Dish,
+  book: Cookbook,
+  gained: Exposure = Exposure {},
+) -> Exposure {
   var food = heir.named_leftovers(book)
   for leftover in heir.leftovers {
     (key, recipe) = (leftover.meal().key(), leftover.recipe)
@@ -74,7 +109,25 @@ fn State.leftovers_of(self, heir: Dish, book: Cookbook) -> Exposure {
   }
 
   allow_for_lost_chain(edit food, heir.inherited)
+  allow_for_lost_chain(edit food, gained)
+  food.add_all(gained)
+  for leftover in heir.leftovers {
+    _ = @gone_dishes.read(leftover.meal().key(), dishes => {
+      for gone in dishes {
+        if gone.recipe == leftover.recipe
+            and (may_have(food, gone, book) or may_have(heir.inherited, gone, book)) {
+          food.add_all(gone.inherited)
+        }
+      }
+    })
+  }
+
   food
+}
+
+// A draft's dish can only be in food that took it in before it went, and so has its leftovers.
+fn may_have(food: Exposure, gone: Dish, book: Cookbook) -> Bool {
+  food.has_all(gone.named_leftovers(book))
 }
 
 // What an earlier build saved may have come through a dish that has since gone.

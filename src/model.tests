@@ -213,6 +213,7 @@ data Model {
   residue: Map<Vat, Food> = Map(),
   ever_fried: Set<(Text, Int)> = Set(),  // each product of a fried dish, with each meal it's from
   meals: List<Meal> = Sitting.all.map(_ => Meal {}),
+  gone: List<(Sitting, Batch)> = [],  // the batches that have left their menus
   people: List<Person> = [],
   now: Int = 0,
 }
@@ -383,6 +384,12 @@ fn Model.trace(edit self) {
   }
 
   for sitting in Sitting.all {
+    var gone = copy @gone
+    for edit each in gone {
+      if each.0 == sitting { @inherit(edit each.1) }
+    }
+
+    @gone = gone
     var meal = copy @meals[Int(sitting)]
     if meal.is_served {
       @follow_served_chain(sitting)
@@ -439,6 +446,21 @@ fn Model.trace(edit self) {
   }
 }
 
+// A draft's batch that has gone only counts for those that may have its leftover.
+fn Model.inherit(self, edit heir: Batch) {
+  (earlier, dish) = heir.leftover else return
+  heir.inherited.leftovers.add((earlier, dish))
+  heir.inherited.add_all(@left_of(earlier, dish) else Food {})
+  for (sitting, batch) in @gone {
+    (first, source) = batch.leftover else continue
+    if (sitting, batch.dish) == (earlier, dish)
+        and heir.inherited.leftovers.any(each => each.1 == source)
+        and heir.inherited.leftover_meals().has(Int(first)) {
+      heir.inherited.add_all(batch.inherited)
+    }
+  }
+}
+
 // Follows a batch's recipe and its leftovers.
 fn Model.prepare(self, edit batch: Batch, sitting: Sitting) {
   if @meals[Int(sitting)].is_released { batch.released_at = min(batch.released_at, @now) }
@@ -446,11 +468,7 @@ fn Model.prepare(self, edit batch: Batch, sitting: Sitting) {
   batch.prepared_with = @with_stand_ins(batch.prepared_with, [Int(sitting)], batch.released_at)
   batch.prepared_with.add_all(@calls_for(batch.dish, [Int(sitting)], batch.released_at))
   batch.food.add_ingredients(batch.prepared_with)
-  if batch.leftover is some((earlier, dish)) {
-    batch.inherited.leftovers.add((earlier, dish))
-    batch.inherited.add_all(@left_of(earlier, dish) else Food {})
-  }
-
+  @inherit(edit batch)
   @follow_oil(edit batch.inherited)
   places = batch.inherited.leftover_meals()
   released_at = min(batch.released_at, batch.inherited.released_at)
@@ -473,13 +491,13 @@ fn Model.note_fried(edit self, batch: Batch, sitting: Sitting) {
 
 // A served dish reads as it did, but a chain of leftovers still runs through it.
 fn Model.follow_served_chain(edit self, sitting: Sitting) {
-  for at, batch in copy @meals[Int(sitting)].batches {
-    (earlier, dish) = batch.leftover else continue
-    within = @left_of(earlier, dish) else continue
-    edit meal = @meals[Int(sitting)]
-    meal.batches[at].inherited.add_all(within)
-    meal.cooked[batch.dish].add_all(within)
+  var meal = copy @meals[Int(sitting)]
+  for edit batch in meal.batches {
+    @inherit(edit batch)
+    meal.cooked[batch.dish].add_all(batch.inherited)
   }
+
+  @meals[Int(sitting)] = meal
 }
 
 fn Model.update_warnings(self, edit meal: Meal, day: Day) {
@@ -680,6 +698,7 @@ fn Model.follow(edit self, step: Step, reply: Reply) {
     }
     :fry_off_menu(vat, product) => @residue[vat].touched.add(product.name)
     :propose(sitting, dish, leftover) => {
+      @gone.retain(((at, batch)) => (at, batch.dish, batch.leftover) != (sitting, dish, leftover))
       edit meal = @meals[Int(sitting)]
       meal.exists = true
       meal.batches.push(Batch { dish, leftover })
@@ -694,11 +713,13 @@ fn Model.follow(edit self, step: Step, reply: Reply) {
         }
       }
 
+      if copy @batch(sitting, dish) is some(batch) { @gone.push((sitting, batch)) }
       @meals[Int(sitting)].batches.retain(each => each.dish != dish)
       @meals[Int(sitting)].revise()
     }
     :discard(sitting) => {
       draft = replace(edit @meals[Int(sitting)], Meal {})
+      for batch in draft.batches { @gone.push((sitting, batch)) }
       for vat, _ in draft.plans { @restore_oil(sitting, draft.old_oil[vat]) }
     }
     :add_profile(avoids, arrives, leaves) =>

@@ -39,7 +39,13 @@ pub fn State.retrace(edit self) {
 
 // Whether they differ only in what a trace works out.
 spec fn State.has_same_inputs(self, was: State) -> Bool {
-  identical(self, State { ..was, fryers: @fryers, menus: @menus, late_leftovers: @late_leftovers })
+  identical(self, State {
+    ..was,
+    fryers: @fryers,
+    menus: @menus,
+    late_leftovers: @late_leftovers,
+    gone_dishes: @gone_dishes,
+  })
 }
 
 // Returns the first meal whose menu has changed.

@@ -40,6 +40,7 @@ pub type State {
   pub menus: store.Table<MealKey, Menu> = store.Table(),  // those that are still open
   pub served: store.Table<MealKey, Menu> = store.Table(),
   late_leftovers: store.Table<DishKey, Exposure> = store.Table(),
+  gone_dishes: store.Table<MealKey, List<Dish>> = store.Table(),
   past_frying: store.Table<MealKey, List<Lot>> = store.Table(),
   pub history: store.Table<(Date, Int, Text), Entry> = store.Table(),  // by meal key and id
 
@@ -315,6 +316,7 @@ pub State is saved_state.Stored {
       menus,
       served,
       late_leftovers: _,
+      gone_dishes: _,
       past_frying: _,
       history: entries,
       last_discarded_revision: _,

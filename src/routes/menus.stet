@@ -150,6 +150,7 @@ fn remove_dish(
   database.write(request, caller, (state, tx) => {
     _ = access.permit(state, tx.user_id, :plan_food)
     var planned = state.open_menu(Meal { date, sitting })
+    state.note_gone(planned.meal.key(), planned.dishes.filter(each => each.recipe == recipe))
     planned.remove_dish(recipe, state.cookbook())
     save_and_show(edit state, planned)
   })
@@ -165,6 +166,7 @@ fn discard(caller: SignedIn<Text>, request: Request, date: Date, sitting: Sittin
 
     state.last_discarded_revision = max(state.last_discarded_revision, draft.revision)
     state.menus.remove(draft.meal.key())
+    state.note_gone(draft.meal.key(), draft.dishes)
     state.restore_old_oil(draft.meal, draft.fryers_to_change())
     http.empty(204)
   })
