@@ -166,7 +166,7 @@ data Meal {
   fried_from: Lot = Lot {},
   cooked: Map<Dish, Food> = Map(),     // all that has been in any batch since the release
   removed: Set<(Dish, Dish)> = Set(),  // each batch that has left since then, with each dish in it
-  taken_off: List<Batch> = [],         // those of them that were fried
+  taken_off: List<Batch> = [],         // those that may be in the oil
   plans: Map<Vat, Product> = Map(),
   old_oil: Map<Vat, Food> = Map(),  // what the fryers hold before those plans are carried out
   gaps: List<Gap> = [],
@@ -691,6 +691,7 @@ fn Model.follow(edit self, step: Step, reply: Reply) {
       for at, meal in copy @meals {
         if meal.is_served { continue }
         for edit batch in @meals[at].taken_off { batch.vats.retain(each => each != vat) }
+        @meals[at].taken_off.retain(batch => not batch.vats.is_empty())
         to_come = meal.batches.filter(each => not @parts_in(vat, each.dish).is_empty())
         @meals[at].fried.get_or_insert(vat, Set())
           .retain(product => to_come.any(each => each.food.made_of.has(product)))
@@ -818,6 +819,9 @@ fn Model.correct_drained(edit self, was: Model) {
       added = now.as_written(batch.drained_with).difference(was.as_written(batch.drained_with))
       products = now.with_stand_ins(added, batch.food.shared.meals, batch.released_at)
       batch.food.add_all(Food { touched: products, shared: Lot { products } })
+      for at in batch.food.shared.meals {
+        @ever_fried.extend(products.map(each => (copy each, at)))
+      }
     }
   }
 }

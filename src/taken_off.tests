@@ -90,3 +90,19 @@ test "a dish that shared the old oil gains a correction, and one from the fresh 
     expect galley.sheet(dinner).body.contains("chips\nNo allergens")
   })
 }
+
+test "a substitute follows a correction through drained oil, whichever of them comes first" {
+  is_filed_first = each(true, false)
+  with_full_stores(galley => {
+    galley.plan_and_clear(lunch, ["kiev", "rice"])
+    galley.plan_and_clear(dinner, ["roast", "chips"])
+    galley.take_off(lunch, "kiev")
+    _ = galley.fill(1)
+
+    // The chips don't record which of their oil's meals the kiev was for.
+    if not is_filed_first { add_egg_to_kiev(galley) }
+    _ = galley.substitute_between("egg", "cod", dinner, dinner)
+    add_egg_to_kiev(galley)
+    expect galley.traced(dinner, "chips", "may_contain") == `["eggs","fish","milk"]`
+  })
+}

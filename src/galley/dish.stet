@@ -148,21 +148,23 @@ pub spec fn Dish.knows_if_fried(self, book: Cookbook) -> Bool {
 
 pub fn Dish.note_drained(edit self, recipes: BitSet) { @drained_with.add_all(recipes) }
 
-// A trace can't take a correction through oil that has gone.
+// A trace can't take a correction through oil that has gone. Returns what the dish has gained.
 pub fn Dish.correct_drained(
   edit self,
   was: Cookbook,
   now: Cookbook,
   in_force: Map<Text, Substitution>,
-) {
+) -> Lot {
   claim identical(self, Dish { ..old self, exposure: @exposure })
 
-  if @drained_with.is_empty() { return }
+  if @drained_with.is_empty() { return Lot {} }
   var added = now.ingredients_of(@drained_with)
   added.remove_all(was.ingredients_of(@drained_with))
   meals = @exposure.shared.meals else all_meals
   added.add_all(as_cooked(added, in_force, Cooking { meals, cutoff: @cutoff }))
-  @exposure.add_frying(added, Lot { ingredients: added, meals })
+  gained = Lot { ingredients: added, meals }
+  @exposure.add_frying(added, gained)
+  gained
 }
 
 // Whether anything can reach it from another meal.

@@ -53,7 +53,7 @@ pub type Menu {
 
   // All that had reached the batches that were taken off the menu after its release, by recipe.
   pub readonly removed_batches: Map<Text, Exposure> = Map(),
-  pub readonly taken_off: List<TakenOff> = [],  // those of them that were fried
+  pub readonly taken_off: List<TakenOff> = [],  // those that may be in the oil
 
   // The oil that each of these fryers is to be filled with, just before this meal.
   pub readonly oil_changes: Map<FryerNumber, Number> = Map(),

@@ -52,6 +52,7 @@ pub fn Menu.drain_taken_off(edit self, drained: FryerNumber, book: Cookbook, edi
     each.fryers.remove(drained)
   }
 
+  @taken_off.retain(each => not each.fryers.is_empty())
   if not @is_released { return }
   for edit each in @dishes {
     if book.makeup(each.recipe).fried.has(drained) { each.note_drained(in_oil) }
@@ -63,6 +64,8 @@ pub fn Menu.correct_drained(
   was: Cookbook,
   now: Cookbook,
   in_force: Map<Text, Substitution>,
-) {
-  for edit each in @dishes { each.correct_drained(was, now, in_force) }
+) -> List<Lot> {
+  var gained = List<Lot>()
+  for edit each in @dishes { gained.push(each.correct_drained(was, now, in_force)) }
+  gained
 }
