@@ -86,3 +86,19 @@ test "it goes into a fryer with the leftover, and from there past another served
     expect galley.traced(thursday, "soup", "may_contain") == `["fish"]`
   })
 }
+
+test "it goes on past two drafts that have gone, even if the second comes back" {
+  with_full_stores(galley => {
+    galley.plan(breakfast, ["chips"])
+    galley.plan_with(lunch, "pie", breakfast, "chips")
+    galley.plan_stew(dinner, lunch, "pie")
+    galley.clear_with(night, "soup", dinner, "stew")
+    for menu in [lunch, dinner] { _ = galley.cook.delete(menu) }
+    galley.plan(lunch, ["pie"])
+    galley.plan_stew(dinner, lunch, "pie")
+
+    galley.plan(breakfast, ["fish"])
+    expect galley.traced(night, "soup", "may_contain") == `["fish"]`
+    expect galley.traced(dinner, "stew", "may_contain") == "[]"
+  })
+}

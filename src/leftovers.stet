@@ -39,14 +39,14 @@ fn State.follow_chains(edit self, keys: [MealKey]) -> Bool {
   book = @cookbook()
   var has_gained = false
   for key in Set.of(keys).keys().sorted() {
-    @follow_gone_dishes(key, book)
-    var found = @menus.get(key) else @served.get(key) else continue  // It was discarded.
-    if found.is_served {
-      @note_late_leftovers(found, book)
-    } else {
-      @inherit_leftovers(edit found, book)
-      if @save_menu(found) { has_gained = true }
+    if @served.get(key) is some(ended) { @note_late_leftovers(ended, book) }
+    var planned = @menus.get(key)
+    if edit planned is some(each) {
+      @inherit_leftovers(edit each, book)
+      if @save_menu(each) { has_gained = true }
     }
+
+    @follow_gone_dishes(key, planned, book)
   }
 
   has_gained
@@ -57,19 +57,19 @@ fn State.inherit_leftovers(self, edit planned: Menu, book: Cookbook) {
   planned.inherit_taken_off(planned.taken_off.map(each => @leftovers_of(each.batch, book)))
 }
 
-fn State.follow_gone_dishes(edit self, key: MealKey, book: Cookbook) {
+fn State.follow_gone_dishes(edit self, key: MealKey, planned: Menu?, book: Cookbook) {
   was = @gone_dishes.get(key) else return
-
-  // One that's been proposed again with those leftovers is no longer needed as a link.
-  var now = was.filter(
-    gone => @menus.read(key, each => {
-      each.dish(gone.recipe) is some(again)
-        and gone.leftovers.all(named => again.leftovers.has(named))
-    }) != true
-  )
-
+  var now = was.filter(gone => not (planned is some(each) and is_proposed_again(gone, each)))
   for edit gone in now { gone.inherit(@leftovers_of(gone, book)) }
   if now.is_empty() { @gone_dishes.remove(key) } else if now != was { @gone_dishes.put(key, now) }
+}
+
+// Whether a dish is back with all of its chains, so that it's no longer needed as a link.
+fn is_proposed_again(gone: Dish, planned: Menu) -> Bool {
+  again = planned.dish(gone.recipe) else return false
+  gone.leftovers.all(named => again.leftovers.has(named))
+    and again.inherited.leftover_recipes.has_all(gone.inherited.leftover_recipes)
+    and again.inherited.spans(gone.inherited.leftover_meals)
 }
 
 fn State.note_late_leftovers(edit self, ended: Menu, book: Cookbook) {

@@ -121,6 +121,10 @@ data Food {
 
 fn Food.leftover_meals(self) -> List<Int> { between(@leftovers.map(each => Int(each.0))) }
 
+fn Food.may_have(self, leftover: (Sitting, Dish)) -> Bool {
+  @leftover_meals().has(Int(leftover.0)) and @leftovers.any(each => each.1 == leftover.1)
+}
+
 fn Food.add_vat(edit self, vat: Food, sitting: Sitting) {
   @add_all(vat)
   @oil.add_all(Lot { products: vat.made_of, meals: between([-1, Int(sitting)]) })
@@ -154,6 +158,12 @@ data Batch {
 }
 
 fn Batch.meals(self, own: Int) -> List<Int> { between(@inherited.leftover_meals() + [own]) }
+
+// Whether it's the same dish, with all of the other's chain.
+fn Batch.replaces(self, other: Batch) -> Bool {
+  (@dish, @leftover) == (other.dish, other.leftover)
+    and other.inherited.leftovers.all(each => @inherited.may_have(each))
+}
 
 data Gap { profile: Text, avoids: List<Text>, missing: List<Text> }
 
@@ -414,6 +424,9 @@ fn Model.trace(edit self) {
       meal.fried_from.add_all(@sources(batch, sitting, vats))
     }
 
+    @gone.retain(
+      ((at, batch)) => at != sitting or not meal.batches.any(each => each.replaces(batch))
+    )
     for edit batch in meal.taken_off {
       @prepare(edit batch, sitting)
       meal.fried_from.add_all(@sources(batch, sitting, vats))
@@ -452,10 +465,8 @@ fn Model.inherit(self, edit heir: Batch) {
   heir.inherited.leftovers.add((earlier, dish))
   heir.inherited.add_all(@left_of(earlier, dish) else Food {})
   for (sitting, batch) in @gone {
-    (first, source) = batch.leftover else continue
-    if (sitting, batch.dish) == (earlier, dish)
-        and heir.inherited.leftovers.any(each => each.1 == source)
-        and heir.inherited.leftover_meals().has(Int(first)) {
+    within = batch.leftover else continue
+    if (sitting, batch.dish) == (earlier, dish) and heir.inherited.may_have(within) {
       heir.inherited.add_all(batch.inherited)
     }
   }
@@ -699,7 +710,6 @@ fn Model.follow(edit self, step: Step, reply: Reply) {
     }
     :fry_off_menu(vat, product) => @residue[vat].touched.add(product.name)
     :propose(sitting, dish, leftover) => {
-      @gone.retain(((at, batch)) => (at, batch.dish, batch.leftover) != (sitting, dish, leftover))
       edit meal = @meals[Int(sitting)]
       meal.exists = true
       meal.batches.push(Batch { dish, leftover })
