@@ -29,12 +29,6 @@ pub fn State.note_gone(edit self, key: MealKey, dishes: [Dish]) {
   }
 }
 
-// Earlier builds saved dishes without their leftovers' recipes, or without their meals.
-pub fn State.follow_old_chains(edit self) {
-  _ = @follow_chains(@menus.all().keys() + @served.all().keys())
-  @has_dated_old_chains = true
-}
-
 fn State.follow_chains(edit self, keys: [MealKey]) -> Bool {
   book = @cookbook()
   var has_gained = false
@@ -103,36 +97,35 @@ fn State.leftovers_of(
   for leftover in heir.leftovers {
     (key, recipe) = (leftover.meal().key(), leftover.recipe)
     left = @menus.read(key, each => each.left_of(recipe) else Exposure {})
-      else @served.read(key, each => each.left_of(recipe) else Exposure {})
+      else @left_of_served(leftover, book)
     if left is some(found) { food.add_all(found) }
     if @late_leftovers.get(dish_key(leftover.meal(), recipe)) is some(late) { food.add_all(late) }
   }
 
-  allow_for_lost_chain(edit food, heir.inherited)
-  allow_for_lost_chain(edit food, gained)
-  food.add_all(gained)
+  // A draft's dish can only be in food that took it in before it went, and so has its leftovers.
+  var known = copy heir.inherited
+  known.add_all(gained)
+  known.add_all(food)
   for leftover in heir.leftovers {
     _ = @gone_dishes.read(leftover.meal().key(), dishes => {
       for gone in dishes {
-        if gone.recipe == leftover.recipe
-            and (may_have(food, gone, book) or may_have(heir.inherited, gone, book)) {
+        if gone.recipe == leftover.recipe and known.has_all(gone.named_leftovers(book)) {
           food.add_all(gone.inherited)
         }
       }
     })
   }
 
+  allow_for_lost_chain(edit food, heir.inherited)
+  allow_for_lost_chain(edit food, gained)
   food
-}
-
-// A draft's dish can only be in food that took it in before it went, and so has its leftovers.
-fn may_have(food: Exposure, gone: Dish, book: Cookbook) -> Bool {
-  food.has_all(gone.named_leftovers(book))
 }
 
 // What an earlier build saved may have come through a dish that has since gone.
 fn allow_for_lost_chain(edit found: Exposure, saved: Exposure) {
-  if saved.leftover_meals is none and not found.leftover_recipes.has_all(saved.leftover_recipes) {
+  if found.leftover_recipes.has_all(saved.leftover_recipes) { return }
+  if saved.cutoff is none { found.cutoff = Moment.epoch() }
+  if saved.leftover_meals is none {
     found.add_leftover_meals(Span { until: found.leftover_meals?.until })
   }
 }

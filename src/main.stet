@@ -65,8 +65,8 @@ fn main() {
       }),
     )
 
-    if not database.state().has_dated_old_chains {
-      database.change(rules.no_caller(), (state, _) => state.follow_old_chains())
+    if not database.state().has_origins {
+      database.change(rules.no_caller(), (state, _) => state.upgrade_old_data())
     }
 
     cores.each(config.core_count(port), _ => {

@@ -1,5 +1,5 @@
 // The stored data, and the rules that every change to it has to pass.
-part retracing, leftovers, dropped_plans, past_frying
+part retracing, leftovers, dropped_plans, past_frying, upgrading
 
 import bitset { BitSet }
 import error
@@ -47,10 +47,12 @@ pub type State {
   // A new menu's revisions go on from here, so it can't be mistaken for one that was discarded.
   pub last_discarded_revision: Int = 0,
   last_approval: Moment = Moment.epoch(),  // of any substitution, even one that has ended
-  pub readonly has_dated_old_chains: Bool = false,
+  pub readonly has_origins: Bool = false,  // See upgrading.stet.
 }
 
-pub State is store.Tables { removed = ["has_followed_old_chains"] }
+pub State is store.Tables {
+  removed = ["has_followed_old_chains", "has_dated_old_chains"]
+}
 
 pub const database = saved_state.Database<State>.new()
 
@@ -121,6 +123,7 @@ pub fn State.reopen(edit self, served_at: Meal) {
   reopened.reopen()
   @check_room_for_menu()
   book = @cookbook()
+  if reopened.is_from_earlier_build() { _ = @fill_in(edit reopened, book) }
   @catch_up(edit reopened, book)
   @served.remove(served_at.key())
   @menus.insert(served_at.key(), reopened)
@@ -321,7 +324,7 @@ pub State is saved_state.Stored {
       history: entries,
       last_discarded_revision: _,
       last_approval: _,
-      has_dated_old_chains: _,
+      has_origins: _,
     } = after
 
     by_admin = staff.all_changes(before.staff, (_, _, _) => tx.role >= access.admin_rank)

@@ -185,7 +185,7 @@ test "a correction reaches the end of a chain that an earlier build saved" {
   }
 
   served = state.served.all().values()
-  state.follow_old_chains()
+  state.upgrade_old_data()
   state.retrace()
   expect state.open_menu(meal_on(5)).dishes[0].exposure.ingredients.list() == [0, 1]
   expect state.open_menu(meal_on(5)).dishes[0].leftover_meals()
@@ -216,7 +216,7 @@ test "an earlier build's leftovers may be from any meal, if their dish has gone"
     state.save_menu(planned)
   }
 
-  state.follow_old_chains()
+  state.upgrade_old_data()
   expect state.open_menu(meal_on(3)).dishes[0].leftover_meals() == Span { until: meal_on(2) }
 }
 
@@ -255,4 +255,107 @@ test "an approval comes after an earlier release, even if the clock has stopped 
   _ = state.recipes.update("stew", each => each.ingredients = BitSet.of([1, 2]))
   state.retrace()
   expect state.open_menu(meal_on(1)).dishes[0].exposure.ingredients.list() == [0, 2, 3]
+}
+
+// The rest is about data from before dishes recorded where their ingredients came from.
+type Product = oil | beef | butter | potato | olive | egg
+
+fn numbers(products: [Product]) -> BitSet { BitSet.of(products.map(each => Size(Int(each)))) }
+
+fn State.write(edit self, id: Id, products: [Product], fryer: FryerNumber? = none) {
+  @save_recipe(id, Recipe { name: id, ingredients: numbers(products), recipes: [], fryer })
+}
+
+fn State.file(edit self, original: Product, substitute: Product, day: Int) {
+  (from, to) = (beef(Number(Int(original))), beef(Number(Int(substitute))))
+  _ = @file_substitution(original.name, from, to, meal_on(day).alone(), Moment.epoch())
+}
+
+fn State.food(edit self, day: Int, recipe: Str) -> Exposure {
+  @retrace()
+  @open_menu(meal_on(day)).dish(recipe)?.exposure else panic("that dish is on the menu")
+}
+
+const released_at = Moment.epoch() + 12h
+
+// Day 1 has released kiev, chips and hash, and day 2 has a stew with the chips and a pie with the
+// hash. The kiev has been taken off.
+fn old_state(is_served: Bool) -> State {
+  var state = State {}
+  for each in Product.all { state.ingredients.put(each.name, beef(Number(Int(each)))) }
+  state.fryers.put(1, Fryer(0, Moment.epoch()))
+  for id in [Id("hash"), "stew", "pie"] { state.write(id, [:beef]) }
+  state.write("kiev", [:butter], 1)
+  state.write("chips", [:potato], 1)
+
+  traces = numbers([:butter, :potato])
+  kiev = Exposure { ingredients: numbers([:oil, :butter]), traces }
+  chips = Exposure { ingredients: numbers([:oil, :potato]), traces }
+  exposures = [kiev, chips, Exposure { ingredients: numbers([:beef]) }]
+  var first = Menu(meal_on(1), 0), second = Menu(meal_on(2), 0)
+  for id in [Id("kiev"), "chips", "hash"] { first.add_dish(Dish(id, id, :main, [])) }
+  first.retrace(
+    menu.Trace { exposures, fried: Map.of_pairs([(FryerNumber(1), traces)]) },
+    state.pantry(),
+    Map(),
+  )
+  first.release_in_emergency(first.revision, muster)
+  first.remove_dish("kiev", state.cookbook())
+  state.history.put((meal_on(1).date, 12, "a"), Entry {
+    at: released_at,
+    by: none,
+    revision: 1,
+    event: :cards_issued(history.Cards { cards: [] }),
+  })
+
+  for (id, recipe) in [(Id("stew"), Id("chips")), ("pie", "hash")] {
+    second.add_dish(Dish(id, id, :main, [
+      Leftover { date: meal_on(1).date, sitting: :lunch, recipe },
+    ]))
+  }
+
+  second.inherit(exposures[1..])
+  for each in [first, second] { state.save_menu(each) }
+  if is_served { state.end_service(meal_on(1)) }
+  state
+}
+
+test "a substitute follows the oil of an earlier build's food, and what had shared it" {
+  var state = old_state(each(true, false))
+  state.upgrade_old_data()
+  _ = state.change_oil(1, Fryer(1, Moment.epoch()))
+  state.file(:oil, :olive, 1)
+  state.file(:butter, :egg, 1)
+  stew = state.food(2, "stew")
+  expect stew.ingredients == numbers([:oil, :beef, :potato, :olive])
+  expect stew.traces.has(Int(Product.egg))
+}
+
+test "a substitute follows what an earlier build's served meal left in a fryer" {
+  var state = old_state(is_served: true)
+  state.upgrade_old_data()
+  state.file(:butter, :egg, 1)
+  expect state.fryers.get(1)?.oil.traces == numbers([:butter, :potato, :egg])
+}
+
+test "an earlier build's history says whether a batch was released before an approval" {
+  (is_served, delay) = (each(true, false), each(-1ms, 0ms, 1ms))
+  var state = old_state(is_served), filed = signed_substitution(5, 4, signature("hana", :head_cook))
+  filed.approval.sign(Signature { ..signature("mehdi", :medic), at: released_at + delay })
+  state.substitutions.put("olive for egg", filed)
+  state.upgrade_old_data()
+
+  state.write("hash", [:beef, :egg])
+  expect state.food(2, "pie").has(Int(Product.egg)) == (delay >= 0ms)
+  if is_served { state.reopen(meal_on(1)) }
+  expect state.food(1, "hash").has(Int(Product.egg)) == (delay >= 0ms)
+}
+
+test "a dish that an earlier build took off still affects the oil" {
+  is_reopened = each(true, false)
+  var state = old_state(is_served: is_reopened)
+  state.upgrade_old_data()
+  if is_reopened { state.reopen(meal_on(1)) }
+  state.write("kiev", [:butter, :egg], 1)
+  expect state.food(1, "chips").traces.has(Int(Product.egg))
 }

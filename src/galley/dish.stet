@@ -1,4 +1,6 @@
 // One dish on one menu.
+part old_dishes
+
 import bitset { BitSet }
 import json { Json }
 import time { Date }

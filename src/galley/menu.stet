@@ -1,5 +1,5 @@
 // The menu for one meal.
-part oil_changes, prepared, privacy, taken_off, withdrawal
+part oil_changes, old_menus, prepared, privacy, taken_off, withdrawal
 
 import bitset { BitSet }
 import error
@@ -17,7 +17,7 @@ import ./lot { Lot }
 import ./meal { Meal, Span }
 import ./pantry { Pantry }
 import ./profile { Gap, Profile, Serving }
-import ./substitution { Substitution }
+import ./substitution { Cutoff, Substitution }
 
 pub const max_open_menus = 84  // three weeks of four sittings a day
 const max_dishes = 40
@@ -120,9 +120,10 @@ pub fn Menu.remove_dish(edit self, recipe: Str, book: Cookbook) {
 fn Menu.removed_batch(self, recipe: Str) -> Exposure? {
   var food = copy try @removed_batches.get(recipe)
 
-  // Earlier builds didn't save which meals its leftovers were from, so they may be from any.
-  if food.leftover_meals is none and not food.leftover_recipes.is_empty() {
-    food.add_leftover_meals(Span { until: @meal })
+  // Earlier builds didn't save which meals its leftovers were from, or when they were released.
+  if not food.leftover_recipes.is_empty() {
+    if food.leftover_meals is none { food.add_leftover_meals(Span { until: @meal }) }
+    if food.cutoff is none { food.cutoff = Moment.epoch() }
   }
 
   food
