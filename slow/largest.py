@@ -184,6 +184,12 @@ def try_routes():
         filled = timed("head_cook", "POST", f"/fryers/{number}/oil", {"oil": "i1"})
         assert ("planned_for" in filled) == (WEEK_AHEAD and number > 1)
     timed("head_cook", "POST", "/fryers/1/uses", {"ingredients": [f"i{n}" for n in range(INGREDIENTS)]})
+    # Each of these is still fried, and is still a link in the chains of leftovers.
+    for meal in MEALS[1:-1]:
+        call("head_cook", "DELETE", path_of(meal) + "/dishes/r1")
+    timed("head_cook", "PUT", "/recipes/r1", recipe(1) | {"ingredients": ["i2"]})
+    timed("head_cook", "POST", "/fryers/1/oil", {"oil": "i3"})
+    timed("head_cook", "PUT", "/recipes/r1", recipe(1) | {"ingredients": ["i4"]})
     timed("head_cook", "DELETE", last + "/dishes/r0")
     timed("head_cook", "POST", last + "/dishes", {"recipe": "r0", "course": "main"})
     timed("medic", "POST", last + "/override", revision(last) | {"reason": "Muster"})

@@ -6,11 +6,9 @@ part of state
 // Passes the leftovers of this meal's dishes on to all the later ones that use them. Returns
 // whether an open menu has gained anything.
 pub fn State.follow_chains_from(edit self, first: MealKey) -> ignorable Bool {
-  @follow_chains(
-    @menus.all().from(first).keys()
-      + @served.all().from(first).keys()
-      + @gone_dishes.all().from(first).keys()
-  )
+  sources = @menus.all().keys() + @gone_dishes.all().from(first).keys()
+  keys = sources.filter(key => key >= first) + @served.all().from(first).keys()
+  @follow_chains(keys, Set.of(sources))
 }
 
 // Does that for the links that a trace misses, after an open menu has changed. Usually there are
@@ -29,11 +27,17 @@ pub fn State.note_gone(edit self, key: MealKey, dishes: [Dish]) {
   }
 }
 
-fn State.follow_chains(edit self, keys: [MealKey]) -> Bool {
+// `sources` has the meals whose dishes may have gained anything.
+fn State.follow_chains(edit self, keys: [MealKey], take sources: Set<MealKey>) -> Bool {
   book = @cookbook()
   var has_gained = false
   for key in Set.of(keys).keys().sorted() {
-    if @served.get(key) is some(ended) { @note_late_leftovers(ended, book) }
+    if @served.read(key, each => uses_any(each, sources)) == true
+        and @served.get(key) is some(ended)
+        and @note_late_leftovers(ended, book) {
+      sources.add(key)
+    }
+
     var planned = @menus.get(key)
     if edit planned is some(each) {
       @inherit_leftovers(edit each, book)
@@ -44,6 +48,10 @@ fn State.follow_chains(edit self, keys: [MealKey]) -> Bool {
   }
 
   has_gained
+}
+
+fn uses_any(ended: Menu, meals: Set<MealKey>) -> Bool {
+  ended.dishes.any(each => each.leftovers.any(leftover => meals.has(leftover.meal().key())))
 }
 
 fn State.inherit_leftovers(self, edit planned: Menu, book: Cookbook) {
@@ -66,15 +74,23 @@ fn is_proposed_again(gone: Dish, planned: Menu) -> Bool {
     and again.inherited.spans(gone.inherited.leftover_meals)
 }
 
-fn State.note_late_leftovers(edit self, ended: Menu, book: Cookbook) {
+// Returns whether any dish has gained anything.
+fn State.note_late_leftovers(edit self, take ended: Menu, book: Cookbook) -> Bool {
+  if ended.is_from_earlier_build() { ended.fill_in(@old_cutoff(ended.meal), book) }
+  var has_gained = false
   for each in ended.dishes {
     key = dish_key(ended.meal, each.recipe)
     var late = @late_leftovers.get(key) else Exposure {}
-    found = @leftovers_of(each, book, late)
-    if each.exposure.has_all(found) or late.has_all(found) { continue }
+    var found = @leftovers_of(each, book, late)
+    if each.inherited.has_all(found) { continue }
+    found.leave_out(each.inherited)
+    if late.has_all(found) { continue }
     late.add_all(found)
     @late_leftovers.put(key, late)
+    has_gained = true
   }
+
+  has_gained
 }
 
 // Gives a menu that's being reopened all that its leftovers gained while it wasn't traced.

@@ -3,11 +3,9 @@
 // tomorrow's butter from following the butter that went into the oil yesterday.
 part of state
 
-fn State.record_frying(edit self) {
-  claim identical(self, State { ..old self, past_frying: @past_frying })
-
-  for row in @menus.all() {
-    record_lots(edit @past_frying, row.key(), row.value().fried_lots())
+fn record_frying(edit past_frying: store.Table<MealKey, List<Lot>>, menus: [Menu]) {
+  for each in menus {
+    record_lots(edit past_frying, each.meal.key(), each.fried_lots())
   }
 }
 
@@ -15,6 +13,7 @@ fn record_lots(edit past_frying: store.Table<MealKey, List<Lot>>, key: MealKey, 
   was = past_frying.get(key) else []
   var now = copy was
   for food in lots {
+    if food.ingredients.is_empty() { continue }
     if now.find_where(each => each.meals == food.meals) is some(at) {
       now[at].add_all(food)
     } else {

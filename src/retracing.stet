@@ -45,6 +45,7 @@ spec fn State.has_same_inputs(self, was: State) -> Bool {
     menus: @menus,
     late_leftovers: @late_leftovers,
     gone_dishes: @gone_dishes,
+    past_frying: @past_frying,
   })
 }
 
@@ -63,7 +64,12 @@ fn State.trace_open_menus(edit self) -> MealKey? {
     }
   }
 
-  claim identical(self, State { ..old self, fryers: @fryers, menus: @menus })
+  claim identical(self, State {
+    ..old self,
+    fryers: @fryers,
+    menus: @menus,
+    past_frying: @past_frying,
+  })
 
   kitchen = @kitchen()
   top_up(edit @fryers, kitchen.substitutions)
@@ -71,6 +77,7 @@ fn State.trace_open_menus(edit self) -> MealKey? {
   oils = @oils()
   spec start = oils
   kitchen.retrace(edit menus, oils)
+  record_frying(edit @past_frying, menus)
   spec traced = menus
   changed = save_all(edit @menus, menus)
   prove @has_kitchen(kitchen)

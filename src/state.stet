@@ -303,7 +303,6 @@ pub State is saved_state.Stored {
   // This is part of every change, so no route can leave a menu out of date.
   fn add_to_change(before: State, edit after: State, edit tx: Tx) {
     after.retrace()
-    after.record_frying()
     after.record_history(before, edit tx)
   }
 

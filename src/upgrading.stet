@@ -4,7 +4,8 @@ part of state
 
 pub fn State.upgrade_old_data(edit self) {
   book = @cookbook()
-  for key in @served.all().keys() + @menus.all().keys() {
+  keys = @served.all().keys() + @menus.all().keys()
+  for key in keys {
     var found = @menus.get(key) else @served.get(key) else panic("a menu is open or served")
     batches = @fill_in(edit found, book)
     @note_gone(key, batches)
@@ -27,13 +28,14 @@ pub fn State.upgrade_old_data(edit self) {
     @substitutions.put(id, filed)
   }
 
-  _ = @follow_chains(@menus.all().keys() + @served.all().keys())
+  _ = @follow_chains(keys, Set.of(keys))
   @has_origins = true
 }
 
 // Returns the batches that had been taken off it.
 fn State.fill_in(self, edit found: Menu, book: Cookbook) -> List<Dish> {
   found.fill_in(if found.is_released { @old_cutoff(found.meal) } else { none }, book)
+  if found.removed_batches.is_empty() { return [] }
   earlier = @menus.all().before(found.meal.key()).values().flat_map(each => {
     each.dishes.map(planned => Leftover {
       date: each.meal.date,

@@ -92,6 +92,15 @@ pub fn Exposure.has_all(self, other: Exposure) -> Bool {
   both == self
 }
 
+// Keeps just what has to be added to the other.
+pub fn Exposure.leave_out(edit self, other: Exposure) {
+  @ingredients.remove_all(other.ingredients)
+  @traces.remove_all(other.traces)
+  @leftover_recipes.remove_all(other.leftover_recipes)
+  @oil.ingredients.remove_all(other.oil.ingredients)
+  @shared.ingredients.remove_all(other.shared.ingredients)
+}
+
 pub fn Exposure.everything(self) -> BitSet {
   var both = copy @ingredients
   both.add_all(@traces)
