@@ -6,6 +6,9 @@ part of state
 // Passes the leftovers of this meal's dishes on to all the later ones that use them. Returns
 // whether an open menu has gained anything.
 pub fn State.follow_chains_from(edit self, first: MealKey) -> ignorable Bool {
+  claim @has_only_followed_chains(old self)
+    and if succeeds { result or identical(@menus, old @menus) }
+
   sources = @menus.all().keys() + @gone_dishes.all().from(first).keys()
   keys = sources.filter(key => key >= first) + @served.all().from(first).keys()
   @follow_chains(keys, Set.of(sources))
@@ -29,9 +32,14 @@ pub fn State.note_gone(edit self, key: MealKey, dishes: [Dish]) {
 
 // `sources` has the meals whose dishes may have gained anything.
 fn State.follow_chains(edit self, keys: [MealKey], take sources: Set<MealKey>) -> Bool {
+  claim @has_only_followed_chains(old self)
+    and if succeeds { result or identical(@menus, old @menus) }
+
   book = @cookbook()
   var has_gained = false
   for key in Set.of(keys).keys().sorted() {
+    invariant @has_only_followed_chains(old self) and (has_gained or identical(@menus, old @menus))
+
     if @served.read(key, each => uses_any(each, sources)) == true
         and @served.get(key) is some(ended)
         and @note_late_leftovers(ended, book) {
@@ -48,6 +56,15 @@ fn State.follow_chains(edit self, keys: [MealKey], take sources: Set<MealKey>) -
   }
 
   has_gained
+}
+
+spec fn State.has_only_followed_chains(self, was: State) -> Bool {
+  identical(self, State {
+    ..was,
+    menus: @menus,
+    late_leftovers: @late_leftovers,
+    gone_dishes: @gone_dishes,
+  })
 }
 
 fn uses_any(ended: Menu, meals: Set<MealKey>) -> Bool {

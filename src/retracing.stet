@@ -228,14 +228,14 @@ proof fn same_cards(one: Menu, other: Menu, cause: Withdrawal) {
   prove every at, each in one.dishes { each == other.dishes[at] }
   prove every at, each in one.dishes { each.card == other.dishes[at].card }
   prove every at, each in one.dishes {
-    each.exposure.ingredients == other.dishes[at].exposure.ingredients
-  }
-
-  prove every at, each in one.dishes {
-    cause.filed.reaches(each.exposure) == cause.filed.reaches(other.dishes[at].exposure)
-  }
-
-  prove every at, each in one.dishes {
     cause.reaches(one.meal, each) == cause.reaches(other.meal, other.dishes[at])
+  } by {
+    same_reach(each.exposure, other.dishes[at].exposure, cause.filed)
   }
+}
+
+proof fn same_reach(one: Exposure, other: Exposure, filed: Substitution) {
+  require one == other
+  claim filed.reaches(one) == filed.reaches(other)
+  claim filed.follows_oil_into(one) == filed.follows_oil_into(other)
 }

@@ -125,7 +125,7 @@ pub fn Dish.prepare(
   served_at: Meal,
   cutoff: Cutoff,
 ) {
-  claim @knows_if_fried(book)
+  claim @knows_if_fried(book) and @is_prepared(book, in_force, served_at)
   claim identical(self, Dish {
     ..old self,
     is_fried: @is_fried,
@@ -140,6 +140,28 @@ pub fn Dish.prepare(
   var written = copy makeup.food.ingredients
   written.add_all(@prepared)
   @prepared.add_all(as_cooked(written, in_force, @cooking(served_at)))
+}
+
+// Whether it has all that its recipe calls for, and the substitutes for that and for all it has
+// kept.
+pub spec fn Dish.is_prepared(
+  self,
+  book: Cookbook,
+  in_force: Map<Text, Substitution>,
+  served_at: Meal,
+) -> Bool {
+  every written: Int {
+    every number: Int {
+      if (book.calls_for(@recipe, written) or @prepared.has(written))
+          and is_cooked_for(written, number, in_force, @cooking(served_at)) {
+        @prepared.has(number)
+      }
+    }
+  }
+}
+
+pub spec fn Dish.is_prepared_as(self, was: Dish) -> Bool {
+  @is_fried == was.is_fried and identical(@prepared, was.prepared) and @cutoff == was.cutoff
 }
 
 pub spec fn Dish.knows_if_fried(self, book: Cookbook) -> Bool {
@@ -226,7 +248,7 @@ pub fn Dish.retrace(edit self, exposure: Exposure, pantry: Pantry, may_be_cooked
 
   claim @exposure.includes(exposure) and pantry.warns_of(@exposure, @warnings)
   claim if may_be_cooked { @exposure.includes(old @exposure) }
-  claim @follows(old self) and identical(@inherited, old @inherited) and @is_fried == old @is_fried
+  claim @follows(old self) and identical(@inherited, old @inherited) and @is_prepared_as(old self)
 
   // A trace never rewrites a card or puts one up, and leaves one up for as long as it's right.
   claim @card.last_printed() == (old @card).last_printed()

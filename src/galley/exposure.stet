@@ -36,9 +36,14 @@ pub spec fn Exposure.includes(self, other: Exposure) -> Bool {
     and substitution.is_by(@cutoff, other.cutoff)
 }
 
-pub fn Exposure.spans(self, meals: Span?) -> Bool { meal.spans(@leftover_meals, meals) }
+pub fn Exposure.spans(self, meals: Span?) -> Bool {
+  wanted = meals else return true
+  @leftover_meals is some(known) and known.has_all(wanted)
+}
 
 pub fn Exposure.add_all(edit self, other: Exposure) {
+  claim @includes(other) and @includes(old self)
+
   @ingredients.add_all(other.ingredients)
   @traces.add_all(other.traces)
   @leftover_recipes.add_all(other.leftover_recipes)
@@ -50,18 +55,24 @@ pub fn Exposure.add_all(edit self, other: Exposure) {
 
 // Adds what a meal puts into this oil. `from_menus` says where any of that came from.
 pub fn Exposure.add_frying(edit self, food: BitSet, from_menus: Lot) {
+  claim @includes(old self) and @traces.has_all(food)
+
   @traces.add_all(food)
   @shared.add_all(from_menus.among(food))
 }
 
 // Takes in all that a fryer holds. Its oil may have been topped up at any meal until this one.
 pub fn Exposure.add_fryer(edit self, held: Exposure, served_at: Meal) {
+  claim @includes(held) and @includes(old self)
+
   @add_all(held)
   @oil.add_all(Lot { ingredients: held.ingredients, meals: Span { until: served_at } })
 }
 
 // Adds the substitutes for what it has from fryers, even if they've since been drained.
 pub fn Exposure.follow_oil(edit self, in_force: Map<Text, Substitution>) {
+  claim @includes(old self)
+
   if @oil.meals is some(meals) {
     oils = as_cooked(@oil.ingredients, in_force, Cooking { meals, cutoff: @cutoff })
     @oil.ingredients.add_all(oils)

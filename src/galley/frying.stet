@@ -95,8 +95,21 @@ fn Kitchen.loads(self, dishes: [Dish], cutoff: Cutoff) -> Loads {
 // Fries what the dishes' recipes call for, and returns their loads. Most share one cutoff, so those
 // are cooked together.
 fn Kitchen.fry_recipes(self, dishes: [Dish], served_at: Meal, edit fried: Frying) -> Loads {
+  claim includes_frying(fried, old fried)
+  claim every dish in dishes {
+    @fries_recipe(dish, served_at, fried) and @cookbook.has_loads_of(result, dish.recipe)
+  }
+
   var loads = Loads(), cutoffs = List<Cutoff>()
-  for dish in dishes {
+  for at, dish in dishes {
+    invariant includes_frying(fried, old fried)
+    invariant every done in dishes[..at] { cutoffs.has(done.cutoff) }
+    invariant every done in dishes {
+      if cutoffs.has(done.cutoff) {
+        @fries_recipe(done, served_at, fried) and @cookbook.has_loads_of(loads, done.recipe)
+      }
+    }
+
     if cutoffs.has(dish.cutoff) { continue }
     cutoffs.push(dish.cutoff)
     alike = @loads(dishes, dish.cutoff)

@@ -1,7 +1,7 @@
 // Some ingredients, and the meals that they came from. It doesn't say which came from which, so
 // each counts as being from them all.
 import bitset { BitSet }
-import ./meal { Span }
+import ./meal { Meal, Span }
 import ./substitution { Substitution }
 
 pub data Lot { ingredients: BitSet = BitSet.new(), meals: Span? = none }
@@ -9,7 +9,17 @@ pub data Lot { ingredients: BitSet = BitSet.new(), meals: Span? = none }
 pub spec fn Lot.includes(self, other: Lot) -> Bool {
   (every number: Int {
     if other.ingredients.has(number) { @ingredients.has(number) }
-  }) and meal.spans(@meals, other.meals)
+  })
+    and every served_at: Meal {
+      if other.is_from(served_at) { @is_from(served_at) }
+    }
+}
+
+pub spec fn Lot.is_from(self, served_at: Meal) -> Bool { is_among(served_at, @meals) }
+
+spec fn is_among(served_at: Meal, meals: Span?) -> Bool {
+  opaque
+  meals is some(known) and known.has(served_at)
 }
 
 pub fn Lot.add_all(edit self, other: Lot) {

@@ -67,12 +67,6 @@ pub fn Span.joined_with(self, other: Span) -> Span {
   }
 }
 
-// None stands for no meals at all.
-pub fn spans(outer: Span?, inner: Span?) -> Bool {
-  wanted = inner else return true
-  outer is some(known) and known.has_all(wanted)
-}
-
 // The meals that are in both.
 pub fn Span.shared_with(self, other: Span) -> Span? {
   if not @has_any(other) { return none }

@@ -162,7 +162,7 @@ pub fn Menu.follow_leftovers(
   claim every each in @dishes { each.has_corrections(book, in_force) }
   claim @follows(old self) and identical(self, Menu { ..old self, dishes: @dishes })
   claim every at, each in @dishes { identical(each.exposure, (old @dishes)[at].exposure) }
-  claim every at, each in @dishes { each.is_fried == (old @dishes)[at].is_fried }
+  claim every at, each in @dishes { each.is_prepared_as((old @dishes)[at]) }
 
   shared = @shared_leftovers(book)
   for edit each in @dishes {
@@ -188,7 +188,7 @@ fn inherit_leftovers(edit heir: Dish, earlier: [Menu]) {
   claim has_leftovers(heir, earlier) and heir.follows(old heir)
   claim heir.card == old heir.card
     and heir.warnings == old heir.warnings
-    and heir.is_fried == old heir.is_fried
+    and heir.is_prepared_as(old heir)
     and identical(heir.exposure, old heir.exposure)
 
   leftovers = copy heir.leftovers
@@ -267,7 +267,7 @@ pub fn Menu.retrace(edit self, trace: Trace, pantry: Pantry, profiles: Map<Text,
     each.exposure.includes(trace.exposures[at])
       and pantry.warns_of(each.exposure, each.warnings)
       and identical(each.inherited, (old @dishes)[at].inherited)
-      and each.is_fried == (old @dishes)[at].is_fried
+      and each.is_prepared_as((old @dishes)[at])
   }
 
   claim @gaps.is_empty() == profile.feeds_everyone(profiles, @meal.date, servings(@dishes))
@@ -307,7 +307,7 @@ fn Menu.retraced_dishes(self, trace: Trace, pantry: Pantry) -> List<Dish> {
   claim every at, each in result {
     each.follows(@dishes[at])
       and identical(each.inherited, @dishes[at].inherited)
-      and each.is_fried == @dishes[at].is_fried
+      and each.is_prepared_as(@dishes[at])
       and (if @is_released { each.exposure.includes(@dishes[at].exposure) })
   }
 
@@ -340,7 +340,10 @@ pub fn Menu.prepare(
   in_force: Map<Text, Substitution>,
   last_approval: Moment,
 ) {
-  claim every each in @dishes { each.knows_if_fried(book) }
+  claim every each in @dishes {
+    each.knows_if_fried(book) and each.is_prepared(book, in_force, @meal)
+  }
+
   claim @follows(old self) and identical(self, Menu { ..old self, dishes: @dishes })
   claim every at, each in @dishes { identical(each.exposure, (old @dishes)[at].exposure) }
 

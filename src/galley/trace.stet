@@ -77,6 +77,7 @@ fn Kitchen.retrace_meal(self, edit meal: Menu, earlier: [Menu], edit oils: Oils)
   fried = @fry(meal, fried_from, edit oils)
   exposures = meal.dishes.map(dish => @exposure(dish, meal.meal, oils, meal.is_released))
   spec traced = exposures
+  spec prepared = meal.dishes
   meal.retrace(Trace { exposures, fried, fried_from }, @pantry, @profiles)
   prove every at, dish in meal.dishes { @takes_oil(dish.recipe, oils, dish.exposure) } by {
     still_takes_oil(self, dish.recipe, oils, traced[at], dish.exposure)
@@ -85,7 +86,17 @@ fn Kitchen.retrace_meal(self, edit meal: Menu, earlier: [Menu], edit oils: Oils)
   meal.note_pending(@substitutions)
   meal.note_oil_awaited(earlier)
   prove every dish in meal.dishes { @has_recipe(dish, meal.meal, dish.exposure) }
-  prove every dish in meal.dishes { dish.exposure.includes(dish.inherited) }
+  prove every at, dish in meal.dishes { dish.exposure.includes(dish.inherited) } by {
+    includes_in_turn(dish.exposure, traced[at], dish.inherited)
+  }
+
+  prove every at, dish in meal.dishes {
+    @is_put_in_fryers(dish, meal.meal, meal.frying())
+      and @is_oil_carried(dish, old oils, meal.frying())
+  } by {
+    fries_alike(self, prepared[at], dish, meal.meal, old oils, meal.frying())
+  }
+
   prove every dish in meal.dishes { @has_oil(dish, old oils, meal.frying()) } by {
     shares_oil(self, dish, old oils, meal.frying(), oils)
   }
@@ -98,6 +109,7 @@ fn Kitchen.exposure(
   oils: Oils,
   may_be_cooked: Bool,
 ) -> Exposure {
+  proved require dish.is_prepared(@cookbook, @substitutions, served_at)
   claim @has_recipe(dish, served_at, result) and result.includes(dish.inherited)
   claim @takes_oil(dish.recipe, oils, result)
 
@@ -106,6 +118,7 @@ fn Kitchen.exposure(
   if may_be_cooked { reached.add_all(dish.exposure) }
   fryers = @cookbook.makeup(dish.recipe).food.fryers.list()
   for at, number in fryers {
+    invariant reached.includes(dish.inherited)
     invariant every fryer, oil in oils {
       if any done in fryers[..at] { done == fryer } { reached.includes(oil) }
     }
@@ -133,6 +146,30 @@ proof fn still_takes_oil(
   require kitchen.takes_oil(recipe, oils, food) and more.includes(food)
 
   claim kitchen.takes_oil(recipe, oils, more)
+}
+
+proof fn includes_in_turn(outer: Exposure, middle: Exposure, inner: Exposure) {
+  require outer.includes(middle) and middle.includes(inner)
+
+  claim outer.includes(inner)
+}
+
+proof fn fries_alike(
+  kitchen: Kitchen,
+  was: Dish,
+  dish: Dish,
+  served_at: Meal,
+  oils: Oils,
+  fried: Frying,
+) {
+  require kitchen.is_put_in_fryers(was, served_at, fried)
+    and kitchen.is_oil_carried(was, oils, fried)
+  require dish.recipe == was.recipe
+    and dish.cutoff == was.cutoff
+    and identical(dish.inherited, was.inherited)
+
+  claim kitchen.is_put_in_fryers(dish, served_at, fried)
+    and kitchen.is_oil_carried(dish, oils, fried)
 }
 
 proof fn shares_oil(kitchen: Kitchen, dish: Dish, before: Oils, fried: Frying, after: Oils) {

@@ -124,7 +124,11 @@ spec fn Kitchen.has_recipe(self, dish: Dish, served_at: Meal, food: Exposure) ->
 
 // Each fryer gets all that the dish's recipe fries in it, and the dish's leftovers.
 spec fn Kitchen.is_put_in_fryers(self, dish: Dish, served_at: Meal, fried: Frying) -> Bool {
-  @fries_leftovers(dish, fried) and every fryer: FryerNumber {
+  @fries_leftovers(dish, fried) and @fries_recipe(dish, served_at, fried)
+}
+
+spec fn Kitchen.fries_recipe(self, dish: Dish, served_at: Meal, fried: Frying) -> Bool {
+  every fryer: FryerNumber {
     every written: Int {
       every number: Int {
         if @cookbook.fries(dish.recipe, fryer, written)
