@@ -205,6 +205,11 @@ pub fn State.save_recipe(edit self, id: Str, take recipe: Recipe) {
 }
 
 pub fn State.sign_substitution(edit self, id: Str, signature: Signature) -> Substitution {
+  // So it comes after the cutoff of every batch that's been released.
+  claim if succeeds and result.approval.is_complete() {
+    (old @last_approval) + 1ms <= result.approved_at and result.approved_at == @last_approval
+  }
+
   var signed = error.found(@substitutions.get(id))
   signed.approval.sign(signature)
   if signed.approval.is_complete() {

@@ -209,8 +209,8 @@ pub fn Dish.named_leftovers(self, book: Cookbook) -> Exposure {
   named
 }
 
-// Whether a dish has the recipe and the meal of each leftover that it names, and all that its
-// leftovers' recipes call for.
+// Whether a dish has the recipe and the meal of each leftover that it names, all that its
+// leftovers' recipes call for, and the substitutes for all that they're made of.
 pub spec fn Dish.has_corrections(self, book: Cookbook, in_force: Map<Text, Substitution>) -> Bool {
   (every leftover in @leftovers {
     book.is_among(leftover.recipe, @inherited.leftover_recipes)
@@ -224,6 +224,15 @@ pub spec fn Dish.has_corrections(self, book: Cookbook, in_force: Map<Text, Subst
               and is_cooked_for(written, number, in_force, @leftover_cooking()) {
             @inherited.ingredients.has(number)
           }
+        }
+      }
+    }
+    and every kept: Int {
+      every number: Int {
+        if @leftovers.size > 0
+            and @inherited.ingredients.has(kept)
+            and is_cooked_for(kept, number, in_force, @leftover_cooking()) {
+          @inherited.ingredients.has(number)
         }
       }
     }
@@ -248,6 +257,10 @@ pub fn Dish.retrace(edit self, exposure: Exposure, pantry: Pantry, may_be_cooked
 
   claim @exposure.includes(exposure) and pantry.warns_of(@exposure, @warnings)
   claim if may_be_cooked { @exposure.includes(old @exposure) }
+  claim if not may_be_cooked or exposure.has_lots_of(old @exposure) {
+    exposure.has_lots_of(@exposure)
+  }
+
   claim @follows(old self) and identical(@inherited, old @inherited) and @is_prepared_as(old self)
 
   // A trace never rewrites a card or puts one up, and leaves one up for as long as it's right.

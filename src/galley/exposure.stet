@@ -3,7 +3,7 @@
 import bitset { BitSet }
 import ./lot { Lot }
 import ./meal { Meal, Span }
-import ./substitution { as_cooked, Cooking, Cutoff, Substitution }
+import ./substitution { Cutoff, Substitution }
 
 pub data Exposure {
   ingredients: BitSet = BitSet.new(),  // what it's made of
@@ -43,6 +43,7 @@ pub fn Exposure.spans(self, meals: Span?) -> Bool {
 
 pub fn Exposure.add_all(edit self, other: Exposure) {
   claim @includes(other) and @includes(old self)
+  claim if (old self).has_lots_of(other) { (old self).has_lots_of(self) }
 
   @ingredients.add_all(other.ingredients)
   @traces.add_all(other.traces)
@@ -71,19 +72,30 @@ pub fn Exposure.add_fryer(edit self, held: Exposure, served_at: Meal) {
 
 // Adds the substitutes for what it has from fryers, even if they've since been drained.
 pub fn Exposure.follow_oil(edit self, in_force: Map<Text, Substitution>) {
-  claim @includes(old self)
+  claim @includes(old self) and @has_followed_oil(in_force)
 
-  if @oil.meals is some(meals) {
-    oils = as_cooked(@oil.ingredients, in_force, Cooking { meals, cutoff: @cutoff })
-    @oil.ingredients.add_all(oils)
-    @ingredients.add_all(oils)
-  }
+  @ingredients.add_all(@oil.add_substitutes(in_force, @cutoff, is_through_shared_oil: false))
+  @traces.add_all(@shared.add_substitutes(in_force, @cutoff, is_through_shared_oil: true))
+}
 
-  if @shared.meals is some(meals) {
-    food = as_cooked(@shared.ingredients, in_force, Cooking { meals, is_through_shared_oil: true })
-    @shared.ingredients.add_all(food)
-    @traces.add_all(food)
+pub spec fn Exposure.has_followed_oil(self, in_force: Map<Text, Substitution>) -> Bool {
+  opaque
+  every _, each in in_force {
+    every covered: Meal {
+      (if @oil.has_at(each.original, covered) and each.is_last_link(covered, in_force) {
+        @ingredients.has(each.substitute)
+      })
+        and if @shared.has_at(each.original, covered)
+            and each.already_fried is some(meals)
+            and meals.has(covered) {
+              @traces.has(each.substitute)
+            }
+    }
   }
+}
+
+pub spec fn Exposure.has_lots_of(self, other: Exposure) -> Bool {
+  @oil.includes(other.oil) and @shared.includes(other.shared)
 }
 
 pub fn Exposure.add_leftover_meals(edit self, meals: Span) {

@@ -2,7 +2,7 @@
 // each counts as being from them all.
 import bitset { BitSet }
 import ./meal { Meal, Span }
-import ./substitution { Substitution }
+import ./substitution { as_cooked, Cooking, Cutoff, Substitution }
 
 pub data Lot { ingredients: BitSet = BitSet.new(), meals: Span? = none }
 
@@ -17,6 +17,10 @@ pub spec fn Lot.includes(self, other: Lot) -> Bool {
 
 pub spec fn Lot.is_from(self, served_at: Meal) -> Bool { is_among(served_at, @meals) }
 
+pub spec fn Lot.has_at(self, ingredient: Int, served_at: Meal) -> Bool {
+  @ingredients.has(ingredient) and @is_from(served_at)
+}
+
 spec fn is_among(served_at: Meal, meals: Span?) -> Bool {
   opaque
   meals is some(known) and known.has(served_at)
@@ -24,7 +28,10 @@ spec fn is_among(served_at: Meal, meals: Span?) -> Bool {
 
 pub fn Lot.add_all(edit self, other: Lot) {
   claim @includes(other) and @includes(old self)
+  claim if (old self).includes(other) { (old self).includes(self) }
 
+  prove if other.meals?.from is some(first) { other.is_from(first) }
+  prove if other.meals?.until is some(last) { other.is_from(last) }
   @ingredients.add_all(other.ingredients)
   if other.meals is some(meals) { @meals = meals.joined_with(@meals else meals) }
 }
@@ -40,6 +47,32 @@ pub fn Lot.among(self, food: BitSet) -> Lot {
   var found = copy self
   found.ingredients.retain_all(food)
   found
+}
+
+// Adds all that may have stood in for its ingredients, and returns that.
+pub fn Lot.add_substitutes(
+  edit self,
+  in_force: Map<Text, Substitution>,
+  cutoff: Cutoff,
+  is_through_shared_oil: Bool,
+) -> BitSet {
+  claim @includes(old self)
+  claim every _, each in in_force {
+    every covered: Meal {
+      applies = if is_through_shared_oil {
+        each.already_fried is some(meals) and meals.has(covered)
+      } else {
+        each.is_last_link(covered, in_force)
+      }
+
+      if applies and @has_at(each.original, covered) { result.has(each.substitute) }
+    }
+  }
+
+  meals = @meals else return BitSet.new()
+  cooked = as_cooked(@ingredients, in_force, Cooking { meals, cutoff, is_through_shared_oil })
+  @ingredients.add_all(cooked)
+  cooked
 }
 
 // Adds a substitute if it may have the original from a covered meal, and says whether it did.

@@ -270,6 +270,12 @@ pub fn Menu.retrace(edit self, trace: Trace, pantry: Pantry, profiles: Map<Text,
       and each.is_prepared_as((old @dishes)[at])
   }
 
+  claim every at, each in @dishes {
+    if not @is_released or trace.exposures[at].has_lots_of((old @dishes)[at].exposure) {
+      trace.exposures[at].has_lots_of(each.exposure)
+    }
+  }
+
   claim @gaps.is_empty() == profile.feeds_everyone(profiles, @meal.date, servings(@dishes))
   claim @gaps == profile.gaps_among(profiles.entry_list(), @meal.date, servings(@dishes))
   claim identical(@dishes, (old self).retraced_dishes(trace, pantry))
@@ -309,6 +315,12 @@ fn Menu.retraced_dishes(self, trace: Trace, pantry: Pantry) -> List<Dish> {
       and identical(each.inherited, @dishes[at].inherited)
       and each.is_prepared_as(@dishes[at])
       and (if @is_released { each.exposure.includes(@dishes[at].exposure) })
+  }
+
+  claim every at, each in result {
+    if not @is_released or trace.exposures[at].has_lots_of(@dishes[at].exposure) {
+      trace.exposures[at].has_lots_of(each.exposure)
+    }
   }
 
   claim every at, each in result {

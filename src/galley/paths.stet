@@ -221,3 +221,67 @@ pub proof fn substitution_reaches_every_path(
   dish_has(plan, :called_for(filed.original, cooking), filed.original, at, dish, steps)
   dish_has(plan, :called_for(filed.original, cooking), filed.substitute, at, dish, steps)
 }
+
+// Rule 14. It doesn't matter how the original got into the dish, or what its recipe now says.
+pub proof fn substitute_follows_original(
+  plan: Plan,
+  filed: Substitution,
+  covered: Meal,
+  at: Int,
+  dish: Dish,
+) {
+  require plan.is_traced() and plan.has_dish(at, dish)
+  require any _, each in plan.kitchen.substitutions { each == filed }
+  require filed.is_last_link(covered, plan.kitchen.substitutions)
+
+  claim if (covered == plan.menus[at].meal and dish.prepared.has(filed.original))
+      or dish.exposure.oil.has_at(filed.original, covered)
+      or (dish.leftovers.size > 0
+        and dish.leftover_meals().has(covered)
+        and dish.inherited.ingredients.has(filed.original)) {
+    dish.exposure.ingredients.has(filed.substitute)
+  }
+
+  claim if dish.exposure.shared.has_at(filed.original, covered)
+      and filed.already_fried is some(meals)
+      and meals.has(covered) {
+    dish.exposure.traces.has(filed.substitute)
+  }
+
+  meal_is_traced(plan, at, dish)
+  substitution.cooks_substitute(
+    filed,
+    plan.kitchen.substitutions,
+    dish.cooking(plan.menus[at].meal),
+    covered,
+  )
+  substitution.cooks_substitute(filed, plan.kitchen.substitutions, dish.leftover_cooking(), covered)
+}
+
+// Rule 15, for a dish's own recipe and for each that's within its leftovers.
+pub proof fn released_food_keeps_original(
+  plan: Plan,
+  at: Int,
+  dish: Dish,
+  id: Text,
+  original: Int,
+) {
+  require plan.is_traced() and plan.has_dish(at, dish)
+  require plan.kitchen.cookbook.calls_for(id, original)
+
+  spec in_force = plan.kitchen.substitutions
+  spec is_leftover = plan.kitchen.cookbook.is_among(id, dish.inherited.leftover_recipes)
+  claim if (id == dish.recipe or is_leftover)
+      and substitution.is_approved_after(original, dish.cutoff, in_force) {
+    dish.exposure.ingredients.has(original)
+  }
+
+  claim if is_leftover
+      and substitution.is_approved_after(original, dish.inherited.cutoff, in_force) {
+    dish.exposure.ingredients.has(original)
+  }
+
+  meal_is_traced(plan, at, dish)
+  substitution.keeps_released_original(original, in_force, dish.cooking(plan.menus[at].meal))
+  substitution.keeps_released_original(original, in_force, dish.leftover_cooking())
+}

@@ -52,6 +52,18 @@ pub fn Substitution.covers(self, cooking: Cooking) -> Bool {
   }
 }
 
+// Whether it covers this meal, at which its substitute has none of its own. That's so when it's
+// filed.
+pub spec fn Substitution.is_last_link(
+  self,
+  served_at: Meal,
+  in_force: Map<Text, Substitution>,
+) -> Bool {
+  @meals.has(served_at) and every _, each in in_force {
+    each.original != @substitute or not each.meals.has(served_at)
+  }
+}
+
 // Whether the original is left out.
 fn Substitution.replaces_in(self, cooking: Cooking) -> Bool {
   @approval.is_complete()
@@ -316,6 +328,45 @@ pub proof fn keeps_original(
 ) {
   claim if cooking.meals.has(uncovered)
       and every _, each in in_force { each.original != original or not each.meals.has(uncovered) } {
+    is_cooked_for(original, original, in_force, cooking)
+  }
+}
+
+pub proof fn cooks_substitute(
+  filed: Substitution,
+  in_force: Map<Text, Substitution>,
+  cooking: Cooking,
+  covered: Meal,
+) {
+  require any _, each in in_force { each == filed }
+  require filed.is_last_link(covered, in_force) and not cooking.is_through_shared_oil
+
+  claim if cooking.meals.has(covered) {
+    is_cooked_for(filed.original, filed.substitute, in_force, cooking)
+  }
+
+  if cooking.meals.has(covered) {
+    prove leads_to(filed.original, filed.substitute, in_force, cooking, 1)
+  }
+}
+
+// Whether no substitution for this ingredient was approved by then.
+pub spec fn is_approved_after(
+  original: Int,
+  cutoff: Cutoff,
+  in_force: Map<Text, Substitution>,
+) -> Bool {
+  cutoff is some(last) and every _, each in in_force {
+    each.original != original or not each.approval.is_complete() or each.approved_at > last
+  }
+}
+
+pub proof fn keeps_released_original(
+  original: Int,
+  in_force: Map<Text, Substitution>,
+  cooking: Cooking,
+) {
+  claim if is_approved_after(original, cooking.cutoff, in_force) {
     is_cooked_for(original, original, in_force, cooking)
   }
 }

@@ -75,28 +75,21 @@ fn Kitchen.retrace_meal(self, edit meal: Menu, earlier: [Menu], edit oils: Oils)
   meal.follow_taken_off(earlier, @cookbook, @substitutions)
   fried_from = @fried_from(meal, oils)
   fried = @fry(meal, fried_from, edit oils)
+  prove every dish in meal.dishes { @is_ready(dish, meal.meal, earlier, old oils, fried) }
   exposures = meal.dishes.map(dish => @exposure(dish, meal.meal, oils, meal.is_released))
   spec traced = exposures
   spec prepared = meal.dishes
   meal.retrace(Trace { exposures, fried, fried_from }, @pantry, @profiles)
-  prove every at, dish in meal.dishes { @takes_oil(dish.recipe, oils, dish.exposure) } by {
-    still_takes_oil(self, dish.recipe, oils, traced[at], dish.exposure)
+  prove every at, dish in meal.dishes {
+    @is_reached_by_all(dish, meal.meal, oils, dish.exposure)
+      and @is_ready(dish, meal.meal, earlier, old oils, meal.frying())
+  } by {
+    still_reached(self, prepared[at], traced[at], dish, meal.meal, oils)
+    still_ready(self, prepared[at], dish, meal.meal, earlier, old oils, meal.frying())
   }
 
   meal.note_pending(@substitutions)
   meal.note_oil_awaited(earlier)
-  prove every dish in meal.dishes { @has_recipe(dish, meal.meal, dish.exposure) }
-  prove every at, dish in meal.dishes { dish.exposure.includes(dish.inherited) } by {
-    includes_in_turn(dish.exposure, traced[at], dish.inherited)
-  }
-
-  prove every at, dish in meal.dishes {
-    @is_put_in_fryers(dish, meal.meal, meal.frying())
-      and @is_oil_carried(dish, old oils, meal.frying())
-  } by {
-    fries_alike(self, prepared[at], dish, meal.meal, old oils, meal.frying())
-  }
-
   prove every dish in meal.dishes { @has_oil(dish, old oils, meal.frying()) } by {
     shares_oil(self, dish, old oils, meal.frying(), oils)
   }
@@ -110,8 +103,8 @@ fn Kitchen.exposure(
   may_be_cooked: Bool,
 ) -> Exposure {
   proved require dish.is_prepared(@cookbook, @substitutions, served_at)
-  claim @has_recipe(dish, served_at, result) and result.includes(dish.inherited)
-  claim @takes_oil(dish.recipe, oils, result)
+  claim @is_reached_by_all(dish, served_at, oils, result)
+  claim if may_be_cooked { result.has_lots_of(dish.exposure) }
 
   var reached = Exposure { ingredients: dish.prepared, cutoff: dish.cutoff }
   reached.add_all(dish.inherited)
@@ -119,6 +112,7 @@ fn Kitchen.exposure(
   fryers = @cookbook.makeup(dish.recipe).food.fryers.list()
   for at, number in fryers {
     invariant reached.includes(dish.inherited)
+    invariant if may_be_cooked { reached.has_lots_of(dish.exposure) }
     invariant every fryer, oil in oils {
       if any done in fryers[..at] { done == fryer } { reached.includes(oil) }
     }
@@ -136,40 +130,70 @@ spec fn Kitchen.takes_oil(self, recipe: Str, oils: Oils, food: Exposure) -> Bool
   }
 }
 
-proof fn still_takes_oil(
-  kitchen: Kitchen,
-  recipe: Str,
+// Whether `food` has all that gets to a dish, once its meal's frying is in the oils.
+spec fn Kitchen.is_reached_by_all(
+  self,
+  dish: Dish,
+  served_at: Meal,
   oils: Oils,
   food: Exposure,
-  more: Exposure,
+) -> Bool {
+  opaque
+  @has_recipe(dish, served_at, food)
+    and food.includes(dish.inherited)
+    and @takes_oil(dish.recipe, oils, food)
+    and food.has_followed_oil(@substitutions)
+}
+
+// Whether a dish has taken in its leftovers, and gone into its fryers.
+spec fn Kitchen.is_ready(
+  self,
+  dish: Dish,
+  served_at: Meal,
+  earlier: [Menu],
+  oils: Oils,
+  fried: Frying,
+) -> Bool {
+  opaque
+  menu.has_leftovers(dish, earlier)
+    and dish.has_corrections(@cookbook, @substitutions)
+    and @is_put_in_fryers(dish, served_at, fried)
+    and @is_oil_carried(dish, oils, fried)
+}
+
+spec fn is_same_batch(dish: Dish, was: Dish) -> Bool {
+  dish.recipe == was.recipe
+    and dish.leftovers == was.leftovers
+    and dish.is_prepared_as(was)
+    and identical(dish.inherited, was.inherited)
+}
+
+proof fn still_reached(
+  kitchen: Kitchen,
+  was: Dish,
+  food: Exposure,
+  dish: Dish,
+  served_at: Meal,
+  oils: Oils,
 ) {
-  require kitchen.takes_oil(recipe, oils, food) and more.includes(food)
+  require kitchen.is_reached_by_all(was, served_at, oils, food) and is_same_batch(dish, was)
+  require dish.exposure.includes(food) and food.has_lots_of(dish.exposure)
 
-  claim kitchen.takes_oil(recipe, oils, more)
+  claim kitchen.is_reached_by_all(dish, served_at, oils, dish.exposure)
 }
 
-proof fn includes_in_turn(outer: Exposure, middle: Exposure, inner: Exposure) {
-  require outer.includes(middle) and middle.includes(inner)
-
-  claim outer.includes(inner)
-}
-
-proof fn fries_alike(
+proof fn still_ready(
   kitchen: Kitchen,
   was: Dish,
   dish: Dish,
   served_at: Meal,
+  earlier: [Menu],
   oils: Oils,
   fried: Frying,
 ) {
-  require kitchen.is_put_in_fryers(was, served_at, fried)
-    and kitchen.is_oil_carried(was, oils, fried)
-  require dish.recipe == was.recipe
-    and dish.cutoff == was.cutoff
-    and identical(dish.inherited, was.inherited)
+  require kitchen.is_ready(was, served_at, earlier, oils, fried) and is_same_batch(dish, was)
 
-  claim kitchen.is_put_in_fryers(dish, served_at, fried)
-    and kitchen.is_oil_carried(dish, oils, fried)
+  claim kitchen.is_ready(dish, served_at, earlier, oils, fried)
 }
 
 proof fn shares_oil(kitchen: Kitchen, dish: Dish, before: Oils, fried: Frying, after: Oils) {

@@ -103,6 +103,7 @@ spec fn Kitchen.has_traced_meal(self, meal: Menu, earlier: [Menu], oils: Oils) -
         and menu.has_leftovers(dish, earlier)
         and dish.has_corrections(@cookbook, @substitutions)
         and dish.exposure.includes(dish.inherited)
+        and dish.exposure.has_followed_oil(@substitutions)
         and @is_put_in_fryers(dish, meal.meal, meal.frying())
         and @is_oil_carried(dish, oils, meal.frying())
         and @has_oil(dish, oils, meal.frying())
@@ -110,11 +111,12 @@ spec fn Kitchen.has_traced_meal(self, meal: Menu, earlier: [Menu], oils: Oils) -
     }
 }
 
-// Food is made of all that its recipe calls for at any depth, or of what stands in for that.
+// Food is made of all that its recipe calls for at any depth and all that it has kept, or of what
+// stands in for that.
 spec fn Kitchen.has_recipe(self, dish: Dish, served_at: Meal, food: Exposure) -> Bool {
   every written: Int {
     every number: Int {
-      if @cookbook.calls_for(dish.recipe, written)
+      if (@cookbook.calls_for(dish.recipe, written) or dish.prepared.has(written))
           and is_cooked_for(written, number, @substitutions, dish.cooking(served_at)) {
         food.ingredients.has(number)
       }

@@ -23,6 +23,7 @@ spec fn Plan.is_served_by(self, at: Int, dish: Dish) -> Bool {
     and menu.has_leftovers(dish, @menus[..at])
     and dish.has_corrections(@kitchen.cookbook, @kitchen.substitutions)
     and dish.exposure.includes(dish.inherited)
+    and dish.exposure.has_followed_oil(@kitchen.substitutions)
     and @kitchen.is_put_in_fryers(dish, @menus[at].meal, @menus[at].frying())
     and @kitchen.pantry.warns_of(dish.exposure, dish.warnings)
 }
