@@ -38,8 +38,6 @@ fn State.follow_chains(edit self, keys: [MealKey], take sources: Set<MealKey>) -
   book = @cookbook()
   var has_gained = false
   for key in Set.of(keys).keys().sorted() {
-    invariant @has_only_followed_chains(old self) and (has_gained or identical(@menus, old @menus))
-
     if @served.read(key, each => uses_any(each, sources)) == true
         and @served.get(key) is some(ended)
         and @note_late_leftovers(ended, book) {

@@ -224,9 +224,7 @@ proof fn same_cards(one: Menu, other: Menu, cause: Withdrawal) {
   require one == other
   claim one.has_card_despite(cause) == other.has_card_despite(cause)
 
-  prove one.dishes.size == other.dishes.size
   prove every at, each in one.dishes { each == other.dishes[at] }
-  prove every at, each in one.dishes { each.card == other.dishes[at].card }
   prove every at, each in one.dishes {
     cause.reaches(one.meal, each) == cause.reaches(other.meal, other.dishes[at])
   } by {

@@ -30,6 +30,7 @@ pub fn Lot.add_all(edit self, other: Lot) {
   claim @includes(other) and @includes(old self)
   claim if (old self).includes(other) { (old self).includes(self) }
 
+  // A span has its own ends, so joining one that's within this adds no meal between them.
   prove if other.meals?.from is some(first) { other.is_from(first) }
   prove if other.meals?.until is some(last) { other.is_from(last) }
   @ingredients.add_all(other.ingredients)

@@ -3,7 +3,8 @@
 part of trace
 
 // An ingredient that a recipe or a fryer's filling calls for may be substituted, at the meals that
-// it's cooked for. One that's already in old oil or a leftover is just what it is.
+// it's cooked for. For the substitutes of one that's already in old oil or a leftover, see
+// `substitute_follows_original`.
 pub type Origin = called_for(Int, Cooking) | already_in(Int)
 
 spec fn Plan.has_dish(self, at: Int, dish: Dish) -> Bool {

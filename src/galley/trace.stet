@@ -75,7 +75,6 @@ fn Kitchen.retrace_meal(self, edit meal: Menu, earlier: [Menu], edit oils: Oils)
   meal.follow_taken_off(earlier, @cookbook, @substitutions)
   fried_from = @fried_from(meal, oils)
   fried = @fry(meal, fried_from, edit oils)
-  prove every dish in meal.dishes { @is_ready(dish, meal.meal, earlier, old oils, fried) }
   exposures = meal.dishes.map(dish => @exposure(dish, meal.meal, oils, meal.is_released))
   spec traced = exposures
   spec prepared = meal.dishes

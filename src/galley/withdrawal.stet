@@ -4,8 +4,8 @@ part of menu
 // `is_for_oil` says whether the original is an oil that's in a fryer or a plan.
 pub data Withdrawal { filed: Substitution, is_for_oil: Bool }
 
-// Only oil and leftovers take a substitute to a meal that it doesn't cover, and only a fryer's own
-// oil takes it to an earlier one.
+// Only oil and leftovers take a substitute to a meal that it doesn't cover, and only a fryer takes
+// it to an earlier one.
 pub fn Withdrawal.reaches(self, served_at: Meal, planned: Dish) -> Bool {
   spec has_begun = (@filed.meals.from else served_at).key() <= served_at.key()
   spec has_ended = (@filed.meals.until else served_at).key() < served_at.key()
