@@ -1,5 +1,7 @@
 # Reviews
 
+Bugs 1, 2, 3, 5 and 6 have been fixed, and so has the substitution that hid a correction. README.md's "Limits to know" has what can still leave a warning off a card.
+
 ## 2027-01-07, at 546488d
 
 Four bugs, each seen on the built server. The first three leave a warning off a card that's up.

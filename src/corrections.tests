@@ -178,3 +178,19 @@ test "an approval takes the original out of a fresh batch on a menu that was alr
     expect galley.sheet(lunch).body.contains("mash\nNo allergens")
   })
 }
+
+// README.md gives these as the remedies for two of its limits.
+test "reopening a meal takes a correction through its oil, and filing again brings a substitute back" {
+  with_full_stores(galley => {
+    galley.serve(lunch, "kiev", "chips")
+    id = galley.file_margarine_for(lunch).text_at("id")
+    _ = galley.medic.delete("/substitutions/{id}")
+    galley.write_fried_recipe("kiev", 1, ["chicken", "butter", "egg"])
+    galley.plan_stew(dinner, lunch, "chips")
+
+    _ = galley.file_margarine_for(lunch)
+    expect galley.traced(dinner, "stew", "may_contain") == `["milk","soya"]`
+    _ = galley.reopen(lunch)
+    expect galley.traced(dinner, "stew", "may_contain") == `["eggs","milk","soya"]`
+  })
+}
