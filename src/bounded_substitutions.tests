@@ -1,18 +1,18 @@
 // A substitution may cover only certain meals.
 import server/scenarios
-import ./scenes { dishes_json, monday, thursday, tuesday, tuesday_dinner, wednesday, with_week }
+import ./scenes { dishes_json, lunch, thursday, tuesday, tuesday_dinner, wednesday, with_recipes }
 
 with scenarios
 
 test "a substitution for one meal leaves the others alone" {
-  with_week(galley => {
-    for day in [monday, tuesday, wednesday] { galley.plan_and_clear(day, ["roast", "mash"]) }
-    others = [monday, wednesday].map(day => copy galley.cook.get(day).body)
+  with_recipes(galley => {
+    for day in [lunch, tuesday, wednesday] { galley.plan_and_clear(day, ["roast", "mash"]) }
+    others = [lunch, wednesday].map(day => copy galley.cook.get(day).body)
 
     filed = galley.file_margarine_for(tuesday)
     expect filed.json_at("withdrawn_cards") == dishes_json([(tuesday, "mash")])
     expect galley.traced(tuesday, "mash", "contains") == `["milk","soya"]`
-    expect [monday, wednesday].map(day => copy galley.cook.get(day).body) == others
+    expect [lunch, wednesday].map(day => copy galley.cook.get(day).body) == others
 
     galley.approve(filed.text_at("id"))
     galley.plan(tuesday_dinner, ["mash"])
@@ -22,7 +22,7 @@ test "a substitution for one meal leaves the others alone" {
 }
 
 test "substitutions show their bounds, and only clash if they share a meal" {
-  with_week(galley => {
+  with_recipes(galley => {
     galley.approve(galley.substitute_between("butter", "margarine", none, tuesday).text_at("id"))
     listed = galley.cook.get("/substitutions")
     expect listed.json_at("items.0.until") == `{"date":"2027-03-02","sitting":"lunch"}`
@@ -34,21 +34,21 @@ test "substitutions show their bounds, and only clash if they share a meal" {
     again = galley.substitute_between("butter", "margarine", tuesday, none)
     expect again.status() == 409 and again.text_at("error") == "already_substituted"
     expect galley.substitute_between("butter", "margarine", tuesday_dinner, none).status() == 201
-    back = galley.substitute_between("margarine", "butter", monday, monday)
+    back = galley.substitute_between("margarine", "butter", lunch, lunch)
     expect back.status() == 409 and back.text_at("error") == "substitute_replaced"
     expect galley.substitute_between("beef", "chicken", wednesday, tuesday).status() == 400
   })
 }
 
 test "a substitution reaches a later meal's leftovers, and doesn't hold up its menu" {
-  with_week(galley => {
-    galley.serve(monday, "roast", "mash")
-    galley.plan_stew(wednesday, monday, "mash")
+  with_recipes(galley => {
+    galley.serve(lunch, "roast", "mash")
+    galley.plan_stew(wednesday, lunch, "mash")
     galley.plan_and_clear(wednesday, ["rice"])
 
     expect galley.file_margarine_for(tuesday).json_at("withdrawn_cards") == "[]"
     expect galley.traced(wednesday, "stew", "free_from").contains("soya")
-    expect galley.file_margarine_for(monday).json_at("withdrawn_cards")
+    expect galley.file_margarine_for(lunch).json_at("withdrawn_cards")
       == dishes_json([(wednesday, "stew")])
     expect galley.traced(wednesday, "stew", "contains") == `["milk","soya"]`
     galley.clear(wednesday)
@@ -56,57 +56,57 @@ test "a substitution reaches a later meal's leftovers, and doesn't hold up its m
 }
 
 test "a substitution reaches a later meal through the oil" {
-  with_week(galley => {
-    galley.plan_and_clear(monday, ["kiev", "rice"])
+  with_recipes(galley => {
+    galley.plan_and_clear(lunch, ["kiev", "rice"])
     galley.plan_and_clear(tuesday, ["roast", "chips"])
-    expect galley.file_margarine_for(monday).json_at("withdrawn_cards")
-      == dishes_json([(monday, "kiev"), (tuesday, "chips")])
+    expect galley.file_margarine_for(lunch).json_at("withdrawn_cards")
+      == dishes_json([(lunch, "kiev"), (tuesday, "chips")])
     expect galley.traced(tuesday, "chips", "may_contain") == `["milk","soya"]`
   })
 }
 
 test "having both ingredients only costs another meal's dish its card if it's later, and fried or has leftovers" {
-  with_week(galley => {
+  with_recipes(galley => {
     galley.write_recipe("mash", ["butter", "margarine"])
     galley.write_fried_recipe("kiev", 1, ["butter", "margarine"])
-    for day in [monday, wednesday] { galley.plan_and_clear(day, ["kiev", "mash"]) }
-    galley.plan_stew(thursday, monday, "mash")
+    for day in [lunch, wednesday] { galley.plan_and_clear(day, ["kiev", "mash"]) }
+    galley.plan_stew(thursday, lunch, "mash")
     galley.plan_and_clear(thursday, ["mash"])
     expect galley.file_margarine_for(tuesday).json_at("withdrawn_cards")
       == dishes_json([(wednesday, "kiev"), (thursday, "stew")])
-    expect galley.line(monday).text_at("status") == "cleared"
+    expect galley.line(lunch).text_at("status") == "cleared"
     expect galley.line(wednesday).json_at("do_not_serve") == `["kiev"]`
   })
 }
 
 test "a substitution for a fryer's oil reaches earlier meals too" {
-  with_week(galley => {
+  with_recipes(galley => {
     // Their cards already warn of peanuts, so only rule 3 takes one down.
     galley.write_fried_recipe("chips", 1, ["groundnut-oil"])
     galley.write_recipe("roast", ["oil", "groundnut-oil"])
-    galley.plan_and_clear(monday, ["roast", "chips"])
+    galley.plan_and_clear(lunch, ["roast", "chips"])
     filed = galley.substitute_between("oil", "groundnut-oil", thursday, thursday)
-    expect filed.json_at("withdrawn_cards") == dishes_json([(monday, "chips")])
+    expect filed.json_at("withdrawn_cards") == dishes_json([(lunch, "chips")])
     expect galley.cook.get("/fryers").json_at("items.0.oil") == `["groundnut-oil","oil"]`
-    galley.clear(monday)
+    galley.clear(lunch)
   })
 }
 
 test "two oils that stand in for each other on different days are both in a fresh fryer" {
-  with_week(galley => {
-    galley.approve(galley.substitute_between("oil", "groundnut-oil", monday, monday).text_at("id"))
+  with_recipes(galley => {
+    galley.approve(galley.substitute_between("oil", "groundnut-oil", lunch, lunch).text_at("id"))
     galley.approve(galley.substitute_between("groundnut-oil", "oil", tuesday, none).text_at("id"))
     galley.change_oil(1)
-    galley.plan(monday, ["chips"])
-    expect galley.traced(monday, "chips", "contains") == `["peanuts"]`
+    galley.plan(lunch, ["chips"])
+    expect galley.traced(lunch, "chips", "contains") == `["peanuts"]`
   })
 }
 
 test "a corrected leftover only loses an original that's replaced at every meal of its chain" {
-  with_week(galley => {
-    galley.serve(monday, "roast", "rice")
+  with_recipes(galley => {
+    galley.serve(lunch, "roast", "rice")
     galley.approve(galley.file_margarine_for(tuesday).text_at("id"))
-    galley.plan_stew(tuesday, monday, "rice")
+    galley.plan_stew(tuesday, lunch, "rice")
     galley.plan_and_clear(tuesday, ["rice"])
     galley.end_service(tuesday)
     galley.plan_stew(wednesday, tuesday, "stew")
@@ -120,11 +120,11 @@ test "a corrected leftover only loses an original that's replaced at every meal 
 }
 
 test "a substitution reaches a chain from a meal between its ends, but not from before them" {
-  with_week(galley => {
+  with_recipes(galley => {
     galley.serve(tuesday, "roast", "mash")
     galley.plan_stew(wednesday, tuesday, "mash")
     galley.plan_stew(thursday, wednesday, "stew")
-    _ = galley.file_margarine_for(monday)
+    _ = galley.file_margarine_for(lunch)
     expect galley.traced(thursday, "stew", "contains") == `["milk"]`
 
     _ = galley.file_margarine_for(tuesday_dinner)
@@ -134,18 +134,18 @@ test "a substitution reaches a chain from a meal between its ends, but not from 
 }
 
 test "an older leftover of the same recipe lengthens a chain, even past a meal that's over" {
-  with_week(galley => {
-    galley.serve(monday, "stew", "rice")
+  with_recipes(galley => {
+    galley.serve(lunch, "stew", "rice")
     galley.plan(tuesday, ["stew"])
     galley.plan_stew(wednesday, tuesday, "stew")
     galley.plan_and_clear(wednesday, ["rice"])
     galley.end_service(wednesday)
     galley.plan_stew(thursday, wednesday, "stew")
-    _ = galley.substitute_between("beef", "cod", monday, monday)
+    _ = galley.substitute_between("beef", "cod", lunch, lunch)
     expect galley.traced(thursday, "stew", "contains") == "[]"
 
     _ = galley.cook.delete("{tuesday}/dishes/stew")
-    galley.plan_stew(tuesday, monday, "stew")
+    galley.plan_stew(tuesday, lunch, "stew")
     expect galley.traced(thursday, "stew", "contains") == `["fish"]`
   })
 }

@@ -1,7 +1,7 @@
 // The sheet of cards that a steward prints for the serving line.
 import json
 import server/scenarios { anonymous }
-import ./scenes { dinner, Galley, log_in, lunch, with_week }
+import ./scenes { dinner, Galley, log_in, lunch, with_recipes }
 
 with scenarios
 
@@ -12,7 +12,7 @@ fn write_named(galley: Galley, id: Str, name: Str, ingredients: [Str], fryer: In
 }
 
 fn with_named_dishes(scene: fn(Galley)) {
-  with_week(galley => {
+  with_recipes(galley => {
     galley.stock("flour", ["gluten"])
     galley.stock("pesto", ["milk", "tree_nuts"], ["peanuts"])
     write_named(galley, "roast", "Roast chicken", ["chicken"])

@@ -1,11 +1,11 @@
 // All that reaches a dish on an open menu goes on down its chains of leftovers.
 import server/scenarios
-import ./scenes { breakfast, dinner, lunch, night, thursday, tuesday, wednesday, with_full_stores }
+import ./scenes { breakfast, dinner, lunch, night, thursday, tuesday, wednesday, with_recipes }
 
 with scenarios
 
 test "what a dish gains from a fryer goes on past a served meal" {
-  with_full_stores(galley => {
+  with_recipes(galley => {
     galley.plan_and_clear(lunch, ["roast", "chips"])
     galley.clear_with(dinner, "stew", lunch, "chips")
     galley.end_service(dinner)
@@ -26,7 +26,7 @@ test "what a dish gains from a fryer goes on past a served meal" {
 }
 
 test "the oil of a leftover that's named late goes on past a served meal" {
-  with_full_stores(galley => {
+  with_recipes(galley => {
     _ = galley.fill(1, "groundnut-oil")
     galley.serve(breakfast, "roast", "chips")
     galley.serve(lunch, "stew", "rice")
@@ -46,7 +46,7 @@ test "the oil of a leftover that's named late goes on past a served meal" {
 
 test "it goes on past a dish that has left its menu, and not into a fresh batch" {
   way = each("released", "served", "draft", "discarded")
-  with_full_stores(galley => {
+  with_recipes(galley => {
     galley.plan_and_clear(lunch, ["roast", "chips"])
     galley.plan_stew(dinner, lunch, "chips")
     if way is "released" | "served" { galley.plan_and_clear(dinner, ["rice"]) }
@@ -72,7 +72,7 @@ test "it goes on past a dish that has left its menu, and not into a fresh batch"
 }
 
 test "it goes into a fryer with the leftover, and from there past another served meal" {
-  with_full_stores(galley => {
+  with_recipes(galley => {
     galley.plan(lunch, ["chips"])
     galley.clear_with(dinner, "stew", lunch, "chips")
     galley.write_fried_recipe("pie", 2, ["beef"])
@@ -88,7 +88,7 @@ test "it goes into a fryer with the leftover, and from there past another served
 }
 
 test "it goes on past two drafts that have gone, even if the second comes back" {
-  with_full_stores(galley => {
+  with_recipes(galley => {
     galley.plan(breakfast, ["chips"])
     galley.plan_with(lunch, "pie", breakfast, "chips")
     galley.plan_stew(dinner, lunch, "pie")

@@ -1,6 +1,6 @@
 // A recipe may be corrected, or a substitution filed, after its dish has been cooked.
 import server/scenarios
-import ./scenes { dinner, Galley, lunch, night, with_full_stores, with_recipes }
+import ./scenes { dinner, Galley, lunch, night, with_recipes }
 
 with scenarios
 
@@ -14,7 +14,7 @@ test "a served dish's corrected recipe reaches its leftovers, and not its own me
     expect galley.line(dinner).text_at("status") == "needs_clearance"
     expect galley.traced(dinner, "stew", "contains") == `["milk"]`
     expect galley.cook.get("{dinner}/dishes/stew").text_at("card") == "withdrawn"
-    expect galley.card(dinner, "chips", "contains") == "[]"
+    expect galley.card(dinner, "wedges", "contains") == "[]"
     expect galley.traced(lunch, "rice", "free_from").contains("milk")
     expect galley.cook.get(lunch).body == record
   })
@@ -78,7 +78,7 @@ test "a correction goes into the oil with a leftover, but not into what a served
     galley.clear_stew_with("kiev")
 
     galley.write_fried_recipe("kiev", 1, ["chicken", "butter"])
-    expect galley.traced(dinner, "chips", "may_contain") == `["milk"]`
+    expect galley.traced(dinner, "wedges", "may_contain") == `["milk"]`
     expect galley.cook.get("/fryers").json_at("items.0.traces") == `["chicken"]`
   })
 }
@@ -87,7 +87,7 @@ test "a leftover follows its own recipe, whatever recipes are written later" {
   with_recipes(galley => {
     galley.serve(lunch, "roast", "rice")
     galley.clear_stew_with("rice")
-    for id in ["a", "pie", "rib", "z"] { galley.write_recipe(id, ["margarine"]) }
+    for id in ["a", "pasta", "rib", "z"] { galley.write_recipe(id, ["margarine"]) }
     expect galley.line(dinner).text_at("status") == "cleared"
 
     galley.write_recipe("rice", ["rice", "butter"])
@@ -124,7 +124,7 @@ fn approve_olive(galley: Galley, from: Str? = none) {
 
 test "an approval doesn't hide a correction to a batch that was released before it" {
   (from, is_served) = (each(none, some(lunch)), each(true, false))
-  with_full_stores(galley => {
+  with_recipes(galley => {
     _ = galley.add_profile(["milk"])
     galley.plan_and_clear(lunch, ["roast", "rice"])
     if is_served { galley.end_service(lunch) }
@@ -144,7 +144,7 @@ test "an approval doesn't hide a correction to a batch that was released before 
 }
 
 test "the original goes into the oil with an earlier batch, and not with a later one" {
-  with_full_stores(galley => {
+  with_recipes(galley => {
     galley.plan_and_clear(lunch, ["fish", "rice"])
     approve_olive(galley)
     galley.write_fried_recipe("pie", 2, ["butter"])
@@ -158,7 +158,7 @@ test "the original goes into the oil with an earlier batch, and not with a later
 }
 
 test "an approval takes the original out of a batch that's released after it" {
-  with_full_stores(galley => {
+  with_recipes(galley => {
     galley.plan(lunch, ["mash"])
     approve_olive(galley)
     galley.plan_and_clear(lunch, ["roast"])
@@ -170,7 +170,7 @@ test "an approval takes the original out of a batch that's released after it" {
 }
 
 test "an approval takes the original out of a fresh batch on a menu that was already released" {
-  with_full_stores(galley => {
+  with_recipes(galley => {
     galley.plan_and_clear(lunch, ["roast", "mash"])
     approve_olive(galley)
     galley.take_off(lunch, "mash")
@@ -181,7 +181,7 @@ test "an approval takes the original out of a fresh batch on a menu that was alr
 
 // README.md gives these as the remedies for two of its limits.
 test "reopening a meal takes a correction through its oil, and filing again brings a substitute back" {
-  with_full_stores(galley => {
+  with_recipes(galley => {
     galley.serve(lunch, "kiev", "chips")
     id = galley.file_margarine_for(lunch).text_at("id")
     _ = galley.medic.delete("/substitutions/{id}")

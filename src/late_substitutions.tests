@@ -1,12 +1,12 @@
 // A substitute follows its original from the meals that it covers, however that got into the food.
 import server/scenarios
-import ./scenes { dinner, dishes_json, lunch, tuesday, wednesday, with_full_stores }
+import ./scenes { dinner, dishes_json, lunch, tuesday, wednesday, with_recipes }
 
 with scenarios
 
 test "a late substitute for oil reaches the leftovers of what was fried in it" {
   (way, is_bounded) = (each("served", "taken off", "drained"), each(true, false))
-  with_full_stores(galley => {
+  with_recipes(galley => {
     _ = galley.add_profile(["peanuts"])
     galley.plan_and_clear(lunch, ["roast", "chips"])
     match way {
@@ -34,7 +34,7 @@ test "a late substitute for oil reaches the leftovers of what was fried in it" {
 }
 
 test "a substitute for a later meal's oil leaves alone what has been served" {
-  with_full_stores(galley => {
+  with_recipes(galley => {
     galley.serve(lunch, "roast", "chips")
     galley.clear_with(dinner, "stew", lunch, "chips")
     filed = galley.substitute_between("oil", "groundnut-oil", tuesday, none)
@@ -44,7 +44,7 @@ test "a substitute for a later meal's oil leaves alone what has been served" {
 }
 
 test "a substitute reaches an ingredient that a released dish has kept" {
-  with_full_stores(galley => {
+  with_recipes(galley => {
     _ = galley.add_profile(["soya"])
     galley.plan_and_clear(lunch, ["roast", "mash"])
     galley.write_recipe("mash", ["potato"])
@@ -58,7 +58,7 @@ test "a substitute reaches an ingredient that a released dish has kept" {
 
 test "a substitute reaches an earlier one whose substitution has ended" {
   substitute = each("groundnut-oil", "mystery-tin")
-  with_full_stores(galley => {
+  with_recipes(galley => {
     _ = galley.record_label("mystery-tin", [])
     id = galley.substitute("butter", "olive").text_at("id")
     galley.approve(id)
@@ -78,7 +78,7 @@ test "a substitute reaches an earlier one whose substitution has ended" {
 
 test "a substitute for what only came through shared oil is one that the dish may contain" {
   way = each("served", "taken off", "served and drained")
-  with_full_stores(galley => {
+  with_recipes(galley => {
     galley.plan_and_clear(lunch, ["kiev", "rice"])
     galley.plan_and_clear(dinner, ["roast", "chips"])
     if way == "taken off" { galley.take_off(lunch, "kiev") } else { galley.end_service(lunch) }
@@ -90,7 +90,7 @@ test "a substitute for what only came through shared oil is one that the dish ma
 }
 
 test "oil that was topped up at one meal is still in the fryer at the next" {
-  with_full_stores(galley => {
+  with_recipes(galley => {
     for menu in [lunch, dinner] { galley.serve(menu, "roast", "chips") }
     galley.clear_with(tuesday, "stew", dinner, "chips")
     expect galley.substitute_between("oil", "groundnut-oil", lunch, lunch)
@@ -102,7 +102,7 @@ test "oil that was topped up at one meal is still in the fryer at the next" {
 
 test "a substitute stays in the oil once its substitution has ended, and can have one of its own" {
   is_served = each(true, false)
-  with_full_stores(galley => {
+  with_recipes(galley => {
     galley.plan_and_clear(lunch, ["kiev", "rice"])
     if is_served { galley.end_service(lunch) }
     galley.write_fried_recipe("kiev", 1, ["chicken"])
@@ -117,7 +117,7 @@ test "a substitute stays in the oil once its substitution has ended, and can hav
 
 test "a substitute doesn't follow what another meal put in the oil" {
   is_served = each(true, false)
-  with_full_stores(galley => {
+  with_recipes(galley => {
     galley.plan_and_clear(lunch, ["kiev", "rice"])
     galley.plan_and_clear(dinner, ["roast", "mash", "chips"])
     galley.plan_and_clear(tuesday, ["roast", "chips"])
@@ -132,7 +132,7 @@ test "a substitute doesn't follow what another meal put in the oil" {
 }
 
 test "a substitute doesn't follow a recorded use of a fryer" {
-  with_full_stores(galley => {
+  with_recipes(galley => {
     _ = galley.cook.post("/fryers/2/uses", `{"ingredients":["butter"]}`)
     galley.serve(lunch, "kiev", "wedges")
     galley.plan_stew(dinner, lunch, "wedges")
@@ -143,7 +143,7 @@ test "a substitute doesn't follow a recorded use of a fryer" {
 }
 
 test "a substitute for a dish's own meal doesn't follow its leftovers, nor the other way round" {
-  with_full_stores(galley => {
+  with_recipes(galley => {
     galley.write_recipe("pie", ["butter"])
     galley.serve(lunch, "roast", "mash")
     galley.plan_with(dinner, "pie", lunch, "roast")

@@ -3,7 +3,7 @@ import tasks
 import server/access_test { Customer }
 import server/request_search
 import server/scenarios { anonymous, fill_in_path, kill, served_routes, start }
-import ./scenes { dinner, Galley, hire_galley, log_in, lunch, with_galley, with_server }
+import ./scenes { dinner, hire_galley, log_in, lunch, with_galley, with_server }
 
 with scenarios
 

@@ -1,7 +1,7 @@
 // An oil change may be planned for just before a meal.
 import tasks
 import server/scenarios
-import ./scenes { dishes_json, Galley, monday, thursday, tuesday, wednesday, with_week }
+import ./scenes { dishes_json, Galley, lunch, thursday, tuesday, wednesday, with_recipes }
 
 with scenarios
 
@@ -14,7 +14,7 @@ fn oil_history(galley: Galley, menu: Str) -> List<Text> {
 }
 
 test "a menu lists its plans by fryer, and records what becomes of them" {
-  with_week(galley => {
+  with_recipes(galley => {
     galley.plan(tuesday, ["roast"])
     for fryer in [2, 1, 1] { galley.plan_oil(tuesday, fryer) }
     expect galley.cook.put("{tuesday}/oil/2", `{"oil":"groundnut-oil"}`).json_at("oil_changes")
@@ -28,9 +28,9 @@ test "a menu lists its plans by fryer, and records what becomes of them" {
 }
 
 test "a plan needs an open menu, a fryer and an oil" {
-  with_week(galley => {
+  with_recipes(galley => {
     plain = `{"oil":"oil"}`
-    galley.serve(monday, "roast", "rice")
+    galley.serve(lunch, "roast", "rice")
     galley.plan(tuesday, ["roast"])
     for path in ["{wednesday}/oil/1", "{tuesday}/oil/3", "{tuesday}/oil/13"] {
       expect galley.cook.put(path, plain).status() == 404
@@ -40,16 +40,16 @@ test "a plan needs an open menu, a fryer and an oil" {
     expect galley.cook.delete("{tuesday}/oil/1").status() == 404
     expect galley.cook.put("{tuesday}/oil/1", `{"oil":"lard"}`).text_at("error")
       == "unknown_ingredient"
-    expect galley.cook.put("{monday}/oil/1", plain).text_at("error") == "already_served"
-    expect galley.cook.delete("{monday}/oil/1").text_at("error") == "already_served"
+    expect galley.cook.put("{lunch}/oil/1", plain).text_at("error") == "already_served"
+    expect galley.cook.delete("{lunch}/oil/1").text_at("error") == "already_served"
   })
 }
 
 test "a filling carries out the earliest plan, unless an earlier meal is to use that fryer" {
-  with_week(galley => {
+  with_recipes(galley => {
     galley.write_fried_recipe("kiev", 2, ["chicken"])
     galley.write_recipe("soup", [], ["fish"])
-    for (day, recipe) in [(monday, "kiev"), (tuesday, "soup"), (thursday, "chips")] {
+    for (day, recipe) in [(lunch, "kiev"), (tuesday, "soup"), (thursday, "chips")] {
       galley.plan(day, [recipe])
     }
 
@@ -63,7 +63,7 @@ test "a filling carries out the earliest plan, unless an earlier meal is to use 
 }
 
 test "an override doesn't lift a hold, and discarding the plan's draft does" {
-  with_week(galley => {
+  with_recipes(galley => {
     galley.plan(tuesday, ["roast"])
     galley.plan_oil(tuesday, 1)
     galley.plan(wednesday, ["chips", "rice"])
@@ -79,15 +79,15 @@ test "an override doesn't lift a hold, and discarding the plan's draft does" {
 }
 
 test "a plan for any fryer holds later open menus, and leaves earlier and served ones alone" {
-  with_week(galley => {
+  with_recipes(galley => {
     galley.serve(thursday, "roast", "chips")
-    for day in [monday, tuesday, wednesday] { galley.plan_and_clear(day, ["roast", "chips"]) }
+    for day in [lunch, tuesday, wednesday] { galley.plan_and_clear(day, ["roast", "chips"]) }
     before = galley.line(wednesday).body
     for (day, fryer) in [(wednesday, 2), (wednesday, 1), (tuesday, 2)] {
       galley.plan_oil(day, fryer)
     }
 
-    expect [monday, tuesday, wednesday, thursday].map(day => galley.card_status(day, "chips"))
+    expect [lunch, tuesday, wednesday, thursday].map(day => galley.card_status(day, "chips"))
       == ["standing", "held", "held", "standing"]
     expect galley.line(wednesday).json_at("waiting_for_oil")
       == `[{"date":"2027-03-02","sitting":"lunch","fryer":2},`
@@ -104,20 +104,20 @@ test "a plan for any fryer holds later open menus, and leaves earlier and served
 // Clears Monday's fish, and chips for Tuesday that need fresh oil to feed someone who avoids it.
 fn clear_with_plan(galley: Galley) {
   _ = galley.add_profile(["fish"])
-  galley.plan(monday, ["fish", "roast", "chips", "rice"])
+  galley.plan(lunch, ["fish", "roast", "chips", "rice"])
   galley.plan(tuesday, ["roast", "chips"])
   expect galley.traced(tuesday, "chips", "may_contain") == `["fish"]`
   expect galley.cook.get(tuesday).int_at("gaps.size") == 1
 
   galley.plan_oil(tuesday, 1)
   expect galley.traced(tuesday, "chips", "free_from").contains("fish")
-  for day in [monday, tuesday] { galley.clear(day) }
+  for day in [lunch, tuesday] { galley.clear(day) }
 }
 
 test "a card that counts on fresh oil is held until the oil is in" {
-  with_week(galley => {
+  with_recipes(galley => {
     clear_with_plan(galley)
-    expect galley.line(monday).int_at("cards.size") == 4
+    expect galley.line(lunch).int_at("cards.size") == 4
     expect galley.card_status(tuesday, "chips") == "held"
     held = galley.line(tuesday)
     expect held.int_at("cards.size") == 1 and held.json_at("do_not_serve") == `["chips"]`
@@ -126,7 +126,7 @@ test "a card that counts on fresh oil is held until the oil is in" {
     ended = galley.cook.post("{tuesday}/served", "")
     expect ended.status() == 409 and ended.text_at("error") == "oil_change_due"
 
-    galley.end_service(monday)
+    galley.end_service(lunch)
     expect galley.fill(1).json_at("planned_for") == `{"date":"2027-03-02","sitting":"lunch"}`
     line = galley.line(tuesday)
     expect line.text_at("status") == "cleared"
@@ -138,7 +138,7 @@ test "a card that counts on fresh oil is held until the oil is in" {
 }
 
 test "a filling that's too early lifts no hold, and cancelling brings the old oil back" {
-  with_week(galley => {
+  with_recipes(galley => {
     clear_with_plan(galley)
     expect not galley.fill(1).body.contains("planned_for")
     expect galley.card_status(tuesday, "chips") == "held"
@@ -151,9 +151,9 @@ test "a filling that's too early lifts no hold, and cancelling brings the old oi
 }
 
 test "another oil carries out a plan, and withdraws the cards that lack its warning" {
-  with_week(galley => {
+  with_recipes(galley => {
     clear_with_plan(galley)
-    galley.end_service(monday)
+    galley.end_service(lunch)
     _ = galley.fill(1, "groundnut-oil")
     expect galley.cook.get(tuesday).json_at("oil_changes") == "[]"
     expect galley.traced(tuesday, "chips", "contains") == `["peanuts"]`
@@ -163,21 +163,21 @@ test "another oil carries out a plan, and withdraws the cards that lack its warn
 }
 
 test "a plan keeps an earlier meal's substitute from the later ones" {
-  with_week(galley => {
-    galley.plan(monday, ["kiev", "rice"])
+  with_recipes(galley => {
+    galley.plan(lunch, ["kiev", "rice"])
     galley.plan(tuesday, ["roast", "chips"])
     galley.plan_oil(tuesday, 1)
-    for day in [monday, tuesday] { galley.clear(day) }
-    expect galley.file_margarine_for(monday).json_at("withdrawn_cards")
-      == dishes_json([(monday, "kiev")])
+    for day in [lunch, tuesday] { galley.clear(day) }
+    expect galley.file_margarine_for(lunch).json_at("withdrawn_cards")
+      == dishes_json([(lunch, "kiev")])
     expect galley.line(tuesday).text_at("status") == "cleared"
     expect galley.cook.get("{tuesday}/dishes/chips").int_at("allergens.free_from.size") == 14
   })
 }
 
 test "a menu that was released before the plan keeps the old oil" {
-  with_week(galley => {
-    galley.plan(monday, ["fish"])
+  with_recipes(galley => {
+    galley.plan(lunch, ["fish"])
     galley.plan_and_clear(tuesday, ["roast", "chips"])
     galley.plan(wednesday, ["chips"])
     galley.plan_oil(tuesday, 1)
@@ -188,9 +188,9 @@ test "a menu that was released before the plan keeps the old oil" {
 
 test "a substitution for a planned oil, or for its substitute, withdraws an earlier held card" {
   original = each("lard", "dripping")
-  with_week(galley => {
+  with_recipes(galley => {
     for id in ["lard", "dripping"] { galley.stock(id, []) }
-    galley.approve(galley.substitute_between("lard", "dripping", monday, monday).text_at("id"))
+    galley.approve(galley.substitute_between("lard", "dripping", lunch, lunch).text_at("id"))
 
     // The card already warns of peanuts, so only rule 3 takes it down.
     galley.write_fried_recipe("chips", 1, ["groundnut-oil"])
@@ -203,13 +203,13 @@ test "a substitution for a planned oil, or for its substitute, withdraws an earl
 }
 
 test "however a filling races a cancelling and a reopening, no card promises chips without fish" {
-  with_week(galley => {
+  with_recipes(galley => {
     clear_with_plan(galley)
-    galley.end_service(monday)
+    galley.end_service(lunch)
     _ = simulate(only: [], () => tasks.map_index(3, i => match i {
       0 => galley.fill(1)
       1 => galley.cook.delete("{tuesday}/oil/1")
-      else => galley.reopen(monday)
+      else => galley.reopen(lunch)
     }))
 
     expect galley.card_status(tuesday, "chips") == "withdrawn"
@@ -220,8 +220,8 @@ test "however a filling races a cancelling and a reopening, no card promises chi
 test "a dropped plan gives the old oil to the leftovers of fried food that has left its menu" {
   (source, warning) = each(("chips", `["fish"]`), ("rice", "[]"))
   way = each("discarded", "taken off", "taken off and named later")
-  with_week(galley => {
-    galley.plan(monday, ["fish"])
+  with_recipes(galley => {
+    galley.plan(lunch, ["fish"])
     galley.plan(tuesday, ["roast", source])
     galley.plan_oil(tuesday, 1)
     if way != "taken off and named later" { galley.plan_stew(wednesday, tuesday, source) }
@@ -239,11 +239,11 @@ test "a dropped plan gives the old oil to the leftovers of fried food that has l
 }
 
 test "a held card returns when its dish stops using a fryer, unless it has leftovers" {
-  with_week(galley => {
+  with_recipes(galley => {
     galley.write_fried_recipe("stew", 1, ["beef"])
-    galley.plan(monday, ["roast"])
+    galley.plan(lunch, ["roast"])
     galley.plan(tuesday, ["chips"])
-    galley.plan_stew(tuesday, monday, "roast")
+    galley.plan_stew(tuesday, lunch, "roast")
     galley.plan_oil(tuesday, 1)
     galley.clear(tuesday)
     expect galley.line(tuesday).json_at("do_not_serve") == `["chips","stew"]`

@@ -47,32 +47,32 @@ test "an override of a reopened meal keeps its warnings" {
 
 test "a reopened dish takes what it has kept into the fryer that its recipe now uses" {
   with_recipes(galley => {
-    galley.serve(lunch, "kiev", "chips")
-    expect galley.traced(lunch, "chips", "free_from").contains("milk")
+    galley.serve(lunch, "kiev", "wedges")
+    expect galley.traced(lunch, "wedges", "free_from").contains("milk")
     galley.write_fried_recipe("kiev", 2, ["chicken"])
     expect galley.reopen(lunch).status() == 200
     expect galley.traced(lunch, "kiev", "contains") == `["milk"]`
-    expect galley.traced(lunch, "chips", "may_contain") == `["milk"]`
+    expect galley.traced(lunch, "wedges", "may_contain") == `["milk"]`
   })
 }
 
 test "a reopened meal's frying reaches fresh oil, with its old sauces and its new ones" {
   with_recipes(galley => {
-    galley.write_recipe("loaded-chips", ["butter"], ["chips"])
-    galley.serve(lunch, "roast", "loaded-chips")
+    galley.write_recipe("loaded-wedges", ["butter"], ["wedges"])
+    galley.serve(lunch, "roast", "loaded-wedges")
     galley.change_oil(2)
-    galley.write_recipe("loaded-chips", ["margarine"], ["chips"])
-    _ = galley.propose(dinner, "chips", "side")
-    expect galley.traced(dinner, "chips", "may_contain") == "[]"
+    galley.write_recipe("loaded-wedges", ["margarine"], ["wedges"])
+    _ = galley.propose(dinner, "wedges", "side")
+    expect galley.traced(dinner, "wedges", "may_contain") == "[]"
 
     _ = galley.reopen(lunch)
-    expect galley.traced(dinner, "chips", "may_contain") == `["milk","soya"]`
+    expect galley.traced(dinner, "wedges", "may_contain") == `["milk","soya"]`
   })
 }
 
 test "what ending a meal left in the oil stays there when it's reopened" {
   with_recipes(galley => {
-    galley.serve(lunch, "kiev", "chips")
+    galley.serve(lunch, "kiev", "wedges")
     fryers = galley.cook.get("/fryers").body
     _ = galley.reopen(lunch)
     expect galley.cook.get("/fryers").body == fryers
@@ -81,9 +81,9 @@ test "what ending a meal left in the oil stays there when it's reopened" {
 
 test "a reopened dish gains what reached its leftovers meanwhile, and passes it on" {
   with_recipes(galley => {
-    _ = galley.propose(lunch, "chips", "side")
+    _ = galley.propose(lunch, "wedges", "side")
     _ = galley.release_in_emergency(lunch)
-    galley.clear_stew_with("chips")
+    galley.clear_stew_with("wedges")
     galley.end_service(dinner)
     _ = galley.cook.post("/fryers/2/uses", `{"ingredients":["butter"]}`)
     galley.end_service(lunch)

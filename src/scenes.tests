@@ -68,10 +68,17 @@ pub fn Galley.simple_recipe(self, id: Str, contains: [Str]) {
   @write_recipe(id, [id])
 }
 
+// Most scenes take place on a Monday.
 pub const breakfast: Str = "/menus/2027-03-01/breakfast"
 pub const lunch: Str = "/menus/2027-03-01/lunch"
 pub const dinner: Str = "/menus/2027-03-01/dinner"
 pub const night: Str = "/menus/2027-03-01/night"
+
+// A later day stands for its lunch.
+pub const tuesday: Str = "/menus/2027-03-02/lunch"
+pub const tuesday_dinner: Str = "/menus/2027-03-02/dinner"
+pub const wednesday: Str = "/menus/2027-03-03/lunch"
+pub const thursday: Str = "/menus/2027-03-04/lunch"
 
 pub fn Galley.propose(self, menu: Str, recipe: Str, course: Str) -> Reply {
   reply =
@@ -186,20 +193,25 @@ pub fn Galley.approve(self, substitution: Str) {
   expect @medic.post(path, "").text_at("status") == "approved"
 }
 
-// Runs a scene in a galley that has two fryers and seven recipes. Only the butter, which is in the
-// mash and the kiev, and the margarine have allergens.
+// Runs a scene in a galley whose labels are all checked. Both fryers hold "oil".
 pub fn with_recipes(scene: fn(Galley)) {
   with_galley(galley => {
-    for id in ["chicken", "beef", "rice", "potato"] { galley.stock(id, []) }
+    for id in ["chicken", "beef", "rice", "potato", "rapeseed", "olive"] { galley.stock(id, []) }
     galley.stock("butter", ["milk"])
     galley.stock("margarine", ["soya"])
+    galley.stock("cod", ["fish"])
+    galley.stock("egg", ["eggs"])
+    galley.stock("groundnut-oil", ["peanuts"])
     for fryer in 1..=2 { galley.change_oil(fryer) }
+
     galley.write_recipe("roast", ["chicken"])
-    for id in ["stew", "soup"] { galley.write_recipe(id, ["beef"]) }
+    for id in ["stew", "soup", "pie"] { galley.write_recipe(id, ["beef"]) }
     galley.write_recipe("rice", ["rice"])
     galley.write_recipe("mash", ["potato", "butter"])
+    galley.write_fried_recipe("fish", 1, ["cod"])
     galley.write_fried_recipe("kiev", 1, ["chicken", "butter"])
-    galley.write_fried_recipe("chips", 2, ["potato"])
+    galley.write_fried_recipe("chips", 1, ["potato"])
+    galley.write_fried_recipe("wedges", 2, ["potato"])
     scene(galley)
   })
 }
@@ -212,40 +224,11 @@ pub fn Galley.serve(self, menu: Str, main_dish: Str, side: Str) {
   @end_service(menu)
 }
 
-// Clears a dinner of chips, and a stew that uses what's left of a dish from lunch.
+// Clears a dinner of wedges, and a stew that uses what's left of a dish from lunch.
 pub fn Galley.clear_stew_with(self, leftover: Str) {
-  _ = @propose(dinner, "chips", "side")
+  _ = @propose(dinner, "wedges", "side")
   expect @propose_with_leftover(dinner, "stew", "lunch", leftover).status() == 201
   @clear(dinner)
-}
-
-// The rest is for scenes that plan several days ahead. A day stands for its lunch.
-pub const monday: Str = "/menus/2027-03-01/lunch"
-pub const tuesday: Str = "/menus/2027-03-02/lunch"
-pub const tuesday_dinner: Str = "/menus/2027-03-02/dinner"
-pub const wednesday: Str = "/menus/2027-03-03/lunch"
-pub const thursday: Str = "/menus/2027-03-04/lunch"
-
-// Adds fish and groundnut oil to the galley of `with_recipes`, and fries everything in fryer 1.
-pub fn with_week(scene: fn(Galley)) {
-  with_recipes(galley => {
-    galley.stock("cod", ["fish"])
-    galley.stock("groundnut-oil", ["peanuts"])
-    galley.write_fried_recipe("fish", 1, ["cod"])
-    galley.write_fried_recipe("chips", 1, ["potato"])
-    scene(galley)
-  })
-}
-
-// Adds two oils with no allergens, egg, a pie, and wedges in fryer 2, to the galley of `with_week`.
-pub fn with_full_stores(scene: fn(Galley)) {
-  with_week(galley => {
-    for id in ["rapeseed", "olive"] { galley.stock(id, []) }
-    galley.stock("egg", ["eggs"])
-    galley.write_recipe("pie", ["beef"])
-    galley.write_fried_recipe("wedges", 2, ["potato"])
-    scene(galley)
-  })
 }
 
 data Meal is Json { date: Text, sitting: Text }

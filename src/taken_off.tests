@@ -1,6 +1,6 @@
 // A fried dish that's taken off a released menu may have been in the oil by then.
 import server/scenarios
-import ./scenes { breakfast, dinner, dishes_json, Galley, lunch, with_full_stores }
+import ./scenes { breakfast, dinner, dishes_json, Galley, lunch, with_recipes }
 
 with scenarios
 
@@ -10,7 +10,7 @@ fn add_egg_to_kiev(galley: Galley) {
 
 test "a substitution or a correction for a dish that was taken off reaches its oil" {
   is_correction = each(true, false)
-  with_full_stores(galley => {
+  with_recipes(galley => {
     galley.plan_and_clear(lunch, ["kiev", "chips"])
     galley.plan_and_clear(dinner, ["roast", "chips"])
     galley.take_off(lunch, "kiev")
@@ -30,7 +30,7 @@ test "a substitution or a correction for a dish that was taken off reaches its o
 }
 
 test "a correction to its leftovers reaches that oil too, and stays once the meal is over" {
-  with_full_stores(galley => {
+  with_recipes(galley => {
     galley.serve(breakfast, "roast", "rice")
     galley.clear_with(lunch, "fish", breakfast, "roast")
     galley.take_off(lunch, "fish")
@@ -42,7 +42,7 @@ test "a correction to its leftovers reaches that oil too, and stays once the mea
 }
 
 test "oil that was filled after a dish was taken off gains nothing from it" {
-  with_full_stores(galley => {
+  with_recipes(galley => {
     galley.plan_and_clear(lunch, ["kiev", "rice"])
     galley.take_off(lunch, "kiev")
     _ = galley.fill(1)
@@ -54,7 +54,7 @@ test "oil that was filled after a dish was taken off gains nothing from it" {
 }
 
 test "a dish that was taken off doesn't follow its recipe to another fryer" {
-  with_full_stores(galley => {
+  with_recipes(galley => {
     galley.plan_and_clear(lunch, ["kiev", "wedges"])
     galley.take_off(lunch, "kiev")
     galley.write_fried_recipe("kiev", 2, ["chicken", "butter"])
@@ -63,7 +63,7 @@ test "a dish that was taken off doesn't follow its recipe to another fryer" {
 }
 
 test "a dish that was fried twice and taken off carries the oil of a plan that's then cancelled" {
-  with_full_stores(galley => {
+  with_recipes(galley => {
     _ = galley.cook.post("/fryers/1/uses", `{"ingredients":["cod"]}`)
     galley.write_fried_recipe("twice", 2, [], ["chips"])
     galley.plan(lunch, ["roast"])
@@ -77,7 +77,7 @@ test "a dish that was fried twice and taken off carries the oil of a plan that's
 }
 
 test "a dish that shared the old oil gains a correction, and one from the fresh oil doesn't" {
-  with_full_stores(galley => {
+  with_recipes(galley => {
     galley.plan_and_clear(lunch, ["kiev", "chips"])
     galley.take_off(lunch, "kiev")
     _ = galley.fill(1)
@@ -93,7 +93,7 @@ test "a dish that shared the old oil gains a correction, and one from the fresh 
 
 test "a substitute follows a correction through drained oil, whichever of them comes first" {
   is_filed_first = each(true, false)
-  with_full_stores(galley => {
+  with_recipes(galley => {
     galley.plan_and_clear(lunch, ["kiev", "rice"])
     galley.plan_and_clear(dinner, ["roast", "chips"])
     galley.take_off(lunch, "kiev")

@@ -1,5 +1,5 @@
 import server/scenarios
-import /src/scenes { dinner, Galley, lunch, with_galley }
+import /src/scenes { dinner, lunch, with_galley }
 
 with scenarios
 
