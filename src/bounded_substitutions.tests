@@ -43,7 +43,7 @@ test "substitutions show their bounds, and only clash if they share a meal" {
 test "a substitution reaches a later meal's leftovers, and doesn't hold up its menu" {
   with_recipes(galley => {
     galley.serve(lunch, "roast", "mash")
-    galley.plan_stew(wednesday, lunch, "mash")
+    galley.propose(wednesday, "stew", "main", [(lunch, "mash")])
     galley.plan_and_clear(wednesday, ["rice"])
 
     expect galley.file_margarine_for(tuesday).json_at("withdrawn_cards") == "[]"
@@ -70,7 +70,7 @@ test "having both ingredients only costs another meal's dish its card if it's la
     galley.write_recipe("mash", ["butter", "margarine"])
     galley.write_fried_recipe("kiev", 1, ["butter", "margarine"])
     for day in [lunch, wednesday] { galley.plan_and_clear(day, ["kiev", "mash"]) }
-    galley.plan_stew(thursday, lunch, "mash")
+    galley.propose(thursday, "stew", "main", [(lunch, "mash")])
     galley.plan_and_clear(thursday, ["mash"])
     expect galley.file_margarine_for(tuesday).json_at("withdrawn_cards")
       == dishes_json([(wednesday, "kiev"), (thursday, "stew")])
@@ -106,11 +106,11 @@ test "a corrected leftover only loses an original that's replaced at every meal 
   with_recipes(galley => {
     galley.serve(lunch, "roast", "rice")
     galley.approve(galley.file_margarine_for(tuesday).text_at("id"))
-    galley.plan_stew(tuesday, lunch, "rice")
+    galley.propose(tuesday, "stew", "main", [(lunch, "rice")])
     galley.plan_and_clear(tuesday, ["rice"])
     galley.end_service(tuesday)
-    galley.plan_stew(wednesday, tuesday, "stew")
-    galley.plan_stew(thursday, tuesday, "rice")
+    galley.propose(wednesday, "stew", "main", [(tuesday, "stew")])
+    galley.propose(thursday, "stew", "main", [(tuesday, "rice")])
 
     galley.write_recipe("rice", ["rice", "butter"])
     expect galley.traced(wednesday, "stew", "contains") == `["milk","soya"]`
@@ -122,8 +122,8 @@ test "a corrected leftover only loses an original that's replaced at every meal 
 test "a substitution reaches a chain from a meal between its ends, but not from before them" {
   with_recipes(galley => {
     galley.serve(tuesday, "roast", "mash")
-    galley.plan_stew(wednesday, tuesday, "mash")
-    galley.plan_stew(thursday, wednesday, "stew")
+    galley.propose(wednesday, "stew", "main", [(tuesday, "mash")])
+    galley.propose(thursday, "stew", "main", [(wednesday, "stew")])
     _ = galley.file_margarine_for(lunch)
     expect galley.traced(thursday, "stew", "contains") == `["milk"]`
 
@@ -137,15 +137,15 @@ test "an older leftover of the same recipe lengthens a chain, even past a meal t
   with_recipes(galley => {
     galley.serve(lunch, "stew", "rice")
     galley.plan(tuesday, ["stew"])
-    galley.plan_stew(wednesday, tuesday, "stew")
+    galley.propose(wednesday, "stew", "main", [(tuesday, "stew")])
     galley.plan_and_clear(wednesday, ["rice"])
     galley.end_service(wednesday)
-    galley.plan_stew(thursday, wednesday, "stew")
+    galley.propose(thursday, "stew", "main", [(wednesday, "stew")])
     _ = galley.substitute_between("beef", "cod", lunch, lunch)
     expect galley.traced(thursday, "stew", "contains") == "[]"
 
     _ = galley.cook.delete("{tuesday}/dishes/stew")
-    galley.plan_stew(tuesday, lunch, "stew")
+    galley.propose(tuesday, "stew", "main", [(lunch, "stew")])
     expect galley.traced(thursday, "stew", "contains") == `["fish"]`
   })
 }

@@ -7,20 +7,22 @@ with scenarios
 test "what a dish gains from a fryer goes on past a served meal" {
   with_recipes(galley => {
     galley.plan_and_clear(lunch, ["roast", "chips"])
-    galley.clear_with(dinner, "stew", lunch, "chips")
+    galley.propose(dinner, "stew", "main", [(lunch, "chips")])
+    galley.plan_and_clear(dinner, ["rice"])
     galley.end_service(dinner)
-    galley.clear_with(night, "soup", dinner, "stew")
+    galley.propose(night, "soup", "main", [(dinner, "stew")])
+    galley.plan_and_clear(night, ["rice"])
     record = galley.cook.get(dinner).body
 
     galley.plan(lunch, ["fish"])
     expect galley.traced(night, "soup", "may_contain") == `["fish"]`
     expect galley.card_status(night, "soup") == "withdrawn"
     expect galley.cook.get(dinner).body == record
-    galley.plan_with(tuesday, "pie", dinner, "stew")
+    galley.propose(tuesday, "pie", "main", [(dinner, "stew")])
     expect galley.traced(tuesday, "pie", "may_contain") == `["fish"]`
 
     galley.end_service(lunch)
-    galley.plan_with(wednesday, "pie", dinner, "stew")
+    galley.propose(wednesday, "pie", "main", [(dinner, "stew")])
     expect galley.traced(wednesday, "pie", "may_contain") == `["fish"]`
   })
 }
@@ -30,14 +32,16 @@ test "the oil of a leftover that's named late goes on past a served meal" {
     _ = galley.fill(1, "groundnut-oil")
     galley.serve(breakfast, "roast", "chips")
     galley.serve(lunch, "stew", "rice")
-    galley.clear_with(dinner, "pie", lunch, "stew")
+    galley.propose(dinner, "pie", "main", [(lunch, "stew")])
+    galley.plan_and_clear(dinner, ["rice"])
     galley.end_service(dinner)
-    galley.clear_with(night, "soup", dinner, "pie")
+    galley.propose(night, "soup", "main", [(dinner, "pie")])
+    galley.plan_and_clear(night, ["rice"])
     record = galley.cook.get(dinner).body
 
     _ = galley.reopen(lunch)
     galley.take_off(lunch, "stew")
-    galley.plan_stew(lunch, breakfast, "chips")
+    galley.propose(lunch, "stew", "main", [(breakfast, "chips")])
     expect galley.traced(night, "soup", "contains") == `["peanuts"]`
     expect galley.card_status(night, "soup") == "withdrawn"
     expect galley.cook.get(dinner).body == record
@@ -48,9 +52,10 @@ test "it goes on past a dish that has left its menu, and not into a fresh batch"
   way = each("released", "served", "draft", "discarded")
   with_recipes(galley => {
     galley.plan_and_clear(lunch, ["roast", "chips"])
-    galley.plan_stew(dinner, lunch, "chips")
+    galley.propose(dinner, "stew", "main", [(lunch, "chips")])
     if way is "released" | "served" { galley.plan_and_clear(dinner, ["rice"]) }
-    galley.clear_with(night, "soup", dinner, "stew")
+    galley.propose(night, "soup", "main", [(dinner, "stew")])
+    galley.plan_and_clear(night, ["rice"])
     if way == "discarded" {
       _ = galley.cook.delete(dinner)
     } else {
@@ -59,7 +64,7 @@ test "it goes on past a dish that has left its menu, and not into a fresh batch"
 
     galley.plan(dinner, ["stew"])
     if way == "served" { galley.end_service(dinner) }
-    galley.plan_with(night, "pie", dinner, "stew")
+    galley.propose(night, "pie", "main", [(dinner, "stew")])
 
     galley.plan(lunch, ["fish"])
     expect galley.traced(night, "soup", "may_contain") == `["fish"]`
@@ -74,12 +79,15 @@ test "it goes on past a dish that has left its menu, and not into a fresh batch"
 test "it goes into a fryer with the leftover, and from there past another served meal" {
   with_recipes(galley => {
     galley.plan(lunch, ["chips"])
-    galley.clear_with(dinner, "stew", lunch, "chips")
+    galley.propose(dinner, "stew", "main", [(lunch, "chips")])
+    galley.plan_and_clear(dinner, ["rice"])
     galley.write_fried_recipe("pie", 2, ["beef"])
-    galley.plan_with(night, "pie", dinner, "stew")
+    galley.propose(night, "pie", "main", [(dinner, "stew")])
     galley.plan(tuesday, ["wedges"])
-    galley.clear_with(wednesday, "stew", tuesday, "wedges")
-    galley.clear_with(thursday, "soup", wednesday, "stew")
+    galley.propose(wednesday, "stew", "main", [(tuesday, "wedges")])
+    galley.plan_and_clear(wednesday, ["rice"])
+    galley.propose(thursday, "soup", "main", [(wednesday, "stew")])
+    galley.plan_and_clear(thursday, ["rice"])
     for menu in [dinner, wednesday] { galley.end_service(menu) }
 
     _ = galley.cook.post("/fryers/1/uses", `{"ingredients":["cod"]}`)
@@ -90,12 +98,13 @@ test "it goes into a fryer with the leftover, and from there past another served
 test "it goes on past two drafts that have gone, even if the second comes back" {
   with_recipes(galley => {
     galley.plan(breakfast, ["chips"])
-    galley.plan_with(lunch, "pie", breakfast, "chips")
-    galley.plan_stew(dinner, lunch, "pie")
-    galley.clear_with(night, "soup", dinner, "stew")
+    galley.propose(lunch, "pie", "main", [(breakfast, "chips")])
+    galley.propose(dinner, "stew", "main", [(lunch, "pie")])
+    galley.propose(night, "soup", "main", [(dinner, "stew")])
+    galley.plan_and_clear(night, ["rice"])
     for menu in [lunch, dinner] { _ = galley.cook.delete(menu) }
     galley.plan(lunch, ["pie"])
-    galley.plan_stew(dinner, lunch, "pie")
+    galley.propose(dinner, "stew", "main", [(lunch, "pie")])
 
     galley.plan(breakfast, ["fish"])
     expect galley.traced(night, "soup", "may_contain") == `["fish"]`

@@ -1,13 +1,14 @@
 // A recipe may be corrected, or a substitution filed, after its dish has been cooked.
 import server/scenarios
-import ./scenes { dinner, Galley, lunch, night, with_recipes }
+import ./scenes { breakfast, dinner, Galley, lunch, night, with_recipes }
 
 with scenarios
 
 test "a served dish's corrected recipe reaches its leftovers, and not its own menu" {
   with_recipes(galley => {
     galley.serve(lunch, "roast", "rice")
-    galley.clear_stew_with("rice")
+    galley.propose(dinner, "stew", "main", [(lunch, "rice")])
+    galley.plan_and_clear(dinner, ["wedges"])
     record = galley.cook.get(lunch).body
 
     galley.write_recipe("rice", ["rice", "butter"])
@@ -23,11 +24,12 @@ test "a served dish's corrected recipe reaches its leftovers, and not its own me
 test "a correction reaches a leftover within a leftover, and stays" {
   with_recipes(galley => {
     galley.serve(lunch, "roast", "rice")
-    galley.clear_stew_with("rice")
+    galley.propose(dinner, "stew", "main", [(lunch, "rice")])
+    galley.plan_and_clear(dinner, ["wedges"])
     galley.end_service(dinner)
 
     galley.write_recipe("rice", ["rice", "butter"])
-    _ = galley.propose_with_leftover(night, "soup", "dinner", "stew")
+    galley.propose(night, "soup", "main", [(dinner, "stew")])
     expect galley.traced(night, "soup", "contains") == `["milk"]`
     galley.write_recipe("rice", ["rice"])
     expect galley.traced(night, "soup", "contains") == `["milk"]`
@@ -37,7 +39,8 @@ test "a correction reaches a leftover within a leftover, and stays" {
 test "a substitution that's filed after a meal reaches its leftovers, and stays" {
   with_recipes(galley => {
     galley.serve(lunch, "roast", "mash")
-    galley.clear_stew_with("mash")
+    galley.propose(dinner, "stew", "main", [(lunch, "mash")])
+    galley.plan_and_clear(dinner, ["wedges"])
 
     filed = galley.substitute("butter", "margarine")
     expect filed.json_at("withdrawn_cards")
@@ -54,16 +57,12 @@ test "a correction to a sauce reaches the leftovers within a batch that was take
     galley.write_recipe("sauce", ["beef"])
     galley.write_recipe("rice", ["rice"], ["sauce"])
     galley.serve(lunch, "roast", "rice")
-    _ = galley.propose_with_leftover(dinner, "stew", "lunch", "rice")
+    galley.propose(dinner, "stew", "main", [(lunch, "rice")])
     if is_released { _ = galley.release_in_emergency(dinner) }
-    if is_named_first {
-      _ = galley.propose_with_leftover(night, "soup", "dinner", "stew")
-    }
+    if is_named_first { galley.propose(night, "soup", "main", [(dinner, "stew")]) }
 
     expect galley.cook.delete("{dinner}/dishes/stew").status() == 200
-    if not is_named_first {
-      _ = galley.propose_with_leftover(night, "soup", "dinner", "stew")
-    }
+    if not is_named_first { galley.propose(night, "soup", "main", [(dinner, "stew")]) }
 
     galley.write_recipe("sauce", ["beef", "butter"])
     expect galley.traced(night, "soup", "contains") == `["milk"]`
@@ -75,7 +74,8 @@ test "a correction goes into the oil with a leftover, but not into what a served
     galley.write_fried_recipe("kiev", 1, ["chicken"])
     galley.serve(lunch, "kiev", "rice")
     galley.write_fried_recipe("stew", 2, ["beef"])
-    galley.clear_stew_with("kiev")
+    galley.propose(dinner, "stew", "main", [(lunch, "kiev")])
+    galley.plan_and_clear(dinner, ["wedges"])
 
     galley.write_fried_recipe("kiev", 1, ["chicken", "butter"])
     expect galley.traced(dinner, "wedges", "may_contain") == `["milk"]`
@@ -86,7 +86,8 @@ test "a correction goes into the oil with a leftover, but not into what a served
 test "a leftover follows its own recipe, whatever recipes are written later" {
   with_recipes(galley => {
     galley.serve(lunch, "roast", "rice")
-    galley.clear_stew_with("rice")
+    galley.propose(dinner, "stew", "main", [(lunch, "rice")])
+    galley.plan_and_clear(dinner, ["wedges"])
     for id in ["a", "pasta", "rib", "z"] { galley.write_recipe(id, ["margarine"]) }
     expect galley.line(dinner).text_at("status") == "cleared"
 
@@ -98,20 +99,17 @@ test "a leftover follows its own recipe, whatever recipes are written later" {
 test "a leftover that's named late is followed through a meal that's already over" {
   is_planned_first = each(true, false)
   with_recipes(galley => {
-    _ = galley.propose("/menus/2027-03-01/breakfast", "mash", "side")
-    _ = galley.propose(lunch, "rice", "side")
-    galley.clear_stew_with("rice")
+    galley.propose(breakfast, "mash", "side")
+    galley.propose(lunch, "rice", "side")
+    galley.propose(dinner, "stew", "main", [(lunch, "rice")])
+    galley.plan_and_clear(dinner, ["wedges"])
     galley.end_service(dinner)
     record = galley.cook.get(dinner).body
-    if is_planned_first {
-      _ = galley.propose_with_leftover(night, "soup", "dinner", "stew")
-    }
+    if is_planned_first { galley.propose(night, "soup", "main", [(dinner, "stew")]) }
 
     _ = galley.cook.delete("{lunch}/dishes/rice")
-    _ = galley.propose_with_leftover(lunch, "rice", "breakfast", "mash")
-    if not is_planned_first {
-      _ = galley.propose_with_leftover(night, "soup", "dinner", "stew")
-    }
+    galley.propose(lunch, "rice", "main", [(breakfast, "mash")])
+    if not is_planned_first { galley.propose(night, "soup", "main", [(dinner, "stew")]) }
 
     expect galley.traced(night, "soup", "contains") == `["milk"]`
     expect galley.cook.get(dinner).body == record
@@ -129,7 +127,7 @@ test "an approval doesn't hide a correction to a batch that was released before 
     galley.plan_and_clear(lunch, ["roast", "rice"])
     if is_served { galley.end_service(lunch) }
     approve_olive(galley, from)
-    galley.plan_stew(dinner, lunch, "rice")
+    galley.propose(dinner, "stew", "main", [(lunch, "rice")])
     galley.plan_and_clear(dinner, ["wedges"])
 
     galley.write_recipe("rice", ["rice", "butter"])
@@ -163,7 +161,7 @@ test "an approval takes the original out of a batch that's released after it" {
     approve_olive(galley)
     galley.plan_and_clear(lunch, ["roast"])
     galley.end_service(lunch)
-    galley.plan_stew(dinner, lunch, "mash")
+    galley.propose(dinner, "stew", "main", [(lunch, "mash")])
     galley.plan_and_clear(dinner, ["wedges"])
     expect galley.sheet(dinner).body.contains("stew\nNo allergens")
   })
@@ -186,7 +184,7 @@ test "reopening a meal takes a correction through its oil, and filing again brin
     id = galley.file_margarine_for(lunch).text_at("id")
     _ = galley.medic.delete("/substitutions/{id}")
     galley.write_fried_recipe("kiev", 1, ["chicken", "butter", "egg"])
-    galley.plan_stew(dinner, lunch, "chips")
+    galley.propose(dinner, "stew", "main", [(lunch, "chips")])
 
     _ = galley.file_margarine_for(lunch)
     expect galley.traced(dinner, "stew", "may_contain") == `["milk","soya"]`

@@ -15,7 +15,8 @@ test "a late substitute for oil reaches the leftovers of what was fried in it" {
       else => _ = galley.fill(1, "rapeseed")
     }
 
-    galley.clear_with(dinner, "stew", lunch, "chips")
+    galley.propose(dinner, "stew", "main", [(lunch, "chips")])
+    galley.plan_and_clear(dinner, ["rice"])
     record = galley.cook.get(lunch).body
 
     bound = if is_bounded { some(lunch) } else { none }
@@ -36,7 +37,8 @@ test "a late substitute for oil reaches the leftovers of what was fried in it" {
 test "a substitute for a later meal's oil leaves alone what has been served" {
   with_recipes(galley => {
     galley.serve(lunch, "roast", "chips")
-    galley.clear_with(dinner, "stew", lunch, "chips")
+    galley.propose(dinner, "stew", "main", [(lunch, "chips")])
+    galley.plan_and_clear(dinner, ["rice"])
     filed = galley.substitute_between("oil", "groundnut-oil", tuesday, none)
     expect filed.json_at("withdrawn_cards") == "[]"
     expect galley.line(dinner).text_at("status") == "cleared"
@@ -64,7 +66,8 @@ test "a substitute reaches an earlier one whose substitution has ended" {
     galley.approve(id)
     galley.serve(lunch, "roast", "mash")
     expect galley.medic.delete("/substitutions/{id}").status() == 204
-    galley.clear_with(dinner, "stew", lunch, "mash")
+    galley.propose(dinner, "stew", "main", [(lunch, "mash")])
+    galley.plan_and_clear(dinner, ["rice"])
 
     expect galley.substitute_between("olive", substitute, lunch, lunch).json_at("withdrawn_cards")
       == dishes_json([(dinner, "stew")])
@@ -92,7 +95,8 @@ test "a substitute for what only came through shared oil is one that the dish ma
 test "oil that was topped up at one meal is still in the fryer at the next" {
   with_recipes(galley => {
     for menu in [lunch, dinner] { galley.serve(menu, "roast", "chips") }
-    galley.clear_with(tuesday, "stew", dinner, "chips")
+    galley.propose(tuesday, "stew", "main", [(dinner, "chips")])
+    galley.plan_and_clear(tuesday, ["rice"])
     expect galley.substitute_between("oil", "groundnut-oil", lunch, lunch)
         .json_at("withdrawn_cards")
       == dishes_json([(tuesday, "stew")])
@@ -135,7 +139,7 @@ test "a substitute doesn't follow a recorded use of a fryer" {
   with_recipes(galley => {
     _ = galley.cook.post("/fryers/2/uses", `{"ingredients":["butter"]}`)
     galley.serve(lunch, "kiev", "wedges")
-    galley.plan_stew(dinner, lunch, "wedges")
+    galley.propose(dinner, "stew", "main", [(lunch, "wedges")])
     galley.plan_and_clear(dinner, ["wedges"])
     expect galley.substitute("butter", "margarine").json_at("withdrawn_cards") == "[]"
     expect galley.line(dinner).text_at("status") == "cleared"
@@ -146,8 +150,9 @@ test "a substitute for a dish's own meal doesn't follow its leftovers, nor the o
   with_recipes(galley => {
     galley.write_recipe("pie", ["butter"])
     galley.serve(lunch, "roast", "mash")
-    galley.plan_with(dinner, "pie", lunch, "roast")
-    galley.clear_with(dinner, "stew", lunch, "mash")
+    galley.propose(dinner, "pie", "main", [(lunch, "roast")])
+    galley.propose(dinner, "stew", "main", [(lunch, "mash")])
+    galley.plan_and_clear(dinner, ["rice"])
     expect galley.file_margarine_for(dinner).json_at("withdrawn_cards")
       == dishes_json([(dinner, "pie")])
     expect galley.substitute_between("butter", "egg", lunch, lunch).json_at("withdrawn_cards")

@@ -129,10 +129,10 @@ fn set_up_day(_name: Str) -> Customer {
   galley.plan_plain_meal(lunch)
   galley.stock("cod", ["fish"])
   galley.write_fried_recipe("cod", 1, ["cod"])
-  _ = galley.propose(lunch, "cod", "main")
+  galley.propose(lunch, "cod", "main")
   _ = galley.add_profile(["fish"])
   galley.clear(lunch)
-  _ = galley.propose_with_leftover(dinner, "stew", "lunch", "cod")
+  galley.propose(dinner, "stew", "main", [(lunch, "cod")])
   galley.end_service(lunch)
   _ = galley.reopen(lunch)
   galley.end_service(lunch)
@@ -140,7 +140,7 @@ fn set_up_day(_name: Str) -> Customer {
   galley.plan_oil(dinner, 1)
   _ = galley.cook.delete("{dinner}/oil/1")
   galley.plan_oil(dinner, 1)
-  _ = galley.propose("/menus/2027-03-01/night", "rice", "side")
+  galley.propose("/menus/2027-03-01/night", "rice", "side")
   _ = galley.cook.delete("/menus/2027-03-01/night/dishes/rice")
   _ = galley.cook.delete("/menus/2027-03-01/night")
   galley.approve(galley.substitute("stew", "cod").text_at("id"))

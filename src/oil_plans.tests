@@ -67,7 +67,7 @@ test "an override doesn't lift a hold, and discarding the plan's draft does" {
     galley.plan(tuesday, ["roast"])
     galley.plan_oil(tuesday, 1)
     galley.plan(wednesday, ["chips", "rice"])
-    galley.plan_stew(wednesday, tuesday, "roast")
+    galley.propose(wednesday, "stew", "main", [(tuesday, "roast")])
     released = galley.release_in_emergency(wednesday)
     expect [0, 1, 2].map(at => released.text_at("dishes.{at}.card")) == ["held", "standing", "held"]
     expect galley.line(wednesday).int_at("cards.size") == 1
@@ -224,7 +224,10 @@ test "a dropped plan gives the old oil to the leftovers of fried food that has l
     galley.plan(lunch, ["fish"])
     galley.plan(tuesday, ["roast", source])
     galley.plan_oil(tuesday, 1)
-    if way != "taken off and named later" { galley.plan_stew(wednesday, tuesday, source) }
+    if way != "taken off and named later" {
+      galley.propose(wednesday, "stew", "main", [(tuesday, source)])
+    }
+
     if way == "discarded" {
       _ = galley.cook.delete(tuesday)
     } else {
@@ -233,7 +236,10 @@ test "a dropped plan gives the old oil to the leftovers of fried food that has l
       _ = galley.cook.delete("{tuesday}/oil/1")
     }
 
-    if way == "taken off and named later" { galley.plan_stew(wednesday, tuesday, source) }
+    if way == "taken off and named later" {
+      galley.propose(wednesday, "stew", "main", [(tuesday, source)])
+    }
+
     expect galley.traced(wednesday, "stew", "may_contain") == warning
   })
 }
@@ -243,7 +249,7 @@ test "a held card returns when its dish stops using a fryer, unless it has lefto
     galley.write_fried_recipe("stew", 1, ["beef"])
     galley.plan(lunch, ["roast"])
     galley.plan(tuesday, ["chips"])
-    galley.plan_stew(tuesday, lunch, "roast")
+    galley.propose(tuesday, "stew", "main", [(lunch, "roast")])
     galley.plan_oil(tuesday, 1)
     galley.clear(tuesday)
     expect galley.line(tuesday).json_at("do_not_serve") == `["chips","stew"]`

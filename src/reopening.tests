@@ -62,7 +62,7 @@ test "a reopened meal's frying reaches fresh oil, with its old sauces and its ne
     galley.serve(lunch, "roast", "loaded-wedges")
     galley.change_oil(2)
     galley.write_recipe("loaded-wedges", ["margarine"], ["wedges"])
-    _ = galley.propose(dinner, "wedges", "side")
+    galley.propose(dinner, "wedges", "side")
     expect galley.traced(dinner, "wedges", "may_contain") == "[]"
 
     _ = galley.reopen(lunch)
@@ -81,13 +81,14 @@ test "what ending a meal left in the oil stays there when it's reopened" {
 
 test "a reopened dish gains what reached its leftovers meanwhile, and passes it on" {
   with_recipes(galley => {
-    _ = galley.propose(lunch, "wedges", "side")
+    galley.propose(lunch, "wedges", "side")
     _ = galley.release_in_emergency(lunch)
-    galley.clear_stew_with("wedges")
+    galley.propose(dinner, "stew", "main", [(lunch, "wedges")])
+    galley.plan_and_clear(dinner, ["wedges"])
     galley.end_service(dinner)
     _ = galley.cook.post("/fryers/2/uses", `{"ingredients":["butter"]}`)
     galley.end_service(lunch)
-    _ = galley.propose_with_leftover(night, "soup", "dinner", "stew")
+    galley.propose(night, "soup", "main", [(dinner, "stew")])
 
     _ = galley.reopen(dinner)
     expect galley.traced(dinner, "stew", "may_contain") == `["milk"]`
@@ -100,7 +101,7 @@ test "of two meals that are reopened at once, only one gets the last of the 84 p
     for menu in [lunch, dinner] { galley.serve(menu, "roast", "rice") }
     for day in 1..=28 {
       for sitting in ["lunch", "dinner", "night"] {
-        _ = galley.propose("/menus/2027-04-{day.zero_pad(2)}/{sitting}", "roast", "main")
+        galley.propose("/menus/2027-04-{day.zero_pad(2)}/{sitting}", "roast", "main")
       }
     }
 

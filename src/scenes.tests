@@ -80,9 +80,27 @@ pub const tuesday_dinner: Str = "/menus/2027-03-02/dinner"
 pub const wednesday: Str = "/menus/2027-03-03/lunch"
 pub const thursday: Str = "/menus/2027-03-04/lunch"
 
-pub fn Galley.propose(self, menu: Str, recipe: Str, course: Str) -> Reply {
-  reply =
-    @cook.post("{menu}/dishes", json.object().put("recipe", recipe).put("course", course).finish())
+// Each leftover is given by its menu and its recipe.
+pub fn Galley.try_propose(
+  self,
+  menu: Str,
+  recipe: Str,
+  course: Str,
+  leftovers: [(Str, Str)] = [],
+) -> Reply {
+  var dish = json.object().put("recipe", recipe).put("course", course)
+  if not leftovers.is_empty() { dish = dish.put("leftovers", dishes_of(leftovers)) }
+  @cook.post("{menu}/dishes", dish.finish())
+}
+
+pub fn Galley.propose(
+  self,
+  menu: Str,
+  recipe: Str,
+  course: Str,
+  leftovers: [(Str, Str)] = [],
+) -> ignorable Reply {
+  reply = @try_propose(menu, recipe, course, leftovers)
   expect reply.status() == 201
   reply
 }
@@ -91,7 +109,7 @@ pub fn Galley.propose(self, menu: Str, recipe: Str, course: Str) -> Reply {
 pub fn Galley.plan_plain_meal(self, menu: Str) {
   for (recipe, course) in [("stew", "main"), ("rice", "side")] {
     @simple_recipe(recipe, [])
-    _ = @propose(menu, recipe, course)
+    @propose(menu, recipe, course)
   }
 }
 
@@ -167,21 +185,6 @@ pub fn Galley.traced(self, menu: Str, recipe: Str, list: Str) -> Text {
   @cook.get("{menu}/dishes/{recipe}").json_at("allergens.{list}")
 }
 
-// Proposes a main that uses what's left of a dish from a sitting on the day of `lunch`.
-pub fn Galley.propose_with_leftover(
-  self,
-  menu: Str,
-  recipe: Str,
-  sitting: Str,
-  source: Str,
-) -> Reply {
-  leftover = `{"date":"2027-03-01","sitting":"` + sitting + `","recipe":"` + source + `"}`
-  @cook.post(
-    "{menu}/dishes",
-    `{"recipe":"` + recipe + `","course":"main","leftovers":[` + leftover + "]}",
-  )
-}
-
 pub fn Galley.substitute(self, original: Str, substitute: Str) -> Reply {
   swap = json.object().put("original", original).put("substitute", substitute)
   @storekeeper.post("/substitutions", swap.finish())
@@ -218,17 +221,10 @@ pub fn with_recipes(scene: fn(Galley)) {
 
 // Plans a meal, clears it and ends it.
 pub fn Galley.serve(self, menu: Str, main_dish: Str, side: Str) {
-  _ = @propose(menu, main_dish, "main")
-  _ = @propose(menu, side, "side")
+  @propose(menu, main_dish, "main")
+  @propose(menu, side, "side")
   @clear(menu)
   @end_service(menu)
-}
-
-// Clears a dinner of wedges, and a stew that uses what's left of a dish from lunch.
-pub fn Galley.clear_stew_with(self, leftover: Str) {
-  _ = @propose(dinner, "wedges", "side")
-  expect @propose_with_leftover(dinner, "stew", "lunch", leftover).status() == 201
-  @clear(dinner)
 }
 
 data Meal is Json { date: Text, sitting: Text }
@@ -239,42 +235,25 @@ fn meal_of(menu: Str) -> Meal {
   Meal { date, sitting }
 }
 
-fn dish_of(menu: Str, recipe: Str) -> Leftover {
-  Leftover { date: meal_of(menu).date, sitting: meal_of(menu).sitting, recipe }
+fn dishes_of(dishes: [(Str, Str)]) -> List<Leftover> {
+  dishes.map(((menu, recipe)) => {
+    Leftover { date: meal_of(menu).date, sitting: meal_of(menu).sitting, recipe }
+  })
 }
 
 // The JSON for a list of dishes, each given by its menu and its recipe.
-pub fn dishes_json(dishes: [(Str, Str)]) -> Text {
-  json.encode(dishes.map(((menu, recipe)) => dish_of(menu, recipe)))
-}
+pub fn dishes_json(dishes: [(Str, Str)]) -> Text { json.encode(dishes_of(dishes)) }
 
 pub fn Galley.plan(self, menu: Str, recipes: [Str]) {
   for recipe in recipes {
     is_side = recipe is "rice" | "mash" | "chips" | "wedges"
-    _ = @propose(menu, recipe, if is_side { "side" } else { "main" })
+    @propose(menu, recipe, if is_side { "side" } else { "main" })
   }
 }
 
 pub fn Galley.plan_and_clear(self, menu: Str, recipes: [Str]) {
   @plan(menu, recipes)
   @clear(menu)
-}
-
-// Proposes a main that uses what's left of an earlier menu's dish.
-pub fn Galley.plan_with(self, menu: Str, recipe: Str, earlier: Str, leftover: Str) {
-  dish = json.object().put("recipe", recipe).put("course", "main")
-  body = dish.put("leftovers", [dish_of(earlier, leftover)]).finish()
-  expect @cook.post("{menu}/dishes", body).status() == 201
-}
-
-pub fn Galley.plan_stew(self, menu: Str, earlier: Str, leftover: Str) {
-  @plan_with(menu, "stew", earlier, leftover)
-}
-
-// Clears a menu of rice, and a main that uses what's left of an earlier menu's dish.
-pub fn Galley.clear_with(self, menu: Str, recipe: Str, earlier: Str, leftover: Str) {
-  @plan_with(menu, recipe, earlier, leftover)
-  @plan_and_clear(menu, ["rice"])
 }
 
 pub fn Galley.take_off(self, menu: Str, recipe: Str) {

@@ -32,7 +32,8 @@ test "a substitution or a correction for a dish that was taken off reaches its o
 test "a correction to its leftovers reaches that oil too, and stays once the meal is over" {
   with_recipes(galley => {
     galley.serve(breakfast, "roast", "rice")
-    galley.clear_with(lunch, "fish", breakfast, "roast")
+    galley.propose(lunch, "fish", "main", [(breakfast, "roast")])
+    galley.plan_and_clear(lunch, ["rice"])
     galley.take_off(lunch, "fish")
     galley.write_recipe("roast", ["chicken", "egg"])
     galley.end_service(lunch)

@@ -29,7 +29,7 @@ test "a menu can't be signed without a full meal for everyone" {
     expect sign(galley.medic, lunch).text_at("error") == "missing_course"
 
     galley.simple_recipe("peas", [])
-    _ = galley.propose(lunch, "peas", "side")
+    galley.propose(lunch, "peas", "side")
     _ = galley.add_profile(["fish"])
     expect sign(galley.medic, lunch).text_at("error") == "no_full_meal"
   })
@@ -98,7 +98,7 @@ test "a released dish keeps what it was made with, until it's proposed as a fres
 
     _ = galley.cook.delete("{lunch}/dishes/rice")
     expect galley.line(lunch).json_at("do_not_serve") == `["rice"]`
-    _ = galley.propose(lunch, "rice", "side")
+    galley.propose(lunch, "rice", "side")
     galley.clear(lunch)
     expect galley.card(lunch, "rice", "contains") == "[]"
   })

@@ -1,5 +1,5 @@
 import server/scenarios
-import /src/scenes { dinner, Galley, lunch, with_galley }
+import /src/scenes { breakfast, dinner, Galley, lunch, with_galley }
 
 with scenarios
 
@@ -34,10 +34,10 @@ test "dishes share what goes into their fryer, but not a sauce that's added afte
     galley.simple_recipe("tartare", ["eggs"])
     galley.write_recipe("cod-tartare", [], ["fried-cod", "tartare"])
     galley.plan_plain_meal(lunch)
-    _ = galley.propose(lunch, "chips", "side")
+    galley.propose(lunch, "chips", "side")
     galley.clear(lunch)
 
-    _ = galley.propose(lunch, "cod-tartare", "main")
+    galley.propose(lunch, "cod-tartare", "main")
     expect galley.line(lunch).json_at("do_not_serve") == `["chips","cod-tartare"]`
     expect galley.traced(lunch, "chips", "may_contain") == `["fish"]`
     expect galley.cook.get("{lunch}/dishes/chips").text_at("shares_oil_with.0.id") == "cod"
@@ -60,9 +60,8 @@ test "a fried dish contains its oil, and a recipe needs a fryer that has some" {
 test "oil carries a meal's allergens to later meals, until it's changed" {
   with_galley(galley => {
     write_fish_and_chips(galley)
-    breakfast = "/menus/2027-03-01/breakfast"
-    for menu in [breakfast, dinner] { _ = galley.propose(menu, "chips", "side") }
-    _ = galley.propose(lunch, "fried-cod", "main")
+    for menu in [breakfast, dinner] { galley.propose(menu, "chips", "side") }
+    galley.propose(lunch, "fried-cod", "main")
     expect galley.traced(breakfast, "chips", "may_contain") == "[]"
     expect galley.traced(dinner, "chips", "may_contain") == `["fish"]`
 
@@ -78,12 +77,12 @@ test "oil carries a meal's allergens to later meals, until it's changed" {
 test "taking a dish off a released menu doesn't take it out of the oil" {
   with_galley(galley => {
     write_fish_and_chips(galley)
-    _ = galley.propose(dinner, "chips", "side")
-    _ = galley.propose(lunch, "fried-cod", "main")
+    galley.propose(dinner, "chips", "side")
+    galley.propose(lunch, "fried-cod", "main")
     _ = galley.cook.delete("{lunch}/dishes/fried-cod")
     expect galley.traced(dinner, "chips", "may_contain") == "[]"
 
-    _ = galley.propose(lunch, "fried-cod", "main")
+    galley.propose(lunch, "fried-cod", "main")
     _ = galley.release_in_emergency(lunch)
     _ = galley.cook.delete("{lunch}/dishes/fried-cod")
     expect galley.traced(dinner, "chips", "may_contain") == `["fish"]`
@@ -99,10 +98,10 @@ test "food that's fried twice carries the first oil into the second, and not bac
     galley.stock("dough", ["gluten"])
     galley.write_fried_recipe("doughnuts", 2, ["dough"])
     galley.write_fried_recipe("crisp-chips", 2, [], ["chips"])
-    for recipe in ["doughnuts", "fried-cod"] { _ = galley.propose(lunch, recipe, "main") }
+    for recipe in ["doughnuts", "fried-cod"] { galley.propose(lunch, recipe, "main") }
     expect galley.traced(lunch, "doughnuts", "may_contain") == "[]"
 
-    _ = galley.propose(lunch, "crisp-chips", "side")
+    galley.propose(lunch, "crisp-chips", "side")
     expect galley.traced(lunch, "doughnuts", "may_contain") == `["fish"]`
     expect galley.traced(lunch, "fried-cod", "may_contain") == "[]"
   })
@@ -120,12 +119,12 @@ test "oil is carried along a chain of twice-fried dishes, through any number of 
     }
 
     expect galley.cook.post("/fryers/1/uses", `{"ingredients":["cod"]}`).status() == 200
-    _ = galley.propose(lunch, "chips-{last}", "side")
+    galley.propose(lunch, "chips-{last}", "side")
     for link in 1..last {
       expect galley.traced(lunch, "chips-{last}", "may_contain") == "[]"
       first = if is_reversed { last - link } else { link }
       galley.write_fried_recipe("twice-{first}", first + 1, [], ["chips-{first}"])
-      _ = galley.propose(lunch, "twice-{first}", "main")
+      galley.propose(lunch, "twice-{first}", "main")
     }
 
     expect galley.traced(lunch, "chips-{last}", "may_contain") == `["fish"]`
@@ -140,7 +139,7 @@ fn clear_kiev_and_substitute(galley: Galley) {
   galley.stock("margarine", ["soya"])
   galley.write_fried_recipe("kiev", 1, ["butter"])
   galley.plan_plain_meal(lunch)
-  _ = galley.propose(lunch, "kiev", "main")
+  galley.propose(lunch, "kiev", "main")
   galley.clear(lunch)
   galley.approve(galley.substitute("butter", "margarine").text_at("id"))
   expect galley.traced(lunch, "kiev", "contains") == `["milk","soya"]`
@@ -150,7 +149,7 @@ test "a released dish takes what it has kept into fresh oil" {
   with_galley(galley => {
     clear_kiev_and_substitute(galley)
     galley.change_oil(1)
-    _ = galley.propose(lunch, "chips", "side")
+    galley.propose(lunch, "chips", "side")
     galley.clear(lunch)
     expect galley.card(lunch, "chips", "may_contain") == `["milk","soya"]`
   })
@@ -161,7 +160,7 @@ test "a released dish takes what it has kept into a fryer that it's moved to" {
     clear_kiev_and_substitute(galley)
     galley.change_oil(2)
     galley.write_fried_recipe("chips", 2, ["potato"])
-    _ = galley.propose(dinner, "chips", "side")
+    galley.propose(dinner, "chips", "side")
     galley.write_fried_recipe("kiev", 2, ["butter"])
     expect galley.traced(dinner, "chips", "may_contain") == `["milk","soya"]`
   })
@@ -173,9 +172,9 @@ test "what a released dish has kept outside its fryer stays out of the oil" {
     galley.simple_recipe("tartare", ["eggs"])
     galley.simple_recipe("lemon", [])
     galley.write_recipe("sauced-cod", [], ["fried-cod", "tartare"])
-    _ = galley.propose(lunch, "sauced-cod", "main")
+    galley.propose(lunch, "sauced-cod", "main")
     _ = galley.release_in_emergency(lunch)
-    _ = galley.propose(dinner, "chips", "side")
+    galley.propose(dinner, "chips", "side")
 
     galley.write_recipe("sauced-cod", [], ["fried-cod", "lemon"])
     galley.write_fried_recipe("fried-cod", 1, ["cod", "potato"])
@@ -193,8 +192,8 @@ test "a part that's moved to another fryer may have kept what another part still
     galley.write_fried_recipe("fried-cod", 1, ["cod", "egg"])
     galley.write_fried_recipe("chips", 2, ["potato"])
     galley.write_recipe("cod-and-egg", [], ["fried-cod", "egg"])
-    _ = galley.propose(lunch, "cod-and-egg", "main")
-    _ = galley.propose(lunch, "chips", "side")
+    galley.propose(lunch, "cod-and-egg", "main")
+    galley.propose(lunch, "chips", "side")
     _ = galley.release_in_emergency(lunch)
 
     galley.write_fried_recipe("fried-cod", 2, ["cod"])

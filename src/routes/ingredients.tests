@@ -48,11 +48,11 @@ test "an allergen can be taken off a label only until a check confirms it" {
 test "a label that was checked can't soften what's already been cooked to a may-contain" {
   with_galley(galley => {
     galley.simple_recipe("butter", ["milk"])
-    _ = galley.propose(lunch, "butter", "side")
+    galley.propose(lunch, "butter", "side")
     _ = galley.release_in_emergency(lunch)
     galley.end_service(lunch)
     galley.simple_recipe("soup", [])
-    _ = galley.propose_with_leftover(dinner, "soup", "lunch", "butter")
+    galley.propose(dinner, "soup", "main", [(lunch, "butter")])
 
     softened = galley.record_label("butter", [], ["milk"])
     _ = galley.release_in_emergency(dinner)

@@ -27,7 +27,7 @@ test "a menu follows the labels and recipes of its dishes" {
 test "a dish needs a recipe, and is on a menu once" {
   with_galley(galley => {
     galley.simple_recipe("stew", [])
-    _ = galley.propose(lunch, "stew", "main")
+    galley.propose(lunch, "stew", "main")
     again = galley.cook.post("{lunch}/dishes", `{"recipe":"stew","course":"side"}`)
     expect again.text_at("error") == "duplicate_dish"
     unknown = galley.cook.post("{lunch}/dishes", `{"recipe":"pie","course":"main"}`)
@@ -41,7 +41,7 @@ test "a dish needs a recipe, and is on a menu once" {
 test "menus are listed in the order that they're served" {
   with_galley(galley => {
     galley.simple_recipe("stew", [])
-    for path in [dinner, lunch] { _ = galley.propose(path, "stew", "main") }
+    for path in [dinner, lunch] { galley.propose(path, "stew", "main") }
     expect galley.cook.get("/menus").text_at("items.0.sitting") == "lunch"
     expect galley.cook.get("/menus/2027-02-30/lunch").status() == 404
   })
@@ -87,7 +87,7 @@ test "a leftover keeps what it was made with, and follows those ingredients' lab
     galley.write_recipe("rice", ["rice"])
 
     galley.simple_recipe("soup", [])
-    expect galley.propose_with_leftover(dinner, "soup", "lunch", "rice").status() == 201
+    galley.propose(dinner, "soup", "main", [(lunch, "rice")])
     expect galley.traced(dinner, "soup", "contains") == `["milk"]`
     galley.stock("butter", ["milk", "soya"])
     expect galley.traced(dinner, "soup", "contains") == `["milk","soya"]`
@@ -98,8 +98,8 @@ test "leftovers that are planned ahead follow their dish, even once it's off its
   with_galley(galley => {
     galley.plan_plain_meal(lunch)
     for recipe in ["soup", "pie"] { galley.simple_recipe(recipe, []) }
-    _ = galley.propose_with_leftover(dinner, "soup", "lunch", "stew")
-    _ = galley.propose_with_leftover(night, "pie", "dinner", "soup")
+    galley.propose(dinner, "soup", "main", [(lunch, "stew")])
+    galley.propose(night, "pie", "main", [(dinner, "soup")])
 
     galley.stock("dijon", ["mustard"])
     galley.write_recipe("stew", ["stew", "dijon"])
@@ -114,9 +114,9 @@ test "a leftover that's fried again goes into the oil" {
     galley.simple_recipe("cod", ["fish"])
     galley.stock("potato", [])
     for recipe in ["chips", "fritters"] { galley.write_fried_recipe(recipe, 1, ["potato"]) }
-    _ = galley.propose(lunch, "cod", "main")
-    _ = galley.propose(dinner, "chips", "side")
-    _ = galley.propose_with_leftover(dinner, "fritters", "lunch", "cod")
+    galley.propose(lunch, "cod", "main")
+    galley.propose(dinner, "chips", "side")
+    galley.propose(dinner, "fritters", "main", [(lunch, "cod")])
     expect galley.traced(dinner, "chips", "may_contain") == `["fish"]`
   })
 }
@@ -125,9 +125,9 @@ test "a leftover has to be of a dish at an earlier meal" {
   with_galley(galley => {
     galley.plan_plain_meal(lunch)
     galley.simple_recipe("soup", [])
-    same_meal = galley.propose_with_leftover(lunch, "soup", "lunch", "stew")
+    same_meal = galley.try_propose(lunch, "soup", "main", [(lunch, "stew")])
     expect same_meal.text_at("error") == "leftover_too_late"
-    never_made = galley.propose_with_leftover(dinner, "soup", "lunch", "pie")
+    never_made = galley.try_propose(dinner, "soup", "main", [(lunch, "pie")])
     expect never_made.text_at("error") == "unknown_leftover"
   })
 }
@@ -142,11 +142,11 @@ test "a leftover may be from a batch that has left its released menu" {
     galley.clear(lunch)
     _ = galley.cook.delete("{lunch}/dishes/rice")
     galley.write_recipe("rice", ["rice"])
-    if has_fresh_batch { _ = galley.propose(lunch, "rice", "side") }
+    if has_fresh_batch { galley.propose(lunch, "rice", "side") }
     galley.end_service(lunch)
 
     galley.simple_recipe("soup", [])
-    expect galley.propose_with_leftover(dinner, "soup", "lunch", "rice").status() == 201
+    galley.propose(dinner, "soup", "main", [(lunch, "rice")])
     expect galley.traced(dinner, "soup", "contains") == `["milk"]`
   })
 }

@@ -8,7 +8,7 @@ test "a profile needs a main and a side that are free of all that it avoids" {
     id = galley.add_profile(["milk", "eggs"])
     for (recipe, allergen, course) in [("lasagne", "milk", "main"), ("omelette", "eggs", "main")] {
       galley.simple_recipe(recipe, [allergen])
-      _ = galley.propose(lunch, recipe, course)
+      galley.propose(lunch, recipe, course)
     }
 
     galley.simple_recipe("fruit", [])

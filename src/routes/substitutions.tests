@@ -52,7 +52,7 @@ test "a substitute for a fryer's oil joins the oil that's already in it" {
     galley.stock("potato", [])
     _ = galley.cook.post("/fryers/1/oil", `{"oil":"soya-oil"}`)
     galley.write_fried_recipe("chips", 1, ["potato"])
-    _ = galley.propose(lunch, "chips", "side")
+    galley.propose(lunch, "chips", "side")
 
     id = galley.substitute("soya-oil", "groundnut-oil").text_at("id")
     galley.approve(id)
@@ -89,10 +89,10 @@ test "an added allergen withdraws each card that it reaches by a sauce, a fryer 
     galley.write_fried_recipe("kiev", 1, ["butter"])
     galley.write_fried_recipe("chips", 1, ["potato"])
     galley.simple_recipe("soup", [])
-    _ = galley.propose(lunch, "kiev", "main")
-    _ = galley.propose(dinner, "chips", "side")
-    _ = galley.propose(dinner, "stew", "main")
-    _ = galley.propose_with_leftover(dinner, "soup", "lunch", "rice")
+    galley.propose(lunch, "kiev", "main")
+    galley.propose(dinner, "chips", "side")
+    galley.propose(dinner, "stew", "main")
+    galley.propose(dinner, "soup", "main", [(lunch, "rice")])
     for menu in [lunch, dinner] { galley.clear(menu) }
 
     filed = galley.substitute("butter", "margarine")
