@@ -23,7 +23,7 @@ test "a substitution for one meal leaves the others alone" {
 
 test "substitutions show their bounds, and only clash if they share a meal" {
   with_recipes(galley => {
-    galley.approve(galley.substitute_between("butter", "margarine", none, tuesday).text_at("id"))
+    galley.approve(galley.substitute("butter", "margarine", none, tuesday).text_at("id"))
     listed = galley.cook.get("/substitutions")
     expect listed.json_at("items.0.until") == `{"date":"2027-03-02","sitting":"lunch"}`
     expect not listed.body.contains(`"from"`)
@@ -31,12 +31,12 @@ test "substitutions show their bounds, and only clash if they share a meal" {
     expect galley.traced(tuesday, "mash", "contains") == `["soya"]`
     expect galley.traced(tuesday, "mash", "free_from").contains("milk")
 
-    again = galley.substitute_between("butter", "margarine", tuesday, none)
+    again = galley.substitute("butter", "margarine", tuesday, none)
     expect again.status() == 409 and again.text_at("error") == "already_substituted"
-    expect galley.substitute_between("butter", "margarine", tuesday_dinner, none).status() == 201
-    back = galley.substitute_between("margarine", "butter", lunch, lunch)
+    expect galley.substitute("butter", "margarine", tuesday_dinner, none).status() == 201
+    back = galley.substitute("margarine", "butter", lunch, lunch)
     expect back.status() == 409 and back.text_at("error") == "substitute_replaced"
-    expect galley.substitute_between("beef", "chicken", wednesday, tuesday).status() == 400
+    expect galley.substitute("beef", "chicken", wednesday, tuesday).status() == 400
   })
 }
 
@@ -85,7 +85,7 @@ test "a substitution for a fryer's oil reaches earlier meals too" {
     galley.write_fried_recipe("chips", 1, ["groundnut-oil"])
     galley.write_recipe("roast", ["oil", "groundnut-oil"])
     galley.plan_and_clear(lunch, ["roast", "chips"])
-    filed = galley.substitute_between("oil", "groundnut-oil", thursday, thursday)
+    filed = galley.substitute("oil", "groundnut-oil", thursday, thursday)
     expect filed.json_at("withdrawn_cards") == dishes_json([(lunch, "chips")])
     expect galley.cook.get("/fryers").json_at("items.0.oil") == `["groundnut-oil","oil"]`
     galley.clear(lunch)
@@ -94,9 +94,9 @@ test "a substitution for a fryer's oil reaches earlier meals too" {
 
 test "two oils that stand in for each other on different days are both in a fresh fryer" {
   with_recipes(galley => {
-    galley.approve(galley.substitute_between("oil", "groundnut-oil", lunch, lunch).text_at("id"))
-    galley.approve(galley.substitute_between("groundnut-oil", "oil", tuesday, none).text_at("id"))
-    galley.change_oil(1)
+    galley.approve(galley.substitute("oil", "groundnut-oil", lunch, lunch).text_at("id"))
+    galley.approve(galley.substitute("groundnut-oil", "oil", tuesday, none).text_at("id"))
+    galley.fill(1)
     galley.plan(lunch, ["chips"])
     expect galley.traced(lunch, "chips", "contains") == `["peanuts"]`
   })
@@ -141,7 +141,7 @@ test "an older leftover of the same recipe lengthens a chain, even past a meal t
     galley.plan_and_clear(wednesday, ["rice"])
     galley.end_service(wednesday)
     galley.propose(thursday, "stew", "main", [(wednesday, "stew")])
-    _ = galley.substitute_between("beef", "cod", lunch, lunch)
+    _ = galley.substitute("beef", "cod", lunch, lunch)
     expect galley.traced(thursday, "stew", "contains") == "[]"
 
     _ = galley.cook.delete("{tuesday}/dishes/stew")

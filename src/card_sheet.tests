@@ -5,21 +5,15 @@ import ./scenes { dinner, Galley, log_in, lunch, with_recipes }
 
 with scenarios
 
-fn write_named(galley: Galley, id: Str, name: Str, ingredients: [Str], fryer: Int? = none) {
-  var recipe = json.object().put("name", name).put("ingredients", ingredients)
-  if fryer is some(number) { recipe = recipe.put("fryer", number) }
-  expect galley.cook.put("/recipes/{id}", recipe.finish()).status() is 200 | 201
-}
-
 fn with_named_dishes(scene: fn(Galley)) {
   with_recipes(galley => {
     galley.stock("flour", ["gluten"])
     galley.stock("pesto", ["milk", "tree_nuts"], ["peanuts"])
-    write_named(galley, "roast", "Roast chicken", ["chicken"])
-    write_named(galley, "fish", "Fried cod", ["cod", "flour"], 1)
-    write_named(galley, "pasta", "Pesto pasta", ["flour", "pesto"])
-    write_named(galley, "mash", "Mash", ["potato", "butter"])
-    write_named(galley, "chips", "Chips", ["potato"], 1)
+    galley.write_recipe("roast", ["chicken"], name: "Roast chicken")
+    galley.write_fried_recipe("fish", 1, ["cod", "flour"], name: "Fried cod")
+    galley.write_recipe("pasta", ["flour", "pesto"], name: "Pesto pasta")
+    galley.write_recipe("mash", ["potato", "butter"], name: "Mash")
+    galley.write_fried_recipe("chips", 1, ["potato"], name: "Chips")
     scene(galley)
   })
 }
@@ -72,7 +66,7 @@ test "a held card is off the sheet until the oil is in" {
     expect_sheet(galley, "cleared", [roast, "Do not serve: chips"])
 
     held = galley.sheet(lunch)
-    _ = galley.fill(1)
+    galley.fill(1)
     expect_sheet(galley, "cleared", [roast, "Chips\nNo allergens"])
     expect galley.sheet(lunch).body.lines()[0] == held.body.lines()[0]
   })
@@ -99,7 +93,7 @@ test "each control character or line break in a name prints as a space" {
   )
 
   with_named_dishes(galley => {
-    write_named(galley, "mash", name, ["potato", "butter"])
+    galley.write_recipe("mash", ["potato", "butter"], name: name)
     galley.plan_and_clear(lunch, ["roast", "mash"])
     expect_sheet(galley, "cleared", [roast, "{printed}\nContains: milk"])
   })
@@ -108,8 +102,8 @@ test "each control character or line break in a name prints as a space" {
 test "a sheet says what an unchecked label leaves unknown, and never that it has no allergens" {
   with_named_dishes(galley => {
     _ = galley.record_label("stock-cube", [])
-    write_named(galley, "roast", "Roast chicken", ["chicken", "stock-cube"])
-    write_named(galley, "pasta", "Pesto pasta", ["flour", "pesto", "stock-cube"])
+    galley.write_recipe("roast", ["chicken", "stock-cube"], name: "Roast chicken")
+    galley.write_recipe("pasta", ["flour", "pesto", "stock-cube"], name: "Pesto pasta")
     galley.plan_and_clear(lunch, ["roast", "pasta", "mash"])
     expect_sheet(galley, "cleared", [
       "Roast chicken\nUnknown: celery, crustaceans, eggs, fish, gluten, lupin, milk, molluscs, "

@@ -29,7 +29,7 @@ test "what a dish gains from a fryer goes on past a served meal" {
 
 test "the oil of a leftover that's named late goes on past a served meal" {
   with_recipes(galley => {
-    _ = galley.fill(1, "groundnut-oil")
+    galley.fill(1, "groundnut-oil")
     galley.serve(breakfast, "roast", "chips")
     galley.serve(lunch, "stew", "rice")
     galley.propose(dinner, "pie", "main", [(lunch, "stew")])
@@ -90,7 +90,7 @@ test "it goes into a fryer with the leftover, and from there past another served
     galley.plan_and_clear(thursday, ["rice"])
     for menu in [dinner, wednesday] { galley.end_service(menu) }
 
-    _ = galley.cook.post("/fryers/1/uses", `{"ingredients":["cod"]}`)
+    galley.record_use(1, "cod")
     expect galley.traced(thursday, "soup", "may_contain") == `["fish"]`
   })
 }

@@ -117,7 +117,7 @@ test "a leftover that's named late is followed through a meal that's already ove
 }
 
 fn approve_olive(galley: Galley, from: Str? = none) {
-  galley.approve(galley.substitute_between("butter", "olive", from, none).text_at("id"))
+  galley.approve(galley.substitute("butter", "olive", from, none).text_at("id"))
 }
 
 test "an approval doesn't hide a correction to a batch that was released before it" {

@@ -12,7 +12,7 @@ test "a late substitute for oil reaches the leftovers of what was fried in it" {
     match way {
       "served" => galley.end_service(lunch)
       "taken off" => galley.take_off(lunch, "chips")
-      else => _ = galley.fill(1, "rapeseed")
+      else => galley.fill(1, "rapeseed")
     }
 
     galley.propose(dinner, "stew", "main", [(lunch, "chips")])
@@ -20,8 +20,7 @@ test "a late substitute for oil reaches the leftovers of what was fried in it" {
     record = galley.cook.get(lunch).body
 
     bound = if is_bounded { some(lunch) } else { none }
-    withdrawn =
-      galley.substitute_between("oil", "groundnut-oil", bound, bound).json_at("withdrawn_cards")
+    withdrawn = galley.substitute("oil", "groundnut-oil", bound, bound).json_at("withdrawn_cards")
     expect galley.traced(dinner, "stew", "contains") == `["peanuts"]`
     shown = galley.cook.get(dinner)
     expect shown.text_at("status") == "needs_clearance" and shown.int_at("gaps.size") == 1
@@ -39,7 +38,7 @@ test "a substitute for a later meal's oil leaves alone what has been served" {
     galley.serve(lunch, "roast", "chips")
     galley.propose(dinner, "stew", "main", [(lunch, "chips")])
     galley.plan_and_clear(dinner, ["rice"])
-    filed = galley.substitute_between("oil", "groundnut-oil", tuesday, none)
+    filed = galley.substitute("oil", "groundnut-oil", tuesday, none)
     expect filed.json_at("withdrawn_cards") == "[]"
     expect galley.line(dinner).text_at("status") == "cleared"
   })
@@ -69,7 +68,7 @@ test "a substitute reaches an earlier one whose substitution has ended" {
     galley.propose(dinner, "stew", "main", [(lunch, "mash")])
     galley.plan_and_clear(dinner, ["rice"])
 
-    expect galley.substitute_between("olive", substitute, lunch, lunch).json_at("withdrawn_cards")
+    expect galley.substitute("olive", substitute, lunch, lunch).json_at("withdrawn_cards")
       == dishes_json([(dinner, "stew")])
     if substitute == "mystery-tin" {
       expect galley.traced(dinner, "stew", "free_from") == "[]"
@@ -85,7 +84,7 @@ test "a substitute for what only came through shared oil is one that the dish ma
     galley.plan_and_clear(lunch, ["kiev", "rice"])
     galley.plan_and_clear(dinner, ["roast", "chips"])
     if way == "taken off" { galley.take_off(lunch, "kiev") } else { galley.end_service(lunch) }
-    if way == "served and drained" { _ = galley.fill(1) }
+    if way == "served and drained" { galley.fill(1) }
     expect galley.file_margarine_for(lunch).json_at("withdrawn_cards")
       == dishes_json([(dinner, "chips")])
     expect galley.traced(dinner, "chips", "may_contain") == `["milk","soya"]`
@@ -97,8 +96,7 @@ test "oil that was topped up at one meal is still in the fryer at the next" {
     for menu in [lunch, dinner] { galley.serve(menu, "roast", "chips") }
     galley.propose(tuesday, "stew", "main", [(dinner, "chips")])
     galley.plan_and_clear(tuesday, ["rice"])
-    expect galley.substitute_between("oil", "groundnut-oil", lunch, lunch)
-        .json_at("withdrawn_cards")
+    expect galley.substitute("oil", "groundnut-oil", lunch, lunch).json_at("withdrawn_cards")
       == dishes_json([(tuesday, "stew")])
     expect galley.traced(tuesday, "stew", "contains") == `["peanuts"]`
   })
@@ -112,7 +110,7 @@ test "a substitute stays in the oil once its substitution has ended, and can hav
     galley.write_fried_recipe("kiev", 1, ["chicken"])
     id = galley.file_margarine_for(lunch).text_at("id")
     expect galley.medic.delete("/substitutions/{id}").status() == 204
-    _ = galley.substitute_between("margarine", "egg", lunch, lunch)
+    _ = galley.substitute("margarine", "egg", lunch, lunch)
 
     galley.plan(dinner, ["chips"])
     expect galley.traced(dinner, "chips", "may_contain") == `["eggs","milk","soya"]`
@@ -130,14 +128,14 @@ test "a substitute doesn't follow what another meal put in the oil" {
       for menu in [lunch, dinner] { galley.end_service(menu) }
     }
 
-    _ = galley.substitute_between("butter", "margarine", dinner, none)
+    _ = galley.substitute("butter", "margarine", dinner, none)
     expect galley.card(tuesday, "chips", "may_contain") == `["milk"]`
   })
 }
 
 test "a substitute doesn't follow a recorded use of a fryer" {
   with_recipes(galley => {
-    _ = galley.cook.post("/fryers/2/uses", `{"ingredients":["butter"]}`)
+    galley.record_use(2, "butter")
     galley.serve(lunch, "kiev", "wedges")
     galley.propose(dinner, "stew", "main", [(lunch, "wedges")])
     galley.plan_and_clear(dinner, ["wedges"])
@@ -155,7 +153,7 @@ test "a substitute for a dish's own meal doesn't follow its leftovers, nor the o
     galley.plan_and_clear(dinner, ["rice"])
     expect galley.file_margarine_for(dinner).json_at("withdrawn_cards")
       == dishes_json([(dinner, "pie")])
-    expect galley.substitute_between("butter", "egg", lunch, lunch).json_at("withdrawn_cards")
+    expect galley.substitute("butter", "egg", lunch, lunch).json_at("withdrawn_cards")
       == dishes_json([(dinner, "stew")])
   })
 }

@@ -125,7 +125,8 @@ fn set_up_day(_name: Str) -> Customer {
   }
 
   galley = hire_galley()
-  galley.change_oil(1)
+  galley.stock("oil", [])
+  galley.fill(1)
   galley.plan_plain_meal(lunch)
   galley.stock("cod", ["fish"])
   galley.write_fried_recipe("cod", 1, ["cod"])

@@ -5,7 +5,7 @@
 import json { Json }
 import random
 import server/scenarios { Reply, TestClient }
-import ./scenes { at_revision, Galley, with_galley }
+import ./scenes { at_revision, Galley, pick, with_galley }
 
 // The world is small, so that steps keep meeting each other.
 type Hazard = fish | milk | soya
@@ -922,31 +922,16 @@ fn Model.send(self, galley: Galley, step: Step) -> Reply {
       galley.medic.post("{path}/check", at_revision(galley.medic.get(path).int_at("revision")))
     }
     :write(dish, product, inner, vat) => {
-      var body = json.object().put("name", dish.name).put("ingredients", [product.name])
-      if inner is some(used) { body = body.put("recipes", [used.name]) }
-      if vat is some(used) { body = body.put("fryer", used.number()) }
-      galley.cook.put("/recipes/{dish.name}", body.finish())
+      recipes = [inner].filter_map(each => each?.name)
+      galley.try_recipe(dish.name, [product.name], recipes, vat?.number())
     }
-    :change_oil(vat, fresh) =>
-      galley.cook.post("/fryers/{vat.number()}/oil", json.object().put("oil", fresh.name).finish())
-    :plan_oil(sitting, vat, fresh) => {
-      body = json.object().put("oil", fresh.name)
-      galley.cook.put("{sitting.path()}/oil/{vat.number()}", body.finish())
-    }
+    :change_oil(vat, fresh) => galley.fill(vat.number(), fresh.name)
+    :plan_oil(sitting, vat, fresh) => galley.try_plan_oil(sitting.path(), vat.number(), fresh.name)
     :cancel_oil(sitting, vat) => galley.cook.delete("{sitting.path()}/oil/{vat.number()}")
-    :fry_off_menu(vat, product) => {
-      body = json.object().put("ingredients", [product.name])
-      galley.cook.post("/fryers/{vat.number()}/uses", body.finish())
-    }
-    :propose(sitting, dish, leftover) => {
-      var body = json.object().put("recipe", dish.name).put("course", dish.course())
-      if leftover is some((earlier, source)) {
-        named = Leftover { date: earlier.day.date, sitting: earlier.name, recipe: source.name }
-        body = body.put("leftovers", [named])
-      }
-
-      galley.cook.post("{sitting.path()}/dishes", body.finish())
-    }
+    :fry_off_menu(vat, product) => galley.record_use(vat.number(), product.name)
+    :propose(sitting, dish, none) => galley.try_propose(sitting.path(), dish.name, dish.course())
+    :propose(sitting, dish, some((earlier, source))) =>
+      galley.try_propose(sitting.path(), dish.name, dish.course(), [(earlier.path(), source.name)])
     :remove(sitting, dish) => galley.cook.delete("{sitting.path()}/dishes/{dish.name}")
     :discard(sitting) => galley.cook.delete(sitting.path())
     :add_profile(avoids, arrives, leaves) => {
@@ -957,7 +942,7 @@ fn Model.send(self, galley: Galley, step: Step) -> Reply {
     :remove_profile => galley.medic.delete("/profiles/{@people.first()?.id else "x"}")
     :substitute(from, to, bounds) => {
       (first, last) = (bounds.first?.path(), bounds.last?.path())
-      galley.substitute_between(from.name, to.name, first, last)
+      galley.substitute(from.name, to.name, first, last)
     }
     :sign_substitution(from, signer) =>
       signer.client(galley).post("{@swap_path(from)}/signatures", "")
@@ -1023,8 +1008,6 @@ fn path_to_read_back(step: Step) -> Text? {
   }
 }
 
-data Leftover is Json { date: Text, sitting: Text, recipe: Text }
-
 data Allergens {
   contains: List<Text>,
   may_contain: List<Text>,
@@ -1056,9 +1039,6 @@ data LineReply is Json {
 data Signed { office: Text }
 data SwapReply { original: Text, signatures: List<Signed> }
 data SwapsReply is Json { items: List<SwapReply> }
-
-data Source { id: Text }
-data DishReply is Json { ingredients: List<Source>, shares_oil_with: List<Source> }
 
 // The part of a dish's or a card's four lists that's about the hazards.
 fn Allergens.of_hazards(self) -> Allergens {
@@ -1190,11 +1170,9 @@ fn Model.expect_same_swaps(self, galley: Galley) {
 // An ingredient that goes missing may not change the warnings until later.
 fn Model.expect_same_sources(self, galley: Galley, sitting: Sitting) {
   for batch in @meals[Int(sitting)].batches {
-    shown =
-      json.decode<DishReply>(galley.cook.get("{sitting.path()}/dishes/{batch.dish.name}").body)
-    expect Set.of(shown.ingredients.map(each => each.id)) == batch.food.made_of
-    expect Set.of(shown.shares_oil_with.map(each => each.id))
-      == batch.food.touched.difference(batch.food.made_of)
+    shown = galley.sources(sitting.path(), batch.dish.name)
+    expect shown.made_of == batch.food.made_of
+    expect shown.shares_oil_with == batch.food.touched.difference(batch.food.made_of)
   }
 }
 
@@ -1318,10 +1296,6 @@ fn compare_with_model(steps: [Step]) {
       }
     }
   })
-}
-
-fn pick<T: Copy + Owned>(edit rng: random.Rng, choices: [T]) -> T {
-  choices[rng.below(choices.size)]
 }
 
 // The steps that end a meal or spoil a label are rare, so that a run stays interesting.

@@ -20,7 +20,7 @@ test "a menu lists its plans by fryer, and records what becomes of them" {
     expect galley.cook.put("{tuesday}/oil/2", `{"oil":"groundnut-oil"}`).json_at("oil_changes")
       == `[{"fryer":1,"oil":"oil"},{"fryer":2,"oil":"groundnut-oil"}]`
 
-    _ = galley.fill(2)
+    galley.fill(2)
     expect galley.cook.delete("{tuesday}/oil/1").json_at("oil_changes") == "[]"
     expect oil_history(galley, tuesday)
       == ["oil_planned 2", "oil_planned 1", "oil_planned 2", "oil_changed 2", "oil_cancelled 1"]
@@ -96,7 +96,7 @@ test "a plan for any fryer holds later open menus, and leaves earlier and served
 
     for fryer in 1..=2 { _ = galley.cook.delete("{wednesday}/oil/{fryer}") }
     expect galley.cook.post("{wednesday}/served", "").text_at("error") == "oil_change_due"
-    _ = galley.fill(2)
+    galley.fill(2)
     expect galley.line(wednesday).body == before
   })
 }
@@ -154,7 +154,7 @@ test "another oil carries out a plan, and withdraws the cards that lack its warn
   with_recipes(galley => {
     clear_with_plan(galley)
     galley.end_service(lunch)
-    _ = galley.fill(1, "groundnut-oil")
+    galley.fill(1, "groundnut-oil")
     expect galley.cook.get(tuesday).json_at("oil_changes") == "[]"
     expect galley.traced(tuesday, "chips", "contains") == `["peanuts"]`
     expect galley.traced(tuesday, "chips", "free_from").contains("fish")
@@ -190,14 +190,14 @@ test "a substitution for a planned oil, or for its substitute, withdraws an earl
   original = each("lard", "dripping")
   with_recipes(galley => {
     for id in ["lard", "dripping"] { galley.stock(id, []) }
-    galley.approve(galley.substitute_between("lard", "dripping", lunch, lunch).text_at("id"))
+    galley.approve(galley.substitute("lard", "dripping", lunch, lunch).text_at("id"))
 
     // The card already warns of peanuts, so only rule 3 takes it down.
     galley.write_fried_recipe("chips", 1, ["groundnut-oil"])
     galley.plan(tuesday, ["roast", "chips"])
     galley.plan_oil(tuesday, 1, "lard")
     galley.clear(tuesday)
-    filed = galley.substitute_between(original, "groundnut-oil", thursday, thursday)
+    filed = galley.substitute(original, "groundnut-oil", thursday, thursday)
     expect filed.json_at("withdrawn_cards") == dishes_json([(tuesday, "chips")])
   })
 }

@@ -1,9 +1,8 @@
 // Checks the rules about what reaches a dish on random days, with no model of how the server works
 // them out. Most play a day twice, with one difference that mustn't cost any dish a warning.
-import json { Json }
 import random
 import server/scenarios { Reply }
-import ./scenes { breakfast, dinner, dishes_json, Galley, lunch, night, tuesday, with_galley }
+import ./scenes { breakfast, dinner, Galley, lunch, night, pick, Sources, tuesday, with_galley }
 
 with scenarios
 
@@ -29,8 +28,6 @@ type Step =
   | file(Swap)
   | approve_oldest
   | end_oldest
-
-fn pick(edit rng: random.Rng, choices: [Text]) -> Text { choices[rng.below(choices.size)] }
 
 fn random_recipe(edit rng: random.Rng, id: Str) -> Recipe {
   Recipe {
@@ -88,19 +85,14 @@ fn random_swap(edit rng: random.Rng, original: Str, substitute: Str) -> Swap {
 fn send(galley: Galley, step: Step) -> Reply {
   match step {
     :write(recipe) => {
-      var body = json.object().put("name", recipe.id).put("ingredients", [recipe.food])
-      if recipe.inner is some(id) { body = body.put("recipes", [id]) }
-      if recipe.fryer is some(fryer) { body = body.put("fryer", fryer) }
-      galley.cook.put("/recipes/{recipe.id}", body.finish())
+      inner = if recipe.inner is some(id) { [id[..]] } else { List<Str>() }
+      galley.try_recipe(recipe.id, [recipe.food], inner, recipe.fryer)
     }
     :fill(fryer, oil) => galley.fill(fryer, oil)
-    :fry_off_menu(fryer, food) =>
-      galley.cook.post("/fryers/{fryer}/uses", json.object().put("ingredients", [food]).finish())
-    :propose(place, leftover) => {
-      named = if leftover is some(from) { dishes_json([(from.menu, from.recipe)]) } else { "[]" }
-      body = `{"recipe":"` + place.recipe + `","course":"main","leftovers":` + named + "}"
-      galley.cook.post("{place.menu}/dishes", body)
-    }
+    :fry_off_menu(fryer, food) => galley.record_use(fryer, food)
+    :propose(place, none) => galley.try_propose(place.menu, place.recipe, "main")
+    :propose(place, some(from)) =>
+      galley.try_propose(place.menu, place.recipe, "main", [(from.menu, from.recipe)])
     :take_off(place) => galley.cook.delete("{place.menu}/dishes/{place.recipe}")
     :discard(menu) => galley.cook.delete(menu)
     :release(menu) => {
@@ -109,7 +101,7 @@ fn send(galley: Galley, step: Step) -> Reply {
     }
     :end(menu) => galley.cook.post("{menu}/served", "")
     :reopen(menu) => galley.reopen(menu)
-    :file(swap) => galley.substitute_between(swap.original, swap.substitute, swap.from, swap.until)
+    :file(swap) => galley.substitute(swap.original, swap.substitute, swap.from, swap.until)
     :approve_oldest => {
       path = "{oldest_substitution(galley)}/signatures"
       _ = galley.head_cook.post(path, "")
@@ -126,9 +118,6 @@ fn oldest_substitution(galley: Galley) -> Text {
 // `touched` is all that has reached a dish, whether it's made of that or not.
 data Food { made_of: Set<Text>, touched: Set<Text> }
 
-data Source { id: Text }
-data DishReply is Json { ingredients: List<Source>, shares_oil_with: List<Source> }
-
 fn open_dishes(galley: Galley) -> Map<Place, Food> {
   var dishes = Map<Place, Food>()
   for menu in menus {
@@ -136,10 +125,8 @@ fn open_dishes(galley: Galley) -> Map<Place, Food> {
     if shown.status() == 404 or shown.text_at("status") == "served" { continue }
     for at in 0..shown.int_at("dishes.size") {
       recipe = shown.text_at("dishes.{at}.recipe")
-      traced = json.decode<DishReply>(galley.cook.get("{menu}/dishes/{recipe}").body)
-      made_of = Set.of(traced.ingredients.map(each => each.id))
-      touched = made_of.union(Set.of(traced.shares_oil_with.map(each => each.id)))
-      dishes[Place { menu, recipe }] = Food { made_of, touched }
+      Sources { made_of, shares_oil_with } = galley.sources(menu, recipe)
+      dishes[Place { menu, recipe }] = Food { made_of, touched: made_of.union(shares_oil_with) }
     }
   }
 
@@ -150,7 +137,7 @@ fn open_dishes(galley: Galley) -> Map<Place, Food> {
 fn with_stock(scene: fn(Galley)) {
   with_galley(galley => {
     for id in foods + oils + ["dye", "water"] { galley.stock(id, []) }
-    for fryer in 1..=2 { _ = galley.fill(fryer, oils[fryer]) }
+    for fryer in 1..=2 { galley.fill(fryer, oils[fryer]) }
     for id in recipes + ["hash"] { galley.write_recipe(id, ["water"]) }
     scene(galley)
   })

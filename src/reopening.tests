@@ -60,7 +60,7 @@ test "a reopened meal's frying reaches fresh oil, with its old sauces and its ne
   with_recipes(galley => {
     galley.write_recipe("loaded-wedges", ["butter"], ["wedges"])
     galley.serve(lunch, "roast", "loaded-wedges")
-    galley.change_oil(2)
+    galley.fill(2)
     galley.write_recipe("loaded-wedges", ["margarine"], ["wedges"])
     galley.propose(dinner, "wedges", "side")
     expect galley.traced(dinner, "wedges", "may_contain") == "[]"
@@ -86,7 +86,7 @@ test "a reopened dish gains what reached its leftovers meanwhile, and passes it 
     galley.propose(dinner, "stew", "main", [(lunch, "wedges")])
     galley.plan_and_clear(dinner, ["wedges"])
     galley.end_service(dinner)
-    _ = galley.cook.post("/fryers/2/uses", `{"ingredients":["butter"]}`)
+    galley.record_use(2, "butter")
     galley.end_service(lunch)
     galley.propose(night, "soup", "main", [(dinner, "stew")])
 

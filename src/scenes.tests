@@ -1,5 +1,6 @@
 // Helpers for the tests that run the real server on a simulated network, disk and clock.
 import json { Json }
+import random
 import server/scenarios { Reply, TestClient, anonymous, as_user }
 import ./main
 
@@ -53,13 +54,29 @@ pub fn Galley.stock(self, id: Str, contains: [Str], may_contain: [Str] = []) {
 
 pub fn at_revision(revision: Int) -> Text { json.object().put("revision", revision).finish() }
 
-pub fn Galley.try_recipe(self, id: Str, ingredients: [Str], recipes: [Str] = []) -> Reply {
-  recipe = json.object().put("name", id).put("ingredients", ingredients).put("recipes", recipes)
+// A recipe is named after its id, unless it's given a name.
+pub fn Galley.try_recipe(
+  self,
+  id: Str,
+  ingredients: [Str],
+  recipes: [Str] = [],
+  fryer: Int? = none,
+  name: Str? = none,
+) -> Reply {
+  var recipe =
+    json.object().put("name", name else id).put("ingredients", ingredients).put("recipes", recipes)
+  if fryer is some(number) { recipe = recipe.put("fryer", number) }
   @cook.put("/recipes/{id}", recipe.finish())
 }
 
-pub fn Galley.write_recipe(self, id: Str, ingredients: [Str], recipes: [Str] = []) {
-  expect @try_recipe(id, ingredients, recipes).status() is 200 | 201
+pub fn Galley.write_recipe(
+  self,
+  id: Str,
+  ingredients: [Str],
+  recipes: [Str] = [],
+  name: Str? = none,
+) {
+  expect @try_recipe(id, ingredients, recipes, none, name).status() is 200 | 201
 }
 
 // Stocks an ingredient, and writes a recipe of the same name that has only that.
@@ -88,9 +105,8 @@ pub fn Galley.try_propose(
   course: Str,
   leftovers: [(Str, Str)] = [],
 ) -> Reply {
-  var dish = json.object().put("recipe", recipe).put("course", course)
-  if not leftovers.is_empty() { dish = dish.put("leftovers", dishes_of(leftovers)) }
-  @cook.post("{menu}/dishes", dish.finish())
+  dish = json.object().put("recipe", recipe).put("course", course)
+  @cook.post("{menu}/dishes", dish.put("leftovers", dishes_of(leftovers)).finish())
 }
 
 pub fn Galley.propose(
@@ -163,21 +179,15 @@ pub fn Galley.end_service(self, menu: Str) {
 
 pub fn Galley.reopen(self, menu: Str) -> Reply { @medic.delete("{menu}/served") }
 
-// Fills a fryer with "oil", which has no allergens.
-pub fn Galley.change_oil(self, fryer: Int) {
-  @stock("oil", [])
-  expect @cook.post("/fryers/{fryer}/oil", `{"oil":"oil"}`).status() == 200
-}
-
 pub fn Galley.write_fried_recipe(
   self,
   id: Str,
   fryer: Int,
   ingredients: [Str],
   recipes: [Str] = [],
+  name: Str? = none,
 ) {
-  recipe = json.object().put("name", id).put("ingredients", ingredients).put("recipes", recipes)
-  expect @cook.put("/recipes/{id}", recipe.put("fryer", fryer).finish()).status() is 200 | 201
+  expect @try_recipe(id, ingredients, recipes, fryer, name).status() is 200 | 201
 }
 
 // One of the lists of allergens that are traced to a dish, such as "contains", as JSON.
@@ -185,8 +195,17 @@ pub fn Galley.traced(self, menu: Str, recipe: Str, list: Str) -> Text {
   @cook.get("{menu}/dishes/{recipe}").json_at("allergens.{list}")
 }
 
-pub fn Galley.substitute(self, original: Str, substitute: Str) -> Reply {
-  swap = json.object().put("original", original).put("substitute", substitute)
+// The bounds are menus.
+pub fn Galley.substitute(
+  self,
+  original: Str,
+  substitute: Str,
+  from: Str? = none,
+  until: Str? = none,
+) -> Reply {
+  var swap = json.object().put("original", original).put("substitute", substitute)
+  if from is some(menu) { swap = swap.put("from", meal_of(menu)) }
+  if until is some(menu) { swap = swap.put("until", meal_of(menu)) }
   @storekeeper.post("/substitutions", swap.finish())
 }
 
@@ -199,13 +218,16 @@ pub fn Galley.approve(self, substitution: Str) {
 // Runs a scene in a galley whose labels are all checked. Both fryers hold "oil".
 pub fn with_recipes(scene: fn(Galley)) {
   with_galley(galley => {
-    for id in ["chicken", "beef", "rice", "potato", "rapeseed", "olive"] { galley.stock(id, []) }
+    for id in ["chicken", "beef", "rice", "potato", "oil", "rapeseed", "olive"] {
+      galley.stock(id, [])
+    }
+
     galley.stock("butter", ["milk"])
     galley.stock("margarine", ["soya"])
     galley.stock("cod", ["fish"])
     galley.stock("egg", ["eggs"])
     galley.stock("groundnut-oil", ["peanuts"])
-    for fryer in 1..=2 { galley.change_oil(fryer) }
+    for fryer in 1..=2 { galley.fill(fryer) }
 
     galley.write_recipe("roast", ["chicken"])
     for id in ["stew", "soup", "pie"] { galley.write_recipe(id, ["beef"]) }
@@ -264,29 +286,45 @@ pub fn Galley.card_status(self, menu: Str, recipe: Str) -> Text {
   @cook.get("{menu}/dishes/{recipe}").text_at("card")
 }
 
-pub fn Galley.substitute_between(
-  self,
-  original: Str,
-  substitute: Str,
-  from: Str?,
-  until: Str?,
-) -> Reply {
-  var swap = json.object().put("original", original).put("substitute", substitute)
-  if from is some(menu) { swap = swap.put("from", meal_of(menu)) }
-  if until is some(menu) { swap = swap.put("until", meal_of(menu)) }
-  @storekeeper.post("/substitutions", swap.finish())
+pub fn Galley.file_margarine_for(self, menu: Str) -> Reply {
+  @substitute("butter", "margarine", menu, menu)
 }
 
-pub fn Galley.file_margarine_for(self, menu: Str) -> Reply {
-  @substitute_between("butter", "margarine", menu, menu)
+pub fn Galley.try_plan_oil(self, menu: Str, fryer: Int, oil: Str) -> Reply {
+  @cook.put("{menu}/oil/{fryer}", json.object().put("oil", oil).finish())
 }
 
 pub fn Galley.plan_oil(self, menu: Str, fryer: Int, oil: Str = "oil") {
-  expect @cook.put("{menu}/oil/{fryer}", json.object().put("oil", oil).finish()).status() == 200
+  expect @try_plan_oil(menu, fryer, oil).status() == 200
 }
 
-pub fn Galley.fill(self, fryer: Int, oil: Str = "oil") -> Reply {
+pub fn Galley.fill(self, fryer: Int, oil: Str = "oil") -> ignorable Reply {
   reply = @cook.post("/fryers/{fryer}/oil", json.object().put("oil", oil).finish())
   expect reply.status() == 200
   reply
+}
+
+pub fn Galley.record_use(self, fryer: Int, ingredient: Str) -> ignorable Reply {
+  reply =
+    @cook.post("/fryers/{fryer}/uses", json.object().put("ingredients", [ingredient]).finish())
+  expect reply.status() == 200
+  reply
+}
+
+// The ingredients that have been traced to a dish, by their ids.
+pub data Sources { made_of: Set<Text>, shares_oil_with: Set<Text> }
+
+data Source { id: Text }
+data DishReply is Json { ingredients: List<Source>, shares_oil_with: List<Source> }
+
+pub fn Galley.sources(self, menu: Str, recipe: Str) -> Sources {
+  shown = json.decode<DishReply>(@cook.get("{menu}/dishes/{recipe}").body)
+  Sources {
+    made_of: Set.of(shown.ingredients.map(each => each.id)),
+    shares_oil_with: Set.of(shown.shares_oil_with.map(each => each.id)),
+  }
+}
+
+pub fn pick<T: Copy + Owned>(edit rng: random.Rng, choices: [T]) -> T {
+  choices[rng.below(choices.size)]
 }

@@ -46,7 +46,7 @@ test "oil that was filled after a dish was taken off gains nothing from it" {
   with_recipes(galley => {
     galley.plan_and_clear(lunch, ["kiev", "rice"])
     galley.take_off(lunch, "kiev")
-    _ = galley.fill(1)
+    galley.fill(1)
     galley.plan_and_clear(dinner, ["roast", "chips"])
     expect galley.file_margarine_for(lunch).json_at("withdrawn_cards") == "[]"
     add_egg_to_kiev(galley)
@@ -65,7 +65,7 @@ test "a dish that was taken off doesn't follow its recipe to another fryer" {
 
 test "a dish that was fried twice and taken off carries the oil of a plan that's then cancelled" {
   with_recipes(galley => {
-    _ = galley.cook.post("/fryers/1/uses", `{"ingredients":["cod"]}`)
+    galley.record_use(1, "cod")
     galley.write_fried_recipe("twice", 2, [], ["chips"])
     galley.plan(lunch, ["roast"])
     galley.plan_oil(lunch, 1)
@@ -81,12 +81,12 @@ test "a dish that shared the old oil gains a correction, and one from the fresh 
   with_recipes(galley => {
     galley.plan_and_clear(lunch, ["kiev", "chips"])
     galley.take_off(lunch, "kiev")
-    _ = galley.fill(1)
+    galley.fill(1)
     galley.plan_and_clear(dinner, ["roast", "chips"])
     add_egg_to_kiev(galley)
     expect galley.card_status(lunch, "chips") == "withdrawn"
 
-    _ = galley.substitute_between("egg", "cod", lunch, lunch)
+    _ = galley.substitute("egg", "cod", lunch, lunch)
     expect galley.traced(lunch, "chips", "may_contain") == `["eggs","fish","milk"]`
     expect galley.sheet(dinner).body.contains("chips\nNo allergens")
   })
@@ -98,11 +98,11 @@ test "a substitute follows a correction through drained oil, whichever of them c
     galley.plan_and_clear(lunch, ["kiev", "rice"])
     galley.plan_and_clear(dinner, ["roast", "chips"])
     galley.take_off(lunch, "kiev")
-    _ = galley.fill(1)
+    galley.fill(1)
 
     // The chips don't record which of their oil's meals the kiev was for.
     if not is_filed_first { add_egg_to_kiev(galley) }
-    _ = galley.substitute_between("egg", "cod", dinner, dinner)
+    _ = galley.substitute("egg", "cod", dinner, dinner)
     add_egg_to_kiev(galley)
     expect galley.traced(dinner, "chips", "may_contain") == `["eggs","fish","milk"]`
   })

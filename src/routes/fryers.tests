@@ -9,19 +9,21 @@ test "a fryer keeps what was fried in it until its oil is changed" {
       == "unknown_ingredient"
     expect galley.cook.post("/fryers/1/uses", `{"ingredients":[]}`).status() == 404
 
-    galley.change_oil(1)
+    galley.stock("oil", [])
+    galley.fill(1)
     galley.stock("prawns", ["crustaceans"])
     used = galley.cook.post("/fryers/1/uses", `{"ingredients":["prawns"]}`)
     expect used.json_at("oil") == `["oil"]` and used.json_at("traces") == `["prawns"]`
 
-    galley.change_oil(1)
+    galley.fill(1)
     expect galley.cook.get("/fryers").json_at("items.0.traces") == "[]"
   })
 }
 
 // Writes recipes for "chips" and "fried-cod", which share fryer 1.
 fn write_fish_and_chips(galley: Galley) {
-  galley.change_oil(1)
+  galley.stock("oil", [])
+  galley.fill(1)
   galley.stock("potato", [])
   galley.stock("cod", ["fish"])
   galley.write_fried_recipe("chips", 1, ["potato"])
@@ -69,7 +71,7 @@ test "oil carries a meal's allergens to later meals, until it's changed" {
     galley.end_service(lunch)
     galley.stock("cod", ["fish"], ["gluten"])
     expect galley.traced(dinner, "chips", "may_contain") == `["fish","gluten"]`
-    galley.change_oil(1)
+    galley.fill(1)
     expect galley.traced(dinner, "chips", "may_contain") == "[]"
   })
 }
@@ -86,7 +88,7 @@ test "taking a dish off a released menu doesn't take it out of the oil" {
     _ = galley.release_in_emergency(lunch)
     _ = galley.cook.delete("{lunch}/dishes/fried-cod")
     expect galley.traced(dinner, "chips", "may_contain") == `["fish"]`
-    galley.change_oil(1)
+    galley.fill(1)
     expect galley.traced(dinner, "chips", "may_contain") == "[]"
   })
 }
@@ -94,7 +96,7 @@ test "taking a dish off a released menu doesn't take it out of the oil" {
 test "food that's fried twice carries the first oil into the second, and not back" {
   with_galley(galley => {
     write_fish_and_chips(galley)
-    galley.change_oil(2)
+    galley.fill(2)
     galley.stock("dough", ["gluten"])
     galley.write_fried_recipe("doughnuts", 2, ["dough"])
     galley.write_fried_recipe("crisp-chips", 2, [], ["chips"])
@@ -111,10 +113,10 @@ test "food that's fried twice carries the first oil into the second, and not bac
 test "oil is carried along a chain of twice-fried dishes, through any number of fryers" {
   (last, is_reversed) = (each(3, 12), each(false, true))
   with_galley(galley => {
-    galley.stock("potato", [])
+    for id in ["oil", "potato"] { galley.stock(id, []) }
     galley.stock("cod", ["fish"])
     for number in 1..=last {
-      galley.change_oil(number)
+      galley.fill(number)
       galley.write_fried_recipe("chips-{number}", number, ["potato"])
     }
 
@@ -148,7 +150,7 @@ fn clear_kiev_and_substitute(galley: Galley) {
 test "a released dish takes what it has kept into fresh oil" {
   with_galley(galley => {
     clear_kiev_and_substitute(galley)
-    galley.change_oil(1)
+    galley.fill(1)
     galley.propose(lunch, "chips", "side")
     galley.clear(lunch)
     expect galley.card(lunch, "chips", "may_contain") == `["milk","soya"]`
@@ -158,7 +160,7 @@ test "a released dish takes what it has kept into fresh oil" {
 test "a released dish takes what it has kept into a fryer that it's moved to" {
   with_galley(galley => {
     clear_kiev_and_substitute(galley)
-    galley.change_oil(2)
+    galley.fill(2)
     galley.write_fried_recipe("chips", 2, ["potato"])
     galley.propose(dinner, "chips", "side")
     galley.write_fried_recipe("kiev", 2, ["butter"])
@@ -178,7 +180,7 @@ test "what a released dish has kept outside its fryer stays out of the oil" {
 
     galley.write_recipe("sauced-cod", [], ["fried-cod", "lemon"])
     galley.write_fried_recipe("fried-cod", 1, ["cod", "potato"])
-    galley.change_oil(1)
+    galley.fill(1)
     expect galley.traced(lunch, "sauced-cod", "contains") == `["eggs","fish"]`
     expect galley.traced(dinner, "chips", "may_contain") == `["fish"]`
   })
@@ -187,7 +189,7 @@ test "what a released dish has kept outside its fryer stays out of the oil" {
 test "a part that's moved to another fryer may have kept what another part still calls for" {
   with_galley(galley => {
     write_fish_and_chips(galley)
-    galley.change_oil(2)
+    galley.fill(2)
     galley.simple_recipe("egg", ["eggs"])
     galley.write_fried_recipe("fried-cod", 1, ["cod", "egg"])
     galley.write_fried_recipe("chips", 2, ["potato"])

@@ -110,7 +110,8 @@ test "leftovers that are planned ahead follow their dish, even once it's off its
 
 test "a leftover that's fried again goes into the oil" {
   with_galley(galley => {
-    galley.change_oil(1)
+    galley.stock("oil", [])
+    galley.fill(1)
     galley.simple_recipe("cod", ["fish"])
     galley.stock("potato", [])
     for recipe in ["chips", "fritters"] { galley.write_fried_recipe(recipe, 1, ["potato"]) }

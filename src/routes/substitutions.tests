@@ -63,7 +63,8 @@ test "a substitute for a fryer's oil joins the oil that's already in it" {
 
 test "a cook who fills a fryer is told that its oil has a substitute" {
   with_galley(galley => {
-    galley.change_oil(1)
+    galley.stock("oil", [])
+    galley.fill(1)
     galley.stock("groundnut-oil", ["peanuts"])
     _ = galley.substitute("oil", "groundnut-oil")
     filled = galley.cook.post("/fryers/1/oil", `{"oil":"oil"}`)
@@ -84,7 +85,8 @@ test "someone who has left can't be half of a substitution's approval" {
 test "an added allergen withdraws each card that it reaches by a sauce, a fryer or a leftover" {
   with_galley(galley => {
     plan_buttered_rice(galley)
-    galley.change_oil(1)
+    galley.stock("oil", [])
+    galley.fill(1)
     galley.stock("potato", [])
     galley.write_fried_recipe("kiev", 1, ["butter"])
     galley.write_fried_recipe("chips", 1, ["potato"])
