@@ -1,4 +1,5 @@
-// Helpers for the tests that run the real server on a simulated network, disk and clock.
+// Helpers for the tests that run the real server on a simulated network, disk and clock. One
+// whose name starts with `try_` returns any reply, and its namesake expects to succeed.
 import json { Json }
 import random
 import server/scenarios { Reply, TestClient, anonymous, as_user }
@@ -41,6 +42,69 @@ pub fn hire_galley() -> Galley {
 // Runs a scene on a server that has one person in each role.
 pub fn with_galley(scene: fn(Galley)) { with_server(() => scene(hire_galley())) }
 
+// Runs a scene in a galley whose labels are all checked. Both fryers hold "oil".
+pub fn with_recipes(scene: fn(Galley)) {
+  with_galley(galley => {
+    for id in ["chicken", "beef", "rice", "potato", "oil", "rapeseed", "olive"] {
+      galley.stock(id, [])
+    }
+
+    galley.stock("butter", ["milk"])
+    galley.stock("margarine", ["soya"])
+    galley.stock("cod", ["fish"])
+    galley.stock("egg", ["eggs"])
+    galley.stock("groundnut-oil", ["peanuts"])
+    for fryer in 1..=2 { galley.fill(fryer) }
+
+    galley.write_recipe("roast", ["chicken"])
+    for id in ["stew", "soup", "pie"] { galley.write_recipe(id, ["beef"]) }
+    galley.write_recipe("rice", ["rice"])
+    galley.write_recipe("mash", ["potato", "butter"])
+    galley.write_fried_recipe("fish", 1, ["cod"])
+    galley.write_fried_recipe("kiev", 1, ["chicken", "butter"])
+    galley.write_fried_recipe("chips", 1, ["potato"])
+    galley.write_fried_recipe("wedges", 2, ["potato"])
+    scene(galley)
+  })
+}
+
+pub fn pick<T: Copy + Owned>(edit rng: random.Rng, choices: [T]) -> T {
+  choices[rng.below(choices.size)]
+}
+
+// The menus, by their paths.
+
+// Most scenes take place on a Monday.
+pub const breakfast: Str = "/menus/2027-03-01/breakfast"
+pub const lunch: Str = "/menus/2027-03-01/lunch"
+pub const dinner: Str = "/menus/2027-03-01/dinner"
+pub const night: Str = "/menus/2027-03-01/night"
+
+// A later day stands for its lunch.
+pub const tuesday: Str = "/menus/2027-03-02/lunch"
+pub const tuesday_dinner: Str = "/menus/2027-03-02/dinner"
+pub const wednesday: Str = "/menus/2027-03-03/lunch"
+pub const thursday: Str = "/menus/2027-03-04/lunch"
+
+data Meal is Json { date: Text, sitting: Text }
+data Leftover is Json { date: Text, sitting: Text, recipe: Text }
+
+fn meal_of(menu: Str) -> Meal {
+  [_, _, date, sitting] = menu.split('/').list() else panic("that's a menu's path")
+  Meal { date, sitting }
+}
+
+fn dishes_of(dishes: [(Str, Str)]) -> List<Leftover> {
+  dishes.map(((menu, recipe)) => {
+    Leftover { date: meal_of(menu).date, sitting: meal_of(menu).sitting, recipe }
+  })
+}
+
+// The JSON for a list of dishes, each given by its menu and its recipe.
+pub fn dishes_json(dishes: [(Str, Str)]) -> Text { json.encode(dishes_of(dishes)) }
+
+// Labels, recipes and profiles.
+
 pub fn Galley.record_label(self, id: Str, contains: [Str], may_contain: [Str] = []) -> Reply {
   label = json.object().put("name", id).put("contains", contains).put("may_contain", may_contain)
   @storekeeper.put("/ingredients/{id}", label.finish())
@@ -79,23 +143,77 @@ pub fn Galley.write_recipe(
   expect @try_recipe(id, ingredients, recipes, none, name).status() is 200 | 201
 }
 
+pub fn Galley.write_fried_recipe(
+  self,
+  id: Str,
+  fryer: Int,
+  ingredients: [Str],
+  recipes: [Str] = [],
+  name: Str? = none,
+) {
+  expect @try_recipe(id, ingredients, recipes, fryer, name).status() is 200 | 201
+}
+
 // Stocks an ingredient, and writes a recipe of the same name that has only that.
 pub fn Galley.simple_recipe(self, id: Str, contains: [Str]) {
   @stock(id, contains)
   @write_recipe(id, [id])
 }
 
-// Most scenes take place on a Monday.
-pub const breakfast: Str = "/menus/2027-03-01/breakfast"
-pub const lunch: Str = "/menus/2027-03-01/lunch"
-pub const dinner: Str = "/menus/2027-03-01/dinner"
-pub const night: Str = "/menus/2027-03-01/night"
+// Adds the profile of someone who is already aboard, and returns its id.
+pub fn Galley.add_profile(self, avoids: [Str]) -> Text {
+  details = json.object().put("avoids", avoids).put("arrives", "2027-02-17")
+  @medic.post("/profiles", details.finish()).text_at("id")
+}
 
-// A later day stands for its lunch.
-pub const tuesday: Str = "/menus/2027-03-02/lunch"
-pub const tuesday_dinner: Str = "/menus/2027-03-02/dinner"
-pub const wednesday: Str = "/menus/2027-03-03/lunch"
-pub const thursday: Str = "/menus/2027-03-04/lunch"
+// Fryers and substitutions.
+
+pub fn Galley.fill(self, fryer: Int, oil: Str = "oil") -> ignorable Reply {
+  reply = @cook.post("/fryers/{fryer}/oil", json.object().put("oil", oil).finish())
+  expect reply.status() == 200
+  reply
+}
+
+pub fn Galley.record_use(self, fryer: Int, ingredient: Str) -> ignorable Reply {
+  reply =
+    @cook.post("/fryers/{fryer}/uses", json.object().put("ingredients", [ingredient]).finish())
+  expect reply.status() == 200
+  reply
+}
+
+pub fn Galley.try_plan_oil(self, menu: Str, fryer: Int, oil: Str) -> Reply {
+  @cook.put("{menu}/oil/{fryer}", json.object().put("oil", oil).finish())
+}
+
+pub fn Galley.plan_oil(self, menu: Str, fryer: Int, oil: Str = "oil") {
+  expect @try_plan_oil(menu, fryer, oil).status() == 200
+}
+
+// The bounds are menus.
+pub fn Galley.substitute(
+  self,
+  original: Str,
+  substitute: Str,
+  from: Str? = none,
+  until: Str? = none,
+) -> Reply {
+  var swap = json.object().put("original", original).put("substitute", substitute)
+  if from is some(menu) { swap = swap.put("from", meal_of(menu)) }
+  if until is some(menu) { swap = swap.put("until", meal_of(menu)) }
+  @storekeeper.post("/substitutions", swap.finish())
+}
+
+pub fn Galley.file_margarine_for(self, menu: Str) -> Reply {
+  @substitute("butter", "margarine", menu, menu)
+}
+
+pub fn Galley.approve(self, substitution: Str) {
+  path = "/substitutions/{substitution}/signatures"
+  expect @head_cook.post(path, "").text_at("status") == "pending"
+  expect @medic.post(path, "").text_at("status") == "approved"
+}
+
+// Planning a menu.
 
 // Each leftover is given by its menu and its recipe.
 pub fn Galley.try_propose(
@@ -121,6 +239,14 @@ pub fn Galley.propose(
   reply
 }
 
+// Proposes dishes of `with_recipes`, each as its usual course.
+pub fn Galley.plan(self, menu: Str, recipes: [Str]) {
+  for recipe in recipes {
+    is_side = recipe is "rice" | "mash" | "chips" | "wedges"
+    @propose(menu, recipe, if is_side { "side" } else { "main" })
+  }
+}
+
 // Plans a main, "stew", and a side, "rice", that have no allergens.
 pub fn Galley.plan_plain_meal(self, menu: Str) {
   for (recipe, course) in [("stew", "main"), ("rice", "side")] {
@@ -129,11 +255,11 @@ pub fn Galley.plan_plain_meal(self, menu: Str) {
   }
 }
 
-// Adds the profile of someone who is already aboard, and returns its id.
-pub fn Galley.add_profile(self, avoids: [Str]) -> Text {
-  details = json.object().put("avoids", avoids).put("arrives", "2027-02-17")
-  @medic.post("/profiles", details.finish()).text_at("id")
+pub fn Galley.take_off(self, menu: Str, recipe: Str) {
+  expect @cook.delete("{menu}/dishes/{recipe}").status() == 200
 }
+
+// Releasing a menu, and ending its meal.
 
 // Signs a menu as it stands.
 pub fn sign(signer: TestClient, menu: Str) -> Reply {
@@ -145,19 +271,9 @@ pub fn Galley.clear(self, menu: Str) {
   expect sign(@medic, menu).text_at("status") == "cleared"
 }
 
-pub fn Galley.line(self, menu: Str) -> Reply { @steward.get("{menu}/cards") }
-pub fn Galley.sheet(self, menu: Str) -> Reply { @steward.get("{menu}/cards/sheet") }
-
-// One of the lists on a dish's card, such as "contains", as JSON.
-pub fn Galley.card(self, menu: Str, recipe: Str, list: Str) -> Text {
-  line = @line(menu)
-  for at in 0..line.int_at("cards.size") {
-    if line.text_at("cards.{at}.recipe") == recipe {
-      return line.json_at("cards.{at}.allergens.{list}")
-    }
-  }
-
-  "no card"
+pub fn Galley.plan_and_clear(self, menu: Str, recipes: [Str]) {
+  @plan(menu, recipes)
+  @clear(menu)
 }
 
 // Has the head cook release a menu as it stands.
@@ -177,70 +293,6 @@ pub fn Galley.end_service(self, menu: Str) {
   expect @cook.post("{menu}/served", "").status() == 204
 }
 
-pub fn Galley.reopen(self, menu: Str) -> Reply { @medic.delete("{menu}/served") }
-
-pub fn Galley.write_fried_recipe(
-  self,
-  id: Str,
-  fryer: Int,
-  ingredients: [Str],
-  recipes: [Str] = [],
-  name: Str? = none,
-) {
-  expect @try_recipe(id, ingredients, recipes, fryer, name).status() is 200 | 201
-}
-
-// One of the lists of allergens that are traced to a dish, such as "contains", as JSON.
-pub fn Galley.traced(self, menu: Str, recipe: Str, list: Str) -> Text {
-  @cook.get("{menu}/dishes/{recipe}").json_at("allergens.{list}")
-}
-
-// The bounds are menus.
-pub fn Galley.substitute(
-  self,
-  original: Str,
-  substitute: Str,
-  from: Str? = none,
-  until: Str? = none,
-) -> Reply {
-  var swap = json.object().put("original", original).put("substitute", substitute)
-  if from is some(menu) { swap = swap.put("from", meal_of(menu)) }
-  if until is some(menu) { swap = swap.put("until", meal_of(menu)) }
-  @storekeeper.post("/substitutions", swap.finish())
-}
-
-pub fn Galley.approve(self, substitution: Str) {
-  path = "/substitutions/{substitution}/signatures"
-  expect @head_cook.post(path, "").text_at("status") == "pending"
-  expect @medic.post(path, "").text_at("status") == "approved"
-}
-
-// Runs a scene in a galley whose labels are all checked. Both fryers hold "oil".
-pub fn with_recipes(scene: fn(Galley)) {
-  with_galley(galley => {
-    for id in ["chicken", "beef", "rice", "potato", "oil", "rapeseed", "olive"] {
-      galley.stock(id, [])
-    }
-
-    galley.stock("butter", ["milk"])
-    galley.stock("margarine", ["soya"])
-    galley.stock("cod", ["fish"])
-    galley.stock("egg", ["eggs"])
-    galley.stock("groundnut-oil", ["peanuts"])
-    for fryer in 1..=2 { galley.fill(fryer) }
-
-    galley.write_recipe("roast", ["chicken"])
-    for id in ["stew", "soup", "pie"] { galley.write_recipe(id, ["beef"]) }
-    galley.write_recipe("rice", ["rice"])
-    galley.write_recipe("mash", ["potato", "butter"])
-    galley.write_fried_recipe("fish", 1, ["cod"])
-    galley.write_fried_recipe("kiev", 1, ["chicken", "butter"])
-    galley.write_fried_recipe("chips", 1, ["potato"])
-    galley.write_fried_recipe("wedges", 2, ["potato"])
-    scene(galley)
-  })
-}
-
 // Plans a meal, clears it and ends it.
 pub fn Galley.serve(self, menu: Str, main_dish: Str, side: Str) {
   @propose(menu, main_dish, "main")
@@ -249,66 +301,33 @@ pub fn Galley.serve(self, menu: Str, main_dish: Str, side: Str) {
   @end_service(menu)
 }
 
-data Meal is Json { date: Text, sitting: Text }
-data Leftover is Json { date: Text, sitting: Text, recipe: Text }
+pub fn Galley.reopen(self, menu: Str) -> Reply { @medic.delete("{menu}/served") }
 
-fn meal_of(menu: Str) -> Meal {
-  [_, _, date, sitting] = menu.split('/').list() else panic("that's a menu's path")
-  Meal { date, sitting }
-}
+// Reading what the server says.
 
-fn dishes_of(dishes: [(Str, Str)]) -> List<Leftover> {
-  dishes.map(((menu, recipe)) => {
-    Leftover { date: meal_of(menu).date, sitting: meal_of(menu).sitting, recipe }
-  })
-}
+pub fn Galley.line(self, menu: Str) -> Reply { @steward.get("{menu}/cards") }
 
-// The JSON for a list of dishes, each given by its menu and its recipe.
-pub fn dishes_json(dishes: [(Str, Str)]) -> Text { json.encode(dishes_of(dishes)) }
+pub fn Galley.sheet(self, menu: Str) -> Reply { @steward.get("{menu}/cards/sheet") }
 
-pub fn Galley.plan(self, menu: Str, recipes: [Str]) {
-  for recipe in recipes {
-    is_side = recipe is "rice" | "mash" | "chips" | "wedges"
-    @propose(menu, recipe, if is_side { "side" } else { "main" })
+// One of the lists on a dish's card, such as "contains", as JSON.
+pub fn Galley.card(self, menu: Str, recipe: Str, list: Str) -> Text {
+  line = @line(menu)
+  for at in 0..line.int_at("cards.size") {
+    if line.text_at("cards.{at}.recipe") == recipe {
+      return line.json_at("cards.{at}.allergens.{list}")
+    }
   }
-}
 
-pub fn Galley.plan_and_clear(self, menu: Str, recipes: [Str]) {
-  @plan(menu, recipes)
-  @clear(menu)
-}
-
-pub fn Galley.take_off(self, menu: Str, recipe: Str) {
-  expect @cook.delete("{menu}/dishes/{recipe}").status() == 200
+  "no card"
 }
 
 pub fn Galley.card_status(self, menu: Str, recipe: Str) -> Text {
   @cook.get("{menu}/dishes/{recipe}").text_at("card")
 }
 
-pub fn Galley.file_margarine_for(self, menu: Str) -> Reply {
-  @substitute("butter", "margarine", menu, menu)
-}
-
-pub fn Galley.try_plan_oil(self, menu: Str, fryer: Int, oil: Str) -> Reply {
-  @cook.put("{menu}/oil/{fryer}", json.object().put("oil", oil).finish())
-}
-
-pub fn Galley.plan_oil(self, menu: Str, fryer: Int, oil: Str = "oil") {
-  expect @try_plan_oil(menu, fryer, oil).status() == 200
-}
-
-pub fn Galley.fill(self, fryer: Int, oil: Str = "oil") -> ignorable Reply {
-  reply = @cook.post("/fryers/{fryer}/oil", json.object().put("oil", oil).finish())
-  expect reply.status() == 200
-  reply
-}
-
-pub fn Galley.record_use(self, fryer: Int, ingredient: Str) -> ignorable Reply {
-  reply =
-    @cook.post("/fryers/{fryer}/uses", json.object().put("ingredients", [ingredient]).finish())
-  expect reply.status() == 200
-  reply
+// One of the lists of allergens that are traced to a dish, such as "contains", as JSON.
+pub fn Galley.traced(self, menu: Str, recipe: Str, list: Str) -> Text {
+  @cook.get("{menu}/dishes/{recipe}").json_at("allergens.{list}")
 }
 
 // The ingredients that have been traced to a dish, by their ids.
@@ -323,8 +342,4 @@ pub fn Galley.sources(self, menu: Str, recipe: Str) -> Sources {
     made_of: Set.of(shown.ingredients.map(each => each.id)),
     shares_oil_with: Set.of(shown.shares_oil_with.map(each => each.id)),
   }
-}
-
-pub fn pick<T: Copy + Owned>(edit rng: random.Rng, choices: [T]) -> T {
-  choices[rng.below(choices.size)]
 }
