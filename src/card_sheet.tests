@@ -151,3 +151,15 @@ test "a sheet has the line's callers and refusals, and printing changes nothing"
     expect galley.sheet(lunch).text_at("error") == "already_served"
   })
 }
+
+test "a dish keeps the name that it was proposed with" {
+  with_named_dishes(galley => {
+    galley.plan_and_clear(lunch, ["roast", "mash"])
+    before = galley.sheet(lunch).body
+    galley.write_recipe("mash", ["potato", "butter"], name: "Creamed potato")
+    expect galley.sheet(lunch).body == before
+
+    galley.plan_and_clear(dinner, ["roast", "mash"])
+    expect galley.sheet(dinner).body.ends_with("\n\nCreamed potato\nContains: milk\n")
+  })
+}

@@ -177,7 +177,7 @@ test "an approval takes the original out of a fresh batch on a menu that was alr
   })
 }
 
-// README.md gives these as the remedies for two of its limits.
+// README.md gives the next two tests' steps as remedies for its limits.
 test "reopening a meal takes a correction through its oil, and filing again brings a substitute back" {
   with_recipes(galley => {
     galley.serve(lunch, "kiev", "chips")
@@ -190,5 +190,16 @@ test "reopening a meal takes a correction through its oil, and filing again brin
     expect galley.traced(dinner, "stew", "may_contain") == `["milk","soya"]`
     _ = galley.reopen(lunch)
     expect galley.traced(dinner, "stew", "may_contain") == `["eggs","milk","soya"]`
+  })
+}
+
+test "a recorded use takes a correction into the oil that a served meal left" {
+  with_recipes(galley => {
+    galley.serve(lunch, "kiev", "rice")
+    galley.plan_and_clear(dinner, ["roast", "chips"])
+    galley.write_fried_recipe("kiev", 1, ["chicken", "butter", "egg"])
+    galley.record_use(1, "egg")
+    expect galley.traced(dinner, "chips", "may_contain") == `["eggs","milk"]`
+    expect galley.card_status(dinner, "chips") == "withdrawn"
   })
 }

@@ -1,6 +1,6 @@
 // A substitute follows its original from the meals that it covers, however that got into the food.
 import server/scenarios
-import ./scenes { dinner, dishes_json, lunch, tuesday, wednesday, with_recipes }
+import ./scenes { breakfast, dinner, dishes_json, lunch, tuesday, wednesday, with_recipes }
 
 with scenarios
 
@@ -155,5 +155,19 @@ test "a substitute for a dish's own meal doesn't follow its leftovers, nor the o
       == dishes_json([(dinner, "pie")])
     expect galley.substitute("butter", "egg", lunch, lunch).json_at("withdrawn_cards")
       == dishes_json([(dinner, "stew")])
+  })
+}
+
+test "a late substitute reaches a dish that has leftovers from two meals" {
+  with_recipes(galley => {
+    galley.serve(breakfast, "fish", "rice")
+    galley.serve(lunch, "roast", "mash")
+    galley.propose(dinner, "stew", "main", [(breakfast, "fish"), (lunch, "mash")])
+    galley.plan_and_clear(dinner, ["rice"])
+    expect galley.card(dinner, "stew", "contains") == `["fish","milk"]`
+
+    expect galley.file_margarine_for(lunch).json_at("withdrawn_cards")
+      == dishes_json([(dinner, "stew")])
+    expect galley.traced(dinner, "stew", "contains") == `["fish","milk","soya"]`
   })
 }

@@ -1,6 +1,6 @@
 import tasks
 import server/scenarios
-import /src/scenes { at_revision, log_in, lunch, sign, with_galley }
+import /src/scenes { at_revision, log_in, lunch, sign, with_galley, with_recipes }
 
 with scenarios
 
@@ -188,5 +188,18 @@ test "a menu's history says who cleared it, who withdrew a card and why it was o
 
     expect log.text_at("items.4.event.reason") == "Muster"
     expect log.json_at("items.5.event.cards.0.warnings.contains") == `["peanuts"]`
+  })
+}
+
+test "a clearance outlasts the account of someone who signed it" {
+  with_recipes(galley => {
+    galley.plan_and_clear(lunch, ["roast", "mash"])
+    expect log_in("admin").delete("/staff/{galley.medic.get("/me").text_at("id")}").status() == 204
+    line = galley.line(lunch)
+    expect line.text_at("status") == "cleared" and line.int_at("cards.size") == 2
+
+    log = galley.cook.get("{lunch}/history")
+    expect [0, 1].map(at => log.text_at("items.{at}.event.type")) == ["signed", "signed"]
+    expect [0, 1].map(at => log.text_at("items.{at}.by")) == ["hana", "mehdi"]
   })
 }

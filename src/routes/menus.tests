@@ -1,5 +1,5 @@
 import server/scenarios
-import /src/scenes { dinner, lunch, night, with_galley }
+import /src/scenes { breakfast, dinner, lunch, night, with_galley, with_recipes }
 
 with scenarios
 
@@ -149,5 +149,43 @@ test "a leftover may be from a batch that has left its released menu" {
     galley.simple_recipe("soup", [])
     galley.propose(dinner, "soup", "main", [(lunch, "rice")])
     expect galley.traced(dinner, "soup", "contains") == `["milk"]`
+  })
+}
+
+test "served menus are listed a page at a time, with the latest first" {
+  with_recipes(galley => {
+    for menu in [breakfast, lunch, dinner] { galley.serve(menu, "roast", "rice") }
+    first = galley.cook.get("/served?limit=2")
+    expect first.int_at("items.size") == 2
+    expect [0, 1].map(at => first.text_at("items.{at}.sitting")) == ["dinner", "lunch"]
+
+    rest = galley.cook.get("/served?limit=2&from={first.text_at("next")}")
+    expect rest.int_at("items.size") == 1 and rest.text_at("items.0.sitting") == "breakfast"
+    expect rest.json_at("next") == "null"
+    expect [200, 0, 201].map(limit => galley.cook.get("/served?limit={limit}").status())
+      == [200, 400, 400]
+  })
+}
+
+test "a menu has up to 40 dishes, a dish up to 10 leftovers, and a recipe up to 20 inside it" {
+  with_recipes(galley => {
+    ids = List.filled_by(40, at => "dish-{at}")
+    for id in ids {
+      galley.write_recipe(id, ["beef"])
+      galley.propose(lunch, id, "main")
+    }
+
+    revision = galley.cook.get(lunch).int_at("revision")
+    extra = galley.try_propose(lunch, "roast", "main")
+    expect extra.status() == 409 and extra.text_at("error") == "over_limit"
+    expect galley.cook.get(lunch).int_at("revision") == revision
+
+    leftovers = ids.map(id => (lunch, id[..]))
+    expect galley.try_propose(dinner, "stew", "main", leftovers[..11]).status() == 400
+    expect galley.try_propose(dinner, "stew", "main", leftovers[..10]).status() == 201
+
+    inner = ids.map(id => id[..])
+    expect galley.try_recipe("banquet", [], inner[..21]).status() == 400
+    expect galley.try_recipe("banquet", [], inner[..20]).status() == 201
   })
 }
