@@ -147,7 +147,7 @@ The proofs are about calls that finish, and take the store's and the bit sets' l
 - A dish is only called free of an allergen if every ingredient that was traced to it has a checked label that doesn't name it. No route saves a new or changed label as checked.
 - A new label says all that the last check confirmed, and as strongly.
 - A new dish takes in its leftovers, even from a meal that has been served or a batch that has left a released menu. Ending a meal leaves its frying in the oil. Tracing the open menus again takes nothing out of a leftover or a released meal, and puts up no card.
-- A released dish keeps ingredients that its recipe no longer calls for. That they still go into its fryer after an oil change is only partly proved (src/galley/prepared.stet). That they follow it to another fryer is only tested.
+- A released dish keeps ingredients that its recipe no longer calls for. That they still go into its fryer after an oil change is only partly proved (src/galley/menu/prepared.stet). That they follow it to another fryer is only tested.
 
 **Cards**
 - The serving line is shown just the cards that are up and aren't held, and is told not to serve the menu's other dishes. Each card has its own dish's name and all of its warnings: `contains`, `may_contain` and `unknown`, as well as `free_from`.
@@ -172,7 +172,7 @@ The proofs are about calls that finish, and take the store's and the bit sets' l
 - After every change, an open menu is without gaps exactly when each profile aboard that day has a main and a side that are free of all that it avoids. A dish counts even if its card is held or withdrawn, so a menu without gaps may not feed everyone at the line. The line's `profiles_without_full_meal` says whether it does.
 
 **Profiles**
-- A menu's gaps are made from just the id and the allergens of each profile that's aboard and has no full meal. A profile's dates only decide whether it's aboard, and the allergens of one that's fed or ashore make no difference to a traced menu (src/galley/privacy.stet).
+- A menu's gaps are made from just the id and the allergens of each profile that's aboard and has no full meal. A profile's dates only decide whether it's aboard, and the allergens of one that's fed or ashore make no difference to a traced menu (src/galley/menu/privacy.stet).
 - The compiler lets no routes but those for `/profiles` read the table of profiles. That only the medic may use them, and that the serving line gets just a count, is only tested.
 
 ## What's checked on every change

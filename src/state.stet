@@ -1,5 +1,5 @@
 // The stored data, and the rules that every change to it has to pass.
-part retracing, leftovers, dropped_plans, past_frying, upgrading
+part state/retracing, state/leftovers, state/dropped_plans, state/past_frying, state/upgrading
 
 import bitset { BitSet }
 import error

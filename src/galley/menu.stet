@@ -1,5 +1,5 @@
 // The menu for one meal.
-part oil_changes, old_menus, prepared, privacy, taken_off, withdrawal
+part menu/oil_changes, menu/old_menus, menu/prepared, menu/privacy, menu/taken_off, menu/withdrawal
 
 import bitset { BitSet }
 import error
