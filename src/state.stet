@@ -1,5 +1,6 @@
 // The stored data, and the rules that every change to it has to pass.
-part state/retracing, state/leftovers, state/dropped_plans, state/past_frying, state/upgrading
+part state/dropped_plans, state/leftovers, state/oil_changes, state/past_frying, state/recipes
+part state/retracing, state/served, state/signatures, state/substitutions, state/upgrading
 
 import bitset { BitSet }
 import error
@@ -92,158 +93,9 @@ pub fn State.open_menu(self, served_at: Meal) -> Menu {
   found
 }
 
-pub fn State.end_service(edit self, served_at: Meal) {
-  // What the meal fried stays in the oil, now that no trace will add it.
-  claim if succeeds and (old @menus).row(served_at.key()) is some(meal) {
-    holds_frying(@fryers, meal.frying())
-  }
-
-  claim if succeeds and (old @menus).row(served_at.key()) is some(meal) { not meal.awaits_oil }
-
-  // Its dishes are kept just as they were.
-  claim if succeeds and (old @menus).row(served_at.key()) is some(meal) {
-    @served.row(served_at.key()) is some(kept) and identical(kept.dishes, meal.dishes)
-  }
-
-  var ended = @open_menu(served_at)
-  ended.end_service()
-  leave_in_oil(edit @fryers, ended.already_fried(), ended.fried_from)
-  @menus.remove(served_at.key())
-  @served.insert(served_at.key(), ended)
-}
-
 pub fn State.check_room_for_menu(self) {
   if @menus.size() >= menu.max_open_menus {
     fail error.conflict("there are too many open menus", code: "over_limit")
-  }
-}
-
-pub fn State.reopen(edit self, served_at: Meal) {
-  var reopened = error.found(@menu(served_at))
-  reopened.reopen()
-  @check_room_for_menu()
-  book = @cookbook()
-  if reopened.is_from_earlier_build() { _ = @fill_in(edit reopened, book) }
-  @catch_up(edit reopened, book)
-  @served.remove(served_at.key())
-  @menus.insert(served_at.key(), reopened)
-
-  // The trace comes first, so that what its dishes have gained meanwhile goes into the oil too.
-  @retrace()
-  _ = @menus.update(served_at.key(), each => each.fry_whole_dishes(book))
-}
-
-fn leave_in_oil(edit fryers: store.Table<FryerNumber, Fryer>, fried: Frying, fried_from: Lot) {
-  claim holds_frying(fryers, fried)
-
-  for fryer_number, food in fried {
-    invariant every done, put in fried {
-      every number: Int {
-        if not _rest.has(done) and put.has(number) and fryers.row(done) is some(each) {
-          each.oil.has(number)
-        }
-      }
-    }
-
-    _ = fryers.update(fryer_number, each => each.oil.add_frying(food, fried_from))
-  }
-}
-
-spec fn holds_frying(fryers: store.Table<FryerNumber, Fryer>, fried: Frying) -> Bool {
-  every fryer_number: FryerNumber {
-    every number: Int {
-      if fryer.puts_in(fried, fryer_number, number) and fryers.row(fryer_number) is some(each) {
-        each.oil.has(number)
-      }
-    }
-  }
-}
-
-// Returns the meal whose plan this carries out, if any.
-pub fn State.change_oil(edit self, number: FryerNumber, take filled: Fryer) -> Meal? {
-  @fryers.put(number, filled)
-  top_up(edit @fryers, @substitutions.all().to_map())
-  book = @cookbook()
-  var taken_off = BitSet.new()
-  for key in @menus.all().keys() {
-    _ = @menus.update(key, each => {
-      each.note_oil_change(number, book)
-      each.drain_taken_off(number, book, edit taken_off)
-    })
-  }
-
-  planned_for = try @due_oil_change(number, book)
-  _ = @menus.update(planned_for.key(), each => each.carry_out_oil_change(number))
-  planned_for
-}
-
-// A fryer's earliest plan isn't due while an earlier meal still has something to fry there.
-fn State.due_oil_change(self, number: FryerNumber, book: Cookbook) -> Meal? {
-  for each in @menus.all().values() {
-    if each.oil_changes.has(number) { return each.meal }
-    if each.uses_fryer(number, book) { return none }
-  }
-
-  none
-}
-
-pub fn State.save_recipe(edit self, id: Str, take recipe: Recipe) {
-  recipe.written_after = @recipes.get(id)?.written_after else @recipes.size()
-  if not @recipes.has(id) { return @recipes.insert(id, recipe) }  // It's in no dish yet.
-
-  was = @cookbook()
-  @recipes.put(id, recipe)
-  now = @cookbook()
-  var menus = @menus.all().values()
-  in_force = @substitutions.all().to_map()
-  for edit each in menus {
-    each.note_recipe_change(was, now)
-    record_lots(edit @past_frying, each.meal.key(), each.correct_drained(was, now, in_force))
-  }
-
-  if save_all(edit @menus, menus) is some(changed) { @follow_chains_after(changed) }
-}
-
-pub fn State.sign_substitution(edit self, id: Str, signature: Signature) -> Substitution {
-  // So it comes after the cutoff of every batch that's been released.
-  claim if succeeds and result.approval.is_complete() {
-    (old @last_approval) + 1ms <= result.approved_at and result.approved_at == @last_approval
-  }
-
-  var signed = error.found(@substitutions.get(id))
-  signed.approval.sign(signature)
-  if signed.approval.is_complete() {
-    @last_approval = max(signature.at, @last_approval + 1ms)
-    signed.approved_at = @last_approval
-  }
-
-  @substitutions.put(id, signed)
-  signed
-}
-
-// Takes back the signatures of someone who has lost their role, where the other is still to come.
-pub fn State.retract_signatures(edit self, member_id: Str) {
-  for key in @menus.all().keys() {
-    _ = @menus.update(key, each => each.retract_signature(member_id))
-  }
-
-  for id in @substitutions.all().keys() {
-    _ = @substitutions.update(id, each => each.approval.retract(member_id))
-  }
-}
-
-// A signature that's waiting for the other was given for the labels as they were.
-pub fn State.relabel(edit self, id: Str, label: Label, recorded_by: Str) {
-  was = error.found(@ingredients.get(id))
-  var now = copy was
-  now.relabel(label, recorded_by)
-  if now.label == was.label { return }
-
-  @ingredients.put(id, now)
-  for key, each in @substitutions.all().to_map() {
-    if [each.original, each.substitute].has(was.number) and not each.approval.is_complete() {
-      @substitutions.put(key, Substitution { ..each, approval: Approval() })
-    }
   }
 }
 
