@@ -1,7 +1,7 @@
 // The stored data, and how to look things up in it. The parts in state/ change it.
 part state/dropped_plans, state/leftovers, state/oil_changes, state/past_frying, state/recipes
 part state/retracing, state/rules, state/served, state/signatures, state/substitutions
-part state/upgrading
+part state/taken_off, state/upgrading
 
 import bitset { BitSet }
 import error
@@ -41,19 +41,20 @@ pub type State {
   profiles: store.Table<Text, Profile> = store.Table(),
   pub menus: store.Table<MealKey, Menu> = store.Table(),  // those that are still open
   pub served: store.Table<MealKey, Menu> = store.Table(),
-  late_leftovers: store.Table<DishKey, Exposure> = store.Table(),
-  gone_dishes: store.Table<MealKey, List<Dish>> = store.Table(),
-  past_frying: store.Table<MealKey, List<Lot>> = store.Table(),
+  late_leftovers: store.Table<DishKey, Exposure> = store.Table(),  // See state/leftovers.stet.
+  chain_links: store.Table<MealKey, List<Dish>> = store.Table(),  // See state/taken_off.stet.
+  past_frying: store.Table<MealKey, List<Lot>> = store.Table(),  // See state/past_frying.stet.
   pub history: store.Table<(Date, Int, Text), Entry> = store.Table(),  // by meal key and id
 
   // A new menu's revisions go on from here, so it can't be mistaken for one that was discarded.
-  pub last_discarded_revision: Int = 0,
+  pub readonly last_discarded_revision: Int = 0,
   last_approval: Moment = Moment.epoch(),  // of any substitution, even one that has ended
   pub readonly has_origins: Bool = false,  // See upgrading.stet.
 }
 
 pub State is store.Tables {
   removed = ["has_followed_old_chains", "has_dated_old_chains"]
+  chain_links as "gone_dishes"
 }
 
 pub const database = saved_state.Database<State>.new()

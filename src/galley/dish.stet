@@ -46,8 +46,9 @@ pub type Dish {
   pub readonly prepared: BitSet = BitSet.new(),
   pub readonly cutoff: Cutoff = none,
 
-  // The recipes of any food that was taken off, and shared oil with it that has since been drained.
-  pub readonly drained_with: BitSet = BitSet.new(),
+  // The recipes of the food that was taken off a menu, and was in oil that this dish had shared
+  // before it was drained.
+  pub readonly old_oil_recipes: BitSet = BitSet.new(),
 
   // Nothing is ruled out until the dish has been traced.
   pub readonly warnings: Warnings = Warnings { has_unchecked_label: true },
@@ -57,7 +58,7 @@ pub type Dish {
   // A card on the line says all that's known about its dish.
   claim if @card is :standing(printed) { printed.covers(@warnings) }
 
-pub Dish is store.Row
+pub Dish is store.Row { old_oil_recipes as "drained_with" }
 
 pub fn Dish.new(recipe: Id, name: Name, course: Course, leftovers: [Leftover]) -> Dish {
   Dish { recipe, name, course, leftovers }
@@ -170,10 +171,10 @@ pub spec fn Dish.knows_if_fried(self, book: Cookbook) -> Bool {
   }
 }
 
-pub fn Dish.note_drained(edit self, recipes: BitSet) { @drained_with.add_all(recipes) }
+pub fn Dish.note_old_oil(edit self, recipes: BitSet) { @old_oil_recipes.add_all(recipes) }
 
 // A trace can't take a correction through oil that has gone. Returns what the dish has gained.
-pub fn Dish.correct_drained(
+pub fn Dish.correct_old_oil(
   edit self,
   was: Cookbook,
   now: Cookbook,
@@ -181,9 +182,9 @@ pub fn Dish.correct_drained(
 ) -> Lot {
   claim identical(self, Dish { ..old self, exposure: @exposure })
 
-  if @drained_with.is_empty() { return Lot {} }
-  var added = now.ingredients_of(@drained_with)
-  added.remove_all(was.ingredients_of(@drained_with))
+  if @old_oil_recipes.is_empty() { return Lot {} }
+  var added = now.ingredients_of(@old_oil_recipes)
+  added.remove_all(was.ingredients_of(@old_oil_recipes))
   meals = @exposure.shared.meals else all_meals
   added.add_all(as_cooked(added, in_force, Cooking { meals, cutoff: @cutoff }))
   gained = Lot { ingredients: added, meals }

@@ -14,7 +14,7 @@ fn Kitchen.fry(self, meal: Menu, fried_from: Lot, edit oils: Oils) -> Frying {
   var fried = meal.already_fried()
   @fry_leftovers(meal.dishes, edit fried)
   var loads = @fry_recipes(meal.dishes, meal.meal, edit fried)
-  @fry_taken_off(meal, edit loads, edit fried)
+  @fry_batches_in_oil(meal, edit loads, edit fried)
   carry_oil(loads, oils, edit fried)
   add_frying(edit oils, fried, fried_from)
   fried
@@ -34,7 +34,7 @@ fn Kitchen.fried_from(self, meal: Menu, oils: Oils) -> Lot {
     )
   }
 
-  for each in meal.taken_off {
+  for each in meal.batches_in_oil {
     add_sources(each.batch, each.loads(@cookbook), meal.meal, edit sources, edit first_fryers)
   }
 
@@ -61,10 +61,10 @@ fn add_sources(
   for _, load in loads { first_fryers.add_all(load.fryers) }
 }
 
-fn Kitchen.fry_taken_off(self, meal: Menu, edit loads: Loads, edit fried: Frying) {
+fn Kitchen.fry_batches_in_oil(self, meal: Menu, edit loads: Loads, edit fried: Frying) {
   claim includes_frying(fried, old fried) and cookbook.includes_loads(loads, old loads)
 
-  for each in meal.taken_off {
+  for each in meal.batches_in_oil {
     own = each.loads(@cookbook)
     cookbook.put_in_each(edit fried, own, each.batch.inherited.everything())
     @fry_loads(own, each.batch.cooking(meal.meal), edit fried)

@@ -44,12 +44,10 @@ pub type Menu {
   // Where that came from, for all of the fryers together. It leaves out what's from recorded uses.
   pub readonly fried_from: Lot = Lot {},
 
-  // What the last card said, for each dish that had one when it was taken off the menu.
-  removed_cards: Map<Text, Warnings> = Map(),
-
-  // All that had reached the batches that were taken off the menu after its release, by recipe.
-  pub readonly removed_batches: Map<Text, Exposure> = Map(),
-  pub readonly taken_off: List<TakenOff> = [],  // those that may be in the oil
+  // What's kept of the dishes that were taken off. state/taken_off.stet says what each is for.
+  removed_cards: Map<Text, Warnings> = Map(),            // by recipe
+  pub readonly spare_food: Map<Text, Exposure> = Map(),  // by recipe
+  pub readonly batches_in_oil: List<BatchInOil> = [],
 
   // The oil that each of these fryers is to be filled with, just before this meal.
   pub readonly oil_changes: Map<FryerNumber, Number> = Map(),
@@ -65,7 +63,10 @@ pub type Menu {
     @gaps.is_empty() and every each in @dishes { each.card == :standing(each.warnings) }
   }
 
-pub Menu is store.Row
+pub Menu is store.Row {
+  spare_food as "removed_batches"
+  batches_in_oil as "taken_off"
+}
 
 pub fn Menu.new(meal: Meal, revision: Int) -> Menu { Menu { meal, revision } }
 
@@ -87,34 +88,8 @@ pub fn Menu.add_dish(edit self, take new: Dish) {
   @dishes.push(new)
 }
 
-pub fn Menu.remove_dish(edit self, recipe: Str, book: Cookbook) {
-  claim if succeeds { @revision > old @revision and @approval.is_unsigned() }
-  claim if succeeds and old @is_released {
-    (old self).dish(recipe) is some(removed)
-      and @removed_batches.get(recipe) is some(kept)
-      and kept.includes(removed.exposure)
-  }
-
-  claim every id, was in old @removed_batches {
-    @removed_batches.get(id) is some(kept) and kept.includes(was)
-  }
-
-  at = error.found(@dishes.find_where(each => each.recipe == recipe))
-  @start_revision()
-  removed = @dishes.remove(at)
-  if removed.card.last_printed() is some(printed) { @removed_cards[recipe] = printed }
-  if @is_released {
-    var batches = @removed_batch(recipe) else Exposure {}
-    batches.add_all(removed.exposure)
-    @removed_batches[recipe] = batches
-    if removed.is_fried {
-      @taken_off.push_unique(TakenOff { batch: removed, fryers: book.makeup(recipe).food.fryers })
-    }
-  }
-}
-
 fn Menu.removed_batch(self, recipe: Str) -> Exposure? {
-  var food = copy try @removed_batches.get(recipe)
+  var food = copy try @spare_food.get(recipe)
 
   // Earlier builds didn't save which meals its leftovers were from, or when they were released.
   if not food.leftover_recipes.is_empty() {

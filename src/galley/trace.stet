@@ -72,7 +72,7 @@ fn Kitchen.retrace_meal(self, edit meal: Menu, earlier: [Menu], edit oils: Oils)
 
   meal.prepare(@cookbook, @substitutions, @last_approval)
   meal.follow_leftovers(earlier, @cookbook, @substitutions)
-  meal.follow_taken_off(earlier, @cookbook, @substitutions)
+  meal.update_batches_in_oil(earlier, @cookbook, @substitutions)
   fried_from = @fried_from(meal, oils)
   fried = @fry(meal, fried_from, edit oils)
   exposures = meal.dishes.map(dish => @exposure(dish, meal.meal, oils, meal.is_released))

@@ -149,25 +149,16 @@ fn remove_dish(
 ) -> Response {
   database.write(request, caller, (state, tx) => {
     _ = access.permit(state, tx.user_id, :plan_food)
-    var planned = state.open_menu(Meal { date, sitting })
-    state.note_gone(planned.meal.key(), planned.dishes.filter(each => each.recipe == recipe))
-    planned.remove_dish(recipe, state.cookbook())
-    save_and_show(edit state, planned)
+    served_at = Meal { date, sitting }
+    state.take_off(served_at, recipe)
+    trace_and_show(edit state, served_at, 200)
   })
 }
 
 fn discard(caller: SignedIn<Text>, request: Request, date: Date, sitting: Sitting) -> Response {
   database.write(request, caller, (state, tx) => {
     _ = access.permit(state, tx.user_id, :plan_food)
-    draft = state.open_menu(Meal { date, sitting })
-    if draft.is_released {
-      fail error.conflict("a menu that was released stays on record", code: "already_released")
-    }
-
-    state.last_discarded_revision = max(state.last_discarded_revision, draft.revision)
-    state.menus.remove(draft.meal.key())
-    state.note_gone(draft.meal.key(), draft.dishes)
-    state.restore_old_oil(draft.meal, draft.fryers_to_change())
+    state.discard(Meal { date, sitting })
     http.empty(204)
   })
 }

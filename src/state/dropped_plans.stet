@@ -12,7 +12,7 @@ pub fn State.restore_old_oil(edit self, planned_for: Meal, fryers: [FryerNumber]
   fried = book.fried_recipes()
   for key in @menus.all().from(planned_for.key()).keys() {
     var later = @menus.get(key) else panic("that menu is open")
-    later.add_to_fried_batches(oil, book)
+    later.add_to_fried_spare_food(oil, book)
     later.inherit(later.dishes.map(heir => {
       is_cut_off = heir.leftovers.any(each => {
         each.meal().key() >= planned_for.key() and @has_left_menu(each)
@@ -48,6 +48,6 @@ fn State.oil_before(self, served_at: Meal, number: FryerNumber) -> Exposure {
 // it.
 fn State.has_left_menu(self, leftover: Leftover) -> Bool {
   (key, recipe) = (leftover.meal().key(), leftover.recipe)
-  @menus.read(key, each => each.dish(recipe) is none or each.removed_batches.has(recipe))
+  @menus.read(key, each => each.dish(recipe) is none or each.spare_food.has(recipe))
     else (not @served.has(key))
 }

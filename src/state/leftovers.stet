@@ -1,6 +1,6 @@
 // Follows chains of leftovers through the links that a trace doesn't read. A served menu can't
 // change, so all that its dishes' leftovers gain later goes in `late_leftovers`. A dish that had
-// leftovers and has left its menu is kept in `gone_dishes`.
+// leftovers and has left its menu is kept in `chain_links`.
 part of state
 
 // Passes the leftovers of this meal's dishes on to all the later ones that use them. Returns
@@ -9,7 +9,7 @@ pub fn State.follow_chains_from(edit self, first: MealKey) -> ignorable Bool {
   claim @has_only_followed_chains(old self)
     and if succeeds { result or identical(@menus, old @menus) }
 
-  sources = @menus.all().keys() + @gone_dishes.all().from(first).keys()
+  sources = @menus.all().keys() + @chain_links.all().from(first).keys()
   keys = sources.filter(key => key >= first) + @served.all().from(first).keys()
   @follow_chains(keys, Set.of(sources))
 }
@@ -18,16 +18,8 @@ pub fn State.follow_chains_from(edit self, first: MealKey) -> ignorable Bool {
 // none.
 fn State.follow_chains_after(edit self, changed: MealKey) -> ignorable Bool {
   next =
-    @served.all().after(changed).limit(1).keys() + @gone_dishes.all().after(changed).limit(1).keys()
+    @served.all().after(changed).limit(1).keys() + @chain_links.all().after(changed).limit(1).keys()
   @follow_chains_from(next.min() else return false)
-}
-
-// Call this when dishes have left a menu, since later ones may have named them.
-pub fn State.note_gone(edit self, key: MealKey, dishes: [Dish]) {
-  links = dishes.filter(each => not each.leftovers.is_empty())
-  if not links.is_empty() {
-    @gone_dishes.put(key, (@gone_dishes.get(key) else []) + links)
-  }
 }
 
 // `sources` has the meals whose dishes may have gained anything.
@@ -50,7 +42,7 @@ fn State.follow_chains(edit self, keys: [MealKey], take sources: Set<MealKey>) -
       if @save_menu(each) { has_gained = true }
     }
 
-    @follow_gone_dishes(key, planned, book)
+    @update_chain_links(key, planned, book)
   }
 
   has_gained
@@ -61,7 +53,7 @@ spec fn State.has_only_followed_chains(self, was: State) -> Bool {
     ..was,
     menus: @menus,
     late_leftovers: @late_leftovers,
-    gone_dishes: @gone_dishes,
+    chain_links: @chain_links,
   })
 }
 
@@ -71,22 +63,22 @@ fn uses_any(ended: Menu, meals: Set<MealKey>) -> Bool {
 
 fn State.inherit_leftovers(self, edit planned: Menu, book: Cookbook) {
   planned.inherit(planned.dishes.map(each => @leftovers_of(each, book)))
-  planned.inherit_taken_off(planned.taken_off.map(each => @leftovers_of(each.batch, book)))
+  planned.inherit_in_oil(planned.batches_in_oil.map(each => @leftovers_of(each.batch, book)))
 }
 
-fn State.follow_gone_dishes(edit self, key: MealKey, planned: Menu?, book: Cookbook) {
-  was = @gone_dishes.get(key) else return
-  var now = was.filter(gone => not (planned is some(each) and is_proposed_again(gone, each)))
-  for edit gone in now { gone.inherit(@leftovers_of(gone, book)) }
-  if now.is_empty() { @gone_dishes.remove(key) } else if now != was { @gone_dishes.put(key, now) }
+fn State.update_chain_links(edit self, key: MealKey, planned: Menu?, book: Cookbook) {
+  was = @chain_links.get(key) else return
+  var now = was.filter(link => not (planned is some(each) and is_proposed_again(link, each)))
+  for edit link in now { link.inherit(@leftovers_of(link, book)) }
+  if now.is_empty() { @chain_links.remove(key) } else if now != was { @chain_links.put(key, now) }
 }
 
 // Whether a dish is back with all of its chains, so that it's no longer needed as a link.
-fn is_proposed_again(gone: Dish, planned: Menu) -> Bool {
-  again = planned.dish(gone.recipe) else return false
-  gone.leftovers.all(named => again.leftovers.has(named))
-    and again.inherited.leftover_recipes.has_all(gone.inherited.leftover_recipes)
-    and again.inherited.spans(gone.inherited.leftover_meals)
+fn is_proposed_again(link: Dish, planned: Menu) -> Bool {
+  again = planned.dish(link.recipe) else return false
+  link.leftovers.all(named => again.leftovers.has(named))
+    and again.inherited.leftover_recipes.has_all(link.inherited.leftover_recipes)
+    and again.inherited.spans(link.inherited.leftover_meals)
 }
 
 // Returns whether any dish has gained anything.
@@ -138,10 +130,10 @@ fn State.leftovers_of(
   known.add_all(gained)
   known.add_all(food)
   for leftover in heir.leftovers {
-    _ = @gone_dishes.read(leftover.meal().key(), dishes => {
-      for gone in dishes {
-        if gone.recipe == leftover.recipe and known.has_all(gone.named_leftovers(book)) {
-          food.add_all(gone.inherited)
+    _ = @chain_links.read(leftover.meal().key(), dishes => {
+      for link in dishes {
+        if link.recipe == leftover.recipe and known.has_all(link.named_leftovers(book)) {
+          food.add_all(link.inherited)
         }
       }
     })

@@ -6,11 +6,11 @@ pub fn State.change_oil(edit self, number: FryerNumber, take filled: Fryer) -> M
   @fryers.put(number, filled)
   top_up(edit @fryers, @substitutions.all().to_map())
   book = @cookbook()
-  var taken_off = BitSet.new()
+  var old_oil_recipes = BitSet.new()
   for key in @menus.all().keys() {
     _ = @menus.update(key, each => {
       each.note_oil_change(number, book)
-      each.drain_taken_off(number, book, edit taken_off)
+      each.drain_batches(number, book, edit old_oil_recipes)
     })
   }
 

@@ -12,7 +12,7 @@ pub fn State.save_recipe(edit self, id: Str, take recipe: Recipe) {
   in_force = @substitutions.all().to_map()
   for edit each in menus {
     each.note_recipe_change(was, now)
-    record_lots(edit @past_frying, each.meal.key(), each.correct_drained(was, now, in_force))
+    record_lots(edit @past_frying, each.meal.key(), each.correct_old_oil(was, now, in_force))
   }
 
   if save_all(edit @menus, menus) is some(changed) { @follow_chains_after(changed) }

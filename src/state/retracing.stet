@@ -44,7 +44,7 @@ spec fn State.has_same_inputs(self, was: State) -> Bool {
     fryers: @fryers,
     menus: @menus,
     late_leftovers: @late_leftovers,
-    gone_dishes: @gone_dishes,
+    chain_links: @chain_links,
     past_frying: @past_frying,
   })
 }

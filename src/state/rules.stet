@@ -23,7 +23,7 @@ pub State is saved_state.Stored {
       menus: _,
       served: _,
       late_leftovers: _,
-      gone_dishes: _,
+      chain_links: _,
       past_frying: _,
       history: _,
       last_discarded_revision: _,

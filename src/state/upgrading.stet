@@ -8,7 +8,7 @@ pub fn State.upgrade_old_data(edit self) {
   for key in keys {
     var found = @menus.get(key) else @served.get(key) else panic("a menu is open or served")
     batches = @fill_in(edit found, book)
-    @note_gone(key, batches)
+    @keep_as_links(key, batches)
     record_lots(
       edit @past_frying,
       key,
@@ -35,7 +35,7 @@ pub fn State.upgrade_old_data(edit self) {
 // Returns the batches that had been taken off it.
 fn State.fill_in(self, edit found: Menu, book: Cookbook) -> List<Dish> {
   found.fill_in(if found.is_released { @old_cutoff(found.meal) } else { none }, book)
-  if found.removed_batches.is_empty() { return [] }
+  if found.spare_food.is_empty() { return [] }
   earlier = @menus.all().before(found.meal.key()).values().flat_map(each => {
     each.dishes.map(planned => Leftover {
       date: each.meal.date,

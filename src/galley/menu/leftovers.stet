@@ -4,7 +4,7 @@ part of menu
 // All that may be in a dish's leftovers. Nothing says which batch they're from.
 pub fn Menu.left_of(self, recipe: Str) -> Exposure? {
   claim if @dish(recipe) is some(each) { result is some(food) and food.includes(each.exposure) }
-  claim if @removed_batches.get(recipe) is some(removed) {
+  claim if @spare_food.get(recipe) is some(removed) {
     result is some(food) and food.includes(removed)
   }
 

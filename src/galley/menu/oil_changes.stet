@@ -41,9 +41,9 @@ pub fn Menu.shows_card(self, planned: Dish) -> Bool {
 }
 
 // Adds to each batch that has been taken off, if it or any leftover in it is fried.
-pub fn Menu.add_to_fried_batches(edit self, oil: Exposure, book: Cookbook) {
+pub fn Menu.add_to_fried_spare_food(edit self, oil: Exposure, book: Cookbook) {
   fried = book.fried_recipes()
-  for recipe, edit batch in @removed_batches {
+  for recipe, edit batch in @spare_food {
     if fried.has(book.makeup(recipe).number) or fried.has_any(batch.leftover_recipes) {
       batch.add_all(oil)
     }

@@ -72,7 +72,7 @@ pub fn Menu.fry_whole_dishes(edit self, book: Cookbook) {
 // All that its fried dishes are made of, by the meals that it came from.
 pub fn Menu.fried_lots(self) -> List<Lot> {
   @dishes.flat_map(each => if each.is_fried { each.lots(@meal) } else { [] })
-    + @taken_off.flat_map(each => each.batch.lots(@meal))
+    + @batches_in_oil.flat_map(each => each.batch.lots(@meal))
 }
 
 // A new substitute goes into each fryer that this meal has put its original in.
