@@ -65,7 +65,7 @@ fn main() {
       }),
     )
 
-    if not database.state().has_origins {
+    if not database.state().is_upgraded {
       database.change(rules.no_caller(), (state, _) => state.upgrade_old_data())
     }
 

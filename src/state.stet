@@ -48,13 +48,19 @@ pub type State {
 
   // A new menu's revisions go on from here, so it can't be mistaken for one that was discarded.
   pub readonly last_discarded_revision: Int = 0,
-  last_approval: Moment = Moment.epoch(),  // of any substitution, even one that has ended
-  pub readonly has_origins: Bool = false,  // See upgrading.stet.
+
+  // When any substitution was last approved, even one that has ended. Every approval is later than
+  // the epoch, so that stands for none.
+  last_approval: Moment = Moment.epoch(),
+
+  // Whether state/upgrading.stet has filled in what earlier builds didn't record.
+  pub readonly is_upgraded: Bool = false,
 }
 
 pub State is store.Tables {
   removed = ["has_followed_old_chains", "has_dated_old_chains"]
   chain_links as "gone_dishes"
+  is_upgraded as "has_origins"
 }
 
 pub const database = saved_state.Database<State>.new()

@@ -88,18 +88,6 @@ pub fn Menu.add_dish(edit self, take new: Dish) {
   @dishes.push(new)
 }
 
-fn Menu.removed_batch(self, recipe: Str) -> Exposure? {
-  var food = copy try @spare_food.get(recipe)
-
-  // Earlier builds didn't save which meals its leftovers were from, or when they were released.
-  if not food.leftover_recipes.is_empty() {
-    if food.leftover_meals is none { food.add_leftover_meals(Span { until: @meal }) }
-    if food.cutoff is none { food.cutoff = Moment.epoch() }
-  }
-
-  food
-}
-
 pub fn servings(dishes: [Dish]) -> List<Serving> {
   claim result.size == dishes.size and every at, each in dishes {
     result[at].course == each.course and result[at].warnings == each.warnings

@@ -2,6 +2,10 @@
 // allows for all that may have been so.
 part of dish
 
+// The cutoff for food that may have been released at any time. Every approval comes later, so none
+// takes an original out of it.
+pub const before_any_approval = Moment.epoch()
+
 // Whatever fried food has that its recipes don't call for counts as its oil, and all of its traces
 // count as being from any meal up to `last`.
 pub fn assume_origins(

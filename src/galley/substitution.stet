@@ -21,7 +21,8 @@ pub data Substitution {
   // time this was filed. Any that's fried afterward takes the substitute in with it.
   already_fried: Span? = none,
 
-  // This is later than every approval before it, whatever the clock said.
+  // This is later than every approval before it, whatever the clock said. It means nothing until
+  // the approval is complete.
   approved_at: Moment = Moment.epoch(),
 }
 

@@ -31,8 +31,7 @@ fn State.follow_chains(edit self, keys: [MealKey], take sources: Set<MealKey>) -
   var has_gained = false
   for key in Set.of(keys).keys().sorted() {
     if @served.read(key, each => uses_any(each, sources)) == true
-        and @served.get(key) is some(ended)
-        and @note_late_leftovers(ended, book) {
+        and @note_late_leftovers(@served_menu(key, book), book) {
       sources.add(key)
     }
 
@@ -82,8 +81,7 @@ fn is_proposed_again(link: Dish, planned: Menu) -> Bool {
 }
 
 // Returns whether any dish has gained anything.
-fn State.note_late_leftovers(edit self, take ended: Menu, book: Cookbook) -> Bool {
-  if ended.is_from_earlier_build() { ended.fill_in(@old_cutoff(ended.meal), book) }
+fn State.note_late_leftovers(edit self, ended: Menu, book: Cookbook) -> Bool {
   var has_gained = false
   for each in ended.dishes {
     key = dish_key(ended.meal, each.recipe)
@@ -139,18 +137,7 @@ fn State.leftovers_of(
     })
   }
 
-  allow_for_lost_chain(edit food, heir.inherited)
-  allow_for_lost_chain(edit food, gained)
-  food
-}
-
-// What an earlier build saved may have come through a dish that has since gone.
-fn allow_for_lost_chain(edit found: Exposure, saved: Exposure) {
-  if found.leftover_recipes.has_all(saved.leftover_recipes) { return }
-  if saved.cutoff is none { found.cutoff = Moment.epoch() }
-  if saved.leftover_meals is none {
-    found.add_leftover_meals(Span { until: found.leftover_meals?.until })
-  }
+  with_lost_chains(food, heir.inherited, gained)
 }
 
 type DishKey = (Date, Int, Text)

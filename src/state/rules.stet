@@ -28,7 +28,7 @@ pub State is saved_state.Stored {
       history: _,
       last_discarded_revision: _,
       last_approval: _,
-      has_origins: _,
+      is_upgraded: _,
     } = after
 
     guard_staff(before, after, edit tx)

@@ -1,4 +1,4 @@
-// Ending a meal, and reopening one that was ended by mistake.
+// Ending a meal, reading its record, and reopening one that was ended by mistake.
 part of state
 
 pub fn State.end_service(edit self, served_at: Meal) {
@@ -47,12 +47,29 @@ spec fn holds_frying(fryers: store.Table<FryerNumber, Fryer>, fried: Frying) -> 
   }
 }
 
+// `left_of_served` and this are how a served menu's food is read, since only they allow for old
+// data.
+fn State.served_menu(self, key: MealKey, book: Cookbook) -> Menu {
+  var ended = @served.get(key) else panic("that meal is over")
+  if ended.is_from_earlier_build() { @fill_in(edit ended, book) }
+  ended
+}
+
+// All that may be in a served dish's leftovers, as its meal ended.
+fn State.left_of_served(self, leftover: Leftover, book: Cookbook) -> Exposure? {
+  try @served.read(leftover.meal().key(), ended => {
+    if not ended.is_from_earlier_build() { return ended.left_of(leftover.recipe) }
+    ended.old_left_of(leftover.recipe, @old_cutoff(ended.meal), book)
+  })
+}
+
 pub fn State.reopen(edit self, served_at: Meal) {
-  var reopened = error.found(@menu(served_at))
-  reopened.reopen()
+  error.found(@menu(served_at)).check_is_served()
   @check_room_for_menu()
+
   book = @cookbook()
-  if reopened.is_from_earlier_build() { _ = @fill_in(edit reopened, book) }
+  var reopened = @served_menu(served_at.key(), book)
+  reopened.reopen()
   @catch_up(edit reopened, book)
   @served.remove(served_at.key())
   @menus.insert(served_at.key(), reopened)

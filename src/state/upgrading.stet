@@ -1,5 +1,9 @@
-// Fills in what earlier builds didn't record, at the first start on their data. A served menu can't
-// change, so one is filled in as it's read, or when it's reopened.
+// Fills in what earlier builds didn't record, with galley/menu/old_menus.stet and
+// galley/old_dishes.stet. None of it matters to a galley that began with this build.
+//
+// Most is done once, at the first start. A served menu can't change, so one is filled in each time
+// that it's read, by `served_menu` or `left_of_served`. Those two and the last line of
+// `leftovers_of` are all that come here afterward.
 part of state
 
 pub fn State.upgrade_old_data(edit self) {
@@ -29,45 +33,51 @@ pub fn State.upgrade_old_data(edit self) {
   }
 
   _ = @follow_chains(keys, Set.of(keys))
-  @has_origins = true
+  @is_upgraded = true
 }
 
 // Returns the batches that had been taken off it.
-fn State.fill_in(self, edit found: Menu, book: Cookbook) -> List<Dish> {
+fn State.fill_in(self, edit found: Menu, book: Cookbook) -> ignorable List<Dish> {
   found.fill_in(if found.is_released { @old_cutoff(found.meal) } else { none }, book)
   if found.spare_food.is_empty() { return [] }
-  earlier = @menus.all().before(found.meal.key()).values().flat_map(each => {
-    each.dishes.map(planned => Leftover {
-      date: each.meal.date,
-      sitting: each.meal.sitting,
-      recipe: planned.recipe,
-    })
-  })
+  var earlier = List<Leftover>()
+  for row in @menus.all().before(found.meal.key()) {
+    Meal { date, sitting } = row.value().meal
+    for planned in row.value().dishes {
+      earlier.push(Leftover { date, sitting, recipe: planned.recipe })
+    }
+  }
 
   batches = found.old_batches(earlier, book)
   found.assume_in_oil(batches, book)
   batches
 }
 
-// Every batch counts as having been on its menu since the first cards were issued.
+// Every batch counts as having been on its menu since the first cards were issued. An approval in
+// that same millisecond may have come after them, so the cutoff is the one before.
 fn State.old_cutoff(self, served_at: Meal) -> Moment {
   for row in @history.all().under(served_at.key()) {
     if row.value().event is :cards_issued(_) { return row.value().at - 1ms }
   }
 
-  Moment.epoch()
+  dish.before_any_approval
 }
 
-// All that may be in a served dish's leftovers, as its meal ended.
-fn State.left_of_served(self, leftover: Leftover, book: Cookbook) -> Exposure? {
-  try @served.read(leftover.meal().key(), ended => {
-    var food = try ended.left_of(leftover.recipe)
-    if ended.is_from_earlier_build() {
-      dish.assume_origins(edit food, leftover.recipe, ended.meal, @old_cutoff(ended.meal), book)
-    }
+// Earlier builds kept no link for a dish that had left its menu. So if a dish, or what it has
+// gained since its meal, has recipes that weren't found in its chains, those may be from any
+// earlier time.
+fn with_lost_chains(take found: Exposure, inherited: Exposure, gained: Exposure) -> Exposure {
+  allow_for_lost_chain(edit found, inherited)
+  allow_for_lost_chain(edit found, gained)
+  found
+}
 
-    some(food)
-  })
+fn allow_for_lost_chain(edit found: Exposure, saved: Exposure) {
+  if found.leftover_recipes.has_all(saved.leftover_recipes) { return }
+  if saved.cutoff is none { found.cutoff = dish.before_any_approval }
+  if saved.leftover_meals is none {
+    found.add_leftover_meals(Span { until: found.leftover_meals?.until })
+  }
 }
 
 // What a batch may have put in a fryer, and from which meals.

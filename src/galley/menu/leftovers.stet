@@ -8,10 +8,10 @@ pub fn Menu.left_of(self, recipe: Str) -> Exposure? {
     result is some(food) and food.includes(removed)
   }
 
-  planned = @dish(recipe) else return @removed_batch(recipe)
+  planned = @dish(recipe) else return copy @spare_food.get(recipe)
   var food = copy planned.exposure
   food.add_all(planned.inherited)  // Some of that may be newer than its last trace.
-  if @removed_batch(recipe) is some(removed) { food.add_all(removed) }
+  if @spare_food.get(recipe) is some(removed) { food.add_all(removed) }
   food
 }
 

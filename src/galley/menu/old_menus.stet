@@ -8,14 +8,31 @@ pub fn Menu.is_from_earlier_build(self) -> Bool {
 
 pub fn Menu.fill_in(edit self, cutoff: Cutoff, book: Cookbook) {
   for edit each in @dishes { each.fill_in(@meal, cutoff, book) }
-  for recipe in @spare_food.keys() {
-    var food = @removed_batch(recipe) else panic("that batch was taken off")
+  for recipe, edit food in @spare_food {
+    food.add_all(assumed_leftovers(food, @meal))
     dish.assume_origins(edit food, recipe, @meal, cutoff, book)
-    @spare_food[recipe] = food
   }
 
   for _, food in @fried {
     @fried_from.add_all(Lot { ingredients: food, meals: Span { until: @meal } })
+  }
+}
+
+// This is `left_of` for a menu that hasn't been filled in. It's much cheaper than filling it in.
+pub fn Menu.old_left_of(self, recipe: Str, cutoff: Cutoff, book: Cookbook) -> Exposure? {
+  var food = try @left_of(recipe)
+  if @spare_food.get(recipe) is some(spare) { food.add_all(assumed_leftovers(spare, @meal)) }
+  dish.assume_origins(edit food, recipe, @meal, cutoff, book)
+  food
+}
+
+// What to add to a batch that was taken off, if nothing says which meals its leftovers were from,
+// or when they were released.
+fn assumed_leftovers(spare: Exposure, last: Meal) -> Exposure {
+  if spare.leftover_recipes.is_empty() { return Exposure {} }
+  Exposure {
+    leftover_meals: spare.leftover_meals else Span { until: last },
+    cutoff: spare.cutoff else dish.before_any_approval,
   }
 }
 

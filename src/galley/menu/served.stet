@@ -15,6 +15,12 @@ pub fn Menu.end_service(edit self) {
   @is_served = true
 }
 
+pub fn Menu.check_is_served(self) {
+  if not @is_served {
+    fail error.conflict("that meal isn't over", code: "not_served")
+  }
+}
+
 pub fn Menu.reopen(edit self) {
   claim succeeds == old @is_served
   claim if succeeds {
@@ -35,10 +41,7 @@ pub fn Menu.reopen(edit self) {
     }
   }
 
-  if not @is_served {
-    fail error.conflict("that meal isn't over", code: "not_served")
-  }
-
+  @check_is_served()
   @start_revision()
   for edit each in @dishes { each.withdraw_card() }
   @is_served = false

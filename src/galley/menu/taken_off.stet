@@ -18,9 +18,7 @@ pub fn Menu.remove_dish(edit self, recipe: Str, book: Cookbook) -> ignorable Dis
   removed = @dishes.remove(at)
   if removed.card.last_printed() is some(printed) { @removed_cards[recipe] = printed }
   if @is_released {
-    var batches = @removed_batch(recipe) else Exposure {}
-    batches.add_all(removed.exposure)
-    @spare_food[recipe] = batches
+    @spare_food.get_or_insert(recipe, Exposure {}).add_all(removed.exposure)
     if removed.is_fried {
       @batches_in_oil.push_unique(BatchInOil {
         batch: removed,
