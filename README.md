@@ -147,7 +147,7 @@ The proofs are about calls that finish, and take the store's and the bit sets' l
 - A dish is only called free of an allergen if every ingredient that was traced to it has a checked label that doesn't name it. No route saves a new or changed label as checked.
 - A new label says all that the last check confirmed, and as strongly.
 - A new dish takes in its leftovers, even from a meal that has been served or a batch that has left a released menu. Ending a meal leaves its frying in the oil. Tracing the open menus again takes nothing out of a leftover or a released meal, and puts up no card.
-- A released dish keeps ingredients that its recipe no longer calls for. That they still go into its fryer after an oil change is only partly proved (src/galley/menu/prepared.stet). That they follow it to another fryer is only tested.
+- A released dish keeps ingredients that its recipe no longer calls for. That they still go into its fryer after an oil change is only partly proved (src/galley/menu/fried.stet). That they follow it to another fryer is only tested.
 
 **Cards**
 - The serving line is shown just the cards that are up and aren't held, and is told not to serve the menu's other dishes. Each card has its own dish's name and all of its warnings: `contains`, `may_contain` and `unknown`, as well as `free_from`.

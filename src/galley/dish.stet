@@ -1,5 +1,5 @@
 // One dish on one menu.
-part old_dishes
+part origins, old_dishes
 
 import bitset { BitSet }
 import json { Json }
@@ -104,17 +104,6 @@ pub fn Dish.leftover_cooking(self) -> Cooking {
 
 pub fn Dish.cooking(self, served_at: Meal) -> Cooking {
   Cooking { meals: served_at.alone(), cutoff: @cutoff }
-}
-
-// All that it's made of, by the meals that it came from.
-pub fn Dish.lots(self, served_at: Meal) -> List<Lot> {
-  var own = Lot { ingredients: @prepared, meals: served_at.alone() }
-  own.ingredients.add_all(@exposure.oil.ingredients)
-  [own, @leftover_lot()]
-}
-
-pub fn Dish.leftover_lot(self) -> Lot {
-  Lot { ingredients: @inherited.ingredients, meals: @inherited.leftover_meals }
 }
 
 // Follows its recipe. A dish that may have been cooked keeps what it had, and gains the substitutes

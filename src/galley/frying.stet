@@ -22,43 +22,21 @@ fn Kitchen.fry(self, meal: Menu, fried_from: Lot, edit oils: Oils) -> Frying {
 
 // Where all that a meal fries came from. `oils` is what the fryers hold as it begins.
 fn Kitchen.fried_from(self, meal: Menu, oils: Oils) -> Lot {
-  var sources = if meal.is_released { copy meal.fried_from } else { Lot {} }
-  var first_fryers = BitSet.new()  // of the food that's fried twice
-  for dish in meal.dishes {
-    add_sources(
-      dish,
-      @cookbook.makeup(dish.recipe).fried,
-      meal.meal,
-      edit sources,
-      edit first_fryers,
-    )
-  }
+  var origins = if meal.is_released { copy meal.fried_from } else { Lot {} }
+  var first_fryers = BitSet.new()
+  meal.for_each_fried(@cookbook, (batch, loads) => {
+    for food in batch.lots_going_in(meal.meal) { origins.add_all(food) }
+    for _, load in loads { first_fryers.add_all(load.fryers) }
+  })
 
-  for each in meal.batches_in_oil {
-    add_sources(each.batch, each.loads(@cookbook), meal.meal, edit sources, edit first_fryers)
-  }
-
+  // Food that's fried twice also takes in what its first fryer holds.
   for fryer, oil in oils {
     if not first_fryers.has(fryer) { continue }
-    sources.ingredients.add_all(oil.ingredients)
-    sources.add_all(oil.shared)
+    origins.ingredients.add_all(oil.ingredients)
+    origins.add_all(oil.shared)
   }
 
-  sources
-}
-
-fn add_sources(
-  dish: Dish,
-  loads: Loads,
-  served_at: Meal,
-  edit sources: Lot,
-  edit first_fryers: BitSet,
-) {
-  if loads.is_empty() { return }
-  sources.add_all(Lot { ingredients: dish.prepared, meals: served_at.alone() })
-  sources.add_all(dish.leftover_lot())
-  sources.add_all(dish.inherited.shared)
-  for _, load in loads { first_fryers.add_all(load.fryers) }
+  origins
 }
 
 fn Kitchen.fry_batches_in_oil(self, meal: Menu, edit loads: Loads, edit fried: Frying) {

@@ -1,6 +1,6 @@
 // The menu for one meal. Each part in menu/ has one thing that happens to it.
-part menu/cards, menu/clearance, menu/leftovers, menu/oil_changes, menu/old_menus, menu/prepared
-part menu/privacy, menu/retracing, menu/served, menu/taken_off, menu/withdrawal
+part menu/cards, menu/clearance, menu/fried, menu/leftovers, menu/oil_changes
+part menu/old_menus, menu/privacy, menu/retracing, menu/served, menu/taken_off, menu/withdrawal
 
 import bitset { BitSet }
 import error
@@ -41,7 +41,7 @@ pub type Menu {
   // What this meal puts into each fryer.
   pub readonly fried: Map<FryerNumber, BitSet> = Map(),
 
-  // Where that came from, for all of the fryers together. It leaves out what's from recorded uses.
+  // Where that came from, leaving out what's from recorded uses. See origins.stet.
   pub readonly fried_from: Lot = Lot {},
 
   // What's kept of the dishes that were taken off. state/taken_off.stet says what each is for.

@@ -1,6 +1,7 @@
 // Oil outlasts a meal, so a dish can't say which meal each of its traces came from. `past_frying`
 // has all that each meal's fried dishes have ever been made of. It keeps a substitute for
-// tomorrow's butter from following the butter that went into the oil yesterday.
+// tomorrow's butter from joining the butter that went into the oil yesterday. galley/origins.stet
+// says how it differs from `Menu.fried_from`.
 part of state
 
 fn record_frying(edit past_frying: store.Table<MealKey, List<Lot>>, menus: [Menu]) {

@@ -1,5 +1,5 @@
-// A dish on a released menu may have been prepared with ingredients that its recipe no longer calls
-// for. A trace can't work those out again, so this sees that they go into the oil with their dish.
+// Keeps `Menu.fried` and `Menu.fried_from` right between traces. A released dish may have
+// ingredients that its recipe no longer calls for, and a trace can't work those out again.
 part of menu
 
 // Fresh oil takes out what this meal would have fried, apart from what's in the dishes that are
@@ -39,11 +39,12 @@ pub fn Menu.note_recipe_change(edit self, was: Cookbook, now: Cookbook) {
   if not @is_released { return }
   for each in @dishes {
     earlier = was.makeup(each.recipe).fried
+    var moved = Loads()
     for number, load in now.makeup(each.recipe).fried {
-      if earlier.get(number) is some(same) and same.parts.has_all(load.parts) { continue }
-      fryer.put_in(edit @fried, number, each.exposure.ingredients)
-      for food in each.lots(@meal) { @fried_from.add_all(food) }
+      if earlier.get(number)?.parts.has_all(load.parts) != true { moved[number] = load }
     }
+
+    fry_whole(each, @meal, moved, edit @fried, edit @fried_from)
   }
 }
 
@@ -63,16 +64,35 @@ pub fn Menu.fry_whole_dishes(edit self, book: Cookbook) {
   }
 
   for each in @dishes {
-    cookbook.put_in_each(edit @fried, book.makeup(each.recipe).fried, each.exposure.ingredients)
-    if not each.is_fried { continue }
-    for food in each.lots(@meal) { @fried_from.add_all(food) }
+    fry_whole(each, @meal, book.makeup(each.recipe).fried, edit @fried, edit @fried_from)
   }
 }
 
-// All that its fried dishes are made of, by the meals that it came from.
+// Puts all that a dish is made of into each fryer that has a load.
+fn fry_whole(whole: Dish, served_at: Meal, loads: Loads, edit fried: Frying, edit fried_from: Lot) {
+  if loads.is_empty() { return }
+  cookbook.put_in_each(edit fried, loads, whole.exposure.ingredients)
+  for food in whole.lots_made_of(served_at) { fried_from.add_all(food) }
+}
+
+// Visits each batch that goes into a fryer, whether it's still on the menu or not.
+pub fn Menu.for_each_fried(self, book: Cookbook, visit: fn(Dish, Loads)) {
+  for each in @dishes {
+    loads = book.makeup(each.recipe).fried
+    if not loads.is_empty() { visit(each, loads) }
+  }
+
+  for each in @batches_in_oil {
+    loads = each.loads(book)
+    if not loads.is_empty() { visit(each.batch, loads) }
+  }
+}
+
+// What `past_frying` keeps of this meal. A batch that was taken off counts even if its recipe has
+// since left its fryers, because it may already have been in them.
 pub fn Menu.fried_lots(self) -> List<Lot> {
-  @dishes.flat_map(each => if each.is_fried { each.lots(@meal) } else { [] })
-    + @batches_in_oil.flat_map(each => each.batch.lots(@meal))
+  @dishes.flat_map(each => if each.is_fried { each.lots_made_of(@meal) } else { [] })
+    + @batches_in_oil.flat_map(each => each.batch.lots_made_of(@meal))
 }
 
 // A new substitute goes into each fryer that this meal has put its original in.
