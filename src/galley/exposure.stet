@@ -74,8 +74,8 @@ pub fn Exposure.add_fryer(edit self, held: Exposure, served_at: Meal) {
 pub fn Exposure.follow_oil(edit self, in_force: Map<Text, Substitution>) {
   claim @includes(old self) and @has_followed_oil(in_force)
 
-  @ingredients.add_all(@oil.add_substitutes(in_force, @cutoff, is_through_shared_oil: false))
-  @traces.add_all(@shared.add_substitutes(in_force, @cutoff, is_through_shared_oil: true))
+  @ingredients.add_all(@oil.add_substitutes(in_force, @cutoff))
+  @traces.add_all(@shared.add_substitutes_in_oil(in_force))
 }
 
 pub spec fn Exposure.has_followed_oil(self, in_force: Map<Text, Substitution>) -> Bool {

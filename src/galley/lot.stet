@@ -50,30 +50,39 @@ pub fn Lot.among(self, food: BitSet) -> Lot {
   found
 }
 
-// Adds all that may have stood in for its ingredients, and returns that.
-pub fn Lot.add_substitutes(
-  edit self,
-  in_force: Map<Text, Substitution>,
-  cutoff: Cutoff,
-  is_through_shared_oil: Bool,
-) -> BitSet {
+// Adds all that may have been cooked in place of its ingredients, and returns that.
+pub fn Lot.add_substitutes(edit self, in_force: Map<Text, Substitution>, cutoff: Cutoff) -> BitSet {
   claim @includes(old self)
   claim every _, each in in_force {
     every covered: Meal {
-      applies = if is_through_shared_oil {
-        each.already_fried is some(meals) and meals.has(covered)
-      } else {
-        each.is_last_link(covered, in_force)
+      if each.is_last_link(covered, in_force) and @has_at(each.original, covered) {
+        result.has(each.substitute)
       }
-
-      if applies and @has_at(each.original, covered) { result.has(each.substitute) }
     }
   }
 
   meals = @meals else return BitSet.new()
-  cooked = as_cooked(@ingredients, in_force, Cooking { meals, cutoff, is_through_shared_oil })
+  cooked = as_cooked(@ingredients, in_force, Cooking { meals, cutoff })
   @ingredients.add_all(cooked)
   cooked
+}
+
+// Does the same for a lot that only came through shared oil.
+pub fn Lot.add_substitutes_in_oil(edit self, in_force: Map<Text, Substitution>) -> BitSet {
+  claim @includes(old self)
+  claim every _, each in in_force {
+    every covered: Meal {
+      if each.already_fried is some(meals)
+          and meals.has(covered)
+          and @has_at(each.original, covered) {
+        result.has(each.substitute)
+      }
+    }
+  }
+
+  traces = substitution.as_left_in_oil(@ingredients, in_force, @meals else return BitSet.new())
+  @ingredients.add_all(traces)
+  traces
 }
 
 // Adds a substitute if it may have the original from a covered meal, and says whether it did.

@@ -27,7 +27,7 @@ pub data Substitution {
 }
 
 // What decides which substitutions apply to some ingredients.
-pub data Cooking { meals: Span, cutoff: Cutoff = none, is_through_shared_oil: Bool = false }
+pub data Cooking { meals: Span, cutoff: Cutoff = none }
 
 // The time of the last approval that came before some food was on a released menu. A later one
 // can't take anything out of it. A draft's food has none.
@@ -45,12 +45,11 @@ pub fn is_by(one: Cutoff, other: Cutoff) -> Bool {
 // A fryer may be topped up at any time.
 pub const topping_up = Cooking { meals: meal.all_meals }
 
-pub fn Substitution.covers(self, cooking: Cooking) -> Bool {
-  if cooking.is_through_shared_oil {
-    @already_fried is some(meals) and meals.has_any(cooking.meals)
-  } else {
-    @meals.has_any(cooking.meals)
-  }
+pub fn Substitution.covers(self, cooking: Cooking) -> Bool { @meals.has_any(cooking.meals) }
+
+// Whether any of these meals had taken its original into a fryer by the time that it was filed.
+fn Substitution.was_fried_at(self, meals: Span) -> Bool {
+  @already_fried is some(fried) and fried.has_any(meals)
 }
 
 // Whether it covers this meal, at which its substitute has none of its own. That's so when it's
@@ -67,10 +66,7 @@ pub spec fn Substitution.is_last_link(
 
 // Whether the original is left out.
 fn Substitution.replaces_in(self, cooking: Cooking) -> Bool {
-  @approval.is_complete()
-    and @meals.has_all(cooking.meals)
-    and is_by(@approved_at, cooking.cutoff)
-    and not cooking.is_through_shared_oil
+  @approval.is_complete() and @meals.has_all(cooking.meals) and is_by(@approved_at, cooking.cutoff)
 }
 
 // An original's unchecked label might hide anything, but that doesn't excuse the substitute.
@@ -189,32 +185,43 @@ pub fn as_cooked(written: BitSet, in_force: Map<Text, Substitution>, cooking: Co
     }
   }
 
-  var food = with_substitutes(written, in_force, cooking)
+  var food = with_substitutes(written, in_force, each => each.covers(cooking))
   proof has_every_substitute(food, in_force, cooking)
   food.remove_all(replaced(in_force, cooking))
   food
 }
 
+// What may be in some oil that has these traces from these meals. No approval takes anything out of
+// oil, and food that's fried after a substitution is filed takes the substitute in by itself.
+pub fn as_left_in_oil(traces: BitSet, in_force: Map<Text, Substitution>, meals: Span) -> BitSet {
+  claim result.has_all(traces)
+  claim every _, each in in_force {
+    if result.has(each.original) and each.was_fried_at(meals) { result.has(each.substitute) }
+  }
+
+  with_substitutes(traces, in_force, each => each.was_fried_at(meals))
+}
+
 fn with_substitutes(
   written: BitSet,
   in_force: Map<Text, Substitution>,
-  cooking: Cooking,
+  applies: pure fn(Substitution) -> Bool,
 ) -> BitSet {
   claim result.has_all(written)
   claim every _, each in in_force {
-    if result.has(each.original) and each.covers(cooking) { result.has(each.substitute) }
+    if result.has(each.original) and applies(each) { result.has(each.substitute) }
   }
 
   // A chain for one meal can only be filed in order, so one pass is usually enough.
   var food = copy written
   for _, each in in_force {
-    if food.has(each.original) and each.covers(cooking) { food.add(each.substitute) }
+    if food.has(each.original) and applies(each) { food.add(each.substitute) }
   }
 
   while in_force.any(
-    (_, each) => food.has(each.original) and not food.has(each.substitute) and each.covers(cooking)
+    (_, each) => food.has(each.original) and not food.has(each.substitute) and applies(each)
   ) {
-    follow_chains(edit food, in_force, cooking)
+    add_chained_substitutes(edit food, in_force, applies)
   }
 
   food
@@ -222,12 +229,16 @@ fn with_substitutes(
 
 // Substitutions for different meals can form a chain in any order, so going round them all until
 // nothing changes could take a round for each link.
-fn follow_chains(edit food: BitSet, in_force: Map<Text, Substitution>, cooking: Cooking) {
+fn add_chained_substitutes(
+  edit food: BitSet,
+  in_force: Map<Text, Substitution>,
+  applies: pure fn(Substitution) -> Bool,
+) {
   claim food.has_all(old food)
 
   var links = List<(Number, Number)>(), found = List<Number>()
   for _, each in in_force {
-    if not each.covers(cooking) { continue }
+    if not applies(each) { continue }
     links.push((each.original, each.substitute))
     if food.has(each.original) { found.push(each.substitute) }
   }
@@ -340,7 +351,7 @@ pub proof fn cooks_substitute(
   covered: Meal,
 ) {
   require any _, each in in_force { each == filed }
-  require filed.is_last_link(covered, in_force) and not cooking.is_through_shared_oil
+  require filed.is_last_link(covered, in_force)
 
   claim if cooking.meals.has(covered) {
     is_cooked_for(filed.original, filed.substitute, in_force, cooking)
