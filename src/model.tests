@@ -252,15 +252,15 @@ fn Model.with_stand_ins(
   )
 }
 
-fn Model.follow_oil(self, edit food: Food) {
+fn Model.add_oil_substitutes(self, edit food: Food) {
   food.oil.products = @with_stand_ins(food.oil.products, food.oil.meals, food.released_at)
   food.add_ingredients(copy food.oil.products)
   for _ in @swaps {
-    for swap in @swaps { food.follow_shared(swap) }
+    for swap in @swaps { food.add_shared_substitute(swap) }
   }
 }
 
-fn Food.follow_shared(edit self, swap: Swap) {
+fn Food.add_shared_substitute(edit self, swap: Swap) {
   if not @shared.has_from(swap.from, swap.already_fried) { return }
   @shared.products.add(swap.to)
   @touched.add(swap.to)
@@ -271,7 +271,7 @@ fn Model.file(edit self, take swap: Swap) {
   fried = swap.meals.filter(at => @ever_fried.has((swap.from, at)))
   for at in fried { @ever_fried.add((swap.to, at)) }
   swap.already_fried = between(fried)
-  for _, edit food in @residue { food.follow_shared(swap) }
+  for _, edit food in @residue { food.add_shared_substitute(swap) }
   for edit meal in @meals {
     if meal.is_served or not meal.fried_from.has_from(swap.from, swap.already_fried) { continue }
     meal.fried_from.products.add(swap.to)
@@ -444,7 +444,7 @@ fn Model.trace(edit self) {
     meal.leave_frying(edit vats)
     for edit batch in meal.batches {
       for vat in @vats_of(batch.dish) { batch.food.add_vat(vats[vat], sitting) }
-      @follow_oil(edit batch.food)
+      @add_oil_substitutes(edit batch.food)
       if @is_fried(batch.dish) { @note_fried(batch, sitting) }
     }
 
@@ -472,7 +472,7 @@ fn Model.inherit(self, edit heir: Batch) {
   }
 }
 
-// Follows a batch's recipe and its leftovers.
+// Brings a batch up to date with its recipe and its leftovers.
 fn Model.prepare(self, edit batch: Batch, sitting: Sitting) {
   if @meals[Int(sitting)].is_released { batch.released_at = min(batch.released_at, @now) }
   batch.food.released_at = min(batch.food.released_at, batch.released_at)
@@ -480,7 +480,7 @@ fn Model.prepare(self, edit batch: Batch, sitting: Sitting) {
   batch.prepared_with.add_all(@calls_for(batch.dish, [Int(sitting)], batch.released_at))
   batch.food.add_ingredients(batch.prepared_with)
   @inherit(edit batch)
-  @follow_oil(edit batch.inherited)
+  @add_oil_substitutes(edit batch.inherited)
   places = batch.inherited.leftover_meals()
   released_at = min(batch.released_at, batch.inherited.released_at)
   for (_, dish) in batch.inherited.leftovers.keys() {
@@ -668,7 +668,7 @@ fn Model.menu_refusal(self, sitting: Sitting, step: Step) -> Text? {
 }
 
 // Takes a step that was accepted. The reply is only read for the id of something new.
-fn Model.follow(edit self, step: Step, reply: Reply) {
+fn Model.apply(edit self, step: Step, reply: Reply) {
   match step {
     :label(product, hazard, level) => {
       is_changed = @labels.get(product.name)?.says.level(hazard) != level
@@ -686,7 +686,7 @@ fn Model.follow(edit self, step: Step, reply: Reply) {
     :write(dish, product, inner, vat) => {
       was = copy self
       @recipes[dish] = Recipe { product, inner: [inner].filter_map(each => each), vat }
-      @follow_moved_food(was)
+      @fry_moved_food(was)
       @correct_drained(was)
     }
     :plan_oil(sitting, vat, fresh) => @meals[Int(sitting)].plans[vat] = fresh
@@ -846,7 +846,7 @@ fn Model.fry_whole(edit self, at: Int, batch: Batch, vat: Vat) {
 }
 
 // A fryer that gets a new part of a released dish gets all that the dish is made of.
-fn Model.follow_moved_food(edit self, was: Model) {
+fn Model.fry_moved_food(edit self, was: Model) {
   for at, meal in was.meals {
     if not meal.is_released or meal.is_served { continue }
     for batch in meal.batches {
@@ -991,7 +991,7 @@ fn Model.take_step(edit self, galley: Galley, step: Step) {
 
   if path_to_read_back(step) is some(path) { expect galley.medic.get(path).body.contains(stored) }
 
-  @follow(step, reply)
+  @apply(step, reply)
 }
 
 // Where to read what a step's reply shows. The two have to agree, though a trace comes between.

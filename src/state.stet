@@ -22,7 +22,7 @@ import ./galley/menu { Menu, Withdrawal }
 import ./galley/pantry { Pantry }
 import ./galley/profile { Profile }
 import ./galley/substitution { Substitution, topping_up }
-import ./galley/trace { Kitchen, Oils, Plan }
+import ./galley/trace { Kitchen, Oils, Schedule }
 
 pub data StaffMember { name: Text, role: Role }
 

@@ -1,4 +1,4 @@
-// Recipes, and what each is made of once the recipes inside it have been followed to the end.
+// Recipes, and what each is made of with the recipes inside it, at any depth.
 part proofs/nesting
 
 import bitset { BitSet }

@@ -85,7 +85,7 @@ pub fn Dish.correct_leftovers(
   claim identical(self, Dish { ..old self, inherited: @inherited })
 
   @inherited.add_all(@named_leftovers(book))
-  @inherited.follow_oil(in_force)
+  @inherited.add_oil_substitutes(in_force)
   if @inherited.leftover_recipes.is_empty() { return }
   var others = copy @inherited.leftover_recipes
   others.remove_all(shared.numbers)
@@ -106,8 +106,9 @@ pub fn Dish.cooking(self, served_at: Meal) -> Cooking {
   Cooking { meals: served_at.alone(), cutoff: @cutoff }
 }
 
-// Follows its recipe. A dish that may have been cooked keeps what it had, and gains the substitutes
-// for that too. `cutoff` is what a batch that was proposed for its menu now would have.
+// Takes in its recipe as it now stands. A dish that may have been cooked keeps what it had, and
+// gains the substitutes for that too. `cutoff` is what a batch that was proposed for its menu now
+// would have.
 pub fn Dish.prepare(
   edit self,
   book: Cookbook,
@@ -229,7 +230,7 @@ pub spec fn Dish.has_corrections(self, book: Cookbook, in_force: Map<Text, Subst
 }
 
 // Whether this is the same dish as `was`, with no less from its leftovers and no new card.
-pub spec fn Dish.follows(self, was: Dish) -> Bool {
+pub spec fn Dish.continues(self, was: Dish) -> Bool {
   @recipe == was.recipe
     and @leftovers == was.leftovers
     and @inherited.includes(was.inherited)
@@ -247,11 +248,11 @@ pub fn Dish.retrace(edit self, exposure: Exposure, pantry: Pantry, may_be_cooked
 
   claim @exposure.includes(exposure) and pantry.warns_of(@exposure, @warnings)
   claim if may_be_cooked { @exposure.includes(old @exposure) }
-  claim if not may_be_cooked or exposure.has_lots_of(old @exposure) {
-    exposure.has_lots_of(@exposure)
+  claim if not may_be_cooked or exposure.includes_oil_origins(old @exposure) {
+    exposure.includes_oil_origins(@exposure)
   }
 
-  claim @follows(old self) and identical(@inherited, old @inherited) and @is_prepared_as(old self)
+  claim @continues(old self) and identical(@inherited, old @inherited) and @is_prepared_as(old self)
 
   // A trace never rewrites a card or puts one up, and leaves one up for as long as it's right.
   claim @card.last_printed() == (old @card).last_printed()

@@ -43,7 +43,7 @@ pub fn Exposure.spans(self, meals: Span?) -> Bool {
 
 pub fn Exposure.add_all(edit self, other: Exposure) {
   claim @includes(other) and @includes(old self)
-  claim if (old self).has_lots_of(other) { (old self).has_lots_of(self) }
+  claim if (old self).includes_oil_origins(other) { (old self).includes_oil_origins(self) }
 
   @ingredients.add_all(other.ingredients)
   @traces.add_all(other.traces)
@@ -71,14 +71,14 @@ pub fn Exposure.add_fryer(edit self, held: Exposure, served_at: Meal) {
 }
 
 // Adds the substitutes for what it has from fryers, even if they've since been drained.
-pub fn Exposure.follow_oil(edit self, in_force: Map<Text, Substitution>) {
-  claim @includes(old self) and @has_followed_oil(in_force)
+pub fn Exposure.add_oil_substitutes(edit self, in_force: Map<Text, Substitution>) {
+  claim @includes(old self) and @has_oil_substitutes(in_force)
 
   @ingredients.add_all(@oil.add_substitutes(in_force, @cutoff))
   @traces.add_all(@shared.add_substitutes_in_oil(in_force))
 }
 
-pub spec fn Exposure.has_followed_oil(self, in_force: Map<Text, Substitution>) -> Bool {
+pub spec fn Exposure.has_oil_substitutes(self, in_force: Map<Text, Substitution>) -> Bool {
   opaque
   every _, each in in_force {
     every covered: Meal {
@@ -94,7 +94,8 @@ pub spec fn Exposure.has_followed_oil(self, in_force: Map<Text, Substitution>) -
   }
 }
 
-pub spec fn Exposure.has_lots_of(self, other: Exposure) -> Bool {
+// Whether it has all that the other records of its frying oil, and of what had shared that.
+pub spec fn Exposure.includes_oil_origins(self, other: Exposure) -> Bool {
   @oil.includes(other.oil) and @shared.includes(other.shared)
 }
 

@@ -86,7 +86,7 @@ pub fn Lot.add_substitutes_in_oil(edit self, in_force: Map<Text, Substitution>) 
 }
 
 // Adds a substitute if it may have the original from a covered meal, and says whether it did.
-pub fn Lot.follow(edit self, filed: Substitution) -> Bool {
+pub fn Lot.add_substitute(edit self, filed: Substitution) -> Bool {
   if not @has_from(filed.original, filed.meals) { return false }
   @ingredients.add(filed.substitute)
   true

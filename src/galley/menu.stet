@@ -75,7 +75,7 @@ pub fn Menu.dish(self, recipe: Str) -> read Dish? {
 }
 
 pub fn Menu.add_dish(edit self, take new: Dish) {
-  claim if succeeds { @dishes.last() is some(added) and added.follows(old new) }
+  claim if succeeds { @dishes.last() is some(added) and added.continues(old new) }
   claim if succeeds { @revision > old @revision and @approval.is_unsigned() }
 
   if @dish(new.recipe) is not none {

@@ -126,7 +126,7 @@ pub fn Substitution.reaches(self, food: Exposure) -> Bool {
 }
 
 // Whether the food has its original from a fryer, even one that its recipe no longer uses.
-pub fn Substitution.follows_oil_into(self, food: Exposure) -> Bool {
+pub fn Substitution.reaches_by_oil(self, food: Exposure) -> Bool {
   food.oil.has_from(@original, @meals)
     or (@already_fried is some(meals) and food.shared.has_from(@original, meals))
 }
@@ -287,12 +287,12 @@ proof fn has_every_substitute(food: BitSet, in_force: Map<Text, Substitution>, c
         food.has(number)
       }
     } by {
-      follows_chain(food, written, number, in_force, cooking, steps)
+      has_chained_substitute(food, written, number, in_force, cooking, steps)
     }
   }
 }
 
-proof fn follows_chain(
+proof fn has_chained_substitute(
   food: BitSet,
   written: Int,
   number: Int,
@@ -314,7 +314,7 @@ proof fn follows_chain(
         food.has(each.original)
       }
     } by {
-      follows_chain(food, written, each.original, in_force, cooking, steps - 1)
+      has_chained_substitute(food, written, each.original, in_force, cooking, steps - 1)
     }
   }
 }

@@ -31,14 +31,14 @@ pub fn Kitchen.retrace(self, edit menus: [Menu], take oils: Oils) {
 
   // A trace puts up no card, and takes nothing out of a leftover or a released meal.
   claim every at, each in menus {
-    each.follows((old menus)[at]) and each.remembers((old menus)[at])
+    each.continues((old menus)[at]) and each.remembers((old menus)[at])
   }
 
   for at in 0..menus.size {
     invariant @is_left_by(oils, old oils, menus[..at])
     invariant every done in 0..at {
       @has_traced_at(menus[done], menus[..done], old oils)
-        and menus[done].follows((old menus)[done])
+        and menus[done].continues((old menus)[done])
         and menus[done].remembers((old menus)[done])
     }
 
@@ -66,12 +66,12 @@ pub fn fresh_oil(oil: Number, in_force: Map<Text, Substitution>) -> Exposure {
 
 fn Kitchen.retrace_meal(self, edit meal: Menu, earlier: [Menu], edit oils: Oils) {
   claim @has_traced_meal(meal, earlier, old oils)
-    and meal.follows(old meal)
+    and meal.continues(old meal)
     and meal.remembers(old meal)
   claim includes_oils(oils, old oils) and has_frying(oils, meal.frying())
 
   meal.prepare(@cookbook, @substitutions, @last_approval)
-  meal.follow_leftovers(earlier, @cookbook, @substitutions)
+  meal.update_leftovers(earlier, @cookbook, @substitutions)
   meal.update_batches_in_oil(earlier, @cookbook, @substitutions)
   fried_from = @fried_from(meal, oils)
   fried = @fry(meal, fried_from, edit oils)
@@ -103,7 +103,7 @@ fn Kitchen.exposure(
 ) -> Exposure {
   proved require dish.is_prepared(@cookbook, @substitutions, served_at)
   claim @is_reached_by_all(dish, served_at, oils, result)
-  claim if may_be_cooked { result.has_lots_of(dish.exposure) }
+  claim if may_be_cooked { result.includes_oil_origins(dish.exposure) }
 
   var reached = Exposure { ingredients: dish.prepared, cutoff: dish.cutoff }
   reached.add_all(dish.inherited)
@@ -111,7 +111,7 @@ fn Kitchen.exposure(
   fryers = @cookbook.makeup(dish.recipe).food.fryers.list()
   for at, number in fryers {
     invariant reached.includes(dish.inherited)
-    invariant if may_be_cooked { reached.has_lots_of(dish.exposure) }
+    invariant if may_be_cooked { reached.includes_oil_origins(dish.exposure) }
     invariant every fryer, oil in oils {
       if any done in fryers[..at] { done == fryer } { reached.includes(oil) }
     }
@@ -119,7 +119,7 @@ fn Kitchen.exposure(
     reached.add_fryer(oils[FryerNumber(number)], served_at)
   }
 
-  reached.follow_oil(@substitutions)
+  reached.add_oil_substitutes(@substitutions)
   reached
 }
 
@@ -141,7 +141,7 @@ spec fn Kitchen.is_reached_by_all(
   @has_recipe(dish, served_at, food)
     and food.includes(dish.inherited)
     and @takes_oil(dish.recipe, oils, food)
-    and food.has_followed_oil(@substitutions)
+    and food.has_oil_substitutes(@substitutions)
 }
 
 // Whether a dish has taken in its leftovers, and gone into its fryers.
@@ -176,7 +176,7 @@ proof fn still_reached(
   oils: Oils,
 ) {
   require kitchen.is_reached_by_all(was, served_at, oils, food) and is_same_batch(dish, was)
-  require dish.exposure.includes(food) and food.has_lots_of(dish.exposure)
+  require dish.exposure.includes(food) and food.includes_oil_origins(dish.exposure)
 
   claim kitchen.is_reached_by_all(dish, served_at, oils, dish.exposure)
 }

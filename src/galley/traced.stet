@@ -4,14 +4,14 @@ part of trace
 
 // The open menus in the order that they're served, and what the fryers hold now. A trace counts on
 // every planned oil change, and `missed_changes` is for asking what happens if some aren't made.
-pub spec data Plan {
+pub spec data Schedule {
   kitchen: Kitchen,
   menus: List<Menu>,
   oils: Oils,
   missed_changes: List<(Meal, FryerNumber)>,
 }
 
-pub spec fn Plan.is_traced(self) -> Bool {
+pub spec fn Schedule.is_traced(self) -> Bool {
   @kitchen.has_topped_up(@oils) and @kitchen.has_traced(@menus, @oils)
 }
 
@@ -103,7 +103,7 @@ spec fn Kitchen.has_traced_meal(self, meal: Menu, earlier: [Menu], oils: Oils) -
         and menu.has_leftovers(dish, earlier)
         and dish.has_corrections(@cookbook, @substitutions)
         and dish.exposure.includes(dish.inherited)
-        and dish.exposure.has_followed_oil(@substitutions)
+        and dish.exposure.has_oil_substitutes(@substitutions)
         and @is_put_in_fryers(dish, meal.meal, meal.frying())
         and @is_oil_carried(dish, oils, meal.frying())
         and @has_oil(dish, oils, meal.frying())

@@ -37,7 +37,7 @@ fn State.follow_chains(edit self, keys: [MealKey], take sources: Set<MealKey>) -
 
     var planned = @menus.get(key)
     if edit planned is some(each) {
-      @inherit_leftovers(edit each, book)
+      @inherit_from_records(edit each, book)
       if @save_menu(each) { has_gained = true }
     }
 
@@ -60,7 +60,7 @@ fn uses_any(ended: Menu, meals: Set<MealKey>) -> Bool {
   ended.dishes.any(each => each.leftovers.any(leftover => meals.has(leftover.meal().key())))
 }
 
-fn State.inherit_leftovers(self, edit planned: Menu, book: Cookbook) {
+fn State.inherit_from_records(self, edit planned: Menu, book: Cookbook) {
   planned.inherit(planned.dishes.map(each => @leftovers_of(each, book)))
   planned.inherit_in_oil(planned.batches_in_oil.map(each => @leftovers_of(each.batch, book)))
 }
@@ -103,7 +103,7 @@ fn State.catch_up(edit self, edit reopened: Menu, book: Cookbook) {
   keys = reopened.dishes.map(each => dish_key(reopened.meal, each.recipe))
   reopened.inherit(keys.map(key => @late_leftovers.get(key) else Exposure {}))
   for key in keys { @late_leftovers.remove(key) }
-  @inherit_leftovers(edit reopened, book)
+  @inherit_from_records(edit reopened, book)
 }
 
 // All that's on record for the leftovers that a dish names. `gained` is what a served dish is

@@ -27,7 +27,7 @@ fn record_lots(edit past_frying: store.Table<MealKey, List<Lot>>, key: MealKey, 
 
 // Puts a new substitute in the oil wherever its original has already gone, so that it stays there
 // if the substitution is ended. Returns the meals that the original was from.
-fn State.follow_into_fryers(edit self, filed: Substitution) -> Span? {
+fn State.put_substitute_in_oil(edit self, filed: Substitution) -> Span? {
   claim identical(self, State {
     ..old self,
     past_frying: @past_frying,
@@ -35,18 +35,22 @@ fn State.follow_into_fryers(edit self, filed: Substitution) -> Span? {
     fryers: @fryers,
   })
 
-  late = Substitution { ..filed, meals: try follow_past_frying(edit @past_frying, filed) }
+  late = Substitution {
+    ..filed,
+    meals: try add_substitute_to_past_frying(edit @past_frying, filed),
+  }
+
   for key in @menus.all().keys() { _ = @menus.update(key, each => each.fry_substitute(late)) }
   for number in @fryers.all().keys() {
     _ = @fryers.update(number, each => {
-      if each.oil.shared.follow(late) { each.oil.traces.add(late.substitute) }
+      if each.oil.shared.add_substitute(late) { each.oil.traces.add(late.substitute) }
     })
   }
 
   late.meals
 }
 
-fn follow_past_frying(
+fn add_substitute_to_past_frying(
   edit past_frying: store.Table<MealKey, List<Lot>>,
   filed: Substitution,
 ) -> Span? {
@@ -54,7 +58,7 @@ fn follow_past_frying(
   for (key, was) in past_frying.all().to_list() {
     var now = copy was
     for edit food in now {
-      if food.follow(filed) and food.meals?.shared_with(filed.meals) is some(meals) {
+      if food.add_substitute(filed) and food.meals?.shared_with(filed.meals) is some(meals) {
         found = meals.joined_with(found else meals)
       }
     }

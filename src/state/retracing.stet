@@ -3,11 +3,11 @@ part of state
 
 // Whether the open menus, in the order of their meals, have been traced from the data as it stands.
 pub spec fn State.is_traced(self) -> Bool {
-  any plan: Plan { @has_plan(plan) and plan.is_traced() }
+  any schedule: Schedule { @has_schedule(schedule) and schedule.is_traced() }
 }
 
-spec fn State.has_plan(self, plan: Plan) -> Bool {
-  @has_kitchen(plan.kitchen) and @has_oils(plan.oils) and has_menus(@menus, plan.menus)
+spec fn State.has_schedule(self, schedule: Schedule) -> Bool {
+  @has_kitchen(schedule.kitchen) and @has_oils(schedule.oils) and has_menus(@menus, schedule.menus)
 }
 
 spec fn State.has_kitchen(self, kitchen: Kitchen) -> Bool {
@@ -59,7 +59,7 @@ fn State.trace_open_menus(edit self) -> MealKey? {
       has_menus(@menus, menus)
         and menus.size == (old @menus).entries().size
         and every at, (_, was) in (old @menus).entries() {
-          menus[at].follows(was) and menus[at].remembers(was)
+          menus[at].continues(was) and menus[at].remembers(was)
         }
     }
   }
@@ -84,8 +84,8 @@ fn State.trace_open_menus(edit self) -> MealKey? {
   prove @has_oils(start)
   prove kitchen.has_topped_up(start)
   prove has_menus(@menus, traced)
-  spec plan = Plan { kitchen, menus: traced, oils: start, missed_changes: [] }
-  prove @has_plan(plan) and plan.is_traced()
+  spec schedule = Schedule { kitchen, menus: traced, oils: start, missed_changes: [] }
+  prove @has_schedule(schedule) and schedule.is_traced()
   changed
 }
 

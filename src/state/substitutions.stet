@@ -31,7 +31,7 @@ pub fn State.file_substitution(
   }
 
   substitution.check_fits(@substitutions.all().values(), filed)
-  filed.already_fried = @follow_into_fryers(filed)
+  filed.already_fried = @put_substitute_in_oil(filed)
   @substitutions.insert(id, filed)
   if not substitution.adds_allergen(original, substitute) { return @withdrawal(filed) }
 
@@ -81,5 +81,5 @@ proof fn same_cards(one: Menu, other: Menu, cause: Withdrawal) {
 proof fn same_reach(one: Exposure, other: Exposure, filed: Substitution) {
   require one == other
   claim filed.reaches(one) == filed.reaches(other)
-  claim filed.follows_oil_into(one) == filed.follows_oil_into(other)
+  claim filed.reaches_by_oil(one) == filed.reaches_by_oil(other)
 }

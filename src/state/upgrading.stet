@@ -23,7 +23,7 @@ pub fn State.upgrade_old_data(edit self) {
 
   for (id, was) in @substitutions.all().to_list() {
     var filed = copy was
-    filed.already_fried = @follow_into_fryers(was)
+    filed.already_fried = @put_substitute_in_oil(was)
     if filed.approval.is_complete() {
       for each in was.approval.signatures() { filed.approved_at = max(filed.approved_at, each.at) }
       @last_approval = max(@last_approval, filed.approved_at)

@@ -97,7 +97,7 @@ pub fn Menu.fried_lots(self) -> List<Lot> {
 
 // A new substitute goes into each fryer that this meal has put its original in.
 pub fn Menu.fry_substitute(edit self, filed: Substitution) {
-  if not @fried_from.follow(filed) { return }
+  if not @fried_from.add_substitute(filed) { return }
   for _, edit food in @fried {
     if food.has(filed.original) { food.add(filed.substitute) }
   }

@@ -22,9 +22,10 @@ pub fn Menu.inherit(edit self, foods: [Exposure]) {
   for at, edit each in @dishes { each.inherit(foods[at]) }
 }
 
-// Catches up with the dishes that this menu uses leftovers of. One that isn't in `earlier` has been
-// served or taken off its menu, and so can only gain what its recipes now call for.
-pub fn Menu.follow_leftovers(
+// Gives each dish all that has reached its leftovers on the `earlier` open menus, and all that
+// their recipes now call for. state/leftovers.stet passes on the rest, which comes through a meal
+// that's over or a dish that has left its menu.
+pub fn Menu.update_leftovers(
   edit self,
   earlier: [Menu],
   book: Cookbook,
@@ -32,13 +33,13 @@ pub fn Menu.follow_leftovers(
 ) {
   claim every each in @dishes { has_leftovers(each, earlier) }
   claim every each in @dishes { each.has_corrections(book, in_force) }
-  claim @follows(old self) and identical(self, Menu { ..old self, dishes: @dishes })
+  claim @continues(old self) and identical(self, Menu { ..old self, dishes: @dishes })
   claim every at, each in @dishes { identical(each.exposure, (old @dishes)[at].exposure) }
   claim every at, each in @dishes { each.is_prepared_as((old @dishes)[at]) }
 
   shared = @shared_leftovers(book)
   for edit each in @dishes {
-    inherit_leftovers(edit each, earlier)
+    inherit_from_open_menus(edit each, earlier)
     each.correct_leftovers(book, shared, in_force)
   }
 }
@@ -56,8 +57,8 @@ fn Menu.shared_leftovers(self, book: Cookbook) -> Selection {
   Selection { ingredients: book.ingredients_of(numbers), numbers }
 }
 
-fn inherit_leftovers(edit heir: Dish, earlier: [Menu]) {
-  claim has_leftovers(heir, earlier) and heir.follows(old heir)
+fn inherit_from_open_menus(edit heir: Dish, earlier: [Menu]) {
+  claim has_leftovers(heir, earlier) and heir.continues(old heir)
   claim heir.card == old heir.card
     and heir.warnings == old heir.warnings
     and heir.is_prepared_as(old heir)

@@ -11,7 +11,7 @@ pub fn Menu.prepare(
     each.knows_if_fried(book) and each.is_prepared(book, in_force, @meal)
   }
 
-  claim @follows(old self) and identical(self, Menu { ..old self, dishes: @dishes })
+  claim @continues(old self) and identical(self, Menu { ..old self, dishes: @dishes })
   claim every at, each in @dishes { identical(each.exposure, (old @dishes)[at].exposure) }
 
   cutoff = if @is_released { some(last_approval) } else { none }
@@ -31,7 +31,7 @@ pub fn Menu.retrace(edit self, trace: Trace, pantry: Pantry, profiles: Map<Text,
     }
   }
 
-  claim @follows(old self) and identical(@fried, trace.fried)
+  claim @continues(old self) and identical(@fried, trace.fried)
   claim if fryer.includes_frying(trace.fried, old @fried) { @remembers(old self) }
   claim every at, each in @dishes {
     each.exposure.includes(trace.exposures[at])
@@ -41,8 +41,8 @@ pub fn Menu.retrace(edit self, trace: Trace, pantry: Pantry, profiles: Map<Text,
   }
 
   claim every at, each in @dishes {
-    if not @is_released or trace.exposures[at].has_lots_of((old @dishes)[at].exposure) {
-      trace.exposures[at].has_lots_of(each.exposure)
+    if not @is_released or trace.exposures[at].includes_oil_origins((old @dishes)[at].exposure) {
+      trace.exposures[at].includes_oil_origins(each.exposure)
     }
   }
 
@@ -81,15 +81,15 @@ fn Menu.retraced_dishes(self, trace: Trace, pantry: Pantry) -> List<Dish> {
   }
 
   claim every at, each in result {
-    each.follows(@dishes[at])
+    each.continues(@dishes[at])
       and identical(each.inherited, @dishes[at].inherited)
       and each.is_prepared_as(@dishes[at])
       and (if @is_released { each.exposure.includes(@dishes[at].exposure) })
   }
 
   claim every at, each in result {
-    if not @is_released or trace.exposures[at].has_lots_of(@dishes[at].exposure) {
-      trace.exposures[at].has_lots_of(each.exposure)
+    if not @is_released or trace.exposures[at].includes_oil_origins(@dishes[at].exposure) {
+      trace.exposures[at].includes_oil_origins(each.exposure)
     }
   }
 
@@ -117,11 +117,11 @@ pub fn Menu.note_pending(edit self, in_force: Map<Text, Substitution>) {
 }
 
 // Whether this is the same meal as `was`, with the same plans and dishes and no new card.
-pub spec fn Menu.follows(self, was: Menu) -> Bool {
+pub spec fn Menu.continues(self, was: Menu) -> Bool {
   @meal == was.meal
     and identical(@oil_changes, was.oil_changes)
     and @dishes.size == was.dishes.size
-    and every at, each in @dishes { each.follows(was.dishes[at]) }
+    and every at, each in @dishes { each.continues(was.dishes[at]) }
 }
 
 // Whether this still has all that may have been cooked for `was`.

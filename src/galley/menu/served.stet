@@ -35,7 +35,7 @@ pub fn Menu.reopen(edit self) {
       now = @dishes[at]
       now.card is not :standing(_)
         and now.card.last_printed() == was.card.last_printed()
-        and now.follows(was)
+        and now.continues(was)
         and identical(now.exposure, was.exposure)
         and now.warnings == was.warnings
     }

@@ -53,7 +53,7 @@ pub fn Menu.update_batches_in_oil(
 
   for edit each in @batches_in_oil {
     each.batch.prepare(book, in_force, @meal, each.batch.cutoff)
-    inherit_leftovers(edit each.batch, earlier)
+    inherit_from_open_menus(edit each.batch, earlier)
     each.batch.correct_leftovers(
       book,
       Selection { numbers: BitSet.new(), ingredients: BitSet.new() },

@@ -14,13 +14,13 @@ pub fn Withdrawal.reaches(self, served_at: Meal, planned: Dish) -> Bool {
       == (not has_ended
         or planned.is_fried
         or planned.leftovers.size > 0
-        or @filed.follows_oil_into(planned.exposure))
+        or @filed.reaches_by_oil(planned.exposure))
   }
 
   can_be_carried = planned.is_fried_or_has_leftovers()
     and (@is_for_oil or not @filed.meals.starts_after(served_at))
   @filed.reaches(planned.exposure)
-    and (@filed.meals.has(served_at) or can_be_carried or @filed.follows_oil_into(planned.exposure))
+    and (@filed.meals.has(served_at) or can_be_carried or @filed.reaches_by_oil(planned.exposure))
 }
 
 // Withdraws the card of every dish that a substitution reaches, even one that already warns of all
