@@ -25,12 +25,7 @@ pub fn Menu.retrace(edit self, trace: Trace, pantry: Pantry, profiles: Map<Text,
   require trace.exposures.size == @dishes.size
 
   claim @dishes.size == old @dishes.size
-  claim every at, each in @dishes {
-    each.warnings == pantry.warnings(each.exposure) and every number: Int {
-      if trace.exposures[at].has(number) { each.exposure.has(number) }
-    }
-  }
-
+  claim every each in @dishes { each.warnings == pantry.warnings(each.exposure) }
   claim @continues(old self) and identical(@fried, trace.fried)
   claim if fryer.includes_frying(trace.fried, old @fried) { @remembers(old self) }
   claim every at, each in @dishes {
@@ -70,12 +65,7 @@ fn Menu.retraced_dishes(self, trace: Trace, pantry: Pantry) -> List<Dish> {
   require trace.exposures.size == @dishes.size
 
   claim result.size == @dishes.size
-  claim every at, each in result {
-    each.warnings == pantry.warnings(each.exposure) and every number: Int {
-      if trace.exposures[at].has(number) { each.exposure.has(number) }
-    }
-  }
-
+  claim every each in result { each.warnings == pantry.warnings(each.exposure) }
   claim every at, each in result {
     each.exposure.includes(trace.exposures[at]) and pantry.warns_of(each.exposure, each.warnings)
   }
