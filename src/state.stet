@@ -24,6 +24,8 @@ import ./galley/profile { Profile }
 import ./galley/substitution { Substitution, topping_up }
 import ./galley/trace { Kitchen, Oils, Schedule }
 
+type Menus = store.Table<MealKey, Menu>
+
 pub data StaffMember { name: Text, role: Role }
 
 pub data IngredientIndexes { number: store.Index<Number> }
@@ -107,10 +109,13 @@ pub fn State.check_room_for_menu(self) {
   }
 }
 
+pub fn State.save_menu(edit self, take edited: Menu) {
+  _ = put_if_changed(edit @menus, edited.meal.key(), edited)
+}
+
 // Returns whether it had changed.
-pub fn State.save_menu(edit self, take edited: Menu) -> ignorable Bool {
-  key = edited.meal.key()
-  if @menus.read(key, was => was == edited) == true { return false }
-  @menus.put(key, edited)
+fn put_if_changed(edit menus: Menus, key: MealKey, take edited: Menu) -> Bool {
+  if menus.read(key, was => was == edited) == true { return false }
+  menus.put(key, edited)
   true
 }

@@ -6,6 +6,7 @@ part of state
 // Passes the leftovers of this meal's dishes on to all the later ones that use them. Returns
 // whether an open menu has gained anything.
 pub fn State.follow_chains_from(edit self, first: MealKey) -> ignorable Bool {
+  claim if succeeds { loses_nothing(@menus, old @menus) }
   claim @has_only_followed_chains(old self)
     and if succeeds { result or identical(@menus, old @menus) }
 
@@ -17,6 +18,8 @@ pub fn State.follow_chains_from(edit self, first: MealKey) -> ignorable Bool {
 // Does that for the links that a trace misses, after an open menu has changed. Usually there are
 // none.
 fn State.follow_chains_after(edit self, changed: MealKey) -> ignorable Bool {
+  claim if succeeds { loses_nothing(@menus, old @menus) }
+
   next =
     @served.all().after(changed).limit(1).keys() + @chain_links.all().after(changed).limit(1).keys()
   @follow_chains_from(next.min() else return false)
@@ -24,24 +27,24 @@ fn State.follow_chains_after(edit self, changed: MealKey) -> ignorable Bool {
 
 // `sources` has the meals whose dishes may have gained anything.
 fn State.follow_chains(edit self, keys: [MealKey], take sources: Set<MealKey>) -> Bool {
+  claim if succeeds { loses_nothing(@menus, old @menus) }
   claim @has_only_followed_chains(old self)
     and if succeeds { result or identical(@menus, old @menus) }
 
   book = @cookbook()
   var has_gained = false
   for key in Set.of(keys).keys().sorted() {
+    invariant loses_nothing(@menus, old @menus)
+
     if @served.read(key, each => uses_any(each, sources)) == true
         and @note_late_leftovers(@served_menu(key, book), book) {
       sources.add(key)
     }
 
-    var planned = @menus.get(key)
-    if edit planned is some(each) {
-      @inherit_from_records(edit each, book)
-      if @save_menu(each) { has_gained = true }
-    }
-
-    @update_chain_links(key, planned, book)
+    spec before = @menus
+    if @update_open_menu(key, book) { has_gained = true }
+    proof loses_nothing_in_turn(old @menus, before, @menus)
+    @update_chain_links(key, book)
   }
 
   has_gained
@@ -60,14 +63,26 @@ fn uses_any(ended: Menu, meals: Set<MealKey>) -> Bool {
   ended.dishes.any(each => each.leftovers.any(leftover => meals.has(leftover.meal().key())))
 }
 
+// Returns whether this meal has an open menu that has gained anything.
+fn State.update_open_menu(edit self, key: MealKey, book: Cookbook) -> Bool {
+  claim loses_nothing(@menus, old @menus) and (result or identical(@menus, old @menus))
+  claim identical(self, State { ..old self, menus: @menus })
+
+  var planned = @menus.get(key) else return false
+  @inherit_from_records(edit planned, book)
+  put_if_changed(edit @menus, key, planned)
+}
+
 fn State.inherit_from_records(self, edit planned: Menu, book: Cookbook) {
+  claim planned.continues(old planned) and planned.remembers(old planned)
+
   planned.inherit(planned.dishes.map(each => @leftovers_of(each, book)))
   planned.inherit_in_oil(planned.batches_in_oil.map(each => @leftovers_of(each.batch, book)))
 }
 
-fn State.update_chain_links(edit self, key: MealKey, planned: Menu?, book: Cookbook) {
+fn State.update_chain_links(edit self, key: MealKey, book: Cookbook) {
   was = @chain_links.get(key) else return
-  var now = was.filter(link => not (planned is some(each) and is_proposed_again(link, each)))
+  var now = was.filter(link => @menus.read(key, each => is_proposed_again(link, each)) != true)
   for edit link in now { link.inherit(@leftovers_of(link, book)) }
   if now.is_empty() { @chain_links.remove(key) } else if now != was { @chain_links.put(key, now) }
 }

@@ -23,7 +23,7 @@ spec fn State.has_oils(self, oils: Oils) -> Bool {
   every number: FryerNumber { identical(oils.get(number), @fryers.row(number)?.oil) }
 }
 
-spec fn has_menus(stored: store.Table<MealKey, Menu>, menus: [Menu]) -> Bool {
+spec fn has_menus(stored: Menus, menus: [Menu]) -> Bool {
   stored.entries().size == menus.size
     and every at, (_, each) in stored.entries() { each == menus[at] }
 }
@@ -32,9 +32,51 @@ spec fn has_menus(stored: store.Table<MealKey, Menu>, menus: [Menu]) -> Bool {
 // that's over may then go into a fryer, and from there down another chain.
 pub fn State.retrace(edit self) {
   claim if succeeds { @is_traced() }
+  claim if succeeds { loses_nothing(@menus, old @menus) }
   claim @has_same_inputs(old self)
 
-  while @trace_open_menus() is some(changed) and @follow_chains_after(changed) {}
+  loop {
+    invariant loses_nothing(@menus, old @menus)
+
+    spec untraced = @menus
+    changed = @trace_open_menus()
+    proof loses_nothing_in_turn(old @menus, untraced, @menus)
+
+    spec traced = @menus
+    has_gained = @follow_chains_after(changed else return)
+    proof loses_nothing_in_turn(old @menus, traced, @menus)
+    if not has_gained { return }
+  }
+}
+
+// Whether the same menus are open, no card has gone up, and nothing has come out of a leftover or a
+// released meal.
+spec fn loses_nothing(menus: Menus, before: Menus) -> Bool {
+  opaque
+  every key: MealKey {
+    if before.row(key) is some(was) {
+      menus.row(key) is some(now) and now.continues(was) and now.remembers(was)
+    } else {
+      menus.row(key) is none
+    }
+  }
+}
+
+proof fn loses_nothing_in_turn(first: Menus, middle: Menus, last: Menus) {
+  require loses_nothing(middle, first) and loses_nothing(last, middle)
+  claim loses_nothing(last, first)
+
+  prove every key: MealKey {
+    if first.row(key) is some(was) and last.row(key) is some(now) {
+      now.continues(was) and now.remembers(was)
+    }
+  } by {
+    if first.row(key) is some(was)
+        and middle.row(key) is some(between)
+        and last.row(key) is some(now) {
+      menu.continues_in_turn(was, between, now)
+    }
+  }
 }
 
 // Whether they differ only in what a trace works out.
@@ -52,18 +94,7 @@ spec fn State.has_same_inputs(self, was: State) -> Bool {
 // Returns the first meal whose menu has changed.
 fn State.trace_open_menus(edit self) -> MealKey? {
   claim if succeeds { @is_traced() }
-
-  // It puts up no card, and takes nothing out of a leftover or a released meal.
-  claim if succeeds {
-    any menus: List<Menu> {
-      has_menus(@menus, menus)
-        and menus.size == (old @menus).entries().size
-        and every at, (_, was) in (old @menus).entries() {
-          menus[at].continues(was) and menus[at].remembers(was)
-        }
-    }
-  }
-
+  claim if succeeds { loses_nothing(@menus, old @menus) }
   claim identical(self, State {
     ..old self,
     fryers: @fryers,
@@ -133,10 +164,14 @@ fn State.oils(self) -> Oils {
 
 // Replaces each stored menu with the one that's at its place in the list, and returns the key of
 // the first that has changed.
-fn save_all(edit stored: store.Table<MealKey, Menu>, take menus: List<Menu>) -> ignorable MealKey? {
+fn save_all(edit stored: Menus, take menus: List<Menu>) -> ignorable MealKey? {
   require menus.size == stored.size()
 
   claim has_menus(stored, old menus)
+  claim every at, (key, row) in stored.entries() {
+    (old_key, old_row) = (old stored).entries()[at]
+    key == old_key and (identical(row, old_row) or identical(row, (old menus)[at]))
+  }
 
   keys = stored.all().keys()
   var first: MealKey? = none
@@ -144,6 +179,10 @@ fn save_all(edit stored: store.Table<MealKey, Menu>, take menus: List<Menu>) -> 
     invariant stored.entries().size == keys.size
     invariant every i, (key, row) in stored.entries() {
       key == keys[i] and (i >= at or row == (old menus)[i])
+    }
+
+    invariant every i, (_, row) in stored.entries() {
+      identical(row, (old stored).entries()[i].1) or identical(row, (old menus)[i])
     }
 
     if stored.get(keys[at]) != some(each) {

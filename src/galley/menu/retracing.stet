@@ -117,9 +117,16 @@ pub spec fn Menu.continues(self, was: Menu) -> Bool {
 // Whether this still has all that may have been cooked for `was`.
 pub spec fn Menu.remembers(self, was: Menu) -> Bool {
   not was.is_released
-    or (fryer.includes_frying(@fried, was.fried)
+    or (@is_released
+      and fryer.includes_frying(@fried, was.fried)
       and @dishes.size == was.dishes.size
       and every at, each in @dishes { each.exposure.includes(was.dishes[at].exposure) })
+}
+
+pub proof fn continues_in_turn(first: Menu, middle: Menu, last: Menu) {
+  require middle.continues(first) and middle.remembers(first)
+  require last.continues(middle) and last.remembers(middle)
+  claim last.continues(first) and last.remembers(first)
 }
 
 pub spec fn Menu.frying(self) -> Frying { @fried }
