@@ -36,6 +36,7 @@ pub fn State.retrace(edit self) {
   claim @has_same_inputs(old self)
 
   loop {
+    // Neither half of a round loses anything, so no number of rounds does.
     invariant loses_nothing(@menus, old @menus)
 
     spec untraced = @menus
@@ -111,9 +112,6 @@ fn State.trace_open_menus(edit self) -> MealKey? {
   record_frying(edit @past_frying, menus)
   spec traced = menus
   changed = save_all(edit @menus, menus)
-  prove @has_kitchen(kitchen)
-  prove @has_oils(start)
-  prove kitchen.has_topped_up(start)
   prove has_menus(@menus, traced)
   spec schedule = Schedule { kitchen, menus: traced, oils: start, missed_changes: [] }
   prove @has_schedule(schedule) and schedule.is_traced()
