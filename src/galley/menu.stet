@@ -1,4 +1,4 @@
-// The menu for one meal. Each part in menu/ has one thing that happens to it.
+// The menu for one meal. The parts in menu/ have the rest of its methods, by subject.
 part menu/cards, menu/clearance, menu/fried, menu/leftovers, menu/oil_changes
 part menu/old_menus, menu/privacy, menu/retracing, menu/served, menu/taken_off, menu/withdrawal
 

@@ -47,8 +47,7 @@ spec fn holds_frying(fryers: store.Table<FryerNumber, Fryer>, fried: Frying) -> 
   }
 }
 
-// `left_of_served` and this are how a served menu's food is read, since only they allow for old
-// data.
+// Chains and reopening read a served menu by this or by `left_of_served`, which allow for old data.
 fn State.served_menu(self, key: MealKey, book: Cookbook) -> Menu {
   var ended = @served.get(key) else panic("that meal is over")
   if ended.is_from_earlier_build() { @fill_in(edit ended, book) }
