@@ -1,5 +1,5 @@
 import server/scenarios
-import /src/scenes { breakfast, dinner, Galley, lunch, with_galley }
+import /src/scenes { breakfast, dinner, Galley, lunch, with_galley, with_recipes }
 
 with scenarios
 
@@ -200,5 +200,19 @@ test "a part that's moved to another fryer may have kept what another part still
 
     galley.write_fried_recipe("fried-cod", 2, ["cod"])
     expect galley.traced(lunch, "chips", "may_contain") == `["eggs","fish"]`
+  })
+}
+
+// README.md gives this limit, and its remedy.
+test "a discarded draft's frying stays in a later released dish, but not in a fresh batch" {
+  with_recipes(galley => {
+    galley.plan_and_clear(dinner, ["roast", "chips"])
+    galley.plan(lunch, ["fish"])
+    expect galley.cook.delete(lunch).status() == 204
+    expect galley.traced(dinner, "chips", "may_contain") == `["fish"]`
+
+    galley.take_off(dinner, "chips")
+    galley.plan_and_clear(dinner, ["chips"])
+    expect galley.card(dinner, "chips", "may_contain") == "[]"
   })
 }
