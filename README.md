@@ -188,4 +188,4 @@ Some rules aren't proved, but are checked on every change, which is refused if i
 
 Besides examples, the tests compare the server with a plain model over random steps (src/model.tests), and check rules on random days with no model (src/random_days.tests). Run it all with `stet prove --thorough` and `stet test --thorough --scripts`.
 
-slow/largest.py times each route with every limit in NOTES.md reached at once. Most changes then take under a second, and the slowest about two. Long chains of leftovers can take longer, and a change is refused after 10 s of CPU time.
+slow/largest.py times each route with every limit in NOTES.md reached at once. Every change there has taken under two seconds, and most under half of one. Long chains of leftovers can take longer, and a change is refused after 10 s of CPU time.
